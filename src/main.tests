@@ -1,0 +1,38 @@
+// These tests run the real main on a simulated machine.
+import server/scenarios { CommandResult, run_command, write_file }
+
+const demo_config: [u8] = embed "../demo/factory.json"
+
+fn with_tool(scene: fn()) {
+  scenarios.run(main, autostart: false, files: [("factory.json", demo_config)], scene)
+}
+
+test "a good config is summed up" with scenarios {
+  with_tool(() => {
+    expect run_command("check --config factory.json")
+      == CommandResult { stdout: "3 kilns, rated 120000 W in all, under a cap of 70000 W\n" }
+  })
+}
+
+// Each is a slip in the demo's config, and what the operator is told.
+table Slip         | right: Str       | wrong: Str                  | message: Str {
+  no_cap           | "70000"          | "0"                         | "cap_watts must be above 0"
+  negative_rating  | "40000"          | "-1"                        | "rated_watts"
+  same_name        | "south"          | "north"                     | "the same name"
+  odd_name         | "south"          | "so uth"                    | "must be letters"
+  misspelled       | "cap_watts"      | "cap_wats"                  | "cap_wat"
+  rising_schedule  | `"watts": 4000`  | `"watts": 10000`            | "fewer watts"
+  no_hold          | "10s"            | "0s"                        | "a time above zero"
+  no_port          | "127.0.0.1:7003" | "127.0.0.1"                 | "south's sensor must be"
+  shared_heater    | "7004"           | "7002"                      | "south's heater is another"
+  no_time_to_retry | "70000"          | `70000, "lost_after": "1s"` | "at least 5s"
+}
+
+test "a slip in the config is refused, with its reason" with scenarios {
+  slip = each(Slip.all)
+  with_tool(() => {
+    write_file("factory.json", demo_config.replace(slip.right, slip.wrong))
+    result = run_command("check --config factory.json")
+    expect result.exit_code == 2 and result.stderr.contains(slip.message)
+  })
+}

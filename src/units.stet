@@ -1,0 +1,24 @@
+// The quantities that the rest of the program works in. Their ranges are far beyond any tile
+// factory's, and are only there to keep a wild number from a file or a device out of the sums.
+import time
+
+pub type Watts = Int where 0 <= it <= 1_000_000_000
+
+// A temperature as the operator writes it, in whole degrees.
+pub type Celsius = Int where 0 <= it <= 10_000
+
+// A length of time that the operator writes as text, such as "90s" or "1h30m".
+pub data Period { length: Duration } where length > 0s
+
+pub Period is Shown {
+  fn text(self) -> Text { time.format_duration(@length) }
+}
+
+pub Period is FromText {
+  misfit = "must be a time above zero, such as 90s or 1h30m"
+
+  fn read(text: Str) -> Period? {
+    length = try time.parse_duration(text)
+    if length > 0s { Period { length } } else { none }
+  }
+}
