@@ -22,3 +22,12 @@ pub Period is FromText {
     if length > 0s { Period { length } } else { none }
   }
 }
+
+// A measured temperature, or a setpoint on its way between two whole degrees.
+pub type Millidegrees = Int where -273_150 <= it <= 10_000_000
+
+// `at` is when the sensor was asked, so a slow answer never looks fresher than it is.
+pub data Reading { temperature: Millidegrees, at: MonotonicTime }
+
+// How long a reading can be trusted for.
+pub const fresh_for = 5s

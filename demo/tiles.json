@@ -1,0 +1,8 @@
+{
+  "reserve_watts": 30000,
+  "steps": [
+    {"type": "ramp", "to": 200, "per_hour": 18000},
+    {"type": "soak", "at": 200, "band": 5, "hold": "20s"},
+    {"type": "ramp", "to": 160, "per_hour": 7200}
+  ]
+}

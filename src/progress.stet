@@ -1,0 +1,124 @@
+// How far a firing has got. Its clock runs only between two fresh readings that are both in band.
+// That times a soak by measured temperature, and makes a ramp wait for a kiln that lags, which
+// would otherwise catch up faster than the operator's rate.
+import ./program { Soak, Step, Steps }
+import ./units { Millidegrees, Reading, fresh_for }
+
+pub type Progress {
+  pub readonly steps: Steps,
+  pub readonly finished_steps: Size = 0,
+  pub readonly time_in_step: Duration = 0s,
+  pub readonly last_advanced: MonotonicTime,
+  start_temperature: Millidegrees,      // where the present step began
+  last_in_band: MonotonicTime? = none,  // the latest poll's time, if it was in band
+  // in the present step, with none for a failure
+  polls: ProofOnly<List<Reading?>> = proof_only([]),
+}
+  claim @finished_steps <= @steps.size
+  claim @time_in_step >= 0s
+  claim if @steps.get(@finished_steps) is some(:soak(soak)) {
+    @time_in_step.micros() == soak_micros(soak, @polls)
+      and @time_in_step < soak.hold.length
+      and @last_in_band == last_time_in_band(soak, @polls)
+  }
+
+// The time of the last poll, if it showed the kiln in the soak's band.
+spec fn last_time_in_band(soak: Soak, polls: [Reading?]) -> MonotonicTime? {
+  if polls.size == 0 { return none }
+  reading = try polls[polls.size - 1]
+  low = (soak.at - soak.band) * 1000
+  high = (soak.at + soak.band) * 1000
+  if low <= reading.temperature <= high { reading.at } else { none }
+}
+
+// The soak time that these polls vouch for: the gaps of at most 5 s between one poll and the next,
+// where both were in band.
+spec fn soak_micros(soak: Soak, polls: [Reading?]) -> Int {
+  if polls.size == 0 { return 0 }
+  earlier = polls[..polls.size - 1]
+  if last_time_in_band(soak, earlier) is some(from)
+      and last_time_in_band(soak, polls) is some(to)
+      and 0s <= to - from <= 5s {
+    return soak_micros(soak, earlier) + (to - from).micros()
+  }
+
+  soak_micros(soak, earlier)
+}
+
+pub fn Progress.new(steps: Steps, first: Reading) -> Progress {
+  claim result.finished_steps == 0 and result.steps == steps
+
+  Progress { steps, last_advanced: first.at, start_temperature: first.temperature }
+}
+
+pub fn Progress.is_done(self) -> Bool { @finished_steps == @steps.size }
+
+// The temperature that the kiln should be at now.
+pub fn Progress.setpoint(self) -> Int {
+  match @steps.get(@finished_steps) {
+    some(step) => setpoint_after(step, @start_temperature, @time_in_step)
+    none => @start_temperature
+  }
+}
+
+fn setpoint_after(step: Step, start: Millidegrees, time: Duration) -> Int {
+  target = step.target() * 1000
+  :ramp(ramp) = step else return target
+  moved = time.ms() * ramp.per_hour / 3600
+  if start <= target { min(start + moved, target) } else { max(start - moved, target) }
+}
+
+fn is_finished(step: Step, start: Millidegrees, time: Duration) -> Bool {
+  match step {
+    :ramp(ramp) => setpoint_after(step, start, time) == ramp.to * 1000
+    :soak(soak) => time >= soak.hold.length
+  }
+}
+
+// Takes the result of one poll of the sensor, which is none if it gave no usable reading.
+pub fn Progress.observe(edit self, poll: Reading?) {
+  // No step is skipped, or gone back to.
+  claim @steps == old @steps
+  claim old @finished_steps <= @finished_steps <= old @finished_steps + 1
+
+  // A soak ends exactly when its own polls vouch for all of its time.
+  claim @polls
+    == if @finished_steps > old @finished_steps or @is_done() {
+      if old @is_done() { old @polls } else { [] }
+    } else {
+      old @polls + [poll]
+    }
+
+  claim if (old @steps).get(old @finished_steps) is some(:soak(soak)) {
+    (@finished_steps > old @finished_steps)
+      == (soak_micros(soak, old @polls + [poll]) >= soak.hold.length.micros())
+  }
+
+  // However its time was counted, a soak never ends on a cold kiln, or without a reading.
+  claim if (old @steps).get(old @finished_steps) is some(:soak(soak))
+      and @finished_steps > old @finished_steps {
+    poll is some(reading) and reading.temperature >= (soak.at - soak.band) * 1000
+  }
+
+  step = @steps.get(@finished_steps) else return
+  setpoint = @setpoint()
+  previous = @last_in_band
+  @polls = proof_only(@polls + [poll])
+  @last_in_band = none
+  reading = poll else return
+  if (reading.temperature - setpoint).abs() > step.band() * 1000 { return }
+
+  @last_in_band = reading.at
+  if previous is some(earlier) and 0s <= reading.at - earlier <= fresh_for {
+    @time_in_step += reading.at - earlier
+    @last_advanced = reading.at
+  }
+
+  if is_finished(step, @start_temperature, @time_in_step) {
+    @start_temperature = step.target() * 1000
+    @finished_steps += 1
+    @time_in_step = 0s
+    @last_in_band = none
+    @polls = proof_only([])
+  }
+}
