@@ -1,0 +1,144 @@
+// The account of what each heater may be drawing. Every command to a heater is made here, so the
+// cap holds however the rest of the program shares the power out.
+//
+// A command may be lost, or arrive late, and so may its reply. So a heater is counted at the most
+// that it has been told, until it confirms its latest command. That settles the matter, because a
+// heater ignores any command with a lower number than one that it has seen.
+import ./units { Watts }
+
+// What a kiln would like from its heater. `at_most` never turns it up.
+pub type Wish = exactly(Watts) | at_most(Watts)
+
+// `hold` leaves the power as it is, but it's confirmed like any other command.
+pub type Order = hold | set(Watts)
+pub data Command { number: Int, order: Order }
+
+pub type Heater {
+  pub readonly rating: Watts,
+  pub readonly counted: Watts,
+  pub readonly confirmed: Watts? = none,
+  pub readonly last_sent: Command? = none,
+  is_settled: Bool = false,                              // It has confirmed `last_sent`.
+  unconfirmed: ProofOnly<List<Watts>> = proof_only([]),  // each `set` since it last confirmed
+}
+  // It's counted at no less than any power that it could be at.
+  claim every watts in @unconfirmed { watts <= @counted }
+  claim match @confirmed {
+    some(watts) => watts <= @counted
+    none => @counted == @rating
+  }
+  claim if @is_settled { @confirmed == @counted and @unconfirmed.size == 0 }
+
+// `room` is the most that this heater can be raised to within the cap.
+fn Heater.order_for(self, wish: Wish, room: Int) -> Order {
+  // An earlier run may have left it anywhere, so even a low setting could turn it up.
+  if @confirmed is none { return :hold }
+
+  match wish {
+    :exactly(watts) => :set(min(min(watts, @rating), max(room, @counted)))
+    :at_most(watts) => if @is_settled and watts < @counted { :set(watts) } else { :hold }
+  }
+}
+
+spec fn watts_of(order: Order) -> [Watts] {
+  match order {
+    :hold => []
+    :set(watts) => [watts]
+  }
+}
+
+pub type Supply { pub readonly cap: Watts, pub readonly heaters: List<Heater> }
+
+// Until it's heard from, each heater is counted at its rating.
+pub fn Supply.new(cap: Watts, ratings: [Watts]) -> Supply {
+  claim result.cap == cap and result.heaters.size == ratings.size
+  claim every i, heater in result.heaters { heater.counted == ratings[i] }
+
+  Supply { cap, heaters: ratings.map(rating => Heater { rating, counted: rating }) }
+}
+
+pub fn Supply.total(self) -> Int { @heaters.sum(heater => heater.counted) }
+
+spec fn counted_total(heaters: [Heater]) -> Int { heaters.sum(heater => heater.counted) }
+
+// Returns the command to send to a heater, and counts it as obeyed if it's a rise.
+pub fn Supply.command(edit self, index: Size, wish: Wish) -> Command {
+  require index < @heaters.size
+  spec before = (old @heaters)[index]
+
+  // No command takes the total over the cap, or adds to a total that's over it already.
+  claim @cap == old @cap
+  claim counted_total(@heaters) <= max(@cap, counted_total(old @heaters))
+
+  // Sending a command frees no power, and the command is remembered until it's confirmed.
+  claim @heaters.size == (old @heaters).size
+  claim every i, heater in @heaters {
+    if i != index { identical(heater, (old @heaters)[i]) }
+  }
+
+  claim @heaters[index].counted >= before.counted
+  claim @heaters[index].unconfirmed == before.unconfirmed + watts_of(result.order)
+  claim @heaters[index].last_sent == result
+  claim if before.last_sent is some(earlier) { result.number > earlier.number }
+
+  // A wish that fits is granted in full, and none is exceeded.
+  claim if wish is :exactly(watts)
+      and before.confirmed is not none
+      and watts <= before.rating
+      and counted_total(old @heaters) - before.counted + watts <= @cap {
+    result.order == :set(watts)
+  }
+
+  claim if wish is :exactly(watts) and result.order is :set(sent) {
+    sent <= watts and sent <= before.rating
+  }
+
+  // `at_most` only ever turns a heater down, from a power that's known.
+  claim if wish is :at_most(watts) and result.order is :set(sent) {
+    sent == watts
+      and before.unconfirmed.size == 0
+      and before.confirmed is some(present)
+      and sent < present
+  }
+
+  room = @cap - (@total() - @heaters[index].counted)
+  heater = @heaters[index]
+  order = heater.order_for(wish, room)
+  command = Command { number: (heater.last_sent?.number else 0) + 1, order }
+  @heaters[index] = Heater {
+    ..heater,
+    counted: if order is :set(watts) { max(heater.counted, watts) } else { heater.counted },
+    last_sent: command,
+    is_settled: false,
+    unconfirmed: proof_only(heater.unconfirmed + watts_of(order)),
+  }
+
+  command
+}
+
+// Takes a heater's word that it draws `watts` after command `number`. Returns false, and changes
+// nothing, unless that's its latest command, since a later one may yet turn it up.
+pub fn Supply.confirm(edit self, index: Size, number: Int, watts: Watts) -> Bool {
+  require index < @heaters.size
+
+  claim result == ((old @heaters)[index].last_sent?.number == number)
+  claim if result { @heaters[index].counted == watts } else { identical(self, old self) }
+  claim @cap == old @cap and @heaters.size == (old @heaters).size
+  claim every i, heater in @heaters {
+    if i != index { identical(heater, (old @heaters)[i]) }
+  }
+
+  claim @heaters[index].last_sent == (old @heaters)[index].last_sent
+
+  heater = @heaters[index]
+  if heater.last_sent?.number != number { return false }
+  @heaters[index] = Heater {
+    ..heater,
+    counted: watts,
+    confirmed: watts,
+    is_settled: true,
+    unconfirmed: proof_only([]),
+  }
+
+  true
+}
