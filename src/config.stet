@@ -3,7 +3,7 @@
 import json { Json }
 import settings
 import system
-import ./units { Celsius, Period, Watts }
+import ./units { Band, Celsius, Period, Watts }
 
 pub data Config {
   cap_watts: Watts,
@@ -23,6 +23,7 @@ pub data KilnConfig {
   sensor: system.Setting,
   heater: system.Setting,
   cooling: Schedule,
+  tuning: Tuning = Tuning {},
 } where rated_watts > 0, "rated_watts must be above 0"
 
 pub type Name = Text where is_name(it), "must be letters, digits, - and _"
@@ -42,6 +43,13 @@ fn is_schedule(steps: [CoolingStep]) -> Bool {
   steps.size > 0
     and steps.all(step => step.watts > 0)
     and every i in 1..steps.size { steps[i].watts < steps[i - 1].watts }
+}
+
+// How hard the thermostat steers. The defaults suit a kiln that takes hours to fire.
+pub data Tuning {
+  proportional_band: Band = 30,                    // the shortfall that calls for full power
+  integral_time: Period = Period { length: 10m },  // how soon a steady shortfall counts double
+  swing_time: Period = Period { length: 1m },      // the least time from off to full power, or back
 }
 
 pub Config is Json

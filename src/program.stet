@@ -1,6 +1,6 @@
 // A firing program, as the operator writes it.
 import json { Json }
-import ./units { Celsius, Period, Watts }
+import ./units { Band, Celsius, Period, Watts }
 
 // `reserve_watts` is the power that's set aside for the whole firing. It should be enough to hold
 // the hottest soak.
@@ -17,7 +17,6 @@ pub data Ramp { to: Celsius, per_hour: Rate, band: Band = 20 }
 pub data Soak { at: Celsius, band: Band, hold: Period }
 
 pub type Rate = Int where 1 <= it <= 1_000_000  // degrees per hour
-pub type Band = Int where 1 <= it <= 10_000     // degrees either way
 
 pub Program is Json
 pub Step is Json { tag = :member("type") }

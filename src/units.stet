@@ -7,6 +7,9 @@ pub type Watts = Int where 0 <= it <= 1_000_000_000
 // A temperature as the operator writes it, in whole degrees.
 pub type Celsius = Int where 0 <= it <= 10_000
 
+// How many degrees a kiln may be from its setpoint, either way.
+pub type Band = Int where 1 <= it <= 10_000
+
 // A length of time that the operator writes as text, such as "90s" or "1h30m".
 pub data Period { length: Duration } where length > 0s
 
