@@ -2,7 +2,9 @@
 // factory's, and are only there to keep a wild number from a file or a device out of the sums.
 import time
 
-pub type Watts = Int where 0 <= it <= 1_000_000_000
+pub const max_watts = 1_000_000_000
+
+pub type Watts = Int where 0 <= it <= max_watts
 
 // A temperature as the operator writes it, in whole degrees.
 pub type Celsius = Int where 0 <= it <= 10_000
