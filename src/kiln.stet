@@ -51,6 +51,13 @@ pub fn Kiln.is_off(self) -> Bool { @mode is :cooling(:off) }
 
 pub fn Kiln.is_waiting(self) -> Bool { @firing?.status == :waiting }
 
+pub fn Kiln.has_unfinished_firing(self) -> Bool { @firing?.status is some(:waiting | :running) }
+
+// Whether it would follow a change to its allowance at once.
+pub fn Kiln.can_be_steered(self, now: MonotonicTime) -> Bool {
+  @mode is :heating(_) and @sensor_is_fresh(now) and @heater_is_fresh(now)
+}
+
 // Whether it could start its firing now, if there were power for it.
 pub fn Kiln.is_ready(self, now: MonotonicTime) -> Bool {
   @is_waiting()
@@ -61,7 +68,7 @@ pub fn Kiln.is_ready(self, now: MonotonicTime) -> Bool {
 }
 
 pub fn Kiln.load(edit self, take firing: Firing, edit log: Journal) {
-  require @is_off() and firing.status is :waiting
+  require @is_off() and not @has_unfinished_firing() and firing.status is :waiting
 
   log.add(@config.name, firing.summary())
   @firing = firing

@@ -1,0 +1,150 @@
+// All the kilns and the supply that they share. It's told what the equipment said and what the time
+// is, and it never waits, so each call is one indivisible step.
+import ./config { Config }
+import ./firing { Firing }
+import ./journal { Journal }
+import ./kiln { Kiln }
+import ./program { Misfit, Program }
+import ./sharing { Need }
+import ./supply { Command, Supply }
+import ./units { Reading, Watts }
+
+// A kiln and its heater have the same index, which is their position in the config.
+pub type Supervisor { kilns: List<Kiln>, supply: Supply, log: Journal, next_id: Int = 1 }
+
+pub fn Supervisor.new(factory: Config) -> Supervisor {
+  Supervisor {
+    kilns: factory.kilns.map(config => Kiln.new(config, factory)),
+    supply: Supply.new(factory.cap_watts, factory.kilns.map(config => config.rated_watts)),
+    log: Journal.new(),
+  }
+}
+
+pub type Refusal = no_such_kiln | has_firing | not_off | has_no_firing | misfit(Misfit)
+
+pub fn Refusal.message(self) -> Text {
+  match self {
+    :no_such_kiln => "there's no kiln of that name"
+    :has_firing => "the kiln has a firing already"
+    :not_off => "the kiln's heater hasn't confirmed that it's off"
+    :has_no_firing => "the kiln has no firing to cancel"
+    :misfit(misfit) => misfit.message
+  }
+}
+
+fn Supervisor.find(self, name: Str) -> Size {
+  @kilns.find_where(kiln => kiln.config.name == name) else fail Refusal.no_such_kiln
+}
+
+// Queues a firing for a kiln that has been loaded, and returns its id.
+pub fn Supervisor.queue(edit self, name: Str, program: Program) -> Int {
+  edit kiln = @kilns[@find(name)]
+  if kiln.has_unfinished_firing() { fail Refusal.has_firing }
+  if not kiln.is_off() { fail Refusal.not_off }
+  if program.misfit(kiln.config.max_celsius, kiln.config.rated_watts, @supply.cap) is some(why) {
+    fail Refusal.misfit(why)
+  }
+
+  kiln.load(Firing { id: @next_id, program }, edit @log)
+  @next_id += 1
+  @next_id - 1
+}
+
+pub fn Supervisor.cancel(edit self, name: Str) {
+  edit kiln = @kilns[@find(name)]
+  if not kiln.has_unfinished_firing() { fail Refusal.has_no_firing }
+  kiln.end(:failed(:canceled), edit @log)
+}
+
+pub fn Supervisor.sense(edit self, index: Size, poll: Reading?, now: MonotonicTime) {
+  @kilns[index].sense(poll, now, edit @log)
+}
+
+// Returns the next command for a kiln's heater.
+pub fn Supervisor.command(edit self, index: Size, now: MonotonicTime) -> Command {
+  @supply.command(index, @kilns[index].wish(now))
+}
+
+// Takes a heater's reply: it draws `watts`, after command `number`.
+pub fn Supervisor.confirm(edit self, index: Size, number: Int, watts: Watts, now: MonotonicTime) {
+  if not @supply.confirm(index, number, watts) { return }
+  is_too_high = @supply.heaters[index].last_sent?.order is some(:set(told)) and watts > told
+  @kilns[index].hear(watts, not is_too_high, now, edit @log)
+}
+
+// Does what time alone calls for. It should be called about once a second.
+pub fn Supervisor.tick(edit self, now: MonotonicTime) {
+  for edit kiln in @kilns { kiln.watch(now, edit @log) }
+  @start_firings(now)
+  @share_among_firings(now)
+  @share_among_cooling(now)
+}
+
+fn Supervisor.indexes_where(self, test: fn(Kiln) -> Bool) -> List<Size> {
+  var indexes = List<Size>()
+  for index, kiln in @kilns {
+    if test(kiln) { indexes.push(index) }
+  }
+
+  indexes
+}
+
+// The power that a kiln can't be asked to give up, because it's cooling or out of touch.
+fn Supervisor.tied_up(self, index: Size, now: MonotonicTime) -> Watts {
+  if @kilns[index].can_be_steered(now) { 0 } else { @supply.heaters[index].counted }
+}
+
+// A kiln whose equipment is down is passed over, and keeps its place.
+fn Supervisor.start_firings(edit self, now: MonotonicTime) {
+  var free: Int = @supply.cap
+  for index, kiln in @kilns {
+    reserve = if kiln.mode is :heating(run) { run.reserve } else { 0 }
+    free -= max(reserve, @tied_up(index, now))
+  }
+
+  ready = @indexes_where(kiln => kiln.is_ready(now)).sorted_by(index => @firing_at(index).id)
+  reserves = ready.map(index => @firing_at(index).program.reserve_watts)
+  for index in ready[..sharing.count_that_start(free, reserves)] {
+    @kilns[index].start(now, edit @log)
+  }
+}
+
+fn Supervisor.firing_at(self, index: Size) -> read Firing {
+  @kilns[index].firing else panic("the caller chose a kiln that has a firing")
+}
+
+fn Supervisor.run_at(self, index: Size) -> read kiln.Run {
+  :heating(run) = @kilns[index].mode else panic("the caller chose a kiln that's heating")
+  run
+}
+
+fn Supervisor.share_among_firings(edit self, now: MonotonicTime) {
+  tied = List.filled_by(@kilns.size, index => @tied_up(index, now))
+  order = @indexes_where(kiln => kiln.mode is :heating(_))
+    .sorted_by(index => (@run_at(index).started, @firing_at(index).id))
+  needs = order.map(index => Need {
+    reserve: max(@run_at(index).reserve - tied[index], 0),
+    demand: max(@run_at(index).thermostat.demand() - tied[index], 0),
+  })
+
+  for position, share in sharing.allowances(max(@supply.cap - tied.sum(), 0), needs) {
+    index = order[position]
+    @kilns[index].allowance = tied[index] + share
+  }
+}
+
+// Cooling kilns keep what they draw, unless their heaters' own reports add up to more than the cap,
+// as after a restart under a lower one. Then the cap comes before the tiles. Quiet heaters are
+// served first, since only the others can be turned down.
+fn Supervisor.share_among_cooling(edit self, now: MonotonicTime) {
+  order = @indexes_where(kiln => kiln.mode is :cooling(_))
+    .sorted_by(index => @kilns[index].heater_is_fresh(now))
+  needs = order.map(index => {
+    reported = @supply.heaters[index].confirmed else 0
+    Need { reserve: reported, demand: reported }
+  })
+
+  for position, share in sharing.allowances(@supply.cap, needs) {
+    @kilns[order[position]].allowance = share
+  }
+}
