@@ -1,10 +1,19 @@
 // These tests run the real main on a simulated machine.
-import server/scenarios { CommandResult, run_command, write_file }
+import server/scenarios { CommandResult, HostProcess, run_command, start_command, wait, write_file }
+import ./floor { Floor, Ovens }
 
 const demo_config: [u8] = embed "../demo/factory.json"
 
+with Floor = Ovens.new()
+
 fn with_tool(scene: fn()) {
-  scenarios.run(main, autostart: false, files: [("factory.json", demo_config)], scene)
+  scenarios.run(
+    main,
+    autostart: false,
+    files: [("factory.json", demo_config)],
+    beside: floor.serve,
+    scene,
+  )
 }
 
 test "a good config is summed up" with scenarios {
@@ -34,5 +43,50 @@ test "a slip in the config is refused, with its reason" with scenarios {
     write_file("factory.json", demo_config.replace(slip.right, slip.wrong))
     result = run_command("check --config factory.json")
     expect result.exit_code == 2 and result.stderr.contains(slip.message)
+  })
+}
+
+fn start_supervisor() -> HostProcess {
+  process = start_command("run --config factory.json")
+  wait(2s)
+  process
+}
+
+test "heaters that are found on are stepped down" with scenarios {
+  with_tool(() => {
+    Floor.set_watts(0, 30_000)
+    Floor.set_watts(1, 9000)
+    supervisor = start_supervisor()
+    wait(45s)
+    expect Floor.oven(0).history == [20_000, 10_000, 4000, 0]
+    expect Floor.oven(1).history == [4000, 0]
+    expect supervisor.stdout().contains("north: cooling at 10000 W")
+  })
+}
+
+test "a failing heater is retried, and holds up no other kiln" with scenarios {
+  fault = each(floor.Fault.deaf, :mute, :late, :garbled)
+  with_tool(() => {
+    for index in 0..2 { Floor.set_watts(index, 10_000) }
+    Floor.set_heater(0, fault)
+    supervisor = start_supervisor()
+    wait(40s)
+    expect Floor.oven(0).watts == 10_000 and Floor.oven(1).watts == 0
+    expect supervisor.stdout().count("north: heater is failing") == 1
+    expect not supervisor.stdout().contains("\u{1b}")
+
+    Floor.set_heater(0, :ok)
+    wait(30s)
+    expect Floor.oven(0).history == [4000, 0]
+    expect supervisor.stdout().contains("north: heater is back")
+  })
+}
+
+test "the kilns are still looked after when nobody reads the log" with scenarios {
+  with_tool(() => {
+    Floor.set_watts(0, 10_000)
+    start_supervisor().close_output()
+    wait(30s)
+    expect Floor.oven(0).history == [4000, 0]
   })
 }

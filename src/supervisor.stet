@@ -72,6 +72,12 @@ pub fn Supervisor.confirm(edit self, index: Size, number: Int, watts: Watts, now
   @kilns[index].hear(watts, not is_too_high, now, edit @log)
 }
 
+pub fn Supervisor.note(edit self, subject: Str, event: Str) { @log.add(subject, event) }
+
+pub fn Supervisor.has_news(self) -> Bool { not @log.is_empty() }
+
+pub fn Supervisor.take_news(edit self) -> Text { @log.drain() }
+
 // Does what time alone calls for. It should be called about once a second.
 pub fn Supervisor.tick(edit self, now: MonotonicTime) {
   for edit kiln in @kilns { kiln.watch(now, edit @log) }

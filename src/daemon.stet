@@ -1,0 +1,84 @@
+// The tasks of a running supervisor. Each sensor and each heater has its own, so one that has gone
+// quiet delays nothing else.
+import error
+import io
+import settings
+import tasks
+import ./config { Config, Wiring }
+import ./equipment { Link }
+import ./journal
+import ./plant { Plant }
+import ./supervisor { Supervisor }
+
+const poll_interval = 1s
+
+pub fn run(factory: Config, wiring: [Wiring]) {
+  run_number = Clock.now().ms()
+  with Plant = Supervisor.new(factory) {
+    Plant.note("supervisor", "started, with a cap of {factory.cap_watts} W")
+    _ = tasks.all(
+      keep_time,
+      print_log,
+      () => tasks.each_index(
+        wiring.size,
+        i => watch_sensor(i, factory.kilns[i].name, wiring[i].sensor),
+      ),
+      () => tasks.each_index(
+        wiring.size,
+        i => drive_heater(i, factory.kilns[i].name, wiring[i].heater, run_number),
+      ),
+    )
+  }
+}
+
+fn keep_time() {
+  while tasks.sleep(poll_interval) is :woke { Plant.tick(Clock.monotonic()) }
+}
+
+fn watch_sensor(index: Size, kiln: Str, address: settings.Peer) {
+  var number = 0
+  poll(kiln, "sensor", address, (edit link) => {
+    number += 1
+    reading = link.read(number) catch e {
+      Plant.sense(index, none, Clock.monotonic())
+      fail e
+    }
+
+    Plant.sense(index, reading, Clock.monotonic())
+  })
+}
+
+// A retry is a new command, worked out afresh, since the last one may be out of date by then.
+fn drive_heater(index: Size, kiln: Str, address: settings.Peer, run_number: Int) {
+  poll(kiln, "heater", address, (edit link) => {
+    command = Plant.command(index, Clock.monotonic())
+    watts = link.send(run_number, command)
+    Plant.confirm(index, command.number, watts, Clock.monotonic())
+  })
+}
+
+// Has one exchange after another with a device until the task is canceled, and never gives up on
+// it. It logs when the device begins to fail, and when it's back.
+fn poll(kiln: Str, device: Str, address: settings.Peer, exchange: fn(edit Link) fails error.Error) {
+  var link = Link.new(address), was_failing = false
+  loop {
+    {
+      link.connect()
+      exchange(edit link)
+      if replace(edit was_failing, false) { Plant.note(kiln, "{device} is back") }
+    } catch e {
+      link.disconnect()
+      if tasks.is_canceled() { return }
+      if not replace(edit was_failing, true) { Plant.note(kiln, "{device} is failing: {e}") }
+    }
+
+    if tasks.sleep(poll_interval) is not :woke { return }
+  }
+}
+
+// The kilns matter more than the log, so output that can't be written is dropped.
+fn print_log() {
+  while journal.added.wait_until(forever, () => Plant.has_news()) {
+    io.write_stdout(Plant.take_news()) catch _ {}
+  }
+}

@@ -1,0 +1,4 @@
+// The one Supervisor that all the tasks share.
+import ./supervisor { Supervisor }
+
+pub shared port Plant = Supervisor { sense, command, confirm, tick, note, has_news, take_news }
