@@ -5,6 +5,7 @@ import io
 import settings
 import tasks
 import ./config { Config, Wiring }
+import ./control
 import ./equipment { Link }
 import ./journal
 import ./plant { Plant }
@@ -12,13 +13,15 @@ import ./supervisor { Supervisor }
 
 const poll_interval = 1s
 
-pub fn run(factory: Config, wiring: [Wiring]) {
+pub fn run(factory: Config, wiring: [Wiring], folder: Path) {
+  listener = control.listen(folder)
   run_number = Clock.now().ms()
   with Plant = Supervisor.new(factory) {
     Plant.note("supervisor", "started, with a cap of {factory.cap_watts} W")
     _ = tasks.all(
       keep_time,
       print_log,
+      () => control.serve(listener),
       () => tasks.each_index(
         wiring.size,
         i => watch_sensor(i, factory.kilns[i].name, wiring[i].sensor),

@@ -1,28 +1,39 @@
 // kilns: takes tile kilns through their firing programs, under one power cap.
 import cli
 import io
+import json
 import settings
 import system
 import ./config { Config }
+import ./control { Request }
 import ./daemon
+import ./program { Program }
 
 // Supervises tile kilns under one power cap.
 type Command =
-  | check(Check)  // check a config file, and touch no equipment
-  | run(Run)      // supervise the kilns
+  | check(Check)              // check a config file, and touch no equipment
+  | run(Run)                  // supervise the kilns
+  | queue(kiln: Text, Queue)  // queue a firing for a kiln that's loaded and shut
+  | cancel(kiln: Text, Ask)   // cancel a kiln's firing, and cool it if it had started
+  | status(Ask)               // show what each kiln is doing
 
 data Check { config: cli.File }
-data Run { config: cli.File }
+data Run { config: cli.File, state: cli.File }
+data Queue { program: cli.File, state: cli.File }
+data Ask { state: cli.File }
 
 Command is cli.Cli
 Check is cli.Cli { config as "--config FILE" }
-Run is cli.Cli { config as "--config FILE" }
+Run is cli.Cli { config as "--config FILE", state as "--state FOLDER" }
+Queue is cli.Cli { program as "--program FILE", state as "--state FOLDER" }
+Ask is cli.Cli { state as "--state FOLDER" }
 
 fn load_config() -> Config {
   settings.load(() => {
     file = match cli.given<Command>() {
       :check(options) => options.config.path()
       :run(options) => options.config.path()
+      :queue(_, _) | :cancel(_, _) | :status(_) => panic("these commands have no config")
     }
 
     settings.read_json<Config>(file)
@@ -38,10 +49,36 @@ fn check_config() -> u8 {
   0
 }
 
-fn supervise() -> u8 {
+fn supervise(folder: Path) -> u8 {
   factory = load_config() catch e { return complain(2, "{e}") }
   wiring = factory.wiring() catch e { return complain(2, e.message) }
-  daemon.run(factory, wiring)
+  io.make_private_folders(folder) catch e { return complain(2, "{e}") }
+
+  // Two supervisors would each hand out the whole cap.
+  _lock = io.lock("{folder}/lock", 0s) catch e {
+    return complain(2, if e.reason is :busy { "another supervisor is running" } else { "{e}" })
+  }
+
+  daemon.run(factory, wiring, folder) catch e { return complain(2, "{e}") }
+  0
+}
+
+fn queue_firing(kiln: Text, options: Queue) -> u8 {
+  text = io.read(options.program.path()) catch e { return complain(2, "{e}") }
+  tiles = json.decode_strict<Program>(text) catch e { return complain(2, "{options.program}: {e}") }
+  ask(options.state.path(), :queue(kiln, tiles))
+}
+
+fn ask(folder: Path, request: Request) -> u8 {
+  reply = control.ask(folder, request) catch e {
+    return complain(3, "no answer from the supervisor: {e}")
+  }
+
+  match reply {
+    :ok(text) => Console.print(text)
+    :refused(reason) => return complain(1, reason)
+  }
+
   0
 }
 
@@ -53,6 +90,9 @@ fn main() -> u8 {
   command = cli.read<Command>("kilns") catch e { return cli.report(e) }
   match command {
     :check(_) => check_config()
-    :run(_) => supervise()
+    :run(options) => supervise(options.state.path())
+    :queue(kiln, options) => queue_firing(kiln, options)
+    :cancel(kiln, options) => ask(options.state.path(), :cancel(kiln))
+    :status(options) => ask(options.state.path(), :status)
   }
 }

@@ -1,8 +1,10 @@
 // These tests run the real main on a simulated machine.
+import tasks
 import server/scenarios { CommandResult, HostProcess, run_command, start_command, wait, write_file }
 import ./floor { Floor, Ovens }
 
 const demo_config: [u8] = embed "../demo/factory.json"
+const demo_program: [u8] = embed "../demo/tiles.json"
 
 with Floor = Ovens.new()
 
@@ -10,7 +12,7 @@ fn with_tool(scene: fn()) {
   scenarios.run(
     main,
     autostart: false,
-    files: [("factory.json", demo_config)],
+    files: [("factory.json", demo_config), ("tiles.json", demo_program)],
     beside: floor.serve,
     scene,
   )
@@ -47,7 +49,7 @@ test "a slip in the config is refused, with its reason" with scenarios {
 }
 
 fn start_supervisor() -> HostProcess {
-  process = start_command("run --config factory.json")
+  process = start_command("run --config factory.json --state state")
   wait(2s)
   process
 }
@@ -88,5 +90,105 @@ test "the kilns are still looked after when nobody reads the log" with scenarios
     start_supervisor().close_output()
     wait(30s)
     expect Floor.oven(0).history == [4000, 0]
+  })
+}
+
+fn queue(kiln: Str) -> CommandResult {
+  run_command("queue {kiln} --program tiles.json --state state")
+}
+
+fn status() -> Text { run_command("status --state state").stdout }
+
+fn becomes(time: Duration, text: Str) -> Bool {
+  for _ in 0..time / 2s {
+    if status().contains(text) { return true }
+    wait(2s)
+  }
+
+  false
+}
+
+test "three firings that are queued at once are all done, under a cap that suits two"
+    with scenarios {
+  with_tool(() => {
+    supervisor = start_supervisor()
+    names = ["north", "south", "east"]
+    expect tasks.map_index(3, i => queue(names[i])).all(result => result.exit_code == 0)
+    wait(10s)
+    expect status().count("running") == 2 and status().count("waiting") == 1
+
+    wait(5m)
+    expect status().count(" done") == 3 and status().ends_with("total: 0 W of 70000 W\n")
+    for index in 0..3 { expect Floor.oven(index).time_in_band >= 20s }
+    expect supervisor.stdout().contains("east: finished step 2 of 3")
+  })
+}
+
+test "of two operators who queue for one kiln at once, one is refused" with scenarios {
+  with_tool(() => {
+    _ = start_supervisor()
+    results = simulate(only: [], () => tasks.map_index(2, _ => queue("north")))
+    expect results.has(CommandResult { stdout: "firing 1 is queued for north\n" })
+    expect results.has(CommandResult {
+      exit_code: 1,
+      stderr: "kilns: the kiln has a firing already\n",
+    })
+  })
+}
+
+test "a sensor that's lost in a soak cools its kiln, and the other firing goes on" with scenarios {
+  fault = each(floor.Fault.deaf, :late, :garbled)
+  with_tool(() => {
+    _ = start_supervisor()
+    for kiln in ["north", "south"] { _ = queue(kiln) }
+    expect becomes(2m, "step 2 of 3, aiming at 200.0 C, 1")
+    Floor.set_sensor(0, fault)
+    wait(6s)
+    changes = Floor.oven(0).history.size
+    wait(80s)
+    expect Floor.oven(0).history[changes..] == [10_000, 4000, 0]
+    expect status().contains("north: no reading, 0 W, off; firing 1 failed: the sensor was lost")
+    expect status().contains("firing 2 done")
+  })
+}
+
+test "a heater that acts late never takes the total over the cap" with scenarios {
+  with_tool(() => {
+    _ = start_supervisor()
+    for kiln in ["north", "south", "east"] { _ = queue(kiln) }
+    for _ in 0..6 {
+      wait(6s)
+      Floor.set_heater(0, :late)
+      wait(4s)
+      Floor.set_heater(0, :ok)
+    }
+
+    expect becomes(5m, "firing 3 done")
+  })
+}
+
+test "a canceled firing is cooled, and the kiln can then be loaded again" with scenarios {
+  with_tool(() => {
+    _ = start_supervisor()
+    _ = queue("north")
+    wait(30s)
+    expect run_command("cancel north --state state").stdout == "north's firing is canceled\n"
+    expect queue("north").stderr.contains("hasn't confirmed that it's off")
+    expect becomes(1m, "off; firing 1 failed: it was canceled")
+    expect Floor.oven(0).history.last_items(3) == [10_000, 4000, 0]
+    expect queue("north").stdout == "firing 2 is queued for north\n"
+  })
+}
+
+test "each kind of mistake has its exit code" with scenarios {
+  with_tool(() => {
+    expect run_command("status --state state").exit_code == 3
+    _ = start_supervisor()
+    expect run_command("run --config factory.json --state state")
+      == CommandResult { exit_code: 2, stderr: "kilns: another supervisor is running\n" }
+    expect queue("west")
+      == CommandResult { exit_code: 1, stderr: "kilns: there's no kiln of that name\n" }
+    write_file("tiles.json", demo_program.replace("per_hour", "per_hr"))
+    expect queue("north").exit_code == 2
   })
 }

@@ -1,4 +1,15 @@
 // The one Supervisor that all the tasks share.
 import ./supervisor { Supervisor }
 
-pub shared port Plant = Supervisor { sense, command, confirm, tick, note, has_news, take_news }
+pub shared port Plant = Supervisor {
+  sense,
+  command,
+  confirm,
+  tick,
+  queue,
+  cancel,
+  status,
+  note,
+  has_news,
+  take_news,
+}

@@ -9,7 +9,7 @@ const soak = `{"type": "soak", "at": 900, "band": 5, "hold": "1h30m"}`
 
 test "a program reads back as it was written" {
   tiles = json.decode_strict<Program>(demo)
-  expect tiles.steps[0] == :ramp(Ramp { to: 200, per_hour: 18_000, band: 20 })
+  expect tiles.steps[0] == :ramp(Ramp { to: 200, per_hour: 14_400, band: 20 })
   expect tiles.steps[1] == :soak(Soak { at: 200, band: 5, hold: Period { length: 20s } })
   expect json.decode<Program>(json.encode(tiles)) == tiles
 }

@@ -5,6 +5,7 @@ import ./firing { Firing }
 import ./journal { Journal }
 import ./kiln { Kiln }
 import ./program { Misfit, Program }
+import ./report
 import ./sharing { Need }
 import ./supply { Command, Supply }
 import ./units { Reading, Watts }
@@ -37,7 +38,7 @@ fn Supervisor.find(self, name: Str) -> Size {
 }
 
 // Queues a firing for a kiln that has been loaded, and returns its id.
-pub fn Supervisor.queue(edit self, name: Str, program: Program) -> Int {
+pub fn Supervisor.queue(edit self, name: Str, program: Program) -> Int fails Refusal {
   edit kiln = @kilns[@find(name)]
   if kiln.has_unfinished_firing() { fail Refusal.has_firing }
   if not kiln.is_off() { fail Refusal.not_off }
@@ -50,7 +51,7 @@ pub fn Supervisor.queue(edit self, name: Str, program: Program) -> Int {
   @next_id - 1
 }
 
-pub fn Supervisor.cancel(edit self, name: Str) {
+pub fn Supervisor.cancel(edit self, name: Str) fails Refusal {
   edit kiln = @kilns[@find(name)]
   if not kiln.has_unfinished_firing() { fail Refusal.has_no_firing }
   kiln.end(:failed(:canceled), edit @log)
@@ -71,6 +72,8 @@ pub fn Supervisor.confirm(edit self, index: Size, number: Int, watts: Watts, now
   is_too_high = @supply.heaters[index].last_sent?.order is some(:set(told)) and watts > told
   @kilns[index].hear(watts, not is_too_high, now, edit @log)
 }
+
+pub fn Supervisor.status(self, now: MonotonicTime) -> Text { report.status(@kilns, @supply, now) }
 
 pub fn Supervisor.note(edit self, subject: Str, event: Str) { @log.add(subject, event) }
 

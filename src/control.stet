@@ -1,0 +1,67 @@
+// The operator's commands, which reach a running supervisor through a socket in its state folder.
+// Each connection has one line of JSON each way.
+import error
+import json { Json }
+import net
+import streams
+import system
+import tasks
+import ./plant { Plant }
+import ./program { Program }
+
+pub type Request = queue(kiln: Text, program: Program) | cancel(kiln: Text) | status
+pub type Reply = ok(Text) | refused(Text)
+
+Request is Json
+Reply is Json
+
+const timeout = 30s
+
+fn socket_in(folder: Path) -> Path { "{folder}/control.sock" }
+
+fn read_line(connection: net.Conn) -> Text {
+  var lines = streams.LineReader.new(system.no_limit)
+  if not connection.next_line(edit lines) { fail error.other("it hung up") }
+  lines.line().utf8_lossy()
+}
+
+pub fn ask(folder: Path, request: Request) -> Reply {
+  tasks.limit_waits(timeout, () => {
+    connection = net.connect_at(socket_in(folder))
+    connection.add("{json.encode(request)}\n")
+    json.try_decode<Reply>(read_line(connection)) else fail error.other("its reply makes no sense")
+  })
+}
+
+pub fn listen(folder: Path) -> net.Conn { net.listen_at(socket_in(folder)) }
+
+// Answers requests until the task is canceled.
+pub fn serve(listener: net.Conn) {
+  tasks.workers(
+    () => listener.next_client(),
+    client => {
+      // A client that has gone away can't be told anything.
+      tasks.limit_waits(timeout, () => answer(client)) catch _ {}
+    },
+  )
+}
+
+fn answer(client: net.Conn) {
+  reply: Reply = match json.try_decode<Request>(read_line(client)) {
+    some(request) => Reply.ok(carry_out(request)) catch refusal { :refused(refusal.message()) }
+    none => :refused("the request makes no sense")
+  }
+
+  client.add("{json.encode(reply)}\n")
+}
+
+fn carry_out(request: Request) -> Text {
+  match request {
+    :queue(kiln, program) => "firing {Plant.queue(kiln, program)} is queued for {kiln}"
+    :cancel(kiln) => {
+      Plant.cancel(kiln)
+      "{kiln}'s firing is canceled"
+    }
+    :status => Plant.status(Clock.monotonic())
+  }
+}
