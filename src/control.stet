@@ -6,16 +6,18 @@ import net
 import streams
 import system
 import tasks
+import ./journal
 import ./plant { Plant }
 import ./program { Program }
 
 pub type Request = queue(kiln: Text, program: Program) | cancel(kiln: Text) | status
-pub type Reply = ok(Text) | refused(Text)
+pub type Reply = ok(Text) | refused(Text) | not_saved(Text)
 
 Request is Json
 Reply is Json
 
 const timeout = 30s
+const save_timeout = 10s
 
 fn socket_in(folder: Path) -> Path { "{folder}/control.sock" }
 
@@ -48,20 +50,25 @@ pub fn serve(listener: net.Conn) {
 
 fn answer(client: net.Conn) {
   reply: Reply = match json.try_decode<Request>(read_line(client)) {
-    some(request) => Reply.ok(carry_out(request)) catch refusal { :refused(refusal.message()) }
+    some(request) => carry_out(request) catch refusal { :refused(refusal.message()) }
     none => :refused("the request makes no sense")
   }
 
   client.add("{json.encode(reply)}\n")
 }
 
-fn carry_out(request: Request) -> Text {
+fn carry_out(request: Request) -> Reply {
   match request {
-    :queue(kiln, program) => "firing {Plant.queue(kiln, program)} is queued for {kiln}"
+    :queue(kiln, program) => once_saved("firing {Plant.queue(kiln, program)} is queued for {kiln}")
     :cancel(kiln) => {
       Plant.cancel(kiln)
-      "{kiln}'s firing is canceled"
+      once_saved("{kiln}'s firing is canceled")
     }
-    :status => Plant.status(Clock.monotonic())
+    :status => :ok(Plant.status(Clock.monotonic()))
   }
+}
+
+fn once_saved(news: Str) -> Reply {
+  is_saved = journal.changed.wait_until(save_timeout, () => Plant.is_saved())
+  if is_saved { :ok(news) } else { :not_saved("{news}, but that isn't saved yet") }
 }

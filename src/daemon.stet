@@ -8,6 +8,7 @@ import ./config { Config, Wiring }
 import ./control
 import ./equipment { Link }
 import ./journal
+import ./ledger
 import ./plant { Plant }
 import ./supervisor { Supervisor }
 
@@ -15,12 +16,17 @@ const poll_interval = 1s
 
 pub fn run(factory: Config, wiring: [Wiring], folder: Path) {
   listener = control.listen(folder)
-  run_number = Clock.now().ms()
-  with Plant = Supervisor.new(factory) {
-    Plant.note("supervisor", "started, with a cap of {factory.cap_watts} W")
+  saved = ledger.load(folder)
+  run_number = saved.next_run(Clock.now())
+  with Plant = Supervisor.new(factory, saved, run_number) {
+    // The run's number should be saved before a heater sees it. But hot kilns can't wait for a full
+    // disk, so this goes on either way, and `keep_saved` tries again and reports it.
+    save(folder) catch _ {}
+
     _ = tasks.all(
       keep_time,
       print_log,
+      () => keep_saved(folder),
       () => control.serve(listener),
       () => tasks.each_index(
         wiring.size,
@@ -79,9 +85,33 @@ fn poll(kiln: Str, device: Str, address: settings.Peer, exchange: fn(edit Link) 
   }
 }
 
+fn save(folder: Path) {
+  snapshot = Plant.ledger()
+  snapshot.save(folder)
+  Plant.mark_saved(snapshot)
+}
+
+// A save has no time limit, since one that was given up on could land after the next.
+fn keep_saved(folder: Path) {
+  var was_failing = false
+  while journal.changed.wait_until(forever, () => not Plant.is_saved()) {
+    {
+      save(folder)
+      if replace(edit was_failing, false) { Plant.note("supervisor", "saving works again") }
+    } catch e {
+      if tasks.is_canceled() { return }
+      if not replace(edit was_failing, true) {
+        Plant.note("supervisor", "can't save, so no firing will start: {e}")
+      }
+
+      if tasks.sleep(poll_interval) is not :woke { return }
+    }
+  }
+}
+
 // The kilns matter more than the log, so output that can't be written is dropped.
 fn print_log() {
-  while journal.added.wait_until(forever, () => Plant.has_news()) {
+  while journal.changed.wait_until(forever, () => Plant.has_news()) {
     io.write_stdout(Plant.take_news()) catch _ {}
   }
 }

@@ -12,6 +12,8 @@ pub table Cause | message: Str {
   too_hot       | "the kiln went above its max_celsius"
   stalled       | "the kiln stayed out of band for too long"
   canceled      | "it was canceled"
+  interrupted   | "the supervisor stopped unexpectedly"
+  outdated      | "it doesn't fit the new config"
 }
 
 pub fn Firing.summary(self) -> Text {

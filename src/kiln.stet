@@ -18,6 +18,7 @@ pub data Run { reserve: Watts, started: MonotonicTime, progress: Progress, therm
 pub type Kiln {
   pub readonly config: KilnConfig,
   pub readonly firing: Firing? = none,
+  pub readonly is_saved: Bool = false,  // `firing` is on the disk as it is here
   pub readonly mode: Mode = :cooling(:asking),
   pub readonly latest: Reading? = none,
   pub allowance: Watts = max_watts,
@@ -61,6 +62,7 @@ pub fn Kiln.can_be_steered(self, now: MonotonicTime) -> Bool {
 // Whether it could start its firing now, if there were power for it.
 pub fn Kiln.is_ready(self, now: MonotonicTime) -> Bool {
   @is_waiting()
+    and @is_saved
     and @is_off()
     and @sensor_is_fresh(now)
     and @heater_is_fresh(now)
@@ -72,7 +74,33 @@ pub fn Kiln.load(edit self, take firing: Firing, edit log: Journal) {
 
   log.add(@config.name, firing.summary())
   @firing = firing
+  @is_saved = false
 }
+
+// Takes up what an earlier run saved. A firing that had started isn't resumed, since nobody knows
+// what the kiln has done since.
+pub fn Kiln.restore(edit self, saved: Firing, cap: Watts, edit log: Journal) {
+  require @firing is none
+
+  claim @firing?.id == saved.id and @mode is :cooling(_)
+  claim if @is_waiting() { saved.status is :waiting }
+  claim (@firing?.status == :done) == (saved.status is :done)
+
+  fits = saved.program.misfit(@config.max_celsius, @config.rated_watts, cap) is none
+  status: Status = match saved.status {
+    :running => :failed(:interrupted)
+    :waiting if not fits => :failed(:outdated)
+    :waiting | :done | :failed(_) => saved.status
+  }
+
+  firing = Firing { ..saved, status }
+  log.add(@config.name, "found {firing.summary()}")
+  @firing = firing
+  @is_saved = false
+}
+
+// The firing may have moved on while `on_disk` was being written.
+pub fn Kiln.mark_saved(edit self, on_disk: Firing?) { @is_saved = @firing == on_disk }
 
 pub fn Kiln.start(edit self, now: MonotonicTime, edit log: Journal) {
   require @is_ready(now)
@@ -89,6 +117,7 @@ pub fn Kiln.start(edit self, now: MonotonicTime, edit log: Journal) {
   })
 
   @firing = firing
+  @is_saved = false
 }
 
 // Ends a firing that's waiting or running, and does nothing to any other.
@@ -103,6 +132,7 @@ pub fn Kiln.end(edit self, outcome: Status, edit log: Journal) {
   log.add(@config.name, firing.summary())
   if @mode is :heating(_) { @mode = :cooling(:asking) }
   @firing = firing
+  @is_saved = false
 }
 
 // Gives a firing up if it can't safely go on.
@@ -151,7 +181,8 @@ pub fn Kiln.sense(edit self, poll: Reading?, now: MonotonicTime, edit log: Journ
     if usable is some(reading) and previous is some(earlier) {
       // Nothing is known about the time before that, so the thermostat doesn't act on it.
       elapsed = (reading.at - earlier.at).clamp(0s, fresh_for)
-      run.thermostat.update(run.progress.setpoint() - reading.temperature, elapsed, @allowance)
+      allowance = if @is_saved { @allowance } else { 0 }
+      run.thermostat.update(run.progress.setpoint() - reading.temperature, elapsed, allowance)
     }
 
     is_done = run.progress.is_done()
@@ -183,13 +214,17 @@ pub fn Kiln.wish(self, now: MonotonicTime) -> Wish {
     @firing?.status == :running and @latest is some(reading) and now - reading.at <= 5s
   }
 
+  // The disk says that a firing has started before it gets any heat, so a crash can't repeat it.
+  claim if result is :exactly(_) { @is_saved }
+
   // A cooling kiln follows its schedule, unless the cap leaves it less.
   claim if @mode is :cooling(cooling) and cooling.limit() is some(limit) {
     result == :at_most(min(limit, @allowance))
   }
 
   match @mode {
-    :heating(run) if @sensor_is_fresh(now) => :exactly(min(run.thermostat.demand(), @allowance))
+    :heating(run) if @is_saved and @sensor_is_fresh(now) =>
+      :exactly(min(run.thermostat.demand(), @allowance))
     :heating(_) => :at_most(max_watts)
     :cooling(cooling) => :at_most(min(cooling.limit() else max_watts, @allowance))
   }

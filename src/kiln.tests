@@ -26,7 +26,9 @@ fn soaking(top: Int = 1000) -> Bench {
   var bench = Bench { kiln: Kiln.new(config.kilns[0], config), log: Journal.new() }
   bench.run(1, top)
   bench.kiln.load(Firing { id: 1, program: ramp_and_soak(20_000, top, 10m) }, edit bench.log)
+  bench.kiln.mark_saved(copy bench.kiln.firing)
   bench.kiln.start(at(1), edit bench.log)
+  bench.kiln.mark_saved(copy bench.kiln.firing)
   bench.run(1, top)
   bench
 }

@@ -77,6 +77,7 @@ fn ask(folder: Path, request: Request) -> u8 {
   match reply {
     :ok(text) => Console.print(text)
     :refused(reason) => return complain(1, reason)
+    :not_saved(warning) => return complain(3, warning)
   }
 
   0

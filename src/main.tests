@@ -1,6 +1,9 @@
 // These tests run the real main on a simulated machine.
 import tasks
-import server/scenarios { CommandResult, HostProcess, run_command, start_command, wait, write_file }
+import server/scenarios {
+  CommandResult, DiskFault, HostProcess, kill, move_clock, power_loss, read_file, run_command,
+  set_disk_fault, start_command, wait, write_file,
+}
 import ./floor { Floor, Ovens }
 
 const demo_config: [u8] = embed "../demo/factory.json"
@@ -108,6 +111,13 @@ fn becomes(time: Duration, text: Str) -> Bool {
   false
 }
 
+// Returns partway through the soak, once the power has settled from the ramp's.
+fn wait_until_north_is_soaking() {
+  expect becomes(2m, "step 2 of 3")
+  wait(12s)
+  expect status().lines()[0].contains("step 2 of 3") and 10_000 < Floor.oven(0).watts <= 20_000
+}
+
 test "three firings that are queued at once are all done, under a cap that suits two"
     with scenarios {
   with_tool(() => {
@@ -141,7 +151,7 @@ test "a sensor that's lost in a soak cools its kiln, and the other firing goes o
   with_tool(() => {
     _ = start_supervisor()
     for kiln in ["north", "south"] { _ = queue(kiln) }
-    expect becomes(2m, "step 2 of 3, aiming at 200.0 C, 1")
+    wait_until_north_is_soaking()
     Floor.set_sensor(0, fault)
     wait(6s)
     changes = Floor.oven(0).history.size
@@ -190,5 +200,94 @@ test "each kind of mistake has its exit code" with scenarios {
       == CommandResult { exit_code: 1, stderr: "kilns: there's no kiln of that name\n" }
     write_file("tiles.json", demo_program.replace("per_hour", "per_hr"))
     expect queue("north").exit_code == 2
+  })
+}
+
+test "after a power cut a started firing is cooled, and a waiting one is fired" with scenarios {
+  with_tool(() => {
+    _ = start_supervisor()
+    for kiln in ["north", "south", "east"] { _ = queue(kiln) }
+    wait_until_north_is_soaking()
+    power_loss()
+    changes = Floor.oven(0).history.size
+    move_clock(-24h)
+
+    _ = start_supervisor()
+    expect becomes(5m, "firing 3 done")
+    expect Floor.oven(0).history[changes..] == [10_000, 4000, 0]
+    expect status().count("failed: the supervisor stopped unexpectedly") == 2
+    expect queue("north").stdout == "firing 4 is queued for north\n"
+  })
+}
+
+test "whatever fails, an accepted firing isn't forgotten, and none is fired twice" with scenarios {
+  with_tool(() => {
+    _ = start_supervisor()
+    was_accepted = simulate(() => {
+      result = queue("north")
+      wait(4s)
+      result.exit_code == 0
+    })
+
+    power_loss()
+    was_heated = not Floor.oven(0).history.is_empty()
+    _ = start_supervisor()
+    if was_accepted { expect status().contains("firing 1") }
+    if was_heated { expect status().contains("firing 1 failed") }
+  })
+}
+
+test "on a bad disk, hot kilns are looked after and no firing starts" with scenarios {
+  fault: DiskFault = each(:full, :stalled("state"))
+  with_tool(() => {
+    _ = start_supervisor()
+    _ = queue("north")
+    wait(4s)
+    set_disk_fault(fault)
+    expect queue("south").stderr
+      == "kilns: firing 2 is queued for south, but that isn't saved yet\n"
+    expect becomes(4m, "off; firing 1 done")
+    expect Floor.oven(1).history.is_empty()
+
+    set_disk_fault(:ok)
+    expect becomes(10s, "firing 2 running")
+  })
+}
+
+test "a restart on a full disk still cools the kilns" with scenarios {
+  with_tool(() => {
+    _ = start_supervisor()
+    kill()
+    Floor.set_watts(0, 10_000)
+    set_disk_fault(:full)
+    supervisor = start_supervisor()
+    wait(30s)
+    expect Floor.oven(0).history == [4000, 0] and supervisor.stdout().contains("can't save")
+  })
+}
+
+test "a restart checks the saved firings against the new config" with scenarios {
+  with_tool(() => {
+    Floor.set_sensor(0, :deaf)
+    _ = start_supervisor()
+    _ = queue("north")
+    kill()
+
+    write_file("factory.json", demo_config.replace("north", "west"))
+    renamed = run_command("run --config factory.json --state state")
+    expect renamed.exit_code == 2 and renamed.stderr.contains("no kiln north")
+
+    write_file("factory.json", demo_config.replace("1300", "150"))
+    _ = start_supervisor()
+    expect status().contains("firing 1 failed: it doesn't fit the new config")
+  })
+}
+
+test "a damaged file of firings is reported, and left as it is" with scenarios {
+  with_tool(() => {
+    write_file("state/firings.json", "not json")
+    result = run_command("run --config factory.json --state state")
+    expect result.exit_code == 2 and result.stderr.contains("is damaged")
+    expect read_file("state/firings.json") == "not json"
   })
 }

@@ -9,6 +9,9 @@ pub shared port Plant = Supervisor {
   queue,
   cancel,
   status,
+  is_saved,
+  ledger,
+  mark_saved,
   note,
   has_news,
   take_news,

@@ -1,9 +1,11 @@
 // All the kilns and the supply that they share. It's told what the equipment said and what the time
 // is, and it never waits, so each call is one indivisible step.
+import error
 import ./config { Config }
 import ./firing { Firing }
 import ./journal { Journal }
 import ./kiln { Kiln }
+import ./ledger { Ledger }
 import ./program { Misfit, Program }
 import ./report
 import ./sharing { Need }
@@ -11,14 +13,38 @@ import ./supply { Command, Supply }
 import ./units { Reading, Watts }
 
 // A kiln and its heater have the same index, which is their position in the config.
-pub type Supervisor { kilns: List<Kiln>, supply: Supply, log: Journal, next_id: Int = 1 }
+pub type Supervisor { kilns: List<Kiln>, supply: Supply, log: Journal, run: Int, next_id: Int }
 
-pub fn Supervisor.new(factory: Config) -> Supervisor {
-  Supervisor {
-    kilns: factory.kilns.map(config => Kiln.new(config, factory)),
-    supply: Supply.new(factory.cap_watts, factory.kilns.map(config => config.rated_watts)),
-    log: Journal.new(),
+pub fn Supervisor.new(factory: Config, saved: Ledger, run: Int) -> Supervisor {
+  var kilns = factory.kilns.map(config => Kiln.new(config, factory)), log = Journal.new()
+  log.add("supervisor", "started, with a cap of {factory.cap_watts} W")
+  for name, firing in saved.firings {
+    if edit kilns.first_where(kiln => kiln.config.name == name) is some(kiln) {
+      kiln.restore(firing, factory.cap_watts, edit log)
+    } else if firing.status is :waiting | :running {
+      // Its heater may be on, and wouldn't be counted.
+      fail error.other("the config has no kiln {name}, but its firing {firing.id} isn't finished")
+    }
   }
+
+  supply = Supply.new(factory.cap_watts, factory.kilns.map(config => config.rated_watts))
+  Supervisor { kilns, supply, log, run, next_id: saved.next_id }
+}
+
+pub fn Supervisor.is_saved(self) -> Bool { @kilns.all(kiln => kiln.is_saved) }
+
+pub fn Supervisor.ledger(self) -> Ledger {
+  var firings = Map<Text, Firing>()
+  for kiln in @kilns {
+    if kiln.firing is some(firing) { firings[kiln.config.name] = firing }
+  }
+
+  Ledger { run: @run, next_id: @next_id, firings }
+}
+
+pub fn Supervisor.mark_saved(edit self, on_disk: Ledger) {
+  for edit kiln in @kilns { kiln.mark_saved(on_disk.firings.get(kiln.config.name)) }
+  journal.changed.wake_all()
 }
 
 pub type Refusal = no_such_kiln | has_firing | not_off | has_no_firing | misfit(Misfit)

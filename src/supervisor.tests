@@ -19,7 +19,7 @@ data Works { supervisor: Supervisor, ovens: List<Oven>, cap: Watts, second: Int 
 
 fn works(cap: Watts, found_at: [Watts] = [0, 0, 0]) -> Works {
   var started = Works {
-    supervisor: Supervisor.new(factory(cap, found_at.size)),
+    supervisor: Supervisor.new(factory(cap, found_at.size), Ledger {}, 1),
     ovens: found_at.map(watts => Oven { watts }),
     cap,
   }
@@ -30,10 +30,16 @@ fn works(cap: Watts, found_at: [Watts] = [0, 0, 0]) -> Works {
 
 fn Works.total(self) -> Int { @ovens.sum(oven => oven.watts) }
 
+fn Works.save(edit self) {
+  if not @supervisor.is_saved() { @supervisor.mark_saved(@supervisor.ledger()) }
+}
+
 fn Works.run(edit self, time: Duration) {
   for _ in 0..time.seconds() {
     @second += 1
+    @save()
     @supervisor.tick(at(@second))
+    @save()
     for index in 0..@ovens.size { @play(index, at(@second)) }
   }
 }

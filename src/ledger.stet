@@ -1,0 +1,36 @@
+// What outlasts a restart. The heaters' power isn't here, since they're asked for it.
+import cores
+import error
+import io
+import json { Json }
+import ./firing { Firing }
+
+pub data Ledger {
+  run: Int = 0,  // the number that this run's heater commands carry
+  next_id: Int = 1,
+  firings: Map<Text, Firing> = Map(),  // each kiln's latest, by its name
+}
+
+pub Ledger is Json { is_saved = true }
+
+fn file_in(folder: Path) -> Path { "{folder}/firings.json" }
+
+pub fn load(folder: Path) -> Ledger {
+  file = file_in(folder)
+  text = io.read(file) catch io.Error { reason: :missing, .. } { return Ledger {} }
+  json.decode_saved<Ledger>(text) catch e { fail error.other("{file.display()} is damaged: {e}") }
+}
+
+// A disk that hangs holds up only the caller, and not the kilns.
+pub fn Ledger.save(self, folder: Path) {
+  text = json.encode(self)
+  cores.without_blocking(() => io.save(file_in(folder), text))
+}
+
+// Heaters ignore a run whose number is below one that they've seen. The saved number covers a clock
+// that was set back, and the clock covers a file that was lost.
+pub fn Ledger.next_run(self, now: Moment) -> Int {
+  claim result > @run and result >= now.ms()
+
+  max(@run + 1, now.ms())
+}
