@@ -3,6 +3,7 @@
 import error
 import io
 import settings
+import sockets
 import tasks
 import ./config { Config, Wiring }
 import ./control
@@ -13,8 +14,10 @@ import ./plant { Plant }
 import ./supervisor { Supervisor }
 
 const poll_interval = 1s
+const last_wait = 5s  // for the disk and the log, once the kilns are safe
 
-pub fn run(factory: Config, wiring: [Wiring], folder: Path) {
+// Runs until it's told to stop. Returns true if it left every heater off and everything saved.
+pub fn run(factory: Config, wiring: [Wiring], folder: Path, signals: sockets.SignalQueue) -> Bool {
   listener = control.listen(folder)
   saved = ledger.load(folder)
   run_number = saved.next_run(Clock.now())
@@ -23,21 +26,50 @@ pub fn run(factory: Config, wiring: [Wiring], folder: Path) {
     // disk, so this goes on either way, and `keep_saved` tries again and reports it.
     save(folder) catch _ {}
 
-    _ = tasks.all(
-      keep_time,
-      print_log,
-      () => keep_saved(folder),
-      () => control.serve(listener),
-      () => tasks.each_index(
-        wiring.size,
-        i => watch_sensor(i, factory.kilns[i].name, wiring[i].sensor),
-      ),
-      () => tasks.each_index(
-        wiring.size,
-        i => drive_heater(i, factory.kilns[i].name, wiring[i].heater, run_number),
-      ),
+    is_clean = tasks.cancel_when(
+      () => stop_when_told(signals),
+      () => {
+        _ = tasks.all(
+          keep_time,
+          print_log,
+          () => keep_saved(folder),
+          () => control.serve(listener),
+          () => tasks.each_index(
+            wiring.size,
+            i => watch_sensor(i, factory.kilns[i].name, wiring[i].sensor),
+          ),
+          () => tasks.each_index(
+            wiring.size,
+            i => drive_heater(i, factory.kilns[i].name, wiring[i].heater, run_number),
+          ),
+        )
+      },
     )
+
+    tasks.limit_waits(last_wait, print_news)
+    is_clean
   }
+}
+
+// The first signal begins the cooling, which takes as long as the schedules say. A second leaves at
+// once, for an operator who is about to start another supervisor or has cut the power by hand.
+fn stop_when_told(signals: sockets.SignalQueue) -> Bool {
+  _ = signals.next()
+  Plant.shut_down()
+  if not Plant.still_on().is_empty() {
+    Plant.note("supervisor", "will stop when these are off: {Plant.still_on().join(", ")}")
+  }
+
+  while not Plant.still_on().is_empty() {
+    if signals.next(wait: poll_interval) is not none {
+      Plant.note("supervisor", "stopped early, and these may be on: {Plant.still_on().join(", ")}")
+      return false
+    }
+  }
+
+  is_saved = journal.changed.wait_until(last_wait, () => Plant.is_saved())
+  Plant.note("supervisor", if is_saved { "stopped" } else { "stopped, with changes unsaved" })
+  is_saved
 }
 
 fn keep_time() {
@@ -109,9 +141,12 @@ fn keep_saved(folder: Path) {
   }
 }
 
-// The kilns matter more than the log, so output that can't be written is dropped.
 fn print_log() {
-  while journal.changed.wait_until(forever, () => Plant.has_news()) {
-    io.write_stdout(Plant.take_news()) catch _ {}
-  }
+  // Lines that have been taken are printed even if the shutdown comes meanwhile.
+  while journal.changed.wait_until(forever, () => Plant.has_news()) { as_cleanup(print_news) }
+}
+
+// The kilns matter more than the log, so output that can't be written is dropped.
+fn print_news() {
+  io.write_stdout(Plant.take_news()) catch _ {}
 }

@@ -12,6 +12,7 @@ pub table Cause | message: Str {
   too_hot       | "the kiln went above its max_celsius"
   stalled       | "the kiln stayed out of band for too long"
   canceled      | "it was canceled"
+  shut_down     | "the supervisor was shut down"
   interrupted   | "the supervisor stopped unexpectedly"
   outdated      | "it doesn't fit the new config"
 }

@@ -3,6 +3,7 @@ import cli
 import io
 import json
 import settings
+import sockets
 import system
 import ./config { Config }
 import ./control { Request }
@@ -59,8 +60,14 @@ fn supervise(folder: Path) -> u8 {
     return complain(2, if e.reason is :busy { "another supervisor is running" } else { "{e}" })
   }
 
-  daemon.run(factory, wiring, folder) catch e { return complain(2, "{e}") }
-  0
+  // A terminal that closes shouldn't spoil the firings.
+  is_clean = sockets.ignore_signals([:hup], () => {
+    sockets.receive_signals([:term, :int], signals => daemon.run(factory, wiring, folder, signals))
+  }) catch e {
+    return complain(2, "{e}")
+  }
+
+  if is_clean { 0 } else { 1 }
 }
 
 fn queue_firing(kiln: Text, options: Queue) -> u8 {

@@ -9,6 +9,8 @@ pub shared port Plant = Supervisor {
   queue,
   cancel,
   status,
+  shut_down,
+  still_on,
   is_saved,
   ledger,
   mark_saved,

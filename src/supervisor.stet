@@ -13,7 +13,14 @@ import ./supply { Command, Supply }
 import ./units { Reading, Watts }
 
 // A kiln and its heater have the same index, which is their position in the config.
-pub type Supervisor { kilns: List<Kiln>, supply: Supply, log: Journal, run: Int, next_id: Int }
+pub type Supervisor {
+  kilns: List<Kiln>,
+  supply: Supply,
+  log: Journal,
+  run: Int,
+  next_id: Int,
+  is_stopping: Bool = false,
+}
 
 pub fn Supervisor.new(factory: Config, saved: Ledger, run: Int) -> Supervisor {
   var kilns = factory.kilns.map(config => Kiln.new(config, factory)), log = Journal.new()
@@ -47,7 +54,7 @@ pub fn Supervisor.mark_saved(edit self, on_disk: Ledger) {
   journal.changed.wake_all()
 }
 
-pub type Refusal = no_such_kiln | has_firing | not_off | has_no_firing | misfit(Misfit)
+pub type Refusal = no_such_kiln | has_firing | not_off | has_no_firing | stopping | misfit(Misfit)
 
 pub fn Refusal.message(self) -> Text {
   match self {
@@ -55,6 +62,7 @@ pub fn Refusal.message(self) -> Text {
     :has_firing => "the kiln has a firing already"
     :not_off => "the kiln's heater hasn't confirmed that it's off"
     :has_no_firing => "the kiln has no firing to cancel"
+    :stopping => "the supervisor is shutting down"
     :misfit(misfit) => misfit.message
   }
 }
@@ -66,6 +74,7 @@ fn Supervisor.find(self, name: Str) -> Size {
 // Queues a firing for a kiln that has been loaded, and returns its id.
 pub fn Supervisor.queue(edit self, name: Str, program: Program) -> Int fails Refusal {
   edit kiln = @kilns[@find(name)]
+  if @is_stopping { fail Refusal.stopping }
   if kiln.has_unfinished_firing() { fail Refusal.has_firing }
   if not kiln.is_off() { fail Refusal.not_off }
   if program.misfit(kiln.config.max_celsius, kiln.config.rated_watts, @supply.cap) is some(why) {
@@ -81,6 +90,19 @@ pub fn Supervisor.cancel(edit self, name: Str) fails Refusal {
   edit kiln = @kilns[@find(name)]
   if not kiln.has_unfinished_firing() { fail Refusal.has_no_firing }
   kiln.end(:failed(:canceled), edit @log)
+}
+
+// Cools every kiln that's firing, and starts no more. Waiting firings are kept for the next run.
+pub fn Supervisor.shut_down(edit self) {
+  @is_stopping = true
+  for edit kiln in @kilns {
+    if kiln.mode is :heating(_) { kiln.end(:failed(:shut_down), edit @log) }
+  }
+}
+
+// The names of the kilns whose heaters haven't confirmed that they're off.
+pub fn Supervisor.still_on(self) -> List<Text> {
+  @kilns.filter_map(kiln => if kiln.is_off() { none } else { copy kiln.config.name })
 }
 
 pub fn Supervisor.sense(edit self, index: Size, poll: Reading?, now: MonotonicTime) {
@@ -110,7 +132,7 @@ pub fn Supervisor.take_news(edit self) -> Text { @log.drain() }
 // Does what time alone calls for. It should be called about once a second.
 pub fn Supervisor.tick(edit self, now: MonotonicTime) {
   for edit kiln in @kilns { kiln.watch(now, edit @log) }
-  @start_firings(now)
+  if not @is_stopping { @start_firings(now) }
   @share_among_firings(now)
   @share_among_cooling(now)
 }
