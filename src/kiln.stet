@@ -28,6 +28,9 @@ pub type Kiln {
 }
   claim (@mode is :heating(_)) == (@firing?.status == :running)
 
+  // A firing is timed against its own program.
+  claim if @mode is :heating(run) { @firing?.program.steps == run.progress.steps }
+
 pub fn Kiln.new(config: KilnConfig, factory: Config) -> Kiln {
   Kiln { config, lost_after: factory.lost_after.length, stall_after: factory.stall_after.length }
 }

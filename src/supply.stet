@@ -11,7 +11,9 @@ pub type Wish = exactly(Watts) | at_most(Watts)
 
 // `hold` leaves the power as it is, but it's confirmed like any other command.
 pub type Order = hold | set(Watts)
-pub data Command { number: Int, order: Order }
+
+// Only this module can make one, so none reaches a heater without being counted.
+pub type Command { pub readonly number: Int, pub readonly order: Order }
 
 pub type Heater {
   pub readonly rating: Watts,
