@@ -1,0 +1,106 @@
+#!/usr/bin/env python3
+"""Fires 100 kilns with the built program, $PROGRAM, on real sockets and in real time.
+
+The cap suits half of them, one loses its sensor, and nobody reads the log until the end.
+"""
+import asyncio
+import fcntl
+import json
+import os
+import pathlib
+import signal
+import subprocess
+import sys
+import time
+
+sys.dont_write_bytecode = True
+sys.path.insert(0, str(pathlib.Path(__file__).resolve().parent.parent / "demo"))
+import fake_kilns
+
+PROGRAM = os.environ["PROGRAM"]
+KILN_COUNT = 100
+CAP = 500_000
+
+kilns = [fake_kilns.Kiln() for _ in range(KILN_COUNT)]
+peak = 0
+
+
+def note_peak():
+    global peak
+    peak = max(peak, sum(kiln.watts for kiln in kilns))
+
+
+async def address_for(kiln):
+    server = await fake_kilns.listen(kiln, 0, note_peak)
+    return f"127.0.0.1:{server.sockets[0].getsockname()[1]}"
+
+
+async def write_files():
+    entries = [
+        {
+            "name": f"k{index}",
+            "rated_watts": 40_000,
+            "max_celsius": 1300,
+            "sensor": await address_for(kiln),
+            "heater": await address_for(kiln),
+            "cooling": [{"watts": 5000, "hold": "1s"}],
+            "tuning": {"proportional_band": 40, "integral_time": "10s", "swing_time": "2s"},
+        }
+        for index, kiln in enumerate(kilns)
+    ]
+    steps = [
+        {"type": "ramp", "to": 50, "per_hour": 36_000},
+        {"type": "soak", "at": 50, "band": 10, "hold": "3s"},
+    ]
+    config = {"cap_watts": CAP, "lost_after": "10s", "kilns": entries}
+    pathlib.Path("factory.json").write_text(json.dumps(config))
+    pathlib.Path("tiles.json").write_text(json.dumps({"reserve_watts": 10_000, "steps": steps}))
+
+
+async def command(*words):
+    arguments = [PROGRAM, *words, "--state", "state"]
+    return await asyncio.to_thread(subprocess.run, arguments, capture_output=True, text=True)
+
+
+async def wait_for_status(text, count):
+    deadline = time.monotonic() + 90
+    while (status := (await command("status")).stdout).count(text) != count:
+        assert time.monotonic() < deadline, f"expected {count} of {text!r} in:\n{status}"
+        await asyncio.sleep(0.2)
+    return status
+
+
+async def fire_them_all():
+    await wait_for_status(", off", KILN_COUNT)
+    for index in range(KILN_COUNT):
+        result = await command("queue", f"k{index}", "--program", "tiles.json")
+        assert result.returncode == 0, result.stderr
+        while index == 0 and kilns[0].has_sensor:
+            kilns[0].has_sensor = kilns[0].watts == 0
+            await asyncio.sleep(0.05)
+
+    await wait_for_status("firing 1 failed: the sensor was lost", 1)
+    await wait_for_status(" done", KILN_COUNT - 1)
+
+
+async def main():
+    await write_files()
+    supervisor = subprocess.Popen(
+        [PROGRAM, "run", "--config", "factory.json", "--state", "state"], stdout=subprocess.PIPE
+    )
+    try:
+        if hasattr(fcntl, "F_SETPIPE_SZ"):
+            fcntl.fcntl(supervisor.stdout, fcntl.F_SETPIPE_SZ, 4096)  # so that it fills up
+        await asyncio.wait_for(fire_them_all(), 240)
+        supervisor.send_signal(signal.SIGTERM)
+        log, _ = await asyncio.to_thread(supervisor.communicate, timeout=60)
+    finally:
+        supervisor.kill()
+
+    assert supervisor.returncode == 0, supervisor.returncode
+    assert CAP / 2 < peak <= CAP, peak
+    assert all(kiln.watts == 0 for kiln in kilns)
+    assert log.count(b" done\n") == KILN_COUNT - 1 and log.endswith(b"supervisor: stopped\n")
+
+
+asyncio.run(main())
