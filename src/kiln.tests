@@ -101,3 +101,21 @@ test "a firing's outcome is final" {
   bench.kiln.end(:failed(:canceled), edit bench.log)
   expect bench.status() == :done
 }
+
+test "readings that are stale by the time they arrive earn no soak time" {
+  var bench = soaking()
+  for second in 3..1000 {
+    late = Reading { temperature: 1_000_000, at: at(second) }
+    bench.kiln.sense(late, at(second + 6), edit bench.log)
+    bench.kiln.hear(0, true, at(second + 6), edit bench.log)
+  }
+
+  expect bench.status() == :failed(:sensor_lost)
+}
+
+test "a firing gets no heat until its start is saved" {
+  var bench = soaking()
+  bench.kiln.mark_saved(none)
+  bench.run(60, 990)
+  expect bench.watts == 0
+}

@@ -46,7 +46,7 @@ test "a slip in the config is refused, with its reason" with scenarios {
   slip = each(Slip.all)
   with_tool(() => {
     write_file("factory.json", demo_config.replace(slip.right, slip.wrong))
-    result = run_command("check --config factory.json")
+    result = run_command("{each("check", "run --state state")} --config factory.json")
     expect result.exit_code == 2 and result.stderr.contains(slip.message)
   })
 }
@@ -198,6 +198,9 @@ test "each kind of mistake has its exit code" with scenarios {
       == CommandResult { exit_code: 2, stderr: "kilns: another supervisor is running\n" }
     expect queue("west")
       == CommandResult { exit_code: 1, stderr: "kilns: there's no kiln of that name\n" }
+    expect run_command("cancel north --state state")
+      == CommandResult { exit_code: 1, stderr: "kilns: the kiln has no firing to cancel\n" }
+    expect run_command("queue north").exit_code == 2
     write_file("tiles.json", demo_program.replace("per_hour", "per_hr"))
     expect queue("north").exit_code == 2
   })

@@ -14,7 +14,8 @@ pub fn status(kilns: [Kiln], supply: Supply, now: MonotonicTime) -> Text {
     }
 
     doubt = if kiln.heater_is_fresh(now) { "" } else { " (unconfirmed)" }
-    text += "{kiln.config.name}: {temperature}, {supply.heaters[index].counted} W{doubt}, {activity(kiln)}"
+    power = "{supply.heaters[index].counted} W{doubt}"
+    text += "{kiln.config.name}: {temperature}, {power}, {activity(kiln)}"
     if kiln.firing is some(firing) { text += "; {firing.summary()}" }
     text += "\n"
   }
@@ -36,5 +37,6 @@ fn activity(kiln: Kiln) -> Text {
 fn position(run: Run) -> Text {
   progress = run.progress
   in_band = time.format_duration(progress.time_in_step.round_down(1s))
-  "step {progress.finished_steps + 1} of {progress.steps.size}, aiming at {degrees(progress.setpoint())}, {in_band} in band"
+  step = "step {progress.finished_steps + 1} of {progress.steps.size}"
+  "{step}, aiming at {degrees(progress.setpoint())}, {in_band} in band"
 }
