@@ -12,3 +12,21 @@
 4. A firing that has started isn't starved of power by one that came later.
 5. No load is fired twice, and no firing that was accepted is forgotten, even after a crash.
 6. After a shutdown or a restart, every kiln that was hot is cooled by its schedule.
+
+## Other rules
+- The cap comes before gradual cooling. If heaters report more than the cap between them, as after a restart under a lower one, they're cut to it at once.
+- A heater that hasn't answered since the start counts at its full rating for as long as that lasts, and a shutdown waits for it.
+- While a heater is quiet, its cooling doesn't move on to the next step.
+- A heater that reports more than it was told counts at what it reports, and fails its firing after `lost_after`.
+- A heater that's found on outside a firing is cooled by the schedule.
+- With no reading for 5 s, a firing's power is held. Once the sensor is lost, its coming back doesn't revive the firing.
+- A reading more than 50 degrees from the last good one counts as a failed poll, until the sensor has been lost.
+- A reading is dated by when it was asked for.
+- A firing's first ramp starts from the measured temperature.
+- A firing that's done is cooled by the schedule too. It's reported as done when its last step ends, while the kiln is still hot.
+- A waiting firing is passed over while its kiln's sensor or heater is down, and keeps its place. One that only lacks power is never overtaken.
+- A program is refused if it goes above its kiln's `max_celsius`, or reserves more than the kiln's rating or the cap. A waiting one fails at a restart if that has become so.
+- No firing starts while saving fails, but those that are running go on. A crash before a firing's end is saved has it reported as failed.
+- Only each kiln's latest firing is saved. Earlier ones are in the log alone.
+- The supervisor won't start if the saved firings are damaged, if one that's unfinished names a kiln that the config lacks, or if another supervisor has the state folder.
+- The log never holds up a kiln. Beyond 10,000 unread lines the oldest are dropped, and lines that can't be written are lost.

@@ -1,2 +1,67 @@
 # kilns
-Takes several tile kilns through their firing programs, under one power cap.
+Takes several tile kilns through their firing programs under one power cap. It times soaks by measured temperature, and steps a kiln's power down if its sensor fails.
+
+## Try it
+`stet build` writes the program to tmp/main. The demo has three toy kilns, and power for two.
+
+    python3 demo/fake_kilns.py demo/factory.json &
+    tmp/main check --config demo/factory.json
+    tmp/main run --config demo/factory.json --state data
+
+That prints a log of events. In another terminal:
+
+    tmp/main queue north --program demo/tiles.json --state data
+    tmp/main queue south --program demo/tiles.json --state data
+    tmp/main queue east --program demo/tiles.json --state data
+    tmp/main status --state data
+    tmp/main cancel south --state data
+
+Queue a firing only once its kiln is loaded and shut, since it starts as soon as there's power. A command exits with 1 if it's refused, 2 for a bad option or file, and 3 if the supervisor didn't answer or couldn't save the change. After a 3, look at `status`.
+
+## The config
+See demo/factory.json. Times are text, such as `"90s"` or `"1h30m"`. List every heater that's on the supply.
+
+| Field | Meaning |
+|-|-|
+| `cap_watts` | The most that all the kilns may draw together |
+| `lost_after` | How long a sensor or a heater may be quiet before its firing fails. 30s by default |
+| `stall_after` | How long a firing may stay out of band before it fails. 30m by default |
+| a kiln's `rated_watts`, `max_celsius` | Its ratings. A reading above `max_celsius` fails the firing |
+| a kiln's `sensor`, `heater` | Each one's HOST:PORT |
+| a kiln's `cooling` | Steps of falling `watts`, each with a time to `hold`. After the last, the heater is off |
+| a kiln's `tuning` | Optional: `proportional_band` (30 degrees), `integral_time` (10m), and `swing_time` (1m), the least time for the thermostat to go from off to full power or back |
+
+Cooling joins the schedule at the lowest step that covers the heater's power, and keeps that power for the step's time. A heater above the first step goes down to it at once. So make the high steps short: they may be run blind.
+
+## A program
+See demo/tiles.json. A `ramp` goes `to` a temperature at `per_hour` degrees, and waits while the kiln is more than `band` (20 by default) from its setpoint. A `soak` stays `at` the previous step's temperature until it has been within `band` for `hold` in all.
+
+`reserve_watts` is set aside for the firing, so make it enough to hold the hottest soak. Firings start in the order that they were queued, when their reserves fit. Power that isn't reserved is lent to running firings, oldest first, and is taken back when another starts.
+
+## Stopping and restarting
+SIGTERM or Ctrl-C fails the running firings, cools them, and exits with 0 once every heater has confirmed that it's off. That takes as long as the schedules do, so give a service manager no stop timeout. A second signal exits at once with 1, and leaves the heaters as they are. SIGHUP is ignored.
+
+On starting, it asks each heater for its power, and cools any that's on. A firing that was cut short is reported as failed, and waiting firings keep their places. **While no supervisor is running, nothing turns a heater down,** so have it restarted automatically, and fit each kiln with its own over-temperature cutout.
+
+## The equipment
+Each device is sent one line a second over TCP, and has two seconds to answer. Anything else is a failure, after which the supervisor reconnects and tries again. There's no authentication, so keep the devices on a network of their own.
+
+| To | Line | Answer |
+|-|-|-|
+| a sensor | `READ n` | `TEMP n 1012.5`, measured now, or `FAULT` |
+| a heater | `SET run n watts`, or `HOLD run n` to change nothing | `POWER run n watts` |
+
+A heater must ignore a command unless its `(run, n)` is above every one that it has seen, on any connection. It answers with the highest that it has seen, and the most that it will draw until its next command. It may draw less than it was told, but not more.
+
+## How sure it is
+**Proved**
+- No command takes the counted power over the cap, or adds to a count that's already over. A heater is counted at its rating until it first answers, and then at no less than its last confirmed power and every setting since. Only a reply to its latest command lowers that. This bounds the real power as long as the heaters keep to the protocol.
+- A soak ends exactly when its readings add up to its time, counting only gaps of at most 5 s between successive polls that were both in band. The call that ends a firing is given "done" only when every step of its own program has ended.
+- A kiln asks for more power only in a running firing, with a reading at most 5 s old, and once its start is marked as saved. A check of a kiln whose sensor has been quiet for `lost_after` always leaves it cooling.
+- The cooling rule holds each step for its time, from when the heater confirms it, and skips none on the way down. A command to cool never turns a heater up.
+- The sharing rule gives each firing its reserve if that fits beside those ahead of it, whatever the others demand.
+- A firing that was saved as started is never restored as waiting or done.
+
+**Only tested,** against played kilns, a simulated clock and failing disks, and with 100 toy kilns on real sockets: that the tasks call those rules on time and with the right facts, the protocol, ramp rates, the thermostat, which firings start and what power there is to share, saving, shutdown and restart.
+
+**Checked at run time:** the config, programs, and the range of each number that a device sends. A sensor that sticks at a believable value can't be told from a good one.
