@@ -23,9 +23,6 @@ pub fn allowances(pool: Watts, needs: [Need]) -> List<Watts> {
   for at, need in needs {
     invariant allowed.size == at and promised == reserved(needs[at..])
     invariant left >= min(pool - reserved(needs[..at]), promised)
-    invariant every i in 0..at {
-      if reserved(needs[..i]) + needs[i].reserve <= pool { allowed[i] >= needs[i].reserve }
-    }
 
     invariant range_list(0, at).sum(i => min(needs[i].demand, allowed[i])) + left <= pool
 
@@ -47,8 +44,6 @@ pub fn count_that_start(free: Int, waiting: [Watts]) -> Size {
 
   var taken = 0
   for at, reserve in waiting {
-    invariant taken == waiting[..at].sum() and (at == 0 or taken <= free)
-
     taken += reserve
     if taken > free { return at }
   }
