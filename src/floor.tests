@@ -11,12 +11,14 @@ pub type Fault = ok | deaf | mute | late | garbled
 // It holds 200 degrees on 18 kW.
 pub data Oven {
   degrees: F64 = 20.0,
+  peak: F64 = 20.0,
   watts: Int = 0,
   newest_command: (Int, Int) = (0, 0),
   sensor: Fault = :ok,
   heater: Fault = :ok,
-  time_in_band: Duration = 0s,  // within 5 degrees of 200
-  history: List<Int> = [],      // each power that it has been at
+  time_in_band: Duration = 0s,           // within 5 degrees of 200
+  history: List<Int> = [],               // each power that it has been at
+  changed_at: List<MonotonicTime> = [],  // when each of those began
 }
 
 pub type Ovens { ovens: List<Oven> = List.filled(3, Oven {}), updated: MonotonicTime? = none }
@@ -39,6 +41,7 @@ fn Ovens.catch_up(edit self, now: MonotonicTime) {
   for edit oven in @ovens {
     settled = 20.0 + F64(oven.watts) / 100.0
     oven.degrees = settled + (oven.degrees - settled) * (-elapsed.float_seconds() / 30.0).exp()
+    oven.peak = max(oven.peak, oven.degrees)
     if 195.0 <= oven.degrees <= 205.0 { oven.time_in_band += elapsed }
   }
 }
@@ -59,6 +62,7 @@ pub fn Ovens.answer(edit self, index: Int, line: Str) -> Text {
     if words is ["SET", _, _, watts] and number(watts) != oven.watts {
       oven.watts = number(watts)
       oven.history.push(oven.watts)
+      oven.changed_at.push(Clock.monotonic())
     }
   }
 

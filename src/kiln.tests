@@ -1,21 +1,29 @@
+import ./config { CoolingStep }
 import ./samples { at, factory, ramp_and_soak }
+import ./units { Millidegrees, Period }
 
 // A kiln with its log and a clock. Its heater obeys at once.
 data Bench { kiln: Kiln, log: Journal, second: Int = 0, watts: Watts = 0 }
 
-fn Bench.run(edit self, seconds: Int, degrees: Int?, heater_answers: Bool = true) {
-  for _ in 0..seconds {
-    @second += 1
-    now = at(@second)
-    @kiln.sense(degrees.map(d => Reading { temperature: d * 1000, at: now }), now, edit @log)
-    if not heater_answers { continue }
-    @watts = match @kiln.wish(now) {
-      :exactly(watts) => watts
-      :at_most(watts) => min(watts, @watts)
-    }
+// One second, in which the sensor is polled and then the heater.
+fn Bench.poll(edit self, reading: Millidegrees?, heater_answers: Bool = true) {
+  @second += 1
+  now = at(@second)
+  @kiln.sense(reading.map(temperature => Reading { temperature, at: now }), now, edit @log)
+  if heater_answers { @command() }
+}
 
-    @kiln.hear(@watts, true, now, edit @log)
+fn Bench.command(edit self) {
+  @watts = match @kiln.wish(at(@second)) {
+    :exactly(watts) => watts
+    :at_most(watts) => min(watts, @watts)
   }
+
+  @kiln.hear(@watts, true, at(@second), edit @log)
+}
+
+fn Bench.run(edit self, seconds: Int, degrees: Int?, heater_answers: Bool = true) {
+  for _ in 0..seconds { @poll(degrees.map(d => d * 1000), heater_answers) }
 }
 
 fn Bench.status(self) -> Status? { @kiln.firing?.status }
@@ -118,4 +126,81 @@ test "a firing gets no heat until its start is saved" {
   bench.kiln.mark_saved(none)
   bench.run(60, 990)
   expect bench.watts == 0
+}
+
+// Returns how many early ends have been logged since the last call.
+fn Bench.early_ends(edit self) -> Int {
+  @log.drain().count("k0: still warming, so this cooling step ends early\n")
+}
+
+// Gives a reading each second, and expects the heater to be at `watts` after each.
+fn Bench.stays_at(edit self, watts: Watts, readings: [Millidegrees]) {
+  for reading in readings {
+    @poll(reading)
+    expect @watts == watts
+  }
+}
+
+// A kiln at a start, whose heater has just confirmed `watts`.
+fn found_at(watts: Watts) -> Bench {
+  config = factory(70_000, 1)
+  cooling = [
+    CoolingStep { watts: 30_000, hold: Period { length: 30s } },
+    CoolingStep { watts: 5000, hold: Period { length: 10s } },
+  ]
+
+  kiln = Kiln.new(KilnConfig { ..config.kilns[0], max_celsius: 180, cooling }, config)
+  var bench = Bench { kiln, log: Journal.new(), watts }
+  bench.command()
+  bench
+}
+
+test "just over 5 degrees ends a step, and the next has its own start and its whole time" {
+  var bench = found_at(25_000)
+  bench.stays_at(25_000, [150_000, 153_000, 155_000, 155_000])
+  bench.stays_at(5000, [155_100])
+  bench.stays_at(5000, [158_000, 161_000, 163_000])
+  bench.stays_at(5000, List.filled_by(7, n => 162_000 - 1000 * n))
+  bench.stays_at(0, [155_000])
+  expect bench.early_ends() == 1
+}
+
+test "the heater goes off if the last step warms the kiln too" {
+  var bench = found_at(25_000)
+  bench.stays_at(25_000, [150_000, 153_000, 155_000, 155_000])
+  bench.stays_at(5000, [155_100, 158_000, 161_000])
+  bench.stays_at(0, [163_100])
+  expect bench.early_ends() == 2
+}
+
+test "a reading that jumps ends no step" {
+  var bench = found_at(25_000)
+  bench.stays_at(25_000, [150_000, 400_000])
+  bench.stays_at(25_000, List.filled(28, 150_000))
+  bench.stays_at(5000, [150_000])
+  expect bench.early_ends() == 0
+}
+
+// Starts a soak at 150 degrees, and shows the kiln as cold until it has `watts`.
+fn Bench.fire(edit self, watts: Watts) {
+  @run(1, 150)
+  @kiln.load(Firing { id: 1, program: ramp_and_soak(watts, 150, 10s) }, edit @log)
+  @kiln.mark_saved(copy @kiln.firing)
+  @kiln.start(at(@second), edit @log)
+  @kiln.mark_saved(copy @kiln.firing)
+  @kiln.allowance = watts
+  @run(1, 150)
+  @run(60, 120)
+  expect @watts == watts and @status() == :running
+}
+
+test "a sensor that was lost in the firing ends no step when it comes back" {
+  var bench = found_at(0)
+  bench.fire(25_000)
+  bench.run(31, none)
+  expect bench.status() == :failed(:sensor_lost)
+  bench.stays_at(25_000, List.filled_by(30, n => 120_000 + 3000 * n))
+  bench.stays_at(5000, List.filled_by(11, n => 210_000 + 3000 * n))
+  bench.stays_at(0, [243_000])
+  expect bench.early_ends() == 0
 }

@@ -336,3 +336,86 @@ test "a hangup doesn't disturb a firing" with scenarios {
     expect becomes(3m, "firing 1 done")
   })
 }
+
+// North alone. Its first cooling step covers enough power to take it far above its maximum.
+const hot_config = """
+  \{"cap_watts": 70000, "kilns": [\{
+    "name": "north", "rated_watts": 40000, "max_celsius": 180,
+    "sensor": "127.0.0.1:7001", "heater": "127.0.0.1:7002",
+    "cooling": [\{"watts": 30000, "hold": "30s"}, \{"watts": 5000, "hold": "10s"}],
+    "tuning": \{"proportional_band": 20, "integral_time": "10s", "swing_time": "5s"}
+  }]}
+  """
+
+const steep_ramp = `{"reserve_watts":30000,"steps":[{"type":"ramp","to":150,"per_hour":14400}]}`
+
+fn with_hot_kiln(scene: fn()) {
+  with_tool(() => {
+    write_file("factory.json", hot_config)
+    write_file("tiles.json", steep_ramp)
+    scene()
+  })
+}
+
+test "a schedule that could warm its kiln is accepted, and a flat one isn't" with scenarios {
+  with_hot_kiln(() => {
+    accepted = CommandResult { stdout: "1 kiln, rated 40000 W in all, under a cap of 70000 W\n" }
+    expect run_command("check --config factory.json") == accepted
+
+    unsent = queue("north")
+    expect unsent.exit_code == 3 and unsent.stdout == "" and unsent.stderr.contains("supervisor")
+
+    steps = `{"watts": 30000, "hold": "30s"}, {"watts": 5000, "hold": "10s"}`
+    write_file("factory.json", hot_config.replace(steps, `{"watts": 40000, "hold": "2h"}`))
+    expect run_command("check --config factory.json") == accepted
+
+    write_file("factory.json", hot_config.replace("5000", "30000"))
+    flat = run_command("check --config factory.json")
+    expect flat.exit_code == 2 and flat.stdout == "" and flat.stderr.contains("fewer")
+  })
+}
+
+// North left its firing's power early, had the whole of the last step, and stayed under `degrees`.
+fn expect_one_early_end(supervisor: HostProcess, degrees: F64) {
+  oven = Floor.oven(0)
+  expect oven.peak < degrees
+  expect oven.history.last_items(3) is [last_firing_power, 5000, 0] and last_firing_power > 20_000
+  expect oven.changed_at.last_items(2) is [lowered, off] and 10s <= off - lowered <= 12s
+  expect supervisor.stdout().count("north: still warming, so this cooling step ends early\n") == 1
+}
+
+test "a firing that's done on a steep ramp isn't heated past its maximum" with scenarios {
+  with_hot_kiln(() => {
+    supervisor = start_supervisor()
+    _ = queue("north")
+    expect becomes(2m, "off; firing 1 done")
+    expect_one_early_end(supervisor, 180.0)
+  })
+}
+
+table Interruption | outcome: Str {
+  cancel           | "it was canceled"
+  shutdown         | "the supervisor was shut down"
+  crash            | "the supervisor stopped unexpectedly"
+}
+
+test "a steep ramp that's cut short doesn't go on heating the kiln" with scenarios {
+  interruption = each(Interruption.all)
+  with_hot_kiln(() => {
+    var supervisor = start_supervisor()
+    _ = queue("north")
+    while Floor.oven(0).degrees < 128.0 { wait(1s) }
+    match interruption {
+      :cancel => expect run_command("cancel north --state state").exit_code == 0
+      :shutdown => supervisor.signal(:term)
+      :crash => {
+        kill()
+        supervisor = start_supervisor()
+      }
+    }
+
+    wait(1m)
+    expect supervisor.stdout().contains("firing 1 failed: {interruption.outcome}")
+    expect_one_early_end(supervisor, 165.0)
+  })
+}
