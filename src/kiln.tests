@@ -141,8 +141,8 @@ fn Bench.stays_at(edit self, watts: Watts, readings: [Millidegrees]) {
   }
 }
 
-// A kiln at a start, whose heater has just confirmed `watts`.
-fn found_at(watts: Watts) -> Bench {
+// A kiln at a start, whose heater hasn't yet said that it's at `watts`.
+fn restarted(watts: Watts) -> Bench {
   config = factory(70_000, 1)
   cooling = [
     CoolingStep { watts: 30_000, hold: Period { length: 30s } },
@@ -150,7 +150,11 @@ fn found_at(watts: Watts) -> Bench {
   ]
 
   kiln = Kiln.new(KilnConfig { ..config.kilns[0], max_celsius: 180, cooling }, config)
-  var bench = Bench { kiln, log: Journal.new(), watts }
+  Bench { kiln, log: Journal.new(), watts }
+}
+
+fn found_at(watts: Watts) -> Bench {
+  var bench = restarted(watts)
   bench.command()
   bench
 }
@@ -203,4 +207,139 @@ test "a sensor that was lost in the firing ends no step when it comes back" {
   bench.stays_at(5000, List.filled_by(11, n => 210_000 + 3000 * n))
   bench.stays_at(0, [243_000])
   expect bench.early_ends() == 0
+}
+
+// What README.md says of cooling, for `restarted`'s kiln. Times are in seconds.
+data Model {
+  watts: Watts,
+  heard_at: Int,  // when the last good reading was asked for, or else the start
+  last_good: Int?,
+  steps_left: List<(Watts, Int)> = [(30_000, 30), (5000, 10)],
+  is_power_known: Bool = false,
+  confirmed_at: Int? = none,
+  start: Int? = none,
+  is_blind: Bool = false,
+  early_ends: Int = 0,
+}
+
+fn Model.end_step(edit self) {
+  @steps_left.remove(0)
+  @confirmed_at = none
+  @start = none
+}
+
+fn Model.sense(edit self, poll: Int?, asked_at: Int, now: Int) {
+  is_lost = now - @heard_at > 30
+  if is_lost { @is_blind = true }
+  temperature = poll else return
+  is_jump = @last_good is some(last) and (temperature - last).abs() > 50_000 and not is_lost
+  if is_jump or now - asked_at > 5 { return }
+  @last_good = temperature
+  @heard_at = asked_at
+
+  confirmed_at = @confirmed_at else return
+  if @is_blind or asked_at < confirmed_at { return }
+  start = @start else temperature
+  @start = start
+  if temperature - start > 5000 {
+    if now < confirmed_at + @steps_left[0].1 { @early_ends += 1 }
+    @end_step()
+  }
+}
+
+fn Model.command(edit self, now: Int) {
+  (limit, hold) = @steps_left.first() else (0, 0)
+  was_known = replace(edit @is_power_known, true)
+  if @watts > limit and not was_known { return }
+  @watts = min(@watts, limit)
+  if @watts == 0 { return }
+  confirmed_at = @confirmed_at else now
+  @confirmed_at = confirmed_at
+  if now >= confirmed_at + hold { @end_step() }
+}
+
+type Beginning = start | above_schedule | turned_on | done | canceled | shut_down | too_hot | blind
+
+// Returns a kiln that has just begun to cool, and the model of it.
+fn begin(beginning: Beginning) -> (Bench, Model) {
+  var bench = found_at(0)
+  if beginning is not :start | :above_schedule | :turned_on { bench.fire(25_000) }
+  match beginning {
+    :start | :above_schedule => bench = restarted(if beginning is :start { 25_000 } else { 40_000 })
+    :turned_on => {
+      // An earlier cooling was blind, which says nothing about this one.
+      bench = found_at(25_000)
+      bench.run(60, none)
+      bench.run(1, 150)
+      bench.watts = 25_000
+    }
+    :done => while bench.status() == :running { bench.poll(150_000, heater_answers: false) }
+    :canceled => bench.kiln.end(:failed(:canceled), edit bench.log)
+    :shut_down => bench.kiln.end(:failed(:shut_down), edit bench.log)
+    :too_hot => for degrees in [160, 181, 181] { bench.run(1, degrees, heater_answers: false) }
+    :blind => {
+      bench.run(30, none)
+      bench.poll(none, heater_answers: false)
+    }
+  }
+
+  expect bench.kiln.mode is :cooling(_)
+  latest = bench.kiln.latest
+  heard_at = if latest is some(reading) { (reading.at - at(0)).seconds() } else { 0 }
+  model = Model { watts: bench.watts, heard_at, last_good: latest?.temperature }
+  (bench, model)
+}
+
+// How a reading differs from the last good one.
+table Change   | millidegrees: Int? {
+  half_of_five | 2500
+  five         | 5000
+  least        | 1
+  steady       | 0
+  fall         | -2500
+  largest      | 50_000
+  jump_up      | 50_001
+  jump_down    | -50_001
+  fault        | none
+}
+
+// The seconds before a poll is sent, and until it's answered.
+table Pace    | pause: Int | delay: Int {
+  usual       | 1          | 0
+  slow        | 1          | 1
+  just_fresh  | 1          | 5
+  stale       | 1          | 6
+  long_pause  | 8          | 0
+  nearly_lost | 30         | 0
+  lost        | 31         | 0
+}
+
+// When the heater confirms a command, relative to the sensor's answer.
+type Turn = after | before | quiet
+type Polls = List<(Change, Pace?, Turn)> where it.size <= 20
+
+test "a step ends early when it has warmed a watched kiln, and only then" (polls: Polls) {
+  var (bench, model) = begin(each(Beginning.all))
+  for (change, drawn_pace, turn) in polls {
+    pace = drawn_pace else Pace.usual
+    asked_at = bench.second + pace.pause
+    bench.second = asked_at + pace.delay
+    if turn is :before {
+      bench.command()
+      model.command(bench.second)
+    }
+
+    poll = change.millidegrees.map(by => max((model.last_good else 150_000) + by, 0))
+    reading = poll.map(temperature => Reading { temperature, at: at(asked_at) })
+    bench.kiln.sense(reading, at(bench.second), edit bench.log)
+    model.sense(poll, asked_at, bench.second)
+    if turn is :after {
+      bench.command()
+      model.command(bench.second)
+    }
+
+    expect bench.watts == model.watts
+  }
+
+  expect bench.early_ends() == model.early_ends
 }
