@@ -1,19 +1,31 @@
 // Controlled cooling: a heater's way down the operator's schedule. It goes by what the heater
-// confirms and by the clock, so it needs no sensor, and a restart needs nothing saved.
+// confirms and by the clock, so it needs no sensor, and a restart needs nothing saved. If there are
+// readings, they cut short a step whose power is enough to go on heating the kiln.
 import ./config { CoolingStep }
-import ./units { Watts }
+import ./units { Millidegrees, Reading, Watts }
+
+// How many millidegrees a step may warm the kiln by.
+const max_warming = 5000
 
 pub type Cooling =
   | asking                  // the heater's power isn't known yet
   | lowering(limit: Watts)  // it hasn't confirmed this step yet
-  | holding(limit: Watts, until: MonotonicTime)
+  | holding(Hold)
   | off
+
+pub data Hold {
+  limit: Watts,
+  since: MonotonicTime,  // when the heater confirmed the step
+  until: MonotonicTime,
+  start_temperature: Millidegrees? = none,
+}
 
 // The most that the heater should draw, or none if it should be left as it is.
 pub fn Cooling.limit(self) -> Watts? {
   match self {
     :asking | :off => none
-    :lowering(limit) | :holding(limit, _) => limit
+    :lowering(limit) => limit
+    :holding(hold) => hold.limit
   }
 }
 
@@ -24,30 +36,35 @@ pub fn Cooling.next(self, schedule: [CoolingStep], watts: Watts, now: MonotonicT
   claim (result is :off) == (watts == 0)
 
   // A step is held for its time, and then left for a lower one.
-  claim if self is :holding(limit, until) and watts > 0 {
-    if now < until {
+  claim if self is :holding(hold) and watts > 0 {
+    if now < hold.until {
       result == self
     } else {
-      result is :lowering(lower) and (lower < limit or lower == 0)
+      result is :lowering(lower) and (lower < hold.limit or lower == 0)
     }
   }
 
-  claim if result is :holding(limit, until) and result != self {
-    watts <= limit
-      and any step in schedule { step.watts == limit and until == now + step.hold.length }
+  // Each step begins afresh, with its full time.
+  claim if result is :holding(hold) and result != self {
+    watts <= hold.limit
+      and hold.since == now
+      and hold.start_temperature is none
+      and any step in schedule {
+        step.watts == hold.limit and hold.until == now + step.hold.length
+      }
   }
 
   claim if self is :lowering(limit) and watts > 0 {
     if watts > limit {
       result == self
     } else {
-      result is :holding(_, _) or schedule.all(step => step.watts < watts)
+      result is :holding(_) or schedule.all(step => step.watts < watts)
     }
   }
 
   // The load is never shocked: no step of the schedule is skipped on the way down.
   claim if result is :lowering(lower) and result != self {
-    from = if self is :holding(limit, _) { limit } else { watts }
+    from = if self is :holding(hold) { hold.limit } else { watts }
     every step in schedule { not (lower < step.watts < from) }
   }
 
@@ -55,19 +72,34 @@ pub fn Cooling.next(self, schedule: [CoolingStep], watts: Watts, now: MonotonicT
   match self {
     :asking | :off => join(schedule, watts, now)
     :lowering(limit) => if watts <= limit { join(schedule, watts, now) } else { self }
-    :holding(limit, until) => if now < until {
-      self
-    } else {
-      :lowering(step_below(schedule, limit))
-    }
+    :holding(hold) => if now < hold.until { self } else { hold.end(schedule) }
   }
 }
+
+// Moves on if a good reading shows that the step has warmed the kiln.
+pub fn Hold.after_reading(self, schedule: [CoolingStep], reading: Reading) -> Cooling {
+  // It goes on to the very next step down.
+  claim if result is :lowering(lower) {
+    (lower == 0 or (lower < @limit and any step in schedule { step.watts == lower }))
+      and every step in schedule { not (lower < step.watts < @limit) }
+  }
+
+  match @start_temperature {
+    some(start) if reading.temperature - start > max_warming => @end(schedule)
+    // A reading that was asked for any earlier may show the kiln as it was before this step.
+    none if reading.at >= @since =>
+      :holding(Hold { ..self, start_temperature: reading.temperature })
+    else => :holding(self)
+  }
+}
+
+fn Hold.end(self, schedule: [CoolingStep]) -> Cooling { :lowering(step_below(schedule, @limit)) }
 
 // A heater joins the schedule at the lowest step that covers its power. If it's above them all, it
 // goes down to the first at once, since that's the most that the operator lets it draw unwatched.
 fn join(schedule: [CoolingStep], watts: Watts, now: MonotonicTime) -> Cooling {
   match schedule.filter(step => step.watts >= watts).min_by(step => step.watts) {
-    some(step) => :holding(step.watts, now + step.hold.length)
+    some(step) => :holding(Hold { limit: step.watts, since: now, until: now + step.hold.length })
     none => :lowering(step_below(schedule, watts))
   }
 }

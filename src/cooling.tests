@@ -46,5 +46,6 @@ test "a step's time doesn't begin until the heater obeys" {
 }
 
 test "a heater that's found on is cooled, and not cut" {
-  expect Cooling.off.next(schedule, 15, start) == :holding(20, start + 120s)
+  expect Cooling.off.next(schedule, 15, start)
+    == :holding(Hold { limit: 20, since: start, until: start + 120s })
 }

@@ -21,7 +21,7 @@ pub fn run(factory: Config, wiring: [Wiring], folder: Path, signals: sockets.Sig
   listener = control.listen(folder)
   saved = ledger.load(folder)
   run_number = saved.next_run(Clock.now())
-  with Plant = Supervisor.new(factory, saved, run_number) {
+  with Plant = Supervisor.new(factory, saved, run_number, Clock.monotonic()) {
     // The run's number should be saved before a heater sees it. But hot kilns can't wait for a full
     // disk, so this goes on either way, and `keep_saved` tries again and reports it.
     save(folder) catch _ {}

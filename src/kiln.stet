@@ -1,7 +1,7 @@
 // One kiln, which is either following a program or somewhere on its cooling schedule. Every firing
 // ends in cooling, however it ends, and every kiln begins there.
 import ./config { Config, KilnConfig }
-import ./cooling { Cooling }
+import ./cooling { Cooling, Hold }
 import ./firing { Firing, Status }
 import ./journal { Journal }
 import ./progress { Progress }
@@ -23,6 +23,8 @@ pub type Kiln {
   pub readonly latest: Reading? = none,
   pub allowance: Watts = max_watts,
   heater_obeyed: MonotonicTime? = none,
+  is_cooling_blind: Bool = false,  // the sensor was lost, so this cooling goes by time alone
+  watched_since: MonotonicTime,
   lost_after: Duration,
   stall_after: Duration,
 }
@@ -30,9 +32,26 @@ pub type Kiln {
 
   // A firing is timed against its own program.
   claim if @mode is :heating(run) { @firing?.program.steps == run.progress.steps }
+  claim if @mode is :heating(_) { @latest is not none }
 
-pub fn Kiln.new(config: KilnConfig, factory: Config) -> Kiln {
-  Kiln { config, lost_after: factory.lost_after.length, stall_after: factory.stall_after.length }
+  // A kiln with a working sensor is never on a step that has warmed it by more than 5 degrees.
+  claim if @mode is :cooling(:holding(hold)) and hold.start_temperature is some(start) {
+    @is_cooling_blind or (@latest is some(reading) and reading.temperature <= start + 5000)
+  }
+
+  // A loss of the sensor lasts for the rest of that cooling, and isn't carried over to the next.
+  claim every method {
+    if old @is_cooling_blind { @is_cooling_blind or @mode is :cooling(:off) }
+  }
+  claim if @mode is :heating(_) | :cooling(:off) { not @is_cooling_blind }
+
+pub fn Kiln.new(config: KilnConfig, factory: Config, now: MonotonicTime) -> Kiln {
+  Kiln {
+    config,
+    watched_since: now,
+    lost_after: factory.lost_after.length,
+    stall_after: factory.stall_after.length,
+  }
 }
 
 fn is_recent(time: MonotonicTime?, now: MonotonicTime, limit: Duration) -> Bool {
@@ -41,6 +60,16 @@ fn is_recent(time: MonotonicTime?, now: MonotonicTime, limit: Duration) -> Bool 
 
 pub fn Kiln.sensor_is_fresh(self, now: MonotonicTime) -> Bool {
   is_recent(@latest?.at, now, fresh_for)
+}
+
+fn Kiln.sensor_is_lost(self, now: MonotonicTime) -> Bool {
+  now - (@latest?.at else @watched_since) > @lost_after
+}
+
+// Whether its cooling has to go by time alone, as of `now`.
+spec fn is_blind(kiln: Kiln, now: MonotonicTime) -> Bool {
+  silence = now - (kiln.latest?.at else kiln.watched_since)
+  kiln.is_cooling_blind or (silence > kiln.lost_after and kiln.mode is not :cooling(:off))
 }
 
 pub fn Kiln.heater_is_fresh(self, now: MonotonicTime) -> Bool {
@@ -138,15 +167,21 @@ pub fn Kiln.end(edit self, outcome: Status, edit log: Journal) {
   @is_saved = false
 }
 
-// Gives a firing up if it can't safely go on.
+// Gives a firing up if it can't safely go on, and notes a sensor that cooling can't rely on.
 pub fn Kiln.watch(edit self, now: MonotonicTime, edit log: Journal) {
   // No kiln goes on heating without a sensor.
   claim if @mode is :heating(_) { @latest is some(reading) and now - reading.at <= @lost_after }
 
+  claim @is_cooling_blind == is_blind(old self, now)
+  claim if old @mode is :cooling(before) { @mode is :cooling(after) and after == before }
+
+  if @sensor_is_lost(now) and not @is_off() {
+    if @mode is :heating(_) { @end(:failed(:sensor_lost), edit log) }
+    @is_cooling_blind = true
+  }
+
   :heating(run) = @mode else return
-  if not is_recent(@latest?.at, now, @lost_after) {
-    @end(:failed(:sensor_lost), edit log)
-  } else if not is_recent(@heater_obeyed, now, @lost_after) {
+  if not is_recent(@heater_obeyed, now, @lost_after) {
     @end(:failed(:heater_lost), edit log)
   } else if @is_too_hot() {
     @end(:failed(:too_hot), edit log)
@@ -158,17 +193,52 @@ pub fn Kiln.watch(edit self, now: MonotonicTime, edit log: Journal) {
 fn Kiln.believes(self, reading: Reading, now: MonotonicTime) -> Bool {
   if now - reading.at > fresh_for { return false }
   previous = @latest else return true
-  (reading.temperature - previous.temperature).abs() <= max_jump or now - previous.at > @lost_after
+  (reading.temperature - previous.temperature).abs() <= max_jump or @sensor_is_lost(now)
+}
+
+spec fn is_good(reading: Reading, previous: Reading?, now: MonotonicTime) -> Bool {
+  now - reading.at <= 5s
+    and if previous is some(last) { -50_000 <= reading.temperature - last.temperature <= 50_000 }
 }
 
 // Takes the result of one poll of the sensor, which is none if it failed.
 pub fn Kiln.sense(edit self, poll: Reading?, now: MonotonicTime, edit log: Journal) {
+  claim @is_cooling_blind == is_blind(old self, now)
+
+  // A cooling step's first good reading is its start, and one more than 5 degrees above that ends
+  // it. No other poll changes the step, and none does once the sensor has been lost.
+  claim if old @mode is :cooling(:holding(hold)) {
+    @mode is :cooling(after)
+      and if not @is_cooling_blind
+          and poll is some(reading)
+          and is_good(reading, old @latest, now) {
+            match hold.start_temperature {
+              some(start) if reading.temperature > start + 5000 => after is :lowering(_)
+              none if reading.at >= hold.since =>
+                after == :holding(Hold { ..hold, start_temperature: reading.temperature })
+              else => after == :holding(hold)
+            }
+          } else {
+            after == :holding(hold)
+          }
+  }
+
   // This comes first, so that a reading can't hide the silence that came before it.
   @watch(now, edit log)
 
   usable = if poll is some(reading) and @believes(reading, now) { poll } else { none }
   previous = @latest
   @latest = usable else previous
+
+  if usable is some(reading) and not @is_cooling_blind and copy @mode is :cooling(:holding(hold)) {
+    after = hold.after_reading(@config.cooling, reading)
+    @mode = :cooling(after)
+
+    // A step outlasts its time while its heater is quiet, and then its end isn't early.
+    if after is :lowering(_) and now < hold.until {
+      log.add(@config.name, "still warming, so this cooling step ends early")
+    }
+  }
 
   var is_done = false
   if edit @mode is :heating(run) {
@@ -197,15 +267,23 @@ pub fn Kiln.sense(edit self, poll: Reading?, now: MonotonicTime, edit log: Journ
 // Takes the heater's confirmation of its latest command. It `obeyed` unless it draws more than it
 // was told to.
 pub fn Kiln.hear(edit self, watts: Watts, obeyed: Bool, now: MonotonicTime, edit log: Journal) {
+  claim @is_cooling_blind == (is_blind(old self, now) and not @is_off())
+
+  // A heater that's still on ends no step early.
+  claim if old @mode is :cooling(:holding(hold)) and watts > 0 and now < hold.until {
+    @mode is :cooling(:holding(after)) and after == hold
+  }
+
   @watch(now, edit log)
   if obeyed { @heater_obeyed = now }
 
   :cooling(before) = copy @mode else return
   after = before.next(@config.cooling, watts, now)
   @mode = :cooling(after)
+  if after is :off { @is_cooling_blind = false }
   if after == before { return }
   match after {
-    :holding(_, _) => log.add(@config.name, "cooling at {watts} W")
+    :holding(_) => log.add(@config.name, "cooling at {watts} W")
     :off => log.add(@config.name, "heater off")
     :asking | :lowering(_) => {}
   }

@@ -31,7 +31,7 @@ fn Bench.status(self) -> Status? { @kiln.firing?.status }
 // A kiln that has just started a ten-minute soak at `top` degrees.
 fn soaking(top: Int = 1000) -> Bench {
   config = factory(70_000, 1)
-  var bench = Bench { kiln: Kiln.new(config.kilns[0], config), log: Journal.new() }
+  var bench = Bench { kiln: Kiln.new(config.kilns[0], config, at(0)), log: Journal.new() }
   bench.run(1, top)
   bench.kiln.load(Firing { id: 1, program: ramp_and_soak(20_000, top, 10m) }, edit bench.log)
   bench.kiln.mark_saved(copy bench.kiln.firing)
@@ -149,7 +149,7 @@ fn restarted(watts: Watts) -> Bench {
     CoolingStep { watts: 5000, hold: Period { length: 10s } },
   ]
 
-  kiln = Kiln.new(KilnConfig { ..config.kilns[0], max_celsius: 180, cooling }, config)
+  kiln = Kiln.new(KilnConfig { ..config.kilns[0], max_celsius: 180, cooling }, config, at(0))
   Bench { kiln, log: Journal.new(), watts }
 }
 
@@ -207,6 +207,36 @@ test "a sensor that was lost in the firing ends no step when it comes back" {
   bench.stays_at(5000, List.filled_by(11, n => 210_000 + 3000 * n))
   bench.stays_at(0, [243_000])
   expect bench.early_ends() == 0
+}
+
+test "a sensor that's lost while cooling, or since the start, ends no step when it comes back" {
+  var bench = restarted(25_000)
+  bench.poll(each(150_000, none), heater_answers: false)
+  bench.run(29, none, heater_answers: false)
+  bench.run(2, none)
+  bench.stays_at(25_000, List.filled_by(29, n => 150_000 + 3000 * n))
+  bench.stays_at(5000, List.filled_by(11, n => 237_000 + 3000 * n))
+  bench.stays_at(0, [270_000])
+  expect bench.early_ends() == 0
+}
+
+test "a reading that was asked for before the heater confirmed isn't the step's start" {
+  var bench = restarted(25_000)
+  bench.second = 2
+  bench.command()
+  bench.kiln.sense(Reading { temperature: 145_000, at: at(1) }, at(2), edit bench.log)
+  bench.stays_at(25_000, [150_000, 155_000])
+  bench.stays_at(5000, [155_001])
+}
+
+test "readings end just one step while the heater is quiet, and not early if its time was up" {
+  var bench = found_at(25_000)
+  (steady_seconds, early_ends) = each((28, 1), (29, 0))
+  bench.run(steady_seconds, 150, heater_answers: false)
+  for degrees in [156, 162, 168, 174] { bench.run(1, degrees, heater_answers: false) }
+  bench.stays_at(5000, List.filled(11, 174_000))
+  bench.stays_at(0, [174_000])
+  expect bench.early_ends() == early_ends
 }
 
 // What README.md says of cooling, for `restarted`'s kiln. Times are in seconds.
@@ -286,7 +316,13 @@ fn begin(beginning: Beginning) -> (Bench, Model) {
   expect bench.kiln.mode is :cooling(_)
   latest = bench.kiln.latest
   heard_at = if latest is some(reading) { (reading.at - at(0)).seconds() } else { 0 }
-  model = Model { watts: bench.watts, heard_at, last_good: latest?.temperature }
+  var model = Model { watts: bench.watts, heard_at, last_good: latest?.temperature }
+  if beginning is :turned_on {
+    // This cooling begins only once the heater has said that it's on.
+    bench.command()
+    model.command(bench.second)
+  }
+
   (bench, model)
 }
 

@@ -29,7 +29,7 @@ fn activity(kiln: Kiln) -> Text {
   match kiln.mode {
     :heating(run) => position(run)
     :cooling(:asking) => "waiting for the heater"
-    :cooling(:lowering(_) | :holding(_, _)) => "cooling"
+    :cooling(:lowering(_) | :holding(_)) => "cooling"
     :cooling(:off) => "off"
   }
 }

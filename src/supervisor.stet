@@ -22,8 +22,8 @@ pub type Supervisor {
   is_stopping: Bool = false,
 }
 
-pub fn Supervisor.new(factory: Config, saved: Ledger, run: Int) -> Supervisor {
-  var kilns = factory.kilns.map(config => Kiln.new(config, factory)), log = Journal.new()
+pub fn Supervisor.new(factory: Config, saved: Ledger, run: Int, now: MonotonicTime) -> Supervisor {
+  var kilns = factory.kilns.map(config => Kiln.new(config, factory, now)), log = Journal.new()
   log.add("supervisor", "started, with a cap of {factory.cap_watts} W")
   for name, firing in saved.firings {
     if edit kilns.first_where(kiln => kiln.config.name == name) is some(kiln) {

@@ -19,7 +19,7 @@ data Works { supervisor: Supervisor, ovens: List<Oven>, cap: Watts, second: Int 
 
 fn works(cap: Watts, found_at: [Watts] = [0, 0, 0]) -> Works {
   var started = Works {
-    supervisor: Supervisor.new(factory(cap, found_at.size), Ledger {}, 1),
+    supervisor: Supervisor.new(factory(cap, found_at.size), Ledger {}, 1, at(0)),
     ovens: found_at.map(watts => Oven { watts }),
     cap,
   }
