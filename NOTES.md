@@ -1,9 +1,7 @@
 # Notes
 
 ## Open questions
-- **What do the real sensors and heaters speak?** SPEC.md doesn't say, so README.md defines a line protocol over TCP. The power cap depends on heaters ignoring a command that's older than one they've already seen.
-- **Who loads a kiln?** Queueing a firing is taken to mean "this kiln is loaded and shut". So a kiln has at most one firing, and takes no other until its heater is off. Firings queue for power, and not for a kiln.
-- **Should an interrupted firing resume?** Here it never does, since nobody knows what the kiln did meanwhile. It's cooled, and reported as failed.
+None.
 
 ## Rules that must always hold
 1. The kilns together never draw more than the cap. A heater that hasn't confirmed turning down counts as still drawing.
@@ -12,16 +10,21 @@
 4. A firing that has started isn't starved of power by one that came later.
 5. No load is fired twice, and no firing that was accepted is forgotten, even after a crash.
 6. After a shutdown or a restart, every kiln that was hot is cooled by its schedule.
+7. A cooling kiln with a working sensor isn't left on a step that has warmed it by more than 5 degrees.
+8. No cooling step ends early for any other reason, except the cap, and never once the sensor has been lost.
 
 ## Other rules
+- Queueing a firing means that its kiln is loaded and shut. So a kiln has at most one firing, and takes no other until its heater is off.
+- An interrupted firing is never resumed.
 - The cap comes before gradual cooling. If heaters report more than the cap between them, as after a restart under a lower one, they're cut to it at once.
 - A heater that hasn't answered since the start counts at its full rating for as long as that lasts, and a shutdown waits for it.
-- While a heater is quiet, its cooling doesn't move on to the next step.
+- While a heater is quiet, its cooling doesn't begin the next step. Warming can still end the present one, and the heater is turned down once it answers. If the step's time was up by then, that isn't logged as an early end.
 - A heater that reports more than it was told counts at what it reports, and fails its firing after `lost_after`.
 - A heater that's found on outside a firing is cooled by the schedule.
 - With no reading for 5 s, a firing's power is held. Once the sensor is lost, its coming back doesn't revive the firing.
 - A reading more than 50 degrees from the last good one counts as a failed poll, until the sensor has been lost.
-- A reading is dated by when it was asked for.
+- A reading is dated by when it was asked for. So one that was asked for before the heater confirmed a cooling step isn't that step's starting temperature.
+- A sensor that has given no good reading since the start is lost `lost_after` from the start. A loss that's over before a cooling begins doesn't count against that cooling.
 - A firing's first ramp starts from the measured temperature.
 - A firing that's done is cooled by the schedule too. It's reported as done when its last step ends, while the kiln is still hot.
 - A waiting firing is passed over while its kiln's sensor or heater is down, and keeps its place. One that only lacks power is never overtaken.

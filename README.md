@@ -31,7 +31,14 @@ See demo/factory.json. Times are text, such as `"90s"` or `"1h30m"`. List every 
 | a kiln's `cooling` | Steps of falling `watts`, each with a time to `hold`. After the last, the heater is off |
 | a kiln's `tuning` | Optional: `proportional_band` (30 degrees), `integral_time` (10m), and `swing_time` (1m), the least time for the thermostat to go from off to full power or back |
 
-Cooling joins the schedule at the lowest step that covers the heater's power, and keeps that power for the step's time. A heater above the first step goes down to it at once. So make the high steps short: they may be run blind.
+## Cooling
+Cooling joins the schedule at the lowest step that covers the heater's power, and keeps that power for the step's time. A heater above the first step goes down to it at once.
+
+A step's power may be enough to go on heating the kiln. So each step has a starting temperature: the first good reading (fresh, and no jump) after the heater confirms the step. A good reading more than 5 degrees above that ends the step early, and logs `KILN: still warming, so this cooling step ends early`. The heater goes to the next lower step, which has its own starting temperature and its full time, or off after the last.
+
+A cooling kiln can still warm, and **`max_celsius` doesn't limit that,** so leave room below it:
+- **With a sensor,** each step can add 5 degrees, and what the kiln gains in about four seconds: two until the starting reading, and two to see the rise and turn the heater down. That adds up over the steps. A toy kiln that's done at 150 while climbing 4 degrees a second peaks near 170. Failed polls lengthen those seconds, by up to `lost_after` at each end of a step, and a heater that's quiet or disobeys keeps its power for as long as that lasts.
+- **Without one,** only the schedule limits it. Once there has been no good reading for `lost_after`, in the firing or while cooling, the rest of that cooling goes by time alone, whatever the sensor says later. The kiln gets as hot as each step's power makes it in the step's whole time: 30 s at 25 kW takes that toy kiln from 150 to about 230. So make the high steps short. A restart begins a new cooling, which uses the sensor again.
 
 ## A program
 See demo/tiles.json. A `ramp` goes `to` a temperature at `per_hour` degrees, and waits while the kiln is more than `band` (20 by default) from its setpoint. A `soak` stays `at` the previous step's temperature until it has been within `band` for `hold` in all.
@@ -58,10 +65,11 @@ A heater must ignore a command unless its `(run, n)` is above every one that it 
 - No command takes the counted power over the cap, or adds to a count that's already over. A heater is counted at its rating until it first answers, and then at no less than its last confirmed power and every setting since. Only a reply to its latest command lowers that. This bounds the real power as long as the heaters keep to the protocol.
 - A soak ends exactly when its readings add up to its time, counting only gaps of at most 5 s between successive polls that were both in band. The call that ends a firing is given "done" only when every step of its own program has ended.
 - A kiln asks for more power only in a running firing, with a reading at most 5 s old, and once its start is marked as saved. A check of a kiln whose sensor has been quiet for `lost_after` always leaves it cooling.
-- The cooling rule holds each step for its time, from when the heater confirms it, and skips none on the way down. A command to cool never turns a heater up.
+- The cooling rule gives each step its full time, from when the heater confirms it, and skips none on the way down. A command to cool never turns a heater up.
+- Unless the sensor has been lost, a step's first good reading is its starting temperature, and a good reading more than 5 degrees above that ends the step. No other poll ends one, and nor does a reply from a heater that's still on, until the step's time is up. Once the sensor has been lost, no reading ends a step for the rest of that cooling.
 - The sharing rule gives each firing its reserve if that fits beside those ahead of it, whatever the others demand.
 - A firing that was saved as started is never restored as waiting or done.
 
-**Only tested,** against played kilns, a simulated clock and failing disks, and with 100 toy kilns on real sockets: that the tasks call those rules on time and with the right facts, the protocol, ramp rates, the thermostat, which firings start and what power there is to share, saving, shutdown and restart.
+**Only tested,** against played kilns, a simulated clock and failing disks, and with 100 toy kilns on real sockets: that the tasks call those rules on time and with the right facts, the protocol, ramp rates, the thermostat, which firings start and what power there is to share, how soon a heater is turned down and how hot its kiln gets meanwhile, the log, saving, shutdown and restart.
 
 **Checked at run time:** the config, programs, and the range of each number that a device sends. A sensor that sticks at a believable value can't be told from a good one.
