@@ -20,7 +20,7 @@ pub type Heater {
   pub readonly counted: Watts,
   pub readonly confirmed: Watts? = none,
   pub readonly last_sent: Command? = none,
-  is_settled: Bool = false,                              // It has confirmed `last_sent`.
+  pub readonly is_settled: Bool = false,                 // It has confirmed `last_sent`.
   unconfirmed: ProofOnly<List<Watts>> = proof_only([]),  // each `set` since it last confirmed
 }
   // It's counted at no less than any power that it could be at.
@@ -54,7 +54,9 @@ pub type Supply { pub readonly cap: Watts, pub readonly heaters: List<Heater> }
 // Until it's heard from, each heater is counted at its rating.
 pub fn Supply.new(cap: Watts, ratings: [Watts]) -> Supply {
   claim result.cap == cap and result.heaters.size == ratings.size
-  claim every i, heater in result.heaters { heater.counted == ratings[i] }
+  claim every i, heater in result.heaters {
+    heater.rating == ratings[i] and heater.counted == ratings[i] and heater.confirmed is none
+  }
 
   Supply { cap, heaters: ratings.map(rating => Heater { rating, counted: rating }) }
 }
@@ -78,7 +80,9 @@ pub fn Supply.command(edit self, index: Size, wish: Wish) -> Command {
     if i != index { identical(heater, (old @heaters)[i]) }
   }
 
-  claim @heaters[index].counted >= before.counted
+  claim @heaters[index].counted
+    == if result.order is :set(watts) { max(before.counted, watts) } else { before.counted }
+  claim @heaters[index].confirmed == before.confirmed and @heaters[index].rating == before.rating
   claim @heaters[index].unconfirmed == before.unconfirmed + watts_of(result.order)
   claim @heaters[index].last_sent == result
   claim if before.last_sent is some(earlier) { result.number > earlier.number }
@@ -103,6 +107,11 @@ pub fn Supply.command(edit self, index: Size, wish: Wish) -> Command {
       and sent < present
   }
 
+  // And it does turn down any heater that has confirmed a higher power.
+  claim if wish is :at_most(watts) and before.is_settled and before.counted > watts {
+    result.order == :set(watts)
+  }
+
   room = @cap - (@total() - @heaters[index].counted)
   heater = @heaters[index]
   order = heater.order_for(wish, room)
@@ -124,13 +133,20 @@ pub fn Supply.confirm(edit self, index: Size, number: Int, watts: Watts) -> Bool
   require index < @heaters.size
 
   claim result == ((old @heaters)[index].last_sent?.number == number)
-  claim if result { @heaters[index].counted == watts } else { identical(self, old self) }
+  claim if result {
+    heater = @heaters[index]
+    heater.confirmed == watts and heater.counted == watts and heater.is_settled
+  } else {
+    identical(self, old self)
+  }
+
   claim @cap == old @cap and @heaters.size == (old @heaters).size
   claim every i, heater in @heaters {
     if i != index { identical(heater, (old @heaters)[i]) }
   }
 
   claim @heaters[index].last_sent == (old @heaters)[index].last_sent
+  claim @heaters[index].rating == (old @heaters)[index].rating
 
   heater = @heaters[index]
   if heater.last_sent?.number != number { return false }
