@@ -66,10 +66,13 @@ fn Kiln.sensor_is_lost(self, now: MonotonicTime) -> Bool {
   now - (@latest?.at else @watched_since) > @lost_after
 }
 
+spec fn is_lost(kiln: Kiln, now: MonotonicTime) -> Bool {
+  now - (kiln.latest?.at else kiln.watched_since) > kiln.lost_after
+}
+
 // Whether its cooling has to go by time alone, as of `now`.
 spec fn is_blind(kiln: Kiln, now: MonotonicTime) -> Bool {
-  silence = now - (kiln.latest?.at else kiln.watched_since)
-  kiln.is_cooling_blind or (silence > kiln.lost_after and kiln.mode is not :cooling(:off))
+  kiln.is_cooling_blind or (is_lost(kiln, now) and kiln.mode is not :cooling(:off))
 }
 
 pub fn Kiln.heater_is_fresh(self, now: MonotonicTime) -> Bool {
@@ -203,7 +206,37 @@ spec fn is_good(reading: Reading, previous: Reading?, now: MonotonicTime) -> Boo
 
 // Takes the result of one poll of the sensor, which is none if it failed.
 pub fn Kiln.sense(edit self, poll: Reading?, now: MonotonicTime, edit log: Journal) {
+  spec good = if poll is some(reading) and is_good(reading, old @latest, now) { poll } else { none }
+
   claim @is_cooling_blind == is_blind(old self, now)
+
+  // A firing is timed by each poll once, and a reading that's stale or jumps counts as a failure.
+  claim before Progress.observe(_, observed) { observed == good }
+  claim Progress.observe.calls.size <= 1
+  claim if @mode is :heating(run) {
+    old @mode is :heating(before)
+      and not run.progress.is_done()
+      and if run.progress.finished_steps == before.progress.finished_steps {
+        run.progress.polls == before.progress.polls + [good]
+      }
+  }
+
+  // Only a good reading is kept, except that a sensor which has been lost may start afresh.
+  claim @latest
+    == if poll is some(reading) and now - reading.at <= 5s and is_lost(old self, now) {
+      poll
+    } else {
+      good else old @latest
+    }
+
+  // However it was timed, a firing is never done without a good reading, or on one that's too cold
+  // for its last soak.
+  claim if old @mode is :heating(run) and not run.progress.is_done() and @firing?.status == :done {
+    good is some(reading)
+      and if run.progress.steps.last() is some(:soak(soak)) {
+        reading.temperature >= (soak.at - soak.band) * 1000
+      }
+  }
 
   // A cooling step's first good reading is its start, and one more than 5 degrees above that ends
   // it. No other poll changes the step, and none does once the sensor has been lost.

@@ -12,7 +12,7 @@ pub type Progress {
   start_temperature: Millidegrees,      // where the present step began
   last_in_band: MonotonicTime? = none,  // the latest poll's time, if it was in band
   // in the present step, with none for a failure
-  polls: ProofOnly<List<Reading?>> = proof_only([]),
+  pub readonly polls: ProofOnly<List<Reading?>> = proof_only([]),
 }
   claim @finished_steps <= @steps.size
   claim @time_in_step >= 0s
