@@ -29,30 +29,45 @@ pub fn Cooling.limit(self) -> Watts? {
   }
 }
 
+// Whether `lower` is the schedule's very next step down from `watts`, or 0 if it has none.
+pub spec fn is_next_step(schedule: [CoolingStep], watts: Int, lower: Int) -> Bool {
+  (lower == 0 or (lower < watts and any step in schedule { step.watts == lower }))
+    and every step in schedule { not (lower < step.watts < watts) }
+}
+
+// Whether `hold` is the lowest step that covers `watts`, with all of its time ahead of it.
+pub spec fn is_new_hold(
+  schedule: [CoolingStep],
+  watts: Int,
+  now: MonotonicTime,
+  hold: Hold,
+) -> Bool {
+  watts <= hold.limit
+    and hold.since == now
+    and hold.start_temperature is none
+    and (any step in schedule {
+      step.watts == hold.limit and hold.until == now + step.hold.length
+    })
+    and every step in schedule { not (watts <= step.watts < hold.limit) }
+}
+
 // Moves on when the heater confirms that it draws `watts`. A step's time begins only then, so a
 // heater that comes back from a silence doesn't drop several steps at once.
 pub fn Cooling.next(self, schedule: [CoolingStep], watts: Watts, now: MonotonicTime) -> Cooling {
   // Cooling is over exactly when the heater says that it's off.
   claim (result is :off) == (watts == 0)
 
-  // A step is held for its time, and then left for a lower one.
+  // A step is held for its time, and then left for the next one down.
   claim if self is :holding(hold) and watts > 0 {
     if now < hold.until {
       result == self
     } else {
-      result is :lowering(lower) and (lower < hold.limit or lower == 0)
+      result is :lowering(lower) and is_next_step(schedule, hold.limit, lower)
     }
   }
 
   // Each step begins afresh, with its full time.
-  claim if result is :holding(hold) and result != self {
-    watts <= hold.limit
-      and hold.since == now
-      and hold.start_temperature is none
-      and any step in schedule {
-        step.watts == hold.limit and hold.until == now + step.hold.length
-      }
-  }
+  claim if result is :holding(hold) and result != self { is_new_hold(schedule, watts, now, hold) }
 
   claim if self is :lowering(limit) and watts > 0 {
     if watts > limit {
@@ -79,10 +94,7 @@ pub fn Cooling.next(self, schedule: [CoolingStep], watts: Watts, now: MonotonicT
 // Moves on if a good reading shows that the step has warmed the kiln.
 pub fn Hold.after_reading(self, schedule: [CoolingStep], reading: Reading) -> Cooling {
   // It goes on to the very next step down.
-  claim if result is :lowering(lower) {
-    (lower == 0 or (lower < @limit and any step in schedule { step.watts == lower }))
-      and every step in schedule { not (lower < step.watts < @limit) }
-  }
+  claim if result is :lowering(lower) { is_next_step(schedule, @limit, lower) }
 
   match @start_temperature {
     some(start) if reading.temperature - start > max_warming => @end(schedule)

@@ -1,7 +1,7 @@
 // One kiln, which is either following a program or somewhere on its cooling schedule. Every firing
 // ends in cooling, however it ends, and every kiln begins there.
 import ./config { Config, KilnConfig }
-import ./cooling { Cooling, Hold }
+import ./cooling { Cooling, Hold, is_new_hold, is_next_step }
 import ./firing { Firing, Status }
 import ./journal { Journal }
 import ./progress { Progress }
@@ -29,6 +29,8 @@ pub type Kiln {
   stall_after: Duration,
 }
   claim (@mode is :heating(_)) == (@firing?.status == :running)
+
+  claim every method { identical(@config, old @config) }
 
   // A firing is timed against its own program.
   claim if @mode is :heating(run) { @firing?.program.steps == run.progress.steps }
@@ -159,7 +161,10 @@ pub fn Kiln.start(edit self, now: MonotonicTime, edit log: Journal) {
 pub fn Kiln.end(edit self, outcome: Status, edit log: Journal) {
   proved require outcome is :failed(_)
     or (outcome is :done and @mode is :heating(run) and run.progress.is_done())
-  claim @mode is :cooling(_)
+
+  // Its cooling begins from whatever power the heater confirms next.
+  claim @mode is :cooling(after)
+    and if old @mode is :cooling(before) { after == before } else { after is :asking }
 
   var firing = @firing else return
   if firing.status is :done | :failed(_) { return }
@@ -176,7 +181,10 @@ pub fn Kiln.watch(edit self, now: MonotonicTime, edit log: Journal) {
   claim if @mode is :heating(_) { @latest is some(reading) and now - reading.at <= @lost_after }
 
   claim @is_cooling_blind == is_blind(old self, now)
-  claim if old @mode is :cooling(before) { @mode is :cooling(after) and after == before }
+  claim match old @mode {
+    :heating(_) => identical(@mode, old @mode) or @mode is :cooling(:asking)
+    :cooling(before) => @mode is :cooling(after) and after == before
+  }
 
   if @sensor_is_lost(now) and not @is_off() {
     if @mode is :heating(_) { @end(:failed(:sensor_lost), edit log) }
@@ -239,14 +247,16 @@ pub fn Kiln.sense(edit self, poll: Reading?, now: MonotonicTime, edit log: Journ
   }
 
   // A cooling step's first good reading is its start, and one more than 5 degrees above that ends
-  // it. No other poll changes the step, and none does once the sensor has been lost.
+  // it for the next of this kiln's schedule. No other poll changes the step, and none does once the
+  // sensor has been lost.
   claim if old @mode is :cooling(:holding(hold)) {
     @mode is :cooling(after)
       and if not @is_cooling_blind
           and poll is some(reading)
           and is_good(reading, old @latest, now) {
             match hold.start_temperature {
-              some(start) if reading.temperature > start + 5000 => after is :lowering(_)
+              some(start) if reading.temperature > start + 5000 =>
+                after is :lowering(lower) and is_next_step(@config.cooling, hold.limit, lower)
               none if reading.at >= hold.since =>
                 after == :holding(Hold { ..hold, start_temperature: reading.temperature })
               else => after == :holding(hold)
@@ -254,6 +264,13 @@ pub fn Kiln.sense(edit self, poll: Reading?, now: MonotonicTime, edit log: Journ
           } else {
             after == :holding(hold)
           }
+  }
+
+  // No poll moves cooling on between steps, or begins it anywhere but at the heater's own power.
+  claim match old @mode {
+    :heating(_) => @mode is :heating(_) | :cooling(:asking)
+    :cooling(:holding(_)) => true
+    :cooling(before) => @mode is :cooling(after) and after == before
   }
 
   // This comes first, so that a reading can't hide the silence that came before it.
@@ -302,9 +319,29 @@ pub fn Kiln.sense(edit self, poll: Reading?, now: MonotonicTime, edit log: Journ
 pub fn Kiln.hear(edit self, watts: Watts, obeyed: Bool, now: MonotonicTime, edit log: Journal) {
   claim @is_cooling_blind == (is_blind(old self, now) and not @is_off())
 
-  // A heater that's still on ends no step early.
-  claim if old @mode is :cooling(:holding(hold)) and watts > 0 and now < hold.until {
-    @mode is :cooling(:holding(after)) and after == hold
+  // A kiln is off exactly when it's out of its firing and its heater says so.
+  claim @is_off() == (@mode is :cooling(_) and watts == 0)
+
+  // While its heater is on, a step lasts until its time is up, and then gives way to the next of
+  // this kiln's schedule.
+  claim if old @mode is :cooling(:holding(hold)) and watts > 0 {
+    if now < hold.until {
+      @mode is :cooling(:holding(after)) and after == hold
+    } else {
+      @mode is :cooling(:lowering(lower)) and is_next_step(@config.cooling, hold.limit, lower)
+    }
+  }
+
+  // A step begins only when the heater has come down to it, and then with all of its time. A heater
+  // that's above the whole schedule is sent to the first step.
+  claim if @mode is :cooling(after) and old @mode is not :cooling(:holding(_)) and watts > 0 {
+    if old @mode is :cooling(:lowering(limit)) and watts > limit {
+      after == :lowering(limit)
+    } else if @config.cooling.any(step => step.watts >= watts) {
+      after is :holding(hold) and is_new_hold(@config.cooling, watts, now, hold)
+    } else {
+      after is :lowering(lower) and is_next_step(@config.cooling, watts, lower)
+    }
   }
 
   @watch(now, edit log)
