@@ -32,8 +32,18 @@ pub type Kiln {
 
   claim every method { identical(@config, old @config) }
 
-  // A firing is timed against its own program.
-  claim if @mode is :heating(run) { @firing?.program.steps == run.progress.steps }
+  // No firing is forgotten, runs a second time or has its outcome changed.
+  claim every method { follows(old @firing, @firing) }
+
+  // Every change to a firing waits to be saved.
+  claim every method except [mark_saved] {
+    if @is_saved { old @is_saved and @firing == old @firing }
+  }
+
+  // A firing has the steps and the reserve of its own program.
+  claim if @mode is :heating(run) {
+    @firing?.program.steps == run.progress.steps and @firing?.program.reserve_watts == run.reserve
+  }
   claim if @mode is :heating(_) { @latest is not none }
 
   // A kiln with a working sensor is never on a step that has warmed it by more than 5 degrees.
@@ -47,7 +57,21 @@ pub type Kiln {
   }
   claim if @mode is :heating(_) | :cooling(:off) { not @is_cooling_blind }
 
+// Whether a kiln's firing may go from `before` to `after`. Only a finished one can be replaced.
+pub spec fn follows(before: Firing?, after: Firing?) -> Bool {
+  earlier = before else return true
+  later = after else return false
+  is_same_load = later.id == earlier.id and later.program == earlier.program
+  match earlier.status {
+    :waiting => is_same_load and later.status is not :done
+    :running => is_same_load and later.status is not :waiting
+    :done | :failed(_) => later == earlier or later.status is :waiting
+  }
+}
+
 pub fn Kiln.new(config: KilnConfig, factory: Config, now: MonotonicTime) -> Kiln {
+  claim result.lost_after == factory.lost_after.length and result.watched_since == now
+
   Kiln {
     config,
     watched_since: now,
@@ -98,6 +122,15 @@ pub fn Kiln.can_be_steered(self, now: MonotonicTime) -> Bool {
 
 // Whether it could start its firing now, if there were power for it.
 pub fn Kiln.is_ready(self, now: MonotonicTime) -> Bool {
+  claim result
+    == (@firing?.status == :waiting
+      and @is_saved
+      and @mode is :cooling(:off)
+      and (@heater_obeyed is some(heard) and now - heard <= 5s)
+      and (@latest is some(reading)
+        and now - reading.at <= 5s
+        and reading.temperature <= @config.max_celsius * 1000))
+
   @is_waiting()
     and @is_saved
     and @is_off()
@@ -119,8 +152,10 @@ pub fn Kiln.load(edit self, take firing: Firing, edit log: Journal) {
 pub fn Kiln.restore(edit self, saved: Firing, cap: Watts, edit log: Journal) {
   require @firing is none
 
-  claim @firing?.id == saved.id and @mode is :cooling(_)
-  claim if @is_waiting() { saved.status is :waiting }
+  claim @firing?.id == saved.id and @firing?.program == saved.program and @mode is :cooling(_)
+  claim @is_waiting()
+    == (saved.status is :waiting
+      and saved.program.misfit(@config.max_celsius, @config.rated_watts, cap) is none)
   claim (@firing?.status == :done) == (saved.status is :done)
 
   fits = saved.program.misfit(@config.max_celsius, @config.rated_watts, cap) is none
@@ -137,10 +172,16 @@ pub fn Kiln.restore(edit self, saved: Firing, cap: Watts, edit log: Journal) {
 }
 
 // The firing may have moved on while `on_disk` was being written.
-pub fn Kiln.mark_saved(edit self, on_disk: Firing?) { @is_saved = @firing == on_disk }
+pub fn Kiln.mark_saved(edit self, on_disk: Firing?) {
+  claim identical(self, Kiln { ..old self, is_saved: old @firing == on_disk })
+
+  @is_saved = @firing == on_disk
+}
 
 pub fn Kiln.start(edit self, now: MonotonicTime, edit log: Journal) {
   require @is_ready(now)
+
+  claim @mode is :heating(run) and run.started == now and run.progress.finished_steps == 0
 
   var firing = @firing else panic("a ready kiln has a firing")
   first = @latest else panic("a ready kiln has a reading")
