@@ -1,21 +1,43 @@
 // These tests play the kilns and the clock, a second at a time, with no sockets. The rules are
 // checked against the played kilns, and not against the supervisor's own accounts.
-import ./firing { Status }
+import ./firing { Cause, Status }
 import ./samples { at, factory, ramp_and_soak }
 
 type HeaterFault = ok | deaf | mute | stuck_on
+
+// A `jumping` sensor is first 100 degrees low, and then ever higher. It never shows the same error
+// twice within `lost_after`.
+type SensorFault = ok | quiet | jumping
 
 // A kiln that loses 50 W for each degree above the room, so it holds 420 degrees on 20 kW.
 data Oven {
   degrees: F64 = 20.0,
   watts: Watts = 0,
-  has_sensor: Bool = true,
+  sensor: SensorFault = :ok,
   heater: HeaterFault = :ok,
-  seconds_in_band: Int = 0,
+  seconds_unread: Int = 0,    // since its sensor last told the truth
+  seconds_blind: Int = 0,     // how many of those were in a firing
+  seconds_sound: Int = 0,     // since either device last failed, or the supervisor started
+  step: Step? = none,         // while it's on outside a firing
   history: List<Watts> = [],  // each power that it has been at
 }
 
-data Works { supervisor: Supervisor, ovens: List<Oven>, cap: Watts, second: Int = 0 }
+// A cooling kiln's stay at one power.
+data Step { start_degrees: F64, seconds: Int = 0, has_warmed: Bool = false }
+
+// What has really happened to a load of tiles.
+data Load { seconds_in_band: Int = 0, heated_in_run: Int? = none }
+
+data Works {
+  supervisor: Supervisor,
+  ovens: List<Oven>,
+  cap: Watts,
+  second: Int = 0,
+  disk: Ledger = Ledger {},
+  can_save: Bool = true,
+  was_told_to_stop: Bool = false,
+  loads: Map<Int, Load> = Map(),  // by their firings' ids
+}
 
 fn works(cap: Watts, found_at: [Watts] = [0, 0, 0]) -> Works {
   var started = Works {
@@ -31,9 +53,33 @@ fn works(cap: Watts, found_at: [Watts] = [0, 0, 0]) -> Works {
 fn Works.total(self) -> Int { @ovens.sum(oven => oven.watts) }
 
 fn Works.save(edit self) {
-  if not @supervisor.is_saved() { @supervisor.mark_saved(@supervisor.ledger()) }
+  if @supervisor.is_saved() or not @can_save { return }
+  @disk = @supervisor.ledger()
+  @supervisor.mark_saved(@disk)
 }
 
+// Replaces the supervisor with one that knows only what was saved.
+fn Works.restart(edit self) {
+  before = copy @supervisor
+  @supervisor = Supervisor.new(factory(@cap, @ovens.size), @disk, before.run + 1, at(@second))
+  @was_told_to_stop = false
+  for edit oven in @ovens { oven.seconds_sound = 0 }
+
+  if not before.is_saved() { return }
+  for index, kiln in before.kilns {
+    expect @supervisor.kilns[index].firing == kiln.firing.map(firing => {
+      status: Status = if firing.status is :running { :failed(:interrupted) } else { firing.status }
+      Firing { ..firing, status }
+    })
+  }
+}
+
+fn Works.shut_down(edit self) {
+  @supervisor.shut_down()
+  @was_told_to_stop = true
+}
+
+// A supervisor that has finished shutting down is started again.
 fn Works.run(edit self, time: Duration) {
   for _ in 0..time.seconds() {
     @second += 1
@@ -41,37 +87,108 @@ fn Works.run(edit self, time: Duration) {
     @supervisor.tick(at(@second))
     @save()
     for index in 0..@ovens.size { @play(index, at(@second)) }
+
+    if @was_told_to_stop and @supervisor.still_on().is_empty() {
+      expect @total() == 0
+      @restart()
+    }
   }
+}
+
+fn Oven.pass_a_second(edit self) {
+  @degrees += (F64(@watts) - 50.0 * (@degrees - 20.0)) / 60_000.0
+  @seconds_unread = if @sensor is :ok { 0 } else { @seconds_unread + 1 }
+  @seconds_sound = if @sensor is :ok and @heater is :ok { @seconds_sound + 1 } else { 0 }
+  if edit @step is some(step) {
+    step.seconds += 1
+    if @sensor is :ok and @degrees > step.start_degrees + 4.999 { step.has_warmed = true }
+    if @degrees < step.start_degrees { step.start_degrees = @degrees }
+  }
+}
+
+fn Oven.reading(self, now: MonotonicTime) -> Reading? {
+  error = match @sensor {
+    :ok => 0
+    :quiet => return none
+    :jumping => if @seconds_unread % 40 == 1 { -100 } else { 100 * (1 + @seconds_unread % 40) }
+  }
+
+  temperature = (@degrees * 1000.0).to_int() else panic("it's a real temperature")
+  Reading { temperature: temperature + error * 1000, at: now }
 }
 
 fn Works.play(edit self, index: Size, now: MonotonicTime) {
   total_before = @total()
-  edit oven = @ovens[index]
-  oven.degrees += (F64(oven.watts) - 50.0 * (oven.degrees - 20.0)) / 60_000.0
-  temperature = (oven.degrees * 1000.0).to_int() else panic("it's a real temperature")
-  if oven.has_sensor and 415_000 <= temperature <= 425_000 { oven.seconds_in_band += 1 }
-  @supervisor.sense(
-    index,
-    if oven.has_sensor { Reading { temperature, at: now } } else { none },
-    now,
-  )
+  @ovens[index].pass_a_second()
+  was_running = @status(index) == :running
+  @supervisor.sense(index, @ovens[index].reading(now), now)
+  if was_running { @check_firing(index) } else { @check_cooling(index) }
 
   command = @supervisor.command(index, now)
-  if command.order is :set(watts) and oven.heater is :ok | :mute and watts != oven.watts {
-    expect watts < oven.watts or @supervisor.kilns[index].sensor_is_fresh(now)
-    oven.watts = watts
-    oven.history.push(watts)
+  if command.order is :set(watts) and @ovens[index].heater is :ok | :mute {
+    if watts > @ovens[index].watts { @check_rise(index, now) }
+    if watts < @ovens[index].watts and not was_running { @check_step_down(index, watts) }
+    @ovens[index].set(watts)
   }
 
+  oven = @ovens[index]
   if oven.heater is :ok | :stuck_on { @supervisor.confirm(index, command.number, oven.watts, now) }
   expect @total() <= max(@cap, total_before)
-  if @status(index) == :done { expect @ovens[index].seconds_in_band >= 600 }
+  if @status(index) == :done { expect @loads[@id(index)].seconds_in_band >= 600 }
+}
+
+fn Oven.set(edit self, watts: Watts) {
+  if watts == @watts { return }
+  @watts = watts
+  @history.push(watts)
+  @step = if @step is none or watts == 0 { none } else { Step { start_degrees: @degrees } }
+}
+
+// A firing soaks only while its sensor tells the truth, and doesn't outlive that for long.
+fn Works.check_firing(edit self, index: Size) {
+  edit load = @loads.get_or_insert(@id(index), Load {})
+  edit oven = @ovens[index]
+  if oven.sensor is :ok and 415.0 <= oven.degrees < 425.001 { load.seconds_in_band += 1 }
+  oven.seconds_blind = if oven.sensor is :ok { 0 } else { oven.seconds_blind + 1 }
+  expect oven.seconds_blind <= 31 and not @was_told_to_stop
+  oven.step = none
+}
+
+// Outside a firing, a sound kiln isn't left at any power for longer than a step.
+fn Works.check_cooling(edit self, index: Size) {
+  edit oven = @ovens[index]
+  oven.seconds_blind = 0
+  if oven.watts == 0 { return }
+  step = oven.step else Step { start_degrees: oven.degrees }
+  expect min(step.seconds, oven.seconds_sound) <= 302
+  oven.step = step
+}
+
+// Heat goes only to a kiln that's being measured, for a load that no restart will fire again.
+fn Works.check_rise(edit self, index: Size, now: MonotonicTime) {
+  expect @supervisor.kilns[index].sensor_is_fresh(now) and @ovens[index].seconds_unread <= 5
+  expect @disk.firings.get("k{index}")?.status == :running
+
+  edit load = @loads[@id(index)]
+  expect load.heated_in_run is none or load.heated_in_run == @supervisor.run
+  load.heated_in_run = @supervisor.run
+}
+
+// Unless the cap is broken, a cooling heater goes down by one step of 8 kW, and only when it's
+// above the schedule, has had its five minutes or has warmed the kiln.
+fn Works.check_step_down(self, index: Size, watts: Watts) {
+  if @total() > @cap { return }
+  oven = @ovens[index]
+  step = oven.step else panic("a kiln that's on outside a firing has a step")
+  expect watts == (oven.watts - 1) / 8000 * 8000
+  expect oven.watts > 32_000 or step.seconds >= 300 or step.has_warmed
 }
 
 fn Works.queue(edit self, index: Size, reserve: Watts = 25_000) {
   _ = @supervisor.queue("k{index}", ramp_and_soak(reserve, 420, 10m))
-  @ovens[index].seconds_in_band = 0
 }
+
+fn Works.id(self, index: Size) -> Int { @supervisor.firing_at(index).id }
 
 fn Works.status(self, index: Size) -> Status? { @supervisor.kilns[index].firing?.status }
 
@@ -102,7 +219,7 @@ test "a lost sensor steps that kiln down, and leaves the others firing" {
   var site = works(70_000)
   for index in [0, 1] { site.queue(index) }
   site.run(35m)
-  site.ovens[0].has_sensor = false
+  site.ovens[0].sensor = :quiet
   site.run(10s)
   site.ovens[0].history = []
   site.run(1h)
@@ -128,13 +245,13 @@ test "a heater that won't turn down keeps its power from the next firing" {
 
 test "a kiln with no sensor is passed over, but a firing that lacks power isn't" {
   var site = works(50_000)
-  site.ovens[0].has_sensor = false
+  site.ovens[0].sensor = :quiet
   site.run(10s)
   site.queue(0)
   site.queue(1, 40_000)
   site.run(1s)
   site.queue(2, 5000)
-  site.ovens[0].has_sensor = true
+  site.ovens[0].sensor = :ok
   site.supervisor.sense(0, Reading { temperature: 20_000, at: at(site.second) }, at(site.second))
   site.run(1m)
   expect site.statuses() == ["waiting", "running", "waiting"]
@@ -153,6 +270,26 @@ test "heaters that are found above the cap are cut to it" {
   expect site.total() == 50_000
 }
 
+test "a restart or a shutdown fails the running firings, cools them, and fires the waiting one" {
+  var site = works(55_000)
+  for index in 0..3 { site.queue(index) }
+  site.run(45m)
+  cause = each(Cause.interrupted, :shut_down)
+  if cause is :interrupted { site.restart() } else { site.shut_down() }
+  site.run(2h)
+  expect site.status(0) == :failed(cause) and site.status(1) == :failed(cause)
+  expect site.status(2) == :done and site.ovens[0].history.last_items(3) == [16_000, 8000, 0]
+}
+
+test "a sensor that jumps in a soak fails its firing, and that cooling goes by time alone" {
+  var site = works(55_000)
+  site.queue(0)
+  site.run(45m)
+  site.ovens[0].sensor = :jumping
+  site.run(1h)
+  expect site.status(0) == :failed(:sensor_lost) and site.total() == 0
+}
+
 test "a request that can't be met is refused" {
   var site = works(30_000, found_at: [0, 100])
   expect site.queue(2) fails :no_such_kiln
@@ -165,7 +302,16 @@ test "a request that can't be met is refused" {
 
 type Which = Int where 0 <= it <= 2
 type Pause = moment | short | long | very_long
-type Event = queue(Which) | cancel(Which) | sensor(Which, Bool) | heater(Which, HeaterFault)
+
+type Event =
+  | queue(Which)
+  | cancel(Which)
+  | sensor(Which, SensorFault)
+  | heater(Which, HeaterFault)
+  | disk(can_save: Bool)
+  | shutdown
+  | crash
+
 type Story = List<(Event, Pause)> where it.size <= 12
 
 test "whatever fails, the rules hold, and everything ends once it's mended" (story: Story) {
@@ -177,8 +323,11 @@ test "whatever fails, the rules hold, and everything ends once it's mended" (sto
     match event {
       :queue(index) => site.queue(index) catch _ {}
       :cancel(index) => site.supervisor.cancel("k{index}") catch _ {}
-      :sensor(index, is_up) => site.ovens[index].has_sensor = is_up
+      :sensor(index, fault) => site.ovens[index].sensor = fault
       :heater(index, fault) => site.ovens[index].heater = fault
+      :disk(can_save) => site.can_save = can_save
+      :shutdown => site.shut_down()
+      :crash => site.restart()
     }
 
     site.run(match pause {
@@ -189,7 +338,8 @@ test "whatever fails, the rules hold, and everything ends once it's mended" (sto
     })
   }
 
-  for edit oven in site.ovens { oven = Oven { ..oven, has_sensor: true, heater: :ok } }
+  for edit oven in site.ovens { oven = Oven { ..oven, sensor: :ok, heater: :ok } }
+  site.can_save = true
   site.run(3h)
   expect site.total() == 0
   expect site.supervisor.kilns.all(kiln => kiln.is_off() and not kiln.has_unfinished_firing())
