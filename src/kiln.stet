@@ -115,6 +115,18 @@ pub fn Kiln.is_waiting(self) -> Bool { @firing?.status == :waiting }
 
 pub fn Kiln.has_unfinished_firing(self) -> Bool { @firing?.status is some(:waiting | :running) }
 
+// The power that's set aside for it.
+pub fn Kiln.reserve(self) -> Watts {
+  if @mode is :heating(run) { run.reserve } else { 0 }
+}
+
+// Whether both are firing, and this one came first. Those that started together go by the queue.
+pub fn Kiln.is_ahead_of(self, other: Kiln) -> Bool {
+  @mode is :heating(mine)
+    and other.mode is :heating(theirs)
+    and (mine.started, @firing?.id else 0) < (theirs.started, other.firing?.id else 0)
+}
+
 // Whether it would follow a change to its allowance at once.
 pub fn Kiln.can_be_steered(self, now: MonotonicTime) -> Bool {
   @mode is :heating(_) and @sensor_is_fresh(now) and @heater_is_fresh(now)

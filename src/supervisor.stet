@@ -9,7 +9,7 @@ import ./ledger { Ledger }
 import ./program { Misfit, Program }
 import ./report
 import ./sharing { Need }
-import ./supply { Command, Supply }
+import ./supply { Command, Supply, Wish }
 import ./units { Reading, Watts }
 
 // A kiln and its heater have the same index, which is their position in the config.
@@ -111,7 +111,28 @@ pub fn Supervisor.sense(edit self, index: Size, poll: Reading?, now: MonotonicTi
 
 // Returns the next command for a kiln's heater.
 pub fn Supervisor.command(edit self, index: Size, now: MonotonicTime) -> Command {
-  @supply.command(index, @kilns[index].wish(now))
+  wish: Wish = match @kilns[index].wish(now) {
+    :exactly(watts) => :exactly(min(watts, @ceiling(index)))
+    :at_most(watts) => :at_most(watts)
+  }
+
+  @supply.command(index, wish)
+}
+
+// The most that a firing may be told to draw just now. Its allowance counts on loans being repaid,
+// and until they are, the room that's left under the cap may be another's unused reserve. So it has
+// its own reserve only beside those that are ahead of it, and borrows only beside them all.
+fn Supervisor.ceiling(self, index: Size) -> Watts {
+  counted = @supply.heaters[index].counted
+  var beside_all = @supply.cap - @supply.total() + counted, beside_older = beside_all
+  for other, kiln in @kilns {
+    if other == index { continue }
+    unused = max(kiln.reserve() - @supply.heaters[other].counted, 0)
+    beside_all -= unused
+    if kiln.is_ahead_of(@kilns[index]) { beside_older -= unused }
+  }
+
+  max(counted, max(beside_all, min(beside_older, @kilns[index].reserve())))
 }
 
 // Takes a heater's reply: it draws `watts`, after command `number`.
@@ -154,10 +175,7 @@ fn Supervisor.tied_up(self, index: Size, now: MonotonicTime) -> Watts {
 // A kiln whose equipment is down is passed over, and keeps its place.
 fn Supervisor.start_firings(edit self, now: MonotonicTime) {
   var free: Int = @supply.cap
-  for index, kiln in @kilns {
-    reserve = if kiln.mode is :heating(run) { run.reserve } else { 0 }
-    free -= max(reserve, @tied_up(index, now))
-  }
+  for index, kiln in @kilns { free -= max(kiln.reserve(), @tied_up(index, now)) }
 
   ready = @indexes_where(kiln => kiln.is_ready(now)).sorted_by(index => @firing_at(index).id)
   reserves = ready.map(index => @firing_at(index).program.reserve_watts)

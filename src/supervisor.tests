@@ -26,7 +26,7 @@ data Oven {
 data Step { start_degrees: F64, seconds: Int = 0, has_warmed: Bool = false }
 
 // What has really happened to a load of tiles.
-data Load { seconds_in_band: Int = 0, heated_in_run: Int? = none }
+data Load { started_in_second: Int, seconds_in_band: Int = 0, heated_in_run: Int? = none }
 
 data Works {
   supervisor: Supervisor,
@@ -84,13 +84,22 @@ fn Works.run(edit self, time: Duration) {
   for _ in 0..time.seconds() {
     @second += 1
     @save()
-    @supervisor.tick(at(@second))
+    @tick()
     @save()
     for index in 0..@ovens.size { @play(index, at(@second)) }
 
     if @was_told_to_stop and @supervisor.still_on().is_empty() {
       expect @total() == 0
       @restart()
+    }
+  }
+}
+
+fn Works.tick(edit self) {
+  @supervisor.tick(at(@second))
+  for index in 0..@ovens.size {
+    if @status(index) == :running and not @loads.has(@id(index)) {
+      @loads[@id(index)] = Load { started_in_second: @second }
     }
   }
 }
@@ -126,7 +135,11 @@ fn Works.play(edit self, index: Size, now: MonotonicTime) {
 
   command = @supervisor.command(index, now)
   if command.order is :set(watts) and @ovens[index].heater is :ok | :mute {
-    if watts > @ovens[index].watts { @check_rise(index, now) }
+    if watts > @ovens[index].watts {
+      @check_rise(index, now)
+      @check_reserves(index, watts)
+    }
+
     if watts < @ovens[index].watts and not was_running { @check_step_down(index, watts) }
     @ovens[index].set(watts)
   }
@@ -146,7 +159,7 @@ fn Oven.set(edit self, watts: Watts) {
 
 // A firing soaks only while its sensor tells the truth, and doesn't outlive that for long.
 fn Works.check_firing(edit self, index: Size) {
-  edit load = @loads.get_or_insert(@id(index), Load {})
+  edit load = @loads[@id(index)]
   edit oven = @ovens[index]
   if oven.sensor is :ok and 415.0 <= oven.degrees < 425.001 { load.seconds_in_band += 1 }
   oven.seconds_blind = if oven.sensor is :ok { 0 } else { oven.seconds_blind + 1 }
@@ -174,6 +187,17 @@ fn Works.check_rise(edit self, index: Size, now: MonotonicTime) {
   load.heated_in_run = @supervisor.run
 }
 
+// No firing is turned up into the reserve of one that started before it, or borrows any reserve.
+fn Works.check_reserves(self, index: Size, watts: Watts) {
+  total = @total() - @ovens[index].watts + watts
+  for other, oven in @ovens {
+    if other == index or @status(other) != :running { continue }
+    if @seniority(other) < @seniority(index) or watts > @reserve(index) {
+      expect total - oven.watts + @reserve(other) <= @cap
+    }
+  }
+}
+
 // Unless the cap is broken, a cooling heater goes down by one step of 8 kW, and only when it's
 // above the schedule, has had its five minutes or has warmed the kiln.
 fn Works.check_step_down(self, index: Size, watts: Watts) {
@@ -189,6 +213,12 @@ fn Works.queue(edit self, index: Size, reserve: Watts = 25_000) {
 }
 
 fn Works.id(self, index: Size) -> Int { @supervisor.firing_at(index).id }
+
+fn Works.reserve(self, index: Size) -> Watts { @supervisor.firing_at(index).program.reserve_watts }
+
+fn Works.seniority(self, index: Size) -> (Int, Int) {
+  (@loads[@id(index)].started_in_second, @id(index))
+}
 
 fn Works.status(self, index: Size) -> Status? { @supervisor.kilns[index].firing?.status }
 
@@ -213,6 +243,25 @@ test "a new firing takes its reserve back from a borrower, once that has confirm
   site.queue(1)
   site.run(2s)
   expect site.status(1) == :running and site.ovens[0].watts == 25_000
+}
+
+test "a new firing doesn't take an older one's reserve in place of a loan that isn't repaid" {
+  var site = works(50_000)
+  site.queue(0)
+  site.run(10m)
+  site.queue(1, 5000)
+  site.run(33m)
+  expect site.status(0) == :running and site.ovens[0].watts < 22_000
+  expect site.ovens[1].watts == 25_000
+
+  // The borrower fails just as it's asked to repay, and the newcomer a few seconds later.
+  site.ovens[1].heater = each(:deaf, :stuck_on)
+  site.queue(2, 20_000)
+  site.run(4s)
+  expect site.status(2) == :running
+  site.ovens[2].heater = :deaf
+  site.run(1m)
+  expect site.ovens[1].watts + site.ovens[2].watts <= 25_000
 }
 
 test "a lost sensor steps that kiln down, and leaves the others firing" {
