@@ -153,7 +153,9 @@ pub fn Supervisor.take_news(edit self) -> Text { @log.drain() }
 // Does what time alone calls for. It should be called about once a second.
 pub fn Supervisor.tick(edit self, now: MonotonicTime) {
   for edit kiln in @kilns { kiln.watch(now, edit @log) }
-  if not @is_stopping { @start_firings(now) }
+
+  // While saving fails, a firing that started would get no heat, and stall.
+  if not @is_stopping and @is_saved() { @start_firings(now) }
   @share_among_firings(now)
   @share_among_cooling(now)
 }

@@ -339,6 +339,18 @@ test "a sensor that jumps in a soak fails its firing, and that cooling goes by t
   expect site.status(0) == :failed(:sensor_lost) and site.total() == 0
 }
 
+test "a waiting firing isn't started while saving fails, to stall without heat" {
+  var site = works(30_000)
+  for index in [0, 1] { site.queue(index) }
+  site.run(1m)
+  site.can_save = false
+  site.run(2h)
+  expect site.statuses() == ["done", "waiting", "-"]
+  site.can_save = true
+  site.run(2h)
+  expect site.statuses() == ["done", "done", "-"]
+}
+
 test "a request that can't be met is refused" {
   var site = works(30_000, found_at: [0, 100])
   expect site.queue(2) fails :no_such_kiln
