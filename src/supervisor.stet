@@ -21,8 +21,45 @@ pub type Supervisor {
   next_id: Int,
   is_stopping: Bool = false,
 }
+  // Each kiln's heater is in the account, and a kiln is off only if its heater has confirmed that.
+  claim @supply.heaters.size == @kilns.size and every i, kiln in @kilns {
+    heater = @supply.heaters[i]
+    heater.rating == kiln.config.rated_watts
+      and if kiln.mode is :cooling(:off) { heater.confirmed == 0 and heater.counted == 0 }
+  }
+
+  // Only a heater's own report can take the total over the cap, or add to one that's over it.
+  claim every method {
+    @supply.cap == old @supply.cap and @kilns.size == old @kilns.size
+  }
+  claim every method except [confirm] { drawn(@supply) <= max(@supply.cap, drawn(old @supply)) }
+
+  // Nor does anything else free power, or lose the record of what a heater may be drawing.
+  claim every method except [command, confirm] { identical(@supply, old @supply) }
+
+  // Once it has been told to stop, no firing runs.
+  claim if @is_stopping {
+    every kiln in @kilns { kiln.mode is :cooling(_) }
+  }
+  claim every method {
+    if old @is_stopping { @is_stopping }
+  }
+
+spec fn drawn(supply: Supply) -> Int { supply.heaters.sum(heater => heater.counted) }
 
 pub fn Supervisor.new(factory: Config, saved: Ledger, run: Int, now: MonotonicTime) -> Supervisor {
+  // Every heater in the config counts at its rating, until it has said what it's drawing.
+  claim if succeeds {
+    result.supply.cap == factory.cap_watts
+      and result.kilns.size == factory.kilns.size
+      and every i, kiln in result.kilns {
+        identical(kiln.config, factory.kilns[i])
+          and kiln.mode is :cooling(:asking)
+          and result.supply.heaters[i].counted == factory.kilns[i].rated_watts
+          and result.supply.heaters[i].confirmed is none
+      }
+  }
+
   var kilns = factory.kilns.map(config => Kiln.new(config, factory, now)), log = Journal.new()
   log.add("supervisor", "started, with a cap of {factory.cap_watts} W")
   for name, firing in saved.firings {
@@ -94,6 +131,11 @@ pub fn Supervisor.cancel(edit self, name: Str) fails Refusal {
 
 // Cools every kiln that's firing, and starts no more. Waiting firings are kept for the next run.
 pub fn Supervisor.shut_down(edit self) {
+  claim @is_stopping
+  claim every i, kiln in old @kilns {
+    if kiln.mode is :cooling(_) { identical(@kilns[i], kiln) }
+  }
+
   @is_stopping = true
   for edit kiln in @kilns {
     if kiln.mode is :heating(_) { kiln.end(:failed(:shut_down), edit @log) }
@@ -102,6 +144,10 @@ pub fn Supervisor.shut_down(edit self) {
 
 // The names of the kilns whose heaters haven't confirmed that they're off.
 pub fn Supervisor.still_on(self) -> List<Text> {
+  claim if result.is_empty() {
+    every heater in @supply.heaters { heater.confirmed == 0 and heater.counted == 0 }
+  }
+
   @kilns.filter_map(kiln => if kiln.is_off() { none } else { copy kiln.config.name })
 }
 
@@ -137,6 +183,17 @@ fn Supervisor.ceiling(self, index: Size) -> Watts {
 
 // Takes a heater's reply: it draws `watts`, after command `number`.
 pub fn Supervisor.confirm(edit self, index: Size, number: Int, watts: Watts, now: MonotonicTime) {
+  // Only a reply to its latest command changes what a heater is counted at, and then to its word.
+  claim if (old @supply).heaters[index].last_sent?.number == number {
+    @supply.heaters[index].counted == watts and @supply.heaters[index].confirmed == watts
+  } else {
+    identical(self, old self)
+  }
+
+  claim every i, heater in (old @supply).heaters {
+    if i != index { identical(@supply.heaters[i], heater) }
+  }
+
   if not @supply.confirm(index, number, watts) { return }
   is_too_high = @supply.heaters[index].last_sent?.order is some(:set(told)) and watts > told
   @kilns[index].hear(watts, not is_too_high, now, edit @log)
@@ -176,6 +233,8 @@ fn Supervisor.tied_up(self, index: Size, now: MonotonicTime) -> Watts {
 
 // A kiln whose equipment is down is passed over, and keeps its place.
 fn Supervisor.start_firings(edit self, now: MonotonicTime) {
+  proved require not @is_stopping
+
   var free: Int = @supply.cap
   for index, kiln in @kilns { free -= max(kiln.reserve(), @tied_up(index, now)) }
 
