@@ -155,8 +155,85 @@ pub fn Supervisor.sense(edit self, index: Size, poll: Reading?, now: MonotonicTi
   @kilns[index].sense(poll, now, edit @log)
 }
 
+// The part of a firing's reserve that its heater isn't counted as drawing.
+spec fn unused(plant: Supervisor, index: Int) -> Int {
+  :heating(run) = plant.kilns.get(index)?.mode else return 0
+  max(run.reserve - (plant.supply.heaters.get(index)?.counted else 0), 0)
+}
+
+// Whether `first`'s firing started before `second`'s, or with it and was queued before it.
+spec fn is_older(first: Kiln, second: Kiln) -> Bool {
+  first.mode is :heating(a)
+    and second.mode is :heating(b)
+    and first.firing is some(x)
+    and second.firing is some(y)
+    and (a.started < b.started or (a.started == b.started and x.id < y.id))
+}
+
+spec fn unused_by_older(plant: Supervisor, index: Int) -> Int {
+  require 0 <= index < plant.kilns.size
+
+  range_list(0, plant.kilns.size)
+    .sum(i => if is_older(plant.kilns[i], plant.kilns[index]) { unused(plant, i) } else { 0 })
+}
+
+spec fn unused_by_others(plant: Supervisor, index: Int) -> Int {
+  range_list(0, plant.kilns.size).sum(i => if i != index { unused(plant, i) } else { 0 })
+}
+
 // Returns the next command for a kiln's heater.
 pub fn Supervisor.command(edit self, index: Size, now: MonotonicTime) -> Command {
+  require index < @kilns.size
+  spec kiln = (old @kilns)[index]
+  spec before = (old @supply).heaters[index]
+
+  // The command is counted against this kiln's heater.
+  claim identical(@kilns, old @kilns) and @supply.heaters[index].last_sent == result
+  claim @supply.heaters[index].counted
+    == if result.order is :set(watts) { max(before.counted, watts) } else { before.counted }
+  claim every i, heater in (old @supply).heaters {
+    if i != index { identical(@supply.heaters[i], heater) }
+  }
+
+  // Unless its firing is running, saved as such and freshly measured, a heater is only turned down.
+  claim if result.order is :set(watts) {
+    (before.is_settled and watts < before.counted)
+      or (kiln.firing?.status == :running
+        and kiln.is_saved
+        and kiln.latest is some(reading)
+        and now - reading.at <= 5s)
+  }
+
+  // A cooling heater is sent its step, or less if its allowance is less, and nothing else.
+  claim if kiln.mode is :cooling(cooling) {
+    most = min(cooling.limit() else before.counted, kiln.allowance)
+    result.order == if before.is_settled and before.counted > most { :set(most) } else { :hold }
+  }
+
+  // A rise leaves room for the reserves of all the firings that started earlier. One that goes
+  // beyond the kiln's own reserve leaves room for every reserve.
+  claim if @supply.heaters[index].counted > before.counted {
+    drawn(@supply) + unused_by_older(old self, index) <= @supply.cap
+      and if @supply.heaters[index].counted > kiln.reserve() {
+        drawn(@supply) + unused_by_others(old self, index) <= @supply.cap
+      }
+  }
+
+  // A firing is given what it wishes for, if that leaves this room.
+  claim if kiln.wish(now) is :exactly(watts)
+      and watts <= before.rating
+      and before.confirmed is not none {
+    kept = if watts <= kiln.reserve() {
+      unused_by_older(old self, index)
+    } else {
+      unused_by_others(old self, index)
+    }
+
+    if drawn(old @supply) - before.counted + watts + kept <= @supply.cap {
+      result.order == :set(watts)
+    }
+  }
+
   wish: Wish = match @kilns[index].wish(now) {
     :exactly(watts) => :exactly(min(watts, @ceiling(index)))
     :at_most(watts) => :at_most(watts)
@@ -169,13 +246,32 @@ pub fn Supervisor.command(edit self, index: Size, now: MonotonicTime) -> Command
 // and until they are, the room that's left under the cap may be another's unused reserve. So it has
 // its own reserve only beside those that are ahead of it, and borrows only beside them all.
 fn Supervisor.ceiling(self, index: Size) -> Watts {
+  require index < @kilns.size
+  spec present = @supply.heaters[index].counted
+  spec room = @supply.cap - drawn(@supply) + present
+  claim unused_by_older(self, index) <= unused_by_others(self, index)
+  claim result == max(
+    present,
+    max(
+      room - unused_by_others(self, index),
+      min(room - unused_by_older(self, index), @kilns[index].reserve()),
+    ),
+  )
+
   counted = @supply.heaters[index].counted
   var beside_all = @supply.cap - @supply.total() + counted, beside_older = beside_all
   for other, kiln in @kilns {
+    invariant beside_all
+      == room - range_list(0, other).sum(i => if i != index { unused(self, i) } else { 0 })
+    invariant beside_older
+      == room - range_list(0, other)
+        .sum(i => if is_older(@kilns[i], @kilns[index]) { unused(self, i) } else { 0 })
+    invariant beside_all <= beside_older
+
     if other == index { continue }
-    unused = max(kiln.reserve() - @supply.heaters[other].counted, 0)
-    beside_all -= unused
-    if kiln.is_ahead_of(@kilns[index]) { beside_older -= unused }
+    idle = max(kiln.reserve() - @supply.heaters[other].counted, 0)
+    beside_all -= idle
+    if kiln.is_ahead_of(@kilns[index]) { beside_older -= idle }
   }
 
   max(counted, max(beside_all, min(beside_older, @kilns[index].reserve())))
