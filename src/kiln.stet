@@ -69,6 +69,10 @@ pub spec fn follows(before: Firing?, after: Firing?) -> Bool {
   }
 }
 
+pub spec fn is_same_but_for_allowance(a: Kiln, b: Kiln) -> Bool {
+  identical(b, Kiln { ..a, allowance: b.allowance })
+}
+
 pub fn Kiln.new(config: KilnConfig, factory: Config, now: MonotonicTime) -> Kiln {
   claim result.lost_after == factory.lost_after.length and result.watched_since == now
 
