@@ -1,0 +1,215 @@
+// What the supervisor decides once a second: which firings start, and what each kiln may draw.
+part of supervisor
+
+// The power that a kiln keeps whatever it's allowed. This restates `tied_up`, to check it.
+spec fn held(plant: Supervisor, index: Int, now: MonotonicTime) -> Int {
+  kiln = plant.kilns.get(index) else return 0
+  if kiln.can_be_steered(now) { 0 } else { plant.supply.heaters.get(index)?.counted else 0 }
+}
+
+// The power that's spoken for, by a reserve or by a heater that can't be asked to give it up.
+spec fn committed(plant: Supervisor, now: MonotonicTime) -> Int {
+  range_list(0, plant.kilns.size).sum(i => max(plant.kilns[i].reserve(), held(plant, i, now)))
+}
+
+spec fn id_of(kiln: Kiln) -> Int { kiln.firing?.id else 0 }
+
+spec fn reserve_asked(kiln: Kiln) -> Int { kiln.firing?.program.reserve_watts else 0 }
+
+// Whether a kiln that was waiting in `before` is firing in `after`.
+spec fn has_started(before: Kiln, after: Kiln) -> Bool {
+  before.mode is :cooling(_) and after.mode is :heating(_)
+}
+
+spec fn none_overtakes(before: [Kiln], after: [Kiln], now: MonotonicTime) -> Bool {
+  before.size == after.size and every i, kiln in before {
+    every j, later in before {
+      if has_started(later, after[j]) and kiln.is_ready(now) and id_of(kiln) < id_of(later) {
+        after[i].mode is :heating(_)
+      }
+    }
+  }
+}
+
+// A kiln that's still ready lacks the power for its reserve, or is behind one that does.
+spec fn none_waits_needlessly(plant: Supervisor, now: MonotonicTime) -> Bool {
+  every kiln in plant.kilns {
+    if kiln.is_ready(now) {
+      any ahead in plant.kilns {
+        ahead.is_ready(now)
+          and id_of(ahead) <= id_of(kiln)
+          and committed(plant, now) + reserve_asked(ahead) > plant.supply.cap
+      }
+    }
+  }
+}
+
+// Does what time alone calls for. It should be called about once a second.
+pub fn Supervisor.tick(edit self, now: MonotonicTime) {
+  // Only a kiln that's ready starts, and none before a ready one that was queued earlier.
+  claim every i, kiln in old @kilns {
+    if has_started(kiln, @kilns[i]) { kiln.is_ready(now) }
+  }
+
+  claim none_overtakes(old @kilns, @kilns, now)
+
+  // A firing starts only if its reserve fits beside the others, and beside all the power that
+  // can't be taken back.
+  claim every i, kiln in old @kilns {
+    if has_started(kiln, @kilns[i]) { committed(self, now) <= @supply.cap }
+  }
+
+  // And it does start then, unless the supervisor is stopping or has a change to save.
+  claim if not @is_stopping
+      and every i, kiln in @kilns { kiln.is_saved or has_started((old @kilns)[i], kiln) } {
+    none_waits_needlessly(self, now)
+  }
+
+  for edit kiln in @kilns { kiln.watch(now, edit @log) }
+
+  // While saving fails, a firing that started would get no heat, and stall.
+  if not @is_stopping and @is_saved() { @start_firings(now) }
+  @share_among_firings(now)
+  @share_among_cooling(now)
+}
+
+fn Supervisor.indexes_where(self, test: fn(Kiln) -> Bool) -> List<Size> {
+  claim result == range_list(0, @kilns.size).filter(i => test(@kilns[i]))
+
+  var indexes = List<Size>()
+  for index, kiln in @kilns {
+    if test(kiln) { indexes.push(index) }
+  }
+
+  indexes
+}
+
+// The power that a kiln can't be asked to give up, because it's cooling or out of touch.
+fn Supervisor.tied_up(self, index: Size, now: MonotonicTime) -> Watts {
+  if @kilns[index].can_be_steered(now) { 0 } else { @supply.heaters[index].counted }
+}
+
+// A kiln whose equipment is down is passed over, and keeps its place.
+fn Supervisor.start_firings(edit self, now: MonotonicTime) {
+  proved require not @is_stopping
+
+  claim every i, kiln in old @kilns {
+    identical(@kilns[i], kiln) or (kiln.is_ready(now) and @kilns[i].mode is :heating(_))
+  }
+
+  claim none_overtakes(old @kilns, @kilns, now)
+  claim identical(@kilns, old @kilns) or committed(self, now) <= @supply.cap
+  claim none_waits_needlessly(self, now)
+
+  ready = @ready_in_order(now)
+  reserves = ready.map(index => @firing_at(index).program.reserve_watts)
+  starting = sharing.count_that_start(@uncommitted(now), reserves)
+  prove every k, index in ready { reserves[k] == reserve_asked(@kilns[index]) }
+  for at in 0..starting {
+    invariant @kilns.size == old @kilns.size
+      and identical(@supply, old @supply)
+      and not @is_stopping
+    invariant every k in 0..at { @kilns[ready[k]].mode is :heating(_) }
+    invariant every k in at..ready.size { identical(@kilns[ready[k]], (old @kilns)[ready[k]]) }
+    invariant every i, kiln in old @kilns {
+      identical(@kilns[i], kiln) or (kiln.is_ready(now) and @kilns[i].mode is :heating(_))
+    }
+
+    invariant committed(self, now) == committed(old self, now) + reserves[..at].sum()
+    invariant @kilns.sum(kiln => kiln.reserve()) <= @supply.cap
+
+    spec before = self
+    prove committed(before, now) + reserves[at] <= @supply.cap
+    proof reserves_are_committed(before, now)
+    @kilns[ready[at]].start(now, edit @log)
+    prove @kilns[ready[at]].reserve() == reserves[at] and before.kilns[ready[at]].reserve() == 0
+    prove @kilns.sum(kiln => kiln.reserve())
+      == before.kilns.sum(kiln => kiln.reserve()) + reserves[at]
+    proof start_commits(before, self, ready[at], now)
+  }
+}
+
+proof fn start_commits(before: Supervisor, after: Supervisor, index: Int, now: MonotonicTime) {
+  require before.kilns.size == after.kilns.size, 0 <= index < before.kilns.size
+  require identical(before.supply, after.supply), before.kilns[index].mode is :cooling(:off)
+  require every i, kiln in before.kilns { i == index or identical(after.kilns[i], kiln) }
+  claim committed(after, now) == committed(before, now) + after.kilns[index].reserve()
+}
+
+proof fn reserves_are_committed(plant: Supervisor, now: MonotonicTime) {
+  claim plant.kilns.sum(kiln => kiln.reserve()) <= committed(plant, now)
+}
+
+fn Supervisor.uncommitted(self, now: MonotonicTime) -> Int {
+  claim result == @supply.cap - committed(self, now)
+
+  var free: Int = @supply.cap
+  for index, kiln in @kilns { free -= max(kiln.reserve(), @tied_up(index, now)) }
+  free
+}
+
+// The kilns that could start, in the order that their firings were queued.
+fn Supervisor.ready_in_order(self, now: MonotonicTime) -> List<Size> {
+  claim every index in result { index < @kilns.size and @kilns[index].is_ready(now) }
+  claim every index, kiln in @kilns {
+    if kiln.is_ready(now) { result.has(index) }
+  }
+
+  claim every b in 0..result.size {
+    every a in 0..b {
+      result[a] != result[b] and id_of(@kilns[result[a]]) <= id_of(@kilns[result[b]])
+    }
+  }
+
+  @indexes_where(kiln => kiln.is_ready(now)).sorted_by(index => @firing_at(index).id)
+}
+
+fn Supervisor.firing_at(self, index: Size) -> read Firing {
+  @kilns[index].firing else panic("the caller chose a kiln that has a firing")
+}
+
+fn Supervisor.run_at(self, index: Size) -> read kiln.Run {
+  :heating(run) = @kilns[index].mode else panic("the caller chose a kiln that's heating")
+  run
+}
+
+// Whether nothing about the kilns has changed but their allowances.
+spec fn only_allowances_differ(before: [Kiln], after: [Kiln]) -> Bool {
+  before.size == after.size
+    and every i, kiln in before { is_same_but_for_allowance(kiln, after[i]) }
+}
+
+fn Supervisor.share_among_firings(edit self, now: MonotonicTime) {
+  claim only_allowances_differ(old @kilns, @kilns)
+
+  tied = List.filled_by(@kilns.size, index => @tied_up(index, now))
+  order = @indexes_where(kiln => kiln.mode is :heating(_))
+    .sorted_by(index => (@run_at(index).started, @firing_at(index).id))
+  needs = order.map(index => Need {
+    reserve: max(@run_at(index).reserve - tied[index], 0),
+    demand: max(@run_at(index).thermostat.demand() - tied[index], 0),
+  })
+
+  for position, share in sharing.allowances(max(@supply.cap - tied.sum(), 0), needs) {
+    index = order[position]
+    @kilns[index].allowance = tied[index] + share
+  }
+}
+
+// Cooling kilns keep what they draw, unless their heaters' own reports add up to more than the cap,
+// as after a restart under a lower one. Then the cap comes before the tiles. Quiet heaters are
+// served first, since only the others can be turned down.
+fn Supervisor.share_among_cooling(edit self, now: MonotonicTime) {
+  claim only_allowances_differ(old @kilns, @kilns)
+
+  order = @indexes_where(kiln => kiln.mode is :cooling(_))
+    .sorted_by(index => @kilns[index].heater_is_fresh(now))
+  needs = order.map(index => {
+    reported = @supply.heaters[index].confirmed else 0
+    Need { reserve: reported, demand: reported }
+  })
+
+  for position, share in sharing.allowances(@supply.cap, needs) {
+    @kilns[order[position]].allowance = share
+  }
+}
