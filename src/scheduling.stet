@@ -44,6 +44,22 @@ spec fn none_waits_needlessly(plant: Supervisor, now: MonotonicTime) -> Bool {
   }
 }
 
+// The power that's spoken for, leaving out the reserves of firings that came after `kiln`'s.
+spec fn committed_up_to(plant: Supervisor, kiln: Kiln, now: MonotonicTime) -> Int {
+  range_list(0, plant.kilns.size).sum(i => {
+    reserve = if is_older(kiln, plant.kilns[i]) { 0 } else { plant.kilns[i].reserve() }
+    max(reserve, held(plant, i, now))
+  })
+}
+
+spec fn has_its_reserve(plant: Supervisor, kiln: Kiln, now: MonotonicTime) -> Bool {
+  if committed_up_to(plant, kiln, now) <= plant.supply.cap {
+    kiln.allowance >= kiln.reserve()
+  } else {
+    true
+  }
+}
+
 // Does what time alone calls for. It should be called about once a second.
 pub fn Supervisor.tick(edit self, now: MonotonicTime) {
   // Only a kiln that's ready starts, and none before a ready one that was queued earlier.
@@ -65,12 +81,20 @@ pub fn Supervisor.tick(edit self, now: MonotonicTime) {
     none_waits_needlessly(self, now)
   }
 
+  // A firing is allowed its reserve, whatever later ones reserve or demand, if that fits beside
+  // the earlier ones' and the power that can't be taken back.
+  claim every kiln in @kilns { has_its_reserve(self, kiln, now) }
+
   for edit kiln in @kilns { kiln.watch(now, edit @log) }
 
   // While saving fails, a firing that started would get no heat, and stall.
   if not @is_stopping and @is_saved() { @start_firings(now) }
   @share_among_firings(now)
+  spec shared = self
   @share_among_cooling(now)
+  prove every i, kiln in @kilns { has_its_reserve(self, kiln, now) } by {
+    same_commitments(shared, self, i, now)
+  }
 }
 
 fn Supervisor.indexes_where(self, test: fn(Kiln) -> Bool) -> List<Size> {
@@ -182,18 +206,99 @@ spec fn only_allowances_differ(before: [Kiln], after: [Kiln]) -> Bool {
 fn Supervisor.share_among_firings(edit self, now: MonotonicTime) {
   claim only_allowances_differ(old @kilns, @kilns)
 
+  claim every kiln in @kilns { has_its_reserve(self, kiln, now) }
+
   tied = List.filled_by(@kilns.size, index => @tied_up(index, now))
-  order = @indexes_where(kiln => kiln.mode is :heating(_))
-    .sorted_by(index => (@run_at(index).started, @firing_at(index).id))
+  order = @firings_in_order()
   needs = order.map(index => Need {
     reserve: max(@run_at(index).reserve - tied[index], 0),
     demand: max(@run_at(index).thermostat.demand() - tied[index], 0),
   })
 
-  for position, share in sharing.allowances(max(@supply.cap - tied.sum(), 0), needs) {
+  shares = sharing.allowances(max(@supply.cap - tied.sum(), 0), needs)
+  prove tied.sum() == all_held(self, now)
+  prove every k, index in order { needs[k].reserve == loose_reserve(self, index, now) }
+  prove every k, index in order {
+    if committed_up_to(self, @kilns[index], now) <= @supply.cap {
+      tied[index] + shares[k] >= @kilns[index].reserve()
+    }
+  } by {
+    older_reserves_fit(self, order, k, now)
+    prove needs[..k + 1].sum(need => need.reserve)
+      == order[..k + 1].sum(i => loose_reserve(self, i, now))
+  }
+
+  for position, share in shares {
+    invariant only_allowances_differ(old @kilns, @kilns) and identical(@supply, old @supply)
+    invariant every k in 0..position { @kilns[order[k]].allowance == tied[order[k]] + shares[k] }
+
     index = order[position]
     @kilns[index].allowance = tied[index] + share
   }
+
+  prove every i, kiln in @kilns { has_its_reserve(self, kiln, now) } by {
+    same_commitments(old self, self, i, now)
+  }
+}
+
+spec fn all_held(plant: Supervisor, now: MonotonicTime) -> Int {
+  range_list(0, plant.kilns.size).sum(i => held(plant, i, now))
+}
+
+// The part of a kiln's reserve that it isn't holding already.
+spec fn loose_reserve(plant: Supervisor, index: Int, now: MonotonicTime) -> Int {
+  max((plant.kilns.get(index)?.reserve() else 0) - held(plant, index, now), 0)
+}
+
+spec fn is_by_age(kilns: [Kiln], order: [Size]) -> Bool {
+  is_permutation(order, range_list(0, kilns.size).filter(i => kilns[i].mode is :heating(_)))
+    and (every index in order { index < kilns.size and kilns[index].mode is :heating(_) })
+    and every b in 0..order.size {
+      every a in 0..b {
+        order[a] != order[b] and not is_older(kilns[order[b]], kilns[order[a]])
+      }
+    }
+}
+
+proof fn older_reserves_fit(plant: Supervisor, order: [Size], k: Int, now: MonotonicTime) {
+  require is_by_age(plant.kilns, order), 0 <= k < order.size
+  claim all_held(plant, now) + order[..k + 1].sum(i => loose_reserve(plant, i, now))
+    <= committed_up_to(plant, plant.kilns[order[k]], now)
+
+  kiln = plant.kilns[order[k]]
+  all = range_list(0, plant.kilns.size)
+  firing = all.filter(i => plant.kilns[i].mode is :heating(_))
+  prove order[..k + 1].sum(i => loose_reserve(plant, i, now))
+    == order[..k + 1].sum(i => loose_unless_later(plant, kiln, i, now))
+  prove order[..k + 1].sum(i => loose_unless_later(plant, kiln, i, now))
+    <= order.sum(i => loose_unless_later(plant, kiln, i, now))
+  prove order.sum(i => loose_unless_later(plant, kiln, i, now))
+    == firing.sum(i => loose_unless_later(plant, kiln, i, now))
+  prove firing.sum(i => loose_unless_later(plant, kiln, i, now))
+    <= all.sum(i => loose_unless_later(plant, kiln, i, now))
+}
+
+spec fn loose_unless_later(plant: Supervisor, kiln: Kiln, index: Int, now: MonotonicTime) -> Int {
+  other = plant.kilns.get(index) else return 0
+  if is_older(kiln, other) { 0 } else { loose_reserve(plant, index, now) }
+}
+
+proof fn same_commitments(a: Supervisor, b: Supervisor, index: Int, now: MonotonicTime) {
+  require only_allowances_differ(a.kilns, b.kilns),
+    identical(a.supply, b.supply),
+    0 <= index < a.kilns.size
+  claim committed_up_to(a, a.kilns[index], now) == committed_up_to(b, b.kilns[index], now)
+}
+
+// The kilns that are firing, oldest firing first.
+fn Supervisor.firings_in_order(self) -> List<Size> {
+  claim is_by_age(@kilns, result)
+  claim every index, kiln in @kilns {
+    if kiln.mode is :heating(_) { result.has(index) }
+  }
+
+  @indexes_where(kiln => kiln.mode is :heating(_))
+    .sorted_by(index => (@run_at(index).started, @firing_at(index).id))
 }
 
 // Cooling kilns keep what they draw, unless their heaters' own reports add up to more than the cap,
@@ -201,6 +306,10 @@ fn Supervisor.share_among_firings(edit self, now: MonotonicTime) {
 // served first, since only the others can be turned down.
 fn Supervisor.share_among_cooling(edit self, now: MonotonicTime) {
   claim only_allowances_differ(old @kilns, @kilns)
+
+  claim every i, kiln in old @kilns {
+    if kiln.mode is :heating(_) { identical(@kilns[i], kiln) }
+  }
 
   order = @indexes_where(kiln => kiln.mode is :cooling(_))
     .sorted_by(index => @kilns[index].heater_is_fresh(now))
