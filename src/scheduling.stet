@@ -60,6 +60,35 @@ spec fn has_its_reserve(plant: Supervisor, kiln: Kiln, now: MonotonicTime) -> Bo
   }
 }
 
+// What a kiln would draw if its heater did as it's wished. Only a steered kiln is wished to change.
+spec fn intended(plant: Supervisor, index: Int, now: MonotonicTime) -> Int {
+  kiln = plant.kilns.get(index) else return 0
+  :heating(run) = kiln.mode else return held(plant, index, now)
+  max(held(plant, index, now), min(run.thermostat.demand(), kiln.allowance))
+}
+
+spec fn all_intended(plant: Supervisor, now: MonotonicTime) -> Int {
+  range_list(0, plant.kilns.size).sum(i => intended(plant, i, now))
+}
+
+// What a cooling kiln's heater last said that it draws.
+spec fn cooling_watts(plant: Supervisor, index: Int) -> Int {
+  if plant.kilns.get(index)?.mode is not some(:cooling(_)) { return 0 }
+  plant.supply.heaters.get(index)?.confirmed else 0
+}
+
+spec fn all_cooling_watts(plant: Supervisor) -> Int {
+  range_list(0, plant.kilns.size).sum(i => cooling_watts(plant, i))
+}
+
+spec fn cooling_kept(plant: Supervisor, index: Int) -> Int {
+  min(cooling_watts(plant, index), plant.kilns.get(index)?.allowance else 0)
+}
+
+spec fn all_cooling_kept(plant: Supervisor) -> Int {
+  range_list(0, plant.kilns.size).sum(i => cooling_kept(plant, i))
+}
+
 // Does what time alone calls for. It should be called about once a second.
 pub fn Supervisor.tick(edit self, now: MonotonicTime) {
   // Only a kiln that's ready starts, and none before a ready one that was queued earlier.
@@ -85,6 +114,17 @@ pub fn Supervisor.tick(edit self, now: MonotonicTime) {
   // the earlier ones' and the power that can't be taken back.
   claim every kiln in @kilns { has_its_reserve(self, kiln, now) }
 
+  // The firings can all have what they want of their allowances at once, so loans are called in.
+  claim all_intended(self, now) <= max(@supply.cap, all_held(self, now))
+
+  // No cooling kiln is allowed less than it draws, unless they've reported more than the cap
+  // between them, and then they're cut to it.
+  claim if all_cooling_watts(self) <= @supply.cap {
+    every i, kiln in @kilns { kiln.allowance >= cooling_watts(self, i) }
+  }
+
+  claim all_cooling_kept(self) <= @supply.cap
+
   for edit kiln in @kilns { kiln.watch(now, edit @log) }
 
   // While saving fails, a firing that started would get no heat, and stall.
@@ -95,6 +135,9 @@ pub fn Supervisor.tick(edit self, now: MonotonicTime) {
   prove every i, kiln in @kilns { has_its_reserve(self, kiln, now) } by {
     same_commitments(shared, self, i, now)
   }
+
+  prove all_held(self, now) == all_held(shared, now)
+  prove all_intended(self, now) == all_intended(shared, now)
 }
 
 fn Supervisor.indexes_where(self, test: fn(Kiln) -> Bool) -> List<Size> {
@@ -208,6 +251,8 @@ fn Supervisor.share_among_firings(edit self, now: MonotonicTime) {
 
   claim every kiln in @kilns { has_its_reserve(self, kiln, now) }
 
+  claim all_intended(self, now) <= max(@supply.cap, all_held(self, now))
+
   tied = List.filled_by(@kilns.size, index => @tied_up(index, now))
   order = @firings_in_order()
   needs = order.map(index => Need {
@@ -239,6 +284,17 @@ fn Supervisor.share_among_firings(edit self, now: MonotonicTime) {
   prove every i, kiln in @kilns { has_its_reserve(self, kiln, now) } by {
     same_commitments(old self, self, i, now)
   }
+
+  prove all_held(self, now) == all_held(old self, now)
+  prove every k, index in order {
+    intended(self, index, now) - held(self, index, now) == min(needs[k].demand, shares[k])
+  }
+
+  prove order.sum(i => intended(self, i, now) - held(self, i, now))
+    == range_list(0, needs.size).sum(k => min(needs[k].demand, shares[k]))
+  prove range_list(0, @kilns.size).filter(i => @kilns[i].mode is :heating(_))
+    == range_list(0, @kilns.size).filter(i => (old @kilns)[i].mode is :heating(_))
+  proof only_firings_draw_more(self, order, now)
 }
 
 spec fn all_held(plant: Supervisor, now: MonotonicTime) -> Int {
@@ -278,6 +334,22 @@ proof fn older_reserves_fit(plant: Supervisor, order: [Size], k: Int, now: Monot
     <= all.sum(i => loose_unless_later(plant, kiln, i, now))
 }
 
+proof fn only_firings_draw_more(plant: Supervisor, order: [Size], now: MonotonicTime) {
+  require is_permutation(
+    order,
+    range_list(0, plant.kilns.size).filter(i => plant.kilns[i].mode is :heating(_)),
+  )
+  claim all_intended(plant, now)
+    == all_held(plant, now) + order.sum(i => intended(plant, i, now) - held(plant, i, now))
+
+  all = range_list(0, plant.kilns.size)
+  firing = all.filter(i => plant.kilns[i].mode is :heating(_))
+  prove order.sum(i => intended(plant, i, now) - held(plant, i, now))
+    == firing.sum(i => intended(plant, i, now) - held(plant, i, now))
+  prove firing.sum(i => intended(plant, i, now) - held(plant, i, now))
+    == all.sum(i => intended(plant, i, now) - held(plant, i, now))
+}
+
 spec fn loose_unless_later(plant: Supervisor, kiln: Kiln, index: Int, now: MonotonicTime) -> Int {
   other = plant.kilns.get(index) else return 0
   if is_older(kiln, other) { 0 } else { loose_reserve(plant, index, now) }
@@ -311,14 +383,67 @@ fn Supervisor.share_among_cooling(edit self, now: MonotonicTime) {
     if kiln.mode is :heating(_) { identical(@kilns[i], kiln) }
   }
 
-  order = @indexes_where(kiln => kiln.mode is :cooling(_))
-    .sorted_by(index => @kilns[index].heater_is_fresh(now))
+  claim if all_cooling_watts(self) <= @supply.cap {
+    every i, kiln in @kilns { kiln.allowance >= cooling_watts(self, i) }
+  }
+
+  claim all_cooling_kept(self) <= @supply.cap
+
+  order = @cooling_quiet_first(now)
   needs = order.map(index => {
     reported = @supply.heaters[index].confirmed else 0
     Need { reserve: reported, demand: reported }
   })
 
-  for position, share in sharing.allowances(@supply.cap, needs) {
+  shares = sharing.allowances(@supply.cap, needs)
+  for position, share in shares {
+    invariant only_allowances_differ(old @kilns, @kilns) and identical(@supply, old @supply)
+    invariant every i, kiln in old @kilns {
+      if kiln.mode is :heating(_) { identical(@kilns[i], kiln) }
+    }
+
+    invariant every k in 0..position { @kilns[order[k]].allowance == shares[k] }
+
     @kilns[order[position]].allowance = share
   }
+
+  prove range_list(0, @kilns.size).filter(i => @kilns[i].mode is :cooling(_))
+    == range_list(0, @kilns.size).filter(i => (old @kilns)[i].mode is :cooling(_))
+  proof only_cooling_counts(self, order)
+  prove every k, index in order {
+    needs[k].reserve == cooling_watts(self, index) and needs[k].demand == needs[k].reserve
+  }
+
+  prove needs.sum(need => need.reserve) == all_cooling_watts(self)
+  prove every k, need in needs {
+    needs[..k].sum(earlier => earlier.reserve) + need.reserve <= all_cooling_watts(self)
+  }
+
+  prove all_cooling_kept(self)
+    == range_list(0, needs.size).sum(k => min(needs[k].demand, shares[k]))
+}
+
+fn Supervisor.cooling_quiet_first(self, now: MonotonicTime) -> List<Size> {
+  claim is_permutation(
+    result,
+    range_list(0, @kilns.size).filter(i => @kilns[i].mode is :cooling(_)),
+  )
+  claim every index in result { index < @kilns.size and @kilns[index].mode is :cooling(_) }
+  claim every index, kiln in @kilns {
+    if kiln.mode is :cooling(_) { result.has(index) }
+  }
+
+  claim result.all_distinct(index => index)
+
+  @indexes_where(kiln => kiln.mode is :cooling(_))
+    .sorted_by(index => @kilns[index].heater_is_fresh(now))
+}
+
+proof fn only_cooling_counts(plant: Supervisor, order: [Size]) {
+  require is_permutation(
+    order,
+    range_list(0, plant.kilns.size).filter(i => plant.kilns[i].mode is :cooling(_)),
+  )
+  claim all_cooling_watts(plant) == order.sum(i => cooling_watts(plant, i))
+  claim all_cooling_kept(plant) == order.sum(i => cooling_kept(plant, i))
 }
