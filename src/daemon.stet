@@ -9,7 +9,7 @@ import ./config { Config, Wiring }
 import ./control
 import ./equipment { Link }
 import ./journal
-import ./ledger
+import ./ledger { Ledger }
 import ./plant { Plant }
 import ./supervisor { Supervisor }
 
@@ -118,6 +118,10 @@ fn poll(kiln: Str, device: Str, address: settings.Peer, exchange: fn(edit Link) 
 }
 
 fn save(folder: Path) {
+  claim before Plant.mark_saved(marked) {
+    last Ledger.save(saved, _) returned _ and identical(saved, marked)
+  }
+
   snapshot = Plant.ledger()
   snapshot.save(folder)
   Plant.mark_saved(snapshot)

@@ -30,7 +30,10 @@ pub type Kiln {
 }
   claim (@mode is :heating(_)) == (@firing?.status == :running)
 
-  claim every method { identical(@config, old @config) }
+  claim every method {
+    identical(@config, old @config) and @lost_after == old @lost_after
+  }
+  claim @lost_after >= fresh_for
 
   // No firing is forgotten, runs a second time or has its outcome changed.
   claim every method { follows(old @firing, @firing) }
@@ -96,7 +99,7 @@ fn Kiln.sensor_is_lost(self, now: MonotonicTime) -> Bool {
   now - (@latest?.at else @watched_since) > @lost_after
 }
 
-spec fn is_lost(kiln: Kiln, now: MonotonicTime) -> Bool {
+pub spec fn is_lost(kiln: Kiln, now: MonotonicTime) -> Bool {
   now - (kiln.latest?.at else kiln.watched_since) > kiln.lost_after
 }
 

@@ -91,6 +91,11 @@ spec fn all_cooling_kept(plant: Supervisor) -> Int {
 
 // Does what time alone calls for. It should be called about once a second.
 pub fn Supervisor.tick(edit self, now: MonotonicTime) {
+  // No firing goes on once its sensor is lost.
+  claim every kiln in @kilns {
+    if kiln.mode is :heating(_) { not is_lost(kiln, now) }
+  }
+
   // Only a kiln that's ready starts, and none before a ready one that was queued earlier.
   claim every i, kiln in old @kilns {
     if has_started(kiln, @kilns[i]) { kiln.is_ready(now) }
@@ -125,19 +130,43 @@ pub fn Supervisor.tick(edit self, now: MonotonicTime) {
 
   claim all_cooling_kept(self) <= @supply.cap
 
-  for edit kiln in @kilns { kiln.watch(now, edit @log) }
+  @watch_kilns(now)
 
   // While saving fails, a firing that started would get no heat, and stall.
   if not @is_stopping and @is_saved() { @start_firings(now) }
+  spec started = self
+  prove if not @is_stopping
+      and every i, kiln in @kilns { kiln.is_saved or has_started((old @kilns)[i], kiln) } {
+    none_waits_needlessly(self, now)
+  }
+
+  prove none_overtakes(old @kilns, @kilns, now)
   @share_among_firings(now)
   spec shared = self
   @share_among_cooling(now)
+  proof same_queue(started, self, now)
   prove every i, kiln in @kilns { has_its_reserve(self, kiln, now) } by {
     same_commitments(shared, self, i, now)
   }
 
   prove all_held(self, now) == all_held(shared, now)
   prove all_intended(self, now) == all_intended(shared, now)
+}
+
+fn Supervisor.watch_kilns(edit self, now: MonotonicTime) {
+  claim @is_stopping == old @is_stopping
+  claim every i, kiln in old @kilns {
+    (if kiln.is_off() or @kilns[i].is_off() { identical(@kilns[i], kiln) })
+      and if @kilns[i].mode is :heating(_) { identical(@kilns[i], kiln) and not is_lost(kiln, now) }
+  }
+
+  for edit kiln in @kilns { kiln.watch(now, edit @log) }
+}
+
+proof fn same_queue(a: Supervisor, b: Supervisor, now: MonotonicTime) {
+  require only_allowances_differ(a.kilns, b.kilns), identical(a.supply, b.supply)
+  claim committed(a, now) == committed(b, now)
+  claim if none_waits_needlessly(a, now) { none_waits_needlessly(b, now) }
 }
 
 fn Supervisor.indexes_where(self, test: fn(Kiln) -> Bool) -> List<Size> {
@@ -161,7 +190,8 @@ fn Supervisor.start_firings(edit self, now: MonotonicTime) {
   proved require not @is_stopping
 
   claim every i, kiln in old @kilns {
-    identical(@kilns[i], kiln) or (kiln.is_ready(now) and @kilns[i].mode is :heating(_))
+    identical(@kilns[i], kiln)
+      or (kiln.is_ready(now) and @kilns[i].mode is :heating(_) and not is_lost(@kilns[i], now))
   }
 
   claim none_overtakes(old @kilns, @kilns, now)
@@ -179,7 +209,8 @@ fn Supervisor.start_firings(edit self, now: MonotonicTime) {
     invariant every k in 0..at { @kilns[ready[k]].mode is :heating(_) }
     invariant every k in at..ready.size { identical(@kilns[ready[k]], (old @kilns)[ready[k]]) }
     invariant every i, kiln in old @kilns {
-      identical(@kilns[i], kiln) or (kiln.is_ready(now) and @kilns[i].mode is :heating(_))
+      identical(@kilns[i], kiln)
+        or (kiln.is_ready(now) and @kilns[i].mode is :heating(_) and not is_lost(@kilns[i], now))
     }
 
     invariant committed(self, now) == committed(old self, now) + reserves[..at].sum()

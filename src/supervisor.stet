@@ -6,7 +6,7 @@ import error
 import ./config { Config }
 import ./firing { Firing }
 import ./journal { Journal }
-import ./kiln { Kiln, is_same_but_for_allowance }
+import ./kiln { Kiln, follows, is_lost, is_same_but_for_allowance }
 import ./ledger { Ledger }
 import ./program { Misfit, Program }
 import ./report
@@ -42,6 +42,17 @@ pub type Supervisor {
   // The reserves of the running firings always fit under the cap together.
   claim @kilns.sum(kiln => kiln.reserve()) <= @supply.cap
 
+  // No firing is forgotten, runs a second time or has its outcome changed, and only the saver can
+  // mark a change as saved.
+  claim every method {
+    every i, kiln in old @kilns { follows(kiln.firing, @kilns[i].firing) }
+  }
+  claim every method except [mark_saved] {
+    every i, kiln in old @kilns {
+      if @kilns[i].is_saved { kiln.is_saved and @kilns[i].firing == kiln.firing }
+    }
+  }
+
   // Once it has been told to stop, no firing runs.
   claim if @is_stopping {
     every kiln in @kilns { kiln.mode is :cooling(_) }
@@ -51,6 +62,21 @@ pub type Supervisor {
   }
 
 spec fn drawn(supply: Supply) -> Int { supply.heaters.sum(heater => heater.counted) }
+
+spec fn are_from(saved: Ledger, kilns: [Kiln]) -> Bool {
+  every kiln in kilns {
+    if kiln.firing is some(found) {
+      saved.firings.get(kiln.config.name) is some(firing)
+        and found.id == firing.id
+        and found.program == firing.program
+        and (found.status == firing.status or found.status is :failed(_))
+    }
+  }
+}
+
+spec fn has_firing_for(kilns: [Kiln], name: Str) -> Bool {
+  any kiln in kilns { kiln.config.name == name and kiln.firing is not none }
+}
 
 pub fn Supervisor.new(factory: Config, saved: Ledger, run: Int, now: MonotonicTime) -> Supervisor {
   // Every heater in the config counts at its rating, until it has said what it's drawing.
@@ -65,9 +91,27 @@ pub fn Supervisor.new(factory: Config, saved: Ledger, run: Int, now: MonotonicTi
       }
   }
 
+  // Each firing is as it was saved, or has failed, and none that's unfinished is left out.
+  claim if succeeds {
+    result.next_id == saved.next_id and are_from(saved, result.kilns)
+  }
+
+  claim if succeeds {
+    every name, firing in saved.firings {
+      if firing.status is :waiting | :running { has_firing_for(result.kilns, name) }
+    }
+  }
+
   var kilns = factory.kilns.map(config => Kiln.new(config, factory, now)), log = Journal.new()
   log.add("supervisor", "started, with a cap of {factory.cap_watts} W")
   for name, firing in saved.firings {
+    invariant are_from(saved, kilns)
+    invariant every done, earlier in saved.firings {
+      if not _rest.has(done) and earlier.status is :waiting | :running {
+        has_firing_for(kilns, done)
+      }
+    }
+
     if edit kilns.first_where(kiln => kiln.config.name == name) is some(kiln) {
       kiln.restore(firing, factory.cap_watts, edit log)
     } else if firing.status is :waiting | :running {
@@ -80,7 +124,11 @@ pub fn Supervisor.new(factory: Config, saved: Ledger, run: Int, now: MonotonicTi
   Supervisor { kilns, supply, log, run, next_id: saved.next_id }
 }
 
-pub fn Supervisor.is_saved(self) -> Bool { @kilns.all(kiln => kiln.is_saved) }
+pub fn Supervisor.is_saved(self) -> Bool {
+  claim result == every kiln in @kilns { kiln.is_saved }
+
+  @kilns.all(kiln => kiln.is_saved)
+}
 
 pub fn Supervisor.ledger(self) -> Ledger {
   var firings = Map<Text, Firing>()
@@ -92,6 +140,10 @@ pub fn Supervisor.ledger(self) -> Ledger {
 }
 
 pub fn Supervisor.mark_saved(edit self, on_disk: Ledger) {
+  claim every kiln in @kilns {
+    kiln.is_saved == (kiln.firing == on_disk.firings.get(kiln.config.name))
+  }
+
   for edit kiln in @kilns { kiln.mark_saved(on_disk.firings.get(kiln.config.name)) }
   journal.changed.wake_all()
 }
@@ -115,6 +167,15 @@ fn Supervisor.find(self, name: Str) -> Size {
 
 // Queues a firing for a kiln that has been loaded, and returns its id.
 pub fn Supervisor.queue(edit self, name: Str, program: Program) -> Int fails Refusal {
+  // Ids rise, so they give the order of the queue.
+  claim if succeeds {
+    result == old @next_id and @next_id == result + 1 and any kiln in @kilns {
+      kiln.config.name == name and kiln.firing == Firing { id: result, program }
+    }
+  } else {
+    identical(self, old self)
+  }
+
   edit kiln = @kilns[@find(name)]
   if @is_stopping { fail Refusal.stopping }
   if kiln.has_unfinished_firing() { fail Refusal.has_firing }
