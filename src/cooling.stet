@@ -22,6 +22,9 @@ pub data Hold {
 
 // The most that the heater should draw, or none if it should be left as it is.
 pub fn Cooling.limit(self) -> Watts? {
+  claim (result is none) == (self is :asking | :off)
+  claim if self is :lowering(watts) | :holding(Hold { limit: watts, .. }) { result == watts }
+
   match self {
     :asking | :off => none
     :lowering(limit) => limit

@@ -18,6 +18,12 @@ const last_wait = 5s  // for the disk and the log, once the kilns are safe
 
 // Runs until it's told to stop. Returns true if it left every heater off and everything saved.
 pub fn run(factory: Config, wiring: [Wiring], folder: Path, signals: sockets.SignalQueue) -> Bool {
+  // Nothing goes round the functions whose claims say when these may be called.
+  claim never uses Link.send except [drive_heater]
+  claim never uses Plant.confirm except [drive_heater]
+  claim never uses Plant.sense except [watch_sensor]
+  claim never uses Plant.mark_saved except [save]
+
   listener = control.listen(folder)
   saved = ledger.load(folder)
   run_number = saved.next_run(Clock.now())
@@ -54,6 +60,10 @@ pub fn run(factory: Config, wiring: [Wiring], folder: Path, signals: sockets.Sig
 // The first signal begins the cooling, which takes as long as the schedules say. A second leaves at
 // once, for an operator who is about to start another supervisor or has cut the power by hand.
 fn stop_when_told(signals: sockets.SignalQueue) -> Bool {
+  claim if result {
+    Plant.shut_down called and last Plant.still_on returned names and names.is_empty()
+  }
+
   _ = signals.next()
   Plant.shut_down()
   if not Plant.still_on().is_empty() {
@@ -77,6 +87,12 @@ fn keep_time() {
 }
 
 fn watch_sensor(index: Size, kiln: Str, address: settings.Peer) {
+  // Its kiln is told just what the sensor last said, or that it failed.
+  claim before Plant.sense(told, given, _) {
+    told == index
+      and if given is some(reading) { last Link.read returned answer and answer == reading }
+  }
+
   var number = 0
   poll(kiln, "sensor", address, (edit link) => {
     number += 1
@@ -91,6 +107,21 @@ fn watch_sensor(index: Size, kiln: Str, address: settings.Peer) {
 
 // A retry is a new command, worked out afresh, since the last one may be out of date by then.
 fn drive_heater(index: Size, kiln: Str, address: settings.Peer, run_number: Int) {
+  // The heater is sent the command that was just counted for it, and only its answer confirms that.
+  claim before Link.send(_, marked, sent) {
+    marked == run_number
+      and last Plant.command(asked, _) returned made
+      and asked == index
+      and made == sent
+  }
+
+  claim before Plant.confirm(told, number, watts, _) {
+    told == index
+      and last Link.send(_, _, sent) returned answer
+      and sent.number == number
+      and answer == watts
+  }
+
   poll(kiln, "heater", address, (edit link) => {
     command = Plant.command(index, Clock.monotonic())
     watts = link.send(run_number, command)

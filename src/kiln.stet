@@ -136,6 +136,11 @@ pub fn Kiln.is_ahead_of(self, other: Kiln) -> Bool {
 
 // Whether it would follow a change to its allowance at once.
 pub fn Kiln.can_be_steered(self, now: MonotonicTime) -> Bool {
+  claim result
+    == (@firing?.status == :running
+      and (@heater_obeyed is some(heard) and now - heard <= 5s)
+      and (@latest is some(reading) and now - reading.at <= 5s))
+
   @mode is :heating(_) and @sensor_is_fresh(now) and @heater_is_fresh(now)
 }
 
@@ -379,6 +384,8 @@ pub fn Kiln.sense(edit self, poll: Reading?, now: MonotonicTime, edit log: Journ
 pub fn Kiln.hear(edit self, watts: Watts, obeyed: Bool, now: MonotonicTime, edit log: Journal) {
   claim @is_cooling_blind == (is_blind(old self, now) and not @is_off())
 
+  claim @heater_obeyed == if obeyed { now } else { old @heater_obeyed }
+
   // A kiln is off exactly when it's out of its firing and its heater says so.
   claim @is_off() == (@mode is :cooling(_) and watts == 0)
 
@@ -427,6 +434,14 @@ pub fn Kiln.wish(self, now: MonotonicTime) -> Wish {
 
   // The disk says that a firing has started before it gets any heat, so a crash can't repeat it.
   claim if result is :exactly(_) { @is_saved }
+
+  // A firing that's saved and measured asks for what its thermostat wants, within its allowance.
+  claim if @mode is :heating(run)
+      and @is_saved
+      and @latest is some(reading)
+      and now - reading.at <= 5s {
+    result == :exactly(min(run.thermostat.demand(), @allowance))
+  }
 
   // A cooling kiln follows its schedule, unless the cap leaves it less.
   claim if @mode is :cooling(cooling) and cooling.limit() is some(limit) {

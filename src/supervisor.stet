@@ -53,6 +53,15 @@ pub type Supervisor {
     }
   }
 
+  // Only its own sensor and heater move a kiln along its cooling schedule.
+  claim every method except [sense, confirm] {
+    every i, kiln in old @kilns {
+      if kiln.mode is :cooling(stage) and stage is not :off {
+        @kilns[i].mode is :cooling(after) and after == stage
+      }
+    }
+  }
+
   // Once it has been told to stop, no firing runs.
   claim if @is_stopping {
     every kiln in @kilns { kiln.mode is :cooling(_) }
@@ -217,7 +226,19 @@ pub fn Supervisor.still_on(self) -> List<Text> {
   @kilns.filter_map(kiln => if kiln.is_off() { none } else { copy kiln.config.name })
 }
 
+spec fn are_others_same(before: [Kiln], after: [Kiln], index: Int) -> Bool {
+  before.size == after.size and every i, kiln in before { i == index or identical(after[i], kiln) }
+}
+
 pub fn Supervisor.sense(edit self, index: Size, poll: Reading?, now: MonotonicTime) {
+  require index < @kilns.size
+
+  // The poll goes once to its own kiln, as it is.
+  claim Kiln.sense.calls.size == 1 and are_others_same(old @kilns, @kilns, index)
+  claim before Kiln.sense(kiln, given, time, _) {
+    identical(kiln, (old @kilns)[index]) and given == poll and time == now
+  }
+
   @kilns[index].sense(poll, now, edit @log)
 }
 
@@ -345,6 +366,8 @@ fn Supervisor.ceiling(self, index: Size) -> Watts {
 
 // Takes a heater's reply: it draws `watts`, after command `number`.
 pub fn Supervisor.confirm(edit self, index: Size, number: Int, watts: Watts, now: MonotonicTime) {
+  require index < @kilns.size
+
   // Only a reply to its latest command changes what a heater is counted at, and then to its word.
   claim if (old @supply).heaters[index].last_sent?.number == number {
     @supply.heaters[index].counted == watts and @supply.heaters[index].confirmed == watts
@@ -354,6 +377,17 @@ pub fn Supervisor.confirm(edit self, index: Size, number: Int, watts: Watts, now
 
   claim every i, heater in (old @supply).heaters {
     if i != index { identical(@supply.heaters[i], heater) }
+  }
+
+  // Its own kiln then hears that power, and that it obeyed unless it was set lower.
+  spec sent = (old @supply).heaters[index].last_sent
+  claim Kiln.hear.calls.size == if sent?.number == number { 1 } else { 0 }
+  claim are_others_same(old @kilns, @kilns, index)
+  claim before Kiln.hear(kiln, heard, obeyed, time, _) {
+    identical(kiln, (old @kilns)[index])
+      and heard == watts
+      and time == now
+      and obeyed == if sent?.order is some(:set(told)) { watts <= told } else { true }
   }
 
   if not @supply.confirm(index, number, watts) { return }
