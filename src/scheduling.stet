@@ -203,9 +203,6 @@ fn Supervisor.start_firings(edit self, now: MonotonicTime) {
   starting = sharing.count_that_start(@uncommitted(now), reserves)
   prove every k, index in ready { reserves[k] == reserve_asked(@kilns[index]) }
   for at in 0..starting {
-    invariant @kilns.size == old @kilns.size
-      and identical(@supply, old @supply)
-      and not @is_stopping
     invariant every k in 0..at { @kilns[ready[k]].mode is :heating(_) }
     invariant every k in at..ready.size { identical(@kilns[ready[k]], (old @kilns)[ready[k]]) }
     invariant every i, kiln in old @kilns {
@@ -214,15 +211,12 @@ fn Supervisor.start_firings(edit self, now: MonotonicTime) {
     }
 
     invariant committed(self, now) == committed(old self, now) + reserves[..at].sum()
-    invariant @kilns.sum(kiln => kiln.reserve()) <= @supply.cap
 
     spec before = self
     prove committed(before, now) + reserves[at] <= @supply.cap
     proof reserves_are_committed(before, now)
     @kilns[ready[at]].start(now, edit @log)
     prove @kilns[ready[at]].reserve() == reserves[at] and before.kilns[ready[at]].reserve() == 0
-    prove @kilns.sum(kiln => kiln.reserve())
-      == before.kilns.sum(kiln => kiln.reserve()) + reserves[at]
     proof start_commits(before, self, ready[at], now)
   }
 }
@@ -361,8 +355,6 @@ proof fn older_reserves_fit(plant: Supervisor, order: [Size], k: Int, now: Monot
     <= order.sum(i => loose_unless_later(plant, kiln, i, now))
   prove order.sum(i => loose_unless_later(plant, kiln, i, now))
     == firing.sum(i => loose_unless_later(plant, kiln, i, now))
-  prove firing.sum(i => loose_unless_later(plant, kiln, i, now))
-    <= all.sum(i => loose_unless_later(plant, kiln, i, now))
 }
 
 proof fn only_firings_draw_more(plant: Supervisor, order: [Size], now: MonotonicTime) {
@@ -375,8 +367,6 @@ proof fn only_firings_draw_more(plant: Supervisor, order: [Size], now: Monotonic
 
   all = range_list(0, plant.kilns.size)
   firing = all.filter(i => plant.kilns[i].mode is :heating(_))
-  prove order.sum(i => intended(plant, i, now) - held(plant, i, now))
-    == firing.sum(i => intended(plant, i, now) - held(plant, i, now))
   prove firing.sum(i => intended(plant, i, now) - held(plant, i, now))
     == all.sum(i => intended(plant, i, now) - held(plant, i, now))
 }
