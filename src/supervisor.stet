@@ -1,6 +1,6 @@
 // All the kilns and the supply that they share. It's told what the equipment said and what the time
 // is, and it never waits, so each call is one indivisible step.
-part scheduling
+part scheduling, scheduling_terms, proofs/scheduling
 
 import error
 import ./config { Config }

@@ -1,0 +1,92 @@
+// The terms that the claims in scheduling.stet are written in. None of this is built.
+part of supervisor
+
+// The power that a kiln keeps whatever it's allowed. This restates `tied_up`, to check it.
+spec fn held(plant: Supervisor, index: Int, now: MonotonicTime) -> Int {
+  kiln = plant.kilns.get(index) else return 0
+  if kiln.can_be_steered(now) { 0 } else { plant.supply.heaters.get(index)?.counted else 0 }
+}
+
+spec fn all_held(plant: Supervisor, now: MonotonicTime) -> Int {
+  range_list(0, plant.kilns.size).sum(i => held(plant, i, now))
+}
+
+// The power that's spoken for, by a reserve or by a heater that can't be asked to give it up.
+spec fn committed(plant: Supervisor, now: MonotonicTime) -> Int {
+  range_list(0, plant.kilns.size).sum(i => max(plant.kilns[i].reserve(), held(plant, i, now)))
+}
+
+// The power that's spoken for, leaving out the reserves of firings that came after `kiln`'s.
+spec fn committed_up_to(plant: Supervisor, kiln: Kiln, now: MonotonicTime) -> Int {
+  range_list(0, plant.kilns.size).sum(i => {
+    reserve = if is_older(kiln, plant.kilns[i]) { 0 } else { plant.kilns[i].reserve() }
+    max(reserve, held(plant, i, now))
+  })
+}
+
+spec fn has_its_reserve(plant: Supervisor, kiln: Kiln, now: MonotonicTime) -> Bool {
+  if committed_up_to(plant, kiln, now) <= plant.supply.cap { kiln.allowance >= kiln.reserve() }
+}
+
+// What a kiln would be counted at if each firing had what it wants of its allowance.
+spec fn intended(plant: Supervisor, index: Int, now: MonotonicTime) -> Int {
+  kiln = plant.kilns.get(index) else return 0
+  :heating(run) = kiln.mode else return held(plant, index, now)
+  max(held(plant, index, now), min(run.thermostat.demand(), kiln.allowance))
+}
+
+spec fn all_intended(plant: Supervisor, now: MonotonicTime) -> Int {
+  range_list(0, plant.kilns.size).sum(i => intended(plant, i, now))
+}
+
+spec fn id_of(kiln: Kiln) -> Int { kiln.firing?.id else 0 }
+
+spec fn reserve_asked(kiln: Kiln) -> Int { kiln.firing?.program.reserve_watts else 0 }
+
+// Whether a kiln that was waiting in `before` is firing in `after`.
+spec fn has_started(before: Kiln, after: Kiln) -> Bool {
+  before.mode is :cooling(_) and after.mode is :heating(_)
+}
+
+// No firing started while a ready one that was queued earlier was left waiting.
+spec fn none_overtakes(before: [Kiln], after: [Kiln], now: MonotonicTime) -> Bool {
+  before.size == after.size and every i, kiln in before {
+    every j, later in before {
+      if has_started(later, after[j]) and kiln.is_ready(now) and id_of(kiln) < id_of(later) {
+        after[i].mode is :heating(_)
+      }
+    }
+  }
+}
+
+// A kiln that's still ready lacks the power for its reserve, or is behind one that does.
+spec fn none_waits_needlessly(plant: Supervisor, now: MonotonicTime) -> Bool {
+  every kiln in plant.kilns {
+    if kiln.is_ready(now) {
+      any ahead in plant.kilns {
+        ahead.is_ready(now)
+          and id_of(ahead) <= id_of(kiln)
+          and committed(plant, now) + reserve_asked(ahead) > plant.supply.cap
+      }
+    }
+  }
+}
+
+// What a cooling kiln's heater last said that it draws.
+spec fn cooling_watts(plant: Supervisor, index: Int) -> Int {
+  if plant.kilns.get(index)?.mode is not some(:cooling(_)) { return 0 }
+  plant.supply.heaters.get(index)?.confirmed else 0
+}
+
+spec fn all_cooling_watts(plant: Supervisor) -> Int {
+  range_list(0, plant.kilns.size).sum(i => cooling_watts(plant, i))
+}
+
+// What it may go on drawing of that.
+spec fn cooling_kept(plant: Supervisor, index: Int) -> Int {
+  min(cooling_watts(plant, index), plant.kilns.get(index)?.allowance else 0)
+}
+
+spec fn all_cooling_kept(plant: Supervisor) -> Int {
+  range_list(0, plant.kilns.size).sum(i => cooling_kept(plant, i))
+}
