@@ -38,6 +38,12 @@ pub type Kiln {
   // No firing is forgotten, runs a second time or has its outcome changed.
   claim every method { follows(old @firing, @firing) }
 
+  // Only a poll of its sensor gives a kiln a reading, or moves its program on.
+  claim every method except [sense] {
+    @latest == old @latest
+      and if old @mode is :heating(_) and @mode is :heating(_) { identical(@mode, old @mode) }
+  }
+
   // Every change to a firing waits to be saved.
   claim every method except [mark_saved] {
     if @is_saved { old @is_saved and @firing == old @firing }

@@ -36,8 +36,9 @@ pub type Supervisor {
   }
   claim every method except [confirm] { drawn(@supply) <= max(@supply.cap, drawn(old @supply)) }
 
-  // Nor does anything else free power, or lose the record of what a heater may be drawing.
+  // Only a command or a reply changes the account, and only queueing uses up an id.
   claim every method except [command, confirm] { identical(@supply, old @supply) }
+  claim every method except [queue] { @next_id == old @next_id }
 
   // The reserves of the running firings always fit under the cap together.
   claim @kilns.sum(kiln => kiln.reserve()) <= @supply.cap

@@ -319,6 +319,14 @@ test "heaters that are found above the cap are cut to it" {
   expect site.total() == 50_000
 }
 
+test "if one of them goes quiet, the other is cut in its place" {
+  var site = works(50_000, found_at: [30_000, 30_000, 0])
+  quiet = each(0, 1)
+  site.ovens[quiet].heater = :deaf
+  site.run(6s)
+  expect site.ovens[quiet].watts == 30_000 and site.total() == 50_000
+}
+
 test "a restart or a shutdown fails the running firings, cools them, and fires the waiting one" {
   var site = works(55_000)
   for index in 0..3 { site.queue(index) }
