@@ -22,14 +22,15 @@ None.
 - A heater that reports more than it was told counts at what it reports, and fails its firing after `lost_after`.
 - A heater that's found on outside a firing is cooled by the schedule.
 - With no reading for 5 s, a firing's power is held. Once the sensor is lost, its coming back doesn't revive the firing.
-- A reading more than 50 degrees from the last good one counts as a failed poll, until the sensor has been lost.
+- A reading more than 50 degrees from the last good one counts as a failed poll, until the sensor has been lost. The next reading is then believed, so it can start a waiting firing.
 - A reading is dated by when it was asked for. So one that was asked for before the heater confirmed a cooling step isn't that step's starting temperature.
 - A sensor that has given no good reading since the start is lost `lost_after` from the start. A loss that's over before a cooling begins doesn't count against that cooling.
 - A firing's first ramp starts from the measured temperature.
+- A loan is called in at once, and not by the schedule. That goes for a firing that ends in the same second too.
 - A firing that's done is cooled by the schedule too. It's reported as done when its last step ends, while the kiln is still hot.
-- A waiting firing is passed over while its kiln's sensor or heater is down, and keeps its place. One that only lacks power is never overtaken.
+- A waiting firing is passed over while its kiln's sensor or heater is down, or the kiln is on or above its `max_celsius`, and keeps its place. One that only lacks power is never overtaken.
 - A program is refused if it goes above its kiln's `max_celsius`, or reserves more than the kiln's rating or the cap. A waiting one fails at a restart if that has become so.
-- No firing starts while saving fails, but those that are running go on. A crash before a firing's end is saved has it reported as failed.
+- No firing starts while saving fails, but those that are running go on. If a start is itself the first save to fail, that firing gets no heat until saving works, and may stall. A crash before a firing's end is saved has it reported as failed.
 - Only each kiln's latest firing is saved. Earlier ones are in the log alone.
 - The supervisor won't start if the saved firings are damaged, if one that's unfinished names a kiln that the config lacks, or if another supervisor has the state folder.
 - The log never holds up a kiln. Beyond 10,000 unread lines the oldest are dropped, and lines that can't be written are lost.
