@@ -5,8 +5,9 @@ import streams
 import tasks
 
 // A `deaf` device ignores what it's sent, and a `mute` one acts on it but doesn't answer. A `late`
-// heater acts on each command after ten seconds, when the supervisor has long given up on it.
-pub type Fault = ok | deaf | mute | late | garbled
+// heater acts on each command after ten seconds, when the supervisor has long given up on it. A
+// `curt` device hangs up after each answer, so every other command is lost.
+pub type Fault = ok | deaf | mute | late | garbled | curt
 
 // It holds 200 degrees on 18 kW.
 pub data Oven {
@@ -84,6 +85,8 @@ fn talk(device: Int, client: net.Conn) {
     if fault is not :mute {
       client.add(if fault is :garbled { "\u{1b}?\n" } else { "{reply}\n" })
     }
+
+    if fault is :curt { return }
   }
 }
 

@@ -393,6 +393,16 @@ test "a firing that's done on a steep ramp isn't heated past its maximum" with s
   })
 }
 
+test "a heater that hangs up after each answer is turned down, as well as up" with scenarios {
+  with_hot_kiln(() => {
+    Floor.set_heater(0, :curt)
+    _ = start_supervisor()
+    _ = queue("north")
+    expect becomes(2m, "off; firing 1 done")
+    expect Floor.oven(0).history.last_items(2) == [5000, 0] and Floor.oven(0).peak < 180.0
+  })
+}
+
 table Interruption | outcome: Str {
   cancel           | "it was canceled"
   shutdown         | "the supervisor was shut down"
