@@ -3,7 +3,9 @@
 import ./firing { Cause, Status }
 import ./samples { at, factory, ramp_and_soak }
 
-type HeaterFault = ok | deaf | mute | stuck_on
+// A `patchy` heater hears and answers just one command in every few.
+type HeaterFault = ok | deaf | mute | stuck_on | patchy(one_in: Few)
+type Few = Int where 2 <= it <= 5
 
 // A `jumping` sensor is first 100 degrees low, and then ever higher. It never shows the same error
 // twice within `lost_after`.
@@ -126,6 +128,11 @@ fn Oven.reading(self, now: MonotonicTime) -> Reading? {
   Reading { temperature: temperature + error * 1000, at: now }
 }
 
+fn HeaterFault.in_second(self, second: Int) -> HeaterFault {
+  :patchy(one_in) = self else return self
+  if second % one_in == 0 { :ok } else { :deaf }
+}
+
 fn Works.play(edit self, index: Size, now: MonotonicTime) {
   total_before = @total()
   @ovens[index].pass_a_second()
@@ -134,7 +141,8 @@ fn Works.play(edit self, index: Size, now: MonotonicTime) {
   if was_running { @check_firing(index) } else { @check_cooling(index) }
 
   command = @supervisor.command(index, now)
-  if command.order is :set(watts) and @ovens[index].heater is :ok | :mute {
+  heater = @ovens[index].heater.in_second(@second)
+  if command.order is :set(watts) and heater is :ok | :mute {
     if watts > @ovens[index].watts {
       @check_rise(index, now)
       @check_reserves(index, watts)
@@ -145,7 +153,7 @@ fn Works.play(edit self, index: Size, now: MonotonicTime) {
   }
 
   oven = @ovens[index]
-  if oven.heater is :ok | :stuck_on { @supervisor.confirm(index, command.number, oven.watts, now) }
+  if heater is :ok | :stuck_on { @supervisor.confirm(index, command.number, oven.watts, now) }
   expect @total() <= max(@cap, total_before)
   if @status(index) == :done { expect @loads[@id(index)].seconds_in_band >= 600 }
 }
@@ -311,6 +319,26 @@ test "heaters that are found on are cooled by the schedule" {
   site.run(21m)
   expect site.ovens[0].history == [32_000, 24_000, 16_000, 8000, 0]
   expect site.ovens[1].history == [16_000, 8000, 0]
+}
+
+type Power = Int where 1 <= it <= 40_000
+
+test "a heater that answers every few seconds is cooled to the end" (watts: Power, one_in: Few) {
+  var site = works(70_000, found_at: [watts])
+  site.ovens[0].heater = :patchy(one_in)
+  site.ovens[0].sensor = each(SensorFault.all)
+  site.run(21m)
+  expect site.total() == 0
+}
+
+test "a heater that was reset while it was quiet isn't turned back on by its cooling" {
+  var site = works(70_000, found_at: [40_000])
+  site.ovens[0].heater = :deaf
+  site.run(each(5s, 1h))
+  site.ovens[0].watts = 0
+  site.ovens[0].heater = :ok
+  site.run(1m)
+  expect site.ovens[0].history.is_empty()
 }
 
 test "heaters that are found above the cap are cut to it" {
