@@ -18,6 +18,7 @@ None.
 - An interrupted firing is never resumed.
 - The cap comes before gradual cooling. If heaters report more than the cap between them, as after a restart under a lower one, they're cut to it at once.
 - A heater that hasn't answered since the start counts at its full rating for as long as that lasts, and a shutdown waits for it.
+- A turn-down that goes unanswered is sent again for as long as the heater has answered in the last 5 s. After that a cooling heater is asked for its power first, since it may have been reset.
 - While a heater is quiet, its cooling doesn't begin the next step. Warming can still end the present one, and the heater is turned down once it answers. If the step's time was up by then, that isn't logged as an early end.
 - A heater that reports more than it was told counts at what it reports, and fails its firing after `lost_after`.
 - A heater that's found on outside a firing is cooled by the schedule.

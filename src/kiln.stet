@@ -115,6 +115,8 @@ spec fn is_blind(kiln: Kiln, now: MonotonicTime) -> Bool {
 }
 
 pub fn Kiln.heater_is_fresh(self, now: MonotonicTime) -> Bool {
+  claim result == (@heater_obeyed is some(heard) and now - heard <= 5s)
+
   is_recent(@heater_obeyed, now, fresh_for)
 }
 

@@ -12,7 +12,7 @@ import ./program { Misfit, Program }
 import ./report
 import ./sharing { Need }
 import ./supply { Command, Supply, Wish }
-import ./units { Reading, Watts }
+import ./units { Reading, Watts, max_watts }
 
 // A kiln and its heater have the same index, which is their position in the config.
 pub type Supervisor {
@@ -274,6 +274,8 @@ pub fn Supervisor.command(edit self, index: Size, now: MonotonicTime) -> Command
   require index < @kilns.size
   spec kiln = (old @kilns)[index]
   spec before = (old @supply).heaters[index]
+  spec is_in_touch =
+    before.confirmed is not none and (before.is_settled or kiln.heater_is_fresh(now))
 
   // The command is counted against this kiln's heater.
   claim identical(@kilns, old @kilns) and @supply.heaters[index].last_sent == result
@@ -285,7 +287,7 @@ pub fn Supervisor.command(edit self, index: Size, now: MonotonicTime) -> Command
 
   // Unless its firing is running, saved as such and freshly measured, a heater is only turned down.
   claim if result.order is :set(watts) {
-    (before.is_settled and watts < before.counted)
+    (is_in_touch and watts <= before.least and watts < before.counted)
       or (kiln.firing?.status == :running
         and kiln.is_saved
         and kiln.latest is some(reading)
@@ -295,7 +297,12 @@ pub fn Supervisor.command(edit self, index: Size, now: MonotonicTime) -> Command
   // A cooling heater is sent its step, or less if its allowance is less, and nothing else.
   claim if kiln.mode is :cooling(cooling) {
     most = min(cooling.limit() else before.counted, kiln.allowance)
-    result.order == if before.is_settled and before.counted > most { :set(most) } else { :hold }
+    result.order
+      == if is_in_touch and most <= before.least and most < before.counted {
+        :set(most)
+      } else {
+        :hold
+      }
   }
 
   // A rise leaves room for the reserves of all the firings that started earlier. One that goes
@@ -322,9 +329,11 @@ pub fn Supervisor.command(edit self, index: Size, now: MonotonicTime) -> Command
     }
   }
 
+  // A heater that has been quiet may have been reset, and then even a low setting would turn it up.
+  is_power_known = @supply.heaters[index].is_settled or @kilns[index].heater_is_fresh(now)
   wish: Wish = match @kilns[index].wish(now) {
     :exactly(watts) => :exactly(min(watts, @ceiling(index)))
-    :at_most(watts) => :at_most(watts)
+    :at_most(watts) => :at_most(if is_power_known { watts } else { max_watts })
   }
 
   @supply.command(index, wish)

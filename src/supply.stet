@@ -19,6 +19,7 @@ pub type Heater {
   pub readonly rating: Watts,
   pub readonly counted: Watts,
   pub readonly confirmed: Watts? = none,
+  pub readonly least: Watts = 0,  // the lowest that its commands may have left it at
   pub readonly last_sent: Command? = none,
   pub readonly is_settled: Bool = false,                 // It has confirmed `last_sent`.
   unconfirmed: ProofOnly<List<Watts>> = proof_only([]),  // each `set` since it last confirmed
@@ -29,7 +30,12 @@ pub type Heater {
     some(watts) => watts <= @counted
     none => @counted == @rating
   }
-  claim if @is_settled { @confirmed == @counted and @unconfirmed.size == 0 }
+  claim if @is_settled {
+    @confirmed == @counted and @least == @counted and @unconfirmed.size == 0
+  }
+
+  // Setting it to `least` or lower is no rise, whichever of its commands have arrived.
+  claim @least <= (@confirmed else 0) and every watts in @unconfirmed { @least <= watts }
 
 // `room` is the most that this heater can be raised to within the cap.
 fn Heater.order_for(self, wish: Wish, room: Int) -> Order {
@@ -38,7 +44,7 @@ fn Heater.order_for(self, wish: Wish, room: Int) -> Order {
 
   match wish {
     :exactly(watts) => :set(min(min(watts, @rating), max(room, @counted)))
-    :at_most(watts) => if @is_settled and watts < @counted { :set(watts) } else { :hold }
+    :at_most(watts) => if watts <= @least and watts < @counted { :set(watts) } else { :hold }
   }
 }
 
@@ -99,16 +105,22 @@ pub fn Supply.command(edit self, index: Size, wish: Wish) -> Command {
     sent <= watts and sent <= before.rating
   }
 
-  // `at_most` only ever turns a heater down, from a power that's known.
+  // `at_most` never turns a heater up, from the power that it confirmed or any setting since.
   claim if wish is :at_most(watts) and result.order is :set(sent) {
     sent == watts
-      and before.unconfirmed.size == 0
       and before.confirmed is some(present)
-      and sent < present
+      and sent <= present
+      and every earlier in before.unconfirmed { sent <= earlier }
   }
 
-  // And it does turn down any heater that has confirmed a higher power.
-  claim if wish is :at_most(watts) and before.is_settled and before.counted > watts {
+  // And it does turn down any heater that has confirmed a higher power, again if that goes
+  // unanswered.
+  claim @heaters[index].least
+    == if result.order is :set(watts) { min(before.least, watts) } else { before.least }
+  claim if wish is :at_most(watts)
+      and before.confirmed is not none
+      and watts <= before.least
+      and watts < before.counted {
     result.order == :set(watts)
   }
 
@@ -119,6 +131,7 @@ pub fn Supply.command(edit self, index: Size, wish: Wish) -> Command {
   @heaters[index] = Heater {
     ..heater,
     counted: if order is :set(watts) { max(heater.counted, watts) } else { heater.counted },
+    least: if order is :set(watts) { min(heater.least, watts) } else { heater.least },
     last_sent: command,
     is_settled: false,
     unconfirmed: proof_only(heater.unconfirmed + watts_of(order)),
@@ -154,6 +167,7 @@ pub fn Supply.confirm(edit self, index: Size, number: Int, watts: Watts) -> Bool
     ..heater,
     counted: watts,
     confirmed: watts,
+    least: watts,
     is_settled: true,
     unconfirmed: proof_only([]),
   }

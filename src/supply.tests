@@ -37,12 +37,13 @@ test "a heater that has never answered counts at its rating, and is only asked t
   expect supply.settle(1, :exactly(40)) == 30
 }
 
-test "a heater is turned down only from a power that it has confirmed" {
+test "a turn-down is sent again, and is never undone by a higher limit" {
   var supply = all_off()
   _ = supply.settle(0, :exactly(30))
   expect supply.settle(0, :at_most(35)) == 30
   expect supply.command(0, :at_most(20)).order == :set(20)
-  expect supply.command(0, :at_most(20)).order == :hold
+  expect supply.command(0, :at_most(20)).order == :set(20)
+  expect supply.command(0, :at_most(21)).order == :hold
 }
 
 type Which = Int where 0 <= it <= 2
