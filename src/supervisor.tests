@@ -272,6 +272,20 @@ test "a new firing doesn't take an older one's reserve in place of a loan that i
   expect site.ovens[1].watts + site.ovens[2].watts <= 25_000
 }
 
+test "a firing that ends just as its loan is called in is cooled by its schedule" {
+  var site = works(40_000)
+  site.queue(0, 5000)
+  site.run(35m)
+  site.ovens[0].history = []
+  site.queue(1, 35_000)
+  site.save()
+  site.tick()
+  site.shut_down()
+  expect site.supervisor.command(0, at(site.second)).order == :hold
+  site.run(21m)
+  expect site.ovens[0].history == [24_000, 16_000, 8000, 0]
+}
+
 test "a lost sensor steps that kiln down, and leaves the others firing" {
   var site = works(70_000)
   for index in [0, 1] { site.queue(index) }
