@@ -286,6 +286,29 @@ test "a firing that ends just as its loan is called in is cooled by its schedule
   expect site.ovens[0].history == [24_000, 16_000, 8000, 0]
 }
 
+// The tasks keep their own time, so these can come in any order.
+type Turn = check | poll | cancel | shutdown | newcomer_cancels
+type Turns = List<Turn> where it.size <= 8
+
+test "in whatever order things happen, a borrower's cooling keeps to its steps" (turns: Turns) {
+  var site = works(40_000, found_at: [0, 0])
+  site.queue(0, 5000)
+  site.run(3m)
+  site.queue(1, 35_000)
+  for turn in turns {
+    site.save()
+    match turn {
+      :check => site.tick()
+      :poll => site.play(0, at(site.second))
+      :cancel => site.supervisor.cancel("k0") catch _ {}
+      :shutdown => site.shut_down()
+      :newcomer_cancels => site.supervisor.cancel("k1") catch _ {}
+    }
+  }
+
+  site.play(0, at(site.second))
+}
+
 test "a lost sensor steps that kiln down, and leaves the others firing" {
   var site = works(70_000)
   for index in [0, 1] { site.queue(index) }
