@@ -27,7 +27,7 @@ None.
 - A reading is dated by when it was asked for. So one that was asked for before the heater confirmed a cooling step isn't that step's starting temperature.
 - A sensor that has given no good reading since the start is lost `lost_after` from the start. A loss that's over before a cooling begins doesn't count against that cooling.
 - A firing's first ramp starts from the measured temperature.
-- A loan is called in at once, and not by the schedule. That goes for a firing that ends in the same second too.
+- A loan is called in at once, and not by the schedule. A borrower that ends before it's told to repay keeps the loan, and is cooled from there.
 - A firing that's done is cooled by the schedule too. It's reported as done when its last step ends, while the kiln is still hot.
 - A waiting firing is passed over while its kiln's sensor or heater is down, or the kiln is on or above its `max_celsius`, and keeps its place. One that only lacks power is never overtaken.
 - A program is refused if it goes above its kiln's `max_celsius`, or reserves more than the kiln's rating or the cap. A waiting one fails at a restart if that has become so.

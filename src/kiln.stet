@@ -21,7 +21,8 @@ pub type Kiln {
   pub readonly is_saved: Bool = false,  // `firing` is on the disk as it is here
   pub readonly mode: Mode = :cooling(:asking),
   pub readonly latest: Reading? = none,
-  pub allowance: Watts = max_watts,
+  pub allowance: Watts = max_watts,  // the most that its thermostat may have
+  pub cut_to: Watts? = none,         // what it has to drop to, because the cap is broken
   heater_obeyed: MonotonicTime? = none,
   is_cooling_blind: Bool = false,  // the sensor was lost, so this cooling goes by time alone
   watched_since: MonotonicTime,
@@ -78,8 +79,8 @@ pub spec fn follows(before: Firing?, after: Firing?) -> Bool {
   }
 }
 
-pub spec fn is_same_but_for_allowance(a: Kiln, b: Kiln) -> Bool {
-  identical(b, Kiln { ..a, allowance: b.allowance })
+pub spec fn is_same_but_for_limits(a: Kiln, b: Kiln) -> Bool {
+  identical(b, Kiln { ..a, allowance: b.allowance, cut_to: b.cut_to })
 }
 
 pub fn Kiln.new(config: KilnConfig, factory: Config, now: MonotonicTime) -> Kiln {
@@ -453,13 +454,13 @@ pub fn Kiln.wish(self, now: MonotonicTime) -> Wish {
 
   // A cooling kiln follows its schedule, unless the cap leaves it less.
   claim if @mode is :cooling(cooling) and cooling.limit() is some(limit) {
-    result == :at_most(min(limit, @allowance))
+    result == :at_most(min(limit, @cut_to else limit))
   }
 
   match @mode {
     :heating(run) if @is_saved and @sensor_is_fresh(now) =>
       :exactly(min(run.thermostat.demand(), @allowance))
     :heating(_) => :at_most(max_watts)
-    :cooling(cooling) => :at_most(min(cooling.limit() else max_watts, @allowance))
+    :cooling(cooling) => :at_most(min(cooling.limit() else max_watts, @cut_to else max_watts))
   }
 }

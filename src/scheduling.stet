@@ -34,10 +34,10 @@ pub fn Supervisor.tick(edit self, now: MonotonicTime) {
   // The firings can all have what they want of their allowances at once, so loans are called in.
   claim all_intended(self, now) <= max(@supply.cap, all_held(self, now))
 
-  // No cooling kiln is allowed less than it draws, unless they've reported more than the cap
-  // between them, and then they're cut to it.
+  // No kiln is cut, unless the cooling ones have reported more than the cap between them, and then
+  // they're cut to it.
   claim if all_cooling_watts(self) <= @supply.cap {
-    every i, kiln in @kilns { kiln.allowance >= cooling_watts(self, i) }
+    every kiln in @kilns { kiln.cut_to is none }
   }
 
   claim all_cooling_kept(self) <= @supply.cap
@@ -55,7 +55,7 @@ pub fn Supervisor.tick(edit self, now: MonotonicTime) {
   prove none_overtakes(old @kilns, @kilns, now)
   @share_among_firings(now)
   spec shared = self
-  @share_among_cooling(now)
+  @cut_to_cap(now)
   proof same_queue(started, self, now)
   prove every i, kiln in @kilns { has_its_reserve(self, kiln, now) } by {
     same_commitments(shared, self, i, now)
@@ -161,7 +161,7 @@ fn Supervisor.run_at(self, index: Size) -> read kiln.Run {
 }
 
 fn Supervisor.share_among_firings(edit self, now: MonotonicTime) {
-  claim only_allowances_differ(old @kilns, @kilns)
+  claim only_limits_differ(old @kilns, @kilns)
   claim every kiln in @kilns { has_its_reserve(self, kiln, now) }
   claim all_intended(self, now) <= max(@supply.cap, all_held(self, now))
 
@@ -186,7 +186,7 @@ fn Supervisor.share_among_firings(edit self, now: MonotonicTime) {
   }
 
   for position, share in shares {
-    invariant only_allowances_differ(old @kilns, @kilns) and identical(@supply, old @supply)
+    invariant only_limits_differ(old @kilns, @kilns) and identical(@supply, old @supply)
     invariant every k in 0..position { @kilns[order[k]].allowance == tied[order[k]] + shares[k] }
 
     index = order[position]
@@ -223,39 +223,38 @@ fn Supervisor.firings_in_order(self) -> List<Size> {
 // Cooling kilns keep what they draw, unless their heaters' own reports add up to more than the cap,
 // as after a restart under a lower one. Then the cap comes before the tiles. Quiet heaters are
 // served first, since only the others can be turned down.
-fn Supervisor.share_among_cooling(edit self, now: MonotonicTime) {
-  claim only_allowances_differ(old @kilns, @kilns)
-  claim every i, kiln in old @kilns {
-    if kiln.mode is :heating(_) { identical(@kilns[i], kiln) }
-  }
-
+fn Supervisor.cut_to_cap(edit self, now: MonotonicTime) {
+  claim only_limits_differ(old @kilns, @kilns)
+  claim every i, kiln in old @kilns { @kilns[i].allowance == kiln.allowance }
   claim if all_cooling_watts(self) <= @supply.cap {
-    every i, kiln in @kilns { kiln.allowance >= cooling_watts(self, i) }
+    every kiln in @kilns { kiln.cut_to is none }
   }
 
   claim all_cooling_kept(self) <= @supply.cap
 
-  order = @cooling_quiet_first(now)
+  order = @quiet_first(now)
   needs = order.map(index => {
-    reported = @supply.heaters[index].confirmed else 0
+    reported = if @kilns[index].mode is :cooling(_) {
+      @supply.heaters[index].confirmed else 0
+    } else {
+      0
+    }
+
     Need { reserve: reported, demand: reported }
   })
 
   shares = sharing.allowances(@supply.cap, needs)
   for position, share in shares {
-    invariant only_allowances_differ(old @kilns, @kilns) and identical(@supply, old @supply)
-    invariant every i, kiln in old @kilns {
-      if kiln.mode is :heating(_) { identical(@kilns[i], kiln) }
+    invariant only_limits_differ(old @kilns, @kilns) and identical(@supply, old @supply)
+    invariant every i, kiln in old @kilns { @kilns[i].allowance == kiln.allowance }
+    invariant every k in 0..position {
+      @kilns[order[k]].cut_to == if shares[k] < needs[k].demand { shares[k] } else { none }
     }
 
-    invariant every k in 0..position { @kilns[order[k]].allowance == shares[k] }
-
-    @kilns[order[position]].allowance = share
+    @kilns[order[position]].cut_to = if share < needs[position].demand { share } else { none }
   }
 
-  prove range_list(0, @kilns.size).filter(i => @kilns[i].mode is :cooling(_))
-    == range_list(0, @kilns.size).filter(i => (old @kilns)[i].mode is :cooling(_))
-  proof only_cooling_counts(self, order)
+  proof order_is_irrelevant(self, order)
   prove every k, index in order {
     needs[k].reserve == cooling_watts(self, index) and needs[k].demand == needs[k].reserve
   }
@@ -269,18 +268,11 @@ fn Supervisor.share_among_cooling(edit self, now: MonotonicTime) {
     == range_list(0, needs.size).sum(k => min(needs[k].demand, shares[k]))
 }
 
-fn Supervisor.cooling_quiet_first(self, now: MonotonicTime) -> List<Size> {
-  claim is_permutation(
-    result,
-    range_list(0, @kilns.size).filter(i => @kilns[i].mode is :cooling(_)),
-  )
-  claim every index in result { index < @kilns.size and @kilns[index].mode is :cooling(_) }
-  claim every index, kiln in @kilns {
-    if kiln.mode is :cooling(_) { result.has(index) }
-  }
-
+fn Supervisor.quiet_first(self, now: MonotonicTime) -> List<Size> {
+  claim is_permutation(result, range_list(0, @kilns.size))
+  claim every index in result { index < @kilns.size }
+  claim every index in 0..@kilns.size { result.has(index) }
   claim result.all_distinct(index => index)
 
-  @indexes_where(kiln => kiln.mode is :cooling(_))
-    .sorted_by(index => @kilns[index].heater_is_fresh(now))
+  @indexes_where(_ => true).sorted_by(index => @kilns[index].heater_is_fresh(now))
 }

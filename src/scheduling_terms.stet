@@ -84,7 +84,7 @@ spec fn all_cooling_watts(plant: Supervisor) -> Int {
 
 // What it may go on drawing of that.
 spec fn cooling_kept(plant: Supervisor, index: Int) -> Int {
-  min(cooling_watts(plant, index), plant.kilns.get(index)?.allowance else 0)
+  min(cooling_watts(plant, index), plant.kilns.get(index)?.cut_to else max_watts)
 }
 
 spec fn all_cooling_kept(plant: Supervisor) -> Int {

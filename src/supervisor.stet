@@ -6,7 +6,7 @@ import error
 import ./config { Config }
 import ./firing { Firing }
 import ./journal { Journal }
-import ./kiln { Kiln, follows, is_lost, is_same_but_for_allowance }
+import ./kiln { Kiln, follows, is_lost, is_same_but_for_limits }
 import ./ledger { Ledger }
 import ./program { Misfit, Program }
 import ./report
@@ -61,6 +61,11 @@ pub type Supervisor {
         @kilns[i].mode is :cooling(after) and after == stage
       }
     }
+  }
+
+  // Only the check cuts a heater.
+  claim every method except [tick, cut_to_cap] {
+    every i, kiln in old @kilns { @kilns[i].cut_to == kiln.cut_to }
   }
 
   // Once it has been told to stop, no firing runs.
@@ -294,9 +299,9 @@ pub fn Supervisor.command(edit self, index: Size, now: MonotonicTime) -> Command
         and now - reading.at <= 5s)
   }
 
-  // A cooling heater is sent its step, or less if its allowance is less, and nothing else.
+  // A cooling heater is sent its step, or less if it has been cut, and nothing else.
   claim if kiln.mode is :cooling(cooling) {
-    most = min(cooling.limit() else before.counted, kiln.allowance)
+    most = min(cooling.limit() else before.counted, kiln.cut_to else before.counted)
     result.order
       == if is_in_touch and most <= before.least and most < before.counted {
         :set(most)

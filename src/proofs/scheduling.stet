@@ -1,10 +1,9 @@
 // Lemmas for the proofs in ../scheduling.stet.
 part of supervisor
 
-// Whether nothing about the kilns has changed but their allowances.
-spec fn only_allowances_differ(before: [Kiln], after: [Kiln]) -> Bool {
-  before.size == after.size
-    and every i, kiln in before { is_same_but_for_allowance(kiln, after[i]) }
+// Whether nothing about the kilns has changed but their allowances and cuts.
+spec fn only_limits_differ(before: [Kiln], after: [Kiln]) -> Bool {
+  before.size == after.size and every i, kiln in before { is_same_but_for_limits(kiln, after[i]) }
 }
 
 // A kiln that's off holds no power, so starting it commits just its reserve.
@@ -20,13 +19,13 @@ proof fn reserves_are_committed(plant: Supervisor, now: MonotonicTime) {
 }
 
 proof fn same_queue(a: Supervisor, b: Supervisor, now: MonotonicTime) {
-  require only_allowances_differ(a.kilns, b.kilns), identical(a.supply, b.supply)
+  require only_limits_differ(a.kilns, b.kilns), identical(a.supply, b.supply)
   claim committed(a, now) == committed(b, now)
   claim if none_waits_needlessly(a, now) { none_waits_needlessly(b, now) }
 }
 
 proof fn same_commitments(a: Supervisor, b: Supervisor, index: Int, now: MonotonicTime) {
-  require only_allowances_differ(a.kilns, b.kilns),
+  require only_limits_differ(a.kilns, b.kilns),
     identical(a.supply, b.supply),
     0 <= index < a.kilns.size
   claim committed_up_to(a, a.kilns[index], now) == committed_up_to(b, b.kilns[index], now)
@@ -84,11 +83,8 @@ proof fn only_firings_draw_more(plant: Supervisor, order: [Size], now: Monotonic
     == all.sum(i => intended(plant, i, now) - held(plant, i, now))
 }
 
-proof fn only_cooling_counts(plant: Supervisor, order: [Size]) {
-  require is_permutation(
-    order,
-    range_list(0, plant.kilns.size).filter(i => plant.kilns[i].mode is :cooling(_)),
-  )
+proof fn order_is_irrelevant(plant: Supervisor, order: [Size]) {
+  require is_permutation(order, range_list(0, plant.kilns.size))
   claim all_cooling_watts(plant) == order.sum(i => cooling_watts(plant, i))
   claim all_cooling_kept(plant) == order.sum(i => cooling_kept(plant, i))
 }
