@@ -392,6 +392,28 @@ test "if one of them goes quiet, the other is cut in its place" {
   expect site.ovens[quiet].watts == 30_000 and site.total() == 50_000
 }
 
+test "a heater that's found on beside a firing that's out of touch is cut to the cap" {
+  var site = works(50_000)
+  site.queue(0)
+  site.run(35m)
+  if each(true, false) { site.ovens[0].sensor = :quiet } else { site.ovens[0].heater = :deaf }
+  site.run(6s)
+  site.ovens[1].watts = 30_000
+  site.run(2s)
+  expect site.status(0) == :running and 49_000 < site.total() <= 50_000
+}
+
+test "a heater that runs away while its firing is blind or unsaved is cut to the cap" {
+  var site = works(30_000, found_at: [0])
+  site.queue(0)
+  site.save()
+  if each(true, false) { site.ovens[0].sensor = :quiet } else { site.can_save = false }
+  site.run(6s)
+  site.ovens[0].watts = 40_000
+  site.run(2s)
+  expect site.status(0) == :running and site.total() <= 30_000
+}
+
 test "a restart or a shutdown fails the running firings, cools them, and fires the waiting one" {
   var site = works(55_000)
   for index in 0..3 { site.queue(index) }
