@@ -42,6 +42,9 @@ pub fn Supervisor.tick(edit self, now: MonotonicTime) {
 
   claim all_cooling_kept(self) <= @supply.cap
 
+  // Whatever the heaters have reported, they're within the cap once they do as they're now asked.
+  claim all_wished(self, now) <= @supply.cap
+
   @watch_kilns(now)
 
   // While saving fails, a firing that started would get no heat, and stall.

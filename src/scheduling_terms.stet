@@ -39,6 +39,21 @@ spec fn all_intended(plant: Supervisor, now: MonotonicTime) -> Int {
   range_list(0, plant.kilns.size).sum(i => intended(plant, i, now))
 }
 
+// What a heater would draw if it did as its kiln wishes. One that has never answered is left out.
+spec fn wished(plant: Supervisor, index: Int, now: MonotonicTime) -> Int {
+  kiln = plant.kilns.get(index) else return 0
+  heater = plant.supply.heaters.get(index) else return 0
+  if heater.confirmed is none { return 0 }
+  match kiln.wish(now) {
+    :exactly(watts) => watts
+    :at_most(watts) => min(watts, heater.counted)
+  }
+}
+
+spec fn all_wished(plant: Supervisor, now: MonotonicTime) -> Int {
+  range_list(0, plant.kilns.size).sum(i => wished(plant, i, now))
+}
+
 spec fn id_of(kiln: Kiln) -> Int { kiln.firing?.id else 0 }
 
 spec fn reserve_asked(kiln: Kiln) -> Int { kiln.firing?.program.reserve_watts else 0 }
