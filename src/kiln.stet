@@ -449,7 +449,7 @@ pub fn Kiln.wish(self, now: MonotonicTime) -> Wish {
       and @is_saved
       and @latest is some(reading)
       and now - reading.at <= 5s {
-    result == :exactly(min(run.thermostat.demand(), @allowance))
+    result == :exactly(min(run.thermostat.demand(), min(@allowance, @cut_to else @allowance)))
   }
 
   // A cooling kiln follows its schedule, unless the cap leaves it less.
@@ -457,10 +457,13 @@ pub fn Kiln.wish(self, now: MonotonicTime) -> Wish {
     result == :at_most(min(limit, @cut_to else limit))
   }
 
+  most = @cut_to else max_watts
   match @mode {
-    :heating(run) if @is_saved and @sensor_is_fresh(now) =>
-      :exactly(min(run.thermostat.demand(), @allowance))
-    :heating(_) => :at_most(max_watts)
-    :cooling(cooling) => :at_most(min(cooling.limit() else max_watts, @cut_to else max_watts))
+    :heating(run) if @sensor_is_fresh(now) => {
+      watts = min(run.thermostat.demand(), min(@allowance, most))
+      if @is_saved { :exactly(watts) } else { :at_most(watts) }
+    }
+    :heating(_) => :at_most(most)
+    :cooling(cooling) => :at_most(min(cooling.limit() else most, most))
   }
 }

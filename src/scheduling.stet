@@ -34,13 +34,13 @@ pub fn Supervisor.tick(edit self, now: MonotonicTime) {
   // The firings can all have what they want of their allowances at once, so loans are called in.
   claim all_intended(self, now) <= max(@supply.cap, all_held(self, now))
 
-  // No kiln is cut, unless the cooling ones have reported more than the cap between them, and then
-  // they're cut to it.
-  claim if all_cooling_watts(self) <= @supply.cap {
+  // No kiln is cut, unless those that can't be steered have more than the cap between them, and
+  // then they're cut to it.
+  claim if all_uncut(self, now) <= @supply.cap {
     every kiln in @kilns { kiln.cut_to is none }
   }
 
-  claim all_cooling_kept(self) <= @supply.cap
+  claim all_after_cuts(self, now) <= @supply.cap
 
   // Whatever the heaters have reported, they're within the cap once they do as they're now asked.
   claim all_wished(self, now) <= @supply.cap
@@ -66,6 +66,7 @@ pub fn Supervisor.tick(edit self, now: MonotonicTime) {
 
   prove all_held(self, now) == all_held(shared, now)
   prove all_intended(self, now) == all_intended(shared, now)
+  proof wishes_fit(self, now)
 }
 
 fn Supervisor.watch_kilns(edit self, now: MonotonicTime) {
@@ -223,27 +224,28 @@ fn Supervisor.firings_in_order(self) -> List<Size> {
     .sorted_by(index => (@run_at(index).started, @firing_at(index).id))
 }
 
-// Cooling kilns keep what they draw, unless their heaters' own reports add up to more than the cap,
-// as after a restart under a lower one. Then the cap comes before the tiles. Quiet heaters are
-// served first, since only the others can be turned down.
+// What a kiln that can't be steered goes on drawing, unless it's cut. A heater that has never
+// answered is left out, or each restart would cut the kilns that answered first.
+fn Supervisor.standing(self, index: Size, now: MonotonicTime) -> Watts {
+  if @supply.heaters[index].confirmed is none { 0 } else { @tied_up(index, now) }
+}
+
+// Kilns that can't be steered keep what they draw, unless that adds up to more than the cap, as
+// after a restart under a lower one. Then the cap comes before the tiles. Quiet heaters are served
+// first, since only the others can be turned down.
 fn Supervisor.cut_to_cap(edit self, now: MonotonicTime) {
   claim only_limits_differ(old @kilns, @kilns)
   claim every i, kiln in old @kilns { @kilns[i].allowance == kiln.allowance }
-  claim if all_cooling_watts(self) <= @supply.cap {
+  claim if all_uncut(self, now) <= @supply.cap {
     every kiln in @kilns { kiln.cut_to is none }
   }
 
-  claim all_cooling_kept(self) <= @supply.cap
+  claim all_after_cuts(self, now) <= @supply.cap
 
   order = @quiet_first(now)
   needs = order.map(index => {
-    reported = if @kilns[index].mode is :cooling(_) {
-      @supply.heaters[index].confirmed else 0
-    } else {
-      0
-    }
-
-    Need { reserve: reported, demand: reported }
+    watts = @standing(index, now)
+    Need { reserve: watts, demand: watts }
   })
 
   shares = sharing.allowances(@supply.cap, needs)
@@ -257,17 +259,17 @@ fn Supervisor.cut_to_cap(edit self, now: MonotonicTime) {
     @kilns[order[position]].cut_to = if share < needs[position].demand { share } else { none }
   }
 
-  proof order_is_irrelevant(self, order)
+  proof order_is_irrelevant(self, order, now)
   prove every k, index in order {
-    needs[k].reserve == cooling_watts(self, index) and needs[k].demand == needs[k].reserve
+    needs[k].reserve == uncut(self, index, now) and needs[k].demand == needs[k].reserve
   }
 
-  prove needs.sum(need => need.reserve) == all_cooling_watts(self)
+  prove needs.sum(need => need.reserve) == all_uncut(self, now)
   prove every k, need in needs {
-    needs[..k].sum(earlier => earlier.reserve) + need.reserve <= all_cooling_watts(self)
+    needs[..k].sum(earlier => earlier.reserve) + need.reserve <= all_uncut(self, now)
   }
 
-  prove all_cooling_kept(self)
+  prove all_after_cuts(self, now)
     == range_list(0, needs.size).sum(k => min(needs[k].demand, shares[k]))
 }
 

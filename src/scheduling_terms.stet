@@ -87,21 +87,20 @@ spec fn none_waits_needlessly(plant: Supervisor, now: MonotonicTime) -> Bool {
   }
 }
 
-// What a cooling kiln's heater last said that it draws.
-spec fn cooling_watts(plant: Supervisor, index: Int) -> Int {
-  if plant.kilns.get(index)?.mode is not some(:cooling(_)) { return 0 }
-  plant.supply.heaters.get(index)?.confirmed else 0
+// What a kiln that can't be steered goes on drawing, unless it's cut. This restates `standing`.
+spec fn uncut(plant: Supervisor, index: Int, now: MonotonicTime) -> Int {
+  if plant.supply.heaters.get(index)?.confirmed is none { 0 } else { held(plant, index, now) }
 }
 
-spec fn all_cooling_watts(plant: Supervisor) -> Int {
-  range_list(0, plant.kilns.size).sum(i => cooling_watts(plant, i))
+spec fn all_uncut(plant: Supervisor, now: MonotonicTime) -> Int {
+  range_list(0, plant.kilns.size).sum(i => uncut(plant, i, now))
 }
 
-// What it may go on drawing of that.
-spec fn cooling_kept(plant: Supervisor, index: Int) -> Int {
-  min(cooling_watts(plant, index), plant.kilns.get(index)?.cut_to else max_watts)
+// What its cut leaves it of that.
+spec fn after_cut(plant: Supervisor, index: Int, now: MonotonicTime) -> Int {
+  min(uncut(plant, index, now), plant.kilns.get(index)?.cut_to else max_watts)
 }
 
-spec fn all_cooling_kept(plant: Supervisor) -> Int {
-  range_list(0, plant.kilns.size).sum(i => cooling_kept(plant, i))
+spec fn all_after_cuts(plant: Supervisor, now: MonotonicTime) -> Int {
+  range_list(0, plant.kilns.size).sum(i => after_cut(plant, i, now))
 }

@@ -83,8 +83,26 @@ proof fn only_firings_draw_more(plant: Supervisor, order: [Size], now: Monotonic
     == all.sum(i => intended(plant, i, now) - held(plant, i, now))
 }
 
-proof fn order_is_irrelevant(plant: Supervisor, order: [Size]) {
+proof fn order_is_irrelevant(plant: Supervisor, order: [Size], now: MonotonicTime) {
   require is_permutation(order, range_list(0, plant.kilns.size))
-  claim all_cooling_watts(plant) == order.sum(i => cooling_watts(plant, i))
-  claim all_cooling_kept(plant) == order.sum(i => cooling_kept(plant, i))
+  claim all_uncut(plant, now) == order.sum(i => uncut(plant, i, now))
+  claim all_after_cuts(plant, now) == order.sum(i => after_cut(plant, i, now))
+}
+
+// If the power that's held fits under the cap, the allowances keep the wishes within it. If not,
+// the allowances add nothing to it, and the cuts do.
+proof fn wishes_fit(plant: Supervisor, now: MonotonicTime) {
+  require all_intended(plant, now) <= max(plant.supply.cap, all_held(plant, now))
+  require all_after_cuts(plant, now) <= plant.supply.cap
+  claim all_wished(plant, now) <= plant.supply.cap
+
+  prove every i in 0..plant.kilns.size {
+    wished(plant, i, now) <= intended(plant, i, now)
+      and wished(plant, i, now) + held(plant, i, now)
+        <= after_cut(plant, i, now) + intended(plant, i, now)
+  }
+
+  prove all_wished(plant, now) <= all_intended(plant, now)
+  prove all_wished(plant, now) + all_held(plant, now)
+    <= all_after_cuts(plant, now) + all_intended(plant, now)
 }
