@@ -384,7 +384,20 @@ test "heaters that are found above the cap are cut to it" {
   expect site.total() == 50_000
 }
 
-test "if one of them goes quiet, the other is cut in its place" {
+test "no kiln is cut to make room for power that another is about to give up" {
+  var site = works(40_000, found_at: [40_000, 8000])
+  site.run(4m)
+  expect site.ovens[0].history == [32_000] and site.ovens[1].watts == 8000
+}
+
+test "it's cut after all if the other doesn't give that power up" {
+  var site = works(44_000, found_at: [40_000, 8000])
+  site.ovens[0].heater = each(:deaf, :stuck_on)
+  site.run(6s)
+  expect site.ovens[1].history == [4000]
+}
+
+test "if one of two heaters above the cap goes quiet, the other is cut in its place" {
   var site = works(50_000, found_at: [30_000, 30_000, 0])
   quiet = each(0, 1)
   site.ovens[quiet].heater = :deaf
