@@ -34,8 +34,8 @@ pub fn Supervisor.tick(edit self, now: MonotonicTime) {
   // The firings can all have what they want of their allowances at once, so loans are called in.
   claim all_intended(self, now) <= max(@supply.cap, all_held(self, now))
 
-  // No kiln is cut, unless those that can't be steered have more than the cap between them, and
-  // then they're cut to it.
+  // No kiln is cut, unless those that can't be steered would have more than the cap between them
+  // even on their cooling steps, and then they're cut to it.
   claim if all_uncut(self, now) <= @supply.cap {
     every kiln in @kilns { kiln.cut_to is none }
   }

@@ -89,7 +89,13 @@ spec fn none_waits_needlessly(plant: Supervisor, now: MonotonicTime) -> Bool {
 
 // What a kiln that can't be steered goes on drawing, unless it's cut. This restates `standing`.
 spec fn uncut(plant: Supervisor, index: Int, now: MonotonicTime) -> Int {
-  if plant.supply.heaters.get(index)?.confirmed is none { 0 } else { held(plant, index, now) }
+  kiln = plant.kilns.get(index) else return 0
+  if plant.supply.heaters.get(index)?.confirmed is none { return 0 }
+  match kiln.mode {
+    :cooling(:lowering(step) | :holding(Hold { limit: step, .. })) if kiln.heater_is_fresh(now) =>
+      min(held(plant, index, now), step)
+    else => held(plant, index, now)
+  }
 }
 
 spec fn all_uncut(plant: Supervisor, now: MonotonicTime) -> Int {

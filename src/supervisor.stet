@@ -4,6 +4,7 @@ part scheduling, scheduling_terms, proofs/scheduling
 
 import error
 import ./config { Config }
+import ./cooling { Hold }
 import ./firing { Firing }
 import ./journal { Journal }
 import ./kiln { Kiln, follows, is_lost, is_same_but_for_limits }
