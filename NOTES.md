@@ -16,7 +16,7 @@ None.
 ## Other rules
 - Queueing a firing means that its kiln is loaded and shut. So a kiln has at most one firing, and takes no other until its heater is off.
 - An interrupted firing is never resumed.
-- The cap comes before gradual cooling. If heaters report more than the cap between them, as after a restart under a lower one, they're cut to it at once. Firings that can be steered give way first, and then the other kilns, last in the config first. A quiet heater comes after them all.
+- The cap comes before gradual cooling. If heaters report more than the cap between them, as after a restart under a lower one, they're cut to it at once. Firings that can be steered give way first, and then the other kilns, last in the config first. A quiet heater comes after them all. No cooling kiln is cut if the schedules alone would meet the cap.
 - A heater that hasn't answered since the start counts at its full rating for as long as that lasts, and a shutdown waits for it.
 - A turn-down that goes unanswered is sent again for as long as the heater has answered in the last 5 s. After that a cooling heater is asked for its power first, since it may have been reset.
 - While a heater is quiet, its cooling doesn't begin the next step. Warming can still end the present one, and the heater is turned down once it answers. If the step's time was up by then, that isn't logged as an early end.

@@ -227,7 +227,17 @@ fn Supervisor.firings_in_order(self) -> List<Size> {
 // What a kiln that can't be steered goes on drawing, unless it's cut. A heater that has never
 // answered is left out, or each restart would cut the kilns that answered first.
 fn Supervisor.standing(self, index: Size, now: MonotonicTime) -> Watts {
-  if @supply.heaters[index].confirmed is none { 0 } else { @tied_up(index, now) }
+  if @supply.heaters[index].confirmed is none { return 0 }
+
+  // One that's obeying is about to come down to its cooling step anyway.
+  kiln = @kilns[index]
+  if kiln.heater_is_fresh(now)
+      and kiln.mode is :cooling(cooling)
+      and cooling.limit() is some(step) {
+    return min(@tied_up(index, now), step)
+  }
+
+  @tied_up(index, now)
 }
 
 // Kilns that can't be steered keep what they draw, unless that adds up to more than the cap, as

@@ -386,6 +386,7 @@ test "heaters that are found above the cap are cut to it" {
 
 test "no kiln is cut to make room for power that another is about to give up" {
   var site = works(40_000, found_at: [40_000, 8000])
+  for edit oven in site.ovens { oven.sensor = :quiet }  // so that warming ends no step
   site.run(4m)
   expect site.ovens[0].history == [32_000] and site.ovens[1].watts == 8000
 }
