@@ -1,4 +1,5 @@
 import ./config { CoolingStep }
+import ./program { Program, Ramp }
 import ./samples { at, factory, ramp_and_soak }
 import ./units { Millidegrees, Period }
 
@@ -101,6 +102,19 @@ test "a kiln above its rating fails" {
   expect bench.status() == :running
   bench.run(2, 1301)
   expect bench.status() == :failed(:too_hot)
+}
+
+test "a reading above the rating fails a firing, even if it's the last of its program" {
+  var bench = found_at(0)
+  bench.run(1, 170)
+  program = Program { reserve_watts: 1000, steps: [:ramp(Ramp { to: 172, per_hour: 3600 })] }
+  bench.kiln.load(Firing { id: 1, program }, edit bench.log)
+  bench.kiln.mark_saved(copy bench.kiln.firing)
+  bench.kiln.start(at(1), edit bench.log)
+  bench.kiln.mark_saved(copy bench.kiln.firing)
+  (last, outcome) = each((180, Status.done), (181, Status.failed(:too_hot)))
+  for degrees in [173, 177, last] { bench.run(1, degrees) }
+  expect bench.status() == outcome
 }
 
 test "a firing's outcome is final" {
