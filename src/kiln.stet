@@ -56,6 +56,14 @@ pub type Kiln {
   }
   claim if @mode is :heating(_) { @latest is not none }
 
+  // No firing goes on, or is done, on a reading above the kiln's maximum.
+  claim if @mode is :heating(_) { is_within(@latest, @config.max_celsius) }
+  claim every method {
+    if old @mode is :heating(_) and @firing?.status == :done {
+      is_within(@latest, @config.max_celsius)
+    }
+  }
+
   // A kiln with a working sensor is never on a step that has warmed it by more than 5 degrees.
   claim if @mode is :cooling(:holding(hold)) and hold.start_temperature is some(start) {
     @is_cooling_blind or (@latest is some(reading) and reading.temperature <= start + 5000)
@@ -66,6 +74,10 @@ pub type Kiln {
     if old @is_cooling_blind { @is_cooling_blind or @mode is :cooling(:off) }
   }
   claim if @mode is :heating(_) | :cooling(:off) { not @is_cooling_blind }
+
+spec fn is_within(latest: Reading?, max_celsius: Int) -> Bool {
+  latest is some(reading) and reading.temperature <= max_celsius * 1000
+}
 
 // Whether a kiln's firing may go from `before` to `after`. Only a finished one can be replaced.
 pub spec fn follows(before: Firing?, after: Firing?) -> Bool {
