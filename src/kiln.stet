@@ -133,8 +133,8 @@ pub fn Kiln.heater_is_fresh(self, now: MonotonicTime) -> Bool {
   is_recent(@heater_obeyed, now, fresh_for)
 }
 
-fn Kiln.is_too_hot(self) -> Bool {
-  @latest is some(reading) and reading.temperature > @config.max_celsius * 1000
+fn Kiln.is_too_hot(self, poll: Reading?) -> Bool {
+  poll is some(reading) and reading.temperature > @config.max_celsius * 1000
 }
 
 pub fn Kiln.is_off(self) -> Bool { @mode is :cooling(:off) }
@@ -181,7 +181,7 @@ pub fn Kiln.is_ready(self, now: MonotonicTime) -> Bool {
     and @is_off()
     and @sensor_is_fresh(now)
     and @heater_is_fresh(now)
-    and not @is_too_hot()
+    and not @is_too_hot(@latest)
 }
 
 pub fn Kiln.load(edit self, take firing: Firing, edit log: Journal) {
@@ -280,8 +280,6 @@ pub fn Kiln.watch(edit self, now: MonotonicTime, edit log: Journal) {
   :heating(run) = @mode else return
   if not is_recent(@heater_obeyed, now, @lost_after) {
     @end(:failed(:heater_lost), edit log)
-  } else if @is_too_hot() {
-    @end(:failed(:too_hot), edit log)
   } else if now - run.progress.last_advanced > @stall_after {
     @end(:failed(:stalled), edit log)
   }
@@ -363,6 +361,7 @@ pub fn Kiln.sense(edit self, poll: Reading?, now: MonotonicTime, edit log: Journ
   @watch(now, edit log)
 
   usable = if poll is some(reading) and @believes(reading, now) { poll } else { none }
+  if @mode is :heating(_) and @is_too_hot(usable) { @end(:failed(:too_hot), edit log) }
   previous = @latest
   @latest = usable else previous
 
