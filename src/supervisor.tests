@@ -460,6 +460,18 @@ test "a waiting firing isn't started while saving fails, to stall without heat" 
   expect site.statuses() == ["done", "done", "-"]
 }
 
+test "a firing whose own start can't be saved waits for the disk, and is then fired" {
+  var site = works(30_000, found_at: [0])
+  site.queue(0)
+  site.save()
+  site.can_save = false
+  site.run(1h)
+  expect site.status(0) == :running and site.ovens[0].history.is_empty()
+  site.can_save = true
+  site.run(1h)
+  expect site.status(0) == :done
+}
+
 test "a request that can't be met is refused" {
   var site = works(30_000, found_at: [0, 100])
   expect site.queue(2) fails :no_such_kiln
