@@ -313,6 +313,17 @@ pub fn Kiln.sense(edit self, poll: Reading?, now: MonotonicTime, edit log: Journ
       }
   }
 
+  // A firing has no heat until its start is saved, so till then its program doesn't move or end,
+  // and each good reading puts off a stall.
+  claim if old @mode is :heating(_) and not old @is_saved {
+    @firing?.status != :done
+      and if @mode is :heating(run) {
+        run.progress.finished_steps == 0
+          and run.progress.time_in_step == 0s
+          and run.progress.last_advanced == @latest?.at
+      }
+  }
+
   // Only a good reading is kept, except that a sensor which has been lost may start afresh.
   claim @latest
     == if poll is some(reading) and now - reading.at <= 5s and is_lost(old self, now) {
