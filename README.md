@@ -72,7 +72,7 @@ The proofs are about the supervisor's decisions, each made from the readings, re
 - **Warming.** Unless the sensor has been lost, a step's first good reading is its starting temperature, and a good reading more than 5 degrees above that ends the step, for the next one down. Nothing else ends a step before its time while the heater is on. Once the sensor has been lost, no reading ends a step for the rest of that cooling.
 - **Starts.** No firing starts before a ready one that was queued earlier, or unless its reserve fits beside the other reserves and the power that can't be taken back. Unless the supervisor is stopping or has a change to save, a ready firing is left waiting only if it, or a ready one ahead of it, doesn't fit.
 - **Reserves.** The running firings' reserves always fit under the cap together. The check allows each firing its reserve if that fits beside the earlier ones' and the power that can't be taken back, whatever later ones want. No command turns a firing up into an earlier one's reserve, or borrows any reserve. If there's that room, a firing that's saved and freshly measured is sent what it wants of its allowance, provided that its heater has answered, is rated for it and hasn't been cut.
-- **Saved firings.** An unfinished firing is never dropped or replaced, and one that has started never waits again. A firing is marked as saved only after a save that held it has succeeded. A restart keeps every unfinished firing that it reads, and one that was saved as started is never restored as waiting or done.
+- **Saved firings.** An unfinished firing is never dropped or replaced, and one that has started never waits again. A firing is marked as saved only after a save that held it has succeeded, and its program doesn't move until then. A restart keeps every unfinished firing that it reads, and one that was saved as started is never restored as waiting or done.
 - **Shutdown.** Once it's told to stop, no firing runs. It finds the kilns safe to leave only when every heater's last confirmed power is 0, and none has been set higher since.
 - **The tasks.** Any reading, command or reply that a task passes on is unchanged, and goes under the number of the task's own kiln.
 

@@ -308,7 +308,7 @@ pub fn Kiln.sense(edit self, poll: Reading?, now: MonotonicTime, edit log: Journ
   claim if @mode is :heating(run) {
     old @mode is :heating(before)
       and not run.progress.is_done()
-      and if run.progress.finished_steps == before.progress.finished_steps {
+      and if @is_saved and run.progress.finished_steps == before.progress.finished_steps {
         run.progress.polls == before.progress.polls + [good]
       }
   }
@@ -389,7 +389,14 @@ pub fn Kiln.sense(edit self, poll: Reading?, now: MonotonicTime, edit log: Journ
   var is_done = false
   if edit @mode is :heating(run) {
     finished_before = run.progress.finished_steps
-    run.progress.observe(usable)
+    if @is_saved {
+      run.progress.observe(usable)
+    } else {
+      // It has had no heat yet, so its program begins afresh from wherever the kiln is.
+      latest = @latest else panic("a firing has a reading")
+      run.progress = Progress.new(run.progress.steps, latest)
+    }
+
     if run.progress.finished_steps > finished_before {
       log.add(
         @config.name,

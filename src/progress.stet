@@ -45,7 +45,7 @@ spec fn soak_micros(soak: Soak, polls: [Reading?]) -> Int {
   soak_micros(soak, earlier)
 }
 
-pub fn Progress.new(steps: Steps, first: Reading) -> Progress {
+pub fn Progress.new(take steps: Steps, first: Reading) -> Progress {
   claim result.finished_steps == 0 and result.steps == steps
 
   Progress { steps, last_advanced: first.at, start_temperature: first.temperature }
