@@ -269,6 +269,21 @@ test "a restart on a full disk still cools the kilns" with scenarios {
   })
 }
 
+test "a restart still cools the kilns if the disk hangs in its first save" with scenarios {
+  with_tool(() => {
+    _ = start_supervisor()
+    kill()
+    Floor.set_watts(0, 10_000)
+
+    // The slow sync gives the test time to hang the disk once the firings have been read.
+    set_disk_fault(:slow(3s))
+    _ = start_supervisor()
+    set_disk_fault(:stalled("state"))
+    wait(40s)
+    expect Floor.oven(0).history == [4000, 0]
+  })
+}
+
 test "a restart checks the saved firings against the new config" with scenarios {
   with_tool(() => {
     Floor.set_sensor(0, :deaf)
