@@ -24,6 +24,9 @@ pub fn run(factory: Config, wiring: [Wiring], folder: Path, signals: sockets.Sig
   claim never uses Plant.sense except [watch_sensor]
   claim never uses Plant.mark_saved except [save]
 
+  // Once the firings have been read, only the saver's own task waits for the disk.
+  claim never uses files except [control.listen, ledger.load, keep_saved]
+
   listener = control.listen(folder)
   saved = ledger.load(folder)
   run_number = saved.next_run(Clock.now())
