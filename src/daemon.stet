@@ -14,7 +14,8 @@ import ./plant { Plant }
 import ./supervisor { Supervisor }
 
 const poll_interval = 1s
-const last_wait = 5s  // for the disk and the log, once the kilns are safe
+const first_wait = 2s  // for the disk, before the heaters are driven without it
+const last_wait = 5s   // for the disk and the log, once the kilns are safe
 
 // Runs until it's told to stop. Returns true if it left every heater off and everything saved.
 pub fn run(factory: Config, wiring: [Wiring], folder: Path, signals: sockets.SignalQueue) -> Bool {
@@ -31,10 +32,6 @@ pub fn run(factory: Config, wiring: [Wiring], folder: Path, signals: sockets.Sig
   saved = ledger.load(folder)
   run_number = saved.next_run(Clock.now())
   with Plant = Supervisor.new(factory, saved, run_number, Clock.monotonic()) {
-    // The run's number should be saved before a heater sees it. But hot kilns can't wait for a full
-    // disk, so this goes on either way, and `keep_saved` tries again and reports it.
-    save(folder) catch _ {}
-
     is_clean = tasks.cancel_when(
       () => stop_when_told(signals),
       () => {
@@ -124,6 +121,9 @@ fn drive_heater(index: Size, kiln: Str, address: settings.Peer, run_number: Int)
       and sent.number == number
       and answer == watts
   }
+
+  // The run's number should be saved before a heater sees it, but a hot kiln can't wait long.
+  _ = journal.changed.wait_until(first_wait, () => Plant.is_saved())
 
   poll(kiln, "heater", address, (edit link) => {
     command = Plant.command(index, Clock.monotonic())

@@ -53,7 +53,11 @@ fn check_config() -> u8 {
 fn supervise(folder: Path) -> u8 {
   factory = load_config() catch e { return complain(2, "{e}") }
   wiring = factory.wiring() catch e { return complain(2, e.message) }
-  io.make_private_folders(folder) catch e { return complain(2, "{e}") }
+
+  // A folder with a lock in it was synced by an earlier run, and a restart mustn't wait on a sync.
+  io.make_private_folders(folder, durable: not io.exists("{folder}/lock")) catch e {
+    return complain(2, "{e}")
+  }
 
   // Two supervisors would each hand out the whole cap.
   _lock = io.lock("{folder}/lock", 0s) catch e {

@@ -107,6 +107,11 @@ pub fn Supervisor.new(factory: Config, saved: Ledger, run: Int, now: MonotonicTi
       }
   }
 
+  // Nothing counts as saved yet, so the run's number is written at once.
+  claim if succeeds {
+    every kiln in result.kilns { not kiln.is_saved }
+  }
+
   // Each firing is as it was saved, or has failed, and none that's unfinished is left out.
   claim if succeeds {
     result.next_id == saved.next_id and are_from(saved, result.kilns)
