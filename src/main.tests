@@ -39,6 +39,7 @@ table Slip         | right: Str       | wrong: Str                  | message: S
   no_hold          | "10s"            | "0s"                        | "a time above zero"
   no_port          | "127.0.0.1:7003" | "127.0.0.1"                 | "south's sensor must be"
   shared_heater    | "7004"           | "7002"                      | "south's heater is another"
+  crossed_wires    | "7001"           | "7004"                      | "south's heater is another"
   no_time_to_retry | "70000"          | `70000, "lost_after": "1s"` | "at least 5s"
 }
 
