@@ -27,7 +27,7 @@ See demo/factory.json. Times are text, such as `"90s"` or `"1h30m"`. List every 
 | `lost_after` | How long a sensor or a heater may be quiet before its firing fails. 30s by default |
 | `stall_after` | How long a firing may stay out of band before it fails. 30m by default |
 | a kiln's `rated_watts`, `max_celsius` | Its ratings. A reading above `max_celsius` fails the firing |
-| a kiln's `sensor`, `heater` | Each one's HOST:PORT |
+| a kiln's `sensor`, `heater` | Each one's HOST:PORT. Two kilns can't share one, but two names for the same host aren't noticed |
 | a kiln's `cooling` | Steps of falling `watts`, each with a time to `hold`. After the last, the heater is off |
 | a kiln's `tuning` | Optional: `proportional_band` (30 degrees), `integral_time` (10m), and `swing_time` (1m), the least time for the thermostat to go from off to full power or back |
 

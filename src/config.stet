@@ -61,11 +61,11 @@ pub data BadAddress { message: Text }
 
 // Returns each kiln's addresses, in the order of `kilns`.
 pub fn Config.wiring(self) -> List<Wiring> {
-  var sensors = Set<Text>(), heaters = Set<Text>(), wiring = List<Wiring>()
+  var owners = Map<Text, Text>(), wiring = List<Wiring>()
   for kiln in @kilns {
     wiring.push(Wiring {
-      sensor: claim_address(edit sensors, kiln.name, "sensor", kiln.sensor),
-      heater: claim_address(edit heaters, kiln.name, "heater", kiln.heater),
+      sensor: claim_address(edit owners, kiln.name, "sensor", kiln.sensor),
+      heater: claim_address(edit owners, kiln.name, "heater", kiln.heater),
     })
   }
 
@@ -74,7 +74,7 @@ pub fn Config.wiring(self) -> List<Wiring> {
 
 // Two kilns with one address is a slip of the pen that would fire one kiln by another's sensor.
 fn claim_address(
-  edit taken: Set<Text>,
+  edit owners: Map<Text, Text>,
   kiln: Str,
   device: Str,
   address: system.Setting,
@@ -82,7 +82,7 @@ fn claim_address(
   peer = settings.parse_peer(address)
     else fail BadAddress { message: "{kiln}'s {device} must be HOST:PORT" }
 
-  if not taken.add("{peer.host.lower_ascii()}:{peer.port.number()}") {
+  if owners.get_or_insert("{peer.host.lower_ascii()}:{peer.port.number()}", kiln) != kiln {
     fail BadAddress { message: "{kiln}'s {device} is another kiln's too" }
   }
 
