@@ -32,7 +32,9 @@ pub type Kiln {
   claim (@mode is :heating(_)) == (@firing?.status == :running)
 
   claim every method {
-    identical(@config, old @config) and @lost_after == old @lost_after
+    identical(@config, old @config)
+      and @lost_after == old @lost_after
+      and @stall_after == old @stall_after
   }
   claim @lost_after >= fresh_for
 
@@ -97,6 +99,7 @@ pub spec fn is_same_but_for_limits(a: Kiln, b: Kiln) -> Bool {
 
 pub fn Kiln.new(config: KilnConfig, factory: Config, now: MonotonicTime) -> Kiln {
   claim result.lost_after == factory.lost_after.length and result.watched_since == now
+  claim result.stall_after == factory.stall_after.length
 
   Kiln {
     config,
@@ -265,6 +268,14 @@ pub fn Kiln.end(edit self, outcome: Status, edit log: Journal) {
 pub fn Kiln.watch(edit self, now: MonotonicTime, edit log: Journal) {
   // No kiln goes on heating without a sensor.
   claim if @mode is :heating(_) { @latest is some(reading) and now - reading.at <= @lost_after }
+
+  // A firing goes on exactly as long as its sensor and heater aren't lost, and it hasn't stalled.
+  claim if old @mode is :heating(run) {
+    (@mode is :heating(_))
+      == (not is_lost(old self, now)
+        and (old @heater_obeyed is some(heard) and now - heard <= @lost_after)
+        and now - run.progress.last_advanced <= old @stall_after)
+  }
 
   claim @is_cooling_blind == is_blind(old self, now)
   claim match old @mode {

@@ -211,6 +211,17 @@ pub fn Supervisor.queue(edit self, name: Str, program: Program) -> Int fails Ref
 }
 
 pub fn Supervisor.cancel(edit self, name: Str) fails Refusal {
+  // It ends the firing of the kiln that was named, and no other.
+  claim if succeeds {
+    any i, kiln in @kilns {
+      kiln.config.name == name
+        and kiln.firing?.status == :failed(:canceled)
+        and are_others_same(old @kilns, @kilns, i)
+    }
+  } else {
+    identical(self, old self)
+  }
+
   edit kiln = @kilns[@find(name)]
   if not kiln.has_unfinished_firing() { fail Refusal.has_no_firing }
   kiln.end(:failed(:canceled), edit @log)
