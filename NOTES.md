@@ -1,7 +1,13 @@
 # Notes
 
 ## Open questions
-None.
+- **Should a heater whose answers are lost be turned down unheard?** Once its firing fails, it's only asked for its power, so it keeps its last setting even while the sensor reads above `max_celsius`. It could be sent 0 at that point, which saves the kiln and may crack the load. Sending it the steps by time alone could turn on a heater that had been reset.
+- **Should a ramp have to reach its temperature?** It ends when its setpoint arrives, with the kiln up to about `band` short. So a program with no soak can be done 20 degrees under its top. It could wait for a reading at `to`, and stall without one.
+- **Should `status` show that a change isn't saved?** It shows an unsaved cancel as canceled, and if that firing was waiting, a restart fires it. Only the cancel's own message and exit code warn of that.
+- **Should a heater that has never answered get the others cut?** It counts at its rating against every rise and start, but no cooling kiln is cut for it. So after a restart under a lower cap, the total can stay above the cap. Counting it would cut hot loads for a heater that may be off.
+- **Should the kilns be cooled when the saved firings can't be used?** The supervisor won't start, so a heater that a crash left on stays on. It could cool them first, and take no firings.
+- **Should a sensor have to prove itself?** One wild reading from a lost sensor can start a waiting firing, which then fails and has to be queued again. A sensor that sticks in a ramp gets full power until `stall_after`, and one that sticks in band finishes the soak. Starting could need several readings that agree, and a reading that never changes could count as lost.
+- **Should a loan be called in gradually?** A borrower drops to its reserve at once, even if its sensor has been quiet for up to 5 s. That's gentle only if the reserve is enough to hold the kiln's temperature. Stepping down would delay the next firing.
 
 ## Rules that must always hold
 1. The kilns together never draw more than the cap. A heater that hasn't confirmed turning down counts as still drawing.

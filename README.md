@@ -16,7 +16,7 @@ That prints a log of events. In another terminal:
     tmp/main status --state data
     tmp/main cancel south --state data
 
-Queue a firing only once its kiln is loaded and shut, since it starts as soon as there's power. A command exits with 1 if it's refused, 2 for a bad option or file, and 3 if the supervisor didn't answer or couldn't save the change. After a 3, look at `status`.
+Queue a firing only once its kiln is loaded and shut, since it starts as soon as there's power. A command exits with 1 if it's refused, 2 for a bad option or file, and 3 if the supervisor didn't answer or couldn't save the change. After a 3, `status` shows whether the change was made, but not whether it's saved. A restart undoes one that isn't, so don't open a kiln on an unsaved cancel.
 
 ## The config
 See demo/factory.json. Times are text, such as `"90s"` or `"1h30m"`. List every heater that's on the supply.
@@ -51,14 +51,14 @@ SIGTERM or Ctrl-C fails the running firings, cools them, and exits with 0 once e
 On starting, it asks each heater for its power, and cools any that's on. A firing that was cut short is reported as failed, and waiting firings keep their places. **While no supervisor is running, nothing turns a heater down,** so have it restarted automatically, and fit each kiln with its own over-temperature cutout.
 
 ## The equipment
-Each device is sent one line a second over TCP, and has two seconds to answer. Anything else is a failure, after which the supervisor reconnects and tries again. There's no authentication, so keep the devices on a network of their own.
+Each device is sent one line a second over TCP, and has two seconds to answer. Anything else is a failure, after which the supervisor reconnects and tries again. A device should keep its connection open, since a firing moves on only between two successive good readings. There's no authentication, so keep the devices on a network of their own.
 
 | To | Line | Answer |
 |-|-|-|
 | a sensor | `READ n` | `TEMP n 1012.5`, measured now, or `FAULT` |
 | a heater | `SET run n watts`, or `HOLD run n` to change nothing | `POWER run n watts` |
 
-A heater must ignore a command unless its `(run, n)` is above every one that it has seen, on any connection. It answers with the highest that it has seen, and the most that it will draw until its next command. It may draw less than it was told, but not more.
+A heater must ignore a command unless its `(run, n)` is above every one that it has seen, on any connection. It answers with the highest that it has seen, and the most that it will draw until its next command. It may draw less than it was told, but not more, and a `HOLD` mustn't let it draw more than it could before.
 
 ## How sure it is
 The proofs are about the supervisor's decisions, each made from the readings, replies and time that it's given. They don't say how soon a decision is made, or what a real kiln then does. Once a second, a *check* starts firings, sets each one's *allowance*, the most power that it may have, and *cuts* heaters if the cap is broken. A waiting firing is *ready* if it's saved, its heater is off, both devices have answered in the last 5 s and the kiln isn't above its maximum.
