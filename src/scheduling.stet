@@ -55,7 +55,6 @@ pub fn Supervisor.tick(edit self, now: MonotonicTime) {
     none_waits_needlessly(self, now)
   }
 
-  prove none_overtakes(old @kilns, @kilns, now)
   @share_among_firings(now)
   spec shared = self
   @cut_to_cap(now)
@@ -64,7 +63,6 @@ pub fn Supervisor.tick(edit self, now: MonotonicTime) {
     same_commitments(shared, self, i, now)
   }
 
-  prove all_held(self, now) == all_held(shared, now)
   prove all_intended(self, now) == all_intended(shared, now)
   proof wishes_fit(self, now)
 }

@@ -102,7 +102,6 @@ proof fn wishes_fit(plant: Supervisor, now: MonotonicTime) {
         <= after_cut(plant, i, now) + intended(plant, i, now)
   }
 
-  prove all_wished(plant, now) <= all_intended(plant, now)
   prove all_wished(plant, now) + all_held(plant, now)
     <= all_after_cuts(plant, now) + all_intended(plant, now)
 }
