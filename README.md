@@ -64,11 +64,11 @@ A heater must ignore a command unless its `(run, n)` is above every one that it 
 The proofs are about the supervisor's decisions, each made from the readings, replies and time that it's given. They don't say how soon a decision is made, or what a real kiln then does. Once a second, a *check* starts firings, sets each one's *allowance*, the most power that it may have, and *cuts* heaters if the cap is broken. A waiting firing is *ready* if it's saved, its heater is off, both devices have answered in the last 5 s and the kiln isn't above its maximum.
 
 **Proved**
-- **The cap.** Nothing but a heater's own report takes the counted power over the cap, or adds to a count that's already over. Each heater in the config is counted at its rating until it first answers, and then at no less than its last confirmed power and every setting since. Only a reply to its latest command lowers that. Whatever they've reported, what the check wants of the heaters fits under the cap, leaving out any that has never answered. This bounds the real power as long as the heaters keep to the protocol.
+- **The cap.** Nothing but a heater's own report takes the counted power over the cap, or adds to a count that's already over. Each heater in the config is counted at its rating until it first answers, and then at no less than its last confirmed power and every setting since. Only a reply to its latest command lowers that. This bounds the real power as long as the heaters keep to the protocol. Whatever they've reported, what the check wants of the heaters fits under the cap, leaving out any that has never answered.
 - **Soaks.** A soak ends exactly when its readings add up to its time, counting only gaps of at most 5 s between successive polls that were both in band. A reading that's stale or jumps counts as a failed poll. The call that ends a firing is given "done" only when every step of its own program has ended.
 - **The maximum.** No firing goes on, or is done, on a good reading above its kiln's `max_celsius`.
 - **A lost sensor.** A heater is turned up only in a running firing, with a reading at most 5 s old, and once its start is marked as saved. The check leaves no kiln firing whose sensor has been quiet for `lost_after`.
-- **Cooling.** It joins the kiln's own schedule at the lowest step that covers the heater's power, or is sent to the first. Each step has its full time, from when the heater confirms it. The heater's first confirmation after that time ends it, for the very next step down. A heater that has confirmed a higher power is sent that step's, or less if it has been cut, and is sent it again while its last answer is at most 5 s old. It's never set above the power that it confirmed, or any setting since. The check cuts no kiln, unless those that are cooling or out of touch would have more than the cap between them, even with each heater that obeys down to its step.
+- **Cooling.** It joins the kiln's own schedule at the lowest step that covers the heater's power, or is sent to the first. Each step has its full time, from when the heater confirms it. The heater's first confirmation after that time ends it, for the very next step down. A heater that has confirmed a higher power is sent that step's, or less if it has been cut, and is sent it again as long as it has obeyed a command in the last 5 s. It's never set above the power that it confirmed, or any setting since. The check cuts no kiln, unless those that are cooling or out of touch would have more than the cap between them, even with each heater that obeys down to its step.
 - **Warming.** Unless the sensor has been lost, a step's first good reading is its starting temperature, and a good reading more than 5 degrees above that ends the step, for the next one down. Nothing else ends a step before its time while the heater is on. Once the sensor has been lost, no reading ends a step for the rest of that cooling.
 - **Starts.** No firing starts before a ready one that was queued earlier, or unless its reserve fits beside the other reserves and the power that can't be taken back. Unless the supervisor is stopping or has a change to save, a ready firing is left waiting only if it, or a ready one ahead of it, doesn't fit.
 - **Reserves.** The running firings' reserves always fit under the cap together. The check allows each firing its reserve if that fits beside the earlier ones' and the power that can't be taken back, whatever later ones want. No command turns a firing up into an earlier one's reserve, or borrows any reserve. If there's that room, a firing that's saved and freshly measured is sent what it wants of its allowance, provided that its heater has answered, is rated for it and hasn't been cut.
@@ -79,7 +79,8 @@ The proofs are about the supervisor's decisions, each made from the readings, re
 **Only tested,** against played kilns, a simulated clock and failing disks, and with 100 toy kilns on real sockets:
 - that the tasks run on time, report every poll, read the right clock and connect to the right addresses, and so how soon a heater is turned down or a loan repaid, and how hot a kiln gets meanwhile
 - the protocol, ramp rates, the thermostat, the log and the exit codes
-- which requests are refused, and failing a firing for a quiet heater or a stall
+- which requests are refused, and that each firing is checked in time for a quiet heater or a stall
+- that a restart cools the kilns on a full or hanging disk
 - which heater is cut when they're found over the cap
 - that what's saved survives a crash and reads back, and that a shutdown does end
 
