@@ -13,6 +13,7 @@ pub type Fault = ok | deaf | mute | late | garbled | curt
 pub data Oven {
   degrees: F64 = 20.0,
   peak: F64 = 20.0,
+  shown: F64? = none,  // what its sensor says, in place of the truth
   watts: Int = 0,
   newest_command: (Int, Int) = (0, 0),
   sensor: Fault = :ok,
@@ -20,11 +21,12 @@ pub data Oven {
   time_in_band: Duration = 0s,           // within 5 degrees of 200
   history: List<Int> = [],               // each power that it has been at
   changed_at: List<MonotonicTime> = [],  // when each of those began
+  settings: List<Int?> = [],             // what each command set, with none for a HOLD
 }
 
 pub type Ovens { ovens: List<Oven> = List.filled(3, Oven {}), updated: MonotonicTime? = none }
 
-pub shared port Floor = Ovens { oven, set_sensor, set_heater, set_watts, answer }
+pub shared port Floor = Ovens { oven, set_sensor, set_heater, set_watts, show, answer }
 
 pub fn Ovens.new() -> Ovens { Ovens {} }
 
@@ -35,6 +37,8 @@ pub fn Ovens.set_sensor(edit self, index: Int, fault: Fault) { @ovens[index].sen
 pub fn Ovens.set_heater(edit self, index: Int, fault: Fault) { @ovens[index].heater = fault }
 
 pub fn Ovens.set_watts(edit self, index: Int, watts: Int) { @ovens[index].watts = watts }
+
+pub fn Ovens.show(edit self, index: Int, degrees: F64) { @ovens[index].shown = degrees }
 
 fn Ovens.catch_up(edit self, now: MonotonicTime) {
   elapsed = now - (@updated else now)
@@ -55,8 +59,11 @@ pub fn Ovens.answer(edit self, index: Int, line: Str) -> Text {
   @catch_up(Clock.monotonic())
   edit oven = @ovens[index]
   words = line.words().list()
-  if words is ["READ", id] { return "TEMP {id} {oven.degrees.to_fixed(1)}" }
+  if words is ["READ", id] {
+    return "TEMP {id} {(oven.shown else oven.degrees).to_fixed(1)}"
+  }
 
+  oven.settings.push(words.get(3).map(watts => number(watts)))
   id = (number(words[1]), number(words[2]))
   if id > oven.newest_command {
     oven.newest_command = id

@@ -445,3 +445,21 @@ test "a steep ramp that's cut short doesn't go on heating the kiln" with scenari
     expect_one_early_end(supervisor, 165.0)
   })
 }
+
+const switching_off = "north: too hot with a quiet heater, so it's being switched off\n"
+
+test "a heater whose answers are lost is switched off just above the maximum" with scenarios {
+  with_hot_kiln(() => {
+    supervisor = start_supervisor()
+    _ = queue("north")
+    while Floor.oven(0).degrees < 130.0 { wait(100ms) }
+    Floor.set_heater(0, :mute)
+    wait(2m)
+    oven = Floor.oven(0)
+    expect oven.peak < 190.0 and oven.watts == 0
+    expect supervisor.stdout().count(switching_off) == 1
+
+    counted = status().words().list()[3].to_int() else panic("the power follows the reading")
+    expect counted >= oven.history.last_items(2)[0] and status().contains(" W (unconfirmed)")
+  })
+}
