@@ -2,6 +2,7 @@
 // checked against the played kilns, and not against the supervisor's own accounts.
 import ./firing { Cause, Status }
 import ./samples { at, factory, ramp_and_soak }
+import ./units { Millidegrees }
 
 // A `patchy` heater hears and answers just one command in every few.
 type HeaterFault = ok | deaf | mute | stuck_on | patchy(one_in: Few)
@@ -376,6 +377,113 @@ test "a heater that was reset while it was quiet isn't turned back on by its coo
   site.ovens[0].heater = :ok
   site.run(1m)
   expect site.ovens[0].history.is_empty()
+}
+
+// What a sensor says, near the maximum of 1300 degrees.
+table Heat   | millidegrees: Millidegrees? {
+  just_above | 1_300_001
+  at_maximum | 1_300_000
+  below      | 1_290_000
+  wild       | 1_500_000
+  fault      | none
+}
+
+// The seconds from one poll to the next.
+table Gap      | seconds: Int {
+  usual        | 1
+  nearly_quiet | 5
+  quiet        | 6
+  lost         | 31
+}
+
+type Answer = obeys | silent | stuck_on
+type Exchanges = List<(Gap, Heat, Answer)> where it.size <= 20
+type Outset = unheard | cooling | off | firing
+
+// What README.md says of a quiet heater in a hot kiln. Times are in seconds.
+data Cutout {
+  obeyed_at: Int = 0,
+  read_at: Int = 0,
+  last_good: Int? = none,
+  is_off: Bool = false,
+  is_blind: Bool = false,
+  is_tripped: Bool = false,
+  trips: Int = 0,
+}
+
+fn Cutout.check(edit self, now: Int) {
+  if now - @read_at > 30 and not @is_off { @is_blind = true }
+  is_hot = @last_good is some(last) and last > 1_300_000 and now - @read_at <= 5
+  if is_hot and now - @obeyed_at > 5 and not @is_blind and not @is_tripped {
+    @is_tripped = true
+    @trips += 1
+  }
+}
+
+fn Cutout.sense(edit self, poll: Int?, now: Int) {
+  @check(now)
+  temperature = poll else return
+  is_jump = @last_good is some(last) and (temperature - last).abs() > 50_000
+  if is_jump and now - @read_at <= 30 { return }
+  @last_good = temperature
+  @read_at = now
+  @check(now)
+}
+
+fn Cutout.hear(edit self, obeyed: Bool, is_off: Bool, now: Int) {
+  if obeyed { @obeyed_at = now }
+  @is_off = is_off
+  if is_off {
+    @is_blind = false
+    @is_tripped = false
+  }
+}
+
+// Polls a lone kiln's sensor and then its heater, and compares the command with `model`.
+fn Works.exchange(edit self, edit model: Cutout, gap: Gap, heat: Heat, answer: Answer) {
+  @second += gap.seconds
+  now = at(@second)
+  @save()
+  @tick()
+  @supervisor.sense(0, heat.millidegrees.map(temperature => Reading { temperature, at: now }), now)
+  model.sense(heat.millidegrees, @second)
+
+  before = copy @supervisor.supply.heaters[0]
+  command = @supervisor.command(0, now)
+  if model.is_tripped {
+    expect command.order == :set(0) and @supervisor.supply.total() == before.counted
+  } else if @second - model.obeyed_at > 5 and not before.is_settled and @status(0) != :running {
+    expect command.order == :hold
+  }
+
+  if answer is :silent { return }
+  if answer is :stuck_on { @ovens[0].watts = 25_000 }
+  told = if command.order is :set(watts) { watts } else { @ovens[0].watts }
+  if answer is :obeys { @ovens[0].watts = told }
+  @supervisor.confirm(0, command.number, @ovens[0].watts, now)
+  model.hear(@total() <= told, @total() == 0 and @status(0) != :running, @second)
+}
+
+test "a heater is switched off when it's quiet in a kiln that's too hot, and only then" (
+  exchanges: Exchanges,
+) {
+  outset = each(Outset.all)
+  var model = Cutout {}
+  var site = Works {
+    supervisor: Supervisor.new(factory(70_000, 1), Ledger {}, 1, at(0)),
+    ovens: [Oven { watts: if outset is :off | :firing { 0 } else { 25_000 } }],
+    cap: 70_000,
+  }
+
+  if outset is not :unheard { site.exchange(edit model, :usual, :below, :obeys) }
+  if outset is :firing {
+    _ = site.supervisor.queue("k0", ramp_and_soak(25_000, 1295, 10m))
+    for _ in 0..10 { site.exchange(edit model, :usual, :below, :obeys) }
+    expect site.status(0) == :running and site.total() > 0
+  }
+
+  for (gap, heat, answer) in exchanges { site.exchange(edit model, gap, heat, answer) }
+  expect site.supervisor.take_news().count("k0: too hot with a quiet heater") == model.trips
 }
 
 test "heaters that are found above the cap are cut to it" {
