@@ -1,7 +1,6 @@
 # Notes
 
 ## Open questions
-- **Should a heater whose answers are lost be turned down unheard?** Once its firing fails, it's only asked for its power, so it keeps its last setting even while the sensor reads above `max_celsius`. It could be sent 0 at that point, which saves the kiln and may crack the load. Sending it the steps by time alone could turn on a heater that had been reset.
 - **Should a ramp have to reach its temperature?** It ends when its setpoint arrives, with the kiln up to about `band` short. So a program with no soak can be done 20 degrees under its top. It could wait for a reading at `to`, and stall without one.
 - **Should `status` show that a change isn't saved?** It shows an unsaved cancel as canceled, and if that firing was waiting, a restart fires it. Only the cancel's own message and exit code warn of that.
 - **Should a heater that has never answered get the others cut?** It counts at its rating against every rise and start, but no cooling kiln is cut for it. So after a restart under a lower cap, the total can stay above the cap. Counting it would cut hot loads for a heater that may be off.
@@ -15,16 +14,19 @@
 3. A kiln that loses its sensor is cooled by its schedule, a step at a time, and is never turned up blind.
 4. A firing that has started isn't starved of power by one that came later.
 5. No load is fired twice, and no firing that was accepted is forgotten, even after a crash.
-6. After a shutdown or a restart, every kiln that was hot is cooled by its schedule.
+6. After a shutdown or a restart, every kiln that was hot is cooled by its schedule, unless rule 9 switches it off.
 7. A cooling kiln with a working sensor isn't left on a step that has warmed it by more than 5 degrees.
-8. No cooling step ends early for any other reason, except the cap, and never once the sensor has been lost.
+8. No cooling step ends early for any other reason, except the cap and rule 9, and never once the sensor has been lost.
+9. A kiln whose working sensor shows it above its maximum isn't left on because its heater is quiet. A sensor that was lost during this cooling doesn't count as working.
 
 ## Other rules
 - Queueing a firing means that its kiln is loaded and shut. So a kiln has at most one firing, and takes no other until its heater is off.
 - An interrupted firing is never resumed.
 - The cap comes before gradual cooling. If heaters report more than the cap between them, as after a restart under a lower one, they're cut to it at once. Firings that can be steered give way first, and then the other kilns, last in the config first. A quiet heater comes after them all. No cooling kiln is cut if the schedules alone would meet the cap.
 - A heater that hasn't answered since the start counts at its full rating for as long as that lasts, and a shutdown waits for it.
-- A turn-down that goes unanswered is sent again for as long as the heater has answered in the last 5 s. After that a cooling heater is asked for its power first, since it may have been reset.
+- A turn-down that goes unanswered is sent again for as long as the heater has answered in the last 5 s. After that a cooling heater is asked for its power first, since it may have been reset, unless it's being switched off.
+- A switch-off goes by the latest good reading, for as long as that's fresh, so the heater may go quiet after it. One that has begun goes on even if the sensor is then lost.
+- A quiet heater that last confirmed 0 is sent 0 too, if its kiln is too hot. It still counts as off, so a shutdown doesn't wait for it.
 - While a heater is quiet, its cooling doesn't begin the next step. Warming can still end the present one, and the heater is turned down once it answers. If the step's time was up by then, that isn't logged as an early end.
 - A heater that reports more than it was told counts at what it reports, and fails its firing after `lost_after`.
 - A heater that's found on outside a firing is cooled by the schedule.

@@ -36,8 +36,10 @@ Cooling joins the schedule at the lowest step that covers the heater's power, an
 
 A step's power may be enough to go on heating the kiln. So each step has a starting temperature: the first good reading (fresh, and no jump) after the heater confirms the step. A good reading more than 5 degrees above that ends the step early, and logs `KILN: still warming, so this cooling step ends early`. The heater goes to the next lower step, which has its own starting temperature and its full time, or off after the last.
 
-A cooling kiln can still warm, and **`max_celsius` doesn't limit that,** so leave room below it:
-- **With a sensor,** each step can add 5 degrees, and what the kiln gains in about four seconds: two until the starting reading, and two to see the rise and turn the heater down. That adds up over the steps. A toy kiln that's done at 150 while climbing 4 degrees a second peaks near 170. Failed polls lengthen those seconds, by up to `lost_after` at each end of a step, and a heater that's quiet or disobeys keeps its power for as long as that lasts.
+A heater is *quiet* once it hasn't answered and obeyed for over 5 s, counted from the start if it never has. If a good reading is above `max_celsius` while the heater is quiet, every command to it sets 0 until it confirms 0, whatever later readings say. That may crack the load, and is logged once, as `KILN: too hot with a quiet heater, so it's being switched off`. Its power counts as before until it confirms.
+
+A cooling kiln can still warm, and **`max_celsius` doesn't otherwise limit that,** so leave room below it:
+- **With a sensor,** each step can add 5 degrees, and what the kiln gains in about four seconds: two until the starting reading, and two to see the rise and turn the heater down. That adds up over the steps. A toy kiln that's done at 150 while climbing 4 degrees a second peaks near 170. Failed polls lengthen those seconds, by up to `lost_after` at each end of a step, and a quiet heater keeps its power until the kiln is above `max_celsius`, or for good if it takes no commands.
 - **Without one,** only the schedule limits it. Once there has been no good reading for `lost_after`, in the firing or while cooling, the rest of that cooling goes by time alone, whatever the sensor says later. The kiln gets as hot as each step's power makes it in the step's whole time: 30 s at 25 kW takes that toy kiln from 150 to about 230. So make the high steps short. A restart begins a new cooling, which uses the sensor again.
 
 ## A program
@@ -67,6 +69,7 @@ The proofs are about the supervisor's decisions, each made from the readings, re
 - **The cap.** Nothing but a heater's own report takes the counted power over the cap, or adds to a count that's already over. Each heater in the config is counted at its rating until it first answers, and then at no less than its last confirmed power and every setting since. Only a reply to its latest command lowers that. This bounds the real power as long as the heaters keep to the protocol. Whatever they've reported, what the check wants of the heaters fits under the cap, leaving out any that has never answered.
 - **Soaks.** A soak ends exactly when its readings add up to its time, counting only gaps of at most 5 s between successive polls that were both in band. A reading that's stale or jumps counts as a failed poll. The call that ends a firing is given "done" only when every step of its own program has ended.
 - **The maximum.** No firing goes on, or is done, on a good reading above its kiln's `max_celsius`.
+- **A quiet heater.** A poll or a reply begins a switch-off exactly when the heater is quiet and a reading at most 5 s old, the latest good one, is above `max_celsius`, unless the sensor has been lost in that cooling. Every command then sets 0, and only a confirmed 0 ends that. It overrides the steps that the two rules on cooling and warming give.
 - **A lost sensor.** A heater is turned up only in a running firing, with a reading at most 5 s old, and once its start is marked as saved. The check leaves no kiln firing whose sensor has been quiet for `lost_after`.
 - **Cooling.** It joins the kiln's own schedule at the lowest step that covers the heater's power, or is sent to the first. Each step has its full time, from when the heater confirms it. The heater's first confirmation after that time ends it, for the very next step down. A heater that has confirmed a higher power is sent that step's, or less if it has been cut, and is sent it again as long as it has obeyed a command in the last 5 s. It's never set above the power that it confirmed, or any setting since. The check cuts no kiln, unless those that are cooling or out of touch would have more than the cap between them, even with each heater that obeys down to its step.
 - **Warming.** Unless the sensor has been lost, a step's first good reading is its starting temperature, and a good reading more than 5 degrees above that ends the step, for the next one down. Nothing else ends a step before its time while the heater is on. Once the sensor has been lost, no reading ends a step for the rest of that cooling.

@@ -21,8 +21,9 @@ pub type Kiln {
   pub readonly is_saved: Bool = false,  // `firing` is on the disk as it is here
   pub readonly mode: Mode = :cooling(:asking),
   pub readonly latest: Reading? = none,
-  pub allowance: Watts = max_watts,  // the most that its thermostat may have
-  pub cut_to: Watts? = none,         // what it has to drop to, because the cap is broken
+  pub readonly is_switching_off: Bool = false,  // it got too hot while its heater was quiet
+  pub allowance: Watts = max_watts,             // the most that its thermostat may have
+  pub cut_to: Watts? = none,                    // what it has to drop to, because the cap is broken
   heater_obeyed: MonotonicTime? = none,
   is_cooling_blind: Bool = false,  // the sensor was lost, so this cooling goes by time alone
   watched_since: MonotonicTime,
@@ -77,6 +78,15 @@ pub type Kiln {
   }
   claim if @mode is :heating(_) | :cooling(:off) { not @is_cooling_blind }
 
+  // Only the heater's own word ends a switch-off, and no firing runs till then.
+  claim every method except [hear] {
+    if old @is_switching_off { @is_switching_off }
+  }
+  claim every method except [watch, sense, hear, guard_maximum] {
+    @is_switching_off == old @is_switching_off
+  }
+  claim if @is_switching_off { @mode is :cooling(_) }
+
 spec fn is_within(latest: Reading?, max_celsius: Int) -> Bool {
   latest is some(reading) and reading.temperature <= max_celsius * 1000
 }
@@ -95,6 +105,10 @@ pub spec fn follows(before: Firing?, after: Firing?) -> Bool {
 
 pub spec fn is_same_but_for_limits(a: Kiln, b: Kiln) -> Bool {
   identical(b, Kiln { ..a, allowance: b.allowance, cut_to: b.cut_to })
+}
+
+pub spec fn is_same_but_for_switch_off(a: Kiln, b: Kiln) -> Bool {
+  identical(b, Kiln { ..a, is_switching_off: b.is_switching_off })
 }
 
 pub fn Kiln.new(config: KilnConfig, factory: Config, now: MonotonicTime) -> Kiln {
@@ -128,6 +142,20 @@ pub spec fn is_lost(kiln: Kiln, now: MonotonicTime) -> Bool {
 // Whether its cooling has to go by time alone, as of `now`.
 spec fn is_blind(kiln: Kiln, now: MonotonicTime) -> Bool {
   kiln.is_cooling_blind or (is_lost(kiln, now) and kiln.mode is not :cooling(:off))
+}
+
+// Whether a working sensor shows the kiln above its maximum while its heater is quiet.
+spec fn is_burning(kiln: Kiln, now: MonotonicTime) -> Bool {
+  not is_blind(kiln, now)
+    and now - (kiln.heater_obeyed else kiln.watched_since) > 5s
+    and kiln.latest is some(reading)
+    and now - reading.at <= 5s
+    and reading.temperature > kiln.config.max_celsius * 1000
+}
+
+// Just after the start, a heater that hasn't answered is neither quiet nor fresh.
+fn Kiln.heater_is_quiet(self, now: MonotonicTime) -> Bool {
+  now - (@heater_obeyed else @watched_since) > fresh_for
 }
 
 pub fn Kiln.heater_is_fresh(self, now: MonotonicTime) -> Bool {
@@ -174,6 +202,7 @@ pub fn Kiln.is_ready(self, now: MonotonicTime) -> Bool {
     == (@firing?.status == :waiting
       and @is_saved
       and @mode is :cooling(:off)
+      and not @is_switching_off
       and (@heater_obeyed is some(heard) and now - heard <= 5s)
       and (@latest is some(reading)
         and now - reading.at <= 5s
@@ -182,6 +211,7 @@ pub fn Kiln.is_ready(self, now: MonotonicTime) -> Bool {
   @is_waiting()
     and @is_saved
     and @is_off()
+    and not @is_switching_off
     and @sensor_is_fresh(now)
     and @heater_is_fresh(now)
     and not @is_too_hot(@latest)
@@ -264,7 +294,7 @@ pub fn Kiln.end(edit self, outcome: Status, edit log: Journal) {
   @is_saved = false
 }
 
-// Gives a firing up if it can't safely go on, and notes a sensor that cooling can't rely on.
+// Gives a firing up if it can't safely go on, and notes equipment that cooling can't rely on.
 pub fn Kiln.watch(edit self, now: MonotonicTime, edit log: Journal) {
   // No kiln goes on heating without a sensor.
   claim if @mode is :heating(_) { @latest is some(reading) and now - reading.at <= @lost_after }
@@ -277,6 +307,7 @@ pub fn Kiln.watch(edit self, now: MonotonicTime, edit log: Journal) {
         and now - run.progress.last_advanced <= old @stall_after)
   }
 
+  claim @is_switching_off == (old @is_switching_off or is_burning(old self, now))
   claim @is_cooling_blind == is_blind(old self, now)
   claim match old @mode {
     :heating(_) => identical(@mode, old @mode) or @mode is :cooling(:asking)
@@ -288,11 +319,22 @@ pub fn Kiln.watch(edit self, now: MonotonicTime, edit log: Journal) {
     @is_cooling_blind = true
   }
 
+  @guard_maximum(now, edit log)
+
   :heating(run) = @mode else return
   if not is_recent(@heater_obeyed, now, @lost_after) {
     @end(:failed(:heater_lost), edit log)
   } else if now - run.progress.last_advanced > @stall_after {
     @end(:failed(:stalled), edit log)
+  }
+}
+
+// A quiet heater can't be stepped down, so above the maximum the load is given up to save the kiln.
+fn Kiln.guard_maximum(edit self, now: MonotonicTime, edit log: Journal) {
+  if @is_switching_off or @is_cooling_blind { return }
+  if @sensor_is_fresh(now) and @is_too_hot(@latest) and @heater_is_quiet(now) {
+    @is_switching_off = true
+    log.add(@config.name, "too hot with a quiet heater, so it's being switched off")
   }
 }
 
@@ -312,6 +354,10 @@ pub fn Kiln.sense(edit self, poll: Reading?, now: MonotonicTime, edit log: Journ
   spec good = if poll is some(reading) and is_good(reading, old @latest, now) { poll } else { none }
 
   claim @is_cooling_blind == is_blind(old self, now)
+
+  // No kiln is left to burn, by this reading or the one before, and no other is switched off.
+  claim @is_switching_off
+    == (old @is_switching_off or is_burning(old self, now) or is_burning(self, now))
 
   // A firing is timed by each poll once, and a reading that's stale or jumps counts as a failure.
   claim before Progress.observe(_, observed) { observed == good }
@@ -392,10 +438,12 @@ pub fn Kiln.sense(edit self, poll: Reading?, now: MonotonicTime, edit log: Journ
     @mode = :cooling(after)
 
     // A step outlasts its time while its heater is quiet, and then its end isn't early.
-    if after is :lowering(_) and now < hold.until {
+    if after is :lowering(_) and now < hold.until and not @is_switching_off {
       log.add(@config.name, "still warming, so this cooling step ends early")
     }
   }
+
+  @guard_maximum(now, edit log)
 
   var is_done = false
   if edit @mode is :heating(run) {
@@ -435,6 +483,9 @@ pub fn Kiln.hear(edit self, watts: Watts, obeyed: Bool, now: MonotonicTime, edit
 
   claim @heater_obeyed == if obeyed { now } else { old @heater_obeyed }
 
+  // A switch-off lasts until the heater confirms 0.
+  claim @is_switching_off == (watts > 0 and (old @is_switching_off or is_burning(old self, now)))
+
   // A kiln is off exactly when it's out of its firing and its heater says so.
   claim @is_off() == (@mode is :cooling(_) and watts == 0)
 
@@ -466,10 +517,14 @@ pub fn Kiln.hear(edit self, watts: Watts, obeyed: Bool, now: MonotonicTime, edit
   :cooling(before) = copy @mode else return
   after = before.next(@config.cooling, watts, now)
   @mode = :cooling(after)
-  if after is :off { @is_cooling_blind = false }
+  if after is :off {
+    @is_cooling_blind = false
+    @is_switching_off = false
+  }
+
   if after == before { return }
   match after {
-    :holding(_) => log.add(@config.name, "cooling at {watts} W")
+    :holding(_) => if not @is_switching_off { log.add(@config.name, "cooling at {watts} W") }
     :off => log.add(@config.name, "heater off")
     :asking | :lowering(_) => {}
   }
@@ -492,11 +547,13 @@ pub fn Kiln.wish(self, now: MonotonicTime) -> Wish {
     result == :exactly(min(run.thermostat.demand(), min(@allowance, @cut_to else @allowance)))
   }
 
-  // A cooling kiln follows its schedule, unless the cap leaves it less.
-  claim if @mode is :cooling(cooling) and cooling.limit() is some(limit) {
+  // A cooling kiln follows its schedule, unless it's being switched off or the cap leaves it less.
+  claim (result is :off) == @is_switching_off
+  claim if not @is_switching_off and @mode is :cooling(cooling) and cooling.limit() is some(limit) {
     result == :at_most(min(limit, @cut_to else limit))
   }
 
+  if @is_switching_off { return :off }
   most = @cut_to else max_watts
   match @mode {
     :heating(run) if @sensor_is_fresh(now) => {

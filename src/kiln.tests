@@ -18,6 +18,7 @@ fn Bench.command(edit self) {
   @watts = match @kiln.wish(at(@second)) {
     :exactly(watts) => watts
     :at_most(watts) => min(watts, @watts)
+    :off => 0
   }
 
   @kiln.hear(@watts, true, at(@second), edit @log)
@@ -258,11 +259,13 @@ data Model {
   watts: Watts,
   heard_at: Int,  // when the last good reading was asked for, or else the start
   last_good: Int?,
+  obeyed_at: Int,  // when the heater last answered, or else the start
   steps_left: List<(Watts, Int)> = [(30_000, 30), (5000, 10)],
   is_power_known: Bool = false,
   confirmed_at: Int? = none,
   start: Int? = none,
   is_blind: Bool = false,
+  is_switching_off: Bool = false,
   early_ends: Int = 0,
 }
 
@@ -272,7 +275,18 @@ fn Model.end_step(edit self) {
   @start = none
 }
 
+fn Model.check_maximum(edit self, now: Int) {
+  is_hot = @last_good is some(last) and last > 180_000 and now - @heard_at <= 5
+  if is_hot and now - @obeyed_at > 5 and not @is_blind { @is_switching_off = true }
+}
+
 fn Model.sense(edit self, poll: Int?, asked_at: Int, now: Int) {
+  @check_maximum(now)
+  @take_reading(poll, asked_at, now)
+  @check_maximum(now)
+}
+
+fn Model.take_reading(edit self, poll: Int?, asked_at: Int, now: Int) {
   is_lost = now - @heard_at > 30
   if is_lost { @is_blind = true }
   temperature = poll else return
@@ -282,7 +296,7 @@ fn Model.sense(edit self, poll: Int?, asked_at: Int, now: Int) {
   @heard_at = asked_at
 
   confirmed_at = @confirmed_at else return
-  if @is_blind or asked_at < confirmed_at { return }
+  if @is_blind or @is_switching_off or asked_at < confirmed_at { return }
   start = @start else temperature
   @start = start
   if temperature - start > 5000 {
@@ -292,6 +306,10 @@ fn Model.sense(edit self, poll: Int?, asked_at: Int, now: Int) {
 }
 
 fn Model.command(edit self, now: Int) {
+  if @is_switching_off { @watts = 0 }
+  @check_maximum(now)
+  @obeyed_at = now
+
   (limit, hold) = @steps_left.first() else (0, 0)
   was_known = replace(edit @is_power_known, true)
   if @watts > limit and not was_known { return }
@@ -330,7 +348,8 @@ fn begin(beginning: Beginning) -> (Bench, Model) {
   expect bench.kiln.mode is :cooling(_)
   latest = bench.kiln.latest
   heard_at = if latest is some(reading) { (reading.at - at(0)).seconds() } else { 0 }
-  var model = Model { watts: bench.watts, heard_at, last_good: latest?.temperature }
+  obeyed_at = ((bench.kiln.heater_obeyed else at(0)) - at(0)).seconds()
+  var model = Model { watts: bench.watts, heard_at, last_good: latest?.temperature, obeyed_at }
   if beginning is :turned_on {
     // This cooling begins only once the heater has said that it's on.
     bench.command()

@@ -463,3 +463,80 @@ test "a heater whose answers are lost is switched off just above the maximum" wi
     expect counted >= oven.history.last_items(2)[0] and status().contains(" W (unconfirmed)")
   })
 }
+
+// Starts a supervisor on a heater at 25 kW, with a sensor that keeps showing `degrees`.
+fn start_on_hot_kiln(degrees: F64) -> HostProcess {
+  Floor.set_watts(0, 25_000)
+  Floor.show(0, degrees)
+  start_supervisor()
+}
+
+fn show_for(time: Duration, degrees: F64) {
+  Floor.show(0, degrees)
+  wait(time)
+}
+
+fn was_sent_no_setting() -> Bool { Floor.oven(0).settings.all(setting => setting is none) }
+
+// North kept its 25 kW for the first step's 30 s, and then had the last step's 10 s.
+fn expect_whole_schedule(since: MonotonicTime) {
+  oven = Floor.oven(0)
+  expect oven.history == [5000, 0]
+  expect oven.changed_at is [lowered, off]
+    and 30s <= lowered - since <= 32s
+    and 10s <= off - lowered <= 12s
+}
+
+test "a quiet heater is sent 0 from the first good reading above the maximum" with scenarios {
+  with_hot_kiln(() => {
+    supervisor = start_on_hot_kiln(178.0)
+    Floor.set_heater(0, :mute)
+    show_for(8s, 180.0)
+    show_for(1s, 400.0)
+    show_for(4s, 180.0)
+    expect was_sent_no_setting()
+
+    show_for(1s, 180.1)
+    earlier = Floor.oven(0).settings.size
+    show_for(12s, 170.0)
+    expect Floor.oven(0).settings[earlier..] == [0, 0, 0, 0]
+    expect status().starts_with("north: 170.0 C, 25000 W (unconfirmed), cooling\n")
+
+    Floor.set_heater(0, :ok)
+    expect becomes(6s, "north: 170.0 C, 0 W, off\n")
+    expect supervisor.stdout().count(switching_off) == 1
+  })
+}
+
+test "a heater that answers is cooled by its schedule, even above the maximum" with scenarios {
+  with_hot_kiln(() => {
+    started = Clock.monotonic()
+    supervisor = start_on_hot_kiln(each(178.0, 181.0))
+    show_for(1m, 180.1)
+    expect_whole_schedule(started)
+    expect not supervisor.stdout().contains(switching_off)
+  })
+}
+
+test "a sensor that was lost in this cooling gets no quiet heater switched off" with scenarios {
+  with_hot_kiln(() => {
+    _ = start_on_hot_kiln(178.0)
+    Floor.set_heater(0, :mute)
+    Floor.set_sensor(0, :deaf)
+    wait(35s)
+    Floor.set_sensor(0, :ok)
+    show_for(20s, 180.1)
+    expect status().starts_with("north: 180.1 C") and was_sent_no_setting()
+  })
+}
+
+test "a heater that has never answered is switched off after 5 s in a hot kiln" with scenarios {
+  with_hot_kiln(() => {
+    Floor.set_heater(0, :mute)
+    _ = start_on_hot_kiln(181.0)
+    wait(3s)
+    expect was_sent_no_setting()
+    wait(5s)
+    expect Floor.oven(0).watts == 0 and status().contains("40000 W (unconfirmed)")
+  })
+}

@@ -70,7 +70,8 @@ pub fn Supervisor.tick(edit self, now: MonotonicTime) {
 fn Supervisor.watch_kilns(edit self, now: MonotonicTime) {
   claim @is_stopping == old @is_stopping
   claim every i, kiln in old @kilns {
-    (if kiln.is_off() or @kilns[i].is_off() { identical(@kilns[i], kiln) })
+    (if kiln.is_off() or @kilns[i].is_off() { is_same_but_for_switch_off(kiln, @kilns[i]) })
+      and kiln.is_ready(now) == @kilns[i].is_ready(now)
       and if @kilns[i].mode is :heating(_) { identical(@kilns[i], kiln) and not is_lost(kiln, now) }
   }
 

@@ -47,6 +47,7 @@ spec fn wished(plant: Supervisor, index: Int, now: MonotonicTime) -> Int {
   match kiln.wish(now) {
     :exactly(watts) => watts
     :at_most(watts) => min(watts, heater.counted)
+    :off => 0
   }
 }
 

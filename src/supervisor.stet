@@ -7,7 +7,7 @@ import ./config { Config }
 import ./cooling { Hold }
 import ./firing { Firing }
 import ./journal { Journal }
-import ./kiln { Kiln, follows, is_lost, is_same_but_for_limits }
+import ./kiln { Kiln, follows, is_lost, is_same_but_for_limits, is_same_but_for_switch_off }
 import ./ledger { Ledger }
 import ./program { Misfit, Program }
 import ./report
@@ -310,14 +310,18 @@ pub fn Supervisor.command(edit self, index: Size, now: MonotonicTime) -> Command
   // Unless its firing is running, saved as such and freshly measured, a heater is only turned down.
   claim if result.order is :set(watts) {
     (is_in_touch and watts <= before.least and watts < before.counted)
+      or (kiln.is_switching_off and watts == 0)
       or (kiln.firing?.status == :running
         and kiln.is_saved
         and kiln.latest is some(reading)
         and now - reading.at <= 5s)
   }
 
-  // A cooling heater is sent its step, or less if it has been cut, and nothing else.
-  claim if kiln.mode is :cooling(cooling) {
+  // A heater that's being switched off is sent 0, even if it has never answered.
+  claim if kiln.is_switching_off { result.order == :set(0) }
+
+  // Any other cooling heater is sent its step, or less if it has been cut, and nothing else.
+  claim if not kiln.is_switching_off and kiln.mode is :cooling(cooling) {
     most = min(cooling.limit() else before.counted, kiln.cut_to else before.counted)
     result.order
       == if is_in_touch and most <= before.least and most < before.counted {
@@ -356,6 +360,7 @@ pub fn Supervisor.command(edit self, index: Size, now: MonotonicTime) -> Command
   wish: Wish = match @kilns[index].wish(now) {
     :exactly(watts) => :exactly(min(watts, @ceiling(index)))
     :at_most(watts) => :at_most(if is_power_known { watts } else { max_watts })
+    :off => :off
   }
 
   @supply.command(index, wish)

@@ -6,8 +6,9 @@
 // heater ignores any command with a lower number than one that it has seen.
 import ./units { Watts }
 
-// What a kiln would like from its heater. `at_most` never turns it up.
-pub type Wish = exactly(Watts) | at_most(Watts)
+// What a kiln would like from its heater. `at_most` never turns it up, and `off` is the one
+// setting that's safe to send whatever the heater is at.
+pub type Wish = exactly(Watts) | at_most(Watts) | off
 
 // `hold` leaves the power as it is, but it's confirmed like any other command.
 pub type Order = hold | set(Watts)
@@ -39,10 +40,10 @@ pub type Heater {
 
 // `room` is the most that this heater can be raised to within the cap.
 fn Heater.order_for(self, wish: Wish, room: Int) -> Order {
-  // An earlier run may have left it anywhere, so even a low setting could turn it up.
-  if @confirmed is none { return :hold }
-
   match wish {
+    :off => :set(0)
+    // An earlier run may have left it anywhere, so even a low setting could turn it up.
+    :exactly(_) | :at_most(_) if @confirmed is none => :hold
     :exactly(watts) => :set(min(min(watts, @rating), max(room, @counted)))
     :at_most(watts) => if watts <= @least and watts < @counted { :set(watts) } else { :hold }
   }
@@ -104,6 +105,8 @@ pub fn Supply.command(edit self, index: Size, wish: Wish) -> Command {
   claim if wish is :exactly(watts) and result.order is :set(sent) {
     sent <= watts and sent <= before.rating
   }
+
+  claim if wish is :off { result.order == :set(0) }
 
   // `at_most` never turns a heater up, from the power that it confirmed or any setting since.
   claim if wish is :at_most(watts) and result.order is :set(sent) {
