@@ -540,3 +540,19 @@ test "a heater that has never answered is switched off after 5 s in a hot kiln" 
     expect Floor.oven(0).watts == 0 and status().contains("40000 W (unconfirmed)")
   })
 }
+
+test "a hot kiln is cooled though the saved firings are damaged" with scenarios {
+  with_hot_kiln(() => {
+    write_file("state/firings.json", "\{")
+    started = Clock.monotonic()
+    supervisor = start_on_hot_kiln(150.0)
+    expect supervisor.stderr().contains("is damaged")
+    for request in ["queue north --program tiles.json", "cancel north", "status"] {
+      expect run_command("{request} --state state").exit_code == 3
+    }
+
+    expect supervisor.wait_for_exit(1m) == 2
+    expect_whole_schedule(started)
+    expect read_file("state/firings.json") == "\{"
+  })
+}
