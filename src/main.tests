@@ -1,8 +1,8 @@
 // These tests run the real main on a simulated machine.
 import tasks
 import server/scenarios {
-  CommandResult, DiskFault, HostProcess, kill, move_clock, power_loss, read_file, run_command,
-  set_disk_fault, start_command, wait, write_file,
+  CommandResult, DiskFault, HostProcess, kill, main_host, move_clock, power_loss, read_file,
+  read_file_bytes, run_command, set_disk_fault, start_command, wait, write_file,
 }
 import ./floor { Floor, Ovens }
 
@@ -554,5 +554,52 @@ test "a hot kiln is cooled though the saved firings are damaged" with scenarios 
     expect supervisor.wait_for_exit(1m) == 2
     expect_whole_schedule(started)
     expect read_file("state/firings.json") == "\{"
+  })
+}
+
+type Damage =
+  | cut_short(at: u8)
+  | stray_byte(at: u8)
+  | newer_version
+  | unknown_kiln
+  | last_run
+  | unreadable
+
+type Power = Int where 0 <= it <= 20_000
+
+// Spoils saved firings that have one waiting for east.
+fn spoil_firings(damage: Damage) {
+  path = "state/firings.json"
+  saved = read_file(path) else panic("the firings were saved")
+  match damage {
+    :cut_short(at) => write_file(path, saved[..Int(at) % saved.size])
+    :stray_byte(at) => write_file(path, concat([saved[..at], [255], saved[at..]]))
+    :newer_version => write_file(path, saved.replace("next_id", "next_firing"))
+    :unknown_kiln => write_file(path, saved.replace("east", "west"))
+    :last_run => write_file(path, "\{\"run\": {Int.max_value()}}")
+    :unreadable => main_host().edit_disk((edit disk) => disk.denied.push(path))
+  }
+}
+
+test "whatever is wrong with the saved firings, they're kept and every kiln is cooled" (
+  damage: Damage,
+  found_at: [Power; 3],
+) with scenarios {
+  with_tool(() => {
+    Floor.set_sensor(2, :deaf)
+    _ = start_supervisor()
+    _ = queue("east")
+    kill()
+    spoil_firings(damage)
+    found = read_file_bytes("state/firings.json")
+    for index, watts in found_at { Floor.set_watts(index, watts) }
+
+    supervisor = start_supervisor()
+    expect supervisor.stderr().starts_with("kilns: ") and queue("north").exit_code == 3
+    expect supervisor.wait_for_exit(1m) == 2 and supervisor.stderr().lines().size == 1
+    expect read_file_bytes("state/firings.json") == found
+    for index, watts in found_at {
+      expect Floor.oven(index).history == [10_000, 4000, 0].filter(step => step < watts)
+    }
   })
 }
