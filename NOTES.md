@@ -4,7 +4,6 @@
 - **Should a ramp have to reach its temperature?** It ends when its setpoint arrives, with the kiln up to about `band` short. So a program with no soak can be done 20 degrees under its top. It could wait for a reading at `to`, and stall without one.
 - **Should `status` show that a change isn't saved?** It shows an unsaved cancel as canceled, and if that firing was waiting, a restart fires it. Only the cancel's own message and exit code warn of that.
 - **Should a heater that has never answered get the others cut?** It counts at its rating against every rise and start, but no cooling kiln is cut for it. So after a restart under a lower cap, the total can stay above the cap. Counting it would cut hot loads for a heater that may be off.
-- **Should the kilns be cooled when the saved firings can't be used?** The supervisor won't start, so a heater that a crash left on stays on. It could cool them first, and take no firings.
 - **Should a sensor have to prove itself?** One wild reading from a lost sensor can start a waiting firing, which then fails and has to be queued again. A sensor that sticks in a ramp gets full power until `stall_after`, and one that sticks in band finishes the soak. Starting could need several readings that agree, and a reading that never changes could count as lost.
 - **Should a loan be called in gradually?** A borrower drops to its reserve at once, even if its sensor has been quiet for up to 5 s. That's gentle only if the reserve is enough to hold the kiln's temperature. Stepping down would delay the next firing.
 
@@ -18,6 +17,7 @@
 7. A cooling kiln with a working sensor isn't left on a step that has warmed it by more than 5 degrees.
 8. No cooling step ends early for any other reason, except the cap and rule 9, and never once the sensor has been lost.
 9. A kiln whose working sensor shows it above its maximum isn't left on because its heater is quiet. A sensor that was lost during this cooling doesn't count as working.
+10. Saved firings that can't be used are never overwritten, and never keep a hot kiln from being cooled.
 
 ## Other rules
 - Queueing a firing means that its kiln is loaded and shut. So a kiln has at most one firing, and takes no other until its heater is off.
@@ -42,5 +42,4 @@
 - No firing starts while saving fails, but those that are running go on. If a start is itself the first save to fail, that firing is shown as running and keeps its reserve, but its heat and its program wait until saving works. A crash before a firing's end is saved has it reported as failed.
 - A restart has to open the state folder and read the firings before it drives a heater, but it waits at most 2 s for its first save.
 - Only each kiln's latest firing is saved. Earlier ones are in the log alone.
-- The supervisor won't start if the saved firings are damaged, if one that's unfinished names a kiln that the config lacks, or if another supervisor has the state folder.
 - The log never holds up a kiln. Beyond 10,000 unread lines the oldest are dropped, and lines that can't be written are lost.

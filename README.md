@@ -52,6 +52,8 @@ SIGTERM or Ctrl-C fails the running firings, cools them, and exits with 0 once e
 
 On starting, it asks each heater for its power, and cools any that's on. A firing that was cut short is reported as failed, and waiting firings keep their places. **While no supervisor is running, nothing turns a heater down,** so have it restarted automatically, and fit each kiln with its own over-temperature cutout.
 
+If the saved firings can't be read, are damaged, or have an unfinished one for a kiln that the config lacks, it says so at once. It then cools the config's kilns as in a shutdown, and exits with 2 once every heater has confirmed that it's off, or at a second signal. Meanwhile nothing is fired, the file is left as it was found, and `queue`, `cancel` and `status` exit with 3. With a bad config, or a state folder that can't be opened or that another supervisor has, it exits with 2 at once and touches no heater.
+
 ## The equipment
 Each device is sent one line a second over TCP, and has two seconds to answer. Anything else is a failure, after which the supervisor reconnects and tries again. A device should keep its connection open, since a firing moves on only between two successive good readings. There's no authentication, so keep the devices on a network of their own.
 
@@ -75,7 +77,7 @@ The proofs are about the supervisor's decisions, each made from the readings, re
 - **Warming.** Unless the sensor has been lost, a step's first good reading is its starting temperature, and a good reading more than 5 degrees above that ends the step, for the next one down. Nothing else ends a step before its time while the heater is on. Once the sensor has been lost, no reading ends a step for the rest of that cooling.
 - **Starts.** No firing starts before a ready one that was queued earlier, or unless its reserve fits beside the other reserves and the power that can't be taken back. Unless the supervisor is stopping or has a change to save, a ready firing is left waiting only if it, or a ready one ahead of it, doesn't fit.
 - **Reserves.** The running firings' reserves always fit under the cap together. The check allows each firing its reserve if that fits beside the earlier ones' and the power that can't be taken back, whatever later ones want. No command turns a firing up into an earlier one's reserve, or borrows any reserve. If there's that room, a firing that's saved and freshly measured is sent what it wants of its allowance, provided that its heater has answered, is rated for it and hasn't been cut.
-- **Saved firings.** An unfinished firing is never dropped or replaced, and one that has started never waits again. A firing is marked as saved only after a save that held it has succeeded, and its program doesn't move until then. A restart keeps every unfinished firing that it reads, and one that was saved as started is never restored as waiting or done.
+- **Saved firings.** An unfinished firing is never dropped or replaced, and one that has started never waits again. A firing is marked as saved only after a save that held it has succeeded, and its program doesn't move until then. A restart keeps every unfinished firing that it reads, and one that was saved as started is never restored as waiting or done. The code that cools the kilns when the saved firings can't be used touches no file and queues no firing.
 - **Shutdown.** Once it's told to stop, no firing runs. It finds the kilns safe to leave only when every heater's last confirmed power is 0, and none has been set higher since.
 - **The tasks.** Any reading, command or reply that a task passes on is unchanged, and goes under the number of the task's own kiln.
 
@@ -83,7 +85,7 @@ The proofs are about the supervisor's decisions, each made from the readings, re
 - that the tasks run on time, report every poll, read the right clock and connect to the right addresses, and so how soon a heater is turned down or a loan repaid, and how hot a kiln gets meanwhile
 - the protocol, ramp rates, the thermostat, the log and the exit codes
 - which requests are refused, and that each firing is checked in time for a quiet heater or a stall
-- that a restart cools the kilns on a full or hanging disk
+- that a restart cools the kilns on a full or hanging disk, or with saved firings that it can't use
 - which heater is cut when they're found over the cap
 - that what's saved survives a crash and reads back, and that a shutdown does end
 

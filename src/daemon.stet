@@ -17,8 +17,20 @@ const poll_interval = 1s
 const first_wait = 2s  // for the disk, before the heaters are driven without it
 const last_wait = 5s   // for the disk and the log, once the kilns are safe
 
-// Runs until it's told to stop. Returns true if it left every heater off and everything saved.
-pub fn run(factory: Config, wiring: [Wiring], folder: Path, signals: sockets.SignalQueue) -> Bool {
+pub type Ending =
+  | clean  // every heater is off, and everything is saved
+  | unclean
+  | unusable_firings
+
+// Runs until it's told to stop. If the saved firings can't be used, it calls `complain` with the
+// reason, and runs only until the kilns are cooled.
+pub fn run(
+  factory: Config,
+  wiring: [Wiring],
+  folder: Path,
+  signals: sockets.SignalQueue,
+  complain: fn(Str),
+) -> Ending {
   // Nothing goes round the functions whose claims say when these may be called.
   claim never uses Link.send except [drive_heater]
   claim never uses Plant.confirm except [drive_heater]
@@ -28,33 +40,79 @@ pub fn run(factory: Config, wiring: [Wiring], folder: Path, signals: sockets.Sig
   // Once the firings have been read, only the saver's own task waits for the disk.
   claim never uses files except [control.listen, ledger.load, keep_saved]
 
-  listener = control.listen(folder)
-  saved = ledger.load(folder)
+  saved = ledger.load(folder) catch e {
+    complain("{e}")
+    return only_cool(factory, wiring, Ledger {}.next_run(Clock.now()), signals)
+  }
+
   run_number = saved.next_run(Clock.now())
-  with Plant = Supervisor.new(factory, saved, run_number, Clock.monotonic()) {
+  restored = Supervisor.new(factory, saved, run_number, Clock.monotonic()) catch e {
+    complain("{e}")
+    return only_cool(factory, wiring, run_number, signals)
+  }
+
+  listener = control.listen(folder)
+  with Plant = take restored {
     is_clean = tasks.cancel_when(
       () => stop_when_told(signals),
       () => {
         _ = tasks.all(
-          keep_time,
-          print_log,
           () => keep_saved(folder),
           () => control.serve(listener),
-          () => tasks.each_index(
-            wiring.size,
-            i => watch_sensor(i, factory.kilns[i].name, wiring[i].sensor),
-          ),
-          () => tasks.each_index(
-            wiring.size,
-            i => drive_heater(i, factory.kilns[i].name, wiring[i].heater, run_number),
-          ),
+          () => tend_kilns(factory, wiring, run_number, first_wait),
         )
       },
     )
 
     tasks.limit_waits(last_wait, print_news)
-    is_clean
+    if is_clean { :clean } else { :unclean }
   }
+}
+
+// A shutdown from the very start, by a supervisor that has no firings.
+fn only_cool(
+  factory: Config,
+  wiring: [Wiring],
+  run_number: Int,
+  signals: sockets.SignalQueue,
+) -> Ending {
+  // The saved firings stay as they were found, and there's nothing to fire.
+  claim never uses files
+  claim never uses Plant.queue
+
+  with Plant = Supervisor.new(factory, Ledger {}, run_number, Clock.monotonic()) {
+    begin_shutdown()
+    is_off = tasks.cancel_when(
+      // A first signal only asks for what's being done already.
+      () => wait_until_off(signals) or wait_until_off(signals),
+      () => tend_kilns(factory, wiring, run_number, 0s),
+    )
+
+    if is_off { Plant.note("supervisor", "stopped") } else { note_early_stop() }
+    tasks.limit_waits(last_wait, print_news)
+  }
+
+  :unusable_firings
+}
+
+// Looks after the kilns and prints the log, until the task is canceled.
+fn tend_kilns(factory: Config, wiring: [Wiring], run_number: Int, disk_wait: Duration) {
+  _ = tasks.all(
+    keep_time,
+    print_log,
+    () => tasks.each_index(
+      wiring.size,
+      i => watch_sensor(i, factory.kilns[i].name, wiring[i].sensor),
+    ),
+    () => {
+      // The run's number should be saved before a heater sees it, but a hot kiln can't wait long.
+      _ = journal.changed.wait_until(disk_wait, () => Plant.is_saved())
+      tasks.each_index(
+        wiring.size,
+        i => drive_heater(i, factory.kilns[i].name, wiring[i].heater, run_number),
+      )
+    },
+  )
 }
 
 // The first signal begins the cooling, which takes as long as the schedules say. A second leaves at
@@ -65,21 +123,35 @@ fn stop_when_told(signals: sockets.SignalQueue) -> Bool {
   }
 
   _ = signals.next()
-  Plant.shut_down()
-  if not Plant.still_on().is_empty() {
-    Plant.note("supervisor", "will stop when these are off: {Plant.still_on().join(", ")}")
-  }
-
-  while not Plant.still_on().is_empty() {
-    if signals.next(wait: poll_interval) is not none {
-      Plant.note("supervisor", "stopped early, and these may be on: {Plant.still_on().join(", ")}")
-      return false
-    }
+  begin_shutdown()
+  if not wait_until_off(signals) {
+    note_early_stop()
+    return false
   }
 
   is_saved = journal.changed.wait_until(last_wait, () => Plant.is_saved())
   Plant.note("supervisor", if is_saved { "stopped" } else { "stopped, with changes unsaved" })
   is_saved
+}
+
+fn begin_shutdown() {
+  Plant.shut_down()
+  if not Plant.still_on().is_empty() {
+    Plant.note("supervisor", "will stop when these are off: {Plant.still_on().join(", ")}")
+  }
+}
+
+// Returns false if a signal comes before every heater has confirmed that it's off.
+fn wait_until_off(signals: sockets.SignalQueue) -> Bool {
+  while not Plant.still_on().is_empty() {
+    if signals.next(wait: poll_interval) is not none { return false }
+  }
+
+  true
+}
+
+fn note_early_stop() {
+  Plant.note("supervisor", "stopped early, and these may be on: {Plant.still_on().join(", ")}")
 }
 
 fn keep_time() {
@@ -121,9 +193,6 @@ fn drive_heater(index: Size, kiln: Str, address: settings.Peer, run_number: Int)
       and sent.number == number
       and answer == watts
   }
-
-  // The run's number should be saved before a heater sees it, but a hot kiln can't wait long.
-  _ = journal.changed.wait_until(first_wait, () => Plant.is_saved())
 
   poll(kiln, "heater", address, (edit link) => {
     command = Plant.command(index, Clock.monotonic())

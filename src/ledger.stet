@@ -18,7 +18,15 @@ fn file_in(folder: Path) -> Path { "{folder}/firings.json" }
 pub fn load(folder: Path) -> Ledger {
   file = file_in(folder)
   text = io.read(file) catch io.Error { reason: :missing, .. } { return Ledger {} }
-  json.decode_saved<Ledger>(text) catch e { fail error.other("{file.display()} is damaged: {e}") }
+  saved = json.decode_saved<Ledger>(text) catch e {
+    fail error.other("{file.display()} is damaged: {e}")
+  }
+
+  if saved.run == Int.max_value() {
+    fail error.other("{file.display()} is damaged: no run can follow its last")
+  }
+
+  saved
 }
 
 // A disk that hangs holds up only the caller, and not the kilns.

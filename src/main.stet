@@ -65,13 +65,19 @@ fn supervise(folder: Path) -> u8 {
   }
 
   // A terminal that closes shouldn't spoil the firings.
-  is_clean = sockets.ignore_signals([:hup], () => {
-    sockets.receive_signals([:term, :int], signals => daemon.run(factory, wiring, folder, signals))
+  ending = sockets.ignore_signals([:hup], () => {
+    sockets.receive_signals([:term, :int], signals => {
+      daemon.run(factory, wiring, folder, signals, reason => { _ = complain(2, reason) })
+    })
   }) catch e {
     return complain(2, "{e}")
   }
 
-  if is_clean { 0 } else { 1 }
+  match ending {
+    :clean => 0
+    :unclean => 1
+    :unusable_firings => 2
+  }
 }
 
 fn queue_firing(kiln: Text, options: Queue) -> u8 {

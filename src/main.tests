@@ -603,3 +603,55 @@ test "whatever is wrong with the saved firings, they're kept and every kiln is c
     }
   })
 }
+
+test "a hot kiln is cooled though a waiting firing's kiln isn't in the config" with scenarios {
+  with_hot_kiln(() => {
+    write_file("factory.json", hot_config.replace("north", "west"))
+    Floor.set_sensor(0, :deaf)
+    _ = start_supervisor()
+    _ = queue("west")
+    kill()
+
+    write_file("factory.json", hot_config)
+    Floor.set_sensor(0, :ok)
+    move_clock(each(0s, -24h))
+    started = Clock.monotonic()
+    supervisor = start_on_hot_kiln(150.0)
+    expect supervisor.stderr().contains("no kiln west")
+    supervisor.signal(:term)
+    expect supervisor.wait_for_exit(1m) == 2
+    expect_whole_schedule(started)
+  })
+}
+
+test "with damaged firings, it waits for a quiet heater until a second signal" with scenarios {
+  with_hot_kiln(() => {
+    write_file("state/firings.json", "\{")
+    Floor.set_heater(0, :deaf)
+    supervisor = start_on_hot_kiln(150.0)
+    expect run_command("run --config factory.json --state state")
+      == CommandResult { exit_code: 2, stderr: "kilns: another supervisor is running\n" }
+    for _ in 0..2 {
+      expect supervisor.wait_for_exit(2m) is none
+      supervisor.signal(each(:term, :int))
+    }
+
+    expect supervisor.wait_for_exit(100ms) == 2
+    expect supervisor.stdout().ends_with("these may be on: north\n")
+  })
+}
+
+test "with damaged firings, a bad config is still refused at once" with scenarios {
+  (right, wrong, message) =
+    each(("7003", "7002", "another"), (`"cap_watts": 70000,`, "", "cap_watts"))
+  with_hot_kiln(() => {
+    write_file("state/firings.json", "\{")
+    write_file("factory.json", demo_config.replace(right, wrong))
+    refused = run_command("run --config factory.json --state state")
+    expect refused.exit_code == 2 and refused.stdout == "" and refused.stderr.contains(message)
+    expect Floor.oven(0).settings.is_empty()
+    for unsent in [run_command("status --state state"), queue("north")] {
+      expect unsent.exit_code == 3 and unsent.stdout == "" and unsent.stderr.contains("supervisor")
+    }
+  })
+}
