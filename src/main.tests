@@ -584,6 +584,7 @@ fn spoil_firings(damage: Damage) {
 test "whatever is wrong with the saved firings, they're kept and every kiln is cooled" (
   damage: Damage,
   found_at: [Power; 3],
+  clock_change_hours: i8,
 ) with scenarios {
   with_tool(() => {
     Floor.set_sensor(2, :deaf)
@@ -591,6 +592,7 @@ test "whatever is wrong with the saved firings, they're kept and every kiln is c
     _ = queue("east")
     kill()
     spoil_firings(damage)
+    move_clock(1h * clock_change_hours)
     found = read_file_bytes("state/firings.json")
     for index, watts in found_at { Floor.set_watts(index, watts) }
 
@@ -653,5 +655,17 @@ test "with damaged firings, a bad config is still refused at once" with scenario
     for unsent in [run_command("status --state state"), queue("north")] {
       expect unsent.exit_code == 3 and unsent.stdout == "" and unsent.stderr.contains("supervisor")
     }
+  })
+}
+
+test "a hot kiln is cooled though a power cut spoiled both the firings and the clock"
+    with scenarios {
+  with_hot_kiln(() => {
+    _ = start_supervisor()
+    power_loss()
+    write_file("state/firings.json", "\{")
+    move_clock(-24h)
+    expect start_on_hot_kiln(150.0).wait_for_exit(1m) == 2
+    expect Floor.oven(0).history == [5000, 0]
   })
 }
