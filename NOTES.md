@@ -41,5 +41,6 @@
 - A program is refused if it goes above its kiln's `max_celsius`, or reserves more than the kiln's rating or the cap. A waiting one fails at a restart if that has become so.
 - No firing starts while saving fails, but those that are running go on. If a start is itself the first save to fail, that firing is shown as running and keeps its reserve, but its heat and its program wait until saving works. A crash before a firing's end is saved has it reported as failed.
 - A restart has to open the state folder and read the firings before it drives a heater, but it waits at most 2 s for its first save.
+- If the saved firings can't be read, the run's number comes from the clock. A heater whose first answer names a higher one is then sent the number after that, so it's cooled even if the clock was set back.
 - Only each kiln's latest firing is saved. Earlier ones are in the log alone.
 - The log never holds up a kiln. Beyond 10,000 unread lines the oldest are dropped, and lines that can't be written are lost.

@@ -17,6 +17,9 @@ const poll_interval = 1s
 const first_wait = 2s  // for the disk, before the heaters are driven without it
 const last_wait = 5s   // for the disk and the log, once the kilns are safe
 
+// What this run's heater commands carry. It's a guess if the last run's couldn't be read.
+data RunNumber { value: Int, is_guess: Bool = false }
+
 pub type Ending =
   | clean  // every heater is off, and everything is saved
   | unclean
@@ -42,11 +45,12 @@ pub fn run(
 
   saved = ledger.load(folder) catch e {
     complain("{e}")
-    return only_cool(factory, wiring, Ledger {}.next_run(Clock.now()), signals)
+    guess = RunNumber { value: Ledger {}.next_run(Clock.now()), is_guess: true }
+    return only_cool(factory, wiring, guess, signals)
   }
 
-  run_number = saved.next_run(Clock.now())
-  restored = Supervisor.new(factory, saved, run_number, Clock.monotonic()) catch e {
+  run_number = RunNumber { value: saved.next_run(Clock.now()) }
+  restored = Supervisor.new(factory, saved, run_number.value, Clock.monotonic()) catch e {
     complain("{e}")
     return only_cool(factory, wiring, run_number, signals)
   }
@@ -73,14 +77,14 @@ pub fn run(
 fn only_cool(
   factory: Config,
   wiring: [Wiring],
-  run_number: Int,
+  run_number: RunNumber,
   signals: sockets.SignalQueue,
 ) -> Ending {
   // The saved firings stay as they were found, and there's nothing to fire.
   claim never uses files
   claim never uses Plant.queue
 
-  with Plant = Supervisor.new(factory, Ledger {}, run_number, Clock.monotonic()) {
+  with Plant = Supervisor.new(factory, Ledger {}, run_number.value, Clock.monotonic()) {
     begin_shutdown()
     is_off = tasks.cancel_when(
       // A first signal only asks for what's being done already.
@@ -96,7 +100,7 @@ fn only_cool(
 }
 
 // Looks after the kilns and prints the log, until the task is canceled.
-fn tend_kilns(factory: Config, wiring: [Wiring], run_number: Int, disk_wait: Duration) {
+fn tend_kilns(factory: Config, wiring: [Wiring], run_number: RunNumber, disk_wait: Duration) {
   _ = tasks.all(
     keep_time,
     print_log,
@@ -178,10 +182,10 @@ fn watch_sensor(index: Size, kiln: Str, address: settings.Peer) {
 }
 
 // A retry is a new command, worked out afresh, since the last one may be out of date by then.
-fn drive_heater(index: Size, kiln: Str, address: settings.Peer, run_number: Int) {
+fn drive_heater(index: Size, kiln: Str, address: settings.Peer, run_number: RunNumber) {
   // The heater is sent the command that was just counted for it, and only its answer confirms that.
   claim before Link.send(_, marked, sent) {
-    marked == run_number
+    (marked == run_number.value or (run_number.is_guess and marked > run_number.value))
       and last Plant.command(asked, _) returned made
       and asked == index
       and made == sent
@@ -196,7 +200,8 @@ fn drive_heater(index: Size, kiln: Str, address: settings.Peer, run_number: Int)
 
   poll(kiln, "heater", address, (edit link) => {
     command = Plant.command(index, Clock.monotonic())
-    watts = link.send(run_number, command)
+    mark = if run_number.is_guess { link.caught_up(run_number.value) } else { run_number.value }
+    watts = link.send(mark, command)
     Plant.confirm(index, command.number, watts, Clock.monotonic())
   })
 }

@@ -12,7 +12,11 @@ const max_line_bytes = 256
 
 type Connection { socket: net.Conn, lines: streams.LineReader }
 
-pub type Link { peer: settings.Peer, connection: Connection? = none }
+pub type Link {
+  peer: settings.Peer,
+  connection: Connection? = none,
+  first_run: Int? = none,  // the run that a heater named in its first answer
+}
 
 pub fn Link.new(peer: settings.Peer) -> Link { Link { peer } }
 
@@ -55,8 +59,21 @@ pub fn Link.send(edit self, run: Int, command: Command) -> Watts {
     :set(watts) => "SET {run} {command.number} {watts}"
   })
 
+  @first_run = @first_run else parse_run(answer)
   parse_power(answer, run, command.number) else fail error.other("it answered {answer}")
 }
+
+// Returns `run`, or a number that the heater will obey if it was found to have seen a higher one.
+// Only its first answer counts, so a supervisor that's started later can still take it over.
+pub fn Link.caught_up(self, run: Int) -> Int {
+  if @first_run is some(seen) and seen > run and seen.checked_add(1) is some(next) {
+    next
+  } else {
+    run
+  }
+}
+
+fn parse_run(answer: Str) -> Int? { (try answer.strip_prefix("POWER ")).cut(' ').0.to_int() }
 
 fn parse_power(answer: Str, run: Int, number: Int) -> Watts? {
   Watts.of(try (try answer.strip_prefix("POWER {run} {number} ")).to_int())

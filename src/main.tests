@@ -581,18 +581,14 @@ fn spoil_firings(damage: Damage) {
   }
 }
 
-test "whatever is wrong with the saved firings, they're kept and every kiln is cooled" (
-  damage: Damage,
-  found_at: [Power; 3],
-  clock_change_hours: i8,
-) with scenarios {
+fn expect_kept_and_cooled(damage: Damage, found_at: [Power], clock_change: Duration) {
   with_tool(() => {
     Floor.set_sensor(2, :deaf)
     _ = start_supervisor()
     _ = queue("east")
     kill()
     spoil_firings(damage)
-    move_clock(1h * clock_change_hours)
+    move_clock(clock_change)
     found = read_file_bytes("state/firings.json")
     for index, watts in found_at { Floor.set_watts(index, watts) }
 
@@ -604,6 +600,19 @@ test "whatever is wrong with the saved firings, they're kept and every kiln is c
       expect Floor.oven(index).history == [10_000, 4000, 0].filter(step => step < watts)
     }
   })
+}
+
+test "whatever is wrong with the saved firings, they're kept and every kiln is cooled" (
+  damage: Damage,
+  found_at: [Power; 3],
+  clock_change_hours: i8,
+) with scenarios {
+  expect_kept_and_cooled(damage, found_at, 1h * clock_change_hours)
+}
+
+test "the kilns are cooled though the firings can't be read, or leave no run number"
+    with scenarios {
+  expect_kept_and_cooled(each(:unreadable, :last_run), [20_000, 0, 1], 0s)
 }
 
 test "a hot kiln is cooled though a waiting firing's kiln isn't in the config" with scenarios {
