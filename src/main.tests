@@ -678,3 +678,27 @@ test "a hot kiln is cooled though a power cut spoiled both the firings and the c
     expect Floor.oven(0).history == [5000, 0]
   })
 }
+
+fn ramp_to(degrees: Int) -> Text {
+  "\{\"type\": \"ramp\", \"to\": {degrees}, \"per_hour\": 14400}"
+}
+
+// Fires `steps` with a sensor that keeps showing 75 degrees, till the first setpoint has arrived.
+fn fire_from_75(steps: Str) {
+  write_file("tiles.json", "\{\"reserve_watts\": 30000, \"steps\": [{steps}]}")
+  Floor.show(0, 75.0)
+  _ = start_supervisor()
+  expect queue("north").exit_code == 0
+  wait(7s)
+}
+
+test "a firing isn't done until it's within 2 degrees of its top" with scenarios {
+  with_hot_kiln(() => {
+    fire_from_75(ramp_to(90))
+    expect status().contains("aiming at 90.0 C, 4s in band; firing 1 running")
+    show_for(5s, 87.9)
+    expect status().contains("aiming at 90.0 C, 4s in band; firing 1 running")
+    show_for(2s, 88.0)
+    expect status().contains("firing 1 done")
+  })
+}
