@@ -13,6 +13,8 @@ pub type Progress {
   last_in_band: MonotonicTime? = none,  // the latest poll's time, if it was in band
   // in the present step, with none for a failure
   pub readonly polls: ProofOnly<List<Reading?>> = proof_only([]),
+  first_temperature: ProofOnly<Millidegrees>,
+  ended_at: ProofOnly<List<Millidegrees>> = proof_only([]),  // each finished step's last reading
 }
   claim @finished_steps <= @steps.size
   claim @time_in_step >= 0s
@@ -21,6 +23,24 @@ pub type Progress {
       and @time_in_step < soak.hold.length
       and @last_in_band == last_time_in_band(soak, @polls)
   }
+
+  // Each peak that's over had a reading within 2 degrees of it, or above it.
+  claim @ended_at.size == @finished_steps and every i, temperature in @ended_at {
+    if is_peak(@steps, i, @first_temperature) { temperature >= (@steps[i].target() - 2) * 1000 }
+  }
+  claim @start_temperature == start_of(@steps, @finished_steps, @first_temperature)
+
+spec fn start_of(steps: [Step], index: Int, first_temperature: Int) -> Int {
+  if steps.get(index - 1) is some(before) { before.target() * 1000 } else { first_temperature }
+}
+
+// A rising ramp that's followed by neither a soak nor a ramp to a higher temperature.
+spec fn is_peak(steps: [Step], index: Int, first_temperature: Int) -> Bool {
+  some(:ramp(ramp)) = steps.get(index) else return false
+  ramp.to * 1000 > start_of(steps, index, first_temperature)
+    and steps.get(index + 1) is not some(:soak(_))
+    and not (steps.get(index + 1) is some(:ramp(next)) and next.to > ramp.to)
+}
 
 // The time of the last poll, if it showed the kiln in the soak's band.
 spec fn last_time_in_band(soak: Soak, polls: [Reading?]) -> MonotonicTime? {
@@ -47,8 +67,14 @@ spec fn soak_micros(soak: Soak, polls: [Reading?]) -> Int {
 
 pub fn Progress.new(take steps: Steps, first: Reading) -> Progress {
   claim result.finished_steps == 0 and result.steps == steps
+  claim result.first_temperature == first.temperature
 
-  Progress { steps, last_advanced: first.at, start_temperature: first.temperature }
+  Progress {
+    steps,
+    last_advanced: first.at,
+    start_temperature: first.temperature,
+    first_temperature: proof_only(first.temperature),
+  }
 }
 
 pub fn Progress.is_done(self) -> Bool { @finished_steps == @steps.size }
@@ -100,6 +126,11 @@ pub fn Progress.observe(edit self, poll: Reading?) {
     poll is some(reading) and reading.temperature >= (soak.at - soak.band) * 1000
   }
 
+  claim @first_temperature == old @first_temperature
+  claim if @finished_steps > old @finished_steps {
+    poll is some(reading) and @ended_at == old @ended_at + [reading.temperature]
+  }
+
   step = @steps.get(@finished_steps) else return
   setpoint = @setpoint()
   previous = @last_in_band
@@ -120,5 +151,6 @@ pub fn Progress.observe(edit self, poll: Reading?) {
     @time_in_step = 0s
     @last_in_band = none
     @polls = proof_only([])
+    @ended_at = proof_only(@ended_at + [reading.temperature])
   }
 }
