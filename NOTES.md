@@ -1,7 +1,6 @@
 # Notes
 
 ## Open questions
-- **Should a ramp have to reach its temperature?** It ends when its setpoint arrives, with the kiln up to about `band` short. So a program with no soak can be done 20 degrees under its top. It could wait for a reading at `to`, and stall without one.
 - **Should `status` show that a change isn't saved?** It shows an unsaved cancel as canceled, and if that firing was waiting, a restart fires it. Only the cancel's own message and exit code warn of that.
 - **Should a heater that has never answered get the others cut?** It counts at its rating against every rise and start, but no cooling kiln is cut for it. So after a restart under a lower cap, the total can stay above the cap. Counting it would cut hot loads for a heater that may be off.
 - **Should a sensor have to prove itself?** One wild reading from a lost sensor can start a waiting firing, which then fails and has to be queued again. A sensor that sticks in a ramp gets full power until `stall_after`, and one that sticks in band finishes the soak. Starting could need several readings that agree, and a reading that never changes could count as lost.
@@ -9,7 +8,7 @@
 
 ## Rules that must always hold
 1. The kilns together never draw more than the cap. A heater that hasn't confirmed turning down counts as still drawing.
-2. Underfired tiles are never reported as done. Soak time counts only while fresh readings show the kiln in band.
+2. Underfired tiles are never reported as done. Soak time counts only while fresh readings show the kiln in band, and no firing is done unless a good reading came within 2 degrees of each of its peaks, or passed it.
 3. A kiln that loses its sensor is cooled by its schedule, a step at a time, and is never turned up blind.
 4. A firing that has started isn't starved of power by one that came later.
 5. No load is fired twice, and no firing that was accepted is forgotten, even after a crash.
@@ -34,7 +33,8 @@
 - A reading more than 50 degrees from the last good one counts as a failed poll, until the sensor has been lost. The next reading is then believed, so it can start a waiting firing.
 - A reading is dated by when it was asked for. So one that was asked for before the heater confirmed a cooling step isn't that step's starting temperature.
 - A sensor that has given no good reading since the start is lost `lost_after` from the start. A loss that's over before a cooling begins doesn't count against that cooling.
-- A firing's first ramp starts from the measured temperature.
+- A firing's first ramp starts from the measured temperature, and a later one from the previous step's. That's what decides whether a ramp rises.
+- The wait for a peak that's then reached doesn't count toward a stall of the next step.
 - A loan is called in at once, and not by the schedule. A borrower that ends before it's told to repay keeps the loan, and is cooled from there.
 - A firing that's done is cooled by the schedule too. It's reported as done when its last step ends, while the kiln is still hot.
 - A waiting firing is passed over while its kiln's sensor or heater is down, or the kiln is on or above its `max_celsius`, and keeps its place. One that only lacks power is never overtaken.

@@ -45,6 +45,8 @@ A cooling kiln can still warm, and **`max_celsius` doesn't otherwise limit that,
 ## A program
 See demo/tiles.json. A `ramp` goes `to` a temperature at `per_hour` degrees, and waits while the kiln is more than `band` (20 by default) from its setpoint. A `soak` stays `at` the previous step's temperature until it has been within `band` for `hold` in all.
 
+A ramp ends when its setpoint arrives, unless it's a *peak*: a rising ramp that's followed by neither a soak nor a ramp to a higher temperature. A peak goes on aiming at `to` until a good reading is in band and at most 2 degrees below it. That wait counts as time out of band, so the firing fails after `stall_after`.
+
 `reserve_watts` is set aside for the firing, so make it enough to hold the hottest soak. Firings start in the order that they were queued, when their reserves fit. Power that isn't reserved is lent to running firings, oldest first, and is taken back when another starts. If a borrower ends or its equipment fails before it has repaid, it's the newest firing that goes short.
 
 ## Stopping and restarting
@@ -70,6 +72,7 @@ The proofs are about the supervisor's decisions, each made from the readings, re
 **Proved**
 - **The cap.** Nothing but a heater's own report takes the counted power over the cap, or adds to a count that's already over. Each heater in the config is counted at its rating until it first answers, and then at no less than its last confirmed power and every setting since. Only a reply to its latest command lowers that. This bounds the real power as long as the heaters keep to the protocol. Whatever they've reported, what the check wants of the heaters fits under the cap, leaving out any that has never answered.
 - **Soaks.** A soak ends exactly when its readings add up to its time, counting only gaps of at most 5 s between successive polls that were both in band. A reading that's stale or jumps counts as a failed poll. The call that ends a firing is given "done" only when every step of its own program has ended.
+- **Peaks.** Every peak that has ended did so on a good reading at most 2 degrees below its temperature. Once its setpoint has arrived, the first such reading in band ends it, and nothing else puts off a stall.
 - **The maximum.** No firing goes on, or is done, on a good reading above its kiln's `max_celsius`.
 - **A quiet heater.** A poll or a reply begins a switch-off exactly when the heater is quiet and a reading at most 5 s old, the latest good one, is above `max_celsius`, unless the sensor has been lost in that cooling. Every command then sets 0, and only a confirmed 0 ends that. It overrides the steps that the two rules on cooling and warming give.
 - **A lost sensor.** A heater is turned up only in a running firing, with a reading at most 5 s old, and once its start is marked as saved. The check leaves no kiln firing whose sensor has been quiet for `lost_after`.
@@ -83,7 +86,7 @@ The proofs are about the supervisor's decisions, each made from the readings, re
 
 **Only tested,** against played kilns, a simulated clock and failing disks, and with 100 toy kilns on real sockets:
 - that the tasks run on time, report every poll, read the right clock and connect to the right addresses, and so how soon a heater is turned down or a loan repaid, and how hot a kiln gets meanwhile
-- the protocol, ramp rates, the thermostat, the log and the exit codes
+- the protocol, ramp rates, when the other ramps end, the thermostat, the log and the exit codes
 - which requests are refused, and that each firing is checked in time for a quiet heater or a stall
 - that a restart cools the kilns on a full or hanging disk, or with saved firings that it can't use
 - which heater is cut when they're found over the cap

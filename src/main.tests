@@ -702,3 +702,31 @@ test "a firing isn't done until it's within 2 degrees of its top" with scenarios
     expect status().contains("firing 1 done")
   })
 }
+
+test "a firing that never reaches its peak fails as out of band" with scenarios {
+  with_hot_kiln(() => {
+    write_file("factory.json", hot_config.replace("70000", `70000, "stall_after": "20s"`))
+    fire_from_75(ramp_to(90))
+    wait(17s)
+    expect status().contains("firing 1 running")
+    wait(3s)
+    expect status().contains("firing 1 failed: the kiln stayed out of band for too long")
+  })
+}
+
+test "a ramp waits for the kiln only if it's a peak" with scenarios {
+  soak = `{"type": "soak", "at": 90, "band": 5, "hold": "10s"}`
+  (steps, outcome) = each(
+    ("{ramp_to(90)}, {ramp_to(70)}", "step 1 of 2"),
+    ("{ramp_to(90)}, {ramp_to(90)}", "step 1 of 2"),
+    ("{ramp_to(90)}, {soak}", "step 2 of 2"),
+    ("{ramp_to(90)}, {ramp_to(94)}", "step 2 of 2"),
+    (ramp_to(60), "firing 1 done"),
+  )
+  with_hot_kiln(() => {
+    fire_from_75(steps)
+    expect status().contains(outcome)
+    wait(1m)
+    expect status().contains(outcome)
+  })
+}

@@ -56,7 +56,7 @@ pub fn Program.misfit(self, max_celsius: Celsius, rating: Watts, cap: Watts) -> 
   none
 }
 
-// A ramp's band is left out, since a ramp ends as soon as its setpoint arrives.
+// A ramp's band is left out, since a ramp doesn't stay at its temperature.
 fn hottest_allowed(step: Step) -> Int {
   match step {
     :ramp(ramp) => ramp.to

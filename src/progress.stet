@@ -1,8 +1,12 @@
 // How far a firing has got. Its clock runs only between two fresh readings that are both in band.
 // That times a soak by measured temperature, and makes a ramp wait for a kiln that lags, which
-// would otherwise catch up faster than the operator's rate.
-import ./program { Soak, Step, Steps }
+// would otherwise catch up faster than the operator's rate. A peak has no later step to bring the
+// kiln up to it, so it also waits for the kiln itself to arrive.
+import ./program { Ramp, Soak, Step, Steps }
 import ./units { Millidegrees, Reading, fresh_for }
+
+// How many millidegrees short of its temperature a peak may end.
+const peak_tolerance = 2000
 
 pub type Progress {
   pub readonly steps: Steps,
@@ -40,6 +44,11 @@ spec fn is_peak(steps: [Step], index: Int, first_temperature: Int) -> Bool {
   ramp.to * 1000 > start_of(steps, index, first_temperature)
     and steps.get(index + 1) is not some(:soak(_))
     and not (steps.get(index + 1) is some(:ramp(next)) and next.to > ramp.to)
+}
+
+spec fn has_reached(peak: Ramp, reading: Reading) -> Bool {
+  (peak.to - peak.band) * 1000 <= reading.temperature <= (peak.to + peak.band) * 1000
+    and reading.temperature >= (peak.to - 2) * 1000
 }
 
 // The time of the last poll, if it showed the kiln in the soak's band.
@@ -94,7 +103,14 @@ fn setpoint_after(step: Step, start: Millidegrees, time: Duration) -> Int {
   if start <= target { min(start + moved, target) } else { max(start - moved, target) }
 }
 
-fn is_finished(step: Step, start: Millidegrees, time: Duration) -> Bool {
+fn Progress.is_on_peak(self) -> Bool {
+  some(:ramp(ramp)) = @steps.get(@finished_steps) else return false
+  if ramp.to * 1000 <= @start_temperature { return false }
+  next = @steps.get(@finished_steps + 1) else return true
+  next is :ramp(_) and next.target() <= ramp.to
+}
+
+fn has_had_its_time(step: Step, start: Millidegrees, time: Duration) -> Bool {
   match step {
     :ramp(ramp) => setpoint_after(step, start, time) == ramp.to * 1000
     :soak(soak) => time >= soak.hold.length
@@ -126,6 +142,21 @@ pub fn Progress.observe(edit self, poll: Reading?) {
     poll is some(reading) and reading.temperature >= (soak.at - soak.band) * 1000
   }
 
+  // Once its setpoint has arrived, a peak ends on just the readings that are in band and at most 2
+  // degrees short. Till then it keeps its aim, and nothing puts off a stall.
+  claim if is_peak(@steps, old @finished_steps, old @first_temperature)
+      and @steps.get(old @finished_steps) is some(:ramp(ramp))
+      and old @setpoint() == ramp.to * 1000 {
+    if poll is some(reading) and has_reached(ramp, reading) {
+      @finished_steps > old @finished_steps
+    } else {
+      @finished_steps == old @finished_steps
+        and @setpoint() == ramp.to * 1000
+        and @last_advanced == old @last_advanced
+    }
+  }
+
+  // The type's claim on peaks is about the readings that really began and ended the steps.
   claim @first_temperature == old @first_temperature
   claim if @finished_steps > old @finished_steps {
     poll is some(reading) and @ended_at == old @ended_at + [reading.temperature]
@@ -133,6 +164,7 @@ pub fn Progress.observe(edit self, poll: Reading?) {
 
   step = @steps.get(@finished_steps) else return
   setpoint = @setpoint()
+  is_on_peak = @is_on_peak()
   previous = @last_in_band
   @polls = proof_only(@polls + [poll])
   @last_in_band = none
@@ -140,17 +172,26 @@ pub fn Progress.observe(edit self, poll: Reading?) {
   if (reading.temperature - setpoint).abs() > step.band() * 1000 { return }
 
   @last_in_band = reading.at
-  if previous is some(earlier) and 0s <= reading.at - earlier <= fresh_for {
+  target = step.target() * 1000
+
+  // The wait at the top of a peak counts as time out of band.
+  is_waiting = is_on_peak and setpoint == target
+  if not is_waiting and previous is some(earlier) and 0s <= reading.at - earlier <= fresh_for {
     @time_in_step += reading.at - earlier
     @last_advanced = reading.at
   }
 
-  if is_finished(step, @start_temperature, @time_in_step) {
-    @start_temperature = step.target() * 1000
-    @finished_steps += 1
-    @time_in_step = 0s
-    @last_in_band = none
-    @polls = proof_only([])
-    @ended_at = proof_only(@ended_at + [reading.temperature])
+  if not has_had_its_time(step, @start_temperature, @time_in_step) { return }
+  if is_on_peak {
+    // The setpoint may have just moved, and left this reading below a narrow band.
+    if target - reading.temperature > min(peak_tolerance, step.band() * 1000) { return }
+    @last_advanced = reading.at
   }
+
+  @start_temperature = target
+  @finished_steps += 1
+  @time_in_step = 0s
+  @last_in_band = none
+  @polls = proof_only([])
+  @ended_at = proof_only(@ended_at + [reading.temperature])
 }

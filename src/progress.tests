@@ -1,5 +1,4 @@
-import ./program { Ramp }
-import ./units { Period }
+import ./units { Band, Celsius, Period }
 
 const start = MonotonicTime.distant_past()
 
@@ -67,4 +66,32 @@ test "a ramp waits for a kiln that lags" {
   var progress = Progress.new([:ramp(Ramp { to: 900, per_hour: 3600 })], reading(0, 100))
   for second in 0..600 { progress.observe(reading(second, 100)) }
   expect progress.setpoint() == 121_000 and progress.last_advanced == start + 21s
+}
+
+fn steep(to: Celsius, band: Band = 20) -> Step { :ramp(Ramp { to, per_hour: 36_000, band }) }
+
+// Follows `steps` with one reading a second, of which the first is where the kiln starts.
+fn after_readings(steps: Steps, degrees: [Int]) -> Progress {
+  var progress = Progress.new(steps, reading(0, degrees[0]))
+  for second, shown in degrees { progress.observe(reading(second, shown)) }
+  progress
+}
+
+test "a peak needs its setpoint to arrive, and a reading in band" {
+  expect not after_readings([steep(90)], [75]).is_done()
+  expect not after_readings([steep(90)], [75, 90]).is_done()
+  expect not after_readings([steep(90)], [75, 75, 75, 111]).is_done()
+  expect after_readings([steep(90)], [75, 75, 75, 111, 110]).is_done()
+  expect not after_readings([steep(90, band: 1)], [87, 88, 88]).is_done()
+  expect after_readings([steep(90, band: 1)], [87, 88, 89]).is_done()
+}
+
+test "a later ramp rises from the step before it, wherever the kiln began" {
+  expect after_readings([steep(60), steep(70)], [75, 65, 65, 65, 65, 65, 67]).finished_steps == 1
+  expect after_readings([steep(90), steep(90)], [80, 88, 75]).is_done()
+}
+
+test "the wait for a peak isn't held against the next step" {
+  progress = after_readings([steep(90), steep(70)], [80, 80, 80, 80, 88])
+  expect progress.finished_steps == 1 and progress.last_advanced == start + 4s
 }
