@@ -730,3 +730,20 @@ test "a ramp waits for the kiln only if it's a peak" with scenarios {
     expect status().contains(outcome)
   })
 }
+
+test "status says that a cancel isn't saved, until it is" with scenarios {
+  fault: DiskFault = each(:full, :stalled("state"))
+  with_hot_kiln(() => {
+    Floor.set_sensor(0, :deaf)
+    _ = start_supervisor()
+    _ = queue("north")
+    set_disk_fault(fault)
+    expect run_command("cancel north --state state").exit_code == 3
+    canceled = "north: no reading, 0 W, off; firing 1 failed: it was canceled"
+    expect status().lines()[0] == "{canceled} (not saved)"
+
+    set_disk_fault(:ok)
+    wait(2s)
+    expect status().lines()[0] == canceled
+  })
+}
