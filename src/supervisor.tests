@@ -217,6 +217,15 @@ fn Works.check_step_down(self, index: Size, watts: Watts) {
   expect oven.watts > 32_000 or step.seconds >= 300 or step.has_warmed
 }
 
+// A kiln's line has the warning exactly when its firing isn't the one on the disk.
+fn Works.check_status(self) {
+  status = @supervisor.status(at(@second))
+  for index, kiln in @supervisor.kilns {
+    is_on_disk = kiln.firing == @disk.firings.get(kiln.config.name)
+    expect status.lines()[index].ends_with(" (not saved)") == not is_on_disk
+  }
+}
+
 fn Works.queue(edit self, index: Size, reserve: Watts = 25_000) {
   _ = @supervisor.queue("k{index}", ramp_and_soak(reserve, 420, 10m))
 }
@@ -620,12 +629,15 @@ test "whatever fails, the rules hold, and everything ends once it's mended" (sto
       :crash => site.restart()
     }
 
+    site.check_status()
     site.run(match pause {
       :moment => 1s
       :short => 8s
       :long => 40s
       :very_long => 6m
     })
+
+    site.check_status()
   }
 
   for edit oven in site.ovens { oven = Oven { ..oven, sensor: :ok, heater: :ok } }
