@@ -1,10 +1,7 @@
 # Notes
 
 ## Open questions
-- **Should `status` show that a change isn't saved?** It shows an unsaved cancel as canceled, and if that firing was waiting, a restart fires it. Only the cancel's own message and exit code warn of that.
-- **Should a heater that has never answered get the others cut?** It counts at its rating against every rise and start, but no cooling kiln is cut for it. So after a restart under a lower cap, the total can stay above the cap. Counting it would cut hot loads for a heater that may be off.
-- **Should a sensor have to prove itself?** One wild reading from a lost sensor can start a waiting firing, which then fails and has to be queued again. A sensor that sticks in a ramp gets full power until `stall_after`, and one that sticks in band finishes the soak. Starting could need several readings that agree, and a reading that never changes could count as lost.
-- **Should a loan be called in gradually?** A borrower drops to its reserve at once, even if its sensor has been quiet for up to 5 s. That's gentle only if the reserve is enough to hold the kiln's temperature. Stepping down would delay the next firing.
+- **Should reading the saved firings have a time limit?** A read that fails gets the kilns cooled, but one that hangs holds up the start, and hot kilns stay on meanwhile. Giving up after some seconds would cool them, and would turn a slow disk into an exit with 2.
 
 ## Rules that must always hold
 1. The kilns together never draw more than the cap. A heater that hasn't confirmed turning down counts as still drawing.
@@ -42,5 +39,6 @@
 - No firing starts while saving fails, but those that are running go on. If a start is itself the first save to fail, that firing is shown as running and keeps its reserve, but its heat and its program wait until saving works. A crash before a firing's end is saved has it reported as failed.
 - A restart has to open the state folder and read the firings before it drives a heater, but it waits at most 2 s for its first save.
 - If the saved firings can't be read, the run's number comes from the clock. A heater whose first answer names a higher one is then sent the number after that, so it's cooled even if the clock was set back.
+- A firing that a restart reads and leaves unchanged counts as on the disk, so `status` doesn't mark it, even while saving fails.
 - Only each kiln's latest firing is saved. Earlier ones are in the log alone.
 - The log never holds up a kiln. Beyond 10,000 unread lines the oldest are dropped, and lines that can't be written are lost.

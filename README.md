@@ -16,7 +16,7 @@ That prints a log of events. In another terminal:
     tmp/main status --state data
     tmp/main cancel south --state data
 
-Queue a firing only once its kiln is loaded and shut, since it starts as soon as there's power. A command exits with 1 if it's refused, 2 for a bad option or file, and 3 if the supervisor didn't answer or couldn't save the change. After a 3, `status` shows whether the change was made, but not whether it's saved. A restart undoes one that isn't, so don't open a kiln on an unsaved cancel.
+Queue a firing only once its kiln is loaded and shut, since it starts as soon as there's power. A command exits with 1 if it's refused, 2 for a bad option or file, and 3 if the supervisor didn't answer or couldn't save the change. After a 3, `status` shows whether the change was made. A kiln's line ends with ` (not saved)` whenever its firing, as shown, isn't known to be on the disk. A restart can undo such a change, so don't open a kiln on an unsaved cancel.
 
 ## The config
 See demo/factory.json. Times are text, such as `"90s"` or `"1h30m"`. List every heater that's on the supply.
@@ -66,8 +66,13 @@ Each device is sent one line a second over TCP, and has two seconds to answer. A
 
 A heater must ignore a command unless its `(run, n)` is above every one that it has seen, on any connection. It answers with the highest that it has seen, and the most that it will draw until its next command. It may draw less than it was told, but not more, and a `HOLD` mustn't let it draw more than it could before.
 
+## Limits
+- **No kiln is cut for a heater that has never answered.** It counts at its rating against every rise and start, but after a restart under a lower cap, the total can stay above the cap.
+- **A sensor needn't prove itself.** One wild reading from a lost sensor can start a waiting firing, which then fails and has to be queued again. A sensor that sticks in a ramp gets full power until `stall_after`, and one that sticks in band finishes the soak.
+- **A loan is called in at once.** A borrower drops straight to its reserve, even if its sensor has been quiet for up to 5 s. That's gentle only if the reserve is enough to hold the kiln's temperature.
+
 ## How sure it is
-The proofs are about the supervisor's decisions, each made from the readings, replies and time that it's given. They don't say how soon a decision is made, or what a real kiln then does. Once a second, a *check* starts firings, sets each one's *allowance*, the most power that it may have, and *cuts* heaters if the cap is broken. A waiting firing is *ready* if it's saved, its heater is off, both devices have answered in the last 5 s and the kiln isn't above its maximum.
+The proofs are about the supervisor's decisions, each made from the readings, replies and time that it's given. They don't say how soon a decision is made, or what a real kiln then does. Once a second, a *check* starts firings, sets each one's *allowance*, the most power that it may have, and *cuts* heaters if the cap is broken. A waiting firing is *ready* if it's saved, its heater is off and isn't being switched off again, both devices have answered in the last 5 s and the kiln isn't above its maximum.
 
 **Proved**
 - **The cap.** Nothing but a heater's own report takes the counted power over the cap, or adds to a count that's already over. Each heater in the config is counted at its rating until it first answers, and then at no less than its last confirmed power and every setting since. Only a reply to its latest command lowers that. This bounds the real power as long as the heaters keep to the protocol. Whatever they've reported, what the check wants of the heaters fits under the cap, leaving out any that has never answered.
@@ -86,7 +91,7 @@ The proofs are about the supervisor's decisions, each made from the readings, re
 
 **Only tested,** against played kilns, a simulated clock and failing disks, and with 100 toy kilns on real sockets:
 - that the tasks run on time, report every poll, read the right clock and connect to the right addresses, and so how soon a heater is turned down or a loan repaid, and how hot a kiln gets meanwhile
-- the protocol, ramp rates, when the other ramps end, the thermostat, the log and the exit codes
+- the protocol, ramp rates, when the other ramps end, the thermostat, the log, what `status` shows and the exit codes
 - which requests are refused, and that each firing is checked in time for a quiet heater or a stall
 - that a restart cools the kilns on a full or hanging disk, or with saved firings that it can't use
 - which heater is cut when they're found over the cap

@@ -18,7 +18,8 @@ pub data Run { reserve: Watts, started: MonotonicTime, progress: Progress, therm
 pub type Kiln {
   pub readonly config: KilnConfig,
   pub readonly firing: Firing? = none,
-  pub readonly is_saved: Bool = false,  // `firing` is on the disk as it is here
+  pub readonly is_saved: Bool = false,   // this run has saved `firing` as it is here
+  pub readonly on_disk: Firing? = none,  // what was last saved, or else found at the start
   pub readonly mode: Mode = :cooling(:asking),
   pub readonly latest: Reading? = none,
   pub readonly is_switching_off: Bool = false,  // it got too hot while its heater was quiet
@@ -52,6 +53,10 @@ pub type Kiln {
   claim every method except [mark_saved] {
     if @is_saved { old @is_saved and @firing == old @firing }
   }
+
+  // Only a save or a restart tells what's on the disk.
+  claim every method except [mark_saved, restore] { @on_disk == old @on_disk }
+  claim if @is_saved { @firing == @on_disk }
 
   // A firing has the steps and the reserve of its own program.
   claim if @mode is :heating(run) {
@@ -246,13 +251,15 @@ pub fn Kiln.restore(edit self, saved: Firing, cap: Watts, edit log: Journal) {
   firing = Firing { ..saved, status }
   log.add(@config.name, "found {firing.summary()}")
   @firing = firing
+  @on_disk = saved
   @is_saved = false
 }
 
 // The firing may have moved on while `on_disk` was being written.
 pub fn Kiln.mark_saved(edit self, on_disk: Firing?) {
-  claim identical(self, Kiln { ..old self, is_saved: old @firing == on_disk })
+  claim identical(self, Kiln { ..old self, on_disk, is_saved: old @firing == on_disk })
 
+  @on_disk = on_disk
   @is_saved = @firing == on_disk
 }
 

@@ -747,3 +747,17 @@ test "status says that a cancel isn't saved, until it is" with scenarios {
     expect status().lines()[0] == canceled
   })
 }
+
+test "after a restart on a full disk, only a firing that it changed isn't saved" with scenarios {
+  with_tool(() => {
+    Floor.set_sensor(1, :deaf)
+    _ = start_supervisor()
+    for kiln in ["north", "south"] { _ = queue(kiln) }
+    wait(3s)
+    kill()
+    set_disk_fault(:full)
+    _ = start_supervisor()
+    expect status().contains("firing 1 failed: the supervisor stopped unexpectedly (not saved)\n")
+    expect status().contains("firing 2 waiting\n") and status().count("(not saved)") == 1
+  })
+}

@@ -17,6 +17,7 @@ pub fn status(kilns: [Kiln], supply: Supply, now: MonotonicTime) -> Text {
     power = "{supply.heaters[index].counted} W{doubt}"
     text += "{kiln.config.name}: {temperature}, {power}, {activity(kiln)}"
     if kiln.firing is some(firing) { text += "; {firing.summary()}" }
+    if kiln.firing != kiln.on_disk { text += " (not saved)" }
     text += "\n"
   }
 
