@@ -36,7 +36,7 @@ Cooling joins the schedule at the lowest step that covers the heater's power, an
 
 A step's power may be enough to go on heating the kiln. So each step has a starting temperature: the first good reading (fresh, and no jump) after the heater confirms the step. A good reading more than 5 degrees above that ends the step early, and logs `KILN: still warming, so this cooling step ends early`. The heater goes to the next lower step, which has its own starting temperature and its full time, or off after the last.
 
-A heater is *quiet* once it hasn't answered and obeyed for over 5 s, counted from the start if it never has. If a good reading is above `max_celsius` while the heater is quiet, every command to it sets 0 until it confirms 0, whatever later readings say. That may crack the load, and is logged once, as `KILN: too hot with a quiet heater, so it's being switched off`. Its power counts as before until it confirms.
+A heater is *quiet* once it hasn't answered and obeyed for over 5 s, counted from the start if it never has. If a good reading is above `max_celsius` while the heater is quiet, every command to it sets 0 until it confirms 0, whatever later readings say. That may crack the load, and is logged once, as `KILN: too hot with a quiet heater, so it's being switched off`. Its power counts as before until it confirms. A sensor that has been lost in that cooling begins no such switch-off.
 
 A cooling kiln can still warm, and **`max_celsius` doesn't otherwise limit that,** so leave room below it:
 - **With a sensor,** each step can add 5 degrees, and what the kiln gains in about four seconds: two until the starting reading, and two to see the rise and turn the heater down. That adds up over the steps. A toy kiln that's done at 150 while climbing 4 degrees a second peaks near 170. Failed polls lengthen those seconds, by up to `lost_after` at each end of a step, and a quiet heater keeps its power until the kiln is above `max_celsius`, or for good if it takes no commands.
@@ -93,7 +93,8 @@ The proofs are about the supervisor's decisions, each made from the readings, re
 - that the tasks run on time, report every poll, read the right clock and connect to the right addresses, and so how soon a heater is turned down or a loan repaid, and how hot a kiln gets meanwhile
 - the protocol, ramp rates, when the other ramps end, the thermostat, the log, what `status` shows and the exit codes
 - which requests are refused, and that each firing is checked in time for a quiet heater or a stall
-- that a restart cools the kilns on a full or hanging disk, or with saved firings that it can't use
+- that a restart cools the kilns on a disk that's full or hangs in a save
+- that saved firings which can't be used are noticed and kept, and the kilns then cooled
 - which heater is cut when they're found over the cap
 - that what's saved survives a crash and reads back, and that a shutdown does end
 
