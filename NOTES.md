@@ -1,7 +1,7 @@
 # Notes
 
 ## Open questions
-- **Should reading the saved firings have a time limit?** A read that fails gets the kilns cooled, but one that hangs holds up the start, and hot kilns stay on meanwhile. Giving up after some seconds would cool them, and would turn a slow disk into an exit with 2.
+- **Should a resumed firing give way to a heater that hasn't answered since the start?** That heater counts at its rating, which can leave the firing no share of the cap. But a steady kiln mustn't dip, and no kiln is cut for such a heater. So the firing keeps the power that it has, until another firing needs it (rule 4) or the heaters that have answered are over the cap (rule 1).
 
 ## Rules that must always hold
 1. The kilns together never draw more than the cap. A heater that hasn't confirmed turning down counts as still drawing.
@@ -9,15 +9,22 @@
 3. A kiln that loses its sensor is cooled by its schedule, a step at a time, and is never turned up blind.
 4. A firing that has started isn't starved of power by one that came later.
 5. No load is fired twice, and no firing that was accepted is forgotten, even after a crash.
-6. After a shutdown or a restart, every kiln that was hot is cooled by its schedule, unless rule 9 switches it off.
+6. After a shutdown or a restart, every kiln that was hot is cooled by its schedule, unless rule 9 switches it off or its firing is resumed.
 7. A cooling kiln with a working sensor isn't left on a step that has warmed it by more than 5 degrees.
 8. No cooling step ends early for any other reason, except the cap and rule 9, and never once the sensor has been lost.
 9. A kiln whose working sensor shows it above its maximum isn't left on because its heater is quiet. A sensor that was lost during this cooling doesn't count as working.
 10. Saved firings that can't be used are never overwritten, and never keep a hot kiln from being cooled.
+11. A firing is resumed only if it asked for that, was saved as running within `resume_within` of the start, and its kiln is measured in band.
+12. No restart credits a firing with time or a step that readings didn't vouch for.
 
 ## Other rules
 - Queueing a firing means that its kiln is loaded and shut. So a kiln has at most one firing, and takes no other until its heater is off.
-- An interrupted firing is never resumed.
+- Places are saved every 5 s, with every other save, and as soon as a firing is resumed. So a crash can cost a firing 5 s of its program, and 5 s of its `resume_within`.
+- A place that's exactly `resume_within` old is still good. A running firing with no saved place fails as if it hadn't asked, and a place that its program doesn't have counts as damage.
+- A resumed firing's time counts from the first reading that's asked for after it's resumed.
+- A resuming firing counts as running for `queue`, `cancel` and `handover`. If the cap is broken, it's cut like a firing that's out of touch.
+- A handover is called off by the first of its saves to fail, or after 10 s. Meanwhile firings go on and none starts, and it's still refused if a shutdown or a switch-off begins. Handovers that overlap share one outcome.
+- A signal that comes once a handover has been granted is too late to stop it.
 - The cap comes before gradual cooling. If heaters report more than the cap between them, as after a restart under a lower one, they're cut to it at once. Firings that can be steered give way first, and then the other kilns, last in the config first. A quiet heater comes after them all. No cooling kiln is cut if the schedules alone would meet the cap.
 - A heater that hasn't answered since the start counts at its full rating for as long as that lasts, and a shutdown waits for it.
 - A turn-down that goes unanswered is sent again for as long as the heater has answered in the last 5 s. After that a cooling heater is asked for its power first, since it may have been reset, unless it's being switched off.
@@ -36,9 +43,9 @@
 - A firing that's done is cooled by the schedule too. It's reported as done when its last step ends, while the kiln is still hot.
 - A waiting firing is passed over while its kiln's sensor or heater is down, or the kiln is on or above its `max_celsius`, and keeps its place. One that only lacks power is never overtaken.
 - A program is refused if it goes above its kiln's `max_celsius`, or reserves more than the kiln's rating or the cap. A waiting one fails at a restart if that has become so.
-- No firing starts while saving fails, but those that are running go on. If a start is itself the first save to fail, that firing is shown as running and keeps its reserve, but its heat and its program wait until saving works. A crash before a firing's end is saved has it reported as failed.
-- A restart has to open the state folder and read the firings before it drives a heater, but it waits at most 2 s for its first save.
+- No firing starts while saving fails, even if only a place failed to save, but those that are running go on. If a start is itself the first save to fail, that firing is shown as running and keeps its reserve, but its heat and its program wait until saving works. A crash before a firing's end is saved has it reported as failed, unless it's resumed.
+- A restart has to open the state folder and read the firings before it drives a heater, but it waits at most 10 s for that read and 2 s for its first save. Opening the folder has no time limit.
 - If the saved firings can't be read, the run's number comes from the clock. A heater whose first answer names a higher one is then sent the number after that, so it's cooled even if the clock was set back.
-- A firing that a restart reads and leaves unchanged counts as on the disk, so `status` doesn't mark it, even while saving fails.
+- A firing that a restart reads and leaves unchanged counts as on the disk, so `status` doesn't mark it, and it can be resumed and heated, even while saving fails.
 - Only each kiln's latest firing is saved. Earlier ones are in the log alone.
 - The log never holds up a kiln. Beyond 10,000 unread lines the oldest are dropped, and lines that can't be written are lost.
