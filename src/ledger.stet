@@ -3,6 +3,7 @@ import cores
 import error
 import io
 import json { Json }
+import tasks
 import ./firing { Firing }
 
 pub data Ledger {
@@ -13,11 +14,23 @@ pub data Ledger {
 
 pub Ledger is Json { is_saved = true }
 
+const read_timeout = 10s
+
 fn file_in(folder: Path) -> Path { "{folder}/firings.json" }
+
+// Hot kilns are waiting for this, so a disk that hangs counts as one that has failed.
+fn read_in_time(file: Path) -> List<u8> {
+  tasks.limit_waits(
+    read_timeout,
+    () => cores.without_blocking(() => io.read(file)),
+  ) catch cores.Interrupted(_) {
+    fail error.other("{file.display()} couldn't be read in {read_timeout}")
+  }
+}
 
 pub fn load(folder: Path) -> Ledger {
   file = file_in(folder)
-  text = io.read(file) catch io.Error { reason: :missing, .. } { return Ledger {} }
+  text = read_in_time(file) catch io.Error { reason: :missing, .. } { return Ledger {} }
   saved = json.decode_saved<Ledger>(text) catch e {
     fail error.other("{file.display()} is damaged: {e}")
   }

@@ -761,3 +761,33 @@ test "after a restart on a full disk, only a firing that it changed isn't saved"
     expect status().contains("firing 2 waiting\n") and status().count("(not saved)") == 1
   })
 }
+
+test "a read of the saved firings that hangs fails after 10 s, and the kiln is cooled"
+    with scenarios {
+  with_hot_kiln(() => {
+    write_file("state/firings.json", "\{}")
+    set_disk_fault(:stalled("state/firings.json"))
+    started = Clock.monotonic()
+    supervisor = start_on_hot_kiln(150.0)
+    wait(7900ms)
+    expect supervisor.stderr() == ""
+    wait(200ms)
+    expect supervisor.stderr() == "kilns: \"state/firings.json\" couldn't be read in 10s\n"
+    expect supervisor.wait_for_exit(1m) == 2
+    expect_whole_schedule(started + 10s)
+    set_disk_fault(:ok)
+    expect read_file("state/firings.json") == "\{}"
+  })
+}
+
+test "a read of the saved firings that takes 9 s is waited for" with scenarios {
+  with_hot_kiln(() => {
+    write_file("state/firings.json", "\{}")
+    set_disk_fault(:stalled("state/firings.json"))
+    supervisor = start_supervisor()
+    wait(7s)
+    set_disk_fault(:ok)
+    wait(5s)
+    expect supervisor.stderr() == "" and queue("north").exit_code == 0
+  })
+}
