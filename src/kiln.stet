@@ -13,7 +13,9 @@ import ./units { Reading, Watts, fresh_for, max_watts }
 const max_jump = 50_000
 
 pub type Mode = heating(Run) | cooling(Cooling)
-pub data Run { reserve: Watts, started: MonotonicTime, progress: Progress, thermostat: Thermostat }
+
+// Of two running firings, the one that started first has the lower `rank`.
+pub data Run { reserve: Watts, rank: Int, progress: Progress, thermostat: Thermostat }
 
 pub type Kiln {
   pub readonly config: KilnConfig,
@@ -184,11 +186,9 @@ pub fn Kiln.reserve(self) -> Watts {
   if @mode is :heating(run) { run.reserve } else { 0 }
 }
 
-// Whether both are firing, and this one came first. Those that started together go by the queue.
+// Whether both are firing, and this one came first.
 pub fn Kiln.is_ahead_of(self, other: Kiln) -> Bool {
-  @mode is :heating(mine)
-    and other.mode is :heating(theirs)
-    and (mine.started, @firing?.id else 0) < (theirs.started, other.firing?.id else 0)
+  @mode is :heating(mine) and other.mode is :heating(theirs) and mine.rank < theirs.rank
 }
 
 // Whether it would follow a change to its allowance at once.
@@ -263,10 +263,10 @@ pub fn Kiln.mark_saved(edit self, on_disk: Firing?) {
   @is_saved = @firing == on_disk
 }
 
-pub fn Kiln.start(edit self, now: MonotonicTime, edit log: Journal) {
+pub fn Kiln.start(edit self, rank: Int, now: MonotonicTime, edit log: Journal) {
   require @is_ready(now)
 
-  claim @mode is :heating(run) and run.started == now and run.progress.finished_steps == 0
+  claim @mode is :heating(run) and run.rank == rank and run.progress.finished_steps == 0
 
   var firing = @firing else panic("a ready kiln has a firing")
   first = @latest else panic("a ready kiln has a reading")
@@ -274,7 +274,7 @@ pub fn Kiln.start(edit self, now: MonotonicTime, edit log: Journal) {
   log.add(@config.name, firing.summary())
   @mode = :heating(Run {
     reserve: firing.program.reserve_watts,
-    started: now,
+    rank,
     progress: Progress.new(firing.program.steps, first),
     thermostat: Thermostat.new(@config.rated_watts, @config.tuning),
   })

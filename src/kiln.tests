@@ -37,7 +37,7 @@ fn soaking(top: Int = 1000) -> Bench {
   bench.run(1, top)
   bench.kiln.load(Firing { id: 1, program: ramp_and_soak(20_000, top, 10m) }, edit bench.log)
   bench.kiln.mark_saved(copy bench.kiln.firing)
-  bench.kiln.start(at(1), edit bench.log)
+  bench.kiln.start(0, at(1), edit bench.log)
   bench.kiln.mark_saved(copy bench.kiln.firing)
   bench.run(1, top)
   bench
@@ -111,7 +111,7 @@ test "a reading above the rating fails a firing, even if it's the last of its pr
   program = Program { reserve_watts: 1000, steps: [:ramp(Ramp { to: 172, per_hour: 3600 })] }
   bench.kiln.load(Firing { id: 1, program }, edit bench.log)
   bench.kiln.mark_saved(copy bench.kiln.firing)
-  bench.kiln.start(at(1), edit bench.log)
+  bench.kiln.start(0, at(1), edit bench.log)
   bench.kiln.mark_saved(copy bench.kiln.firing)
   (last, outcome) = each((180, Status.done), (181, Status.failed(:too_hot)))
   for degrees in [173, 177, last] { bench.run(1, degrees) }
@@ -205,7 +205,7 @@ fn Bench.fire(edit self, watts: Watts) {
   @run(1, 150)
   @kiln.load(Firing { id: 1, program: ramp_and_soak(watts, 150, 10s) }, edit @log)
   @kiln.mark_saved(copy @kiln.firing)
-  @kiln.start(at(@second), edit @log)
+  @kiln.start(0, at(@second), edit @log)
   @kiln.mark_saved(copy @kiln.firing)
   @kiln.allowance = watts
   @run(1, 150)

@@ -15,6 +15,9 @@ pub fn Supervisor.tick(edit self, now: MonotonicTime) {
 
   claim none_overtakes(old @kilns, @kilns, now)
 
+  // A firing ranks behind all that were running, and those that start together go by the queue.
+  claim newcomers_rank_last(old @kilns, @kilns)
+
   // A firing starts only if its reserve fits beside the others, and beside all the power that
   // can't be taken back.
   claim every i, kiln in old @kilns {
@@ -104,15 +107,20 @@ fn Supervisor.start_firings(edit self, now: MonotonicTime) {
   }
 
   claim none_overtakes(old @kilns, @kilns, now)
+  claim newcomers_rank_last(old @kilns, @kilns)
   claim identical(@kilns, old @kilns) or committed(self, now) <= @supply.cap
   claim none_waits_needlessly(self, now)
 
   ready = @ready_in_order(now)
   reserves = ready.map(index => @firing_at(index).program.reserve_watts)
   starting = sharing.count_that_start(@uncommitted(now), reserves)
+  first_rank = @next_rank()
   prove every k, index in ready { reserves[k] == reserve_asked(@kilns[index]) }
   for at in 0..starting {
-    invariant every k in 0..at { @kilns[ready[k]].mode is :heating(_) }
+    invariant every k in 0..at {
+      @kilns[ready[k]].mode is :heating(run) and run.rank == first_rank + k
+    }
+
     invariant every k in at..ready.size { identical(@kilns[ready[k]], (old @kilns)[ready[k]]) }
     invariant every i, kiln in old @kilns {
       identical(@kilns[i], kiln)
@@ -124,10 +132,23 @@ fn Supervisor.start_firings(edit self, now: MonotonicTime) {
     spec before = self
     prove committed(before, now) + reserves[at] <= @supply.cap
     proof reserves_are_committed(before, now)
-    @kilns[ready[at]].start(now, edit @log)
+    @kilns[ready[at]].start(first_rank + at, now, edit @log)
     prove @kilns[ready[at]].reserve() == reserves[at] and before.kilns[ready[at]].reserve() == 0
     proof start_commits(before, self, ready[at], now)
   }
+}
+
+fn Supervisor.next_rank(self) -> Int {
+  claim every kiln in @kilns {
+    if kiln.mode is :heating(run) { run.rank < result }
+  }
+
+  var next = 0
+  for kiln in @kilns {
+    if kiln.mode is :heating(run) { next = max(next, run.rank + 1) }
+  }
+
+  next
 }
 
 fn Supervisor.uncommitted(self, now: MonotonicTime) -> Int {
@@ -219,8 +240,7 @@ fn Supervisor.firings_in_order(self) -> List<Size> {
     if kiln.mode is :heating(_) { result.has(index) }
   }
 
-  @indexes_where(kiln => kiln.mode is :heating(_))
-    .sorted_by(index => (@run_at(index).started, @firing_at(index).id))
+  @indexes_where(kiln => kiln.mode is :heating(_)).sorted_by(index => @run_at(index).rank)
 }
 
 // What a kiln that can't be steered goes on drawing, unless it's cut. A heater that has never

@@ -75,6 +75,18 @@ spec fn none_overtakes(before: [Kiln], after: [Kiln], now: MonotonicTime) -> Boo
   }
 }
 
+spec fn newcomers_rank_last(before: [Kiln], after: [Kiln]) -> Bool {
+  before.size == after.size and every i, kiln in after {
+    every j, newcomer in after {
+      if has_started(before[j], newcomer)
+          and kiln.mode is :heating(_)
+          and (not has_started(before[i], kiln) or id_of(before[i]) < id_of(before[j])) {
+        is_older(kiln, newcomer)
+      }
+    }
+  }
+}
+
 // A kiln that's still ready lacks the power for its reserve, or is behind one that does.
 spec fn none_waits_needlessly(plant: Supervisor, now: MonotonicTime) -> Bool {
   every kiln in plant.kilns {

@@ -271,13 +271,9 @@ spec fn unused(plant: Supervisor, index: Int) -> Int {
   max(run.reserve - (plant.supply.heaters.get(index)?.counted else 0), 0)
 }
 
-// Whether `first`'s firing started before `second`'s, or with it and was queued before it.
+// Whether `first`'s firing started before `second`'s.
 spec fn is_older(first: Kiln, second: Kiln) -> Bool {
-  first.mode is :heating(a)
-    and second.mode is :heating(b)
-    and first.firing is some(x)
-    and second.firing is some(y)
-    and (a.started < b.started or (a.started == b.started and x.id < y.id))
+  first.mode is :heating(a) and second.mode is :heating(b) and a.rank < b.rank
 }
 
 spec fn unused_by_older(plant: Supervisor, index: Int) -> Int {
