@@ -14,8 +14,9 @@ import ./plant { Plant }
 import ./supervisor { Supervisor }
 
 const poll_interval = 1s
-const first_wait = 2s  // for the disk, before the heaters are driven without it
-const last_wait = 5s   // for the disk and the log, once the kilns are safe
+const place_interval = 5s  // between saves, while a firing's place is moving
+const first_wait = 2s      // for the disk, before the heaters are driven without it
+const last_wait = 5s       // for the disk and the log, once the kilns are safe
 
 // What this run's heater commands carry. It's a guess if the last run's couldn't be read.
 data RunNumber { value: Int, is_guess: Bool = false }
@@ -230,20 +231,30 @@ fn save(folder: Path) {
     last Ledger.save(saved, _) returned _ and identical(saved, marked)
   }
 
-  snapshot = Plant.ledger()
+  snapshot = Plant.ledger(Clock.monotonic(), Clock.now())
   snapshot.save(folder)
   Plant.mark_saved(snapshot)
+}
+
+// Returns once there's something to save, or false if the task is canceled.
+fn wait_for_change() -> Bool {
+  loop {
+    if journal.changed.wait_until(place_interval, () => not Plant.is_saved()) { return true }
+    if tasks.is_canceled() { return false }
+    if Plant.count_moving_places() > 0 { return true }
+  }
 }
 
 // A save has no time limit, since one that was given up on could land after the next.
 fn keep_saved(folder: Path) {
   var was_failing = false
-  while journal.changed.wait_until(forever, () => not Plant.is_saved()) {
+  while was_failing or wait_for_change() {
     {
       save(folder)
       if replace(edit was_failing, false) { Plant.note("supervisor", "saving works again") }
     } catch e {
       if tasks.is_canceled() { return }
+      Plant.mark_save_failed()
       if not replace(edit was_failing, true) {
         Plant.note("supervisor", "can't save, so no firing will start: {e}")
       }

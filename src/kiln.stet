@@ -4,6 +4,7 @@ import ./config { Config, KilnConfig }
 import ./cooling { Cooling, Hold, is_new_hold, is_next_step }
 import ./firing { Firing, Status }
 import ./journal { Journal }
+import ./place { Place }
 import ./progress { Progress }
 import ./supply { Wish }
 import ./thermostat { Thermostat }
@@ -220,6 +221,17 @@ pub fn Kiln.is_ready(self, now: MonotonicTime) -> Bool {
     and @sensor_is_fresh(now)
     and @heater_is_fresh(now)
     and not @is_too_hot(@latest)
+}
+
+// Whether it's running a firing whose place has to be saved.
+pub fn Kiln.has_moving_place(self) -> Bool {
+  @mode is :heating(_) and @firing?.program.resume_within is not none
+}
+
+// The place to save, if it's running a firing that can be resumed.
+pub fn Kiln.place(self, now: MonotonicTime, date: Moment) -> Place? {
+  :heating(run) = @mode else return none
+  if @has_moving_place() { run.progress.place(run.rank, now, date) } else { none }
 }
 
 pub fn Kiln.load(edit self, take firing: Firing, edit log: Journal) {

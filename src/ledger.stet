@@ -5,11 +5,13 @@ import io
 import json { Json }
 import tasks
 import ./firing { Firing }
+import ./place { Place }
 
 pub data Ledger {
   run: Int = 0,  // the number that this run's heater commands carry
   next_id: Int = 1,
   firings: Map<Text, Firing> = Map(),  // each kiln's latest, by its name
+  places: Map<Text, Place> = Map(),    // of those that are running and have a `resume_within`
 }
 
 pub Ledger is Json { is_saved = true }
@@ -37,6 +39,12 @@ pub fn load(folder: Path) -> Ledger {
 
   if saved.run == Int.max_value() {
     fail error.other("{file.display()} is damaged: no run can follow its last")
+  }
+
+  for name, place in saved.places {
+    if not (saved.firings.get(name) is some(firing) and place.is_in(firing.program.steps)) {
+      fail error.other("{file.display()} is damaged: {name}'s place isn't in its program")
+    }
   }
 
   saved

@@ -5,6 +5,8 @@ import server/scenarios {
   read_file_bytes, run_command, set_disk_fault, start_command, wait, write_file,
 }
 import ./floor { Floor, Ovens }
+import ./ledger { Ledger }
+import ./place { Place }
 
 const demo_config: [u8] = embed "../demo/factory.json"
 const demo_program: [u8] = embed "../demo/tiles.json"
@@ -789,5 +791,132 @@ test "a read of the saved firings that takes 9 s is waited for" with scenarios {
     set_disk_fault(:ok)
     wait(5s)
     expect supervisor.stderr() == "" and queue("north").exit_code == 0
+  })
+}
+
+const resumable = """
+  \{"reserve_watts": 30000, "resume_within": "30s", "steps": [
+    \{"type": "ramp", "to": 100, "per_hour": 14400},
+    \{"type": "soak", "at": 100, "band": 5, "hold": "60s"}]}
+  """
+
+fn unresumable() -> Text { resumable.replace(`"resume_within": "30s",`, "") }
+
+test "resume_within is optional, and has to be a time above zero" with scenarios {
+  (tiles, exit_code, message) = each(
+    (copy resumable, 3, "supervisor"),
+    (unresumable(), 3, "supervisor"),
+    (resumable.replace("30s", "0s"), 2, "resume_within"),
+    (resumable.replace(`"30s"`, "30"), 2, "resume_within"),
+    (resumable.replace("30s", "soon"), 2, "resume_within"),
+  )
+  with_tool(() => {
+    write_file("tiles.json", tiles)
+    result = queue("north")
+    expect result.exit_code == exit_code and result.stdout == "" and result.stderr.contains(message)
+  })
+}
+
+// Writes a config of these ovens, in this order, each like `hot_config`'s.
+fn configure(ovens: [Int], cap: Int = 70_000, stall_after: Str = "30m") {
+  entry = hot_config.cut('[').1 else panic("it has a list of kilns")
+  entries = ovens.map(index => {
+    entry.trim_suffix("]}")
+      .replace("north", ["north", "south", "east"][index])
+      .replace("7002", "{7002 + 2 * index}")
+      .replace("7001", "{7001 + 2 * index}")
+  })
+
+  limits = "\"cap_watts\": {cap}, \"stall_after\": \"{stall_after}\""
+  write_file("factory.json", "\{{limits}, \"kilns\": [{entries.join(",")}]}")
+}
+
+// Three kilns that show 100 degrees, so a firing goes straight to its soak.
+fn with_resumable(scene: fn()) {
+  with_tool(() => {
+    configure([0, 1, 2])
+    write_file("tiles.json", resumable)
+    for index in 0..3 { Floor.show(index, 100.0) }
+    scene()
+  })
+}
+
+fn saved_place() -> Place {
+  text = read_file("state/firings.json") else panic("the firings were saved")
+  saved = json.decode_saved<Ledger>(text) catch e { panic("{e}") }
+  saved.places.get("north") else panic("north has a place")
+}
+
+// How long `status` says that north has been in its step.
+fn time_in_band() -> Duration {
+  seconds = status().lines()[0].cut_text("s in band").0.cut_last(' ').1?.to_int()
+  1s * (seconds else panic("north is firing"))
+}
+
+test "a place is saved at least every 10 s, and is never ahead of its firing" with scenarios {
+  with_resumable(() => {
+    _ = start_supervisor()
+    _ = queue("north")
+    wait(3s)
+    for _ in 0..50 {
+      wait(1s)
+      place = saved_place()
+      expect place.date.is_within_last(10s, Clock.now())
+      expect time_in_band() - 10s <= place.time_in_step < time_in_band() + 1s
+    }
+  })
+}
+
+test "a place that can't be saved doesn't hold up its firing, or mark it" with scenarios {
+  fault: DiskFault = each(:full, :stalled("state"))
+  with_resumable(() => {
+    _ = start_supervisor()
+    _ = queue("north")
+    wait(3s)
+    set_disk_fault(fault)
+    wait(20s)
+    show_for(10s, 96.0)
+    expect status().contains("; firing 1 running\n") and Floor.oven(0).watts > 8000
+    expect becomes(36s, "firing 1 done")
+  })
+}
+
+test "no firing starts once a place has failed to save, until saving works" with scenarios {
+  with_resumable(() => {
+    Floor.set_sensor(1, :deaf)
+    _ = start_supervisor()
+    for kiln in ["north", "south"] { _ = queue(kiln) }
+    wait(3s)
+    set_disk_fault(:full)
+    wait(10s)
+    Floor.set_sensor(1, :ok)
+    wait(10s)
+    expect status().contains("firing 2 waiting\n")
+    set_disk_fault(:ok)
+    expect becomes(6s, "firing 2 running\n")
+  })
+}
+
+test "a place that its program doesn't have counts as damage" with scenarios {
+  (right, wrong) = each(
+    (`"finished_steps":1`, `"finished_steps":2`),
+    (`"time_in_step":`, `"time_in_step":6`),
+    (`"time_in_step":`, `"time_in_step":-`),
+    (`"time_stalled":`, `"time_stalled":-1`),
+    (`"start_temperature":`, `"start_temperature":1`),
+    (`"rank":0`, `"rank":9223372036854775807`),
+    (`"places":{"north"`, `"places":{"south"`),
+  )
+  with_resumable(() => {
+    _ = start_supervisor()
+    _ = queue("north")
+    wait(20s)
+    kill()
+    spoiled = (read_file("state/firings.json") else panic("it was saved")).replace(right, wrong)
+    write_file("state/firings.json", spoiled)
+    supervisor = start_on_hot_kiln(100.0)
+    expect supervisor.stderr().contains("place isn't in its program")
+    expect supervisor.wait_for_exit(1m) == 2 and Floor.oven(0).history == [5000, 0]
+    expect read_file("state/firings.json") == spoiled
   })
 }

@@ -12,8 +12,10 @@ pub shared port Plant = Supervisor {
   shut_down,
   still_on,
   is_saved,
+  count_moving_places,
   ledger,
   mark_saved,
+  mark_save_failed,
   note,
   has_news,
   take_news,

@@ -3,8 +3,8 @@ import json { Json }
 import ./units { Band, Celsius, Period, Watts }
 
 // `reserve_watts` is the power that's set aside for the whole firing. It should be enough to hold
-// the hottest soak.
-pub data Program { reserve_watts: Watts, steps: Steps }
+// the hottest soak. A restart fails the firing, unless its place is at most `resume_within` old.
+pub data Program { reserve_watts: Watts, steps: Steps, resume_within: Period? = none }
   where reserve_watts > 0, "reserve_watts must be above 0"
 
 // A soak anywhere else would jump to its temperature, at no set rate.

@@ -2,6 +2,7 @@
 // That times a soak by measured temperature, and makes a ramp wait for a kiln that lags, which
 // would otherwise catch up faster than the operator's rate. A peak has no later step to bring the
 // kiln up to it, so it also waits for the kiln itself to arrive.
+import ./place { Place }
 import ./program { Ramp, Soak, Step, Steps }
 import ./units { Millidegrees, Reading, fresh_for }
 
@@ -83,6 +84,18 @@ pub fn Progress.new(take steps: Steps, first: Reading) -> Progress {
     last_advanced: first.at,
     start_temperature: first.temperature,
     first_temperature: proof_only(first.temperature),
+  }
+}
+
+// `date` is the clock's time at `now`.
+pub fn Progress.place(self, rank: Int, now: MonotonicTime, date: Moment) -> Place {
+  Place {
+    date,
+    rank,
+    finished_steps: @finished_steps,
+    start_temperature: @start_temperature,
+    time_in_step: @time_in_step,
+    time_stalled: now - @last_advanced,
   }
 }
 

@@ -6,6 +6,8 @@ import ./units { Celsius, Period, Watts }
 
 pub fn at(second: Int) -> MonotonicTime { MonotonicTime.distant_past() + 1s * second }
 
+pub fn date(second: Int) -> Moment { Moment.epoch() + 1s * second }
+
 // Kilns of 40 kW, which cool by 8 kW every five minutes.
 pub fn factory(cap: Watts, kiln_count: Int) -> Config {
   Config {

@@ -24,8 +24,9 @@ pub fn Supervisor.tick(edit self, now: MonotonicTime) {
     if has_started(kiln, @kilns[i]) { committed(self, now) <= @supply.cap }
   }
 
-  // And it does start then, unless the supervisor is stopping or has a change to save.
+  // And it does start then, unless the supervisor is stopping, can't save or has a change to save.
   claim if not @is_stopping
+      and @can_save
       and every i, kiln in @kilns { kiln.is_saved or has_started((old @kilns)[i], kiln) } {
     none_waits_needlessly(self, now)
   }
@@ -51,9 +52,10 @@ pub fn Supervisor.tick(edit self, now: MonotonicTime) {
   @watch_kilns(now)
 
   // While saving fails, a firing that started would get no heat, and stall.
-  if not @is_stopping and @is_saved() { @start_firings(now) }
+  if not @is_stopping and @can_save and @is_saved() { @start_firings(now) }
   spec started = self
   prove if not @is_stopping
+      and @can_save
       and every i, kiln in @kilns { kiln.is_saved or has_started((old @kilns)[i], kiln) } {
     none_waits_needlessly(self, now)
   }
@@ -71,7 +73,7 @@ pub fn Supervisor.tick(edit self, now: MonotonicTime) {
 }
 
 fn Supervisor.watch_kilns(edit self, now: MonotonicTime) {
-  claim @is_stopping == old @is_stopping
+  claim @is_stopping == old @is_stopping and @can_save == old @can_save
   claim every i, kiln in old @kilns {
     (if kiln.is_off() or @kilns[i].is_off() { is_same_but_for_switch_off(kiln, @kilns[i]) })
       and kiln.is_ready(now) == @kilns[i].is_ready(now)

@@ -9,6 +9,7 @@ import ./firing { Firing }
 import ./journal { Journal }
 import ./kiln { Kiln, follows, is_lost, is_same_but_for_limits, is_same_but_for_switch_off }
 import ./ledger { Ledger }
+import ./place { Place }
 import ./program { Misfit, Program }
 import ./report
 import ./sharing { Need }
@@ -23,6 +24,7 @@ pub type Supervisor {
   run: Int,
   next_id: Int,
   is_stopping: Bool = false,
+  can_save: Bool = true,  // the latest save, if any, worked
 }
   // Each kiln's heater is in the account, and a kiln is off only if its heater has confirmed that.
   claim @supply.heaters.size == @kilns.size and every i, kiln in @kilns {
@@ -151,13 +153,17 @@ pub fn Supervisor.is_saved(self) -> Bool {
   @kilns.all(kiln => kiln.is_saved)
 }
 
-pub fn Supervisor.ledger(self) -> Ledger {
-  var firings = Map<Text, Firing>()
+pub fn Supervisor.count_moving_places(self) -> Int { @kilns.count(kiln => kiln.has_moving_place()) }
+
+// `date` is the clock's time at `now`.
+pub fn Supervisor.ledger(self, now: MonotonicTime, date: Moment) -> Ledger {
+  var firings = Map<Text, Firing>(), places = Map<Text, Place>()
   for kiln in @kilns {
     if kiln.firing is some(firing) { firings[kiln.config.name] = firing }
+    if kiln.place(now, date) is some(place) { places[kiln.config.name] = place }
   }
 
-  Ledger { run: @run, next_id: @next_id, firings }
+  Ledger { run: @run, next_id: @next_id, firings, places }
 }
 
 pub fn Supervisor.mark_saved(edit self, on_disk: Ledger) {
@@ -166,8 +172,11 @@ pub fn Supervisor.mark_saved(edit self, on_disk: Ledger) {
   }
 
   for edit kiln in @kilns { kiln.mark_saved(on_disk.firings.get(kiln.config.name)) }
+  @can_save = true
   journal.changed.wake_all()
 }
+
+pub fn Supervisor.mark_save_failed(edit self) { @can_save = false }
 
 pub type Refusal = no_such_kiln | has_firing | not_off | has_no_firing | stopping | misfit(Misfit)
 

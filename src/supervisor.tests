@@ -1,7 +1,7 @@
 // These tests play the kilns and the clock, a second at a time, with no sockets. The rules are
 // checked against the played kilns, and not against the supervisor's own accounts.
 import ./firing { Cause, Status }
-import ./samples { at, factory, ramp_and_soak }
+import ./samples { at, date, factory, ramp_and_soak }
 import ./units { Millidegrees }
 
 // A `patchy` heater hears and answers just one command in every few.
@@ -57,7 +57,7 @@ fn Works.total(self) -> Int { @ovens.sum(oven => oven.watts) }
 
 fn Works.save(edit self) {
   if @supervisor.is_saved() or not @can_save { return }
-  @disk = @supervisor.ledger()
+  @disk = @supervisor.ledger(at(@second), date(@second))
   @supervisor.mark_saved(@disk)
 }
 
