@@ -51,7 +51,13 @@ pub fn run(
   }
 
   run_number = RunNumber { value: saved.next_run(Clock.now()) }
-  restored = Supervisor.new(factory, saved, run_number.value, Clock.monotonic()) catch e {
+  restored = Supervisor.new(
+    factory,
+    saved,
+    run_number.value,
+    Clock.monotonic(),
+    Clock.now(),
+  ) catch e {
     complain("{e}")
     return only_cool(factory, wiring, run_number, signals)
   }
@@ -85,7 +91,8 @@ fn only_cool(
   claim never uses files
   claim never uses Plant.queue
 
-  with Plant = Supervisor.new(factory, Ledger {}, run_number.value, Clock.monotonic()) {
+  with Plant =
+      Supervisor.new(factory, Ledger {}, run_number.value, Clock.monotonic(), Clock.now()) {
     begin_shutdown()
     is_off = tasks.cancel_when(
       // A first signal only asks for what's being done already.
@@ -236,10 +243,15 @@ fn save(folder: Path) {
   Plant.mark_saved(snapshot)
 }
 
-// Returns once there's something to save, or false if the task is canceled.
-fn wait_for_change() -> Bool {
+// Returns once there's something to save, or false if the task is canceled. The last save had
+// `saved_places` that were moving. Any more have just been resumed, and have old dates on the disk.
+fn wait_for_change(saved_places: Int) -> Bool {
   loop {
-    if journal.changed.wait_until(place_interval, () => not Plant.is_saved()) { return true }
+    is_urgent = journal.changed.wait_until(place_interval, () => {
+      not Plant.is_saved() or Plant.count_moving_places() > saved_places
+    })
+
+    if is_urgent { return true }
     if tasks.is_canceled() { return false }
     if Plant.count_moving_places() > 0 { return true }
   }
@@ -247,8 +259,9 @@ fn wait_for_change() -> Bool {
 
 // A save has no time limit, since one that was given up on could land after the next.
 fn keep_saved(folder: Path) {
-  var was_failing = false
-  while was_failing or wait_for_change() {
+  var was_failing = false, saved_places = 0
+  while was_failing or wait_for_change(saved_places) {
+    saved_places = Plant.count_moving_places()
     {
       save(folder)
       if replace(edit was_failing, false) { Plant.note("supervisor", "saving works again") }

@@ -15,6 +15,8 @@ pub table Cause | message: Str {
   shut_down     | "the supervisor was shut down"
   interrupted   | "the supervisor stopped unexpectedly"
   outdated      | "it doesn't fit the new config"
+  expired       | "it was interrupted for too long"
+  drifted       | "the kiln was out of band after a restart"
 }
 
 pub fn Firing.summary(self) -> Text {

@@ -26,7 +26,7 @@ pub data Oven {
 
 pub type Ovens { ovens: List<Oven> = List.filled(3, Oven {}), updated: MonotonicTime? = none }
 
-pub shared port Floor = Ovens { oven, set_sensor, set_heater, set_watts, show, answer }
+pub shared port Floor = Ovens { oven, set_sensor, set_heater, set_watts, leave_at, show, answer }
 
 pub fn Ovens.new() -> Ovens { Ovens {} }
 
@@ -37,6 +37,11 @@ pub fn Ovens.set_sensor(edit self, index: Int, fault: Fault) { @ovens[index].sen
 pub fn Ovens.set_heater(edit self, index: Int, fault: Fault) { @ovens[index].heater = fault }
 
 pub fn Ovens.set_watts(edit self, index: Int, watts: Int) { @ovens[index].watts = watts }
+
+// Sets a heater's power, and forgets what it has been sent.
+pub fn Ovens.leave_at(edit self, index: Int, watts: Int) {
+  @ovens[index] = Oven { ..@ovens[index], watts, history: [], changed_at: [], settings: [] }
+}
 
 pub fn Ovens.show(edit self, index: Int, degrees: F64) { @ovens[index].shown = degrees }
 

@@ -1,11 +1,12 @@
 // One kiln, which is either following a program or somewhere on its cooling schedule. Every firing
-// ends in cooling, however it ends, and every kiln begins there.
+// ends in cooling, however it ends, and every kiln begins there unless it has a firing to resume.
 import ./config { Config, KilnConfig }
 import ./cooling { Cooling, Hold, is_new_hold, is_next_step }
 import ./firing { Firing, Status }
 import ./journal { Journal }
 import ./place { Place }
-import ./progress { Progress }
+import ./program { Program }
+import ./progress { Progress, is_at }
 import ./supply { Wish }
 import ./thermostat { Thermostat }
 import ./units { Reading, Watts, fresh_for, max_watts }
@@ -16,7 +17,27 @@ const max_jump = 50_000
 pub type Mode = heating(Run) | cooling(Cooling)
 
 // Of two running firings, the one that started first has the lower `rank`.
-pub data Run { reserve: Watts, rank: Int, progress: Progress, thermostat: Thermostat }
+pub data Run {
+  reserve: Watts,
+  rank: Int,
+  progress: Progress,
+  thermostat: Thermostat,
+  phase: Phase = :unbroken,
+}
+
+pub type Phase =
+  | unbroken         // no restart has interrupted it
+  | resuming(Place)  // it stays at its saved place until its equipment has answered
+  | resumed(at: MonotonicTime)
+
+// Whether a poll counts toward the program. One that was asked for while it was resuming doesn't.
+fn Phase.counts(self, poll: Reading?) -> Bool {
+  match self {
+    :unbroken => true
+    :resuming(_) => false
+    :resumed(at) => not (poll is some(reading) and reading.at < at)
+  }
+}
 
 pub type Kiln {
   pub readonly config: KilnConfig,
@@ -49,7 +70,38 @@ pub type Kiln {
   // Only a poll of its sensor gives a kiln a reading, or moves its program on.
   claim every method except [sense] {
     @latest == old @latest
-      and if old @mode is :heating(_) and @mode is :heating(_) { identical(@mode, old @mode) }
+      and if old @mode is :heating(run) and run.phase is not :resuming(_) and @mode is :heating(_) {
+        identical(@mode, old @mode)
+      }
+  }
+
+  // A resuming firing is at its saved place, and doesn't outlast a good reading that's out of band.
+  claim if @mode is :heating(run) and run.phase is :resuming(place) {
+    is_at(run.progress, place)
+      and not run.progress.is_done()
+      and run.rank == place.rank
+      and if @latest is some(reading) { run.progress.is_in_band(reading) }
+  }
+
+  // It keeps that place and its date until it fails, or runs again from just there, with its heater
+  // heard and its kiln in band. No firing's rank changes.
+  claim every method {
+    if old @mode is :heating(before) and @mode is :heating(after) {
+      after.rank == before.rank
+        and if after.phase != before.phase {
+          before.phase is :resuming(place)
+            and after.phase is :resumed(at)
+            and is_at(after.progress, place)
+            and after.progress.last_advanced == at - place.time_stalled
+            and (@heater_obeyed is some(heard) and at - heard <= 5s)
+            and @latest is some(reading)
+            and at - reading.at <= 5s
+            and before.progress.is_in_band(reading)
+        }
+    }
+  }
+  claim every method {
+    if old @mode is :heating(run) and run.phase is :resuming(_) { @firing?.status != :done }
   }
 
   // Every change to a firing waits to be saved.
@@ -65,10 +117,10 @@ pub type Kiln {
   claim if @mode is :heating(run) {
     @firing?.program.steps == run.progress.steps and @firing?.program.reserve_watts == run.reserve
   }
-  claim if @mode is :heating(_) { @latest is not none }
+  claim if @mode is :heating(run) { @latest is not none or run.phase is :resuming(_) }
 
   // No firing goes on, or is done, on a reading above the kiln's maximum.
-  claim if @mode is :heating(_) { is_within(@latest, @config.max_celsius) }
+  claim if @mode is :heating(_) and @latest is not none { is_within(@latest, @config.max_celsius) }
   claim every method {
     if old @mode is :heating(_) and @firing?.status == :done {
       is_within(@latest, @config.max_celsius)
@@ -97,6 +149,14 @@ pub type Kiln {
 
 spec fn is_within(latest: Reading?, max_celsius: Int) -> Bool {
   latest is some(reading) and reading.temperature <= max_celsius * 1000
+}
+
+// Whether a saved firing asked to be resumed, and has a place that's recent enough as of `date`.
+pub spec fn is_in_time(saved: Firing, place: Place?, date: Moment) -> Bool {
+  saved.status is :running
+    and saved.program.resume_within is some(limit)
+    and place is some(found)
+    and 0s <= date - found.date <= limit.length
 }
 
 // Whether a kiln's firing may go from `before` to `after`. Only a finished one can be replaced.
@@ -180,6 +240,20 @@ pub fn Kiln.is_off(self) -> Bool { @mode is :cooling(:off) }
 
 pub fn Kiln.is_waiting(self) -> Bool { @firing?.status == :waiting }
 
+pub fn Kiln.is_resuming(self) -> Bool { @mode is :heating(run) and run.phase is :resuming(_) }
+
+// Whether the disk has its firing as it is here, from this run or an earlier one.
+pub fn Kiln.is_on_disk(self) -> Bool {
+  claim result == (@firing == @on_disk)
+
+  @is_saved or @firing == @on_disk
+}
+
+pub fn Kiln.firing_summary(self) -> Text? {
+  firing = try @firing
+  if @is_resuming() { "firing {firing.id} resuming" } else { firing.summary() }
+}
+
 pub fn Kiln.has_unfinished_firing(self) -> Bool { @firing?.status is some(:waiting | :running) }
 
 // The power that's set aside for it.
@@ -196,10 +270,11 @@ pub fn Kiln.is_ahead_of(self, other: Kiln) -> Bool {
 pub fn Kiln.can_be_steered(self, now: MonotonicTime) -> Bool {
   claim result
     == (@firing?.status == :running
+      and not @is_resuming()
       and (@heater_obeyed is some(heard) and now - heard <= 5s)
       and (@latest is some(reading) and now - reading.at <= 5s))
 
-  @mode is :heating(_) and @sensor_is_fresh(now) and @heater_is_fresh(now)
+  @mode is :heating(_) and not @is_resuming() and @sensor_is_fresh(now) and @heater_is_fresh(now)
 }
 
 // Whether it could start its firing now, if there were power for it.
@@ -225,12 +300,21 @@ pub fn Kiln.is_ready(self, now: MonotonicTime) -> Bool {
 
 // Whether it's running a firing whose place has to be saved.
 pub fn Kiln.has_moving_place(self) -> Bool {
-  @mode is :heating(_) and @firing?.program.resume_within is not none
+  @mode is :heating(_) and not @is_resuming() and @firing?.program.resume_within is not none
 }
 
 // The place to save, if it's running a firing that can be resumed.
 pub fn Kiln.place(self, now: MonotonicTime, date: Moment) -> Place? {
+  // It's just where the firing is, and is dated afresh only once the firing is running again.
+  claim if result is some(place) {
+    @mode is :heating(run)
+      and is_at(run.progress, place)
+      and place.rank == run.rank
+      and if run.phase is :resuming(found) { place == found } else { place.date == date }
+  }
+
   :heating(run) = @mode else return none
+  if run.phase is :resuming(found) { return found }
   if @has_moving_place() { run.progress.place(run.rank, now, date) } else { none }
 }
 
@@ -242,29 +326,70 @@ pub fn Kiln.load(edit self, take firing: Firing, edit log: Journal) {
   @is_saved = false
 }
 
-// Takes up what an earlier run saved. A firing that had started isn't resumed, since nobody knows
-// what the kiln has done since.
-pub fn Kiln.restore(edit self, saved: Firing, cap: Watts, edit log: Journal) {
-  require @firing is none
+// Whether nothing has happened to it since the start.
+pub fn Kiln.is_new(self) -> Bool {
+  @firing is none and @latest is none and not @is_switching_off and not @is_cooling_blind
+}
 
-  claim @firing?.id == saved.id and @firing?.program == saved.program and @mode is :cooling(_)
-  claim @is_waiting()
-    == (saved.status is :waiting
-      and saved.program.misfit(@config.max_celsius, @config.rated_watts, cap) is none)
+// Takes up what an earlier run saved. `date` is the clock's time at the start, and `unreserved` is
+// what the resuming firings that started before this one have left of the cap.
+pub fn Kiln.restore(
+  edit self,
+  saved: Firing,
+  place: Place?,
+  date: Moment,
+  cap: Watts,
+  unreserved: Int,
+  edit log: Journal,
+) {
+  require @is_new()
+  spec is_allowed =
+    saved.program.misfit((old @config).max_celsius, (old @config).rated_watts, cap) is none
+
+  claim @firing?.id == saved.id and @firing?.program == saved.program
+  claim @firing?.status == saved.status or @firing?.status is some(:failed(_))
+  claim @is_waiting() == (saved.status is :waiting and is_allowed)
   claim (@firing?.status == :done) == (saved.status is :done)
 
-  fits = saved.program.misfit(@config.max_celsius, @config.rated_watts, cap) is none
+  // A firing is resuming exactly if it asked for that, is in time and fits. Any other kiln cools.
+  claim @is_resuming()
+    == (is_in_time(saved, place, date) and is_allowed and saved.program.reserve_watts <= unreserved)
+  claim if @mode is :heating(run) {
+    run.phase is :resuming(found) and place == found
+  } else {
+    identical(@mode, old @mode)
+  }
+
+  program = saved.program
+  fits = program.misfit(@config.max_celsius, @config.rated_watts, cap) is none
   status: Status = match saved.status {
-    :running => :failed(:interrupted)
+    :running =>
+      after_interruption(program, place, date, fits and program.reserve_watts <= unreserved)
     :waiting if not fits => :failed(:outdated)
     :waiting | :done | :failed(_) => saved.status
   }
 
-  firing = Firing { ..saved, status }
-  log.add(@config.name, "found {firing.summary()}")
-  @firing = firing
+  @firing = Firing { ..saved, status }
   @on_disk = saved
   @is_saved = false
+  if status is :running and place is some(found) {
+    @mode = :heating(Run {
+      reserve: program.reserve_watts,
+      rank: found.rank,
+      progress: Progress.resume(program.steps, found, @watched_since),
+      thermostat: Thermostat.new(@config.rated_watts, @config.tuning),
+      phase: :resuming(found),
+    })
+  }
+
+  if @firing_summary() is some(summary) { log.add(@config.name, "found {summary}") }
+}
+
+fn after_interruption(program: Program, place: Place?, date: Moment, fits: Bool) -> Status {
+  limit = program.resume_within else return :failed(:interrupted)
+  found = place else return :failed(:interrupted)
+  if not found.date.is_within_last(limit.length, date) { return :failed(:expired) }
+  if fits { :running } else { :failed(:outdated) }
 }
 
 // The firing may have moved on while `on_disk` was being written.
@@ -316,14 +441,16 @@ pub fn Kiln.end(edit self, outcome: Status, edit log: Journal) {
 // Gives a firing up if it can't safely go on, and notes equipment that cooling can't rely on.
 pub fn Kiln.watch(edit self, now: MonotonicTime, edit log: Journal) {
   // No kiln goes on heating without a sensor.
-  claim if @mode is :heating(_) { @latest is some(reading) and now - reading.at <= @lost_after }
+  claim if @mode is :heating(_) and not @is_resuming() {
+    @latest is some(reading) and now - reading.at <= @lost_after
+  }
 
   // A firing goes on exactly as long as its sensor and heater aren't lost, and it hasn't stalled.
   claim if old @mode is :heating(run) {
     (@mode is :heating(_))
       == (not is_lost(old self, now)
-        and (old @heater_obeyed is some(heard) and now - heard <= @lost_after)
-        and now - run.progress.last_advanced <= old @stall_after)
+        and now - (old @heater_obeyed else old @watched_since) <= @lost_after
+        and (run.phase is :resuming(_) or now - run.progress.last_advanced <= old @stall_after))
   }
 
   claim @is_switching_off == (old @is_switching_off or is_burning(old self, now))
@@ -341,9 +468,9 @@ pub fn Kiln.watch(edit self, now: MonotonicTime, edit log: Journal) {
   @guard_maximum(now, edit log)
 
   :heating(run) = @mode else return
-  if not is_recent(@heater_obeyed, now, @lost_after) {
+  if now - (@heater_obeyed else @watched_since) > @lost_after {
     @end(:failed(:heater_lost), edit log)
-  } else if now - run.progress.last_advanced > @stall_after {
+  } else if not @is_resuming() and now - run.progress.last_advanced > @stall_after {
     @end(:failed(:stalled), edit log)
   }
 }
@@ -384,14 +511,25 @@ pub fn Kiln.sense(edit self, poll: Reading?, now: MonotonicTime, edit log: Journ
   claim if @mode is :heating(run) {
     old @mode is :heating(before)
       and not run.progress.is_done()
-      and if @is_saved and run.progress.finished_steps == before.progress.finished_steps {
-        run.progress.polls == before.progress.polls + [good]
-      }
+      and if @is_on_disk()
+          and before.phase.counts(good)
+          and run.progress.finished_steps == before.progress.finished_steps {
+            run.progress.polls == before.progress.polls + [good]
+          }
   }
+
+  // No time counts from before it was resumed, and it's resumed as soon as it can be.
+  claim before Progress.observe(_, observed) {
+    old @mode is :heating(run)
+      and run.phase is not :resuming(_)
+      and if run.phase is :resumed(at) and observed is some(reading) { reading.at >= at }
+  }
+
+  claim if @is_resuming() { not (@sensor_is_fresh(now) and @heater_is_fresh(now)) }
 
   // A firing has no heat until its start is saved, so till then its program doesn't move or end,
   // and each good reading puts off a stall.
-  claim if old @mode is :heating(_) and not old @is_saved {
+  claim if old @mode is :heating(before) and before.phase is :unbroken and not old @is_on_disk() {
     @firing?.status != :done
       and if @mode is :heating(run) {
         run.progress.finished_steps == 0
@@ -449,6 +587,7 @@ pub fn Kiln.sense(edit self, poll: Reading?, now: MonotonicTime, edit log: Journ
 
   usable = if poll is some(reading) and @believes(reading, now) { poll } else { none }
   if @mode is :heating(_) and @is_too_hot(usable) { @end(:failed(:too_hot), edit log) }
+  if @has_drifted(usable) { @end(:failed(:drifted), edit log) }
   previous = @latest
   @latest = usable else previous
 
@@ -465,9 +604,10 @@ pub fn Kiln.sense(edit self, poll: Reading?, now: MonotonicTime, edit log: Journ
   @guard_maximum(now, edit log)
 
   var is_done = false
-  if edit @mode is :heating(run) {
+  is_on_disk = @is_on_disk()
+  if edit @mode is :heating(run) and run.phase.counts(usable) {
     finished_before = run.progress.finished_steps
-    if @is_saved {
+    if is_on_disk {
       run.progress.observe(usable)
     } else {
       // It has had no heat yet, so its program begins afresh from wherever the kiln is.
@@ -485,7 +625,7 @@ pub fn Kiln.sense(edit self, poll: Reading?, now: MonotonicTime, edit log: Journ
     if usable is some(reading) and previous is some(earlier) {
       // Nothing is known about the time before that, so the thermostat doesn't act on it.
       elapsed = (reading.at - earlier.at).clamp(0s, fresh_for)
-      allowance = if @is_saved { @allowance } else { 0 }
+      allowance = if is_on_disk { @allowance } else { 0 }
       run.thermostat.update(run.progress.setpoint() - reading.temperature, elapsed, allowance)
     }
 
@@ -493,6 +633,26 @@ pub fn Kiln.sense(edit self, poll: Reading?, now: MonotonicTime, edit log: Journ
   }
 
   if is_done { @end(:done, edit log) }
+  @resume_if_in_touch(now, edit log)
+}
+
+fn Kiln.has_drifted(self, poll: Reading?) -> Bool {
+  @mode is :heating(run)
+    and run.phase is :resuming(_)
+    and poll is some(reading)
+    and not run.progress.is_in_band(reading)
+}
+
+// A reading that was out of band would have failed the firing already.
+fn Kiln.resume_if_in_touch(edit self, now: MonotonicTime, edit log: Journal) {
+  if not @sensor_is_fresh(now) or not @heater_is_fresh(now) { return }
+  id = @firing?.id else return
+  if edit @mode is :heating(run) and copy run.phase is :resuming(place) {
+    run.progress = Progress.resume(run.progress.steps, place, now)
+    run.phase = :resumed(now)
+    step = "step {place.finished_steps + 1} of {run.progress.steps.size}"
+    log.add(@config.name, "firing {id} resumed at {step}")
+  }
 }
 
 // Takes the heater's confirmation of its latest command. It `obeyed` unless it draws more than it
@@ -501,6 +661,9 @@ pub fn Kiln.hear(edit self, watts: Watts, obeyed: Bool, now: MonotonicTime, edit
   claim @is_cooling_blind == (is_blind(old self, now) and not @is_off())
 
   claim @heater_obeyed == if obeyed { now } else { old @heater_obeyed }
+
+  // A firing is resumed as soon as it can be.
+  claim if @is_resuming() { not (@sensor_is_fresh(now) and @heater_is_fresh(now)) }
 
   // A switch-off lasts until the heater confirms 0.
   claim @is_switching_off == (watts > 0 and (old @is_switching_off or is_burning(old self, now)))
@@ -532,6 +695,8 @@ pub fn Kiln.hear(edit self, watts: Watts, obeyed: Bool, now: MonotonicTime, edit
 
   @watch(now, edit log)
   if obeyed { @heater_obeyed = now }
+  if edit @mode is :heating(run) and run.phase is :resuming(_) { run.thermostat.go_on_from(watts) }
+  @resume_if_in_touch(now, edit log)
 
   :cooling(before) = copy @mode else return
   after = before.next(@config.cooling, watts, now)
@@ -556,11 +721,15 @@ pub fn Kiln.wish(self, now: MonotonicTime) -> Wish {
   }
 
   // The disk says that a firing has started before it gets any heat, so a crash can't repeat it.
-  claim if result is :exactly(_) { @is_saved }
+  claim if result is :exactly(_) { @is_on_disk() }
+
+  // A resuming firing's power is held, unless the cap leaves it less.
+  claim if @is_resuming() { result == :at_most(@cut_to else max_watts) }
 
   // A firing that's saved and measured asks for what its thermostat wants, within its allowance.
   claim if @mode is :heating(run)
-      and @is_saved
+      and not @is_resuming()
+      and @is_on_disk()
       and @latest is some(reading)
       and now - reading.at <= 5s {
     result == :exactly(min(run.thermostat.demand(), min(@allowance, @cut_to else @allowance)))
@@ -575,9 +744,9 @@ pub fn Kiln.wish(self, now: MonotonicTime) -> Wish {
   if @is_switching_off { return :off }
   most = @cut_to else max_watts
   match @mode {
-    :heating(run) if @sensor_is_fresh(now) => {
+    :heating(run) if @sensor_is_fresh(now) and not @is_resuming() => {
       watts = min(run.thermostat.demand(), min(@allowance, most))
-      if @is_saved { :exactly(watts) } else { :at_most(watts) }
+      if @is_on_disk() { :exactly(watts) } else { :at_most(watts) }
     }
     :heating(_) => :at_most(most)
     :cooling(cooling) => :at_most(min(cooling.limit() else most, most))

@@ -50,6 +50,13 @@ pub fn load(folder: Path) -> Ledger {
   saved
 }
 
+// The kilns that have firings. Those with places are in the order that their firings started.
+pub fn Ledger.names_by_rank(self) -> List<Text> {
+  claim every name, _ in @firings { result.has(name) }
+
+  @firings.keys().sorted_by(name => @places.get(name)?.rank else -1)
+}
+
 // A disk that hangs holds up only the caller, and not the kilns.
 pub fn Ledger.save(self, folder: Path) {
   text = json.encode(self)

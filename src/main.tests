@@ -920,3 +920,91 @@ test "a place that its program doesn't have counts as damage" with scenarios {
     expect read_file("state/firings.json") == spoiled
   })
 }
+
+const resumed = "north: firing 1 resumed at step 2 of 2\n"
+
+// Queues a firing for each of `kilns`, and returns once north is 40 s into its soak.
+fn soak_for_40s(kilns: [Str] = ["north"]) -> HostProcess {
+  supervisor = start_supervisor()
+  for kiln in kilns { expect queue(kiln).exit_code == 0 }
+  wait(40s)
+  while time_in_band() < 40s { wait(500ms) }
+  supervisor
+}
+
+// Kills the supervisor, and leaves north's heater at 8 kW for `time`, with its record cleared.
+fn kill_for(time: Duration) {
+  kill()
+  Floor.leave_at(0, 8000)
+  wait(time)
+}
+
+test "a firing goes on from its place after a crash, at the same power" with scenarios {
+  with_resumable(() => {
+    _ = soak_for_40s()
+    kill_for(15s)
+    carried = saved_place().time_in_step
+    started = Clock.monotonic()
+    supervisor = start_supervisor()
+    expect supervisor.stdout().count(resumed) == 1 and 30s <= carried <= 41s
+    expect carried - 1s < time_in_band() <= carried + 2s
+
+    while status().contains("firing 1 running\n") { wait(500ms) }
+    expect status().contains("firing 1 done") and Floor.oven(0).history.is_empty()
+    expect 60s <= carried + (Clock.monotonic() - started) <= 63s
+  })
+}
+
+test "a firing that didn't ask to be resumed fails, and is cooled" with scenarios {
+  with_resumable(() => {
+    write_file("tiles.json", unresumable())
+    _ = soak_for_40s()
+    kill_for(15s)
+    _ = start_supervisor()
+    expect becomes(50s, "off; firing 1 failed: the supervisor stopped unexpectedly")
+  })
+}
+
+test "the first reading after a restart has to be in band" with scenarios {
+  (degrees, outcome) = each(
+    (95.0, "running"),
+    (105.0, "running"),
+    (94.9, "failed: the kiln was out of band after a restart"),
+    (105.1, "failed: the kiln was out of band after a restart"),
+    (180.1, "failed: the kiln went above its max_celsius"),
+  )
+  with_resumable(() => {
+    _ = soak_for_40s()
+    kill_for(15s)
+    Floor.show(0, degrees)
+    expect start_supervisor().stdout().contains(resumed) == (outcome == "running")
+    expect status().contains("firing 1 {outcome}\n")
+  })
+}
+
+type Delay = late_start | clock_set_back | killed_while_resuming
+
+test "a firing that was interrupted for too long fails, and is cooled" with scenarios {
+  delay = each(Delay.all)
+  with_resumable(() => {
+    _ = soak_for_40s()
+    kill_for(15s)
+    match delay {
+      :late_start => wait(16s)
+      :clock_set_back => move_clock(-1h)
+      :killed_while_resuming => {
+        Floor.set_sensor(0, :deaf)
+        _ = start_supervisor()
+        wait(8s)
+        expect status().contains("firing 1 resuming\n")
+        kill_for(6s)
+        Floor.set_sensor(0, :ok)
+      }
+    }
+
+    started = Clock.monotonic()
+    _ = start_supervisor()
+    expect becomes(50s, "off; firing 1 failed: it was interrupted for too long")
+    expect_whole_schedule(started)
+  })
+}

@@ -19,18 +19,22 @@ pub type Progress {
   // in the present step, with none for a failure
   pub readonly polls: ProofOnly<List<Reading?>> = proof_only([]),
   first_temperature: ProofOnly<Millidegrees>,
-  ended_at: ProofOnly<List<Millidegrees>> = proof_only([]),  // each finished step's last reading
+  // the steps that earlier runs finished, and the time that they counted in the present one
+  carried_steps: ProofOnly<Size> = proof_only(0),
+  pub readonly carried_time: ProofOnly<Duration> = proof_only(0s),
+  ended_at: ProofOnly<List<Millidegrees>> = proof_only([]),  // each later step's last reading
 }
   claim @finished_steps <= @steps.size
   claim @time_in_step >= 0s
   claim if @steps.get(@finished_steps) is some(:soak(soak)) {
-    @time_in_step.micros() == soak_micros(soak, @polls)
+    @time_in_step.micros() == @carried_time.micros() + soak_micros(soak, @polls)
       and @time_in_step < soak.hold.length
       and @last_in_band == last_time_in_band(soak, @polls)
   }
 
-  // Each peak that's over had a reading within 2 degrees of it, or above it.
-  claim @ended_at.size == @finished_steps and every i, temperature in @ended_at {
+  // Each peak that ended in this run had a reading within 2 degrees of it, or above it.
+  claim @carried_steps + @ended_at.size == @finished_steps and every k, temperature in @ended_at {
+    i = @carried_steps + k
     if is_peak(@steps, i, @first_temperature) { temperature >= (@steps[i].target() - 2) * 1000 }
   }
   claim @start_temperature == start_of(@steps, @finished_steps, @first_temperature)
@@ -78,6 +82,7 @@ spec fn soak_micros(soak: Soak, polls: [Reading?]) -> Int {
 pub fn Progress.new(take steps: Steps, first: Reading) -> Progress {
   claim result.finished_steps == 0 and result.steps == steps
   claim result.first_temperature == first.temperature
+  claim result.carried_time == 0s
 
   Progress {
     steps,
@@ -87,8 +92,38 @@ pub fn Progress.new(take steps: Steps, first: Reading) -> Progress {
   }
 }
 
+// Whether it has just the steps and the time that `place` has, and so its setpoint too.
+pub spec fn is_at(progress: Progress, place: Place) -> Bool {
+  progress.finished_steps == place.finished_steps
+    and progress.time_in_step == place.time_in_step
+    and progress.start_temperature == place.start_temperature
+}
+
+// Goes on from `place`, as if no time had passed between then and `now`.
+pub fn Progress.resume(take steps: Steps, place: Place, now: MonotonicTime) -> Progress {
+  require place.is_in(steps)
+
+  claim result.steps == steps and is_at(result, place) and not result.is_done()
+  claim result.carried_time == place.time_in_step and result.polls.size == 0
+  claim result.last_advanced == now - place.time_stalled and result.last_in_band is none
+
+  Progress {
+    steps,
+    finished_steps: place.finished_steps,
+    time_in_step: place.time_in_step,
+    last_advanced: now - place.time_stalled,
+    start_temperature: place.start_temperature,
+    first_temperature: proof_only(place.start_temperature),
+    carried_steps: proof_only(place.finished_steps),
+    carried_time: proof_only(place.time_in_step),
+  }
+}
+
 // `date` is the clock's time at `now`.
 pub fn Progress.place(self, rank: Int, now: MonotonicTime, date: Moment) -> Place {
+  claim is_at(self, result) and result.time_stalled == now - @last_advanced
+  claim result.rank == rank and result.date == date
+
   Place {
     date,
     rank,
@@ -107,6 +142,17 @@ pub fn Progress.setpoint(self) -> Int {
     some(step) => setpoint_after(step, @start_temperature, @time_in_step)
     none => @start_temperature
   }
+}
+
+pub fn Progress.is_in_band(self, reading: Reading) -> Bool {
+  claim result
+    == (@steps.get(@finished_steps) is some(step)
+      and @setpoint() - step.band() * 1000
+        <= reading.temperature
+        <= @setpoint() + step.band() * 1000)
+
+  step = @steps.get(@finished_steps) else return false
+  (reading.temperature - @setpoint()).abs() <= step.band() * 1000
 }
 
 fn setpoint_after(step: Step, start: Millidegrees, time: Duration) -> Int {
@@ -136,7 +182,8 @@ pub fn Progress.observe(edit self, poll: Reading?) {
   claim @steps == old @steps
   claim old @finished_steps <= @finished_steps <= old @finished_steps + 1
 
-  // A soak ends exactly when its own polls vouch for all of its time.
+  // A soak ends exactly when its own polls vouch for all the time that earlier runs left it.
+  claim @carried_time == if @finished_steps > old @finished_steps { 0s } else { old @carried_time }
   claim @polls
     == if @finished_steps > old @finished_steps or @is_done() {
       if old @is_done() { old @polls } else { [] }
@@ -146,7 +193,8 @@ pub fn Progress.observe(edit self, poll: Reading?) {
 
   claim if (old @steps).get(old @finished_steps) is some(:soak(soak)) {
     (@finished_steps > old @finished_steps)
-      == (soak_micros(soak, old @polls + [poll]) >= soak.hold.length.micros())
+      == ((old @carried_time).micros() + soak_micros(soak, old @polls + [poll])
+        >= soak.hold.length.micros())
   }
 
   // However its time was counted, a soak never ends on a cold kiln, or without a reading.
@@ -170,7 +218,7 @@ pub fn Progress.observe(edit self, poll: Reading?) {
   }
 
   // The type's claim on peaks is about the readings that really began and ended the steps.
-  claim @first_temperature == old @first_temperature
+  claim @first_temperature == old @first_temperature and @carried_steps == old @carried_steps
   claim if @finished_steps > old @finished_steps {
     poll is some(reading) and @ended_at == old @ended_at + [reading.temperature]
   }
@@ -178,11 +226,12 @@ pub fn Progress.observe(edit self, poll: Reading?) {
   step = @steps.get(@finished_steps) else return
   setpoint = @setpoint()
   is_on_peak = @is_on_peak()
+  is_in_band = poll is some(shown) and @is_in_band(shown)
   previous = @last_in_band
   @polls = proof_only(@polls + [poll])
   @last_in_band = none
   reading = poll else return
-  if (reading.temperature - setpoint).abs() > step.band() * 1000 { return }
+  if not is_in_band { return }
 
   @last_in_band = reading.at
   target = step.target() * 1000
@@ -206,5 +255,6 @@ pub fn Progress.observe(edit self, poll: Reading?) {
   @time_in_step = 0s
   @last_in_band = none
   @polls = proof_only([])
+  @carried_time = proof_only(0s)
   @ended_at = proof_only(@ended_at + [reading.temperature])
 }

@@ -16,8 +16,8 @@ pub fn status(kilns: [Kiln], supply: Supply, now: MonotonicTime) -> Text {
     doubt = if kiln.heater_is_fresh(now) { "" } else { " (unconfirmed)" }
     power = "{supply.heaters[index].counted} W{doubt}"
     text += "{kiln.config.name}: {temperature}, {power}, {activity(kiln)}"
-    if kiln.firing is some(firing) { text += "; {firing.summary()}" }
-    if kiln.firing != kiln.on_disk { text += " (not saved)" }
+    if kiln.firing_summary() is some(summary) { text += "; {summary}" }
+    if not kiln.is_on_disk() { text += " (not saved)" }
     text += "\n"
   }
 

@@ -7,7 +7,9 @@ import ./config { Config }
 import ./cooling { Hold }
 import ./firing { Firing }
 import ./journal { Journal }
-import ./kiln { Kiln, follows, is_lost, is_same_but_for_limits, is_same_but_for_switch_off }
+import ./kiln {
+  Kiln, follows, is_in_time, is_lost, is_same_but_for_limits, is_same_but_for_switch_off,
+}
 import ./ledger { Ledger }
 import ./place { Place }
 import ./program { Misfit, Program }
@@ -96,18 +98,38 @@ spec fn has_firing_for(kilns: [Kiln], name: Str) -> Bool {
   any kiln in kilns { kiln.config.name == name and kiln.firing is not none }
 }
 
-pub fn Supervisor.new(factory: Config, saved: Ledger, run: Int, now: MonotonicTime) -> Supervisor {
+// Each kiln is about to be cooled, or is resuming a firing that may be, from its own saved place.
+spec fn cool_or_resume(saved: Ledger, kilns: [Kiln], date: Moment) -> Bool {
+  every kiln in kilns {
+    kiln.mode is :cooling(:asking)
+      or (kiln.mode is :heating(run)
+        and run.phase is :resuming(place)
+        and saved.places.get(kiln.config.name) == place
+        and saved.firings.get(kiln.config.name) is some(firing)
+        and is_in_time(firing, place, date))
+  }
+}
+
+// `date` is the clock's time at `now`.
+pub fn Supervisor.new(
+  factory: Config,
+  saved: Ledger,
+  run: Int,
+  now: MonotonicTime,
+  date: Moment,
+) -> Supervisor {
   // Every heater in the config counts at its rating, until it has said what it's drawing.
   claim if succeeds {
     result.supply.cap == factory.cap_watts
       and result.kilns.size == factory.kilns.size
       and every i, kiln in result.kilns {
         identical(kiln.config, factory.kilns[i])
-          and kiln.mode is :cooling(:asking)
           and result.supply.heaters[i].counted == factory.kilns[i].rated_watts
           and result.supply.heaters[i].confirmed is none
       }
   }
+
+  claim if succeeds { cool_or_resume(saved, result.kilns, date) }
 
   // Nothing counts as saved yet, so the run's number is written at once.
   claim if succeeds {
@@ -127,16 +149,22 @@ pub fn Supervisor.new(factory: Config, saved: Ledger, run: Int, now: MonotonicTi
 
   var kilns = factory.kilns.map(config => Kiln.new(config, factory, now)), log = Journal.new()
   log.add("supervisor", "started, with a cap of {factory.cap_watts} W")
-  for name, firing in saved.firings {
-    invariant are_from(saved, kilns)
-    invariant every done, earlier in saved.firings {
-      if not _rest.has(done) and earlier.status is :waiting | :running {
+  var unreserved: Int = factory.cap_watts
+  names = saved.names_by_rank()
+  for at, name in names {
+    invariant are_from(saved, kilns) and cool_or_resume(saved, kilns, date)
+    invariant unreserved >= 0
+      and unreserved == factory.cap_watts - kilns.sum(kiln => kiln.reserve())
+    invariant every done in names[..at] {
+      if saved.firings.get(done)?.status is some(:waiting | :running) {
         has_firing_for(kilns, done)
       }
     }
 
+    firing = saved.firings[name]
     if edit kilns.first_where(kiln => kiln.config.name == name) is some(kiln) {
-      kiln.restore(firing, factory.cap_watts, edit log)
+      kiln.restore(firing, saved.places.get(name), date, factory.cap_watts, unreserved, edit log)
+      unreserved -= kiln.reserve()
     } else if firing.status is :waiting | :running {
       // Its heater may be on, and wouldn't be counted.
       fail error.other("the config has no kiln {name}, but its firing {firing.id} isn't finished")
@@ -317,7 +345,8 @@ pub fn Supervisor.command(edit self, index: Size, now: MonotonicTime) -> Command
     (is_in_touch and watts <= before.least and watts < before.counted)
       or (kiln.is_switching_off and watts == 0)
       or (kiln.firing?.status == :running
-        and kiln.is_saved
+        and not kiln.is_resuming()
+        and kiln.is_on_disk()
         and kiln.latest is some(reading)
         and now - reading.at <= 5s)
   }

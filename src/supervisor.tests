@@ -44,7 +44,7 @@ data Works {
 
 fn works(cap: Watts, found_at: [Watts] = [0, 0, 0]) -> Works {
   var started = Works {
-    supervisor: Supervisor.new(factory(cap, found_at.size), Ledger {}, 1, at(0)),
+    supervisor: Supervisor.new(factory(cap, found_at.size), Ledger {}, 1, at(0), date(0)),
     ovens: found_at.map(watts => Oven { watts }),
     cap,
   }
@@ -64,7 +64,8 @@ fn Works.save(edit self) {
 // Replaces the supervisor with one that knows only what was saved.
 fn Works.restart(edit self) {
   before = copy @supervisor
-  @supervisor = Supervisor.new(factory(@cap, @ovens.size), @disk, before.run + 1, at(@second))
+  @supervisor =
+    Supervisor.new(factory(@cap, @ovens.size), @disk, before.run + 1, at(@second), date(@second))
   @was_told_to_stop = false
   for edit oven in @ovens { oven.seconds_sound = 0 }
 
@@ -479,7 +480,7 @@ test "a heater is switched off when it's quiet in a kiln that's too hot, and onl
   outset = each(Outset.all)
   var model = Cutout {}
   var site = Works {
-    supervisor: Supervisor.new(factory(70_000, 1), Ledger {}, 1, at(0)),
+    supervisor: Supervisor.new(factory(70_000, 1), Ledger {}, 1, at(0), date(0)),
     ovens: [Oven { watts: if outset is :off | :firing { 0 } else { 25_000 } }],
     cap: 70_000,
   }

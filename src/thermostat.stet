@@ -11,6 +11,12 @@ pub type Thermostat {
 
 pub fn Thermostat.new(rating: Watts, tuning: Tuning) -> Thermostat { Thermostat { rating, tuning } }
 
+// Takes `watts` to be both the present power and what the kiln loses, so a steady kiln stays so.
+pub fn Thermostat.go_on_from(edit self, watts: Watts) {
+  @output = F64(watts)
+  @bias = F64(watts)
+}
+
 pub fn Thermostat.demand(self) -> Watts { @output.to_int_clamped(0, @rating) }
 
 // `shortfall` is how many millidegrees the kiln is below its setpoint, and `allowance` is the most
