@@ -4,6 +4,7 @@ import server/scenarios {
   CommandResult, DiskFault, HostProcess, kill, main_host, move_clock, power_loss, read_file,
   read_file_bytes, run_command, set_disk_fault, start_command, wait, write_file,
 }
+import ./firing { Cause }
 import ./floor { Floor, Ovens }
 import ./ledger { Ledger }
 import ./place { Place }
@@ -1006,5 +1007,118 @@ test "a firing that was interrupted for too long fails, and is cooled" with scen
     _ = start_supervisor()
     expect becomes(50s, "off; firing 1 failed: it was interrupted for too long")
     expect_whole_schedule(started)
+  })
+}
+
+test "a firing that the last release saved as running fails as it did" with scenarios {
+  with_resumable(() => {
+    firing = "\{\"id\":1,\"program\":{steep_ramp},\"status\":\"running\"}"
+    write_file("state/firings.json", "\{\"run\":5,\"next_id\":2,\"firings\":\{\"north\":{firing}}}")
+    _ = start_on_hot_kiln(100.0)
+    expect becomes(50s, "off; firing 1 failed: the supervisor stopped unexpectedly")
+  })
+}
+
+test "a firing that was saved as canceled or done stays so, and is cooled" with scenarios {
+  outcome = each("done", "failed: it was canceled")
+  with_resumable(() => {
+    _ = soak_for_40s()
+    if outcome == "done" { wait(22s) } else { _ = run_command("cancel north --state state") }
+    kill_for(1s)
+    started = Clock.monotonic()
+    _ = start_supervisor()
+    expect becomes(50s, "off; firing 1 {outcome}\n")
+    expect_whole_schedule(started)
+  })
+}
+
+test "a resuming firing keeps its power and its reserve until its sensor is lost" with scenarios {
+  with_resumable(() => {
+    _ = soak_for_40s(["north", "south", "east"])
+    kill_for(1s)
+    Floor.leave_at(1, 8000)
+    Floor.set_sensor(0, :deaf)
+    started = Clock.monotonic()
+    expect start_supervisor().stdout().contains("south: firing 2 resumed at step 2 of 2\n")
+    Floor.show(1, 106.0)  // so that south's soak outlasts north's wait
+    wait(27s)
+    expect status().contains("firing 1 resuming\n") and status().contains("firing 3 waiting\n")
+    expect was_sent_no_setting()
+
+    wait(3s)
+    expect status().contains("firing 1 failed: the sensor was lost\n")
+    expect status().contains("firing 3 running\n")
+    Floor.set_sensor(0, :ok)
+    for degrees in [100.0, 110.0, 120.0] { show_for(15s, degrees) }
+    expect_whole_schedule(started + 30s)
+  })
+}
+
+test "under a lower cap, the firing that started first is the one that's resumed" with scenarios {
+  with_resumable(() => {
+    _ = soak_for_40s(["north", "south", "east"])
+    kill_for(1s)
+    Floor.leave_at(1, 8000)
+    configure([1, 0, 2], cap: 50_000)
+    Floor.set_sensor(0, :deaf)
+    supervisor = start_supervisor()
+    Floor.set_sensor(0, :ok)
+    wait(8s)
+    expect supervisor.stdout().contains(resumed) and Floor.oven(0).history.is_empty()
+    expect status().contains("firing 2 failed: it doesn't fit the new config\n")
+  })
+}
+
+test "a program that would now be refused isn't resumed, but lateness is named first"
+    with scenarios {
+  (down, cause) =
+    each((1s, "it doesn't fit the new config"), (31s, "it was interrupted for too long"))
+  with_resumable(() => {
+    _ = soak_for_40s()
+    kill_for(down)
+    write_file("factory.json", hot_config.replace("180", "104"))
+    _ = start_supervisor()
+    expect status().contains("firing 1 failed: {cause}\n")
+  })
+}
+
+test "a cancel, a shutdown or a lost heater fails a resuming firing as usual" with scenarios {
+  cause = each(Cause.canceled, :shut_down, :heater_lost)
+  with_resumable(() => {
+    _ = soak_for_40s()
+    kill_for(1s)
+    Floor.set_heater(0, :mute)
+    supervisor = start_supervisor()
+    wait(27s)
+    expect status().contains("firing 1 resuming\n") and time_in_band() <= 40s
+    if cause is :canceled { _ = run_command("cancel north --state state") }
+    if cause is :shut_down { supervisor.signal(:term) }
+    wait(2s)
+    expect status().contains("firing 1 failed: {cause.message}\n") and was_sent_no_setting()
+  })
+}
+
+test "a firing is resumed, heated and timed though the disk is full" with scenarios {
+  with_resumable(() => {
+    _ = soak_for_40s()
+    kill_for(1s)
+    set_disk_fault(:full)
+    _ = start_supervisor()
+    show_for(4s, 96.0)
+    expect status().contains("firing 1 running\n") and Floor.oven(0).watts > 8000
+    expect becomes(26s, "firing 1 done (not saved)")
+  })
+}
+
+test "a firing that has just been resumed outlasts another crash" with scenarios {
+  with_resumable(() => {
+    _ = soak_for_40s()
+    kill_for(20s)
+    Floor.set_sensor(0, :deaf)
+    _ = start_supervisor()
+    Floor.set_sensor(0, :ok)
+    wait(2s)
+    kill_for(20s)
+    expect start_supervisor().stdout().contains(resumed)
   })
 }

@@ -2,7 +2,7 @@
 // checked against the played kilns, and not against the supervisor's own accounts.
 import ./firing { Cause, Status }
 import ./samples { at, date, factory, ramp_and_soak }
-import ./units { Millidegrees }
+import ./units { Millidegrees, Period }
 
 // A `patchy` heater hears and answers just one command in every few.
 type HeaterFault = ok | deaf | mute | stuck_on | patchy(one_in: Few)
@@ -29,7 +29,12 @@ data Oven {
 data Step { start_degrees: F64, seconds: Int = 0, has_warmed: Bool = false }
 
 // What has really happened to a load of tiles.
-data Load { started_in_second: Int, seconds_in_band: Int = 0, heated_in_run: Int? = none }
+data Load {
+  started_in_second: Int,
+  saved_in_second: Int = 0,
+  seconds_in_band: Int = 0,
+  heated_in_run: Int? = none,
+}
 
 data Works {
   supervisor: Supervisor,
@@ -39,6 +44,7 @@ data Works {
   disk: Ledger = Ledger {},
   can_save: Bool = true,
   was_told_to_stop: Bool = false,
+  resume_within: Period? = none,  // for the firings that are queued
   loads: Map<Int, Load> = Map(),  // by their firings' ids
 }
 
@@ -56,26 +62,50 @@ fn works(cap: Watts, found_at: [Watts] = [0, 0, 0]) -> Works {
 fn Works.total(self) -> Int { @ovens.sum(oven => oven.watts) }
 
 fn Works.save(edit self) {
-  if @supervisor.is_saved() or not @can_save { return }
+  is_due =
+    not @supervisor.is_saved() or (@second % 5 == 0 and @supervisor.count_moving_places() > 0)
+  if not is_due or not @can_save { return }
   @disk = @supervisor.ledger(at(@second), date(@second))
   @supervisor.mark_saved(@disk)
+  for index, kiln in @supervisor.kilns {
+    if @status(index) == :running and not kiln.is_resuming() {
+      @loads[@id(index)].saved_in_second = @second
+    }
+  }
 }
 
-// Replaces the supervisor with one that knows only what was saved.
-fn Works.restart(edit self) {
+// Replaces the supervisor, after `downtime`, with one that knows only what was saved.
+fn Works.restart(edit self, downtime: Duration = 0s) {
+  for _ in 0..downtime.seconds() {
+    @second += 1
+    for edit oven in @ovens { oven.pass_a_second() }
+  }
+
   before = copy @supervisor
   @supervisor =
     Supervisor.new(factory(@cap, @ovens.size), @disk, before.run + 1, at(@second), date(@second))
   @was_told_to_stop = false
-  for edit oven in @ovens { oven.seconds_sound = 0 }
+  for edit oven in @ovens { oven = Oven { ..oven, seconds_sound: 0, seconds_blind: 0 } }
+
+  // Only a load that's being resumed may be heated by another run.
+  for index, kiln in @supervisor.kilns {
+    if not kiln.is_resuming() { continue }
+    expect @after_restart(@disk.firings[kiln.config.name]) == :running
+    @loads[@id(index)].heated_in_run = none
+  }
 
   if not before.is_saved() { return }
   for index, kiln in before.kilns {
-    expect @supervisor.kilns[index].firing == kiln.firing.map(firing => {
-      status: Status = if firing.status is :running { :failed(:interrupted) } else { firing.status }
-      Firing { ..firing, status }
-    })
+    expect @supervisor.kilns[index].firing
+      == kiln.firing.map(firing => Firing { ..firing, status: @after_restart(firing) })
   }
+}
+
+fn Works.after_restart(self, saved: Firing) -> Status {
+  if saved.status is not :running { return saved.status }
+  limit = saved.program.resume_within else return :failed(:interrupted)
+  age = 1s * (@second - @loads[saved.id].saved_in_second)
+  if age > limit.length { :failed(:expired) } else { :running }
 }
 
 fn Works.shut_down(edit self) {
@@ -139,8 +169,9 @@ fn Works.play(edit self, index: Size, now: MonotonicTime) {
   total_before = @total()
   @ovens[index].pass_a_second()
   was_running = @status(index) == :running
+  was_resuming = @supervisor.kilns[index].is_resuming()
   @supervisor.sense(index, @ovens[index].reading(now), now)
-  if was_running { @check_firing(index) } else { @check_cooling(index) }
+  if was_running { @check_firing(index, was_resuming) } else { @check_cooling(index) }
 
   command = @supervisor.command(index, now)
   heater = @ovens[index].heater.in_second(@second)
@@ -168,10 +199,11 @@ fn Oven.set(edit self, watts: Watts) {
 }
 
 // A firing soaks only while its sensor tells the truth, and doesn't outlive that for long.
-fn Works.check_firing(edit self, index: Size) {
+fn Works.check_firing(edit self, index: Size, was_resuming: Bool) {
   edit load = @loads[@id(index)]
   edit oven = @ovens[index]
-  if oven.sensor is :ok and 415.0 <= oven.degrees < 425.001 { load.seconds_in_band += 1 }
+  is_in_band = oven.sensor is :ok and 415.0 <= oven.degrees < 425.001
+  if is_in_band and not was_resuming { load.seconds_in_band += 1 }
   oven.seconds_blind = if oven.sensor is :ok { 0 } else { oven.seconds_blind + 1 }
   expect oven.seconds_blind <= 31 and not @was_told_to_stop
   oven.step = none
@@ -228,7 +260,8 @@ fn Works.check_status(self) {
 }
 
 fn Works.queue(edit self, index: Size, reserve: Watts = 25_000) {
-  _ = @supervisor.queue("k{index}", ramp_and_soak(reserve, 420, 10m))
+  program = Program { ..ramp_and_soak(reserve, 420, 10m), resume_within: @resume_within }
+  _ = @supervisor.queue("k{index}", program)
 }
 
 fn Works.id(self, index: Size) -> Int { @supervisor.firing_at(index).id }
@@ -600,8 +633,65 @@ test "a request that can't be met is refused" {
   expect site.queue(0) fails :has_firing
 }
 
+fn resumable_works(cap: Watts) -> Works {
+  Works { ..works(cap), resume_within: Period { length: 1m } }
+}
+
+test "a firing that's restarted over and over is done, with all of its soak" {
+  var site = resumable_works(55_000)
+  site.queue(0)
+  for _ in 0..150 {
+    site.run(33s)
+    site.restart(10s)
+  }
+
+  expect site.status(0) == :done
+}
+
+test "a place is good from its own date until resume_within after it" {
+  var site = resumable_works(55_000)
+  site.queue(0)
+  site.run(1m)
+  saved_at = site.disk.places["k0"].date
+  for (age, status) in [
+    (-1us, Status.failed(:expired)),
+    (0s, Status.running),
+    (1m, Status.running),
+    (1m + 1us, Status.failed(:expired)),
+  ] {
+    site.supervisor = Supervisor.new(factory(55_000, 3), site.disk, 2, at(0), saved_at + age)
+    expect site.status(0) == status
+  }
+}
+
+test "firings keep the order that they started in, and a later one comes after them" {
+  var site = resumable_works(60_000)
+  site.ovens[1].sensor = :quiet
+  site.run(6s)
+  for index in [1, 2] { site.queue(index, 20_000) }
+  site.run(5s)
+  site.ovens[1].sensor = :ok
+  site.run(5s)
+  site.restart()
+  site.run(2s)
+  site.queue(0, 10_000)
+  site.run(2s)
+  site.restart()
+  expect site.supervisor.firings_in_order() == [2, 1, 0]
+
+  // One that doesn't fit takes no room from those after it.
+  site.supervisor = Supervisor.new(factory(30_000, 3), site.disk, 9, at(0), date(site.second))
+  expect [0, 1, 2].map(index => site.status(index)) == [:running, :failed(:outdated), :running]
+}
+
 type Which = Int where 0 <= it <= 2
-type Pause = moment | short | long | very_long
+
+table Pause | length: Duration {
+  moment    | 1s
+  short     | 8s
+  long      | 40s
+  very_long | 6m
+}
 
 type Event =
   | queue(Which)
@@ -611,6 +701,7 @@ type Event =
   | disk(can_save: Bool)
   | shutdown
   | crash
+  | outage(Pause)
 
 type Story = List<(Event, Pause)> where it.size <= 12
 
@@ -619,6 +710,19 @@ test "whatever fails, the rules hold, and everything ends once it's mended" (sto
   var site = works(55_000)
   for index in 0..3 { site.queue(index) }
   site.run(30m)
+  play_story(edit site, story)
+}
+
+test "the rules hold too for firings that are resumed" (story: Story, is_soaking: Bool) {
+  set_time_limit(120s)
+  var site = resumable_works(55_000)
+  for index in 0..3 { site.queue(index) }
+  site.run(if is_soaking { 47m } else { 30m })
+  site.restart(8s)
+  play_story(edit site, story)
+}
+
+fn play_story(edit site: Works, story: Story) {
   for (event, pause) in story {
     match event {
       :queue(index) => site.queue(index) catch _ {}
@@ -628,16 +732,11 @@ test "whatever fails, the rules hold, and everything ends once it's mended" (sto
       :disk(can_save) => site.can_save = can_save
       :shutdown => site.shut_down()
       :crash => site.restart()
+      :outage(downtime) => site.restart(downtime.length)
     }
 
     site.check_status()
-    site.run(match pause {
-      :moment => 1s
-      :short => 8s
-      :long => 40s
-      :very_long => 6m
-    })
-
+    site.run(pause.length)
     site.check_status()
   }
 
