@@ -242,6 +242,8 @@ pub fn Kiln.is_waiting(self) -> Bool { @firing?.status == :waiting }
 
 pub fn Kiln.is_resuming(self) -> Bool { @mode is :heating(run) and run.phase is :resuming(_) }
 
+pub fn Kiln.was_resumed(self) -> Bool { @mode is :heating(run) and run.phase is :resumed(_) }
+
 // Whether the disk has its firing as it is here, from this run or an earlier one.
 pub fn Kiln.is_on_disk(self) -> Bool {
   claim result == (@firing == @on_disk)

@@ -1122,3 +1122,15 @@ test "a firing that has just been resumed outlasts another crash" with scenarios
     expect start_supervisor().stdout().contains(resumed)
   })
 }
+
+test "a resumed firing doesn't dip for another kiln's heater that hasn't answered" with scenarios {
+  with_resumable(() => {
+    _ = soak_for_40s(["south", "north"])
+    kill_for(1s)
+    for index in each(1, 2)..3 { Floor.set_heater(index, :deaf) }
+    supervisor = start_supervisor()
+    wait(15s)
+    expect supervisor.stdout().contains("north: firing 2 resumed")
+    expect Floor.oven(0).history.is_empty()
+  })
+}

@@ -36,7 +36,10 @@ pub fn Supervisor.tick(edit self, now: MonotonicTime) {
   claim every kiln in @kilns { has_its_reserve(self, kiln, now) }
 
   // The firings can all have what they want of their allowances at once, so loans are called in.
+  // Only a resumed one may keep more, beside a heater that has never answered, and at no other's
+  // cost.
   claim all_intended(self, now) <= max(@supply.cap, all_held(self, now))
+    or (@kilns.any(kiln => kiln.was_resumed()) and is_cut_needless(self, now))
 
   // No kiln is cut, unless those that can't be steered would have more than the cap between them
   // even on their cooling steps, and then they're cut to it.
@@ -70,6 +73,8 @@ pub fn Supervisor.tick(edit self, now: MonotonicTime) {
 
   prove all_intended(self, now) == all_intended(shared, now)
   proof wishes_fit(self, now)
+
+  if @is_only_short_on_paper(now) { @spare_resumed_firings() }
 }
 
 fn Supervisor.watch_kilns(edit self, now: MonotonicTime) {
@@ -243,6 +248,34 @@ fn Supervisor.firings_in_order(self) -> List<Size> {
   }
 
   @indexes_where(kiln => kiln.mode is :heating(_)).sorted_by(index => @run_at(index).rank)
+}
+
+// A heater that has never answered counts at its rating, and a resumed firing, unlike a new one,
+// didn't have to fit beside that. Returns whether turning it down would then help nobody.
+fn Supervisor.is_only_short_on_paper(self, now: MonotonicTime) -> Bool {
+  claim result == is_cut_needless(self, now)
+
+  var answered = 0, rises = 0
+  for index, heater in @supply.heaters {
+    invariant answered == range_list(0, index).sum(i => reported(self, i))
+    invariant rises == range_list(0, index).sum(i => rise(self, i, now))
+
+    if heater.confirmed is not none { answered += heater.counted }
+    if @kilns[index].wish(now) is :exactly(watts) { rises += max(watts - heater.counted, 0) }
+  }
+
+  @supply.heaters.any(heater => heater.confirmed is none)
+    and answered <= @supply.cap
+    and (rises == 0 or @supply.total() + rises <= @supply.cap)
+}
+
+fn Supervisor.spare_resumed_firings(edit self) {
+  claim are_spared(old self, self)
+
+  for index, heater in @supply.heaters {
+    edit kiln = @kilns[index]
+    if kiln.was_resumed() { kiln.allowance = max(kiln.allowance, heater.counted) }
+  }
 }
 
 // What a kiln that can't be steered goes on drawing, unless it's cut. A heater that has never

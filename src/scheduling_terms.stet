@@ -123,3 +123,32 @@ spec fn after_cut(plant: Supervisor, index: Int, now: MonotonicTime) -> Int {
 spec fn all_after_cuts(plant: Supervisor, now: MonotonicTime) -> Int {
   range_list(0, plant.kilns.size).sum(i => after_cut(plant, i, now))
 }
+
+// What a heater is counted at, leaving out one that has never answered.
+spec fn reported(plant: Supervisor, index: Int) -> Int {
+  heater = plant.supply.heaters.get(index) else return 0
+  if heater.confirmed is none { 0 } else { heater.counted }
+}
+
+// How far a kiln wishes to be turned up.
+spec fn rise(plant: Supervisor, index: Int, now: MonotonicTime) -> Int {
+  kiln = plant.kilns.get(index) else return 0
+  heater = plant.supply.heaters.get(index) else return 0
+  if kiln.wish(now) is :exactly(watts) { max(watts - heater.counted, 0) } else { 0 }
+}
+
+// A heater has never answered, the others are within the cap, and no rise lacks room.
+spec fn is_cut_needless(plant: Supervisor, now: MonotonicTime) -> Bool {
+  all = range_list(0, plant.kilns.size)
+  (any heater in plant.supply.heaters { heater.confirmed is none })
+    and all.sum(i => reported(plant, i)) <= plant.supply.cap
+    and all.sum(i => rise(plant, i, now)) <= max(plant.supply.cap - drawn(plant.supply), 0)
+}
+
+// Nothing has changed, except that each resumed firing is now allowed the power that it has.
+spec fn are_spared(before: Supervisor, after: Supervisor) -> Bool {
+  only_limits_differ(before.kilns, after.kilns) and every i, kiln in before.kilns {
+    kept = if kiln.was_resumed() { before.supply.heaters.get(i)?.counted else 0 } else { 0 }
+    after.kilns[i].cut_to == kiln.cut_to and after.kilns[i].allowance == max(kiln.allowance, kept)
+  }
+}

@@ -684,6 +684,29 @@ test "firings keep the order that they started in, and a later one comes after t
   expect [0, 1, 2].map(index => site.status(index)) == [:running, :failed(:outdated), :running]
 }
 
+test "beside a heater that hasn't answered, a resumed firing gives way to an older one" {
+  var site = resumable_works(70_000)
+  for index in [0, 1] { site.queue(index) }
+  site.run(20m)
+  site.ovens[2].heater = :deaf
+  site.restart()
+  site.run(40m)
+  expect site.status(0) == :done
+}
+
+test "beside a heater that hasn't answered, a resumed firing gives way to the cap" {
+  var site = resumable_works(40_000)
+  site.queue(0)
+  site.run(20m)
+  site.ovens[2].heater = :deaf
+  site.restart()
+  site.run(5s)
+  expect site.ovens[0].watts > 15_000
+  site.ovens[1].watts = 30_000
+  site.run(2s)
+  expect site.total() <= 40_000 and site.ovens[1].watts == 30_000
+}
+
 type Which = Int where 0 <= it <= 2
 
 table Pause | length: Duration {
