@@ -10,7 +10,7 @@ import ./journal
 import ./plant { Plant }
 import ./program { Program }
 
-pub type Request = queue(kiln: Text, program: Program) | cancel(kiln: Text) | status
+pub type Request = queue(kiln: Text, program: Program) | cancel(kiln: Text) | status | handover
 pub type Reply = ok(Text) | refused(Text) | not_saved(Text)
 
 Request is Json
@@ -54,7 +54,8 @@ fn answer(client: net.Conn) {
     none => :refused("the request makes no sense")
   }
 
-  client.add("{json.encode(reply)}\n")
+  // A handover cancels this task, and its reply still has to go out.
+  as_cleanup(() => client.add("{json.encode(reply)}\n"))
 }
 
 fn carry_out(request: Request) -> Reply {
@@ -65,6 +66,21 @@ fn carry_out(request: Request) -> Reply {
       once_saved("{kiln}'s firing is canceled")
     }
     :status => :ok(Plant.status(Clock.monotonic()))
+    :handover => hand_over()
+  }
+}
+
+fn hand_over() -> Reply {
+  deadline = Clock.monotonic() + save_timeout
+  Plant.ask_for_handover()
+  _ = journal.changed.wait_until(save_timeout, () => not Plant.handover_needs_save())
+
+  // If the whole program was held up, the operator may have been told that there was no answer.
+  Plant.settle_handover(Clock.monotonic() <= deadline)
+  if Plant.is_handed_over() {
+    :ok("handed over")
+  } else {
+    :not_saved("the supervisor couldn't save, so the handover is called off")
   }
 }
 

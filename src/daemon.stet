@@ -25,6 +25,7 @@ pub type Ending =
   | clean  // every heater is off, and everything is saved
   | unclean
   | unusable_firings
+  | handed_over  // the heaters are left as they are, for the next run
 
 // Runs until it's told to stop. If the saved firings can't be used, it calls `complain` with the
 // reason, and runs only until the kilns are cooled.
@@ -64,7 +65,7 @@ pub fn run(
 
   listener = control.listen(folder)
   with Plant = take restored {
-    is_clean = tasks.cancel_when(
+    ending = tasks.cancel_when(
       () => stop_when_told(signals),
       () => {
         _ = tasks.all(
@@ -75,8 +76,9 @@ pub fn run(
       },
     )
 
+    if ending is :handed_over { Plant.note("supervisor", "handed over") }
     tasks.limit_waits(last_wait, print_news)
-    if is_clean { :clean } else { :unclean }
+    ending
   }
 }
 
@@ -127,14 +129,27 @@ fn tend_kilns(factory: Config, wiring: [Wiring], run_number: RunNumber, disk_wai
   )
 }
 
+// Waits for a signal or a handover.
+fn stop_when_told(signals: sockets.SignalQueue) -> Ending {
+  claim if result is :clean { cool_and_save returned true }
+  claim if result is :handed_over { last Plant.is_handed_over returned true }
+
+  _ = tasks.race(
+    () => signals.next(),
+    () => journal.changed.wait_until(forever, () => Plant.is_handed_over()),
+  )
+
+  if Plant.is_handed_over() { return :handed_over }
+  if cool_and_save(signals) { :clean } else { :unclean }
+}
+
 // The first signal begins the cooling, which takes as long as the schedules say. A second leaves at
 // once, for an operator who is about to start another supervisor or has cut the power by hand.
-fn stop_when_told(signals: sockets.SignalQueue) -> Bool {
+fn cool_and_save(signals: sockets.SignalQueue) -> Bool {
   claim if result {
     Plant.shut_down called and last Plant.still_on returned names and names.is_empty()
   }
 
-  _ = signals.next()
   begin_shutdown()
   if not wait_until_off(signals) {
     note_early_stop()
@@ -238,7 +253,7 @@ fn save(folder: Path) {
     last Ledger.save(saved, _) returned _ and identical(saved, marked)
   }
 
-  snapshot = Plant.ledger(Clock.monotonic(), Clock.now())
+  snapshot = Plant.begin_save(Clock.monotonic(), Clock.now())
   snapshot.save(folder)
   Plant.mark_saved(snapshot)
 }
@@ -248,7 +263,9 @@ fn save(folder: Path) {
 fn wait_for_change(saved_places: Int) -> Bool {
   loop {
     is_urgent = journal.changed.wait_until(place_interval, () => {
-      not Plant.is_saved() or Plant.count_moving_places() > saved_places
+      not Plant.is_saved()
+        or Plant.handover_needs_save()
+        or Plant.count_moving_places() > saved_places
     })
 
     if is_urgent { return true }

@@ -17,6 +17,7 @@ type Command =
   | queue(kiln: Text, Queue)  // queue a firing for a kiln that's loaded and shut
   | cancel(kiln: Text, Ask)   // cancel a kiln's firing, and cool it if it had started
   | status(Ask)               // show what each kiln is doing
+  | handover(Ask)             // stop the supervisor, and leave its firings for the next to resume
 
 data Check { config: cli.File }
 data Run { config: cli.File, state: cli.File }
@@ -34,7 +35,8 @@ fn load_config() -> Config {
     file = match cli.given<Command>() {
       :check(options) => options.config.path()
       :run(options) => options.config.path()
-      :queue(_, _) | :cancel(_, _) | :status(_) => panic("these commands have no config")
+      :queue(_, _) | :cancel(_, _) | :status(_) | :handover(_) =>
+        panic("these commands have no config")
     }
 
     settings.read_json<Config>(file)
@@ -77,6 +79,7 @@ fn supervise(folder: Path) -> u8 {
     :clean => 0
     :unclean => 1
     :unusable_firings => 2
+    :handed_over => 4
   }
 }
 
@@ -112,5 +115,6 @@ fn main() -> u8 {
     :queue(kiln, options) => queue_firing(kiln, options)
     :cancel(kiln, options) => ask(options.state.path(), :cancel(kiln))
     :status(options) => ask(options.state.path(), :status)
+    :handover(options) => ask(options.state.path(), :handover)
   }
 }

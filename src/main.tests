@@ -1,5 +1,6 @@
 // These tests run the real main on a simulated machine.
 import tasks
+import time
 import server/scenarios {
   CommandResult, DiskFault, HostProcess, kill, main_host, move_clock, power_loss, read_file,
   read_file_bytes, run_command, set_disk_fault, start_command, wait, write_file,
@@ -850,8 +851,8 @@ fn saved_place() -> Place {
 
 // How long `status` says that north has been in its step.
 fn time_in_band() -> Duration {
-  seconds = status().lines()[0].cut_text("s in band").0.cut_last(' ').1?.to_int()
-  1s * (seconds else panic("north is firing"))
+  shown = copy (status().lines()[0].cut_text(" in band").0.cut_last(' ').1 else "")
+  time.parse_duration(shown) else panic("north is firing")
 }
 
 test "a place is saved at least every 10 s, and is never ahead of its firing" with scenarios {
@@ -1132,5 +1133,181 @@ test "a resumed firing doesn't dip for another kiln's heater that hasn't answere
     wait(15s)
     expect supervisor.stdout().contains("north: firing 2 resumed")
     expect Floor.oven(0).history.is_empty()
+  })
+}
+
+fn hand_over() -> CommandResult { run_command("handover --state state") }
+
+fn expect_handover(supervisor: HostProcess) {
+  expect hand_over() == CommandResult { stdout: "handed over\n" }
+  expect supervisor.wait_for_exit(100ms) == 4
+  expect supervisor.stdout().ends_with("supervisor: handed over\n")
+}
+
+test "a handover needs a state folder, and a supervisor in it" with scenarios {
+  with_tool(() => {
+    unsent = hand_over()
+    expect unsent.exit_code == 3 and unsent.stdout == "" and unsent.stderr.contains("supervisor")
+    bare = run_command("handover")
+    expect bare.exit_code == 2 and bare.stdout == "" and bare.stderr.contains("state")
+  })
+}
+
+test "a handover leaves the heater as it is, and loses none of the soak" with scenarios {
+  with_resumable(() => {
+    Floor.show(0, 99.0)
+    supervisor = soak_for_40s(["north", "south", "east"])
+    watts = Floor.oven(0).watts
+    expect_handover(supervisor)
+    wait(25s)
+    expect Floor.oven(0).watts == watts and watts > 8000
+    expect saved_place().time_in_step.seconds() == 40
+    expect start_supervisor().stdout().contains(resumed) and 40s <= time_in_band() <= 42s
+    expect status().contains("firing 3 waiting\n") and becomes(2m, "firing 3 done")
+  })
+}
+
+test "a ramp is resumed at its setpoint, and not from the kiln's temperature" with scenarios {
+  with_resumable(() => {
+    Floor.show(0, 48.0)
+    supervisor = start_supervisor()
+    _ = queue("north")
+    while not status().contains("aiming at 60.0 C") { wait(200ms) }
+    expect_handover(supervisor)
+    Floor.show(0, 70.0)
+    next = start_command("run --config factory.json --state state")
+    wait(500ms)
+    expect next.stdout().contains("north: firing 1 resumed at step 1 of 2\n")
+    expect status().contains("aiming at 60.0 C, 3s in band; firing 1 running\n")
+  })
+}
+
+test "a handover is refused while a firing couldn't be resumed" with scenarios {
+  with_resumable(() => {
+    Floor.show(1, 96.0)
+    supervisor = start_supervisor()
+    _ = queue("north")
+    write_file("tiles.json", unresumable())
+    _ = queue("south")
+    wait(10s)
+    expect hand_over()
+      == CommandResult { exit_code: 1, stderr: "kilns: south's firing has no resume_within\n" }
+    wait(5s)
+    expect status().count("running\n") == 2
+
+    _ = run_command("cancel south --state state")
+    expect_handover(supervisor)
+    expect start_supervisor().stdout().contains(resumed)
+    expect becomes(50s, "off; firing 2 failed: it was canceled")
+    expect Floor.oven(1).history.last_items(2) == [5000, 0]
+  })
+}
+
+test "a handover that can't save is called off for good" with scenarios {
+  fault: DiskFault = each(:full, :stalled("state"), :slow(6s))
+  with_resumable(() => {
+    write_file("tiles.json", resumable.replace("60s", "10m"))
+    supervisor = soak_for_40s()
+    set_disk_fault(fault)
+    result = hand_over()
+    expect result.exit_code == 3 and result.stdout == "" and result.stderr.contains("called off")
+    set_disk_fault(:ok)
+    expect supervisor.wait_for_exit(30s) is none and time_in_band() >= 60s
+    expect queue("south").exit_code == 0 and becomes(4s, "firing 2 running")
+    expect_handover(supervisor)
+  })
+}
+
+test "a shutdown or a switch-off refuses a handover, even one that's saving" with scenarios {
+  is_shutdown = each(true, false)
+  with_resumable(() => {
+    Floor.set_heater(1, :mute)
+    Floor.show(1, 179.0)
+    supervisor = start_supervisor()
+    wait(5s)
+    set_disk_fault(:stalled("state"))
+    early = start_command("handover --state state")
+    wait(1s)
+    if is_shutdown { supervisor.signal(:term) } else { Floor.show(1, 181.0) }
+    wait(2s)
+    set_disk_fault(:ok)
+
+    reason = if is_shutdown {
+      "the supervisor is shutting down"
+    } else {
+      "south's heater is being switched off"
+    }
+
+    expect early.wait_for_exit(2s) == 1 and early.stderr() == "kilns: {reason}\n"
+    expect hand_over() == CommandResult { exit_code: 1, stderr: "kilns: {reason}\n" }
+    expect supervisor.wait_for_exit(20s) is none
+  })
+}
+
+test "the time counted toward a stall is carried over, and the time down isn't" with scenarios {
+  with_resumable(() => {
+    configure([0], stall_after: "20s")
+    write_file("tiles.json", "{resumable.cut('[').0}[{ramp_to(100)}]}")
+    Floor.show(0, 90.0)
+    supervisor = start_supervisor()
+    _ = queue("north")
+    while not status().contains("aiming at 100.0 C") { wait(200ms) }
+    wait(15s)
+    expect_handover(supervisor)
+    wait(10s)
+    _ = start_supervisor()
+    wait(2s)
+    expect status().contains("firing 1 running\n")
+    wait(2s)
+    expect status().contains("firing 1 failed: the kiln stayed out of band for too long\n")
+  })
+}
+
+test "operators who hand over, cancel and queue at once are each told the truth" with scenarios {
+  with_resumable(() => {
+    supervisor = start_supervisor()
+    _ = queue("north")
+    wait(3s)
+    requests = ["handover", "handover", "cancel north", "queue south --program tiles.json"]
+    codes = simulate(only: [], () => {
+      tasks.map_index(4, i => run_command("{requests[i]} --state state").exit_code)
+    })
+
+    expect codes[..2].has(0) and supervisor.wait_for_exit(10s) == 4
+    _ = start_supervisor()
+    if codes[2] == 0 { expect status().contains("firing 1 failed: it was canceled") }
+    if codes[3] == 0 { expect status().contains("firing 2 running") }
+  })
+}
+
+test "whatever fails in a handover, no time is gained, and none is lost if it worked"
+    with scenarios {
+  with_resumable(() => {
+    write_file("tiles.json", resumable.replace("30s", "1000000h").replace("60s", "1h"))
+    supervisor = start_supervisor()
+    _ = queue("north")
+    wait(8s)
+    show_for(1s, 110.0)
+    earned = time_in_band()
+    has_worked = simulate(() => hand_over().exit_code == 0)
+    power_loss()
+
+    // One of the faults is a SIGTERM, and a handover mustn't be granted after that has taken
+    // effect.
+    if supervisor.stdout().contains("firing 1 failed: the supervisor was shut down") {
+      expect not has_worked
+      return
+    }
+
+    Floor.set_sensor(0, :deaf)
+    was_clock_set_back = saved_place().date > Clock.now()
+    _ = start_supervisor()
+    if was_clock_set_back {
+      expect status().contains("firing 1 failed: it was interrupted for too long\n")
+      return
+    }
+
+    expect status().contains("firing 1 resuming\n") and time_in_band() <= earned
+    if has_worked { expect time_in_band() == earned }
   })
 }

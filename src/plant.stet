@@ -11,9 +11,13 @@ pub shared port Plant = Supervisor {
   status,
   shut_down,
   still_on,
+  ask_for_handover,
+  handover_needs_save,
+  settle_handover,
+  is_handed_over,
   is_saved,
   count_moving_places,
-  ledger,
+  begin_save,
   mark_saved,
   mark_save_failed,
   note,

@@ -10,7 +10,9 @@ pub fn Supervisor.tick(edit self, now: MonotonicTime) {
 
   // Only a kiln that's ready starts, and none before a ready one that was queued earlier.
   claim every i, kiln in old @kilns {
-    if has_started(kiln, @kilns[i]) { kiln.is_ready(now) }
+    if has_started(kiln, @kilns[i]) {
+      kiln.is_ready(now) and old @can_save and old @handover is :not_asked
+    }
   }
 
   claim none_overtakes(old @kilns, @kilns, now)
@@ -24,9 +26,11 @@ pub fn Supervisor.tick(edit self, now: MonotonicTime) {
     if has_started(kiln, @kilns[i]) { committed(self, now) <= @supply.cap }
   }
 
-  // And it does start then, unless the supervisor is stopping, can't save or has a change to save.
+  // And it does start then, unless the supervisor is stopping, is handing over, can't save or has a
+  // change to save.
   claim if not @is_stopping
       and @can_save
+      and @handover is :not_asked
       and every i, kiln in @kilns { kiln.is_saved or has_started((old @kilns)[i], kiln) } {
     none_waits_needlessly(self, now)
   }
@@ -54,11 +58,9 @@ pub fn Supervisor.tick(edit self, now: MonotonicTime) {
 
   @watch_kilns(now)
 
-  // While saving fails, a firing that started would get no heat, and stall.
-  if not @is_stopping and @can_save and @is_saved() { @start_firings(now) }
+  if @may_start_firings() and @is_saved() { @start_firings(now) }
   spec started = self
-  prove if not @is_stopping
-      and @can_save
+  prove if @may_start_firings()
       and every i, kiln in @kilns { kiln.is_saved or has_started((old @kilns)[i], kiln) } {
     none_waits_needlessly(self, now)
   }
@@ -77,8 +79,15 @@ pub fn Supervisor.tick(edit self, now: MonotonicTime) {
   if @is_only_short_on_paper(now) { @spare_resumed_firings() }
 }
 
+// While saving fails, a firing that started would get no heat, and stall.
+fn Supervisor.may_start_firings(self) -> Bool {
+  not @is_stopping and @can_save and @handover is :not_asked
+}
+
 fn Supervisor.watch_kilns(edit self, now: MonotonicTime) {
-  claim @is_stopping == old @is_stopping and @can_save == old @can_save
+  claim @is_stopping == old @is_stopping
+    and @can_save == old @can_save
+    and @handover == old @handover
   claim every i, kiln in old @kilns {
     (if kiln.is_off() or @kilns[i].is_off() { is_same_but_for_switch_off(kiln, @kilns[i]) })
       and kiln.is_ready(now) == @kilns[i].is_ready(now)

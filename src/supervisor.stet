@@ -1,6 +1,6 @@
 // All the kilns and the supply that they share. It's told what the equipment said and what the time
 // is, and it never waits, so each call is one indivisible step.
-part scheduling, scheduling_terms, proofs/scheduling
+part handover, scheduling, scheduling_terms, proofs/scheduling
 
 import error
 import ./config { Config }
@@ -27,6 +27,7 @@ pub type Supervisor {
   next_id: Int,
   is_stopping: Bool = false,
   can_save: Bool = true,  // the latest save, if any, worked
+  handover: Handover = :not_asked,
 }
   // Each kiln's heater is in the account, and a kiln is off only if its heater has confirmed that.
   claim @supply.heaters.size == @kilns.size and every i, kiln in @kilns {
@@ -79,6 +80,25 @@ pub type Supervisor {
   }
   claim every method {
     if old @is_stopping { @is_stopping }
+  }
+
+  // A handover that was called off stays off, and one is granted only by settling it.
+  claim every method except [ask_for_handover] {
+    if old @handover is :not_asked { @handover is :not_asked }
+  }
+  claim every method except [settle_handover] {
+    (@handover is :granted) == (old @handover is :granted)
+  }
+
+  // It counts as saved only once a save has begun and then worked.
+  claim every method except [begin_save] {
+    if @handover is :saving { old @handover is :saving }
+  }
+  claim every method except [mark_saved] {
+    if @handover is :saved { old @handover is :saved }
+  }
+  claim every method {
+    if @handover is :saved { old @handover is :saving | :saved }
   }
 
 spec fn drawn(supply: Supply) -> Int { supply.heaters.sum(heater => heater.counted) }
@@ -184,7 +204,7 @@ pub fn Supervisor.is_saved(self) -> Bool {
 pub fn Supervisor.count_moving_places(self) -> Int { @kilns.count(kiln => kiln.has_moving_place()) }
 
 // `date` is the clock's time at `now`.
-pub fn Supervisor.ledger(self, now: MonotonicTime, date: Moment) -> Ledger {
+fn Supervisor.ledger(self, now: MonotonicTime, date: Moment) -> Ledger {
   var firings = Map<Text, Firing>(), places = Map<Text, Place>()
   for kiln in @kilns {
     if kiln.firing is some(firing) { firings[kiln.config.name] = firing }
@@ -194,6 +214,12 @@ pub fn Supervisor.ledger(self, now: MonotonicTime, date: Moment) -> Ledger {
   Ledger { run: @run, next_id: @next_id, firings, places }
 }
 
+// Returns what to save. Saves take turns, and each ends with `mark_saved` or `mark_save_failed`.
+pub fn Supervisor.begin_save(edit self, now: MonotonicTime, date: Moment) -> Ledger {
+  if @handover is :asked { @handover = :saving }
+  @ledger(now, date)
+}
+
 pub fn Supervisor.mark_saved(edit self, on_disk: Ledger) {
   claim every kiln in @kilns {
     kiln.is_saved == (kiln.firing == on_disk.firings.get(kiln.config.name))
@@ -201,12 +227,25 @@ pub fn Supervisor.mark_saved(edit self, on_disk: Ledger) {
 
   for edit kiln in @kilns { kiln.mark_saved(on_disk.firings.get(kiln.config.name)) }
   @can_save = true
+  if @handover is :saving { @handover = :saved }
   journal.changed.wake_all()
 }
 
-pub fn Supervisor.mark_save_failed(edit self) { @can_save = false }
+pub fn Supervisor.mark_save_failed(edit self) {
+  @can_save = false
+  if @handover is :saving | :saved { @handover = :not_asked }
+  journal.changed.wake_all()
+}
 
-pub type Refusal = no_such_kiln | has_firing | not_off | has_no_firing | stopping | misfit(Misfit)
+pub type Refusal =
+  | no_such_kiln
+  | has_firing
+  | not_off
+  | has_no_firing
+  | stopping
+  | misfit(Misfit)
+  | not_resumable(kiln: Text)
+  | switching_off(kiln: Text)
 
 pub fn Refusal.message(self) -> Text {
   match self {
@@ -216,6 +255,8 @@ pub fn Refusal.message(self) -> Text {
     :has_no_firing => "the kiln has no firing to cancel"
     :stopping => "the supervisor is shutting down"
     :misfit(misfit) => misfit.message
+    :not_resumable(name) => "{name}'s firing has no resume_within"
+    :switching_off(name) => "{name}'s heater is being switched off"
   }
 }
 

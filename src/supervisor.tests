@@ -65,7 +65,7 @@ fn Works.save(edit self) {
   is_due =
     not @supervisor.is_saved() or (@second % 5 == 0 and @supervisor.count_moving_places() > 0)
   if not is_due or not @can_save { return }
-  @disk = @supervisor.ledger(at(@second), date(@second))
+  @disk = @supervisor.begin_save(at(@second), date(@second))
   @supervisor.mark_saved(@disk)
   for index, kiln in @supervisor.kilns {
     if @status(index) == :running and not kiln.is_resuming() {
