@@ -512,7 +512,11 @@ pub fn Kiln.sense(edit self, poll: Reading?, now: MonotonicTime, edit log: Journ
   claim Progress.observe.calls.size <= 1
   claim if @mode is :heating(run) {
     old @mode is :heating(before)
-      and not run.progress.is_done()
+      and (if before.phase is :resumed(_) and not before.phase.counts(good) {
+        identical(run, before)
+      } else {
+        not run.progress.is_done()
+      })
       and if @is_on_disk()
           and before.phase.counts(good)
           and run.progress.finished_steps == before.progress.finished_steps {

@@ -76,7 +76,14 @@ pub fn Supervisor.tick(edit self, now: MonotonicTime) {
   prove all_intended(self, now) == all_intended(shared, now)
   proof wishes_fit(self, now)
 
-  if @is_only_short_on_paper(now) { @spare_resumed_firings() }
+  if @is_only_short_on_paper(now) {
+    spec cut = self
+    @spare_resumed_firings()
+    proof same_queue(cut, self, now)
+    proof sparing_keeps_reserves(cut, self, now)
+    proof sparing_adds_no_rise(cut, self, now)
+    proof needless_cut_fits(self, now)
+  }
 }
 
 // While saving fails, a firing that started would get no heat, and stall.

@@ -105,3 +105,39 @@ proof fn wishes_fit(plant: Supervisor, now: MonotonicTime) {
   prove all_wished(plant, now) + all_held(plant, now)
     <= all_after_cuts(plant, now) + all_intended(plant, now)
 }
+
+proof fn sparing_keeps_reserves(a: Supervisor, b: Supervisor, now: MonotonicTime) {
+  require are_spared(a, b), identical(a.supply, b.supply)
+  require every kiln in a.kilns { has_its_reserve(a, kiln, now) }
+  claim every kiln in b.kilns { has_its_reserve(b, kiln, now) }
+
+  prove every i, kiln in b.kilns { has_its_reserve(b, kiln, now) } by {
+    same_commitments(a, b, i, now)
+    prove has_its_reserve(a, a.kilns[i], now)
+  }
+}
+
+proof fn sparing_adds_no_rise(a: Supervisor, b: Supervisor, now: MonotonicTime) {
+  require are_spared(a, b), identical(a.supply, b.supply), is_cut_needless(a, now)
+  claim is_cut_needless(b, now)
+  claim b.kilns.any(kiln => kiln.was_resumed()) or all_intended(b, now) == all_intended(a, now)
+
+  prove every i in 0..a.kilns.size { rise(b, i, now) == rise(a, i, now) }
+  prove every i, kiln in b.kilns {
+    kiln.was_resumed() or intended(b, i, now) == intended(a, i, now)
+  }
+}
+
+proof fn needless_cut_fits(plant: Supervisor, now: MonotonicTime) {
+  require is_cut_needless(plant, now)
+  claim all_wished(plant, now) <= plant.supply.cap
+
+  all = range_list(0, plant.kilns.size)
+  prove every i in 0..plant.kilns.size {
+    wished(plant, i, now) <= reported(plant, i) + rise(plant, i, now)
+  }
+
+  prove all_wished(plant, now)
+    <= all.sum(i => reported(plant, i)) + all.sum(i => rise(plant, i, now))
+  prove all.sum(i => reported(plant, i)) <= drawn(plant.supply)
+}
