@@ -46,6 +46,6 @@
 - No firing starts while saving fails, even if only a place failed to save, but those that are running go on. If a start is itself the first save to fail, that firing is shown as running and keeps its reserve, but its heat and its program wait until saving works. A crash before a firing's end is saved has it reported as failed, unless it's resumed.
 - A restart has to open the state folder and read the firings before it drives a heater, but it waits at most 10 s for that read and 2 s for its first save. Opening the folder has no time limit.
 - If the saved firings can't be read, the run's number comes from the clock. A heater whose first answer names a higher one is then sent the number after that, so it's cooled even if the clock was set back.
-- A firing that a restart reads and leaves unchanged counts as on the disk, so `status` doesn't mark it, and it can be resumed and heated, even while saving fails.
+- A firing that a restart reads and leaves unchanged counts as on the disk, so `status` doesn't mark it, and it can be resumed and heated, even while saving fails. But if the crash came during the save of its start, it's marked, and its heat and its program wait for a save (rule 5).
 - Only each kiln's latest firing is saved. Earlier ones are in the log alone.
 - The log never holds up a kiln. Beyond 10,000 unread lines the oldest are dropped, and lines that can't be written are lost.

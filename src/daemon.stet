@@ -259,7 +259,8 @@ fn save(folder: Path) {
 }
 
 // Returns once there's something to save, or false if the task is canceled. The last save had
-// `saved_places` that were moving. Any more have just been resumed, and have old dates on the disk.
+// `saved_places` that were moving. Any more have just started or been resumed, and are saved at
+// once.
 fn wait_for_change(saved_places: Int) -> Bool {
   loop {
     is_urgent = journal.changed.wait_until(place_interval, () => {

@@ -300,9 +300,12 @@ pub fn Kiln.is_ready(self, now: MonotonicTime) -> Bool {
     and not @is_too_hot(@latest)
 }
 
-// Whether it's running a firing whose place has to be saved.
+// Whether it's running a firing whose place has to be saved again and again.
 pub fn Kiln.has_moving_place(self) -> Bool {
-  @mode is :heating(_) and not @is_resuming() and @firing?.program.resume_within is not none
+  @mode is :heating(_)
+    and not @is_resuming()
+    and @is_on_disk()
+    and @firing?.program.resume_within is not none
 }
 
 // The place to save, if it's running a firing that can be resumed.
@@ -312,12 +315,19 @@ pub fn Kiln.place(self, now: MonotonicTime, date: Moment) -> Place? {
     @mode is :heating(run)
       and is_at(run.progress, place)
       and place.rank == run.rank
-      and if run.phase is :resuming(found) { place == found } else { place.date == date }
+      and if run.phase is :resuming(found) {
+        place == found
+      } else {
+        place.date == date
+          and place.time_stalled == now - run.progress.last_advanced
+          and place.is_start_saved == @is_on_disk()
+      }
   }
 
   :heating(run) = @mode else return none
   if run.phase is :resuming(found) { return found }
-  if @has_moving_place() { run.progress.place(run.rank, now, date) } else { none }
+  if @firing?.program.resume_within is none { return none }
+  Place { ..run.progress.place(run.rank, now, date), is_start_saved: @is_on_disk() }
 }
 
 pub fn Kiln.load(edit self, take firing: Firing, edit log: Journal) {
@@ -357,7 +367,7 @@ pub fn Kiln.restore(
   claim @is_resuming()
     == (is_in_time(saved, place, date) and is_allowed and saved.program.reserve_watts <= unreserved)
   claim if @mode is :heating(run) {
-    run.phase is :resuming(found) and place == found
+    run.phase is :resuming(found) and place == found and @is_on_disk() == found.is_start_saved
   } else {
     identical(@mode, old @mode)
   }
@@ -375,6 +385,8 @@ pub fn Kiln.restore(
   @on_disk = saved
   @is_saved = false
   if status is :running and place is some(found) {
+    // A power cut could still undo a start whose save was cut short, and fire the load twice.
+    if not found.is_start_saved { @on_disk = none }
     @mode = :heating(Run {
       reserve: program.reserve_watts,
       rank: found.rank,

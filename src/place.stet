@@ -14,6 +14,7 @@ pub data Place {
   start_temperature: Millidegrees,
   time_in_step: time.Seconds,
   time_stalled: time.Seconds,
+  is_start_saved: Bool = false,  // an earlier save of the firing as running had worked
 }
 
 // Whether a firing of `steps` could have saved this. If not, the file is damaged.

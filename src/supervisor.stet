@@ -205,6 +205,11 @@ pub fn Supervisor.count_moving_places(self) -> Int { @kilns.count(kiln => kiln.h
 
 // `date` is the clock's time at `now`.
 fn Supervisor.ledger(self, now: MonotonicTime, date: Moment) -> Ledger {
+  // Each place is saved under its own kiln's name.
+  claim every name, place in result.places {
+    any kiln in @kilns { kiln.config.name == name and kiln.place(now, date) == place }
+  }
+
   var firings = Map<Text, Firing>(), places = Map<Text, Place>()
   for kiln in @kilns {
     if kiln.firing is some(firing) { firings[kiln.config.name] = firing }

@@ -65,8 +65,13 @@ fn Works.save(edit self) {
   is_due =
     not @supervisor.is_saved() or (@second % 5 == 0 and @supervisor.count_moving_places() > 0)
   if not is_due or not @can_save { return }
-  @disk = @supervisor.begin_save(at(@second), date(@second))
-  @supervisor.mark_saved(@disk)
+  loop {
+    places = @supervisor.count_moving_places()
+    @disk = @supervisor.begin_save(at(@second), date(@second))
+    @supervisor.mark_saved(@disk)
+    if @supervisor.count_moving_places() == places { break }
+  }
+
   for index, kiln in @supervisor.kilns {
     if @status(index) == :running and not kiln.is_resuming() {
       @loads[@id(index)].saved_in_second = @second
@@ -705,6 +710,23 @@ test "beside a heater that hasn't answered, a resumed firing gives way to the ca
   site.ovens[1].watts = 30_000
   site.run(2s)
   expect site.total() <= 40_000 and site.ovens[1].watts == 30_000
+}
+
+test "a start that may not outlast a power cut is resumed, but has no heat until it's saved" {
+  var site = resumable_works(55_000)
+  site.queue(0)
+  site.save()
+  site.tick()
+
+  // The save replaces the file, and then fails to sync it.
+  site.disk = site.supervisor.begin_save(at(site.second), date(site.second))
+  site.can_save = false
+  site.restart()
+  site.run(1h)
+  expect site.status(0) == :running and site.ovens[0].history.is_empty()
+  site.can_save = true
+  site.run(1h)
+  expect site.status(0) == :done
 }
 
 type Which = Int where 0 <= it <= 2

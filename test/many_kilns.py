@@ -2,6 +2,7 @@
 """Fires 100 kilns with the built program, $PROGRAM, on real sockets and in real time.
 
 The cap suits half of them, one loses its sensor, and nobody reads the log until the end.
+Then all of them are fired at once, and carried across a handover and a kill.
 """
 import asyncio
 import fcntl
@@ -83,11 +84,14 @@ async def fire_them_all():
     await wait_for_status(" done", KILN_COUNT - 1)
 
 
-async def main():
-    await write_files()
-    supervisor = subprocess.Popen(
-        [PROGRAM, "run", "--config", "factory.json", "--state", "state"], stdout=subprocess.PIPE
+def start_supervisor(**streams):
+    return subprocess.Popen(
+        [PROGRAM, "run", "--config", "factory.json", "--state", "state"], **streams
     )
+
+
+async def fire_and_shut_down():
+    supervisor = start_supervisor(stdout=subprocess.PIPE)
     try:
         if hasattr(fcntl, "F_SETPIPE_SZ"):
             fcntl.fcntl(supervisor.stdout, fcntl.F_SETPIPE_SZ, 4096)  # so that it fills up
@@ -101,6 +105,55 @@ async def main():
     assert CAP / 2 < peak <= CAP, peak
     assert all(kiln.watts == 0 for kiln in kilns)
     assert log.count(b" done\n") == KILN_COUNT - 1 and log.endswith(b"supervisor: stopped\n")
+
+
+async def resume_them_all():
+    steps = [
+        {"type": "ramp", "to": 60, "per_hour": 360_000, "band": 100},
+        {"type": "soak", "at": 60, "band": 100, "hold": "1h"},
+    ]
+    program = {"reserve_watts": CAP // KILN_COUNT, "resume_within": "2m", "steps": steps}
+    pathlib.Path("tiles.json").write_text(json.dumps(program))
+    kilns[0].has_sensor = True
+    supervisor = start_supervisor(stdout=subprocess.DEVNULL)
+    try:
+        await wait_for_status(", off", KILN_COUNT)
+        for index in range(KILN_COUNT):
+            await command("queue", f"k{index}", "--program", "tiles.json")
+        await wait_for_status("step 2 of 2", KILN_COUNT)
+
+        result = await command("handover")
+        assert (result.returncode, result.stdout) == (0, "handed over\n"), result
+        assert await asyncio.to_thread(supervisor.wait, 30) == 4
+        for _ in range(2):
+            supervisor = start_supervisor(stdout=subprocess.DEVNULL)
+            await wait_for_status(" running\n", KILN_COUNT)
+            supervisor.kill()
+            supervisor.wait()
+    finally:
+        supervisor.kill()
+
+    assert peak <= CAP and any(kiln.watts > 0 for kiln in kilns)
+
+
+async def cool_them_though_the_read_hangs():
+    os.remove("state/firings.json")
+    os.mkfifo("state/firings.json")
+    supervisor = start_supervisor(stdout=subprocess.DEVNULL, stderr=subprocess.PIPE)
+    try:
+        _, complaint = await asyncio.to_thread(supervisor.communicate, timeout=60)
+    finally:
+        supervisor.kill()
+
+    assert supervisor.returncode == 2 and b"couldn't be read in 10s" in complaint, complaint
+    assert all(kiln.watts == 0 for kiln in kilns)
+
+
+async def main():
+    await write_files()
+    await fire_and_shut_down()
+    await resume_them_all()
+    await cool_them_though_the_read_hangs()
 
 
 asyncio.run(main())
