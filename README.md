@@ -49,12 +49,42 @@ A ramp ends when its setpoint arrives, unless it's a *peak*: a rising ramp that'
 
 `reserve_watts` is set aside for the firing, so make it enough to hold the hottest soak. Firings start in the order that they were queued, when their reserves fit. Power that isn't reserved is lent to running firings, oldest first, and is taken back when another starts. If a borrower ends or its equipment fails before it has repaid, it's the newest firing that goes short.
 
+`resume_within` is optional, and is a time such as `"10m"`. With it, a firing goes on after a short restart. Without it, a restart fails the firing.
+
 ## Stopping and restarting
 SIGTERM or Ctrl-C fails the running firings, cools them, and exits with 0 once every heater has confirmed that it's off. That takes as long as the schedules do, so give a service manager no stop timeout. A second signal exits at once with 1, and leaves the heaters as they are. SIGHUP is ignored.
 
-On starting, it asks each heater for its power, and cools any that's on. A firing that was cut short is reported as failed, and waiting firings keep their places. **While no supervisor is running, nothing turns a heater down,** so have it restarted automatically, and fit each kiln with its own over-temperature cutout.
+On starting, it asks each heater for its power, and cools any that's on, unless its firing is resuming. Any other firing that was cut short is reported as failed, and waiting firings keep their order. **While no supervisor is running, nothing turns a heater down,** so have it restarted automatically, and fit each kiln with its own over-temperature cutout.
 
-If the saved firings can't be read, are damaged, or have an unfinished one for a kiln that the config lacks, it says so at once. It then cools the config's kilns as in a shutdown, and exits with 2 once every heater has confirmed that it's off, or at a second signal. Meanwhile nothing is fired, the file is left as it was found, and `queue`, `cancel` and `status` exit with 3. With a bad config, or a state folder that can't be opened or that another supervisor has, it exits with 2 at once and touches no heater.
+If the saved firings can't be read within 10 s, are damaged, or have an unfinished one for a kiln that the config lacks, it says so at once. It then cools the config's kilns as in a shutdown, and exits with 2 once every heater has confirmed that it's off, or at a second signal. Meanwhile nothing is fired, the file is left as it was found, and `queue`, `cancel`, `status` and `handover` exit with 3. With a bad config, or a state folder that can't be opened or that another supervisor has, it exits with 2 at once and touches no heater.
+
+### Resuming a firing
+A firing's *place* is its step, its time in that step, its setpoint and its time counted toward a stall. If it has a `resume_within`, that's saved every 5 s with the clock's time. A place that isn't saved yet doesn't hold the firing up.
+
+At a start, such a firing fails with `it was interrupted for too long` if its place is older than `resume_within` or is dated in the future. Otherwise it fails with `it doesn't fit the new config` if its program would now be refused, or its reserve doesn't fit beside those of the resuming firings that started before it. Otherwise `status` shows it as `resuming`:
+- Its power is held, and it keeps its reserve and its rank among the firings.
+- It runs again once its heater has answered and a good reading is in its step's band, both in the last 5 s.
+- A good reading outside that band fails it with `the kiln was out of band after a restart`. A cancel, a shutdown, the maximum or lost equipment fails it as usual, with `lost_after` counted from the start. It's then cooled.
+- Its place keeps its date, so more restarts don't lengthen `resume_within`.
+
+It goes on from its place, and its thermostat from the heater's power. Time spent down or resuming counts toward no soak, ramp or stall.
+
+### Changing the config in a firing
+Add `"resume_within": "1m"` to demo/tiles.json, and queue it for north. During its soak, with the changed config in new.json:
+
+    $ tmp/main check --config new.json
+    3 kilns, rated 120000 W in all, under a cap of 60000 W
+    $ tmp/main handover --state data
+    handed over
+
+The supervisor saves each place, logs `supervisor: handed over`, leaves every heater as it is, and exits with 4. Have a service manager restart it on that code, or once it has exited, start it yourself:
+
+    $ tmp/main run --config new.json --state data
+    … supervisor: started, with a cap of 60000 W
+    … north: found firing 1 resuming
+    … north: firing 1 resumed at step 2 of 3
+
+`check` doesn't look at the firings, so see for yourself that they fit the new config. `handover` exits with 1 during a shutdown, and while a running firing has no `resume_within` or a heater is being switched off. If its save fails or takes over 10 s, it exits with 3 and is called off, and the supervisor goes on.
 
 ## The equipment
 Each device is sent one line a second over TCP, and has two seconds to answer. Anything else is a failure, after which the supervisor reconnects and tries again. A device should keep its connection open, since a firing moves on only between two successive good readings. There's no authentication, so keep the devices on a network of their own.
@@ -67,7 +97,10 @@ Each device is sent one line a second over TCP, and has two seconds to answer. A
 A heater must ignore a command unless its `(run, n)` is above every one that it has seen, on any connection. It answers with the highest that it has seen, and the most that it will draw until its next command. It may draw less than it was told, but not more, and a `HOLD` mustn't let it draw more than it could before.
 
 ## Limits
-- **No kiln is cut for a heater that has never answered.** It counts at its rating against every rise and start, but after a restart under a lower cap, the total can stay above the cap.
+- **Nothing watches the kilns until the next start,** after a handover as after a crash. Each heater stays at its power, even in a ramp or in cooling.
+- **A firing whose end wasn't saved may be resumed,** even one that was canceled, if its last saved place is recent enough and its kiln is in band.
+- **A release from before `resume_within` takes these saved firings to be damaged.** To go back to one, let the firings finish and remove firings.json.
+- **No kiln is cut for a heater that has never answered.** It counts at its rating against every rise and start, but after a restart under a lower cap, the total can stay above the cap. A resumed firing keeps its power beside such a heater, but may be unable to rise, and gives way if another firing's rise needs the room.
 - **A sensor needn't prove itself.** One wild reading from a lost sensor can start a waiting firing, which then fails and has to be queued again. A sensor that sticks in a ramp gets full power until `stall_after`, and one that sticks in band finishes the soak.
 - **A loan is called in at once.** A borrower drops straight to its reserve, even if its sensor has been quiet for up to 5 s. That's gentle only if the reserve is enough to hold the kiln's temperature.
 
@@ -76,16 +109,18 @@ The proofs are about the supervisor's decisions, each made from the readings, re
 
 **Proved**
 - **The cap.** Nothing but a heater's own report takes the counted power over the cap, or adds to a count that's already over. Each heater in the config is counted at its rating until it first answers, and then at no less than its last confirmed power and every setting since. Only a reply to its latest command lowers that. This bounds the real power as long as the heaters keep to the protocol. Whatever they've reported, what the check wants of the heaters fits under the cap, leaving out any that has never answered.
-- **Soaks.** A soak ends exactly when its readings add up to its time, counting only gaps of at most 5 s between successive polls that were both in band. A reading that's stale or jumps counts as a failed poll. The call that ends a firing is given "done" only when every step of its own program has ended.
-- **Peaks.** Every peak that has ended did so on a good reading at most 2 degrees below its temperature. Once its setpoint has arrived, the first such reading in band ends it, and nothing else puts off a stall.
+- **Soaks.** A soak ends exactly when its readings add up to its time, counting only gaps of at most 5 s between successive polls that were both in band. A resumed soak also has the time in its saved place. A reading that's stale or jumps counts as a failed poll. The call that ends a firing is given "done" only when every step of its own program has ended.
+- **Peaks.** Every peak that a run ends does so on a good reading at most 2 degrees below its temperature. Once its setpoint has arrived, the first such reading in band ends it, and nothing else puts off a stall.
 - **The maximum.** No firing goes on, or is done, on a good reading above its kiln's `max_celsius`.
 - **A quiet heater.** A poll or a reply begins a switch-off exactly when the heater is quiet and a reading at most 5 s old, the latest good one, is above `max_celsius`, unless the sensor has been lost in that cooling. Every command then sets 0, and only a confirmed 0 ends that. It overrides the steps that the two rules on cooling and warming give.
-- **A lost sensor.** A heater is turned up only in a running firing, with a reading at most 5 s old, and once its start is marked as saved. The check leaves no kiln firing whose sensor has been quiet for `lost_after`.
+- **A lost sensor.** A heater is turned up only in a running firing, with a reading at most 5 s old, and once its start is marked as being on the disk. The check leaves no kiln firing whose sensor has been quiet for `lost_after`.
 - **Cooling.** It joins the kiln's own schedule at the lowest step that covers the heater's power, or is sent to the first. Each step has its full time, from when the heater confirms it. The heater's first confirmation after that time ends it, for the very next step down. A heater that has confirmed a higher power is sent that step's, or less if it has been cut, and is sent it again as long as it has obeyed a command in the last 5 s. It's never set above the power that it confirmed, or any setting since. The check cuts no kiln, unless those that are cooling or out of touch would have more than the cap between them, even with each heater that obeys down to its step.
 - **Warming.** Unless the sensor has been lost, a step's first good reading is its starting temperature, and a good reading more than 5 degrees above that ends the step, for the next one down. Nothing else ends a step before its time while the heater is on. Once the sensor has been lost, no reading ends a step for the rest of that cooling.
-- **Starts.** No firing starts before a ready one that was queued earlier, or unless its reserve fits beside the other reserves and the power that can't be taken back. Unless the supervisor is stopping or has a change to save, a ready firing is left waiting only if it, or a ready one ahead of it, doesn't fit.
-- **Reserves.** The running firings' reserves always fit under the cap together. The check allows each firing its reserve if that fits beside the earlier ones' and the power that can't be taken back, whatever later ones want. No command turns a firing up into an earlier one's reserve, or borrows any reserve. If there's that room, a firing that's saved and freshly measured is sent what it wants of its allowance, provided that its heater has answered, is rated for it and hasn't been cut.
-- **Saved firings.** An unfinished firing is never dropped or replaced, and one that has started never waits again. A firing is marked as saved only after a save that held it has succeeded, and its program doesn't move until then. A restart keeps every unfinished firing that it reads, and one that was saved as started is never restored as waiting or done. The code that cools the kilns when the saved firings can't be used touches no file and queues no firing.
+- **Starts.** No firing starts before a ready one that was queued earlier, or unless its reserve fits beside the other reserves and the power that can't be taken back. None starts during a handover, or while the latest save has failed. Apart from that, unless the supervisor is stopping or has a change to save, a ready firing is left waiting only if it, or a ready one ahead of it, doesn't fit.
+- **Reserves.** The running firings' reserves always fit under the cap together, with those of the resuming ones. A firing that starts ranks behind them all. The check allows each firing its reserve if that fits beside the earlier ones' and the power that can't be taken back, whatever later ones want. No command turns a firing up into an earlier one's reserve, or borrows any reserve. If there's that room, a firing that's saved, freshly measured and not resuming is sent what it wants of its allowance, provided that its heater has answered, is rated for it and hasn't been cut.
+- **Saved firings.** An unfinished firing is never dropped or replaced, and one that has started never waits again. A firing is marked as saved only after a save that held it has succeeded, and a new firing's program doesn't move until then. A restart keeps every unfinished firing that it reads, and one that was saved as started is never restored as waiting or done. The code that cools the kilns when the saved firings can't be used touches no file and queues no firing.
+- **Resuming.** A start leaves every kiln cooling, or resuming from its own saved place. That's only for a firing that was saved as running, with a place that's within its `resume_within` and not in the future. A resuming firing is never turned up or done, and its place keeps its date. It runs again only with an answer from its heater and a reading in band, both at most 5 s old, and no poll or reply leaves it resuming once it has both. When it runs again it has just the steps, time, stall time and rank that were saved, and no reading from before then counts. A place that's given to a save is just where its firing is.
+- **Handover.** It's granted only after a save that began since it was asked for is marked as having worked, with every firing saved, no shutdown or switch-off under way, and a `resume_within` on each running firing. One that's called off stays off until it's asked for again.
 - **Shutdown.** Once it's told to stop, no firing runs. It finds the kilns safe to leave only when every heater's last confirmed power is 0, and none has been set higher since.
 - **The tasks.** Any reading, command or reply that a task passes on is unchanged, and goes under the number of the task's own kiln.
 
@@ -95,9 +130,11 @@ The proofs are about the supervisor's decisions, each made from the readings, re
 - which requests are refused, and that each firing is checked in time for a quiet heater or a stall
 - that a restart cools the kilns on a disk that's full or hangs in a save
 - that saved firings which can't be used are noticed and kept, and the kilns then cooled
+- that a firing that can be resumed is, which are when the reserves don't all fit, why one isn't, and that a resumed kiln's power doesn't dip
+- that every place is saved, and how often, and that a handover ends the supervisor with the heaters as they were
 - which heater is cut when they're found over the cap
 - that what's saved survives a crash and reads back, and that a shutdown does end
 
-A drawn story mixes failing heaters, quiet and jumping sensors, a full disk, crashes and shutdowns. Each second, it checks the played kilns for the cap, soak time, reserves, cooling steps and loads that are fired twice.
+A drawn story mixes failing heaters, quiet and jumping sensors, a full disk, crashes, outages and shutdowns, with and without `resume_within`. Each second, it checks the played kilns for the cap, soak time, reserves, cooling steps and loads that are fired twice.
 
-**Checked at run time:** the config, programs, and the range of each number that a device sends. Indexes and sums have guards, and one that failed would end the supervisor. A sensor that sticks at a believable value can't be told from a good one.
+**Checked at run time:** the config, programs, that each saved place is in its program, and the range of each number that a device sends. Indexes and sums have guards, and one that failed would end the supervisor. A sensor that sticks at a believable value can't be told from a good one.
