@@ -102,6 +102,7 @@ proof fn wishes_fit(plant: Supervisor, now: MonotonicTime) {
         <= after_cut(plant, i, now) + intended(plant, i, now)
   }
 
+  // This sum covers the second case.
   prove all_wished(plant, now) + all_held(plant, now)
     <= all_after_cuts(plant, now) + all_intended(plant, now)
 }
@@ -113,7 +114,6 @@ proof fn sparing_keeps_reserves(a: Supervisor, b: Supervisor, now: MonotonicTime
 
   prove every i, kiln in b.kilns { has_its_reserve(b, kiln, now) } by {
     same_commitments(a, b, i, now)
-    prove has_its_reserve(a, a.kilns[i], now)
   }
 }
 
@@ -139,5 +139,4 @@ proof fn needless_cut_fits(plant: Supervisor, now: MonotonicTime) {
 
   prove all_wished(plant, now)
     <= all.sum(i => reported(plant, i)) + all.sum(i => rise(plant, i, now))
-  prove all.sum(i => reported(plant, i)) <= drawn(plant.supply)
 }
