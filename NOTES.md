@@ -1,7 +1,8 @@
 # Notes
 
 ## Open questions
-- **Should a resumed firing give way to a heater that hasn't answered since the start?** That heater counts at its rating, which can leave the firing no share of the cap. But a steady kiln mustn't dip, and no kiln is cut for such a heater. So the firing keeps the power that it has, until another firing needs it (rule 4) or the heaters that have answered are over the cap (rule 1).
+- **Should `withdraw` work on a kiln whose heater may be on?** The ticket refuses it only for an unfinished firing. But a heater that's still cooling, or was never heard to be off, can't stop counting or being cooled (rules 1, 3 and 6). So that's refused too, until the heater has confirmed 0, to this run or an earlier one. For the same rules, a withdrawn heater that reports power is counted, cooled and waited for.
+- **Should `reinstate` wait for a heater that hasn't answered since the start?** It doesn't. The kiln is ordinary again, so its heater counts at its rating at once, which can leave the running firings short until it answers or is withdrawn again.
 
 ## Rules that must always hold
 1. The kilns together never draw more than the cap. A heater that hasn't confirmed turning down counts as still drawing.
@@ -16,6 +17,8 @@
 10. Saved firings that can't be used are never overwritten, and never keep a hot kiln from being cooled.
 11. A firing is resumed only if it asked for that, was saved as running within `resume_within` of the start, and its kiln is measured in band.
 12. No restart credits a firing with time or a step that readings didn't vouch for.
+13. A kiln that's out of service is never fired.
+14. No restart undoes a `withdraw` or `reinstate` that exited with 0, while the config has that kiln.
 
 ## Other rules
 - Queueing a firing means that its kiln is loaded and shut. So a kiln has at most one firing, and takes no other until its heater is off.
@@ -26,7 +29,13 @@
 - A handover is called off by the first of its saves to fail, or after 10 s. Meanwhile firings go on and none starts, and it's still refused if a shutdown or a switch-off begins. Handovers that overlap share one outcome.
 - A signal that comes once a handover has been granted is too late to stop it.
 - The cap comes before gradual cooling. If heaters report more than the cap between them, as after a restart under a lower one, they're cut to it at once. Firings that can be steered give way first, and then the other kilns, last in the config first. A quiet heater comes after them all. No cooling kiln is cut if the schedules alone would meet the cap.
-- A heater that hasn't answered since the start counts at its full rating for as long as that lasts, and a shutdown waits for it.
+- A heater that hasn't answered since the start counts at its full rating for as long as that lasts, and a shutdown waits for it, unless its kiln is out of service and it was saved as off.
+- Beside such a heater, a firing that was resumed, or was running when that kiln was reinstated, keeps the power that it has, until another firing needs it (rule 4) or the heaters that have answered are over the cap (rule 1).
+- Which heaters last confirmed 0 is saved whenever that changes, and nothing waits for that save. Saved firings from before `withdraw` name none.
+- A withdrawn kiln's equipment is still polled, and rule 9 still applies. No failed poll is logged, whatever its cause. One that still fails after `reinstate` is logged then, unless it was before `withdraw`.
+- `withdraw` and `reinstate` work during a shutdown. Asking for what's already so exits with 3, and marks the kiln's line, if this run hasn't been able to save that (rule 14).
+- A dropped kiln's mark is forgotten by the first save under a config that lacks it.
+- Saved firings with an unfinished one for a withdrawn kiln count as damaged. If they're damaged or can't be read, every kiln is cooled and waited for as if it were in service.
 - A turn-down that goes unanswered is sent again for as long as the heater has answered in the last 5 s. After that a cooling heater is asked for its power first, since it may have been reset, unless it's being switched off.
 - A switch-off goes by the latest good reading, for as long as that's fresh, so the heater may go quiet after it. One that has begun goes on even if the sensor is then lost.
 - A quiet heater that last confirmed 0 is sent 0 too, if its kiln is too hot. It still counts as off, so a shutdown doesn't wait for it.
