@@ -10,7 +10,14 @@ import ./journal
 import ./plant { Plant }
 import ./program { Program }
 
-pub type Request = queue(kiln: Text, program: Program) | cancel(kiln: Text) | status | handover
+pub type Request =
+  | queue(kiln: Text, program: Program)
+  | cancel(kiln: Text)
+  | withdraw(kiln: Text)
+  | reinstate(kiln: Text)
+  | status
+  | handover
+
 pub type Reply = ok(Text) | refused(Text) | not_saved(Text)
 
 Request is Json
@@ -65,6 +72,14 @@ fn carry_out(request: Request) -> Reply {
       Plant.cancel(kiln)
       once_saved("{kiln}'s firing is canceled")
     }
+    :withdraw(kiln) => {
+      Plant.withdraw(kiln)
+      once_service_is_saved(kiln, "{kiln} is out of service")
+    }
+    :reinstate(kiln) => {
+      Plant.reinstate(kiln)
+      once_service_is_saved(kiln, "{kiln} is back in service")
+    }
     :status => :ok(Plant.status(Clock.monotonic()))
     :handover => hand_over()
   }
@@ -85,6 +100,14 @@ fn hand_over() -> Reply {
 }
 
 fn once_saved(news: Str) -> Reply {
-  is_saved = journal.changed.wait_until(save_timeout, () => Plant.is_saved())
+  announce(news, journal.changed.wait_until(save_timeout, () => Plant.is_saved()))
+}
+
+// Asking for what's already so doesn't wait on anything else that's unsaved.
+fn once_service_is_saved(kiln: Str, news: Str) -> Reply {
+  announce(news, journal.changed.wait_until(save_timeout, () => Plant.is_service_saved(kiln)))
+}
+
+fn announce(news: Str, is_saved: Bool) -> Reply {
   if is_saved { :ok(news) } else { :not_saved("{news}, but that isn't saved yet") }
 }

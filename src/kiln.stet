@@ -7,6 +7,7 @@ import ./journal { Journal }
 import ./place { Place }
 import ./program { Program }
 import ./progress { Progress, is_at }
+import ./service { Service }
 import ./supply { Wish }
 import ./thermostat { Thermostat }
 import ./units { Reading, Watts, fresh_for, max_watts }
@@ -41,8 +42,9 @@ fn Phase.counts(self, poll: Reading?) -> Bool {
 
 pub type Kiln {
   pub readonly config: KilnConfig,
+  pub readonly service: Service,
   pub readonly firing: Firing? = none,
-  pub readonly is_saved: Bool = false,   // this run has saved `firing` as it is here
+  pub readonly is_saved: Bool = false,   // this run has saved `firing` and `service` as they are
   pub readonly on_disk: Firing? = none,  // what was last saved, or else found at the start
   pub readonly mode: Mode = :cooling(:asking),
   pub readonly latest: Reading? = none,
@@ -179,12 +181,18 @@ pub spec fn is_same_but_for_switch_off(a: Kiln, b: Kiln) -> Bool {
   identical(b, Kiln { ..a, is_switching_off: b.is_switching_off })
 }
 
-pub fn Kiln.new(config: KilnConfig, factory: Config, now: MonotonicTime) -> Kiln {
+pub fn Kiln.new(
+  config: KilnConfig,
+  is_withdrawn: Bool,
+  factory: Config,
+  now: MonotonicTime,
+) -> Kiln {
   claim result.lost_after == factory.lost_after.length and result.watched_since == now
   claim result.stall_after == factory.stall_after.length
 
   Kiln {
     config,
+    service: Service.new(is_withdrawn),
     watched_since: now,
     lost_after: factory.lost_after.length,
     stall_after: factory.stall_after.length,
@@ -332,10 +340,22 @@ pub fn Kiln.place(self, now: MonotonicTime, date: Moment) -> Place? {
 
 pub fn Kiln.load(edit self, take firing: Firing, edit log: Journal) {
   require @is_off() and not @has_unfinished_firing() and firing.status is :waiting
+  require not @service.is_withdrawn
 
   log.add(@config.name, firing.summary())
   @firing = firing
   @is_saved = false
+}
+
+pub fn Kiln.set_service(edit self, is_withdrawn: Bool, edit log: Journal) {
+  require not (is_withdrawn and @has_unfinished_firing())
+
+  if is_withdrawn != @service.is_withdrawn {
+    log.add(@config.name, if is_withdrawn { "out of service" } else { "back in service" })
+  }
+
+  @service.set(is_withdrawn)
+  if @service.record is :unsaved { @is_saved = false }
 }
 
 // Whether nothing has happened to it since the start.
@@ -354,7 +374,7 @@ pub fn Kiln.restore(
   unreserved: Int,
   edit log: Journal,
 ) {
-  require @is_new()
+  require @is_new() and not (@service.is_withdrawn and saved.status is :waiting | :running)
   spec is_allowed =
     saved.program.misfit((old @config).max_celsius, (old @config).rated_watts, cap) is none
 
@@ -406,12 +426,15 @@ fn after_interruption(program: Program, place: Place?, date: Moment, fits: Bool)
   if fits { :running } else { :failed(:outdated) }
 }
 
-// The firing may have moved on while `on_disk` was being written.
-pub fn Kiln.mark_saved(edit self, on_disk: Firing?) {
-  claim identical(self, Kiln { ..old self, on_disk, is_saved: old @firing == on_disk })
+// The kiln may have moved on while the save was being written.
+pub fn Kiln.mark_saved(edit self, on_disk: Firing?, is_withdrawn_on_disk: Bool) {
+  claim identical(self, Kiln { ..old self, on_disk, service: @service, is_saved: @is_saved })
+  claim (@service.record is :saved) == (@service.is_withdrawn == is_withdrawn_on_disk)
+  claim @is_saved == (@firing == on_disk and @service.record is :saved)
 
   @on_disk = on_disk
-  @is_saved = @firing == on_disk
+  @service.mark_saved(is_withdrawn_on_disk)
+  @is_saved = @firing == on_disk and @service.record is :saved
 }
 
 pub fn Kiln.start(edit self, rank: Int, now: MonotonicTime, edit log: Journal) {

@@ -33,12 +33,12 @@ fn Bench.status(self) -> Status? { @kiln.firing?.status }
 // A kiln that has just started a ten-minute soak at `top` degrees.
 fn soaking(top: Int = 1000) -> Bench {
   config = factory(70_000, 1)
-  var bench = Bench { kiln: Kiln.new(config.kilns[0], config, at(0)), log: Journal.new() }
+  var bench = Bench { kiln: Kiln.new(config.kilns[0], false, config, at(0)), log: Journal.new() }
   bench.run(1, top)
   bench.kiln.load(Firing { id: 1, program: ramp_and_soak(20_000, top, 10m) }, edit bench.log)
-  bench.kiln.mark_saved(copy bench.kiln.firing)
+  bench.kiln.mark_saved(copy bench.kiln.firing, false)
   bench.kiln.start(0, at(1), edit bench.log)
-  bench.kiln.mark_saved(copy bench.kiln.firing)
+  bench.kiln.mark_saved(copy bench.kiln.firing, false)
   bench.run(1, top)
   bench
 }
@@ -110,9 +110,9 @@ test "a reading above the rating fails a firing, even if it's the last of its pr
   bench.run(1, 170)
   program = Program { reserve_watts: 1000, steps: [:ramp(Ramp { to: 172, per_hour: 3600 })] }
   bench.kiln.load(Firing { id: 1, program }, edit bench.log)
-  bench.kiln.mark_saved(copy bench.kiln.firing)
+  bench.kiln.mark_saved(copy bench.kiln.firing, false)
   bench.kiln.start(0, at(1), edit bench.log)
-  bench.kiln.mark_saved(copy bench.kiln.firing)
+  bench.kiln.mark_saved(copy bench.kiln.firing, false)
   (last, outcome) = each((180, Status.done), (181, Status.failed(:too_hot)))
   for degrees in [173, 177, last] { bench.run(1, degrees) }
   expect bench.status() == outcome
@@ -138,7 +138,7 @@ test "readings that are stale by the time they arrive earn no soak time" {
 
 test "a firing gets no heat until its start is saved" {
   var bench = soaking()
-  bench.kiln.mark_saved(none)
+  bench.kiln.mark_saved(none, false)
   bench.run(60, 990)
   expect bench.watts == 0
 }
@@ -164,7 +164,7 @@ fn restarted(watts: Watts) -> Bench {
     CoolingStep { watts: 5000, hold: Period { length: 10s } },
   ]
 
-  kiln = Kiln.new(KilnConfig { ..config.kilns[0], max_celsius: 180, cooling }, config, at(0))
+  kiln = Kiln.new(KilnConfig { ..config.kilns[0], max_celsius: 180, cooling }, false, config, at(0))
   Bench { kiln, log: Journal.new(), watts }
 }
 
@@ -204,9 +204,9 @@ test "a reading that jumps ends no step" {
 fn Bench.fire(edit self, watts: Watts) {
   @run(1, 150)
   @kiln.load(Firing { id: 1, program: ramp_and_soak(watts, 150, 10s) }, edit @log)
-  @kiln.mark_saved(copy @kiln.firing)
+  @kiln.mark_saved(copy @kiln.firing, false)
   @kiln.start(0, at(@second), edit @log)
-  @kiln.mark_saved(copy @kiln.firing)
+  @kiln.mark_saved(copy @kiln.firing, false)
   @kiln.allowance = watts
   @run(1, 150)
   @run(60, 120)

@@ -12,6 +12,7 @@ pub data Ledger {
   next_id: Int = 1,
   firings: Map<Text, Firing> = Map(),  // each kiln's latest, by its name
   places: Map<Text, Place> = Map(),    // of those that are running and have a `resume_within`
+  withdrawn: Set<Text> = Set(),        // the kilns that are out of service
 }
 
 pub Ledger is Json { is_saved = true }
@@ -44,6 +45,12 @@ pub fn load(folder: Path) -> Ledger {
   for name, place in saved.places {
     if not (saved.firings.get(name) is some(firing) and place.is_in(firing.program.steps)) {
       fail error.other("{file.display()} is damaged: {name}'s place isn't in its program")
+    }
+  }
+
+  for name in saved.withdrawn {
+    if saved.firings.get(name)?.status is some(:waiting | :running) {
+      fail error.other("{file.display()} is damaged: {name} is out of service, but has a firing")
     }
   }
 

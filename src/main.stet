@@ -12,12 +12,14 @@ import ./program { Program }
 
 // Supervises tile kilns under one power cap.
 type Command =
-  | check(Check)              // check a config file, and touch no equipment
-  | run(Run)                  // supervise the kilns
-  | queue(kiln: Text, Queue)  // queue a firing for a kiln that's loaded and shut
-  | cancel(kiln: Text, Ask)   // cancel a kiln's firing, and cool it if it had started
-  | status(Ask)               // show what each kiln is doing
-  | handover(Ask)             // stop the supervisor, and leave its firings for the next to resume
+  | check(Check)                // check a config file, and touch no equipment
+  | run(Run)                    // supervise the kilns
+  | queue(kiln: Text, Queue)    // queue a firing for a kiln that's loaded and shut
+  | cancel(kiln: Text, Ask)     // cancel a kiln's firing, and cool it if it had started
+  | withdraw(kiln: Text, Ask)   // take an idle kiln out of service, which doesn't make it safe
+  | reinstate(kiln: Text, Ask)  // put a kiln back in service
+  | status(Ask)                 // show what each kiln is doing
+  | handover(Ask)               // stop the supervisor, and leave its firings for the next to resume
 
 data Check { config: cli.File }
 data Run { config: cli.File, state: cli.File }
@@ -35,8 +37,12 @@ fn load_config() -> Config {
     file = match cli.given<Command>() {
       :check(options) => options.config.path()
       :run(options) => options.config.path()
-      :queue(_, _) | :cancel(_, _) | :status(_) | :handover(_) =>
-        panic("these commands have no config")
+      :queue(_, _)
+        | :cancel(_, _)
+        | :withdraw(_, _)
+        | :reinstate(_, _)
+        | :status(_)
+        | :handover(_) => panic("these commands have no config")
     }
 
     settings.read_json<Config>(file)
@@ -114,6 +120,8 @@ fn main() -> u8 {
     :run(options) => supervise(options.state.path())
     :queue(kiln, options) => queue_firing(kiln, options)
     :cancel(kiln, options) => ask(options.state.path(), :cancel(kiln))
+    :withdraw(kiln, options) => ask(options.state.path(), :withdraw(kiln))
+    :reinstate(kiln, options) => ask(options.state.path(), :reinstate(kiln))
     :status(options) => ask(options.state.path(), :status)
     :handover(options) => ask(options.state.path(), :handover)
   }

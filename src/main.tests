@@ -1311,3 +1311,191 @@ test "whatever fails in a handover, no time is gained, and none is lost if it wo
     if has_worked { expect time_in_band() == earned }
   })
 }
+
+fn withdraw(kiln: Str) -> CommandResult { run_command("withdraw {kiln} --state state") }
+
+fn reinstate(kiln: Str) -> CommandResult { run_command("reinstate {kiln} --state state") }
+
+fn refusal(reason: Str) -> CommandResult {
+  CommandResult { exit_code: 1, stderr: "kilns: {reason}\n" }
+}
+
+fn east_line() -> Text { status().lines()[2] }
+
+fn shut_down(supervisor: HostProcess) {
+  supervisor.signal(:term)
+  expect supervisor.wait_for_exit(1m) == 0
+}
+
+// Three cold kilns, and a program that two of them can run at once.
+fn with_cold_kilns(scene: fn()) {
+  with_tool(() => {
+    configure([0, 1, 2])
+    write_file("tiles.json", resumable.replace("14400", "7200"))
+    scene()
+  })
+}
+
+test "withdraw and reinstate need a kiln, a state folder and a supervisor" with scenarios {
+  (rest, exit_code, message) = each(
+    ("east --state data", 3, "supervisor"),
+    ("--state data", 2, "KILN"),
+    ("east", 2, "--state"),
+  )
+  with_tool(() => {
+    result = run_command("{each("withdraw", "reinstate")} {rest}")
+    expect result.exit_code == exit_code and result.stdout == "" and result.stderr.contains(message)
+  })
+}
+
+test "a withdrawn kiln takes no firing until it's reinstated" with scenarios {
+  with_cold_kilns(() => {
+    first = start_supervisor()
+    for _ in 0..2 {
+      expect withdraw("east") == CommandResult { stdout: "east is out of service\n" }
+    }
+
+    expect queue("east") == refusal("the kiln is out of service")
+    shut_down(first)
+    expect first.stdout().count("east: out of service\n") == 1
+
+    second = start_supervisor()
+    expect queue("east") == refusal("the kiln is out of service")
+    expect reinstate("east") == CommandResult { stdout: "east is back in service\n" }
+    expect east_line() == "east: 20.0 C, 0 W, off"
+    expect queue("east").stdout == "firing 1 is queued for east\n"
+    expect reinstate("north") == CommandResult { stdout: "north is back in service\n" }
+    expect becomes(3m, "firing 1 done")
+    expect second.stdout().count("service") == 1
+    expect second.stdout().contains("east: back in service\n")
+  })
+}
+
+test "a kiln can't be withdrawn with an unfinished firing, or under an unknown name"
+    with scenarios {
+  with_resumable(() => {
+    supervisor = soak_for_40s(["north", "south", "east"])
+    before = status()
+    for kiln in ["north", "east"] {
+      expect withdraw(kiln) == refusal("the kiln's firing isn't finished")
+    }
+
+    for result in [withdraw("west"), reinstate("west")] {
+      expect result == refusal("there's no kiln of that name")
+    }
+
+    expect status() == before and not supervisor.stdout().contains("service")
+    _ = run_command("cancel east --state state")
+    expect withdraw("east").exit_code == 0
+    expect east_line() == "east: out of service; firing 3 failed: it was canceled"
+
+    kill_for(1s)
+    Floor.set_sensor(0, :deaf)
+    _ = start_supervisor()
+    expect status().contains("firing 1 resuming\n")
+    expect withdraw("north") == refusal("the kiln's firing isn't finished")
+  })
+}
+
+test "a kiln can't be withdrawn until it has been cooled" with scenarios {
+  with_hot_kiln(() => {
+    started = Clock.monotonic()
+    _ = start_on_hot_kiln(150.0)
+    while Floor.oven(0).watts > 0 {
+      expect withdraw("north") == refusal("the kiln's heater hasn't confirmed that it's off")
+      wait(4s)
+    }
+
+    expect_whole_schedule(started)
+    expect withdraw("north").exit_code == 0
+  })
+}
+
+test "status says that a withdrawal or its end isn't saved, until it is" with scenarios {
+  fault: DiskFault = each(:full, :stalled("state"))
+  with_cold_kilns(() => {
+    _ = start_supervisor()
+    for (request, line) in [("withdraw", "out of service"), ("reinstate", "20.0 C, 0 W, off")] {
+      set_disk_fault(fault)
+      for _ in 0..2 {
+        expect run_command("{request} east --state state").exit_code == 3
+      }
+
+      expect east_line() == "east: {line} (not saved)" and reinstate("north").exit_code == 0
+      set_disk_fault(:ok)
+      wait(2s)
+      expect east_line() == "east: {line}"
+      kill()
+      _ = start_supervisor()
+      expect east_line() == "east: {line}"
+    }
+  })
+}
+
+test "a mark that this run has only read isn't vouched for" with scenarios {
+  with_cold_kilns(() => {
+    _ = start_supervisor()
+    _ = withdraw("east")
+    kill()
+    set_disk_fault(:full)
+    _ = start_supervisor()
+    expect east_line() == "east: out of service"
+    expect withdraw("east").exit_code == 3 and east_line() == "east: out of service (not saved)"
+  })
+}
+
+test "a withdrawn kiln's mark is forgotten once it's dropped from the config" with scenarios {
+  with_cold_kilns(() => {
+    first = start_supervisor()
+    _ = withdraw("east")
+    shut_down(first)
+    configure([0, 1])
+    shut_down(start_supervisor())
+    configure([0, 1, 2])
+    _ = start_supervisor()
+    expect east_line() == "east: 20.0 C, 0 W, off"
+  })
+}
+
+test "a waiting firing that's saved for a withdrawn kiln counts as damage" with scenarios {
+  with_cold_kilns(() => {
+    firing = "\{\"id\":1,\"program\":{steep_ramp},\"status\":\"waiting\"}"
+    write_file("state/firings.json", "\{\"firings\":\{\"east\":{firing}},\"withdrawn\":[\"east\"]}")
+    result = run_command("run --config factory.json --state state")
+    expect result.exit_code == 2 and result.stderr.contains("east is out of service, but has a")
+  })
+}
+
+test "whatever fails, no restart undoes a withdraw or a reinstate that worked" with scenarios {
+  is_withdrawing = each(true, false)
+  request = "{if is_withdrawing { "withdraw" } else { "reinstate" }} east --state state"
+  with_cold_kilns(() => {
+    _ = start_supervisor()
+    if not is_withdrawing { _ = withdraw("east") }
+
+    // The second try asks for what the first may have made so.
+    has_worked = simulate(() => {
+      run_command(request).exit_code == 0 or run_command(request).exit_code == 0
+    })
+
+    power_loss()
+    _ = start_supervisor()
+    if has_worked {
+      expect (east_line() == "east: out of service") == is_withdrawing
+    }
+  })
+}
+
+test "of operators who withdraw a kiln and queue for it at once, just one side wins"
+    with scenarios {
+  with_cold_kilns(() => {
+    _ = start_supervisor()
+    requests = ["withdraw east", "withdraw east", "queue east --program tiles.json"]
+    codes = simulate(only: [], () => {
+      tasks.map_index(3, i => run_command("{requests[i]} --state state").exit_code)
+    })
+
+    wait(5s)
+    expect codes == if Floor.oven(2).history.is_empty() { [0, 0, 1] } else { [1, 1, 0] }
+  })
+}

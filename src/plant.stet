@@ -8,6 +8,9 @@ pub shared port Plant = Supervisor {
   tick,
   queue,
   cancel,
+  withdraw,
+  reinstate,
+  is_service_saved,
   status,
   shut_down,
   still_on,

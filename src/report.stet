@@ -2,26 +2,31 @@
 import time
 import ./kiln { Kiln, Run }
 import ./supply { Supply }
+import ./units { Watts }
 
 // Returns a line for each kiln, and one for the supply.
 pub fn status(kilns: [Kiln], supply: Supply, now: MonotonicTime) -> Text {
   var text = ""
   for index, kiln in kilns {
-    temperature = if kiln.sensor_is_fresh(now) and kiln.latest is some(reading) {
-      degrees(reading.temperature)
-    } else {
-      "no reading"
-    }
-
-    doubt = if kiln.heater_is_fresh(now) { "" } else { " (unconfirmed)" }
-    power = "{supply.heaters[index].counted} W{doubt}"
-    text += "{kiln.config.name}: {temperature}, {power}, {activity(kiln)}"
+    text += "{kiln.config.name}: {condition(kiln, supply.heaters[index].counted, now)}"
     if kiln.firing_summary() is some(summary) { text += "; {summary}" }
-    if not kiln.is_on_disk() { text += " (not saved)" }
+    if not kiln.is_on_disk() or kiln.service.record is :unsaved { text += " (not saved)" }
     text += "\n"
   }
 
   text + "total: {supply.total()} W of {supply.cap} W"
+}
+
+fn condition(kiln: Kiln, counted: Watts, now: MonotonicTime) -> Text {
+  if kiln.service.is_withdrawn { return "out of service" }
+  temperature = if kiln.sensor_is_fresh(now) and kiln.latest is some(reading) {
+    degrees(reading.temperature)
+  } else {
+    "no reading"
+  }
+
+  doubt = if kiln.heater_is_fresh(now) { "" } else { " (unconfirmed)" }
+  "{temperature}, {counted} W{doubt}, {activity(kiln)}"
 }
 
 fn degrees(millidegrees: Int) -> Text { "{(F64(millidegrees) / 1000.0).to_fixed(1)} C" }

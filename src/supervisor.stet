@@ -1,6 +1,6 @@
 // All the kilns and the supply that they share. It's told what the equipment said and what the time
 // is, and it never waits, so each call is one indivisible step.
-part handover, scheduling, scheduling_terms, proofs/scheduling
+part handover, repair, scheduling, scheduling_terms, proofs/scheduling
 
 import error
 import ./config { Config }
@@ -167,7 +167,11 @@ pub fn Supervisor.new(
     }
   }
 
-  var kilns = factory.kilns.map(config => Kiln.new(config, factory, now)), log = Journal.new()
+  var kilns = factory.kilns.map(config => {
+    Kiln.new(config, saved.withdrawn.has(config.name), factory, now)
+  })
+
+  var log = Journal.new()
   log.add("supervisor", "started, with a cap of {factory.cap_watts} W")
   var unreserved: Int = factory.cap_watts
   names = saved.names_by_rank()
@@ -210,13 +214,14 @@ fn Supervisor.ledger(self, now: MonotonicTime, date: Moment) -> Ledger {
     any kiln in @kilns { kiln.config.name == name and kiln.place(now, date) == place }
   }
 
-  var firings = Map<Text, Firing>(), places = Map<Text, Place>()
+  var firings = Map<Text, Firing>(), places = Map<Text, Place>(), withdrawn = Set<Text>()
   for kiln in @kilns {
     if kiln.firing is some(firing) { firings[kiln.config.name] = firing }
     if kiln.place(now, date) is some(place) { places[kiln.config.name] = place }
+    if kiln.service.is_withdrawn { withdrawn.add(kiln.config.name) }
   }
 
-  Ledger { run: @run, next_id: @next_id, firings, places }
+  Ledger { run: @run, next_id: @next_id, firings, places, withdrawn }
 }
 
 // Returns what to save. Saves take turns, and each ends with `mark_saved` or `mark_save_failed`.
@@ -227,10 +232,16 @@ pub fn Supervisor.begin_save(edit self, now: MonotonicTime, date: Moment) -> Led
 
 pub fn Supervisor.mark_saved(edit self, on_disk: Ledger) {
   claim every kiln in @kilns {
-    kiln.is_saved == (kiln.firing == on_disk.firings.get(kiln.config.name))
+    is_same_service = kiln.service.is_withdrawn == on_disk.withdrawn.has(kiln.config.name)
+    (kiln.service.record is :saved) == is_same_service
+      and kiln.is_saved
+        == (kiln.firing == on_disk.firings.get(kiln.config.name) and is_same_service)
   }
 
-  for edit kiln in @kilns { kiln.mark_saved(on_disk.firings.get(kiln.config.name)) }
+  for edit kiln in @kilns {
+    kiln.mark_saved(on_disk.firings.get(kiln.config.name), on_disk.withdrawn.has(kiln.config.name))
+  }
+
   @can_save = true
   if @handover is :saving { @handover = :saved }
   journal.changed.wake_all()
@@ -244,7 +255,9 @@ pub fn Supervisor.mark_save_failed(edit self) {
 
 pub type Refusal =
   | no_such_kiln
+  | out_of_service
   | has_firing
+  | not_finished
   | not_off
   | has_no_firing
   | stopping
@@ -255,7 +268,9 @@ pub type Refusal =
 pub fn Refusal.message(self) -> Text {
   match self {
     :no_such_kiln => "there's no kiln of that name"
+    :out_of_service => "the kiln is out of service"
     :has_firing => "the kiln has a firing already"
+    :not_finished => "the kiln's firing isn't finished"
     :not_off => "the kiln's heater hasn't confirmed that it's off"
     :has_no_firing => "the kiln has no firing to cancel"
     :stopping => "the supervisor is shutting down"
@@ -281,6 +296,7 @@ pub fn Supervisor.queue(edit self, name: Str, program: Program) -> Int fails Ref
   }
 
   edit kiln = @kilns[@find(name)]
+  if kiln.service.is_withdrawn { fail Refusal.out_of_service }
   if @is_stopping { fail Refusal.stopping }
   if kiln.has_unfinished_firing() { fail Refusal.has_firing }
   if not kiln.is_off() { fail Refusal.not_off }
