@@ -193,7 +193,7 @@ fn watch_sensor(index: Size, kiln: Str, address: settings.Peer) {
   }
 
   var number = 0
-  poll(kiln, "sensor", address, (edit link) => {
+  poll(index, kiln, "sensor", address, (edit link) => {
     number += 1
     reading = link.read(number) catch e {
       Plant.sense(index, none, Clock.monotonic())
@@ -221,7 +221,7 @@ fn drive_heater(index: Size, kiln: Str, address: settings.Peer, run_number: RunN
       and answer == watts
   }
 
-  poll(kiln, "heater", address, (edit link) => {
+  poll(index, kiln, "heater", address, (edit link) => {
     command = Plant.command(index, Clock.monotonic())
     mark = if run_number.is_guess { link.caught_up(run_number.value) } else { run_number.value }
     watts = link.send(mark, command)
@@ -230,8 +230,15 @@ fn drive_heater(index: Size, kiln: Str, address: settings.Peer, run_number: RunN
 }
 
 // Has one exchange after another with a device until the task is canceled, and never gives up on
-// it. It logs when the device begins to fail, and when it's back.
-fn poll(kiln: Str, device: Str, address: settings.Peer, exchange: fn(edit Link) fails error.Error) {
+// it. It logs when the device begins to fail, and when it's back, but a kiln that's out of service
+// is expected to be silent.
+fn poll(
+  index: Size,
+  kiln: Str,
+  device: Str,
+  address: settings.Peer,
+  exchange: fn(edit Link) fails error.Error,
+) {
   var link = Link.new(address), was_failing = false
   loop {
     {
@@ -241,7 +248,10 @@ fn poll(kiln: Str, device: Str, address: settings.Peer, exchange: fn(edit Link) 
     } catch e {
       link.disconnect()
       if tasks.is_canceled() { return }
-      if not replace(edit was_failing, true) { Plant.note(kiln, "{device} is failing: {e}") }
+      if not was_failing and not Plant.is_withdrawn(index) {
+        was_failing = true
+        Plant.note(kiln, "{device} is failing: {e}")
+      }
     }
 
     if tasks.sleep(poll_interval) is not :woke { return }

@@ -1499,3 +1499,26 @@ test "of operators who withdraw a kiln and queue for it at once, just one side w
     expect codes == if Floor.oven(2).history.is_empty() { [0, 0, 1] } else { [1, 1, 0] }
   })
 }
+
+fn set_east(fault: floor.Fault) {
+  Floor.set_sensor(2, fault)
+  Floor.set_heater(2, fault)
+}
+
+test "a withdrawn kiln's silence is logged only once it's reinstated" with scenarios {
+  with_cold_kilns(() => {
+    supervisor = start_supervisor()
+    _ = withdraw("east")
+    for fault in [floor.Fault.deaf, :ok, :garbled, :deaf] {
+      set_east(fault)
+      wait(40s)
+    }
+
+    expect supervisor.stdout().ends_with("east: out of service\n")
+    _ = reinstate("east")
+    wait(10s)
+    for device in ["sensor", "heater"] {
+      expect supervisor.stdout().count("east: {device} is failing") == 1
+    }
+  })
+}

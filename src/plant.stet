@@ -10,6 +10,7 @@ pub shared port Plant = Supervisor {
   cancel,
   withdraw,
   reinstate,
+  is_withdrawn,
   is_service_saved,
   status,
   shut_down,

@@ -16,6 +16,8 @@ pub fn Supervisor.reinstate(edit self, name: Str) fails Refusal {
   kiln.set_service(false, edit @log)
 }
 
+pub fn Supervisor.is_withdrawn(self, index: Size) -> Bool { @kilns[index].service.is_withdrawn }
+
 pub fn Supervisor.is_service_saved(self, name: Str) -> Bool fails Refusal {
   @kilns[@find(name)].service.record is :saved
 }
