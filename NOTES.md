@@ -31,7 +31,7 @@
 - The cap comes before gradual cooling. If heaters report more than the cap between them, as after a restart under a lower one, they're cut to it at once. Firings that can be steered give way first, and then the other kilns, last in the config first. A quiet heater comes after them all. No cooling kiln is cut if the schedules alone would meet the cap.
 - A heater that hasn't answered since the start counts at its full rating for as long as that lasts, and a shutdown waits for it, unless its kiln is out of service and it was saved as off.
 - Beside such a heater, a firing that was resumed, or was running when that kiln was reinstated, keeps the power that it has, until another firing needs it (rule 4) or the heaters that have answered are over the cap (rule 1).
-- Which heaters last confirmed 0 is saved whenever that changes, and nothing waits for that save. Saved firings from before `withdraw` name none.
+- Which heaters last confirmed 0 is saved whenever that changes, and only a shutdown waits for that save, for up to 5 s. Saved firings from before `withdraw` name none.
 - A withdrawn kiln's equipment is still polled, and rule 9 still applies. No failed poll is logged, whatever its cause. One that still fails after `reinstate` is logged then, unless it was before `withdraw`.
 - `withdraw` and `reinstate` work during a shutdown. Asking for what's already so exits with 3, and marks the kiln's line, if this run hasn't been able to save that (rule 14).
 - A dropped kiln's mark is forgotten by the first save under a config that lacks it.

@@ -156,7 +156,11 @@ fn cool_and_save(signals: sockets.SignalQueue) -> Bool {
     return false
   }
 
-  is_saved = journal.changed.wait_until(last_wait, () => Plant.is_saved())
+  _ = journal.changed.wait_until(
+    last_wait,
+    () => Plant.is_saved() and not Plant.has_unsaved_heater(),
+  )
+  is_saved = Plant.is_saved()
   Plant.note("supervisor", if is_saved { "stopped" } else { "stopped, with changes unsaved" })
   is_saved
 }
@@ -275,6 +279,7 @@ fn wait_for_change(saved_places: Int) -> Bool {
   loop {
     is_urgent = journal.changed.wait_until(place_interval, () => {
       not Plant.is_saved()
+        or Plant.has_unsaved_heater()
         or Plant.handover_needs_save()
         or Plant.count_moving_places() > saved_places
     })

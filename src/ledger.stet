@@ -1,4 +1,4 @@
-// What outlasts a restart. The heaters' power isn't here, since they're asked for it.
+// What outlasts a restart. The heaters are asked for their power, so this only has which were off.
 import cores
 import error
 import io
@@ -11,8 +11,9 @@ pub data Ledger {
   run: Int = 0,  // the number that this run's heater commands carry
   next_id: Int = 1,
   firings: Map<Text, Firing> = Map(),  // each kiln's latest, by its name
-  places: Map<Text, Place> = Map(),    // of those that are running and have a `resume_within`
-  withdrawn: Set<Text> = Set(),        // the kilns that are out of service
+  places: Map<Text, Place> = Map(),  // of those that are running and have a `resume_within`
+  withdrawn: Set<Text> = Set(),  // the kilns that are out of service
+  off: Set<Text> = Set(),  // those that aren't firing, and whose heaters last confirmed 0
 }
 
 pub Ledger is Json { is_saved = true }

@@ -1522,3 +1522,44 @@ test "a withdrawn kiln's silence is logged only once it's reinstated" with scena
     }
   })
 }
+
+type Restart = crash | shutdown | handover
+
+fn restart(supervisor: HostProcess, how: Restart) -> HostProcess {
+  match how {
+    :crash => kill()
+    :shutdown => shut_down(supervisor)
+    :handover => expect_handover(supervisor)
+  }
+
+  start_supervisor()
+}
+
+test "a kiln that was idle when it went silent can be withdrawn after restarts" with scenarios {
+  with_cold_kilns(() => {
+    supervisor = start_supervisor()
+    _ = queue("east")
+    expect becomes(3m, "off; firing 1 done")
+    set_east(:deaf)
+    _ = restart(restart(supervisor, each(Restart.all)), :crash)
+    expect east_line().starts_with("east: no reading, 40000 W (unconfirmed)")
+    expect withdraw("east").exit_code == 0 and east_line() == "east: out of service; firing 1 done"
+  })
+}
+
+type LastHeard = never_heard | firing | found_on
+
+test "a silent heater that may be on can't be withdrawn after a restart" with scenarios {
+  last_heard = each(LastHeard.all)
+  with_cold_kilns(() => {
+    if last_heard is :never_heard { set_east(:deaf) }
+    supervisor = start_supervisor()
+    write_file("tiles.json", unresumable())
+    if last_heard is :firing { _ = queue("east") } else { Floor.set_watts(2, 35_000) }
+    wait(if last_heard is :firing { 10s } else { 1s })
+    set_east(:deaf)
+    _ = restart(restart(supervisor, :crash), :crash)
+    expect withdraw("east") == refusal("the kiln's heater hasn't confirmed that it's off")
+    expect Floor.oven(2).watts > 0 and status().ends_with("total: 40000 W of 70000 W\n")
+  })
+}

@@ -20,6 +20,7 @@ pub shared port Plant = Supervisor {
   settle_handover,
   is_handed_over,
   is_saved,
+  has_unsaved_heater,
   count_moving_places,
   begin_save,
   mark_saved,

@@ -3,12 +3,12 @@
 part of supervisor
 
 pub fn Supervisor.withdraw(edit self, name: Str) fails Refusal {
-  edit kiln = @kilns[@find(name)]
-  if kiln.has_unfinished_firing() { fail Refusal.not_finished }
+  index = @find(name)
+  if @kilns[index].has_unfinished_firing() { fail Refusal.not_finished }
 
   // The cap and the cooling schedule need a heater that may be on to stay in service.
-  if not kiln.service.is_withdrawn and not kiln.is_off() { fail Refusal.not_off }
-  kiln.set_service(true, edit @log)
+  if not @is_withdrawn(index) and not @is_known_off(index) { fail Refusal.not_off }
+  @kilns[index].set_service(true, edit @log)
 }
 
 pub fn Supervisor.reinstate(edit self, name: Str) fails Refusal {
@@ -20,4 +20,26 @@ pub fn Supervisor.is_withdrawn(self, index: Size) -> Bool { @kilns[index].servic
 
 pub fn Supervisor.is_service_saved(self, name: Str) -> Bool fails Refusal {
   @kilns[@find(name)].service.record is :saved
+}
+
+// Whether its heater last confirmed that it's off, to this run or else to an earlier one.
+fn Supervisor.is_known_off(self, index: Size) -> Bool {
+  kiln = @kilns[index]
+  kiln.is_off()
+    or (@supply.heaters[index].confirmed is none
+      and kiln.mode is :cooling(_)
+      and @off_on_disk.has(kiln.config.name))
+}
+
+fn Supervisor.is_off_unsaved(self, index: Size) -> Bool {
+  @is_known_off(index) != @off_on_disk.has(@kilns[index].config.name)
+}
+
+// Whether a heater has come on or gone off since the last save. No firing waits for that.
+pub fn Supervisor.has_unsaved_heater(self) -> Bool {
+  for index in 0..@kilns.size {
+    if @is_off_unsaved(index) { return true }
+  }
+
+  false
 }

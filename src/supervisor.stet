@@ -25,6 +25,7 @@ pub type Supervisor {
   log: Journal,
   run: Int,
   next_id: Int,
+  off_on_disk: Set<Text>,  // the kilns that were last saved as off, or else found so at the start
   is_stopping: Bool = false,
   can_save: Bool = true,  // the latest save, if any, worked
   handover: Handover = :not_asked,
@@ -196,7 +197,7 @@ pub fn Supervisor.new(
   }
 
   supply = Supply.new(factory.cap_watts, factory.kilns.map(config => config.rated_watts))
-  Supervisor { kilns, supply, log, run, next_id: saved.next_id }
+  Supervisor { kilns, supply, log, run, next_id: saved.next_id, off_on_disk: saved.off }
 }
 
 pub fn Supervisor.is_saved(self) -> Bool {
@@ -214,14 +215,16 @@ fn Supervisor.ledger(self, now: MonotonicTime, date: Moment) -> Ledger {
     any kiln in @kilns { kiln.config.name == name and kiln.place(now, date) == place }
   }
 
-  var firings = Map<Text, Firing>(), places = Map<Text, Place>(), withdrawn = Set<Text>()
-  for kiln in @kilns {
+  var firings = Map<Text, Firing>(), places = Map<Text, Place>()
+  var withdrawn = Set<Text>(), off = Set<Text>()
+  for index, kiln in @kilns {
     if kiln.firing is some(firing) { firings[kiln.config.name] = firing }
     if kiln.place(now, date) is some(place) { places[kiln.config.name] = place }
     if kiln.service.is_withdrawn { withdrawn.add(kiln.config.name) }
+    if @is_known_off(index) { off.add(kiln.config.name) }
   }
 
-  Ledger { run: @run, next_id: @next_id, firings, places, withdrawn }
+  Ledger { run: @run, next_id: @next_id, firings, places, withdrawn, off }
 }
 
 // Returns what to save. Saves take turns, and each ends with `mark_saved` or `mark_save_failed`.
@@ -242,6 +245,7 @@ pub fn Supervisor.mark_saved(edit self, on_disk: Ledger) {
     kiln.mark_saved(on_disk.firings.get(kiln.config.name), on_disk.withdrawn.has(kiln.config.name))
   }
 
+  @off_on_disk = on_disk.off
   @can_save = true
   if @handover is :saving { @handover = :saved }
   journal.changed.wake_all()
@@ -526,6 +530,7 @@ pub fn Supervisor.confirm(edit self, index: Size, number: Int, watts: Watts, now
   if not @supply.confirm(index, number, watts) { return }
   is_too_high = @supply.heaters[index].last_sent?.order is some(:set(told)) and watts > told
   @kilns[index].hear(watts, not is_too_high, now, edit @log)
+  if @is_off_unsaved(index) { journal.changed.wake_all() }
 }
 
 pub fn Supervisor.status(self, now: MonotonicTime) -> Text { report.status(@kilns, @supply, now) }

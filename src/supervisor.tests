@@ -62,8 +62,9 @@ fn works(cap: Watts, found_at: [Watts] = [0, 0, 0]) -> Works {
 fn Works.total(self) -> Int { @ovens.sum(oven => oven.watts) }
 
 fn Works.save(edit self) {
-  is_due =
-    not @supervisor.is_saved() or (@second % 5 == 0 and @supervisor.count_moving_places() > 0)
+  is_due = not @supervisor.is_saved()
+    or @supervisor.has_unsaved_heater()
+    or (@second % 5 == 0 and @supervisor.count_moving_places() > 0)
   if not is_due or not @can_save { return }
   loop {
     places = @supervisor.count_moving_places()
@@ -227,7 +228,7 @@ fn Works.check_cooling(edit self, index: Size) {
 // Heat goes only to a kiln that's being measured, for a load that no restart will fire again.
 fn Works.check_rise(edit self, index: Size, now: MonotonicTime) {
   expect @supervisor.kilns[index].sensor_is_fresh(now) and @ovens[index].seconds_unread <= 5
-  expect @disk.firings.get("k{index}")?.status == :running
+  expect @disk.firings.get("k{index}")?.status == :running and not @disk.off.has("k{index}")
 
   edit load = @loads[@id(index)]
   expect load.heated_in_run is none or load.heated_in_run == @supervisor.run
