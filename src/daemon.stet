@@ -48,7 +48,7 @@ pub fn run(
   saved = ledger.load(folder) catch e {
     complain("{e}")
     guess = RunNumber { value: Ledger {}.next_run(Clock.now()), is_guess: true }
-    return only_cool(factory, wiring, guess, signals)
+    return only_cool(factory, wiring, Ledger {}, guess, signals)
   }
 
   run_number = RunNumber { value: saved.next_run(Clock.now()) }
@@ -60,7 +60,7 @@ pub fn run(
     Clock.now(),
   ) catch e {
     complain("{e}")
-    return only_cool(factory, wiring, run_number, signals)
+    return only_cool(factory, wiring, saved, run_number, signals)
   }
 
   listener = control.listen(folder)
@@ -82,10 +82,12 @@ pub fn run(
   }
 }
 
-// A shutdown from the very start, by a supervisor that has no firings.
+// A shutdown from the very start, by a supervisor that has no firings. All that it takes from
+// `saved` is which kilns needn't be waited for.
 fn only_cool(
   factory: Config,
   wiring: [Wiring],
+  saved: Ledger,
   run_number: RunNumber,
   signals: sockets.SignalQueue,
 ) -> Ending {
@@ -93,8 +95,8 @@ fn only_cool(
   claim never uses files
   claim never uses Plant.queue
 
-  with Plant =
-      Supervisor.new(factory, Ledger {}, run_number.value, Clock.monotonic(), Clock.now()) {
+  marks = Ledger { withdrawn: saved.withdrawn, off: saved.off }
+  with Plant = Supervisor.new(factory, marks, run_number.value, Clock.monotonic(), Clock.now()) {
     begin_shutdown()
     is_off = tasks.cancel_when(
       // A first signal only asks for what's being done already.

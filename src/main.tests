@@ -1563,3 +1563,125 @@ test "a silent heater that may be on can't be withdrawn after a restart" with sc
     expect Floor.oven(2).watts > 0 and status().ends_with("total: 40000 W of 70000 W\n")
   })
 }
+
+fn total() -> Text { status().lines()[3] }
+
+// Returns the supervisor that's started once east is withdrawn and its equipment is switched off.
+fn restart_without_east() -> HostProcess {
+  supervisor = start_supervisor()
+  expect withdraw("east").exit_code == 0
+  set_east(:deaf)
+  restart(supervisor, :crash)
+}
+
+test "a kiln under repair takes no share of the cap, and holds up no shutdown" with scenarios {
+  with_cold_kilns(() => {
+    supervisor = restart_without_east()
+    expect east_line() == "east: out of service" and total() == "total: 0 W of 70000 W"
+    for kiln in ["north", "south"] { _ = queue(kiln) }
+    wait(2s)
+    expect status().count("running") == 2
+    expect becomes(3m, "firing 1 done") and becomes(4s, "firing 2 done")
+    shut_down(supervisor)
+    expect Floor.oven(0).watts == 0 and Floor.oven(1).watts == 0
+    expect not supervisor.stdout().contains("east")
+  })
+}
+
+test "firings go on rising across a handover, beside a kiln under repair" with scenarios {
+  with_cold_kilns(() => {
+    first = start_supervisor()
+    for kiln in ["north", "south"] { _ = queue(kiln) }
+    wait(20s)
+    _ = withdraw("east")
+    set_east(:deaf)
+    expect restart(first, :handover).stdout().count("resumed at step 1 of 2") == 2
+    wait(25s)
+    expect status().count("step 2 of 2") == 2
+    expect becomes(2m, "firing 1 done") and becomes(4s, "firing 2 done")
+  })
+}
+
+test "withdrawing a silent kiln starts the firing or ends the shutdown that it held up"
+    with scenarios {
+  with_cold_kilns(() => {
+    first = start_supervisor()
+    set_east(:deaf)
+    second = restart(first, :crash)
+    for kiln in ["north", "south"] { _ = queue(kiln) }
+    wait(10s)
+    expect status().contains("firing 2 waiting")
+    if each(true, false) {
+      expect withdraw("east").exit_code == 0 and becomes(4s, "firing 2 running")
+    } else {
+      second.signal(:term)
+      expect second.wait_for_exit(2m) is none
+      expect withdraw("east").exit_code == 0 and second.wait_for_exit(2s) == 0
+    }
+  })
+}
+
+test "a reinstated heater counts at its rating until it answers, or is withdrawn again"
+    with scenarios {
+  with_cold_kilns(() => {
+    _ = restart_without_east()
+    _ = reinstate("east")
+    expect east_line() == "east: no reading, 40000 W (unconfirmed), waiting for the heater"
+    expect withdraw("east").exit_code == 0 and total() == "total: 0 W of 70000 W"
+    set_east(:ok)
+    _ = reinstate("east")
+    wait(5s)
+    expect east_line() == "east: 20.0 C, 0 W, off"
+  })
+}
+
+test "a withdrawn heater that's found on is counted, cooled and waited for" with scenarios {
+  with_cold_kilns(() => {
+    supervisor = restart_without_east()
+    Floor.set_watts(2, 25_000)
+    Floor.show(2, 150.0)
+    set_east(:ok)
+    wait(4s)
+    expect withdraw("east").exit_code == 0 and total() == "total: 25000 W of 70000 W"
+    shut_down(supervisor)
+    expect Floor.oven(2).history == [5000, 0]
+  })
+}
+
+test "a withdrawn heater that went silent while on still counts after a restart" with scenarios {
+  with_cold_kilns(() => {
+    first = start_supervisor()
+    _ = withdraw("east")
+    Floor.set_watts(2, 25_000)
+    wait(2s)
+    set_east(:deaf)
+    second = restart(first, :crash)
+    expect withdraw("east").exit_code == 0 and total() == "total: 40000 W of 70000 W"
+    second.signal(:term)
+    expect second.wait_for_exit(2m) is none
+  })
+}
+
+test "a withdrawn kiln that's too hot with a quiet heater is switched off" with scenarios {
+  with_cold_kilns(() => {
+    _ = restart_without_east()
+    Floor.set_watts(2, 25_000)
+    Floor.show(2, 181.0)
+    Floor.set_sensor(2, :ok)
+    Floor.set_heater(2, :mute)
+    wait(10s)
+    expect Floor.oven(2).history == [0]
+  })
+}
+
+test "cooling for a config that lacks a firing's kiln doesn't wait for one under repair"
+    with scenarios {
+  with_cold_kilns(() => {
+    _ = restart_without_east()
+    _ = queue("south")
+    kill()
+    configure([0, 2])
+    supervisor = start_supervisor()
+    expect supervisor.stderr().contains("no kiln south") and supervisor.wait_for_exit(1s) == 2
+  })
+}

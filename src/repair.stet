@@ -8,12 +8,14 @@ pub fn Supervisor.withdraw(edit self, name: Str) fails Refusal {
 
   // The cap and the cooling schedule need a heater that may be on to stay in service.
   if not @is_withdrawn(index) and not @is_known_off(index) { fail Refusal.not_off }
+  @supply.set_excused(index, @is_known_off(index))
   @kilns[index].set_service(true, edit @log)
 }
 
 pub fn Supervisor.reinstate(edit self, name: Str) fails Refusal {
-  edit kiln = @kilns[@find(name)]
-  kiln.set_service(false, edit @log)
+  index = @find(name)
+  @supply.set_excused(index, false)
+  @kilns[index].set_service(false, edit @log)
 }
 
 pub fn Supervisor.is_withdrawn(self, index: Size) -> Bool { @kilns[index].service.is_withdrawn }

@@ -280,7 +280,7 @@ fn Supervisor.is_only_short_on_paper(self, now: MonotonicTime) -> Bool {
     if @kilns[index].wish(now) is :exactly(watts) { rises += max(watts - heater.counted, 0) }
   }
 
-  @supply.heaters.any(heater => heater.confirmed is none)
+  @supply.heaters.any(heater => heater.confirmed is none and not heater.is_excused)
     and answered <= @supply.cap
     and (rises == 0 or @supply.total() + rises <= @supply.cap)
 }

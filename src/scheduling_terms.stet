@@ -137,10 +137,11 @@ spec fn rise(plant: Supervisor, index: Int, now: MonotonicTime) -> Int {
   if kiln.wish(now) is :exactly(watts) { max(watts - heater.counted, 0) } else { 0 }
 }
 
-// A heater has never answered, the others are within the cap, and no rise lacks room.
+// A heater counts at its rating for want of an answer, the others are within the cap, and no rise
+// lacks room.
 spec fn is_cut_needless(plant: Supervisor, now: MonotonicTime) -> Bool {
   all = range_list(0, plant.kilns.size)
-  (any heater in plant.supply.heaters { heater.confirmed is none })
+  (any heater in plant.supply.heaters { heater.confirmed is none and not heater.is_excused })
     and all.sum(i => reported(plant, i)) <= plant.supply.cap
     and all.sum(i => rise(plant, i, now)) <= max(plant.supply.cap - drawn(plant.supply), 0)
 }

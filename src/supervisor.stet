@@ -37,14 +37,19 @@ pub type Supervisor {
       and if kiln.mode is :cooling(:off) { heater.confirmed == 0 and heater.counted == 0 }
   }
 
-  // Only a heater's own report can take the total over the cap, or add to one that's over it.
+  // Only a heater's own report, or reinstating one that hasn't answered, can take the total over
+  // the cap, or add to one that's over it.
   claim every method {
     @supply.cap == old @supply.cap and @kilns.size == old @kilns.size
   }
-  claim every method except [confirm] { drawn(@supply) <= max(@supply.cap, drawn(old @supply)) }
+  claim every method except [confirm, reinstate] {
+    drawn(@supply) <= max(@supply.cap, drawn(old @supply))
+  }
 
-  // Only a command or a reply changes the account, and only queueing uses up an id.
-  claim every method except [command, confirm] { identical(@supply, old @supply) }
+  // Only a command, a reply or a repair changes the account, and only queueing uses up an id.
+  claim every method except [command, confirm, withdraw, reinstate] {
+    identical(@supply, old @supply)
+  }
   claim every method except [queue] { @next_id == old @next_id }
 
   // The reserves of the running firings always fit under the cap together.
@@ -139,13 +144,16 @@ pub fn Supervisor.new(
   now: MonotonicTime,
   date: Moment,
 ) -> Supervisor {
-  // Every heater in the config counts at its rating, until it has said what it's drawing.
+  // Every heater in the config counts at its rating, until it has said what it's drawing, unless it
+  // was saved as both out of service and off.
   claim if succeeds {
     result.supply.cap == factory.cap_watts
       and result.kilns.size == factory.kilns.size
       and every i, kiln in result.kilns {
         identical(kiln.config, factory.kilns[i])
-          and result.supply.heaters[i].counted == factory.kilns[i].rated_watts
+          and result.supply.heaters[i].rating == factory.kilns[i].rated_watts
+          and result.supply.heaters[i].is_excused
+            == (saved.withdrawn.has(kiln.config.name) and saved.off.has(kiln.config.name))
           and result.supply.heaters[i].confirmed is none
       }
   }
@@ -196,7 +204,11 @@ pub fn Supervisor.new(
     }
   }
 
-  supply = Supply.new(factory.cap_watts, factory.kilns.map(config => config.rated_watts))
+  var supply = Supply.new(factory.cap_watts, factory.kilns.map(config => config.rated_watts))
+  for index, kiln in kilns {
+    supply.set_excused(index, kiln.service.is_withdrawn and saved.off.has(kiln.config.name))
+  }
+
   Supervisor { kilns, supply, log, run, next_id: saved.next_id, off_on_disk: saved.off }
 }
 
@@ -343,13 +355,20 @@ pub fn Supervisor.shut_down(edit self) {
   }
 }
 
-// The names of the kilns whose heaters haven't confirmed that they're off.
+// The names of the kilns whose heaters haven't confirmed that they're off, and aren't excused.
 pub fn Supervisor.still_on(self) -> List<Text> {
   claim if result.is_empty() {
-    every heater in @supply.heaters { heater.confirmed == 0 and heater.counted == 0 }
+    every heater in @supply.heaters {
+      (heater.confirmed == 0 or heater.is_excused) and heater.counted == 0
+    }
   }
 
-  @kilns.filter_map(kiln => if kiln.is_off() { none } else { copy kiln.config.name })
+  var names = List<Text>()
+  for index, kiln in @kilns {
+    if not kiln.is_off() and not @supply.heaters[index].is_excused { names.push(kiln.config.name) }
+  }
+
+  names
 }
 
 spec fn are_others_same(before: [Kiln], after: [Kiln], index: Int) -> Bool {

@@ -20,7 +20,8 @@ pub type Heater {
   pub readonly rating: Watts,
   pub readonly counted: Watts,
   pub readonly confirmed: Watts? = none,
-  pub readonly least: Watts = 0,  // the lowest that its commands may have left it at
+  pub readonly is_excused: Bool = false,  // It hasn't answered, and is taken to be off.
+  pub readonly least: Watts = 0,          // the lowest that its commands may have left it at
   pub readonly last_sent: Command? = none,
   pub readonly is_settled: Bool = false,                 // It has confirmed `last_sent`.
   unconfirmed: ProofOnly<List<Watts>> = proof_only([]),  // each `set` since it last confirmed
@@ -28,8 +29,11 @@ pub type Heater {
   // It's counted at no less than any power that it could be at.
   claim every watts in @unconfirmed { watts <= @counted }
   claim match @confirmed {
-    some(watts) => watts <= @counted
-    none => @counted == @rating
+    some(watts) => watts <= @counted and not @is_excused
+    none => @counted == if @is_excused { 0 } else { @rating }
+  }
+  claim if @confirmed is none {
+    every watts in @unconfirmed { watts == 0 }
   }
   claim if @is_settled {
     @confirmed == @counted and @least == @counted and @unconfirmed.size == 0
@@ -66,6 +70,16 @@ pub fn Supply.new(cap: Watts, ratings: [Watts]) -> Supply {
   }
 
   Supply { cap, heaters: ratings.map(rating => Heater { rating, counted: rating }) }
+}
+
+// A heater that has answered counts at its own word, whether or not it's excused.
+pub fn Supply.set_excused(edit self, index: Size, is_excused: Bool) {
+  require index < @heaters.size
+
+  heater = @heaters[index]
+  if heater.confirmed is not none { return }
+  counted = if is_excused { 0 } else { heater.rating }
+  @heaters[index] = Heater { ..heater, is_excused, counted }
 }
 
 pub fn Supply.total(self) -> Int { @heaters.sum(heater => heater.counted) }
@@ -170,6 +184,7 @@ pub fn Supply.confirm(edit self, index: Size, number: Int, watts: Watts) -> Bool
     ..heater,
     counted: watts,
     confirmed: watts,
+    is_excused: false,
     least: watts,
     is_settled: true,
     unconfirmed: proof_only([]),
