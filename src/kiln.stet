@@ -51,6 +51,8 @@ pub type Kiln {
   pub readonly is_switching_off: Bool = false,  // it got too hot while its heater was quiet
   pub allowance: Watts = max_watts,             // the most that its thermostat may have
   pub cut_to: Watts? = none,                    // what it has to drop to, because the cap is broken
+  // a silent heater has begun to count since it last started
+  pub predates_reinstating: Bool = false,
   heater_obeyed: MonotonicTime? = none,
   is_cooling_blind: Bool = false,  // the sensor was lost, so this cooling goes by time alone
   watched_since: MonotonicTime,
@@ -250,7 +252,11 @@ pub fn Kiln.is_waiting(self) -> Bool { @firing?.status == :waiting }
 
 pub fn Kiln.is_resuming(self) -> Bool { @mode is :heating(run) and run.phase is :resuming(_) }
 
-pub fn Kiln.was_resumed(self) -> Bool { @mode is :heating(run) and run.phase is :resumed(_) }
+// Whether it's running a firing that didn't have to fit beside the heaters that haven't answered.
+pub fn Kiln.may_be_spared(self) -> Bool {
+  @mode is :heating(run)
+    and (run.phase is :resumed(_) or (run.phase is :unbroken and @predates_reinstating))
+}
 
 // Whether the disk has its firing as it is here, from this run or an earlier one.
 pub fn Kiln.is_on_disk(self) -> Bool {
@@ -453,6 +459,7 @@ pub fn Kiln.start(edit self, rank: Int, now: MonotonicTime, edit log: Journal) {
     thermostat: Thermostat.new(@config.rated_watts, @config.tuning),
   })
 
+  @predates_reinstating = false
   @firing = firing
   @is_saved = false
 }

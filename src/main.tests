@@ -1685,3 +1685,18 @@ test "cooling for a config that lacks a firing's kiln doesn't wait for one under
     expect supervisor.stderr().contains("no kiln south") and supervisor.wait_for_exit(1s) == 2
   })
 }
+
+test "steady firings don't dip for a reinstated heater that hasn't answered" with scenarios {
+  with_resumable(() => {
+    _ = restart_without_east()
+    for index in 0..2 { Floor.show(index, 99.0) }
+    for kiln in ["north", "south"] { _ = queue(kiln) }
+    wait(20s)
+    for index in 0..2 { Floor.show(index, 100.0) }
+    wait(5s)
+    before = copy Floor.oven(1).history
+    expect reinstate("east").exit_code == 0
+    wait(20s)
+    expect Floor.oven(1).watts > 0 and Floor.oven(1).history == before
+  })
+}

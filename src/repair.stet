@@ -14,6 +14,10 @@ pub fn Supervisor.withdraw(edit self, name: Str) fails Refusal {
 
 pub fn Supervisor.reinstate(edit self, name: Str) fails Refusal {
   index = @find(name)
+  if @supply.heaters[index].is_excused {
+    for edit kiln in @kilns { kiln.predates_reinstating = true }
+  }
+
   @supply.set_excused(index, false)
   @kilns[index].set_service(false, edit @log)
 }

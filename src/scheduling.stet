@@ -40,10 +40,10 @@ pub fn Supervisor.tick(edit self, now: MonotonicTime) {
   claim every kiln in @kilns { has_its_reserve(self, kiln, now) }
 
   // The firings can all have what they want of their allowances at once, so loans are called in.
-  // Only a resumed one may keep more, beside a heater that has never answered, and at no other's
-  // cost.
+  // Only one that was resumed, or predates a reinstating, may keep more, beside a heater that has
+  // never answered, and at no other's cost.
   claim all_intended(self, now) <= max(@supply.cap, all_held(self, now))
-    or (@kilns.any(kiln => kiln.was_resumed()) and is_cut_needless(self, now))
+    or (@kilns.any(kiln => kiln.may_be_spared()) and is_cut_needless(self, now))
 
   // No kiln is cut, unless those that can't be steered would have more than the cap between them
   // even on their cooling steps, and then they're cut to it.
@@ -78,7 +78,7 @@ pub fn Supervisor.tick(edit self, now: MonotonicTime) {
 
   if @is_only_short_on_paper(now) {
     spec cut = self
-    @spare_resumed_firings()
+    @spare_firings()
     proof same_queue(cut, self, now)
     proof sparing_keeps_reserves(cut, self, now)
     proof sparing_adds_no_rise(cut, self, now)
@@ -266,8 +266,9 @@ fn Supervisor.firings_in_order(self) -> List<Size> {
   @indexes_where(kiln => kiln.mode is :heating(_)).sorted_by(index => @run_at(index).rank)
 }
 
-// A heater that has never answered counts at its rating, and a resumed firing, unlike a new one,
-// didn't have to fit beside that. Returns whether turning it down would then help nobody.
+// A heater that has never answered counts at its rating, and a firing that was resumed, or was
+// running when that kiln was reinstated, didn't have to fit beside that. Returns whether turning it
+// down would then help nobody.
 fn Supervisor.is_only_short_on_paper(self, now: MonotonicTime) -> Bool {
   claim result == is_cut_needless(self, now)
 
@@ -285,12 +286,12 @@ fn Supervisor.is_only_short_on_paper(self, now: MonotonicTime) -> Bool {
     and (rises == 0 or @supply.total() + rises <= @supply.cap)
 }
 
-fn Supervisor.spare_resumed_firings(edit self) {
+fn Supervisor.spare_firings(edit self) {
   claim are_spared(old self, self)
 
   for index, heater in @supply.heaters {
     edit kiln = @kilns[index]
-    if kiln.was_resumed() { kiln.allowance = max(kiln.allowance, heater.counted) }
+    if kiln.may_be_spared() { kiln.allowance = max(kiln.allowance, heater.counted) }
   }
 }
 
