@@ -36,6 +36,14 @@ data Load {
   heated_in_run: Int? = none,
 }
 
+// What the ticket says of kilns that are out of service, by their indexes.
+data Repairs {
+  withdrawn: Set<Size> = Set(),
+  on_disk: Set<Size> = Set(),
+  unsaved: Set<Size> = Set(),
+  has_saved: Bool = false,  // in this run
+}
+
 data Works {
   supervisor: Supervisor,
   ovens: List<Oven>,
@@ -46,6 +54,7 @@ data Works {
   was_told_to_stop: Bool = false,
   resume_within: Period? = none,  // for the firings that are queued
   loads: Map<Int, Load> = Map(),  // by their firings' ids
+  repairs: Repairs = Repairs {},
 }
 
 fn works(cap: Watts, found_at: [Watts] = [0, 0, 0]) -> Works {
@@ -73,6 +82,7 @@ fn Works.save(edit self) {
     if @supervisor.count_moving_places() == places { break }
   }
 
+  @repairs = Repairs { withdrawn: @repairs.withdrawn, on_disk: @repairs.withdrawn, has_saved: true }
   for index, kiln in @supervisor.kilns {
     if @status(index) == :running and not kiln.is_resuming() {
       @loads[@id(index)].saved_in_second = @second
@@ -91,6 +101,7 @@ fn Works.restart(edit self, downtime: Duration = 0s) {
   @supervisor =
     Supervisor.new(factory(@cap, @ovens.size), @disk, before.run + 1, at(@second), date(@second))
   @was_told_to_stop = false
+  @repairs = Repairs { withdrawn: @repairs.on_disk, on_disk: @repairs.on_disk }
   for edit oven in @ovens { oven = Oven { ..oven, seconds_sound: 0, seconds_blind: 0 } }
 
   // Only a load that's being resumed may be heated by another run.
@@ -194,6 +205,7 @@ fn Works.play(edit self, index: Size, now: MonotonicTime) {
   oven = @ovens[index]
   if heater is :ok | :stuck_on { @supervisor.confirm(index, command.number, oven.watts, now) }
   expect @total() <= max(@cap, total_before)
+  if @repairs.withdrawn.has(index) { expect oven.watts == 0 and @status(index) != :running }
   if @status(index) == :done { expect @loads[@id(index)].seconds_in_band >= 600 }
 }
 
@@ -256,18 +268,32 @@ fn Works.check_step_down(self, index: Size, watts: Watts) {
   expect oven.watts > 32_000 or step.seconds >= 300 or step.has_warmed
 }
 
-// A kiln's line has the warning exactly when its firing isn't the one on the disk.
+// A kiln's line has the warning exactly when its firing isn't the one on the disk, or its
+// service has been asked for and not saved.
 fn Works.check_status(self) {
   status = @supervisor.status(at(@second))
   for index, kiln in @supervisor.kilns {
     is_on_disk = kiln.firing == @disk.firings.get(kiln.config.name)
-    expect status.lines()[index].ends_with(" (not saved)") == not is_on_disk
+    line = status.lines()[index]
+    expect line.ends_with(" (not saved)") == (not is_on_disk or @repairs.unsaved.has(index))
+    expect line.contains("out of service") == @repairs.withdrawn.has(index)
+    if @repairs.withdrawn.has(index) { expect @supervisor.supply.heaters[index].counted == 0 }
   }
 }
 
 fn Works.queue(edit self, index: Size, reserve: Watts = 25_000) {
   program = Program { ..ramp_and_soak(reserve, 420, 10m), resume_within: @resume_within }
   _ = @supervisor.queue("k{index}", program)
+}
+
+fn Works.withdraw(edit self, index: Size) {
+  @supervisor.withdraw("k{index}")
+  if @repairs.withdrawn.add(index) or not @repairs.has_saved { @repairs.unsaved.add(index) }
+}
+
+fn Works.reinstate(edit self, index: Size) {
+  @supervisor.reinstate("k{index}")
+  if @repairs.withdrawn.swap_remove(index) or not @repairs.has_saved { @repairs.unsaved.add(index) }
 }
 
 fn Works.id(self, index: Size) -> Int { @supervisor.firing_at(index).id }
@@ -730,6 +756,17 @@ test "a start that may not outlast a power cut is resumed, but has no heat until
   expect site.status(0) == :done
 }
 
+test "a save that began before a reinstate doesn't vouch for it" {
+  var site = works(55_000)
+  site.withdraw(0)
+  under_way = site.supervisor.begin_save(at(site.second), date(site.second))
+  site.reinstate(0)
+  site.supervisor.mark_saved(under_way)
+  expect not site.supervisor.is_service_saved("k0") and not site.supervisor.is_saved()
+  site.save()
+  expect site.supervisor.is_service_saved("k0") and site.disk.withdrawn.is_empty()
+}
+
 type Which = Int where 0 <= it <= 2
 
 table Pause | length: Duration {
@@ -742,6 +779,8 @@ table Pause | length: Duration {
 type Event =
   | queue(Which)
   | cancel(Which)
+  | withdraw(Which)
+  | reinstate(Which)
   | sensor(Which, SensorFault)
   | heater(Which, HeaterFault)
   | disk(can_save: Bool)
@@ -768,11 +807,27 @@ test "the rules hold too for firings that are resumed" (story: Story, is_soaking
   play_story(edit site, story)
 }
 
+test "the rules hold too beside a kiln that's under repair" (story: Story) {
+  set_time_limit(120s)
+  var site = resumable_works(55_000)
+  site.withdraw(2)
+  site.ovens[2] = Oven { sensor: :quiet, heater: :deaf }
+  site.save()
+  site.restart()
+  site.run(1s)
+  for index in 0..2 { site.queue(index) }
+  site.run(30m)
+  expect site.statuses() == ["running", "running", "-"]
+  play_story(edit site, story)
+}
+
 fn play_story(edit site: Works, story: Story) {
   for (event, pause) in story {
     match event {
       :queue(index) => site.queue(index) catch _ {}
       :cancel(index) => site.supervisor.cancel("k{index}") catch _ {}
+      :withdraw(index) => site.withdraw(index) catch _ {}
+      :reinstate(index) => site.reinstate(index) catch _ {}
       :sensor(index, fault) => site.ovens[index].sensor = fault
       :heater(index, fault) => site.ovens[index].heater = fault
       :disk(can_save) => site.can_save = can_save

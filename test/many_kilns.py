@@ -3,6 +3,7 @@
 
 The cap suits half of them, one loses its sensor, and nobody reads the log until the end.
 Then all of them are fired at once, and carried across a handover and a kill.
+Last, all of them are withdrawn at once, and reinstated after a kill.
 """
 import asyncio
 import fcntl
@@ -23,6 +24,7 @@ KILN_COUNT = 100
 CAP = 500_000
 
 kilns = [fake_kilns.Kiln() for _ in range(KILN_COUNT)]
+servers = []
 peak = 0
 
 
@@ -33,6 +35,7 @@ def note_peak():
 
 async def address_for(kiln):
     server = await fake_kilns.listen(kiln, 0, note_peak)
+    servers.append(server)
     return f"127.0.0.1:{server.sockets[0].getsockname()[1]}"
 
 
@@ -149,11 +152,43 @@ async def cool_them_though_the_read_hangs():
     assert all(kiln.watts == 0 for kiln in kilns)
 
 
+async def ask_of_all(verb):
+    results = await asyncio.gather(*(command(verb, f"k{index}") for index in range(KILN_COUNT)))
+    assert all(result.returncode == 0 for result in results), results
+
+
+async def repair_them_all():
+    os.remove("state/firings.json")
+    supervisor = start_supervisor(stdout=subprocess.DEVNULL)
+    try:
+        await wait_for_status(", off", KILN_COUNT)
+        await ask_of_all("withdraw")
+        supervisor.kill()
+        supervisor.wait()
+
+        for server in servers:
+            server.close()
+        supervisor = start_supervisor(stdout=subprocess.PIPE)
+        status = await wait_for_status(": out of service\n", KILN_COUNT)
+        assert status.endswith(f"total: 0 W of {CAP} W\n"), status
+        supervisor.send_signal(signal.SIGTERM)
+        log, _ = await asyncio.to_thread(supervisor.communicate, timeout=60)
+        assert supervisor.returncode == 0 and b"failing" not in log, log
+
+        supervisor = start_supervisor(stdout=subprocess.DEVNULL)
+        await wait_for_status(": out of service\n", KILN_COUNT)
+        await ask_of_all("reinstate")
+        await wait_for_status("40000 W (unconfirmed)", KILN_COUNT)
+    finally:
+        supervisor.kill()
+
+
 async def main():
     await write_files()
     await fire_and_shut_down()
     await resume_them_all()
     await cool_them_though_the_read_hangs()
+    await repair_them_all()
 
 
 asyncio.run(main())
