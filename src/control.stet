@@ -105,6 +105,10 @@ fn once_saved(news: Str) -> Reply {
 
 // Asking for what's already so doesn't wait on anything else that's unsaved.
 fn once_service_is_saved(kiln: Str, news: Str) -> Reply {
+  claim if succeeds and result is :ok(_) {
+    last Plant.is_service_saved(asked) returned true and asked == kiln
+  }
+
   announce(news, journal.changed.wait_until(save_timeout, () => Plant.is_service_saved(kiln)))
 }
 

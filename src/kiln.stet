@@ -117,6 +117,13 @@ pub type Kiln {
   claim every method except [mark_saved, restore] { @on_disk == old @on_disk }
   claim if @is_saved { @firing == @on_disk }
 
+  // A kiln that's out of service is never fired.
+  claim if @service.is_withdrawn { @firing?.status is not some(:waiting | :running) }
+
+  // Only an operator changes that, and only a save vouches for it.
+  claim every method except [set_service, mark_saved] { @service == old @service }
+  claim if @is_saved { @service.record is :saved }
+
   // A firing has the steps and the reserve of its own program.
   claim if @mode is :heating(run) {
     @firing?.program.steps == run.progress.steps and @firing?.program.reserve_watts == run.reserve
@@ -191,6 +198,7 @@ pub fn Kiln.new(
 ) -> Kiln {
   claim result.lost_after == factory.lost_after.length and result.watched_since == now
   claim result.stall_after == factory.stall_after.length
+  claim result.service.is_withdrawn == is_withdrawn and result.service.record is :found
 
   Kiln {
     config,
@@ -356,6 +364,11 @@ pub fn Kiln.load(edit self, take firing: Firing, edit log: Journal) {
 pub fn Kiln.set_service(edit self, is_withdrawn: Bool, edit log: Journal) {
   require not (is_withdrawn and @has_unfinished_firing())
 
+  claim identical(self, Kiln { ..old self, service: @service, is_saved: @is_saved })
+  claim @service.is_withdrawn == is_withdrawn
+  claim (@service.record is :saved)
+    == (old @service.record is :saved and old @service.is_withdrawn == is_withdrawn)
+
   if is_withdrawn != @service.is_withdrawn {
     log.add(@config.name, if is_withdrawn { "out of service" } else { "back in service" })
   }
@@ -435,6 +448,7 @@ fn after_interruption(program: Program, place: Place?, date: Moment, fits: Bool)
 // The kiln may have moved on while the save was being written.
 pub fn Kiln.mark_saved(edit self, on_disk: Firing?, is_withdrawn_on_disk: Bool) {
   claim identical(self, Kiln { ..old self, on_disk, service: @service, is_saved: @is_saved })
+  claim @service.is_withdrawn == old @service.is_withdrawn
   claim (@service.record is :saved) == (@service.is_withdrawn == is_withdrawn_on_disk)
   claim @is_saved == (@firing == on_disk and @service.record is :saved)
 

@@ -2,17 +2,64 @@
 // heater that's found on is counted and cooled like any other.
 part of supervisor
 
+// It isn't firing, and its heater last confirmed 0, to this run or else to an earlier one.
+spec fn was_last_off(plant: Supervisor, index: Int) -> Bool {
+  kiln = plant.kilns.get(index) else return false
+  heater = plant.supply.heaters.get(index) else return false
+  kiln.firing?.status != :running and match heater.confirmed {
+    some(watts) => watts == 0 and heater.counted == 0
+    none => plant.off_on_disk.has(kiln.config.name)
+  }
+}
+
+// Whether every kiln but the one at `index` has the service and the heater that it had.
+spec fn are_others_unaffected(before: Supervisor, after: Supervisor, index: Int) -> Bool {
+  every i in 0..before.kilns.size {
+    i == index
+      or (after.kilns.get(i)?.service == before.kilns[i].service
+        and identical(after.supply.heaters.get(i), before.supply.heaters.get(i)))
+  }
+}
+
 pub fn Supervisor.withdraw(edit self, name: Str) fails Refusal {
+  // A heater that may be on is never taken out of service, and one that is has no share of the cap.
+  claim if succeeds {
+    any i, kiln in old @kilns {
+      kiln.config.name == name
+        and @kilns[i].service.is_withdrawn
+        and (kiln.service.is_withdrawn or was_last_off(old self, i))
+        and @supply.heaters[i].counted
+          == (if was_last_off(old self, i) { 0 } else { (old @supply).heaters[i].counted })
+        and are_others_unaffected(old self, self, i)
+    }
+  } else {
+    identical(self, old self)
+  }
+
   index = @find(name)
   if @kilns[index].has_unfinished_firing() { fail Refusal.not_finished }
 
   // The cap and the cooling schedule need a heater that may be on to stay in service.
   if not @is_withdrawn(index) and not @is_known_off(index) { fail Refusal.not_off }
-  @supply.set_excused(index, @is_known_off(index))
+  if @is_known_off(index) { @supply.set_excused(index, true) }
   @kilns[index].set_service(true, edit @log)
 }
 
 pub fn Supervisor.reinstate(edit self, name: Str) fails Refusal {
+  // Its heater counts at its rating if it hasn't answered, and otherwise as it did.
+  claim if succeeds {
+    any i, kiln in @kilns {
+      before = (old @supply).heaters[i]
+      kiln.config.name == name
+        and not kiln.service.is_withdrawn
+        and @supply.heaters[i].counted
+          == (if before.confirmed is none { before.rating } else { before.counted })
+        and are_others_unaffected(old self, self, i)
+    }
+  } else {
+    identical(self, old self)
+  }
+
   index = @find(name)
   if @supply.heaters[index].is_excused {
     for edit kiln in @kilns { kiln.predates_reinstating = true }
@@ -25,6 +72,10 @@ pub fn Supervisor.reinstate(edit self, name: Str) fails Refusal {
 pub fn Supervisor.is_withdrawn(self, index: Size) -> Bool { @kilns[index].service.is_withdrawn }
 
 pub fn Supervisor.is_service_saved(self, name: Str) -> Bool fails Refusal {
+  claim if succeeds and result {
+    any kiln in @kilns { kiln.config.name == name and kiln.service.record is :saved }
+  }
+
   @kilns[@find(name)].service.record is :saved
 }
 

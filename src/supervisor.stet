@@ -52,6 +52,21 @@ pub type Supervisor {
   }
   claim every method except [queue] { @next_id == old @next_id }
 
+  // Only the heater of a kiln that's out of service is taken to be off without having answered.
+  claim every i, kiln in @kilns {
+    if @supply.heaters[i].is_excused { kiln.service.is_withdrawn }
+  }
+
+  // Only an operator takes a kiln out of service or puts it back, and only a save vouches for that.
+  claim every method except [withdraw, reinstate] {
+    every i, kiln in old @kilns { @kilns[i].service.is_withdrawn == kiln.service.is_withdrawn }
+  }
+  claim every method except [mark_saved] {
+    every i, kiln in old @kilns {
+      if @kilns[i].service.record is :saved { @kilns[i].service == kiln.service }
+    }
+  }
+
   // The reserves of the running firings always fit under the cap together.
   claim @kilns.sum(kiln => kiln.reserve()) <= @supply.cap
 
@@ -160,6 +175,14 @@ pub fn Supervisor.new(
 
   claim if succeeds { cool_or_resume(saved, result.kilns, date) }
 
+  // Just the kilns that were saved as out of service still are.
+  claim if succeeds {
+    every kiln in result.kilns {
+      kiln.service.is_withdrawn == saved.withdrawn.has(kiln.config.name)
+        and kiln.service.record is :found
+    }
+  }
+
   // Nothing counts as saved yet, so the run's number is written at once.
   claim if succeeds {
     every kiln in result.kilns { not kiln.is_saved }
@@ -206,6 +229,14 @@ pub fn Supervisor.new(
 
   var supply = Supply.new(factory.cap_watts, factory.kilns.map(config => config.rated_watts))
   for index, kiln in kilns {
+    invariant supply.cap == factory.cap_watts and supply.heaters.size == kilns.size
+    invariant every i, heater in supply.heaters {
+      heater.rating == factory.kilns[i].rated_watts
+        and heater.confirmed is none
+        and heater.is_excused
+          == (i < index and kilns[i].service.is_withdrawn and saved.off.has(kilns[i].config.name))
+    }
+
     supply.set_excused(index, kiln.service.is_withdrawn and saved.off.has(kiln.config.name))
   }
 
@@ -225,6 +256,20 @@ fn Supervisor.ledger(self, now: MonotonicTime, date: Moment) -> Ledger {
   // Each place is saved under its own kiln's name.
   claim every name, place in result.places {
     any kiln in @kilns { kiln.config.name == name and kiln.place(now, date) == place }
+  }
+
+  // It names just the kilns that are out of service.
+  claim every kiln in @kilns {
+    if kiln.service.is_withdrawn { result.withdrawn.has(kiln.config.name) }
+  }
+
+  claim every name in result.withdrawn {
+    any kiln in @kilns { kiln.config.name == name and kiln.service.is_withdrawn }
+  }
+
+  // No kiln is saved as off while it's firing, or its heater's last word was that it's on.
+  claim every name in result.off {
+    any i, kiln in @kilns { kiln.config.name == name and was_last_off(self, i) }
   }
 
   var firings = Map<Text, Firing>(), places = Map<Text, Place>()
@@ -357,6 +402,10 @@ pub fn Supervisor.shut_down(edit self) {
 
 // The names of the kilns whose heaters haven't confirmed that they're off, and aren't excused.
 pub fn Supervisor.still_on(self) -> List<Text> {
+  claim if every i, kiln in @kilns { kiln.is_off() or @supply.heaters[i].is_excused } {
+    result.is_empty()
+  }
+
   claim if result.is_empty() {
     every heater in @supply.heaters {
       (heater.confirmed == 0 or heater.is_excused) and heater.counted == 0
@@ -435,6 +484,9 @@ pub fn Supervisor.command(edit self, index: Size, now: MonotonicTime) -> Command
         and kiln.latest is some(reading)
         and now - reading.at <= 5s)
   }
+
+  // A kiln that's out of service is given no power.
+  claim if kiln.service.is_withdrawn and result.order is :set(watts) { watts <= before.least }
 
   // A heater that's being switched off is sent 0, even if it has never answered.
   claim if kiln.is_switching_off { result.order == :set(0) }

@@ -75,6 +75,19 @@ pub fn Supply.new(cap: Watts, ratings: [Watts]) -> Supply {
 // A heater that has answered counts at its own word, whether or not it's excused.
 pub fn Supply.set_excused(edit self, index: Size, is_excused: Bool) {
   require index < @heaters.size
+  spec before = (old @heaters)[index]
+
+  claim @cap == old @cap and @heaters.size == (old @heaters).size
+  claim every i, heater in @heaters {
+    if i != index { identical(heater, (old @heaters)[i]) }
+  }
+
+  claim if before.confirmed is none {
+    after = @heaters[index]
+    after.is_excused == is_excused and after.confirmed is none and after.rating == before.rating
+  } else {
+    identical(self, old self)
+  }
 
   heater = @heaters[index]
   if heater.confirmed is not none { return }
@@ -104,6 +117,7 @@ pub fn Supply.command(edit self, index: Size, wish: Wish) -> Command {
   claim @heaters[index].counted
     == if result.order is :set(watts) { max(before.counted, watts) } else { before.counted }
   claim @heaters[index].confirmed == before.confirmed and @heaters[index].rating == before.rating
+  claim @heaters[index].is_excused == before.is_excused
   claim @heaters[index].unconfirmed == before.unconfirmed + watts_of(result.order)
   claim @heaters[index].last_sent == result
   claim if before.last_sent is some(earlier) { result.number > earlier.number }
