@@ -16,7 +16,7 @@ That prints a log of events. In another terminal:
     tmp/main status --state data
     tmp/main cancel south --state data
 
-Queue a firing only once its kiln is loaded and shut, since it starts as soon as there's power. A command exits with 1 if it's refused, 2 for a bad option or file, and 3 if the supervisor didn't answer or couldn't save the change. After a 3, `status` shows whether the change was made. A kiln's line ends with ` (not saved)` whenever its firing, as shown, isn't known to be on the disk. A restart can undo such a change, so don't open a kiln on an unsaved cancel.
+Queue a firing only once its kiln is loaded and shut, since it starts as soon as there's power. A command exits with 1 if it's refused, 2 for a bad option or file, and 3 if the supervisor didn't answer or couldn't save the change. After a 3, `status` shows whether the change was made. A kiln's line ends with ` (not saved)` whenever its firing, as shown, or a `withdraw` or `reinstate` of it isn't known to be on the disk. A restart can undo such a change, so don't open a kiln on an unsaved cancel.
 
 ## The config
 See demo/factory.json. Times are text, such as `"90s"` or `"1h30m"`. List every heater that's on the supply.
@@ -52,11 +52,11 @@ A ramp ends when its setpoint arrives, unless it's a *peak*: a rising ramp that'
 `resume_within` is optional, and is a time such as `"10m"`. With it, a firing goes on after a short restart. Without it, a restart fails the firing.
 
 ## Stopping and restarting
-SIGTERM or Ctrl-C fails the running firings, cools them, and exits with 0 once every heater has confirmed that it's off. That takes as long as the schedules do, so give a service manager no stop timeout. A second signal exits at once with 1, and leaves the heaters as they are. SIGHUP is ignored.
+SIGTERM or Ctrl-C fails the running firings, cools them, and exits with 0 once every heater has confirmed that it's off, apart from those under repair. That takes as long as the schedules do, so give a service manager no stop timeout. A second signal exits at once with 1, and leaves the heaters as they are. SIGHUP is ignored.
 
 On starting, it asks each heater for its power, and cools any that's on, unless its firing is resuming. Any other firing that was cut short is reported as failed, and waiting firings keep their order. **While no supervisor is running, nothing turns a heater down,** so have it restarted automatically, and fit each kiln with its own over-temperature cutout.
 
-If the saved firings can't be read within 10 s, are damaged, or have an unfinished one for a kiln that the config lacks, it says so at once. It then cools the config's kilns as in a shutdown, and exits with 2 once every heater has confirmed that it's off, or at a second signal. Meanwhile nothing is fired, the file is left as it was found, and `queue`, `cancel`, `status` and `handover` exit with 3. With a bad config, or a state folder that can't be opened or that another supervisor has, it exits with 2 at once and touches no heater.
+If the saved firings can't be read within 10 s, are damaged, or have an unfinished one for a kiln that the config lacks, it says so at once. It then cools the config's kilns as in a shutdown, and exits with 2 once every heater has confirmed that it's off, or at a second signal. Meanwhile nothing is fired, the file is left as it was found, and every command that needs the supervisor exits with 3. With a bad config, or a state folder that can't be opened or that another supervisor has, it exits with 2 at once and touches no heater.
 
 ### Resuming a firing
 A firing's *place* is its step, its time in that step, its setpoint and its time counted toward a stall. If it has a `resume_within`, that's saved every 5 s with the clock's time. A place that isn't saved yet doesn't hold the firing up.
@@ -86,6 +86,31 @@ The supervisor saves each place, logs `supervisor: handed over`, leaves every he
 
 `check` doesn't look at the firings, so see for yourself that they fit the new config. `handover` exits with 1 during a shutdown, and while a running firing has no `resume_within` or a heater is being switched off. If its save fails or takes over 10 s, it exits with 3 and is called off, and the supervisor goes on.
 
+## Repairing a kiln
+**`withdraw` doesn't make a kiln safe to work on.** It only tells the supervisor, and cuts no power. The kiln may still be hot, and its heater is still live and being polled. Isolate it and let it cool, as for any other work.
+
+Wait until `status` shows the kiln as `off`, and then:
+
+    $ tmp/main withdraw east --state data
+    east is out of service
+    $ tmp/main status --state data
+    north: 20.0 C, 0 W, off
+    south: 20.0 C, 0 W, off
+    east: out of service; firing 3 done
+    total: 0 W of 70000 W
+
+Now switch its equipment off, and do the repair. East takes no share of the cap, a shutdown doesn't wait for it, its silence isn't logged, and `queue` for it is refused. That outlasts a shutdown, a crash or a handover. If it won't be back, drop it from the config, and its mark is forgotten.
+
+After the repair, switch its equipment on, give it five seconds to answer, and then:
+
+    $ tmp/main reinstate east --state data
+    east is back in service
+
+The log has `east: out of service` and `east: back in service`. Asking for what's already so gives the same answer, and logs nothing.
+- `withdraw` exits with 1 while the kiln's firing is waiting, running or resuming, and also **until its heater has confirmed that it's off,** since a heater that may be on has to be counted and cooled. A confirmation from before a restart will do. If there's none, as for equipment that has been off since before this release, let the heater answer once, or take the kiln out of the config.
+- A withdrawn heater that reports power is counted in the total, cooled by its schedule and waited for, until it confirms 0. If it goes silent first, it counts at its rating after a restart. Its line in `status` doesn't change, so see the log.
+- **Don't reinstate a kiln whose equipment is still off.** If its heater hasn't answered since the start, it counts at its rating at once. Running firings then keep their power as resumed ones do, but may be unable to rise (see Limits). Withdrawing it again undoes that.
+
 ## The equipment
 Each device is sent one line a second over TCP, and has two seconds to answer. Anything else is a failure, after which the supervisor reconnects and tries again. A device should keep its connection open, since a firing moves on only between two successive good readings. There's no authentication, so keep the devices on a network of their own.
 
@@ -99,8 +124,10 @@ A heater must ignore a command unless its `(run, n)` is above every one that it 
 ## Limits
 - **Nothing watches the kilns until the next start,** after a handover as after a crash. Each heater stays at its power, even in a ramp or in cooling.
 - **A firing whose end wasn't saved may be resumed,** even one that was canceled, if its last saved place is recent enough and its kiln is in band.
-- **A release from before `resume_within` takes these saved firings to be damaged.** To go back to one, let the firings finish and remove firings.json.
-- **No kiln is cut for a heater that has never answered.** It counts at its rating against every rise and start, but after a restart under a lower cap, the total can stay above the cap. A resumed firing keeps its power beside such a heater, but may be unable to rise, and gives way if another firing's rise needs the room.
+- **A silent heater that's out of service is taken to be off.** If someone turns it on and it doesn't answer, the cap can be broken unseen. The same goes after a restart, if it was found on but that was never saved.
+- **A withdrawn kiln's sensor is still believed.** A reading above `max_celsius` begins a switch-off of its quiet heater, and `handover` is refused until that heater answers or the supervisor is restarted.
+- **A release from before `withdraw` takes these saved firings to be damaged.** To go back to one, let the firings finish and remove firings.json.
+- **No kiln is cut for a heater that has never answered.** It counts at its rating against every rise and start, but after a restart under a lower cap, the total can stay above the cap. A firing that was resumed, or was running when that kiln was reinstated, keeps its power beside such a heater, but may be unable to rise, and gives way if another firing's rise needs the room.
 - **A sensor needn't prove itself.** One wild reading from a lost sensor can start a waiting firing, which then fails and has to be queued again. A sensor that sticks in a ramp gets full power until `stall_after`, and one that sticks in band finishes the soak.
 - **A loan is called in at once.** A borrower drops straight to its reserve, even if its sensor has been quiet for up to 5 s. That's gentle only if the reserve is enough to hold the kiln's temperature.
 
@@ -108,7 +135,7 @@ A heater must ignore a command unless its `(run, n)` is above every one that it 
 The proofs are about the supervisor's decisions, each made from the readings, replies and time that it's given. They don't say how soon a decision is made, or what a real kiln then does. Once a second, a *check* starts firings, sets each one's *allowance*, the most power that it may have, and *cuts* heaters if the cap is broken. A waiting firing is *ready* if it's saved, its heater is off and isn't being switched off again, both devices have answered in the last 5 s and the kiln isn't above its maximum.
 
 **Proved**
-- **The cap.** Nothing but a heater's own report takes the counted power over the cap, or adds to a count that's already over. Each heater in the config is counted at its rating until it first answers, and then at no less than its last confirmed power and every setting since. Only a reply to its latest command lowers that. This bounds the real power as long as the heaters keep to the protocol. Whatever they've reported, what the check wants of the heaters fits under the cap, leaving out any that has never answered.
+- **The cap.** Nothing but a heater's own report, or reinstating one that hasn't answered, takes the counted power over the cap, or adds to a count that's already over. Each heater in the config is counted at its rating until it first answers, or at 0 if it's *excused*, and then at no less than its last confirmed power and every setting since. Only a reply to its latest command lowers that. This bounds the real power as long as the heaters keep to the protocol, and the excused ones are off. Whatever they've reported, what the check wants of the heaters fits under the cap, leaving out any that has never answered.
 - **Soaks.** A soak ends exactly when its readings add up to its time, counting only gaps of at most 5 s between successive polls that were both in band. A resumed soak also has the time in its saved place. A reading that's stale or jumps counts as a failed poll. The call that ends a firing is given "done" only when every step of its own program has ended.
 - **Peaks.** Every peak that a run ends does so on a good reading at most 2 degrees below its temperature. Once its setpoint has arrived, the first such reading in band ends it, and nothing else puts off a stall.
 - **The maximum.** No firing goes on, or is done, on a good reading above its kiln's `max_celsius`.
@@ -121,7 +148,8 @@ The proofs are about the supervisor's decisions, each made from the readings, re
 - **Saved firings.** An unfinished firing is never dropped or replaced, and one that has started never waits again. A firing is marked as saved only after a save that held it has succeeded, and a new firing's program doesn't move until then. A restart keeps every unfinished firing that it reads, and one that was saved as started is never restored as waiting or done. The code that cools the kilns when the saved firings can't be used touches no file and queues no firing.
 - **Resuming.** A start leaves every kiln cooling, or resuming from its own saved place. That's only for a firing that was saved as running, with a place that's within its `resume_within` and not in the future. A resuming firing is never turned up or done, and its place keeps its date. It runs again only with an answer from its heater and a reading in band, both at most 5 s old, and no poll or reply leaves it resuming once it has both. When it runs again it has just the steps, time, stall time and rank that were saved, and no reading from before then counts. A place that's given to a save is just where its firing is.
 - **Handover.** It's granted only after a save that began since it was asked for is marked as having worked, with every firing saved, no shutdown or switch-off under way, and a `resume_within` on each running firing. One that's called off stays off until it's asked for again.
-- **Shutdown.** Once it's told to stop, no firing runs. It finds the kilns safe to leave only when every heater's last confirmed power is 0, and none has been set higher since.
+- **Shutdown.** Once it's told to stop, no firing runs. It finds the kilns safe to leave only when every heater is excused or its last confirmed power is 0, and none has been set higher since.
+- **Repairs.** A kiln that's out of service has no waiting or running firing, and its heater is never turned up. Only `withdraw` and `reinstate` change that mark, and only for the kiln that's named. A kiln is taken out only if its heater last confirmed 0, or hasn't answered and was saved as off, and it then counts at 0. Only a heater that's out of service is excused, and at a start just those that were also saved as off. No kiln is saved as off while it's firing or its heater was last heard to be on. Either command answers that it worked only once the kiln's mark counts as saved, which takes a save that held it, and a start has just the marks that it reads.
 - **The tasks.** Any reading, command or reply that a task passes on is unchanged, and goes under the number of the task's own kiln.
 
 **Only tested,** against played kilns, a simulated clock and failing disks, and with 100 toy kilns on real sockets:
@@ -132,9 +160,10 @@ The proofs are about the supervisor's decisions, each made from the readings, re
 - that saved firings which can't be used are noticed and kept, and the kilns then cooled
 - that a firing that can be resumed is, which are when the reserves don't all fit, why one isn't, and that a resumed kiln's power doesn't dip
 - that every place is saved, and how often, and that a handover ends the supervisor with the heaters as they were
+- that an idle kiln can be withdrawn, that a heater's going on or off is saved promptly, and that steady firings don't dip when a kiln is reinstated
 - which heater is cut when they're found over the cap
 - that what's saved survives a crash and reads back, and that a shutdown does end
 
-A drawn story mixes failing heaters, quiet and jumping sensors, a full disk, crashes, outages and shutdowns, with and without `resume_within`. Each second, it checks the played kilns for the cap, soak time, reserves, cooling steps and loads that are fired twice.
+A drawn story mixes failing heaters, quiet and jumping sensors, a full disk, crashes, outages, shutdowns and repairs, with and without `resume_within`. Each second, it checks the played kilns for the cap, soak time, reserves, cooling steps and loads that are fired twice.
 
-**Checked at run time:** the config, programs, that each saved place is in its program, and the range of each number that a device sends. Indexes and sums have guards, and one that failed would end the supervisor. A sensor that sticks at a believable value can't be told from a good one.
+**Checked at run time:** the config, programs, that each saved place is in its program, that no withdrawn kiln is restored with or given an unfinished firing, and the range of each number that a device sends. Indexes and sums have guards, and one that failed would end the supervisor. A sensor that sticks at a believable value can't be told from a good one.
