@@ -66,6 +66,11 @@ fn answer(client: net.Conn) {
 }
 
 fn carry_out(request: Request) -> Reply {
+  // The operator isn't told that a repair has begun or ended while a restart could undo that.
+  claim if request is :withdraw(kiln) | :reinstate(kiln) and succeeds and result is :ok(_) {
+    last Plant.is_service_saved(asked) returned true and asked == kiln
+  }
+
   match request {
     :queue(kiln, program) => once_saved("firing {Plant.queue(kiln, program)} is queued for {kiln}")
     :cancel(kiln) => {

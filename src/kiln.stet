@@ -51,8 +51,7 @@ pub type Kiln {
   pub readonly is_switching_off: Bool = false,  // it got too hot while its heater was quiet
   pub allowance: Watts = max_watts,             // the most that its thermostat may have
   pub cut_to: Watts? = none,                    // what it has to drop to, because the cap is broken
-  // a silent heater has begun to count since it last started
-  pub predates_reinstating: Bool = false,
+  pub predates_reinstating: Bool = false,       // since its start, a silent heater began to count
   heater_obeyed: MonotonicTime? = none,
   is_cooling_blind: Bool = false,  // the sensor was lost, so this cooling goes by time alone
   watched_since: MonotonicTime,

@@ -67,6 +67,9 @@ pub type Supervisor {
     }
   }
 
+  // Only a save changes which heaters the disk has as off.
+  claim every method except [mark_saved] { identical(@off_on_disk, old @off_on_disk) }
+
   // The reserves of the running firings always fit under the cap together.
   claim @kilns.sum(kiln => kiln.reserve()) <= @supply.cap
 
@@ -183,6 +186,8 @@ pub fn Supervisor.new(
     }
   }
 
+  claim if succeeds { identical(result.off_on_disk, saved.off) }
+
   // Nothing counts as saved yet, so the run's number is written at once.
   claim if succeeds {
     every kiln in result.kilns { not kiln.is_saved }
@@ -291,6 +296,7 @@ pub fn Supervisor.begin_save(edit self, now: MonotonicTime, date: Moment) -> Led
 }
 
 pub fn Supervisor.mark_saved(edit self, on_disk: Ledger) {
+  claim identical(@off_on_disk, on_disk.off)
   claim every kiln in @kilns {
     is_same_service = kiln.service.is_withdrawn == on_disk.withdrawn.has(kiln.config.name)
     (kiln.service.record is :saved) == is_same_service

@@ -133,6 +133,8 @@ proof fn needless_cut_fits(plant: Supervisor, now: MonotonicTime) {
   claim all_wished(plant, now) <= plant.supply.cap
 
   all = range_list(0, plant.kilns.size)
+
+  // No kiln wishes for more than it has and its rise.
   prove every i in 0..plant.kilns.size {
     wished(plant, i, now) <= reported(plant, i) + rise(plant, i, now)
   }
