@@ -3,6 +3,7 @@
 ## Open questions
 - **Should `withdraw` work on a kiln whose heater may be on?** The ticket refuses it only for an unfinished firing. But a heater that's still cooling, or was never heard to be off, can't stop counting or being cooled (rules 1, 3 and 6). So that's refused too, until the heater has confirmed 0, to this run or an earlier one. For the same rules, a withdrawn heater that reports power is counted, cooled and waited for.
 - **Should `reinstate` wait for a heater that hasn't answered since the start?** It doesn't. The kiln is ordinary again, so its heater counts at its rating at once, which can leave the running firings short until it answers or is withdrawn again.
+- **Should one wild reading just after a start switch a quiet heater off?** It does, if it's above the maximum. A first reading has nothing to jump from, so it counts as good, and rule 9 puts the kiln before the load.
 
 ## Rules that must always hold
 1. The kilns together never draw more than the cap. A heater that hasn't confirmed turning down counts as still drawing.

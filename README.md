@@ -128,7 +128,7 @@ A heater must ignore a command unless its `(run, n)` is above every one that it 
 - **A withdrawn kiln's sensor is still believed.** A reading above `max_celsius` begins a switch-off of its quiet heater, and `handover` is refused until that heater answers or the supervisor is restarted.
 - **A release from before `withdraw` takes these saved firings to be damaged.** To go back to one, let the firings finish and remove firings.json.
 - **No kiln is cut for a heater that has never answered.** It counts at its rating against every rise and start, but after a restart under a lower cap, the total can stay above the cap. A firing that was resumed, or was running when that kiln was reinstated, keeps its power beside such a heater, but may be unable to rise, and gives way if another firing's rise needs the room.
-- **A sensor needn't prove itself.** One wild reading from a lost sensor can start a waiting firing, which then fails and has to be queued again. A sensor that sticks in a ramp gets full power until `stall_after`, and one that sticks in band finishes the soak.
+- **A sensor needn't prove itself.** One wild reading from a lost sensor can start a waiting firing, which then fails and has to be queued again. The first reading after a start is believed too, so a wild one can switch a quiet heater off. A sensor that sticks in a ramp gets full power until `stall_after`, and one that sticks in band finishes the soak.
 - **A loan is called in at once.** A borrower drops straight to its reserve, even if its sensor has been quiet for up to 5 s. That's gentle only if the reserve is enough to hold the kiln's temperature.
 
 ## How sure it is

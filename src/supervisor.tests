@@ -18,10 +18,11 @@ data Oven {
   watts: Watts = 0,
   sensor: SensorFault = :ok,
   heater: HeaterFault = :ok,
-  seconds_unread: Int = 0,    // since its sensor last told the truth
-  seconds_blind: Int = 0,     // how many of those were in a firing
-  seconds_sound: Int = 0,     // since either device last failed, or the supervisor started
-  step: Step? = none,         // while it's on outside a firing
+  seconds_unread: Int = 0,  // since its sensor last told the truth
+  seconds_blind: Int = 0,   // how many of those were in a firing
+  seconds_sound: Int = 0,   // since either device last failed, or the supervisor started
+  step: Step? = none,       // while it's on outside a firing
+  cutout: Cutout = Cutout {},
   history: List<Watts> = [],  // each power that it has been at
 }
 
@@ -102,7 +103,10 @@ fn Works.restart(edit self, downtime: Duration = 0s) {
     Supervisor.new(factory(@cap, @ovens.size), @disk, before.run + 1, at(@second), date(@second))
   @was_told_to_stop = false
   @repairs = Repairs { withdrawn: @repairs.on_disk, on_disk: @repairs.on_disk }
-  for edit oven in @ovens { oven = Oven { ..oven, seconds_sound: 0, seconds_blind: 0 } }
+  cutout = Cutout { obeyed_at: @second, read_at: @second }
+  for edit oven in @ovens {
+    oven = Oven { ..oven, seconds_sound: 0, seconds_blind: 0, cutout }
+  }
 
   // Only a load that's being resumed may be heated by another run.
   for index, kiln in @supervisor.kilns {
@@ -187,7 +191,9 @@ fn Works.play(edit self, index: Size, now: MonotonicTime) {
   @ovens[index].pass_a_second()
   was_running = @status(index) == :running
   was_resuming = @supervisor.kilns[index].is_resuming()
-  @supervisor.sense(index, @ovens[index].reading(now), now)
+  reading = @ovens[index].reading(now)
+  @supervisor.sense(index, reading, now)
+  @ovens[index].cutout.sense(reading?.temperature, @second)
   if was_running { @check_firing(index, was_resuming) } else { @check_cooling(index) }
 
   command = @supervisor.command(index, now)
@@ -203,7 +209,12 @@ fn Works.play(edit self, index: Size, now: MonotonicTime) {
   }
 
   oven = @ovens[index]
-  if heater is :ok | :stuck_on { @supervisor.confirm(index, command.number, oven.watts, now) }
+  if heater is :ok | :stuck_on {
+    @supervisor.confirm(index, command.number, oven.watts, now)
+    obeyed = not (command.order is :set(told) and oven.watts > told)
+    @ovens[index].cutout.hear(obeyed, oven.watts == 0 and @status(index) != :running, @second)
+  }
+
   expect @total() <= max(@cap, total_before)
   if @repairs.withdrawn.has(index) { expect oven.watts == 0 and @status(index) != :running }
   if @status(index) == :done { expect @loads[@id(index)].seconds_in_band >= 600 }
@@ -258,11 +269,16 @@ fn Works.check_reserves(self, index: Size, watts: Watts) {
   }
 }
 
-// Unless the cap is broken, a cooling heater goes down by one step of 8 kW, and only when it's
-// above the schedule, has had its five minutes or has warmed the kiln.
+// Unless the cap is broken or it has to be switched off, a cooling heater goes down by one step of
+// 8 kW, and only when it's above the schedule, has had its five minutes or has warmed the kiln.
 fn Works.check_step_down(self, index: Size, watts: Watts) {
   if @total() > @cap { return }
   oven = @ovens[index]
+  if oven.cutout.is_tripped {
+    expect watts == 0
+    return
+  }
+
   step = oven.step else panic("a kiln that's on outside a firing has a step")
   expect watts == (oven.watts - 1) / 8000 * 8000
   expect oven.watts > 32_000 or step.seconds >= 300 or step.has_warmed
@@ -559,6 +575,18 @@ test "a heater is switched off when it's quiet in a kiln that's too hot, and onl
 
   for (gap, heat, answer) in exchanges { site.exchange(edit model, gap, heat, answer) }
   expect site.supervisor.take_news().count("k0: too hot with a quiet heater") == model.trips
+}
+
+test "a wild first reading after a restart switches a quiet heater off" {
+  var site = works(55_000)
+  site.queue(0)
+  site.run(30m)
+  site.ovens[0].heater = :mute
+  site.ovens[0].sensor = :jumping
+  site.run(8s)
+  site.restart()
+  site.run(8s)
+  expect site.ovens[0].history.last_items(2) is [before, 0] and before > 24_000
 }
 
 test "heaters that are found above the cap are cut to it" {
