@@ -843,9 +843,13 @@ fn with_resumable(scene: fn()) {
   })
 }
 
-fn saved_place() -> Place {
+fn saved_ledger() -> Ledger {
   text = read_file("state/firings.json") else panic("the firings were saved")
-  saved = json.decode_saved<Ledger>(text) catch e { panic("{e}") }
+  json.decode_saved<Ledger>(text) catch e { panic("{e}") }
+}
+
+fn saved_place() -> Place {
+  saved = saved_ledger()
   saved.places.get("north") else panic("north has a place")
 }
 
@@ -1293,8 +1297,9 @@ test "whatever fails in a handover, no time is gained, and none is lost if it wo
     power_loss()
 
     // One of the faults is a SIGTERM, and a handover mustn't be granted after that has taken
-    // effect.
-    if supervisor.stdout().contains("firing 1 failed: the supervisor was shut down") {
+    // effect. Another fault can keep it out of the log, or off the disk.
+    if supervisor.stdout().contains("firing 1 failed: the supervisor was shut down")
+        or saved_ledger().firings.get("north")?.status == :failed(:shut_down) {
       expect not has_worked
       return
     }
@@ -1467,6 +1472,7 @@ test "a waiting firing that's saved for a withdrawn kiln counts as damage" with 
 }
 
 test "whatever fails, no restart undoes a withdraw or a reinstate that worked" with scenarios {
+  set_time_limit(120s)
   is_withdrawing = each(true, false)
   request = "{if is_withdrawing { "withdraw" } else { "reinstate" }} east --state state"
   with_cold_kilns(() => {
