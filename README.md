@@ -109,7 +109,7 @@ After the repair, switch its equipment on, give it five seconds to answer, and t
 The log has `east: out of service` and `east: back in service`. Asking for what's already so gives the same answer, and logs nothing.
 - `withdraw` exits with 1 while the kiln's firing is waiting, running or resuming, and also **until its heater has confirmed that it's off,** since a heater that may be on has to be counted and cooled. A confirmation from before a restart will do. If there's none, as for equipment that has been off since before this release, let the heater answer once, or take the kiln out of the config.
 - A withdrawn heater that reports power is counted in the total, cooled by its schedule and waited for, until it confirms 0. If it goes silent first, it counts at its rating after a restart. Its line in `status` doesn't change, so see the log.
-- **Don't reinstate a kiln whose equipment is still off.** If its heater hasn't answered since the start, it counts at its rating at once. Running firings then keep their power as resumed ones do, but may be unable to rise (see Limits). Withdrawing it again undoes that.
+- **Don't reinstate a kiln whose equipment is still off.** If its heater hasn't answered since the start, it counts at its rating at once. Running firings may then be unable to rise, and a later one can drop straight to 0 W as soon as an earlier one wants any more (see Limits). Withdrawing it again undoes that.
 
 ## The equipment
 Each device is sent one line a second over TCP, and has two seconds to answer. Anything else is a failure, after which the supervisor reconnects and tries again. A device should keep its connection open, since a firing moves on only between two successive good readings. There's no authentication, so keep the devices on a network of their own.
@@ -132,36 +132,48 @@ A heater must ignore a command unless its `(run, n)` is above every one that it 
 - **A loan is called in at once.** A borrower drops straight to its reserve, even if its sensor has been quiet for up to 5 s. That's gentle only if the reserve is enough to hold the kiln's temperature.
 
 ## How sure it is
-The proofs are about the supervisor's decisions, each made from the readings, replies and time that it's given. They don't say how soon a decision is made, or what a real kiln then does. Once a second, a *check* starts firings, sets each one's *allowance*, the most power that it may have, and *cuts* heaters if the cap is broken. A waiting firing is *ready* if it's saved, its heater is off and isn't being switched off again, both devices have answered in the last 5 s and the kiln isn't above its maximum.
+The proofs are about the supervisor's decisions, each made from the readings, replies and time that it's given. They don't say how soon a decision is made, or what a real kiln then does. They use these words:
+- A *good* reading is at most 5 s old, and within 50 degrees of the last good one. A sensor is *lost* after `lost_after` without one, and its next reading is then believed.
+- Once a second, the *check* starts firings and sets each one's *allowance*, the most power that it may have. It also *cuts* heaters if the cap is broken.
+- A kiln is *out of touch* unless, in the last 5 s, it has had a good reading and its heater has answered and obeyed.
+- Power is *tied up* if it's counted for a kiln that's cooling, resuming or out of touch. That includes the whole rating of a heater that has never answered.
+- A heater is *excused* if its kiln is out of service, it was saved as off, and it hasn't answered since the start. It's taken to be off.
 
 **Proved**
-- **The cap.** Nothing but a heater's own report, or reinstating one that hasn't answered, takes the counted power over the cap, or adds to a count that's already over. Each heater in the config is counted at its rating until it first answers, or at 0 if it's *excused*, and then at no less than its last confirmed power and every setting since. Only a reply to its latest command lowers that. This bounds the real power as long as the heaters keep to the protocol, and the excused ones are off. Whatever they've reported, what the check wants of the heaters fits under the cap, leaving out any that has never answered.
-- **Soaks.** A soak ends exactly when its readings add up to its time, counting only gaps of at most 5 s between successive polls that were both in band. A resumed soak also has the time in its saved place. A reading that's stale or jumps counts as a failed poll. The call that ends a firing is given "done" only when every step of its own program has ended.
-- **Peaks.** Every peak that a run ends does so on a good reading at most 2 degrees below its temperature. Once its setpoint has arrived, the first such reading in band ends it, and nothing else puts off a stall.
+- **The cap.** No command takes the counted power over the cap, or adds to a count that's already over. After the start, only a heater's own report can, or reinstating one that hasn't answered. The check never asks more than the cap of the heaters that have answered.
+- **The count.** A heater counts at its rating until it first answers, or at 0 if it's excused. From then on it counts at no less than its last confirmed power and every setting since, and only a reply to its latest command lowers that. So the count covers the real power, as long as the heaters keep to the protocol and the excused ones are off.
+- **Done.** A firing is never done without a good reading, or on one that's too cold for its last soak. The routine that ends firings is told "done" only once every step has ended. That nothing goes round that routine is only tested.
+- **Soaks.** A soak ends exactly when its readings add up to its time. Only the time between two successive polls counts, if both gave good readings in band, at most 5 s apart. A resumed soak also keeps the time that was saved.
+- **Peaks.** A peak ends only on a good reading that's at most 2 degrees below its temperature. Once its setpoint has arrived, the first such reading in band ends it, and the wait for that counts toward a stall.
 - **The maximum.** No firing goes on, or is done, on a good reading above its kiln's `max_celsius`.
-- **A quiet heater.** A poll or a reply begins a switch-off exactly when the heater is quiet and a reading at most 5 s old, the latest good one, is above `max_celsius`, unless the sensor has been lost in that cooling. Every command then sets 0, and only a confirmed 0 ends that. It overrides the steps that the two rules on cooling and warming give.
-- **A lost sensor.** A heater is turned up only in a running firing, with a reading at most 5 s old, and once its start is marked as being on the disk. The check leaves no kiln firing whose sensor has been quiet for `lost_after`.
-- **Cooling.** It joins the kiln's own schedule at the lowest step that covers the heater's power, or is sent to the first. Each step has its full time, from when the heater confirms it. The heater's first confirmation after that time ends it, for the very next step down. A heater that has confirmed a higher power is sent that step's, or less if it has been cut, and is sent it again as long as it has obeyed a command in the last 5 s. It's never set above the power that it confirmed, or any setting since. The check cuts no kiln, unless those that are cooling or out of touch would have more than the cap between them, even with each heater that obeys down to its step.
-- **Warming.** Unless the sensor has been lost, a step's first good reading is its starting temperature, and a good reading more than 5 degrees above that ends the step, for the next one down. Nothing else ends a step before its time while the heater is on. Once the sensor has been lost, no reading ends a step for the rest of that cooling.
-- **Starts.** No firing starts before a ready one that was queued earlier, or unless its reserve fits beside the other reserves and the power that can't be taken back. None starts during a handover, or while the latest save has failed. Apart from that, unless the supervisor is stopping or has a change to save, a ready firing is left waiting only if it, or a ready one ahead of it, doesn't fit.
-- **Reserves.** The running firings' reserves always fit under the cap together, with those of the resuming ones. A firing that starts ranks behind them all. The check allows each firing its reserve if that fits beside the earlier ones' and the power that can't be taken back, whatever later ones want. No command turns a firing up into an earlier one's reserve, or borrows any reserve. If there's that room, a firing that's saved, freshly measured and not resuming is sent what it wants of its allowance, provided that its heater has answered, is rated for it and hasn't been cut.
-- **Saved firings.** An unfinished firing is never dropped or replaced, and one that has started never waits again. A firing is marked as saved only after a save that held it has succeeded, and a new firing's program doesn't move until then. A restart keeps every unfinished firing that it reads, and one that was saved as started is never restored as waiting or done. The code that cools the kilns when the saved firings can't be used touches no file and queues no firing.
-- **Resuming.** A start leaves every kiln cooling, or resuming from its own saved place. That's only for a firing that was saved as running, with a place that's within its `resume_within` and not in the future. A resuming firing is never turned up or done, and its place keeps its date. It runs again only with an answer from its heater and a reading in band, both at most 5 s old, and no poll or reply leaves it resuming once it has both. When it runs again it has just the steps, time, stall time and rank that were saved, and no reading from before then counts. A place that's given to a save is just where its firing is.
-- **Handover.** It's granted only after a save that began since it was asked for is marked as having worked, with every firing saved, no shutdown or switch-off under way, and a `resume_within` on each running firing. One that's called off stays off until it's asked for again.
-- **Shutdown.** Once it's told to stop, no firing runs. It finds the kilns safe to leave only when every heater is excused or its last confirmed power is 0, and none has been set higher since.
-- **Repairs.** A kiln that's out of service has no waiting or running firing, and its heater is never turned up. Only `withdraw` and `reinstate` change that mark, and only for the kiln that's named. A kiln is taken out only if its heater last confirmed 0, or hasn't answered and was saved as off, and it then counts at 0. Only a heater that's out of service is excused, and at a start just those that were also saved as off. No kiln is saved as off while it's firing or its heater was last heard to be on. Either command answers that it worked only once the kiln's mark counts as saved, which takes a save that held it, and a start has just the marks that it reads.
-- **The tasks.** Any reading, command or reply that a task passes on is unchanged, and goes under the number of the task's own kiln.
+- **A lost sensor.** A heater is turned up only in a running firing whose start is saved, and with a reading at most 5 s old. The check ends any firing whose sensor is lost.
+- **Cooling.** A heater joins its kiln's schedule at the lowest step that covers its power, or is sent down to the first. Each step has its full time, from when the heater confirms it, and the next confirmation after that moves on to the very next step. A turn-down is sent again for as long as the heater has obeyed a command in the last 5 s. A cooling heater is never turned up.
+- **Cuts.** No kiln is cut unless the tied-up power of the heaters that have answered is over the cap, and would still be with each heater that obeys down to its step.
+- **Warming.** A cooling step ends early if a good reading is more than 5 degrees above the step's first one. The next step down follows. Nothing else ends a step before its time while the heater is on, though a cut or a switch-off can take the heater lower.
+- **A quiet heater.** A switch-off begins exactly when the heater is quiet and the latest good reading, at most 5 s old, is above `max_celsius`. Every command then sets 0, until the heater confirms 0.
+- **Cooling blind.** Those last two rules don't protect a kiln whose sensor has been lost in its present cooling, even once the sensor is back. Each start begins a cooling for every kiln that isn't resuming, which lasts until its heater confirms 0. **That includes a kiln under repair,** so after a restart with its equipment off, neither rule protects it until its heater has confirmed 0.
+- **Starts.** A waiting firing is *ready* if it's saved, and its kiln is off, in touch, not above its maximum and not being switched off. Ready firings start in the order that they were queued, and only if their reserves fit beside the other reserves and the tied-up power. None starts during a shutdown or a handover. Otherwise the first in line does start if it fits, unless a change is unsaved or the latest save failed.
+- **Reserves.** The reserves of the running and resuming firings always fit under the cap together. A new firing ranks behind them all. A firing is allowed its reserve, whatever later ones want, if that fits beside the earlier ones' reserves and the tied-up power. If it doesn't fit, the firing may get nothing. No firing is turned up into an earlier one's reserve, or borrows any reserve. Where there's room, a running firing that's saved, in touch and not cut is sent what it wants, up to its allowance and its rating.
+- **Saved firings.** An unfinished firing is never dropped or replaced, and one that has started never waits again. A firing counts as saved only after a save that held it has worked, and a new firing's program doesn't move until then. A restart keeps every unfinished firing that it reads, and one that was saved as started never comes back as waiting or done. While it's cooling the kilns because the saved firings can't be used, the supervisor touches no file and queues no firing.
+- **Resuming.** A start cools every kiln, except one whose firing was saved as running, with a place that's within its `resume_within` and not in the future. While it's resuming, a firing is never turned up or done, and its place keeps its date. It runs again as soon as it has both an answer from its heater and a reading in band, each at most 5 s old, and no sooner. It then has just the steps, time, stall time and rank that were saved, and no earlier reading counts.
+- **Handover.** It's granted only after a save that began since it was asked for has worked. Every firing has to be saved, each running one needs a `resume_within`, and no shutdown or switch-off may be under way. One that's called off stays off until it's asked for again.
+- **Shutdown.** Once it's told to stop, no firing runs. It finds the kilns safe to leave only when every heater is excused, or last confirmed 0 and hasn't been set higher since.
+- **Repairs.** A kiln that's out of service has no waiting or running firing, and its heater is never turned up. A kiln is taken out only if its heater last confirmed 0, or hasn't answered and was saved as off, and it then counts at 0 until it reports otherwise. Only `withdraw` and `reinstate` change that mark, each for just the kiln that it names, and a start has just the marks that it reads. Either command answers that it worked only once the kiln's present mark is saved. If two overlap, both may say so, and the later one stands.
+- **No mix-ups.** Each reading, command and reply is passed on unchanged, to or from its own kiln.
+
+The rules on saving stop short of the disk. It's proved that the supervisor's record has each place just where its firing is, and has no kiln as off while it's firing or was last heard to be on. It's only tested that this record is what gets written, that a save is noticed if it fails, and that no firing then starts.
 
 **Only tested,** against played kilns, a simulated clock and failing disks, and with 100 toy kilns on real sockets:
 - that the tasks run on time, report every poll, read the right clock and connect to the right addresses, and so how soon a heater is turned down or a loan repaid, and how hot a kiln gets meanwhile
 - the protocol, ramp rates, when the other ramps end, the thermostat, the log, what `status` shows and the exit codes
-- which requests are refused, and that each firing is checked in time for a quiet heater or a stall
+- that each request does what it names, which are refused, and that `queue` and `cancel` answer only once they're saved
+- that each firing is checked in time for a quiet heater or a stall
 - that a restart cools the kilns on a disk that's full or hangs in a save
 - that saved firings which can't be used are noticed and kept, and the kilns then cooled
 - that a firing that can be resumed is, which are when the reserves don't all fit, why one isn't, and that a resumed kiln's power doesn't dip
 - that every place is saved, and how often, and that a handover ends the supervisor with the heaters as they were
-- that an idle kiln can be withdrawn, that a heater's going on or off is saved promptly, and that steady firings don't dip when a kiln is reinstated
-- which heater is cut when they're found over the cap
+- that an idle kiln can be withdrawn, that a heater's going on or off is saved promptly, and that a `reinstate` doesn't turn firings down while none of them wants more power
+- which heater is cut when they're found over the cap, and how far
 - that what's saved survives a crash and reads back, and that a shutdown does end
 
 A drawn story mixes failing heaters, quiet and jumping sensors, a full disk, crashes, outages, shutdowns and repairs, with and without `resume_within`. Each second, it checks the played kilns for the cap, soak time, reserves, cooling steps and loads that are fired twice.
