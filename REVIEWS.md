@@ -33,3 +33,38 @@ README.md or NOTES.md names each of these gaps. Each was seen, and could hurt.
 - **A cancel that wasn't saved is undone.** It exited with 3, and after a kill the firing was resumed.
 - **A loan is called in at once:** a kiln at 250 C went from 22756 W to its reserve of 5000 W in one command.
 - **One wild reading** just after a start sent a quiet heater from 8000 W to 0. Another, from a dead sensor, started a waiting firing, which then failed.
+
+## 2027-01-07, a second review, at 7ab0cb0
+The code hasn't changed since the review above, so its bugs still stand, and aren't repeated here.
+
+**Tried:** the built program against toy kilns on real sockets, with the ticket's config, where that review didn't look. Disk faults were injected with strace. The clock wasn't really set back: an hour was added to the saved `run`, as a start with a fast clock would have saved it. Nothing went wrong with the log on a stopped terminal, a full socket, a closed pipe or a full disk, or with 1,500 idle clients, garbage requests, a deleted lock, misspelled or repeated keys, odd times, control characters from a sensor, or heaters that go in stages of 4000 W. Slow kilns were run with the default tuning for up to nine minutes. Not tried: real power cuts, a slow name lookup, a firing of hours, and going back to an older release.
+
+### Bugs, worst first
+In each input, north is on a ramp to 150 at 14400 an hour, with a maximum of 180.
+
+**1. If the log goes to a file whose disk stalls, every kiln goes unwatched.**
+- *Input:* `run … >> log`. With north at 132 C and 23244 W, the next write to that file takes 60 s. Queue a firing for south, so that there's a line to log.
+- *Right answer:* north's firing goes on, since "the log never holds up a kiln". When it's a save that stalls for those 60 s, the heater still gets a command each second, and north peaks at 157 C.
+- *What it did:* it sent north's heater nothing for 60 s, and `queue` got no answer. North reached **247 C.** The log then said `firing 1 failed: the sensor was lost`, of a sensor that had nothing wrong with it, and north was cooled by time alone.
+
+**2. A restart that can't make its control socket cools no kiln.**
+- *Input:* kill the supervisor with north at 130 C and 22936 W. Start it again, with the socket's `bind` failing for lack of disk space. The folder opens, and the saved firings are good.
+- *Right answer:* north is resumed or cooled (rule 6). README.md says that a restart cools the kilns on a full disk, and leaves the heaters alone only for a bad config, or a folder that can't be opened or is another's. When it's the saves that find the disk full, north is cooled, and peaks at 140 C.
+- *What it did:* it printed `can't listen: the system refused it`, exited with 2, and left the heater on. After 40 s north was at **218 C and rising.** A plain file named control.sock also makes it exit so, with no fault injected.
+
+**3. A `handover` that has exited with 3 can still stop the supervisor afterward.**
+- *Input:* suspend the supervisor with SIGSTOP, and run `handover`. After 30 s that exits with 3 and `no answer from the supervisor`. Then let the supervisor go on.
+- *Right answer:* the supervisor keeps running. README.md says that a handover which is too slow "exits with 3 and is called off, and the supervisor goes on", so an operator has no reason to start another. After the same pause with no `handover`, north is cooled and turned off.
+- *What it did:* it failed north's firing, logged `cooling at 20613 W` and `handed over`, and exited with 4. A minute later north was at **221 C, with its heater still on.** A service manager that restarts it on 4 would hide this.
+
+**4. Once the clock has been set back, a restart can lose control of every heater.**
+- *Input:* one run starts with the clock an hour fast. It's killed with north at 122 C and 22324 W, the clock is put right, and firings.json is removed. Start it again.
+- *Right answer:* north is cooled (rule 6). It is if just the file is missing, or if the clock was set back and the file is damaged.
+- *What it did:* every heater answered each command, but ignored it as an earlier run's. The log blamed the heaters, and said that north was being switched off. After 60 s north was at **227 C, with its power unchanged.**
+- *Two other ways in, with the same clock:* removing a damaged firings.json, once the supervisor has cooled the kilns and exited, leaves the next run unable to queue a firing or to finish a shutdown. And with the file kept, a run of 60 s that couldn't save had the next run ignored for 57 s, which failed a resuming firing with `the heater stopped answering or obeying`.
+
+### For the owner to decide
+Each was seen, and could hurt, but README.md or NOTES.md allows it or doesn't rule it out.
+- **One missed poll of an idle heater, just after a handover, can cut a resumed firing to 0 W.** North and south soak, with sensors that vary by 0.1 degree. East is idle and was saved as off, and its heater misses only its first poll. In three handovers of four, south went from 23000 W to 0 for 2 or 3 s. With the default tuning, a slow kiln at 1000 C then fell to 985, and was still out of its band of 5 eight minutes later. The log had nothing on south's dip. The ticket keeps the rule on giving up power, but did it mean to cover a heater that's 3 s late?
+- **A kiln that's still cooling can be dropped from the config without a word.** After `cancel north`, `handover`, and a start without north, it stayed at 22977 W and reached 222 C. With two other firings, 92977 W were drawn under the cap of 70000 W. README.md does say to list every heater, but the saved firings showed that north wasn't off, and an unfinished firing would have been caught.
+- **A second `run` with another state folder takes the heaters from the first for good.** `--state data` from the wrong directory would do it. Even after the second had exited with 0, the first's next firing failed. When the second was stopped at once by two signals, in north's ramp, north reached 217 C while the first sent it 0 in vain.
