@@ -1706,3 +1706,59 @@ test "steady firings don't dip for a reinstated heater that hasn't answered" wit
     expect Floor.oven(1).watts > 0 and Floor.oven(1).history == before
   })
 }
+
+const still_warming = "east: still warming, so this cooling step ends early\n"
+
+// East is under repair, and its sensor has been silent for longer than `lost_after`.
+fn restart_in_a_long_repair() -> HostProcess {
+  supervisor = restart_without_east()
+  wait(33s)
+  supervisor
+}
+
+fn switch_east_heater_on(fault: floor.Fault) {
+  Floor.set_watts(2, 30_000)
+  Floor.set_heater(2, fault)
+}
+
+test "after a restart in a repair, a sensor that's back ends the steps that warm its kiln"
+    with scenarios {
+  with_cold_kilns(() => {
+    supervisor = restart_in_a_long_repair()
+    Floor.set_sensor(2, :ok)
+    wait(10s)
+    switch_east_heater_on(:ok)
+    wait(1m)
+    expect Floor.oven(2).peak < 70.0 and Floor.oven(2).history == [5000, 0]
+    expect supervisor.stdout().count(still_warming) == 2
+  })
+}
+
+test "after a restart in a repair, a sensor that's back gets a quiet heater switched off"
+    with scenarios {
+  with_cold_kilns(() => {
+    supervisor = restart_in_a_long_repair()
+    Floor.set_sensor(2, :ok)
+    wait(10s)
+    switch_east_heater_on(:mute)
+    wait(1m)
+    expect 180.0 < Floor.oven(2).peak < 200.0 and Floor.oven(2).history == [0]
+    expect supervisor.stdout().count("east: too hot with a quiet heater") == 1
+  })
+}
+
+test "after a restart in a repair, a heater that's on before its sensor is cooled by time alone"
+    with scenarios {
+  with_cold_kilns(() => {
+    supervisor = restart_in_a_long_repair()
+    switch_east_heater_on(:ok)
+    switched_on = Clock.monotonic()
+    wait(5s)
+    Floor.set_sensor(2, :ok)
+    wait(1m)
+    expect Floor.oven(2).history == [5000, 0] and not supervisor.stdout().contains(still_warming)
+    expect Floor.oven(2).changed_at is [lowered, off]
+      and 30s <= lowered - switched_on <= 35s
+      and 10s <= off - lowered <= 12s
+  })
+}
