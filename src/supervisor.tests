@@ -795,6 +795,43 @@ test "a save that began before a reinstate doesn't vouch for it" {
   expect site.supervisor.is_service_saved("k0") and site.disk.withdrawn.is_empty()
 }
 
+// One poll of a withdrawn kiln's equipment, which someone may have turned on meanwhile.
+data Visit { gap: Gap, heat: Heat, answer: Answer }
+type Visits = List<Visit> where it.size <= 20
+
+// Returns what the heater is sent.
+fn Works.visit(edit self, visit: Visit) -> supply.Order {
+  @second += visit.gap.seconds
+  now = at(@second)
+  @tick()
+  reading = visit.heat.millidegrees.map(temperature => Reading { temperature, at: now })
+  @supervisor.sense(0, reading, now)
+  command = @supervisor.command(0, now)
+  if command.order is :set(watts) and visit.answer is :obeys { @ovens[0].watts = watts }
+  if visit.answer is :stuck_on { @ovens[0].watts = 25_000 }
+  if visit.answer is not :silent { @supervisor.confirm(0, command.number, @ovens[0].watts, now) }
+  command.order
+}
+
+test "a kiln under repair is treated the same, whether or not there was a restart" (
+  visits: Visits,
+  is_withdrawn_first: Bool,
+) {
+  var unbroken = works(70_000, found_at: [0])
+  unbroken.ovens[0] = Oven { sensor: :quiet, heater: :deaf }
+  if is_withdrawn_first { unbroken.withdraw(0) }
+  unbroken.save()
+  var sites: List<Works> = [unbroken, unbroken]
+  sites[1].restart()
+  for edit site in sites {
+    site.run(35s)
+    site.withdraw(0)
+    site.ovens[0].watts = 25_000
+  }
+
+  for visit in visits { expect sites[1].visit(visit) == sites[0].visit(visit) }
+}
+
 type Which = Int where 0 <= it <= 2
 
 table Pause | length: Duration {
