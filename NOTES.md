@@ -20,6 +20,7 @@
 12. No restart credits a firing with time or a step that readings didn't vouch for.
 13. A kiln that's out of service is never fired.
 14. No restart undoes a `withdraw` or `reinstate` that exited with 0, while the config has that kiln.
+15. A kiln under repair is protected as well after a restart as before it.
 
 ## Other rules
 - Queueing a firing means that its kiln is loaded and shut. So a kiln has at most one firing, and takes no other until its heater is off.
@@ -47,6 +48,7 @@
 - A reading more than 50 degrees from the last good one counts as a failed poll, until the sensor has been lost. The next reading is then believed, so it can start a waiting firing.
 - A reading is dated by when it was asked for. So one that was asked for before the heater confirmed a cooling step isn't that step's starting temperature.
 - A sensor that has given no good reading since the start is lost `lost_after` from the start. A loss that's over before a cooling begins doesn't count against that cooling.
+- A withdrawn kiln that was saved as off begins no cooling until its heater reports power. That holds too if it's only withdrawn after the restart. Any other kiln's cooling begins at the start.
 - A firing's first ramp starts from the measured temperature, and a later one from the previous step's. That's what decides whether a ramp rises.
 - The wait for a peak that's then reached doesn't count toward a stall of the next step.
 - A loan is called in at once, and not by the schedule. A borrower that ends before it's told to repay keeps the loan, and is cooled from there.

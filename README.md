@@ -151,7 +151,7 @@ The proofs are about the supervisor's decisions, each made from the readings, re
 - **Cuts.** No kiln is cut unless the tied-up power of the heaters that have answered is over the cap, and would still be with each heater that obeys down to its step.
 - **Warming.** A cooling step ends early if a good reading is more than 5 degrees above the step's first one. The next step down follows. Nothing else ends a step before its time while the heater is on, though a cut or a switch-off can take the heater lower.
 - **A quiet heater.** A switch-off begins exactly when the heater is quiet and the latest good reading, at most 5 s old, is above `max_celsius`. Every command then sets 0, until the heater confirms 0.
-- **Cooling blind.** Those last two rules don't protect a kiln whose sensor has been lost in its present cooling, even once the sensor is back. Each start begins a cooling for every kiln that isn't resuming, which lasts until its heater confirms 0. **That includes a kiln under repair,** so after a restart with its equipment off, neither rule protects it until its heater has confirmed 0.
+- **Cooling blind.** Those last two rules don't protect a kiln whose sensor has been lost in its present cooling, even once the sensor is back. Each start begins a cooling for every kiln that isn't resuming, which lasts until its heater confirms 0. But while a heater is excused, no loss of its kiln's sensor counts, just as if it had confirmed 0.
 - **Starts.** A waiting firing is *ready* if it's saved, and its kiln is off, in touch, not above its maximum and not being switched off. Ready firings start in the order that they were queued, and only if their reserves fit beside the other reserves and the tied-up power. None starts during a shutdown or a handover. Otherwise the first in line does start if it fits, unless a change is unsaved or the latest save failed.
 - **Reserves.** The reserves of the running and resuming firings always fit under the cap together. A new firing ranks behind them all. A firing is allowed its reserve, whatever later ones want, if that fits beside the earlier ones' reserves and the tied-up power. If it doesn't fit, the firing may get nothing. No firing is turned up into an earlier one's reserve, or borrows any reserve. Where there's room, a running firing that's saved, in touch and not cut is sent what it wants, up to its allowance and its rating.
 - **Saved firings.** An unfinished firing is never dropped or replaced, and one that has started never waits again. A firing counts as saved only after a save that held it has worked, and a new firing's program doesn't move until then. A restart keeps every unfinished firing that it reads, and one that was saved as started never comes back as waiting or done. While it's cooling the kilns because the saved firings can't be used, the supervisor touches no file and queues no firing.

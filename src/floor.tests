@@ -36,7 +36,10 @@ pub fn Ovens.set_sensor(edit self, index: Int, fault: Fault) { @ovens[index].sen
 
 pub fn Ovens.set_heater(edit self, index: Int, fault: Fault) { @ovens[index].heater = fault }
 
-pub fn Ovens.set_watts(edit self, index: Int, watts: Int) { @ovens[index].watts = watts }
+pub fn Ovens.set_watts(edit self, index: Int, watts: Int) {
+  @catch_up(Clock.monotonic())
+  @ovens[index].watts = watts
+}
 
 // Sets a heater's power, and forgets what it has been sent.
 pub fn Ovens.leave_at(edit self, index: Int, watts: Int) {

@@ -49,9 +49,10 @@ pub type Kiln {
   pub readonly mode: Mode = :cooling(:asking),
   pub readonly latest: Reading? = none,
   pub readonly is_switching_off: Bool = false,  // it got too hot while its heater was quiet
-  pub allowance: Watts = max_watts,             // the most that its thermostat may have
-  pub cut_to: Watts? = none,                    // what it has to drop to, because the cap is broken
-  pub predates_reinstating: Bool = false,       // since its start, a silent heater began to count
+  pub readonly is_excused: Bool = false,  // its heater hasn't answered, and is taken to be off
+  pub allowance: Watts = max_watts,  // the most that its thermostat may have
+  pub cut_to: Watts? = none,  // what it has to drop to, because the cap is broken
+  pub predates_reinstating: Bool = false,  // since its start, a silent heater began to count
   heater_obeyed: MonotonicTime? = none,
   is_cooling_blind: Bool = false,  // the sensor was lost, so this cooling goes by time alone
   watched_since: MonotonicTime,
@@ -144,9 +145,13 @@ pub type Kiln {
 
   // A loss of the sensor lasts for the rest of that cooling, and isn't carried over to the next.
   claim every method {
-    if old @is_cooling_blind { @is_cooling_blind or @mode is :cooling(:off) }
+    if old @is_cooling_blind { @is_cooling_blind or @mode is :cooling(:off) or @is_excused }
   }
   claim if @mode is :heating(_) | :cooling(:off) { not @is_cooling_blind }
+
+  // A kiln under repair whose heater is taken to be off has no cooling for a loss to count against.
+  claim if @is_excused { @service.is_withdrawn and not @is_cooling_blind }
+  claim every method except [excuse, hear, set_service] { @is_excused == old @is_excused }
 
   // Only the heater's own word ends a switch-off, and no firing runs till then.
   claim every method except [hear] {
@@ -226,7 +231,8 @@ pub spec fn is_lost(kiln: Kiln, now: MonotonicTime) -> Bool {
 
 // Whether its cooling has to go by time alone, as of `now`.
 spec fn is_blind(kiln: Kiln, now: MonotonicTime) -> Bool {
-  kiln.is_cooling_blind or (is_lost(kiln, now) and kiln.mode is not :cooling(:off))
+  kiln.is_cooling_blind
+    or (is_lost(kiln, now) and kiln.mode is not :cooling(:off) and not kiln.is_excused)
 }
 
 // Whether a working sensor shows the kiln above its maximum while its heater is quiet.
@@ -363,8 +369,14 @@ pub fn Kiln.load(edit self, take firing: Firing, edit log: Journal) {
 pub fn Kiln.set_service(edit self, is_withdrawn: Bool, edit log: Journal) {
   require not (is_withdrawn and @has_unfinished_firing())
 
-  claim identical(self, Kiln { ..old self, service: @service, is_saved: @is_saved })
-  claim @service.is_withdrawn == is_withdrawn
+  claim identical(self, Kiln {
+    ..old self,
+    service: @service,
+    is_saved: @is_saved,
+    is_excused: @is_excused,
+  })
+
+  claim @service.is_withdrawn == is_withdrawn and @is_excused == (old @is_excused and is_withdrawn)
   claim (@service.record is :saved)
     == (old @service.record is :saved and old @service.is_withdrawn == is_withdrawn)
 
@@ -374,6 +386,17 @@ pub fn Kiln.set_service(edit self, is_withdrawn: Bool, edit log: Journal) {
 
   @service.set(is_withdrawn)
   if @service.record is :unsaved { @is_saved = false }
+  if not is_withdrawn { @is_excused = false }
+}
+
+// Takes its heater to be off until it answers.
+pub fn Kiln.excuse(edit self) {
+  require @service.is_withdrawn
+
+  claim identical(self, Kiln { ..old self, is_excused: true, is_cooling_blind: false })
+
+  @is_excused = true
+  @is_cooling_blind = false
 }
 
 // Whether nothing has happened to it since the start.
@@ -517,7 +540,7 @@ pub fn Kiln.watch(edit self, now: MonotonicTime, edit log: Journal) {
     :cooling(before) => @mode is :cooling(after) and after == before
   }
 
-  if @sensor_is_lost(now) and not @is_off() {
+  if @sensor_is_lost(now) and not @is_off() and not @is_excused {
     if @mode is :heating(_) { @end(:failed(:sensor_lost), edit log) }
     @is_cooling_blind = true
   }
@@ -721,7 +744,7 @@ fn Kiln.resume_if_in_touch(edit self, now: MonotonicTime, edit log: Journal) {
 pub fn Kiln.hear(edit self, watts: Watts, obeyed: Bool, now: MonotonicTime, edit log: Journal) {
   claim @is_cooling_blind == (is_blind(old self, now) and not @is_off())
 
-  claim @heater_obeyed == if obeyed { now } else { old @heater_obeyed }
+  claim @heater_obeyed == (if obeyed { now } else { old @heater_obeyed }) and not @is_excused
 
   // A firing is resumed as soon as it can be.
   claim if @is_resuming() { not (@sensor_is_fresh(now) and @heater_is_fresh(now)) }
@@ -755,6 +778,7 @@ pub fn Kiln.hear(edit self, watts: Watts, obeyed: Bool, now: MonotonicTime, edit
   }
 
   @watch(now, edit log)
+  @is_excused = false
   if obeyed { @heater_obeyed = now }
   if edit @mode is :heating(run) and run.phase is :resuming(_) { run.thermostat.go_on_from(watts) }
   @resume_if_in_touch(now, edit log)

@@ -43,6 +43,7 @@ pub fn Supervisor.withdraw(edit self, name: Str) fails Refusal {
   if not @is_withdrawn(index) and not @is_known_off(index) { fail Refusal.not_off }
   if @is_known_off(index) { @supply.set_excused(index, true) }
   @kilns[index].set_service(true, edit @log)
+  if @supply.heaters[index].is_excused { @kilns[index].excuse() }
 }
 
 pub fn Supervisor.reinstate(edit self, name: Str) fails Refusal {

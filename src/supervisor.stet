@@ -52,9 +52,11 @@ pub type Supervisor {
   }
   claim every method except [queue] { @next_id == old @next_id }
 
-  // Only the heater of a kiln that's out of service is taken to be off without having answered.
+  // Only the heater of a kiln that's out of service is taken to be off without having answered, and
+  // the kiln is then watched like one that's off.
   claim every i, kiln in @kilns {
-    if @supply.heaters[i].is_excused { kiln.service.is_withdrawn }
+    kiln.is_excused == @supply.heaters[i].is_excused
+      and if kiln.is_excused { kiln.service.is_withdrawn }
   }
 
   // Only an operator takes a kiln out of service or puts it back, and only a save vouches for that.
@@ -205,7 +207,9 @@ pub fn Supervisor.new(
   }
 
   var kilns = factory.kilns.map(config => {
-    Kiln.new(config, saved.withdrawn.has(config.name), factory, now)
+    var kiln = Kiln.new(config, saved.withdrawn.has(config.name), factory, now)
+    if kiln.service.is_withdrawn and saved.off.has(config.name) { kiln.excuse() }
+    kiln
   })
 
   var log = Journal.new()
@@ -238,11 +242,10 @@ pub fn Supervisor.new(
     invariant every i, heater in supply.heaters {
       heater.rating == factory.kilns[i].rated_watts
         and heater.confirmed is none
-        and heater.is_excused
-          == (i < index and kilns[i].service.is_withdrawn and saved.off.has(kilns[i].config.name))
+        and heater.is_excused == (i < index and kilns[i].is_excused)
     }
 
-    supply.set_excused(index, kiln.service.is_withdrawn and saved.off.has(kiln.config.name))
+    supply.set_excused(index, kiln.is_excused)
   }
 
   Supervisor { kilns, supply, log, run, next_id: saved.next_id, off_on_disk: saved.off }
