@@ -1,4 +1,6 @@
 // These tests run the real main on a simulated machine.
+import sim
+import system
 import tasks
 import time
 import server/scenarios {
@@ -1760,5 +1762,173 @@ test "after a restart in a repair, a heater that's on before its sensor is coole
     expect Floor.oven(2).changed_at is [lowered, off]
       and 30s <= lowered - switched_on <= 35s
       and 10s <= off - lowered <= 12s
+  })
+}
+
+// The disk that a program's output goes to. A write blocks its thread for as long as that's
+// stalled.
+pub type Stall { is_on: Bool = false }
+
+locked port LogDisk = Stall { set_stalled, is_stalled }
+
+fn Stall.set_stalled(edit self, is_on: Bool) { @is_on = is_on }
+
+fn Stall.is_stalled(self) -> Bool { @is_on }
+
+with LogDisk = Stall {}
+
+data LogFile {}
+
+fn wait_for_log_disk() {
+  while LogDisk.is_stalled() { sim.block_core(100ms) }
+}
+
+LogFile is Stdout {
+  fn write(self, data: [u8]) {
+    wait_for_log_disk()
+    Stdout.write(data)
+  }
+
+  fn flush(self) -> Stdout.flush { :done }
+
+  fn write_unbuffered(self, data: [u8], _more_ms: Int) -> Stdout.write_unbuffered {
+    @write(data)
+    :done
+  }
+}
+
+LogFile is Log {
+  fn line(self, s: LogLine) {
+    wait_for_log_disk()
+    Log.line(s)
+  }
+
+  fn record(self, _r: system.LogRecord) { panic("the program logs only lines") }
+  fn is_enabled(self, _level: system.LogLevel) -> Bool { true }
+}
+
+fn main_with_log_file() -> u8 {
+  with Stdout, Log = LogFile {} { main() }
+}
+
+const soak_at_150 = """
+  \{"reserve_watts": 30000, "steps": [
+    \{"type": "ramp", "to": 150, "per_hour": 14400},
+    \{"type": "soak", "at": 150, "band": 5, "hold": "60s"}]}
+  """
+
+fn with_log_file(scene: fn()) {
+  scenarios.run(
+    main,
+    autostart: false,
+    files: [("tiles.json", soak_at_150)],
+    other_programs: _ => main_with_log_file(),
+    beside: floor.serve,
+    () => {
+      configure([0, 1, 2])
+      scene()
+    },
+  )
+}
+
+fn start_logging_to_file() -> HostProcess {
+  process = start_command("run --config factory.json --state state", program: "logged")
+  wait(2s)
+  process
+}
+
+// The log's lines without their times.
+fn logged_events(supervisor: HostProcess) -> List<Text> {
+  supervisor.stdout().lines().map(line => copy (line.cut(' ').1 else line))
+}
+
+fn fire_north_to(degrees: F64) {
+  expect queue("north").exit_code == 0
+  while Floor.oven(0).degrees < degrees { wait(100ms) }
+}
+
+fn expect_north_is_driven_for(time: Duration) {
+  for _ in 0..time / 1500ms {
+    before = Floor.oven(0).settings.size
+    wait(1500ms)
+    expect Floor.oven(0).settings.size > before
+  }
+}
+
+test "a write to the log that takes a minute holds up no kiln or command, and loses no line"
+    with scenarios {
+  with_log_file(() => {
+    supervisor = start_logging_to_file()
+    fire_north_to(130.0)
+    LogDisk.set_stalled(true)
+    asked = Clock.monotonic()
+    expect queue("south").exit_code == 0 and Clock.monotonic() - asked < 5s
+    expect_north_is_driven_for(1m)
+    expect status().contains("firing 2 running")
+
+    LogDisk.set_stalled(false)
+    expect becomes(2m, "firing 1 done") and becomes(2m, "firing 2 done")
+    expect Floor.oven(0).peak < 165.0
+    expect logged_events(supervisor)
+        .filter(event => event.contains("firing") or event.contains("finished"))
+      == [
+        "north: firing 1 waiting",
+        "north: firing 1 running",
+        "south: firing 2 waiting",
+        "south: firing 2 running",
+        "north: finished step 1 of 2",
+        "south: finished step 1 of 2",
+        "north: finished step 2 of 2",
+        "north: firing 1 done",
+        "south: finished step 2 of 2",
+        "south: firing 2 done",
+      ]
+  })
+}
+
+test "a complaint that can't be written keeps no kiln from being cooled" with scenarios {
+  with_log_file(() => {
+    write_file("state/firings.json", "\{")
+    LogDisk.set_stalled(true)
+    Floor.set_watts(0, 25_000)
+    Floor.show(0, 150.0)
+    started = Clock.monotonic()
+    expect start_logging_to_file().wait_for_exit(45s) == 2
+    expect_whole_schedule(started)
+  })
+}
+
+test "a stalled log doesn't put off a handover, or the exit at a second signal" with scenarios {
+  is_handover = each(true, false)
+  with_log_file(() => {
+    write_file("tiles.json", resumable)
+    supervisor = start_logging_to_file()
+    fire_north_to(60.0)
+    LogDisk.set_stalled(true)
+    if is_handover {
+      expect hand_over().exit_code == 0
+    } else {
+      supervisor.signal(:term)
+      wait(2s)
+      supervisor.signal(:term)
+    }
+
+    expect supervisor.wait_for_exit(2s) == if is_handover { 4 } else { 1 }
+  })
+}
+
+test "a shutdown cools the kilns while the log is stalled, and then finishes the log"
+    with scenarios {
+  with_log_file(() => {
+    supervisor = start_logging_to_file()
+    fire_north_to(130.0)
+    LogDisk.set_stalled(true)
+    supervisor.signal(:term)
+    wait(1m)
+    expect Floor.oven(0).watts == 0 and Floor.oven(0).peak < 160.0
+
+    LogDisk.set_stalled(false)
+    expect supervisor.wait_for_exit(1s) == 0
+    expect logged_events(supervisor).last_items(2) == ["north: heater off", "supervisor: stopped"]
   })
 }
