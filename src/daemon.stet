@@ -42,6 +42,12 @@ pub fn run(
   claim never uses Plant.sense except [watch_sensor]
   claim never uses Plant.mark_saved except [save]
 
+  // Any write of output can block its thread, so the one that tends the kilns makes none.
+  claim never uses Stdout
+  claim never uses Stderr
+  claim never uses Console
+  claim never uses Log
+
   // Once the firings have been read, only the saver's own task waits for the disk.
   claim never uses files except [control.listen, ledger.load, keep_saved]
 
