@@ -21,6 +21,7 @@
 13. A kiln that's out of service is never fired.
 14. No restart undoes a `withdraw` or `reinstate` that exited with 0, while the config has that kiln.
 15. A kiln under repair is protected as well after a restart as before it.
+16. The log never holds up a kiln or a command, wherever the output goes and however long a write takes.
 
 ## Other rules
 - Queueing a firing means that its kiln is loaded and shut. So a kiln has at most one firing, and takes no other until its heater is off.
@@ -60,4 +61,5 @@
 - If the saved firings can't be read, the run's number comes from the clock. A heater whose first answer names a higher one is then sent the number after that, so it's cooled even if the clock was set back.
 - A firing that a restart reads and leaves unchanged counts as on the disk, so `status` doesn't mark it, and it can be resumed and heated, even while saving fails. But if the crash came during the save of its start, it's marked, and its heat and its program wait for a save (rule 5).
 - Only each kiln's latest firing is saved. Earlier ones are in the log alone.
-- The log never holds up a kiln. Beyond 10,000 unread lines the oldest are dropped, and lines that can't be written are lost.
+- Lines wait in order behind a write that's slow. Beyond 10,000 the oldest are dropped, and lines that can't be written are lost.
+- A shutdown that has left everything off and saved gives a slow reader of the log 5 s. It waits out a write to a file, unless there's another signal, but frees the state folder first. Any other exit waits for the output for 1 s, or about 3 s if a write has begun.

@@ -8,7 +8,7 @@ Takes several tile kilns through their firing programs under one power cap. It t
     tmp/main check --config demo/factory.json
     tmp/main run --config demo/factory.json --state data
 
-That prints a log of events. In another terminal:
+That prints a log of events, which never holds up a kiln, however slowly it's written. In another terminal:
 
     tmp/main queue north --program demo/tiles.json --state data
     tmp/main queue south --program demo/tiles.json --state data
@@ -123,6 +123,7 @@ A heater must ignore a command unless its `(run, n)` is above every one that it 
 
 ## Limits
 - **Nothing watches the kilns until the next start,** after a handover as after a crash. Each heater stays at its power, even in a ramp or in cooling.
+- **A write that hangs in the system can delay an exit.** A clean shutdown waits for a stalled log file, and a process may not be able to end while it has a write under way. The state folder is freed first, so if a handover hangs that way, start the next supervisor yourself.
 - **A firing whose end wasn't saved may be resumed,** even one that was canceled, if its last saved place is recent enough and its kiln is in band.
 - **A silent heater that's out of service is taken to be off.** If someone turns it on and it doesn't answer, the cap can be broken unseen. The same goes after a restart, if it was found on but that was never saved.
 - **A withdrawn kiln's sensor is still believed.** A reading above `max_celsius` begins a switch-off of its quiet heater, and `handover` is refused until that heater answers or the supervisor is restarted.
@@ -159,6 +160,7 @@ The proofs are about the supervisor's decisions, each made from the readings, re
 - **Handover.** It's granted only after a save that began since it was asked for has worked. Every firing has to be saved, each running one needs a `resume_within`, and no shutdown or switch-off may be under way. One that's called off stays off until it's asked for again.
 - **Shutdown.** Once it's told to stop, no firing runs. It finds the kilns safe to leave only when every heater is excused, or last confirmed 0 and hasn't been set higher since.
 - **Repairs.** A kiln that's out of service has no waiting or running firing, and its heater is never turned up. A kiln is taken out only if its heater last confirmed 0, or hasn't answered and was saved as off, and it then counts at 0 until it reports otherwise. Only `withdraw` and `reinstate` change that mark, each for just the kiln that it names, and a start has just the marks that it reads. Either command answers that it worked only once the kiln's present mark is saved. If two overlap, both may say so, and the later one stands.
+- **The log.** The code that tends the kilns and answers commands writes nothing to standard output or standard error.
 - **No mix-ups.** Each reading, command and reply is passed on unchanged, to or from its own kiln.
 
 The rules on saving stop short of the disk. It's proved that the supervisor's record has each place just where its firing is, and has no kiln as off while it's firing or was last heard to be on. It's only tested that this record is what gets written, that a save is noticed if it fails, and that no firing then starts.
@@ -168,6 +170,7 @@ The rules on saving stop short of the disk. It's proved that the supervisor's re
 - the protocol, ramp rates, when the other ramps end, the thermostat, the log, what `status` shows and the exit codes
 - that each request does what it names, which are refused, and that `queue` and `cancel` answer only once they're saved
 - that each firing is checked in time for a quiet heater or a stall
+- that the output is written in order on other threads, so that a stalled write holds up no kiln, command or handover
 - that a restart cools the kilns on a disk that's full or hangs in a save
 - that saved firings which can't be used are noticed and kept, and the kilns then cooled
 - that a firing that can be resumed is, which are when the reserves don't all fit, why one isn't, and that a resumed kiln's power doesn't dip

@@ -1,7 +1,6 @@
 // The tasks of a running supervisor. Each sensor and each heater has its own, so one that has gone
 // quiet delays nothing else.
 import error
-import io
 import settings
 import sockets
 import tasks
@@ -10,13 +9,14 @@ import ./control
 import ./equipment { Link }
 import ./journal
 import ./ledger { Ledger }
+import ./output
 import ./plant { Plant }
 import ./supervisor { Supervisor }
 
 const poll_interval = 1s
 const place_interval = 5s  // between saves, while a firing's place is moving
 const first_wait = 2s      // for the disk, before the heaters are driven without it
-const last_wait = 5s       // for the disk and the log, once the kilns are safe
+const last_wait = 5s       // for the disk, once the kilns are safe
 
 // What this run's heater commands carry. It's a guess if the last run's couldn't be read.
 data RunNumber { value: Int, is_guess: Bool = false }
@@ -27,14 +27,13 @@ pub type Ending =
   | unusable_firings
   | handed_over  // the heaters are left as they are, for the next run
 
-// Runs until it's told to stop. If the saved firings can't be used, it calls `complain` with the
-// reason, and runs only until the kilns are cooled.
+// Runs until it's told to stop. If the saved firings can't be used, it says why, and runs only
+// until the kilns are cooled.
 pub fn run(
   factory: Config,
   wiring: [Wiring],
   folder: Path,
   signals: sockets.SignalQueue,
-  complain: fn(Str),
 ) -> Ending {
   // Nothing goes round the functions whose claims say when these may be called.
   claim never uses Link.send except [drive_heater]
@@ -52,7 +51,7 @@ pub fn run(
   claim never uses files except [control.listen, ledger.load, keep_saved]
 
   saved = ledger.load(folder) catch e {
-    complain("{e}")
+    output.complain("{e}")
     guess = RunNumber { value: Ledger {}.next_run(Clock.now()), is_guess: true }
     return only_cool(factory, wiring, Ledger {}, guess, signals)
   }
@@ -65,7 +64,7 @@ pub fn run(
     Clock.monotonic(),
     Clock.now(),
   ) catch e {
-    complain("{e}")
+    output.complain("{e}")
     return only_cool(factory, wiring, saved, run_number, signals)
   }
 
@@ -83,7 +82,7 @@ pub fn run(
     )
 
     if ending is :handed_over { Plant.note("supervisor", "handed over") }
-    tasks.limit_waits(last_wait, print_news)
+    output.print(Plant.take_news())
     ending
   }
 }
@@ -111,7 +110,7 @@ fn only_cool(
     )
 
     if is_off { Plant.note("supervisor", "stopped") } else { note_early_stop() }
-    tasks.limit_waits(last_wait, print_news)
+    output.print(Plant.take_news())
   }
 
   :unusable_firings
@@ -318,12 +317,9 @@ fn keep_saved(folder: Path) {
   }
 }
 
+// While a write is under way, new lines stay in the journal, which limits them.
 fn print_log() {
-  // Lines that have been taken are printed even if the shutdown comes meanwhile.
-  while journal.changed.wait_until(forever, () => Plant.has_news()) { as_cleanup(print_news) }
-}
-
-// The kilns matter more than the log, so output that can't be written is dropped.
-fn print_news() {
-  io.write_stdout(Plant.take_news()) catch _ {}
+  while journal.changed.wait_until(forever, () => Plant.has_news() and output.is_log_written()) {
+    output.print(Plant.take_news())
+  }
 }

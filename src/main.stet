@@ -1,13 +1,15 @@
 // kilns: takes tile kilns through their firing programs, under one power cap.
 import cli
+import error
 import io
 import json
 import settings
 import sockets
 import system
-import ./config { Config }
+import ./config { Config, Wiring }
 import ./control { Request }
 import ./daemon
+import ./output
 import ./program { Program }
 
 // Supervises tile kilns under one power cap.
@@ -62,30 +64,47 @@ fn supervise(folder: Path) -> u8 {
   factory = load_config() catch e { return complain(2, "{e}") }
   wiring = factory.wiring() catch e { return complain(2, e.message) }
 
-  // A folder with a lock in it was synced by an earlier run, and a restart mustn't wait on a sync.
-  io.make_private_folders(folder, durable: not io.exists("{folder}/lock")) catch e {
-    return complain(2, "{e}")
-  }
-
-  // Two supervisors would each hand out the whole cap.
-  _lock = io.lock("{folder}/lock", 0s) catch e {
-    return complain(2, if e.reason is :busy { "another supervisor is running" } else { "{e}" })
-  }
-
-  // A terminal that closes shouldn't spoil the firings.
-  ending = sockets.ignore_signals([:hup], () => {
-    sockets.receive_signals([:term, :int], signals => {
-      daemon.run(factory, wiring, folder, signals, reason => { _ = complain(2, reason) })
+  with output.Outbox = output.Jobs.new() {
+    // A terminal that closes shouldn't spoil the firings.
+    sockets.ignore_signals([:hup], () => {
+      sockets.receive_signals([:term, :int], signals => {
+        output.with_writers(() => run_to_exit(factory, wiring, folder, signals))
+      })
     })
-  }) catch e {
-    return complain(2, "{e}")
+  }
+}
+
+fn run_to_exit(
+  factory: Config,
+  wiring: [Wiring],
+  folder: Path,
+  signals: sockets.SignalQueue,
+) -> u8 {
+  // The lock ends with this block, so the next supervisor needn't wait for this one's log.
+  ending = {
+    _lock = open_state(folder)
+    daemon.run(factory, wiring, folder, signals)
+  } catch e {
+    output.complain("{e}")
+    return 2
   }
 
   match ending {
-    :clean => 0
+    :clean => if output.finish(signals) { 0 } else { 1 }
     :unclean => 1
     :unusable_firings => 2
     :handed_over => 4
+  }
+}
+
+// Two supervisors would each hand out the whole cap, so this also locks the folder.
+fn open_state(folder: Path) -> io.Lock {
+  if io.exists(folder) { output.check_folder(folder) } else { io.make_private_folders(folder) }
+
+  // A folder with a lock in it was synced by an earlier run, and a restart mustn't wait on a sync.
+  io.make_folders(folder, durable: not io.exists("{folder}/lock"))
+  io.lock("{folder}/lock", 0s) catch io.Error { reason: :busy, .. } {
+    fail error.other("another supervisor is running")
   }
 }
 
