@@ -1,11 +1,12 @@
 // These tests run the real main on a simulated machine.
+import io
 import sim
 import system
 import tasks
 import time
 import server/scenarios {
   CommandResult, DiskFault, HostProcess, kill, main_host, move_clock, power_loss, read_file,
-  read_file_bytes, run_command, set_disk_fault, start_command, wait, write_file,
+  read_file_bytes, remove_file, run_command, set_disk_fault, start_command, wait, write_file,
 }
 import ./firing { Cause }
 import ./floor { Floor, Ovens }
@@ -1930,5 +1931,72 @@ test "a shutdown cools the kilns while the log is stalled, and then finishes the
     LogDisk.set_stalled(false)
     expect supervisor.wait_for_exit(1s) == 0
     expect logged_events(supervisor).last_items(2) == ["north: heater off", "supervisor: stopped"]
+  })
+}
+
+// The ticket's cold kilns, with a program whose ramp would take one past its maximum unwatched.
+fn with_steep_program(scene: fn()) {
+  with_cold_kilns(() => {
+    write_file("tiles.json", soak_at_150)
+    scene()
+  })
+}
+
+fn put_file_in_place_of_socket() {
+  main_host().run_function(() => io.remove("state/control.sock") catch e { panic("{e}") })
+  write_file("state/control.sock", "not a socket\n")
+}
+
+test "a start that can't listen cools the kilns, and leaves the folder as it was" with scenarios {
+  with_steep_program(() => {
+    _ = start_supervisor()
+    fire_north_to(130.0)
+    kill()
+    put_file_in_place_of_socket()
+    found = read_file("state/firings.json")
+
+    supervisor = start_command("run --config factory.json --state state")
+    wait(100ms)
+    expect supervisor.stderr().contains("can't listen")
+    for request in ["status", "reinstate east"] {
+      unsent = run_command("{request} --state state")
+      expect unsent.exit_code == 3 and unsent.stdout == "" and unsent.stderr.contains("supervisor")
+    }
+
+    expect supervisor.wait_for_exit(1m) == 2 and supervisor.stdout().count("heater off") == 3
+    expect Floor.oven(0).peak < 160.0 and Floor.oven(0).history.last_items(2) == [5000, 0]
+    expect read_file("state/firings.json") == found
+    expect read_file("state/control.sock") == "not a socket\n"
+
+    remove_file("state/control.sock")
+    _ = start_supervisor()
+    expect status().contains("firing 1 failed: the supervisor stopped unexpectedly")
+  })
+}
+
+test "a bad config, or a state folder that can't be opened, touches no heater" with scenarios {
+  (factory, folder, message) = each(
+    (hot_config.replace(`"cap_watts": 70000,`, ""), "state", "cap_watts"),
+    (copy hot_config, "plain", "plain"),
+  )
+  with_hot_kiln(() => {
+    write_file("factory.json", factory)
+    write_file("state/control.sock", "not a socket\n")
+    write_file("plain", "not a folder\n")
+    refused = run_command("run --config factory.json --state {folder}")
+    expect refused.exit_code == 2 and refused.stdout == "" and refused.stderr.contains(message)
+    expect Floor.oven(0).settings.is_empty()
+  })
+}
+
+test "a folder whose lock was removed still belongs to the supervisor that's running"
+    with scenarios {
+  with_steep_program(() => {
+    _ = start_supervisor()
+    fire_north_to(130.0)
+    remove_file("state/lock")
+    refused = run_command("run --config factory.json --state state")
+    expect refused.exit_code == 2 and refused.stdout == ""
+    expect becomes(2m, "firing 1 done")
   })
 }
