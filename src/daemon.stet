@@ -35,6 +35,9 @@ pub fn run(
   folder: Path,
   signals: sockets.SignalQueue,
 ) -> Ending {
+  // Whatever goes wrong, it doesn't give up and leave the kilns as they are.
+  claim succeeds
+
   // Nothing goes round the functions whose claims say when these may be called.
   claim never uses Link.send except [drive_heater]
   claim never uses Plant.confirm except [drive_heater]
