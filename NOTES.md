@@ -22,6 +22,7 @@
 14. No restart undoes a `withdraw` or `reinstate` that exited with 0, while the config has that kiln.
 15. A kiln under repair is protected as well after a restart as before it.
 16. The log never holds up a kiln or a command, wherever the output goes and however long a write takes.
+17. With a good config and a state folder of its own, a start cools or resumes every hot kiln whose heater works.
 
 ## Other rules
 - Queueing a firing means that its kiln is loaded and shut. So a kiln has at most one firing, and takes no other until its heater is off.
@@ -57,7 +58,9 @@
 - A waiting firing is passed over while its kiln's sensor or heater is down, or the kiln is on or above its `max_celsius`, and keeps its place. One that only lacks power is never overtaken.
 - A program is refused if it goes above its kiln's `max_celsius`, or reserves more than the kiln's rating or the cap. A waiting one fails at a restart if that has become so.
 - No firing starts while saving fails, even if only a place failed to save, but those that are running go on. If a start is itself the first save to fail, that firing is shown as running and keeps its reserve, but its heat and its program wait until saving works. A crash before a firing's end is saved has it reported as failed, unless it's resumed.
-- A restart has to open the state folder and read the firings before it drives a heater, but it waits at most 10 s for that read and 2 s for its first save. Opening the folder has no time limit.
+- A restart has to open the state folder and read the firings before it drives a heater, but it waits at most 10 s for that read and 2 s for its first save. Opening the folder and making the control socket have no time limit.
+- A start that can't listen touches no heater if a supervisor answers on that socket within 2 s, as when the lock was removed. The folder is then another's.
+- A start that only cools gives withdrawn kilns' heaters 2 s to answer, before it takes them to be off.
 - If the saved firings can't be read, the run's number comes from the clock. A heater whose first answer names a higher one is then sent the number after that, so it's cooled even if the clock was set back.
 - A firing that a restart reads and leaves unchanged counts as on the disk, so `status` doesn't mark it, and it can be resumed and heated, even while saving fails. But if the crash came during the save of its start, it's marked, and its heat and its program wait for a save (rule 5).
 - Only each kiln's latest firing is saved. Earlier ones are in the log alone.

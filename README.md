@@ -56,7 +56,7 @@ SIGTERM or Ctrl-C fails the running firings, cools them, and exits with 0 once e
 
 On starting, it asks each heater for its power, and cools any that's on, unless its firing is resuming. Any other firing that was cut short is reported as failed, and waiting firings keep their order. **While no supervisor is running, nothing turns a heater down,** so have it restarted automatically, and fit each kiln with its own over-temperature cutout.
 
-If the saved firings can't be read within 10 s, are damaged, or have an unfinished one for a kiln that the config lacks, it says so at once. It then cools the config's kilns as in a shutdown, and exits with 2 once every heater has confirmed that it's off, or at a second signal. Meanwhile nothing is fired, the file is left as it was found, and every command that needs the supervisor exits with 3. With a bad config, or a state folder that can't be opened or that another supervisor has, it exits with 2 at once and touches no heater.
+If the saved firings can't be read within 10 s, are damaged, or have an unfinished one for a kiln that the config lacks, it says so at once. So it does if it can't listen for commands, as when the disk has no room for control.sock or a plain file has that name. It then cools the config's kilns as in a shutdown, and exits with 2 once every heater has confirmed that it's off, or at a second signal. Meanwhile nothing is fired, those files are left as they were found, and every command that needs the supervisor exits with 3. With a bad config, or a state folder that can't be opened or that another supervisor has, it exits with 2 at once and touches no heater.
 
 ### Resuming a firing
 A firing's *place* is its step, its time in that step, its setpoint and its time counted toward a stall. If it has a `resume_within`, that's saved every 5 s with the clock's time. A place that isn't saved yet doesn't hold the firing up.
@@ -155,11 +155,12 @@ The proofs are about the supervisor's decisions, each made from the readings, re
 - **Cooling blind.** Those last two rules don't protect a kiln whose sensor has been lost in its present cooling, even once the sensor is back. Each start begins a cooling for every kiln that isn't resuming, which lasts until its heater confirms 0. But while a heater is excused, no loss of its kiln's sensor counts, just as if it had confirmed 0.
 - **Starts.** A waiting firing is *ready* if it's saved, and its kiln is off, in touch, not above its maximum and not being switched off. Ready firings start in the order that they were queued, and only if their reserves fit beside the other reserves and the tied-up power. None starts during a shutdown or a handover. Otherwise the first in line does start if it fits, unless a change is unsaved or the latest save failed.
 - **Reserves.** The reserves of the running and resuming firings always fit under the cap together. A new firing ranks behind them all. A firing is allowed its reserve, whatever later ones want, if that fits beside the earlier ones' reserves and the tied-up power. If it doesn't fit, the firing may get nothing. No firing is turned up into an earlier one's reserve, or borrows any reserve. Where there's room, a running firing that's saved, in touch and not cut is sent what it wants, up to its allowance and its rating.
-- **Saved firings.** An unfinished firing is never dropped or replaced, and one that has started never waits again. A firing counts as saved only after a save that held it has worked, and a new firing's program doesn't move until then. A restart keeps every unfinished firing that it reads, and one that was saved as started never comes back as waiting or done. While it's cooling the kilns because the saved firings can't be used, the supervisor touches no file and queues no firing.
+- **Saved firings.** An unfinished firing is never dropped or replaced, and one that has started never waits again. A firing counts as saved only after a save that held it has worked, and a new firing's program doesn't move until then. A restart keeps every unfinished firing that it reads, and one that was saved as started never comes back as waiting or done. While it's cooling the kilns because it can't use the saved firings or listen, the supervisor touches no file and queues no firing.
 - **Resuming.** A start cools every kiln, except one whose firing was saved as running, with a place that's within its `resume_within` and not in the future. While it's resuming, a firing is never turned up or done, and its place keeps its date. It runs again as soon as it has both an answer from its heater and a reading in band, each at most 5 s old, and no sooner. It then has just the steps, time, stall time and rank that were saved, and no earlier reading counts.
 - **Handover.** It's granted only after a save that began since it was asked for has worked. Every firing has to be saved, each running one needs a `resume_within`, and no shutdown or switch-off may be under way. One that's called off stays off until it's asked for again.
 - **Shutdown.** Once it's told to stop, no firing runs. It finds the kilns safe to leave only when every heater is excused, or last confirmed 0 and hasn't been set higher since.
 - **Repairs.** A kiln that's out of service has no waiting or running firing, and its heater is never turned up. A kiln is taken out only if its heater last confirmed 0, or hasn't answered and was saved as off, and it then counts at 0 until it reports otherwise. Only `withdraw` and `reinstate` change that mark, each for just the kiln that it names, and a start has just the marks that it reads. Either command answers that it worked only once the kiln's present mark is saved. If two overlap, both may say so, and the later one stands.
+- **No giving up.** Once it has its config and has locked its folder, no failure ends the supervisor unhandled. What it does about each is only tested.
 - **The log.** The code that tends the kilns and answers commands writes nothing to standard output or standard error.
 - **No mix-ups.** Each reading, command and reply is passed on unchanged, to or from its own kiln.
 
@@ -172,7 +173,7 @@ The rules on saving stop short of the disk. It's proved that the supervisor's re
 - that each firing is checked in time for a quiet heater or a stall
 - that the output is written in order on other threads, so that a stalled write holds up no kiln, command or handover
 - that a restart cools the kilns on a disk that's full or hangs in a save
-- that saved firings which can't be used are noticed and kept, and the kilns then cooled
+- that saved firings which can't be used are noticed and kept, and that the kilns are then cooled, as they are if it can't listen
 - that a firing that can be resumed is, which are when the reserves don't all fit, why one isn't, and that a resumed kiln's power doesn't dip
 - that every place is saved, and how often, and that a handover ends the supervisor with the heaters as they were
 - that an idle kiln can be withdrawn, that a heater's going on or off is saved promptly, and that a `reinstate` doesn't turn firings down while none of them wants more power

@@ -25,6 +25,7 @@ Reply is Json
 
 const timeout = 30s
 const save_timeout = 10s
+const probe_timeout = 2s
 
 fn socket_in(folder: Path) -> Path { "{folder}/control.sock" }
 
@@ -40,6 +41,12 @@ pub fn ask(folder: Path, request: Request) -> Reply {
     connection.add("{json.encode(request)}\n")
     json.try_decode<Reply>(read_line(connection)) else fail error.other("its reply makes no sense")
   })
+}
+
+// Hot kilns may be waiting for this, so one that's slow to answer doesn't count.
+pub fn has_supervisor(folder: Path) -> Bool {
+  _ = tasks.limit_waits(probe_timeout, () => ask(folder, :status)) catch _ { return false }
+  true
 }
 
 pub fn listen(folder: Path) -> net.Conn { net.listen_at(socket_in(folder)) }

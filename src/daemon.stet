@@ -24,11 +24,11 @@ data RunNumber { value: Int, is_guess: Bool = false }
 pub type Ending =
   | clean  // every heater is off, and everything is saved
   | unclean
-  | unusable_firings
+  | unable_to_start
   | handed_over  // the heaters are left as they are, for the next run
 
-// Runs until it's told to stop. If the saved firings can't be used, it says why, and runs only
-// until the kilns are cooled.
+// Runs until it's told to stop. If it can't use the saved firings or listen for commands, it says
+// why, and runs only until the kilns are cooled.
 pub fn run(
   factory: Config,
   wiring: [Wiring],
@@ -71,7 +71,14 @@ pub fn run(
     return only_cool(factory, wiring, saved, run_number, signals)
   }
 
-  listener = control.listen(folder)
+  listener = control.listen(folder) catch e {
+    output.complain("{e}")
+
+    // The folder can be another's even so, if its lock was removed.
+    if control.has_supervisor(folder) { return :unable_to_start }
+    return only_cool(factory, wiring, saved, run_number, signals)
+  }
+
   with Plant = take restored {
     ending = tasks.cancel_when(
       () => stop_when_told(signals),
@@ -104,11 +111,20 @@ fn only_cool(
   claim never uses Plant.queue
 
   marks = Ledger { withdrawn: saved.withdrawn, off: saved.off }
-  with Plant = Supervisor.new(factory, marks, run_number.value, Clock.monotonic(), Clock.now()) {
+  idle = Supervisor.new(factory, marks, run_number.value, Clock.monotonic(), Clock.now()) catch _ {
+    panic("only a saved firing can be refused")
+  }
+
+  with Plant = take idle {
     begin_shutdown()
     is_off = tasks.cancel_when(
-      // A first signal only asks for what's being done already.
-      () => wait_until_off(signals) or wait_until_off(signals),
+      () => {
+        // A heater that's out of service is taken to be off only if it has had time to answer.
+        if not saved.withdrawn.is_empty() { _ = tasks.sleep(equipment.timeout) }
+
+        // A first signal only asks for what's being done already.
+        wait_until_off(signals) or wait_until_off(signals)
+      },
       () => tend_kilns(factory, wiring, run_number, 0s),
     )
 
@@ -116,7 +132,7 @@ fn only_cool(
     output.print(Plant.take_news())
   }
 
-  :unusable_firings
+  :unable_to_start
 }
 
 // Looks after the kilns and prints the log, until the task is canceled.

@@ -7,7 +7,7 @@ import tasks
 import ./supply { Command }
 import ./units { Millidegrees, Reading, Watts }
 
-const timeout = 2s
+pub const timeout = 2s
 const max_line_bytes = 256
 
 type Connection { socket: net.Conn, lines: streams.LineReader }

@@ -92,7 +92,7 @@ fn run_to_exit(
   match ending {
     :clean => if output.finish(signals) { 0 } else { 1 }
     :unclean => 1
-    :unusable_firings => 2
+    :unable_to_start => 2
     :handed_over => 4
   }
 }

@@ -2000,3 +2000,15 @@ test "a folder whose lock was removed still belongs to the supervisor that's run
     expect becomes(2m, "firing 1 done")
   })
 }
+
+test "a start that only cools doesn't overlook a withdrawn heater that's on" with scenarios {
+  with_hot_kiln(() => {
+    _ = start_supervisor()
+    _ = withdraw("north")
+    kill()
+    put_file_in_place_of_socket()
+    started = Clock.monotonic()
+    expect start_on_hot_kiln(150.0).wait_for_exit(1m) == 2
+    expect_whole_schedule(started)
+  })
+}
