@@ -26,7 +26,16 @@ pub data Oven {
 
 pub type Ovens { ovens: List<Oven> = List.filled(3, Oven {}), updated: MonotonicTime? = none }
 
-pub shared port Floor = Ovens { oven, set_sensor, set_heater, set_watts, leave_at, show, answer }
+pub shared port Floor = Ovens {
+  oven,
+  set_sensor,
+  set_heater,
+  set_watts,
+  set_degrees,
+  leave_at,
+  show,
+  answer,
+}
 
 pub fn Ovens.new() -> Ovens { Ovens {} }
 
@@ -39,6 +48,11 @@ pub fn Ovens.set_heater(edit self, index: Int, fault: Fault) { @ovens[index].hea
 pub fn Ovens.set_watts(edit self, index: Int, watts: Int) {
   @catch_up(Clock.monotonic())
   @ovens[index].watts = watts
+}
+
+pub fn Ovens.set_degrees(edit self, index: Int, degrees: F64) {
+  @catch_up(Clock.monotonic())
+  @ovens[index].degrees = degrees
 }
 
 // Sets a heater's power, and forgets what it has been sent.

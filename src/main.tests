@@ -2012,3 +2012,43 @@ test "a start that only cools doesn't overlook a withdrawn heater that's on" wit
     expect_whole_schedule(started)
   })
 }
+
+test "a start has control of the heaters though the clock was set back and the firings removed"
+    with scenarios {
+  with_steep_program(() => {
+    move_clock(1h)
+    _ = start_supervisor()
+    fire_north_to(122.0)
+    kill()
+    move_clock(-1h)
+    remove_file("state/firings.json")
+
+    supervisor = start_supervisor()
+    expect becomes(1m, "0 W, off\nsouth") and Floor.oven(0).peak < 160.0
+    expect queue("south").exit_code == 0 and becomes(4s, "firing 1 running")
+    wait(10s)
+    expect Floor.oven(1).watts > 0
+    shut_down(supervisor)
+    expect Floor.oven(1).watts == 0 and not supervisor.stdout().contains("failing")
+  })
+}
+
+test "a start has control of the heaters though the clock was set back and a run couldn't save"
+    with scenarios {
+  with_steep_program(() => {
+    move_clock(1h)
+    shut_down(start_supervisor())
+    move_clock(-1h)
+    set_disk_fault(:full)
+    _ = start_supervisor()
+    wait(58s)
+    kill()
+    set_disk_fault(:ok)
+    Floor.set_degrees(0, 122.0)
+    Floor.set_watts(0, 22_000)
+
+    _ = start_supervisor()
+    wait(1m)
+    expect Floor.oven(0).history == [5000, 0] and Floor.oven(0).peak < 160.0
+  })
+}
