@@ -23,6 +23,7 @@
 15. A kiln under repair is protected as well after a restart as before it.
 16. The log never holds up a kiln or a command, wherever the output goes and however long a write takes.
 17. With a good config and a state folder of its own, a start cools or resumes every hot kiln whose heater works.
+18. A start has control of each heater within 5 s of its first answer, whatever the clock and the saved firings say, unless a later supervisor has taken it over.
 
 ## Other rules
 - Queueing a firing means that its kiln is loaded and shut. So a kiln has at most one firing, and takes no other until its heater is off.
@@ -61,7 +62,8 @@
 - A restart has to open the state folder and read the firings before it drives a heater, but it waits at most 10 s for that read and 2 s for its first save. Opening the folder and making the control socket have no time limit.
 - A start that can't listen touches no heater if a supervisor answers on that socket within 2 s, as when the lock was removed. The folder is then another's.
 - A start that only cools gives withdrawn kilns' heaters 2 s to answer, before it takes them to be off.
-- If the saved firings can't be read, the run's number comes from the clock. A heater whose first answer names a higher one is then sent the number after that, so it's cooled even if the clock was set back.
+- A run's number is above the saved one, and no lower than the clock's milliseconds. A heater that has never obeyed this run, and names a later command, is at once sent the run after that one, which is then saved. That happens at most once for each heater, so a later supervisor can take it over.
+- If the run that such a heater names is dated between this one's and the present, it may be a later supervisor's. The heater is then left to it until it has sent nothing for 2 s.
 - A firing that a restart reads and leaves unchanged counts as on the disk, so `status` doesn't mark it, and it can be resumed and heated, even while saving fails. But if the crash came during the save of its start, it's marked, and its heat and its program wait for a save (rule 5).
 - Only each kiln's latest firing is saved. Earlier ones are in the log alone.
 - Lines wait in order behind a write that's slow. Beyond 10,000 the oldest are dropped, and lines that can't be written are lost.

@@ -121,9 +121,12 @@ Each device is sent one line a second over TCP, and has two seconds to answer. A
 
 A heater must ignore a command unless its `(run, n)` is above every one that it has seen, on any connection. It answers with the highest that it has seen, and the most that it will draw until its next command. It may draw less than it was told, but not more, and a `HOLD` mustn't let it draw more than it could before.
 
+`run` comes from the clock and the saved firings. If a heater's answer shows that an earlier run went higher, as after the clock was set back, a start goes above that. It does so only once, so a supervisor that's started later takes the heater over.
+
 ## Limits
 - **Nothing watches the kilns until the next start,** after a handover as after a crash. Each heater stays at its power, even in a ramp or in cooling.
 - **A write that hangs in the system can delay an exit.** A clean shutdown waits for a stalled log file, and a process may not be able to end while it has a write under way. The state folder is freed first, so if a handover hangs that way, start the next supervisor yourself.
+- **A heater whose answers are lost can't say that it's ignoring a run.** If the clock was set back and the saved firings are also old, missing or damaged, not even a switch-off reaches it until it answers.
 - **A firing whose end wasn't saved may be resumed,** even one that was canceled, if its last saved place is recent enough and its kiln is in band.
 - **A silent heater that's out of service is taken to be off.** If someone turns it on and it doesn't answer, the cap can be broken unseen. The same goes after a restart, if it was found on but that was never saved.
 - **A withdrawn kiln's sensor is still believed.** A reading above `max_celsius` begins a switch-off of its quiet heater, and `handover` is refused until that heater answers or the supervisor is restarted.
@@ -160,6 +163,7 @@ The proofs are about the supervisor's decisions, each made from the readings, re
 - **Handover.** It's granted only after a save that began since it was asked for has worked. Every firing has to be saved, each running one needs a `resume_within`, and no shutdown or switch-off may be under way. One that's called off stays off until it's asked for again.
 - **Shutdown.** Once it's told to stop, no firing runs. It finds the kilns safe to leave only when every heater is excused, or last confirmed 0 and hasn't been set higher since.
 - **Repairs.** A kiln that's out of service has no waiting or running firing, and its heater is never turned up. A kiln is taken out only if its heater last confirmed 0, or hasn't answered and was saved as off, and it then counts at 0 until it reports otherwise. Only `withdraw` and `reinstate` change that mark, each for just the kiln that it names, and a start has just the marks that it reads. Either command answers that it worked only once the kiln's present mark is saved. If two overlap, both may say so, and the later one stands.
+- **Run numbers.** When a heater that has never obeyed this run names a later command, the run is raised above that. It's raised at once, unless that command's run is dated since this one's, and then when the heater has named the same command 2 s apart. It's never raised again, or once the heater has obeyed.
 - **No giving up.** Once it has its config and has locked its folder, no failure ends the supervisor unhandled. What it does about each is only tested.
 - **The log.** The code that tends the kilns and answers commands writes nothing to standard output or standard error.
 - **No mix-ups.** Each reading, command and reply is passed on unchanged, to or from its own kiln.
@@ -172,6 +176,7 @@ The rules on saving stop short of the disk. It's proved that the supervisor's re
 - that each request does what it names, which are refused, and that `queue` and `cancel` answer only once they're saved
 - that each firing is checked in time for a quiet heater or a stall
 - that the output is written in order on other threads, so that a stalled write holds up no kiln, command or handover
+- that a start has control of a heater within 5 s of its first answer, that a raised run is saved, and that a later supervisor takes over
 - that a restart cools the kilns on a disk that's full or hangs in a save
 - that saved firings which can't be used are noticed and kept, and that the kilns are then cooled, as they are if it can't listen
 - that a firing that can be resumed is, which are when the reserves don't all fit, why one isn't, and that a resumed kiln's power doesn't dip

@@ -11,15 +11,13 @@ import ./journal
 import ./ledger { Ledger }
 import ./output
 import ./plant { Plant }
+import ./run_mark { RunMark }
 import ./supervisor { Supervisor }
 
 const poll_interval = 1s
 const place_interval = 5s  // between saves, while a firing's place is moving
 const first_wait = 2s      // for the disk, before the heaters are driven without it
 const last_wait = 5s       // for the disk, once the kilns are safe
-
-// What this run's heater commands carry. It's a guess if the last run's couldn't be read.
-data RunNumber { value: Int, is_guess: Bool = false }
 
 pub type Ending =
   | clean  // every heater is off, and everything is saved
@@ -55,18 +53,11 @@ pub fn run(
 
   saved = ledger.load(folder) catch e {
     output.complain("{e}")
-    guess = RunNumber { value: Ledger {}.next_run(Clock.now()), is_guess: true }
-    return only_cool(factory, wiring, Ledger {}, guess, signals)
+    return only_cool(factory, wiring, Ledger {}, Ledger {}.next_run(Clock.now()), signals)
   }
 
-  run_number = RunNumber { value: saved.next_run(Clock.now()) }
-  restored = Supervisor.new(
-    factory,
-    saved,
-    run_number.value,
-    Clock.monotonic(),
-    Clock.now(),
-  ) catch e {
+  run_number = saved.next_run(Clock.now())
+  restored = Supervisor.new(factory, saved, run_number, Clock.monotonic(), Clock.now()) catch e {
     output.complain("{e}")
     return only_cool(factory, wiring, saved, run_number, signals)
   }
@@ -103,7 +94,7 @@ fn only_cool(
   factory: Config,
   wiring: [Wiring],
   saved: Ledger,
-  run_number: RunNumber,
+  run_number: Int,
   signals: sockets.SignalQueue,
 ) -> Ending {
   // The saved firings stay as they were found, and there's nothing to fire.
@@ -111,7 +102,7 @@ fn only_cool(
   claim never uses Plant.queue
 
   marks = Ledger { withdrawn: saved.withdrawn, off: saved.off }
-  idle = Supervisor.new(factory, marks, run_number.value, Clock.monotonic(), Clock.now()) catch _ {
+  idle = Supervisor.new(factory, marks, run_number, Clock.monotonic(), Clock.now()) catch _ {
     panic("only a saved firing can be refused")
   }
 
@@ -136,7 +127,7 @@ fn only_cool(
 }
 
 // Looks after the kilns and prints the log, until the task is canceled.
-fn tend_kilns(factory: Config, wiring: [Wiring], run_number: RunNumber, disk_wait: Duration) {
+fn tend_kilns(factory: Config, wiring: [Wiring], run_number: Int, disk_wait: Duration) {
   _ = tasks.all(
     keep_time,
     print_log,
@@ -235,10 +226,10 @@ fn watch_sensor(index: Size, kiln: Str, address: settings.Peer) {
 }
 
 // A retry is a new command, worked out afresh, since the last one may be out of date by then.
-fn drive_heater(index: Size, kiln: Str, address: settings.Peer, run_number: RunNumber) {
+fn drive_heater(index: Size, kiln: Str, address: settings.Peer, run_number: Int) {
   // The heater is sent the command that was just counted for it, and only its answer confirms that.
   claim before Link.send(_, marked, sent) {
-    (marked == run_number.value or (run_number.is_guess and marked > run_number.value))
+    marked >= run_number
       and last Plant.command(asked, _) returned made
       and asked == index
       and made == sent
@@ -251,11 +242,22 @@ fn drive_heater(index: Size, kiln: Str, address: settings.Peer, run_number: RunN
       and answer == watts
   }
 
+  var mark = RunMark.new(run_number)
   poll(index, kiln, "heater", address, (edit link) => {
-    command = Plant.command(index, Clock.monotonic())
-    mark = if run_number.is_guess { link.caught_up(run_number.value) } else { run_number.value }
-    watts = link.send(mark, command)
-    Plant.confirm(index, command.number, watts, Clock.monotonic())
+    loop {
+      command = Plant.command(index, Clock.monotonic())
+      watts = link.send(mark.run, command) catch e {
+        // A heater that only wants a higher run isn't failing, and is asked again at once.
+        seen = link.last_seen else fail e
+        if mark.catch_up(command.number, seen, Clock.monotonic(), Clock.now()) { continue }
+        fail e
+      }
+
+      mark.note_obeyed()
+      Plant.note_run(mark.run)
+      Plant.confirm(index, command.number, watts, Clock.monotonic())
+      return
+    }
   })
 }
 

@@ -4,6 +4,7 @@ import net
 import settings
 import streams
 import tasks
+import ./run_mark { Stamp }
 import ./supply { Command }
 import ./units { Millidegrees, Reading, Watts }
 
@@ -15,7 +16,7 @@ type Connection { socket: net.Conn, lines: streams.LineReader }
 pub type Link {
   peer: settings.Peer,
   connection: Connection? = none,
-  first_run: Int? = none,  // the run that a heater named in its first answer
+  pub readonly last_seen: Stamp? = none,  // what a heater named, if it answered the latest command
 }
 
 pub fn Link.new(peer: settings.Peer) -> Link { Link { peer } }
@@ -54,26 +55,20 @@ fn parse_temperature(answer: Str, number: Int) -> Millidegrees? {
 // Sends a heater a command, and returns the power that it confirms. `run` is higher each time that
 // the supervisor starts, so the heater can tell an earlier run's commands from this one's.
 pub fn Link.send(edit self, run: Int, command: Command) -> Watts {
+  @last_seen = none
   answer = @ask(match command.order {
     :hold => "HOLD {run} {command.number}"
     :set(watts) => "SET {run} {command.number} {watts}"
   })
 
-  @first_run = @first_run else parse_run(answer)
+  @last_seen = parse_stamp(answer)
   parse_power(answer, run, command.number) else fail error.other("it answered {answer}")
 }
 
-// Returns `run`, or a number that the heater will obey if it was found to have seen a higher one.
-// Only its first answer counts, so a supervisor that's started later can still take it over.
-pub fn Link.caught_up(self, run: Int) -> Int {
-  if @first_run is some(seen) and seen > run and seen.checked_add(1) is some(next) {
-    next
-  } else {
-    run
-  }
+fn parse_stamp(answer: Str) -> Stamp? {
+  ["POWER", run, number, _] = answer.split(' ').list() else return none
+  Stamp { run: try run.to_int(), number: try number.to_int() }
 }
-
-fn parse_run(answer: Str) -> Int? { (try answer.strip_prefix("POWER ")).cut(' ').0.to_int() }
 
 fn parse_power(answer: Str, run: Int, number: Int) -> Watts? {
   Watts.of(try (try answer.strip_prefix("POWER {run} {number} ")).to_int())
@@ -97,4 +92,11 @@ test parse_power {
   "POWER 2 7 500", 3, 7   => none
   "POWER 3 7 -1", 3, 7    => none
   "POWER 3 7 500 W", 3, 7 => none
+}
+
+test parse_stamp {
+  "POWER 3 7 500" => Stamp { run: 3, number: 7 }
+  "POWER 3 7"     => none
+  "POWER x 7 500" => none
+  "TEMP 3 7 500"  => none
 }

@@ -8,7 +8,7 @@ import ./firing { Firing }
 import ./place { Place }
 
 pub data Ledger {
-  run: Int = 0,  // the number that this run's heater commands carry
+  run: Int = 0,  // the highest number that this run's heater commands carry
   next_id: Int = 1,
   firings: Map<Text, Firing> = Map(),  // each kiln's latest, by its name
   places: Map<Text, Place> = Map(),  // of those that are running and have a `resume_within`
@@ -72,7 +72,8 @@ pub fn Ledger.save(self, folder: Path) {
 }
 
 // Heaters ignore a run whose number is below one that they've seen. The saved number covers a clock
-// that was set back, and the clock covers a file that was lost.
+// that was set back, and the clock covers a file that was lost. For both at once, see
+// run_mark.stet.
 pub fn Ledger.next_run(self, now: Moment) -> Int {
   claim result > @run and result >= now.ms()
 

@@ -5,6 +5,7 @@ pub shared port Plant = Supervisor {
   sense,
   command,
   confirm,
+  note_run,
   tick,
   queue,
   cancel,

@@ -93,11 +93,12 @@ fn Supervisor.is_off_unsaved(self, index: Size) -> Bool {
   @is_known_off(index) != @off_on_disk.has(@kilns[index].config.name)
 }
 
-// Whether a heater has come on or gone off since the last save. No firing waits for that.
+// Whether a heater has come on, gone off or needed a higher run number since the last save. No
+// firing waits for that.
 pub fn Supervisor.has_unsaved_heater(self) -> Bool {
   for index in 0..@kilns.size {
     if @is_off_unsaved(index) { return true }
   }
 
-  false
+  @is_run_raised
 }

@@ -23,7 +23,8 @@ pub type Supervisor {
   kilns: List<Kiln>,
   supply: Supply,
   log: Journal,
-  run: Int,
+  run: Int,                     // the highest that a heater has obeyed, or else this run's own
+  is_run_raised: Bool = false,  // since the last save that worked
   next_id: Int,
   off_on_disk: Set<Text>,  // the kilns that were last saved as off, or else found so at the start
   is_stopping: Bool = false,
@@ -312,6 +313,7 @@ pub fn Supervisor.mark_saved(edit self, on_disk: Ledger) {
   }
 
   @off_on_disk = on_disk.off
+  @is_run_raised = @run > on_disk.run
   @can_save = true
   if @handover is :saving { @handover = :saved }
   journal.changed.wake_all()
@@ -611,6 +613,16 @@ pub fn Supervisor.confirm(edit self, index: Size, number: Int, watts: Watts, now
   is_too_high = @supply.heaters[index].last_sent?.order is some(:set(told)) and watts > told
   @kilns[index].hear(watts, not is_too_high, now, edit @log)
   if @is_off_unsaved(index) { journal.changed.wake_all() }
+}
+
+// Takes the run number that a heater has obeyed. The next start has to be above it, even for a
+// heater whose answers are lost. One that no clock could have given isn't passed on to the other
+// heaters.
+pub fn Supervisor.note_run(edit self, run: Int) {
+  if run <= @run or Moment.checked_from_ms(run) is none { return }
+  @run = run
+  @is_run_raised = true
+  journal.changed.wake_all()
 }
 
 pub fn Supervisor.status(self, now: MonotonicTime) -> Text { report.status(@kilns, @supply, now) }
