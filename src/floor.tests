@@ -14,6 +14,7 @@ pub data Oven {
   degrees: F64 = 20.0,
   peak: F64 = 20.0,
   shown: F64? = none,  // what its sensor says, in place of the truth
+  wobble: F64 = 0.0,   // what its sensor adds to every other reading
   watts: Int = 0,
   newest_command: (Int, Int) = (0, 0),
   sensor: Fault = :ok,
@@ -34,6 +35,7 @@ pub shared port Floor = Ovens {
   set_degrees,
   leave_at,
   show,
+  set_wobble,
   answer,
 }
 
@@ -62,6 +64,8 @@ pub fn Ovens.leave_at(edit self, index: Int, watts: Int) {
 
 pub fn Ovens.show(edit self, index: Int, degrees: F64) { @ovens[index].shown = degrees }
 
+pub fn Ovens.set_wobble(edit self, index: Int, degrees: F64) { @ovens[index].wobble = degrees }
+
 fn Ovens.catch_up(edit self, now: MonotonicTime) {
   elapsed = now - (@updated else now)
   @updated = now
@@ -82,7 +86,8 @@ pub fn Ovens.answer(edit self, index: Int, line: Str) -> Text {
   edit oven = @ovens[index]
   words = line.words().list()
   if words is ["READ", id] {
-    return "TEMP {id} {(oven.shown else oven.degrees).to_fixed(1)}"
+    error = if number(id) % 2 == 0 { oven.wobble } else { 0.0 }
+    return "TEMP {id} {((oven.shown else oven.degrees) + error).to_fixed(1)}"
   }
 
   oven.settings.push(words.get(3).map(watts => number(watts)))

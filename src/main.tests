@@ -2129,3 +2129,42 @@ test "a heater that a start had to catch up with can be switched off unheard aft
     expect Floor.oven(0).history == [0]
   })
 }
+
+const not_answering = "the kiln's heater isn't answering"
+
+test "a dark kiln can't be reinstated, so the other firings keep their power" with scenarios {
+  with_cold_kilns(() => {
+    config = read_file("factory.json") else panic("it was written")
+    write_file("factory.json", config.replace("180", "1300"))
+    write_file("tiles.json", soak_at_150.replace("150", "250").replace("60s", "200s"))
+    supervisor = restart_without_east()
+    for index in 0..2 { Floor.set_wobble(index, 0.1) }
+    for kiln in ["north", "south"] { _ = queue(kiln) }
+    while status().count("step 2 of 2") < 2 or time_in_band() < 32s { wait(1s) }
+
+    logged = supervisor.stdout()
+    expect reinstate("east") == refusal(not_answering)
+    for _ in 0..40 {
+      wait(1s)
+      for index in 0..2 { expect 245.0 <= Floor.oven(index).degrees <= 255.0 }
+    }
+
+    expect east_line() == "east: out of service" and supervisor.stdout() == logged
+    Floor.set_heater(2, :ok)
+    wait(5s)
+    expect reinstate("east") == CommandResult { stdout: "east is back in service\n" }
+  })
+}
+
+test "only a withdrawn kiln needs its heater to have answered lately" with scenarios {
+  with_cold_kilns(() => {
+    _ = start_supervisor()
+    _ = withdraw("east")
+    set_east(:deaf)
+    Floor.set_sensor(0, :deaf)
+    Floor.set_heater(0, :deaf)
+    wait(10s)
+    expect reinstate("east") == refusal(not_answering)
+    expect reinstate("north") == CommandResult { stdout: "north is back in service\n" }
+  })
+}
