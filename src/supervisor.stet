@@ -38,19 +38,17 @@ pub type Supervisor {
       and if kiln.mode is :cooling(:off) { heater.confirmed == 0 and heater.counted == 0 }
   }
 
-  // Only a heater's own report, or reinstating one that hasn't answered, can take the total over
-  // the cap, or add to one that's over it.
+  // Only a heater's own report can take the total over the cap, or add to one that's over it.
   claim every method {
     @supply.cap == old @supply.cap and @kilns.size == old @kilns.size
   }
-  claim every method except [confirm, reinstate] {
-    drawn(@supply) <= max(@supply.cap, drawn(old @supply))
-  }
+  claim every method except [confirm] { drawn(@supply) <= max(@supply.cap, drawn(old @supply)) }
 
-  // Only a command, a reply or a repair changes the account, and only queueing uses up an id.
-  claim every method except [command, confirm, withdraw, reinstate] {
-    identical(@supply, old @supply)
-  }
+  // Power is taken up only by a command or a reply, so no operator's request leaves a firing short.
+  claim every method except [command, confirm] { drawn(@supply) <= drawn(old @supply) }
+
+  // Only those and a withdrawal change the account, and only queueing uses up an id.
+  claim every method except [command, confirm, withdraw] { identical(@supply, old @supply) }
   claim every method except [queue] { @next_id == old @next_id }
 
   // Only the heater of a kiln that's out of service is taken to be off without having answered, and
