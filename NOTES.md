@@ -1,9 +1,7 @@
 # Notes
 
 ## Open questions
-- **Should `withdraw` work on a kiln whose heater may be on?** The ticket refuses it only for an unfinished firing. But a heater that's still cooling, or was never heard to be off, can't stop counting or being cooled (rules 1, 3 and 6). So that's refused too, until the heater has confirmed 0, to this run or an earlier one. For the same rules, a withdrawn heater that reports power is counted, cooled and waited for.
-- **Should `reinstate` wait for a heater that hasn't answered since the start?** It doesn't. The kiln is ordinary again, so its heater counts at its rating at once, which can leave the running firings short until it answers or is withdrawn again.
-- **Should one wild reading just after a start switch a quiet heater off?** It does, if it's above the maximum. A first reading has nothing to jump from, so it counts as good, and rule 9 puts the kiln before the load.
+None.
 
 ## Rules that must always hold
 1. The kilns together never draw more than the cap. A heater that hasn't confirmed turning down counts as still drawing.
@@ -35,9 +33,10 @@
 - A signal that comes once a handover has been granted is too late to stop it.
 - The cap comes before gradual cooling. If heaters report more than the cap between them, as after a restart under a lower one, they're cut to it at once. Firings that can be steered give way first, and then the other kilns, last in the config first. A quiet heater comes after them all. No cooling kiln is cut if the schedules alone would meet the cap.
 - A heater that hasn't answered since the start counts at its full rating for as long as that lasts, and a shutdown waits for it, unless its kiln is out of service and it was saved as off.
-- Beside such a heater, a firing that was resumed, or was running when that kiln was reinstated, keeps the power that it has, until another firing needs it (rule 4) or the heaters that have answered are over the cap (rule 1).
+- Beside such a heater, a firing that was resumed keeps the power that it has, until another firing needs it (rule 4) or the heaters that have answered are over the cap (rule 1).
 - Which heaters last confirmed 0 is saved whenever that changes, and only a shutdown waits for that save, for up to 5 s. Saved firings from before `withdraw` name none.
 - A withdrawn kiln's equipment is still polled, and rule 9 still applies. No failed poll is logged, whatever its cause. One that still fails after `reinstate` is logged then, unless it was before `withdraw`.
+- For `reinstate`, a heater has answered if it confirmed one of this run's commands, even with more power than it was told.
 - `withdraw` and `reinstate` work during a shutdown. Asking for what's already so exits with 3, and marks the kiln's line, if this run hasn't been able to save that (rule 14).
 - A dropped kiln's mark is forgotten by the first save under a config that lacks it.
 - Saved firings with an unfinished one for a withdrawn kiln count as damaged. If they're damaged or can't be read, every kiln is cooled and waited for as if it were in service.

@@ -109,7 +109,7 @@ After the repair, switch its equipment on, give it five seconds to answer, and t
 The log has `east: out of service` and `east: back in service`. Asking for what's already so gives the same answer, and logs nothing.
 - `withdraw` exits with 1 while the kiln's firing is waiting, running or resuming, and also **until its heater has confirmed that it's off,** since a heater that may be on has to be counted and cooled. A confirmation from before a restart will do. If there's none, as for equipment that has been off since before this release, let the heater answer once, or take the kiln out of the config.
 - A withdrawn heater that reports power is counted in the total, cooled by its schedule and waited for, until it confirms 0. If it goes silent first, it counts at its rating after a restart. Its line in `status` doesn't change, so see the log.
-- **Don't reinstate a kiln whose equipment is still off.** If its heater hasn't answered since the start, it counts at its rating at once. Running firings may then be unable to rise, and a later one can drop straight to 0 W as soon as an earlier one wants any more (see Limits). Withdrawing it again undoes that.
+- `reinstate` exits with 1 for a withdrawn kiln unless its heater has answered this supervisor in the last 5 s, since a silent one would count at its rating and take the running firings' power. Its sensor needn't be back.
 
 ## The equipment
 Each device is sent one line a second over TCP, and has two seconds to answer. Anything else is a failure, after which the supervisor reconnects and tries again. A device should keep its connection open, since a firing moves on only between two successive good readings. There's no authentication, so keep the devices on a network of their own.
@@ -131,7 +131,7 @@ A heater must ignore a command unless its `(run, n)` is above every one that it 
 - **A silent heater that's out of service is taken to be off.** If someone turns it on and it doesn't answer, the cap can be broken unseen. The same goes after a restart, if it was found on but that was never saved.
 - **A withdrawn kiln's sensor is still believed.** A reading above `max_celsius` begins a switch-off of its quiet heater, and `handover` is refused until that heater answers or the supervisor is restarted.
 - **A release from before `withdraw` takes these saved firings to be damaged.** To go back to one, let the firings finish and remove firings.json.
-- **No kiln is cut for a heater that has never answered.** It counts at its rating against every rise and start, but after a restart under a lower cap, the total can stay above the cap. A firing that was resumed, or was running when that kiln was reinstated, keeps its power beside such a heater, but may be unable to rise, and gives way if another firing's rise needs the room.
+- **No kiln is cut for a heater that has never answered.** It counts at its rating against every rise and start, but after a restart under a lower cap, the total can stay above the cap. A firing that was resumed keeps its power beside such a heater, but may be unable to rise, and gives way if another firing's rise needs the room.
 - **A sensor needn't prove itself.** One wild reading from a lost sensor can start a waiting firing, which then fails and has to be queued again. The first reading after a start is believed too, so a wild one can switch a quiet heater off. A sensor that sticks in a ramp gets full power until `stall_after`, and one that sticks in band finishes the soak.
 - **A loan is called in at once.** A borrower drops straight to its reserve, even if its sensor has been quiet for up to 5 s. That's gentle only if the reserve is enough to hold the kiln's temperature.
 
@@ -144,7 +144,7 @@ The proofs are about the supervisor's decisions, each made from the readings, re
 - A heater is *excused* if its kiln is out of service, it was saved as off, and it hasn't answered since the start. It's taken to be off.
 
 **Proved**
-- **The cap.** No command takes the counted power over the cap, or adds to a count that's already over. After the start, only a heater's own report can, or reinstating one that hasn't answered. The check never asks more than the cap of the heaters that have answered.
+- **The cap.** No command takes the counted power over the cap, or adds to a count that's already over. After the start, only a heater's own report can, and no operator's request adds to the count. The check never asks more than the cap of the heaters that have answered.
 - **The count.** A heater counts at its rating until it first answers, or at 0 if it's excused. From then on it counts at no less than its last confirmed power and every setting since, and only a reply to its latest command lowers that. So the count covers the real power, as long as the heaters keep to the protocol and the excused ones are off.
 - **Done.** A firing is never done without a good reading, or on one that's too cold for its last soak. The routine that ends firings is told "done" only once every step has ended. That nothing goes round that routine is only tested.
 - **Soaks.** A soak ends exactly when its readings add up to its time. Only the time between two successive polls counts, if both gave good readings in band, at most 5 s apart. A resumed soak also keeps the time that was saved.
@@ -162,7 +162,7 @@ The proofs are about the supervisor's decisions, each made from the readings, re
 - **Resuming.** A start cools every kiln, except one whose firing was saved as running, with a place that's within its `resume_within` and not in the future. While it's resuming, a firing is never turned up or done, and its place keeps its date. It runs again as soon as it has both an answer from its heater and a reading in band, each at most 5 s old, and no sooner. It then has just the steps, time, stall time and rank that were saved, and no earlier reading counts.
 - **Handover.** It's granted only after a save that began since it was asked for has worked. Every firing has to be saved, each running one needs a `resume_within`, and no shutdown or switch-off may be under way. One that's called off stays off until it's asked for again.
 - **Shutdown.** Once it's told to stop, no firing runs. It finds the kilns safe to leave only when every heater is excused, or last confirmed 0 and hasn't been set higher since.
-- **Repairs.** A kiln that's out of service has no waiting or running firing, and its heater is never turned up. A kiln is taken out only if its heater last confirmed 0, or hasn't answered and was saved as off, and it then counts at 0 until it reports otherwise. Only `withdraw` and `reinstate` change that mark, each for just the kiln that it names, and a start has just the marks that it reads. Either command answers that it worked only once the kiln's present mark is saved. If two overlap, both may say so, and the later one stands.
+- **Repairs.** A kiln that's out of service has no waiting or running firing, and its heater is never turned up. A kiln is taken out only if its heater last confirmed 0, or hasn't answered and was saved as off, and it then counts at 0 until it reports otherwise. It's put back exactly if its heater has answered in the last 5 s, which changes no heater's count. Only `withdraw` and `reinstate` change that mark, each for just the kiln that it names, and a start has just the marks that it reads. Either command answers that it worked only once the kiln's present mark is saved. If two overlap, both may say so, and the later one stands.
 - **Run numbers.** When a heater that has never obeyed this run names a later command, the run is raised above that. It's raised at once, unless that command's run is dated since this one's, and then when the heater has named the same command 2 s apart. It's never raised again, or once the heater has obeyed.
 - **No giving up.** Once it has its config and has locked its folder, no failure ends the supervisor unhandled. What it does about each is only tested.
 - **The log.** The code that tends the kilns and answers commands writes nothing to standard output or standard error.
@@ -181,7 +181,7 @@ The rules on saving stop short of the disk. It's proved that the supervisor's re
 - that saved firings which can't be used are noticed and kept, and that the kilns are then cooled, as they are if it can't listen
 - that a firing that can be resumed is, which are when the reserves don't all fit, why one isn't, and that a resumed kiln's power doesn't dip
 - that every place is saved, and how often, and that a handover ends the supervisor with the heaters as they were
-- that an idle kiln can be withdrawn, that a heater's going on or off is saved promptly, and that a `reinstate` doesn't turn firings down while none of them wants more power
+- that an idle kiln can be withdrawn, that a heater's going on or off is saved promptly, and that a kiln under repair is sent the same commands with and without a restart
 - which heater is cut when they're found over the cap, and how far
 - that what's saved survives a crash and reads back, and that a shutdown does end
 

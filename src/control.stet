@@ -89,7 +89,7 @@ fn carry_out(request: Request) -> Reply {
       once_service_is_saved(kiln, "{kiln} is out of service")
     }
     :reinstate(kiln) => {
-      Plant.reinstate(kiln)
+      Plant.reinstate(kiln, Clock.monotonic())
       once_service_is_saved(kiln, "{kiln} is back in service")
     }
     :status => :ok(Plant.status(Clock.monotonic()))

@@ -52,7 +52,7 @@ pub type Kiln {
   pub readonly is_excused: Bool = false,  // its heater hasn't answered, and is taken to be off
   pub allowance: Watts = max_watts,  // the most that its thermostat may have
   pub cut_to: Watts? = none,  // what it has to drop to, because the cap is broken
-  pub predates_reinstating: Bool = false,  // since its start, a silent heater began to count
+  pub readonly heater_answered: MonotonicTime? = none,
   heater_obeyed: MonotonicTime? = none,
   is_cooling_blind: Bool = false,  // the sensor was lost, so this cooling goes by time alone
   watched_since: MonotonicTime,
@@ -151,7 +151,8 @@ pub type Kiln {
 
   // A kiln under repair whose heater is taken to be off has no cooling for a loss to count against.
   claim if @is_excused { @service.is_withdrawn and not @is_cooling_blind }
-  claim every method except [excuse, hear, set_service] { @is_excused == old @is_excused }
+  claim every method except [excuse, hear] { @is_excused == old @is_excused }
+  claim every method except [hear] { @heater_answered == old @heater_answered }
 
   // Only the heater's own word ends a switch-off, and no firing runs till then.
   claim every method except [hear] {
@@ -255,6 +256,11 @@ pub fn Kiln.heater_is_fresh(self, now: MonotonicTime) -> Bool {
   is_recent(@heater_obeyed, now, fresh_for)
 }
 
+// It needn't have obeyed.
+pub fn Kiln.heater_is_answering(self, now: MonotonicTime) -> Bool {
+  is_recent(@heater_answered, now, fresh_for)
+}
+
 fn Kiln.is_too_hot(self, poll: Reading?) -> Bool {
   poll is some(reading) and reading.temperature > @config.max_celsius * 1000
 }
@@ -266,10 +272,7 @@ pub fn Kiln.is_waiting(self) -> Bool { @firing?.status == :waiting }
 pub fn Kiln.is_resuming(self) -> Bool { @mode is :heating(run) and run.phase is :resuming(_) }
 
 // Whether it's running a firing that didn't have to fit beside the heaters that haven't answered.
-pub fn Kiln.may_be_spared(self) -> Bool {
-  @mode is :heating(run)
-    and (run.phase is :resumed(_) or (run.phase is :unbroken and @predates_reinstating))
-}
+pub fn Kiln.may_be_spared(self) -> Bool { @mode is :heating(run) and run.phase is :resumed(_) }
 
 // Whether the disk has its firing as it is here, from this run or an earlier one.
 pub fn Kiln.is_on_disk(self) -> Bool {
@@ -367,16 +370,10 @@ pub fn Kiln.load(edit self, take firing: Firing, edit log: Journal) {
 }
 
 pub fn Kiln.set_service(edit self, is_withdrawn: Bool, edit log: Journal) {
-  require not (is_withdrawn and @has_unfinished_firing())
+  require if is_withdrawn { not @has_unfinished_firing() } else { not @is_excused }
 
-  claim identical(self, Kiln {
-    ..old self,
-    service: @service,
-    is_saved: @is_saved,
-    is_excused: @is_excused,
-  })
-
-  claim @service.is_withdrawn == is_withdrawn and @is_excused == (old @is_excused and is_withdrawn)
+  claim identical(self, Kiln { ..old self, service: @service, is_saved: @is_saved })
+  claim @service.is_withdrawn == is_withdrawn
   claim (@service.record is :saved)
     == (old @service.record is :saved and old @service.is_withdrawn == is_withdrawn)
 
@@ -386,7 +383,6 @@ pub fn Kiln.set_service(edit self, is_withdrawn: Bool, edit log: Journal) {
 
   @service.set(is_withdrawn)
   if @service.record is :unsaved { @is_saved = false }
-  if not is_withdrawn { @is_excused = false }
 }
 
 // Takes its heater to be off until it answers.
@@ -495,7 +491,6 @@ pub fn Kiln.start(edit self, rank: Int, now: MonotonicTime, edit log: Journal) {
     thermostat: Thermostat.new(@config.rated_watts, @config.tuning),
   })
 
-  @predates_reinstating = false
   @firing = firing
   @is_saved = false
 }
@@ -744,7 +739,8 @@ fn Kiln.resume_if_in_touch(edit self, now: MonotonicTime, edit log: Journal) {
 pub fn Kiln.hear(edit self, watts: Watts, obeyed: Bool, now: MonotonicTime, edit log: Journal) {
   claim @is_cooling_blind == (is_blind(old self, now) and not @is_off())
 
-  claim @heater_obeyed == (if obeyed { now } else { old @heater_obeyed }) and not @is_excused
+  claim @heater_obeyed == if obeyed { now } else { old @heater_obeyed }
+  claim @heater_answered == now and not @is_excused
 
   // A firing is resumed as soon as it can be.
   claim if @is_resuming() { not (@sensor_is_fresh(now) and @heater_is_fresh(now)) }
@@ -779,6 +775,7 @@ pub fn Kiln.hear(edit self, watts: Watts, obeyed: Bool, now: MonotonicTime, edit
 
   @watch(now, edit log)
   @is_excused = false
+  @heater_answered = now
   if obeyed { @heater_obeyed = now }
   if edit @mode is :heating(run) and run.phase is :resuming(_) { run.thermostat.go_on_from(watts) }
   @resume_if_in_touch(now, edit log)

@@ -1523,8 +1523,11 @@ test "a withdrawn kiln's silence is logged only once it's reinstated" with scena
       wait(40s)
     }
 
+    Floor.set_heater(2, :ok)
+    wait(5s)
     expect supervisor.stdout().ends_with("east: out of service\n")
     _ = reinstate("east")
+    set_east(:deaf)
     wait(10s)
     for device in ["sensor", "heater"] {
       expect supervisor.stdout().count("east: {device} is failing") == 1
@@ -1630,16 +1633,13 @@ test "withdrawing a silent kiln starts the firing or ends the shutdown that it h
   })
 }
 
-test "a reinstated heater counts at its rating until it answers, or is withdrawn again"
-    with scenarios {
+test "a withdrawn heater never counts at its rating on its way back into service" with scenarios {
   with_cold_kilns(() => {
     _ = restart_without_east()
-    _ = reinstate("east")
-    expect east_line() == "east: no reading, 40000 W (unconfirmed), waiting for the heater"
-    expect withdraw("east").exit_code == 0 and total() == "total: 0 W of 70000 W"
+    expect reinstate("east").exit_code == 1 and total() == "total: 0 W of 70000 W"
     set_east(:ok)
-    _ = reinstate("east")
     wait(5s)
+    expect reinstate("east").exit_code == 0 and total() == "total: 0 W of 70000 W"
     expect east_line() == "east: 20.0 C, 0 W, off"
   })
 }
@@ -1695,7 +1695,7 @@ test "cooling for a config that lacks a firing's kiln doesn't wait for one under
   })
 }
 
-test "steady firings don't dip for a reinstated heater that hasn't answered" with scenarios {
+test "steady firings don't dip for a reinstated heater that goes silent again" with scenarios {
   with_resumable(() => {
     _ = restart_without_east()
     for index in 0..2 { Floor.show(index, 99.0) }
@@ -1704,6 +1704,9 @@ test "steady firings don't dip for a reinstated heater that hasn't answered" wit
     for index in 0..2 { Floor.show(index, 100.0) }
     wait(5s)
     before = copy Floor.oven(1).history
+    Floor.set_heater(2, :ok)
+    wait(4s)
+    Floor.set_heater(2, :deaf)
     expect reinstate("east").exit_code == 0
     wait(20s)
     expect Floor.oven(1).watts > 0 and Floor.oven(1).history == before

@@ -46,28 +46,33 @@ pub fn Supervisor.withdraw(edit self, name: Str) fails Refusal {
   if @supply.heaters[index].is_excused { @kilns[index].excuse() }
 }
 
-pub fn Supervisor.reinstate(edit self, name: Str) fails Refusal {
-  // Its heater counts at its rating if it hasn't answered, and otherwise as it did.
+pub fn Supervisor.reinstate(edit self, name: Str, now: MonotonicTime) fails Refusal {
+  // A withdrawn kiln comes back only if its heater has answered in the last 5 s.
   claim if succeeds {
-    any i, kiln in @kilns {
-      before = (old @supply).heaters[i]
+    any i, kiln in old @kilns {
       kiln.config.name == name
-        and not kiln.service.is_withdrawn
-        and @supply.heaters[i].counted
-          == (if before.confirmed is none { before.rating } else { before.counted })
+        and not @kilns[i].service.is_withdrawn
+        and (not kiln.service.is_withdrawn or has_just_answered(kiln, now))
         and are_others_unaffected(old self, self, i)
     }
   } else {
     identical(self, old self)
   }
 
-  index = @find(name)
-  if @supply.heaters[index].is_excused {
-    for edit kiln in @kilns { kiln.predates_reinstating = true }
+  // And nothing else holds it back.
+  claim if fails {
+    (every kiln in @kilns { kiln.config.name != name }) or any kiln in @kilns {
+      kiln.config.name == name and kiln.service.is_withdrawn and not has_just_answered(kiln, now)
+    }
   }
 
-  @supply.set_excused(index, false)
-  @kilns[index].set_service(false, edit @log)
+  edit kiln = @kilns[@find(name)]
+  if kiln.service.is_withdrawn and not kiln.heater_is_answering(now) { fail Refusal.not_answering }
+  kiln.set_service(false, edit @log)
+}
+
+spec fn has_just_answered(kiln: Kiln, now: MonotonicTime) -> Bool {
+  kiln.heater_answered is some(heard) and now - heard <= 5s
 }
 
 pub fn Supervisor.is_withdrawn(self, index: Size) -> Bool { @kilns[index].service.is_withdrawn }

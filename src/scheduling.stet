@@ -40,8 +40,8 @@ pub fn Supervisor.tick(edit self, now: MonotonicTime) {
   claim every kiln in @kilns { has_its_reserve(self, kiln, now) }
 
   // The firings can all have what they want of their allowances at once, so loans are called in.
-  // Only one that was resumed, or predates a reinstating, may keep more, beside a heater that has
-  // never answered, and at no other's cost.
+  // Only one that was resumed may keep more, beside a heater that has never answered, and at no
+  // other's cost.
   claim all_intended(self, now) <= max(@supply.cap, all_held(self, now))
     or (@kilns.any(kiln => kiln.may_be_spared()) and is_cut_needless(self, now))
 
@@ -266,9 +266,8 @@ fn Supervisor.firings_in_order(self) -> List<Size> {
   @indexes_where(kiln => kiln.mode is :heating(_)).sorted_by(index => @run_at(index).rank)
 }
 
-// A heater that has never answered counts at its rating, and a firing that was resumed, or was
-// running when that kiln was reinstated, didn't have to fit beside that. Returns whether turning it
-// down would then help nobody.
+// A heater that has never answered counts at its rating, and a firing that was resumed didn't have
+// to fit beside that. Returns whether turning it down would then help nobody.
 fn Supervisor.is_only_short_on_paper(self, now: MonotonicTime) -> Bool {
   claim result == is_cut_needless(self, now)
 

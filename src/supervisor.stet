@@ -58,6 +58,11 @@ pub type Supervisor {
       and if kiln.is_excused { kiln.service.is_withdrawn }
   }
 
+  // A heater that has answered is counted at its own word.
+  claim every i, kiln in @kilns {
+    if kiln.heater_answered is not none { @supply.heaters[i].confirmed is not none }
+  }
+
   // Only an operator takes a kiln out of service or puts it back, and only a save vouches for that.
   claim every method except [withdraw, reinstate] {
     every i, kiln in old @kilns { @kilns[i].service.is_withdrawn == kiln.service.is_withdrawn }
@@ -329,6 +334,7 @@ pub type Refusal =
   | has_firing
   | not_finished
   | not_off
+  | not_answering
   | has_no_firing
   | stopping
   | misfit(Misfit)
@@ -342,6 +348,7 @@ pub fn Refusal.message(self) -> Text {
     :has_firing => "the kiln has a firing already"
     :not_finished => "the kiln's firing isn't finished"
     :not_off => "the kiln's heater hasn't confirmed that it's off"
+    :not_answering => "the kiln's heater isn't answering"
     :has_no_firing => "the kiln has no firing to cancel"
     :stopping => "the supervisor is shutting down"
     :misfit(misfit) => misfit.message

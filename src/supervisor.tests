@@ -308,7 +308,7 @@ fn Works.withdraw(edit self, index: Size) {
 }
 
 fn Works.reinstate(edit self, index: Size) {
-  @supervisor.reinstate("k{index}")
+  @supervisor.reinstate("k{index}", at(@second))
   if @repairs.withdrawn.swap_remove(index) or not @repairs.has_saved { @repairs.unsaved.add(index) }
 }
 
@@ -793,6 +793,19 @@ test "a save that began before a reinstate doesn't vouch for it" {
   expect not site.supervisor.is_service_saved("k0") and not site.supervisor.is_saved()
   site.save()
   expect site.supervisor.is_service_saved("k0") and site.disk.withdrawn.is_empty()
+}
+
+test "a kiln can be reinstated for 5 s after its heater answers, even if that didn't obey" {
+  var site = works(55_000)
+  site.supervisor.withdraw("k0")
+  site.ovens[0] = Oven { watts: 40_000, heater: :stuck_on, sensor: :quiet }
+  site.run(1m)
+  site.ovens[0].heater = :deaf
+  site.run(5s)
+  var later = copy site
+  site.reinstate(0)
+  later.run(1s)
+  expect later.reinstate(0) fails :not_answering
 }
 
 // One poll of a withdrawn kiln's equipment, which someone may have turned on meanwhile.

@@ -3,7 +3,7 @@
 
 The cap suits half of them, one loses its sensor, and nobody reads the log until the end.
 Then all of them are fired at once, and carried across a handover and a kill.
-Last, all of them are withdrawn at once, and reinstated after a kill.
+Last, all of them are withdrawn at once, and reinstated after a kill once they answer again.
 """
 import asyncio
 import fcntl
@@ -152,9 +152,9 @@ async def cool_them_though_the_read_hangs():
     assert all(kiln.watts == 0 for kiln in kilns)
 
 
-async def ask_of_all(verb):
+async def ask_of_all(verb, exit_code=0):
     results = await asyncio.gather(*(command(verb, f"k{index}") for index in range(KILN_COUNT)))
-    assert all(result.returncode == 0 for result in results), results
+    assert all(result.returncode == exit_code for result in results), results
 
 
 async def repair_them_all():
@@ -177,8 +177,16 @@ async def repair_them_all():
 
         supervisor = start_supervisor(stdout=subprocess.DEVNULL)
         await wait_for_status(": out of service\n", KILN_COUNT)
+        await ask_of_all("reinstate", exit_code=1)
+        supervisor.kill()
+        supervisor.wait()
+
+        await write_files()  # which switches the equipment on, at new ports
+        supervisor = start_supervisor(stdout=subprocess.DEVNULL)
+        await wait_for_status(": out of service\n", KILN_COUNT)
+        await asyncio.sleep(5)
         await ask_of_all("reinstate")
-        await wait_for_status("40000 W (unconfirmed)", KILN_COUNT)
+        await wait_for_status("0 W, off", KILN_COUNT)
     finally:
         supervisor.kill()
 
