@@ -150,7 +150,9 @@ pub type Kiln {
   claim if @mode is :heating(_) | :cooling(:off) { not @is_cooling_blind }
 
   // A kiln under repair whose heater is taken to be off has no cooling for a loss to count against.
-  claim if @is_excused { @service.is_withdrawn and not @is_cooling_blind }
+  claim if @is_excused {
+    @service.is_withdrawn and @mode is :cooling(:asking) and not @is_cooling_blind
+  }
   claim every method except [excuse, hear] { @is_excused == old @is_excused }
   claim every method except [hear] { @heater_answered == old @heater_answered }
 
@@ -387,7 +389,7 @@ pub fn Kiln.set_service(edit self, is_withdrawn: Bool, edit log: Journal) {
 
 // Takes its heater to be off until it answers.
 pub fn Kiln.excuse(edit self) {
-  require @service.is_withdrawn
+  require @service.is_withdrawn and @mode is :cooling(:asking)
 
   claim identical(self, Kiln { ..old self, is_excused: true, is_cooling_blind: false })
 

@@ -50,6 +50,12 @@ pub fn RunMark.catch_up(
         or (old @rival is some(last) and last.stamp == seen and now - last.since >= 2s))
   }
 
+  // That wait is timed from the first answer that named its latest command.
+  claim if not @is_final and @run < seen.run <= date.ms() {
+    @rival
+      == if old @rival?.stamp == seen { old @rival } else { Sighting { stamp: seen, since: now } }
+  }
+
   if @is_final or (seen.run, seen.number) <= (@run, number) { return false }
   if @run < seen.run <= date.ms() and not @has_rival_stopped(seen, now) { return false }
   @run = seen.run.checked_add(1) else return false
