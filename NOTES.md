@@ -1,7 +1,8 @@
 # Notes
 
 ## Open questions
-None.
+- **Should a kiln that's in service, and was saved as off, be protected like one under repair?** It isn't. If its sensor is dark for `lost_after` from a start and its heater hasn't answered, that cooling goes by time alone, since such a heater counts as possibly on (rules 1 and 8).
+- **Should a clean shutdown give up on a log file that has stalled?** It waits, with every heater off and the state folder freed, so that it can exit with 0 and lose no line. Another signal ends it with 1.
 
 ## Rules that must always hold
 1. The kilns together never draw more than the cap. A heater that hasn't confirmed turning down counts as still drawing.

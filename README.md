@@ -127,6 +127,7 @@ A heater must ignore a command unless its `(run, n)` is above every one that it 
 - **Nothing watches the kilns until the next start,** after a handover as after a crash. Each heater stays at its power, even in a ramp or in cooling.
 - **A write that hangs in the system can delay an exit.** A clean shutdown waits for a stalled log file, and a process may not be able to end while it has a write under way. The state folder is freed first, so if a handover hangs that way, start the next supervisor yourself.
 - **A heater whose answers are lost can't say that it's ignoring a run.** If the clock was set back and the saved firings are also old, missing or damaged, not even a switch-off reaches it until it answers.
+- **Of two supervisors that are running, the later one doesn't always win.** If the clock was set back and a heater hadn't yet answered the earlier one, either may end up with it.
 - **A firing whose end wasn't saved may be resumed,** even one that was canceled, if its last saved place is recent enough and its kiln is in band.
 - **A silent heater that's out of service is taken to be off.** If someone turns it on and it doesn't answer, the cap can be broken unseen. The same goes after a restart, if it was found on but that was never saved.
 - **A withdrawn kiln's sensor is still believed.** A reading above `max_celsius` begins a switch-off of its quiet heater, and `handover` is refused until that heater answers or the supervisor is restarted.
@@ -176,7 +177,7 @@ The rules on saving stop short of the disk. It's proved that the supervisor's re
 - that each request does what it names, which are refused, and that `queue` and `cancel` answer only once they're saved
 - that each firing is checked in time for a quiet heater or a stall
 - that the output is written in order on other threads, so that a stalled write holds up no kiln, command or handover
-- that a start has control of a heater within 5 s of its first answer, that a raised run is saved, and that a later supervisor takes over
+- that each heater's answers reach the rule on run numbers, that a start has control of a heater within 5 s of its first answer, that a raised run is saved, and that a later supervisor takes over
 - that a restart cools the kilns on a disk that's full or hangs in a save
 - that saved firings which can't be used are noticed and kept, and that the kilns are then cooled, as they are if it can't listen
 - that a firing that can be resumed is, which are when the reserves don't all fit, why one isn't, and that a resumed kiln's power doesn't dip
