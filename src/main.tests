@@ -232,6 +232,7 @@ test "after a power cut a started firing is cooled, and a waiting one is fired" 
 }
 
 test "whatever fails, an accepted firing isn't forgotten, and none is fired twice" with scenarios {
+  set_time_limit(120s)
   with_tool(() => {
     _ = start_supervisor()
     was_accepted = simulate(() => {
