@@ -16,10 +16,10 @@ That prints a log of events, which never holds up a kiln, however slowly it's wr
     tmp/main status --state data
     tmp/main cancel south --state data
 
-Queue a firing only once its kiln is loaded and shut, since it starts as soon as there's power. A command exits with 1 if it's refused, 2 for a bad option or file, and 3 if the supervisor didn't answer or couldn't save the change. After a 3, `status` shows whether the change was made. A kiln's line ends with ` (not saved)` whenever its firing, as shown, or a `withdraw` or `reinstate` of it isn't known to be on the disk. A restart can undo such a change, so don't open a kiln on an unsaved cancel.
+Queue a firing only once its kiln is loaded and shut, since it starts as soon as there's power. A kiln has one firing at a time, and takes no other until its heater is off. A firing is done when its last step ends, and the kiln, which is still hot, is then cooled by its schedule. A command exits with 1 if it's refused, 2 for a bad option or file, and 3 if the supervisor didn't answer or couldn't save the change. After a 3, `status` shows whether the change was made. A kiln's line ends with ` (not saved)` whenever its firing, as shown, or a `withdraw` or `reinstate` of it isn't known to be on the disk. A restart can undo such a change, so don't open a kiln on an unsaved cancel.
 
 ## The config
-See demo/factory.json. Times are text, such as `"90s"` or `"1h30m"`. List every heater that's on the supply.
+See demo/factory.json. Times are text, such as `"90s"` or `"1h30m"`. List every heater that's on the supply. A heater counts at its full rating from each start until it answers, and a shutdown waits for it, unless its kiln is under repair.
 
 | Field | Meaning |
 |-|-|
@@ -44,6 +44,8 @@ A cooling kiln can still warm, and **`max_celsius` doesn't otherwise limit that,
 
 ## A program
 See demo/tiles.json. A `ramp` goes `to` a temperature at `per_hour` degrees, and waits while the kiln is more than `band` (20 by default) from its setpoint. A `soak` stays `at` the previous step's temperature until it has been within `band` for `hold` in all.
+
+A ramp's temperature must be within the kiln's `max_celsius`, and so must a soak's temperature plus its band. `queue` refuses a program that goes higher, or that reserves more than the kiln's rating or the cap.
 
 A ramp ends when its setpoint arrives, unless it's a *peak*: a rising ramp that's followed by neither a soak nor a ramp to a higher temperature. A peak goes on aiming at `to` until a good reading is in band and at most 2 degrees below it. That wait counts as time out of band, so the firing fails after `stall_after`.
 
@@ -125,7 +127,13 @@ A heater must ignore a command unless its `(run, n)` is above every one that it 
 
 ## Limits
 - **Nothing watches the kilns until the next start,** after a handover as after a crash. Each heater stays at its power, even in a ramp or in cooling.
-- **A write that hangs in the system can delay an exit.** A clean shutdown waits for a stalled log file, and a process may not be able to end while it has a write under way. The state folder is freed first, so if a handover hangs that way, start the next supervisor yourself.
+- **A `handover` that got no answer can still be carried out.** If the supervisor was suspended, the command exits with 3, and the supervisor may hand over once it goes on. That leaves the heaters unwatched, so check that it's still running.
+- **A clean shutdown waits for a stalled log file.** By then every heater is off and the state folder is free. It waits so that it can lose no line and exit with 0, and another signal ends it with 1.
+- **A write that hangs in the system can delay any exit,** since a process may not be able to end while it has one under way. The state folder is freed first, so if a handover hangs that way, start the next supervisor yourself.
+- **A kiln whose equipment is dark at a start is cooled by time alone.** That happens to a kiln in service, even one that was saved as off, once its sensor and heater have been silent for `lost_after` from the start. If its heater then turns out to be on, its sensor doesn't protect it in that cooling.
+- **A restart can briefly take a resumed firing to 0 W,** which can spoil its soak. It's enough for another kiln's idle heater to miss its first poll, since that heater counts at its rating until it answers.
+- **A kiln that's dropped from the config while it's still cooling is left on.** Its power isn't counted, and there's no warning. So wait until `status` shows it as `off`.
+- **A second `run` with another state folder takes the heaters.** The first supervisor doesn't get them back without a restart, even once the second has exited. Running `--state data` from the wrong folder is enough to do that.
 - **A heater whose answers are lost can't say that it's ignoring a run.** If the clock was set back and the saved firings are also old, missing or damaged, not even a switch-off reaches it until it answers.
 - **Of two supervisors that are running, the later one doesn't always win.** If the clock was set back and a heater hadn't yet answered the earlier one, either may end up with it.
 - **A firing whose end wasn't saved may be resumed,** even one that was canceled, if its last saved place is recent enough and its kiln is in band.
