@@ -300,11 +300,11 @@ test "a restart checks the saved firings against the new config" with scenarios 
     _ = queue("north")
     kill()
 
-    write_file("factory.json", demo_config.replace("north", "west"))
+    configure(Factory { names: ["west", "south", "east"], max_celsius: 1300 })
     renamed = run_command("run --config factory.json --state state")
     expect renamed.exit_code == 2 and renamed.stderr.contains("no kiln north")
 
-    write_file("factory.json", demo_config.replace("1300", "150"))
+    configure(Factory { max_celsius: 150 })
     _ = start_supervisor()
     expect status().contains("firing 1 failed: it doesn't fit the new config")
   })
@@ -361,22 +361,65 @@ test "a hangup doesn't disturb a firing" with scenarios {
   })
 }
 
-// North alone. Its first cooling step covers enough power to take it far above its maximum.
-const hot_config = """
-  \{"cap_watts": 70000, "kilns": [\{
-    "name": "north", "rated_watts": 40000, "max_celsius": 180,
-    "sensor": "127.0.0.1:7001", "heater": "127.0.0.1:7002",
-    "cooling": [\{"watts": 30000, "hold": "30s"}, \{"watts": 5000, "hold": "10s"}],
-    "tuning": \{"proportional_band": 20, "integral_time": "10s", "swing_time": "5s"}
-  }]}
-  """
+// The config that a scene runs under. By default, each kiln's first cooling step covers enough
+// power to take it far above its maximum.
+data Factory {
+  ovens: List<Int> = [0, 1, 2],  // the floor's ovens that it lists, in this order
+  names: List<Text> = ["north", "south", "east"],
+  cap: Int? = 70_000,
+  stall_after: Text? = none,
+  max_celsius: Int = 180,
+  cooling: List<(Int, Text)> = [(30_000, "30s"), (5000, "10s")],
+}
 
-const steep_ramp = `{"reserve_watts":30000,"steps":[{"type":"ramp","to":150,"per_hour":14400}]}`
+fn configure(factory: Factory) {
+  steps = factory.cooling.map(((watts, hold)) => "\{\"watts\": {watts}, \"hold\": \"{hold}\"}")
+  kilns = factory.ovens.map(index => """
+    \{"name": "{factory.names[index]}", "rated_watts": 40000, "max_celsius": {factory.max_celsius},
+      "sensor": "127.0.0.1:{7001 + 2 * index}", "heater": "127.0.0.1:{7002 + 2 * index}",
+      "cooling": [{steps.join(", ")}],
+      "tuning": \{"proportional_band": 20, "integral_time": "10s", "swing_time": "5s"}}
+    """)
 
+  var fields = ""
+  if factory.cap is some(watts) { fields += "\"cap_watts\": {watts}, " }
+  if factory.stall_after is some(limit) { fields += "\"stall_after\": \"{limit}\", " }
+  write_file("factory.json", "\{{fields}\"kilns\": [{kilns.join(", ")}]}")
+}
+
+fn ramp_to(degrees: Int, per_hour: Int = 14_400) -> Text {
+  "\{\"type\": \"ramp\", \"to\": {degrees}, \"per_hour\": {per_hour}}"
+}
+
+fn soak_at(degrees: Int, hold: Str) -> Text {
+  "\{\"type\": \"soak\", \"at\": {degrees}, \"band\": 5, \"hold\": \"{hold}\"}"
+}
+
+fn program_of(steps: Str, resume_within: Str? = none) -> Text {
+  option = if resume_within is some(limit) { "\"resume_within\": \"{limit}\", " } else { "" }
+  "\{\"reserve_watts\": 30000, {option}\"steps\": [{steps}]}"
+}
+
+// Sets the program that `queue` asks for.
+fn write_program(steps: Str, resume_within: Str? = none) {
+  write_file("tiles.json", program_of(steps, resume_within))
+}
+
+// Sets that program to a ramp and then a soak.
+fn write_soak(
+  degrees: Int = 100,
+  hold: Str = "60s",
+  per_hour: Int = 14_400,
+  resume_within: Str? = none,
+) {
+  write_program("{ramp_to(degrees, per_hour)}, {soak_at(degrees, hold)}", resume_within)
+}
+
+// North alone, with a ramp that ends while the kiln is still climbing fast.
 fn with_hot_kiln(scene: fn()) {
   with_tool(() => {
-    write_file("factory.json", hot_config)
-    write_file("tiles.json", steep_ramp)
+    configure(Factory { ovens: [0] })
+    write_program(ramp_to(150))
     scene()
   })
 }
@@ -389,11 +432,10 @@ test "a schedule that could warm its kiln is accepted, and a flat one isn't" wit
     unsent = queue("north")
     expect unsent.exit_code == 3 and unsent.stdout == "" and unsent.stderr.contains("supervisor")
 
-    steps = `{"watts": 30000, "hold": "30s"}, {"watts": 5000, "hold": "10s"}`
-    write_file("factory.json", hot_config.replace(steps, `{"watts": 40000, "hold": "2h"}`))
+    configure(Factory { ovens: [0], cooling: [(40_000, "2h")] })
     expect run_command("check --config factory.json") == accepted
 
-    write_file("factory.json", hot_config.replace("5000", "30000"))
+    configure(Factory { ovens: [0], cooling: [(30_000, "30s"), (30_000, "10s")] })
     flat = run_command("check --config factory.json")
     expect flat.exit_code == 2 and flat.stdout == "" and flat.stderr.contains("fewer")
   })
@@ -625,13 +667,13 @@ test "the kilns are cooled though the firings can't be read, or leave no run num
 
 test "a hot kiln is cooled though a waiting firing's kiln isn't in the config" with scenarios {
   with_hot_kiln(() => {
-    write_file("factory.json", hot_config.replace("north", "west"))
+    configure(Factory { ovens: [0], names: ["west"] })
     Floor.set_sensor(0, :deaf)
     _ = start_supervisor()
     _ = queue("west")
     kill()
 
-    write_file("factory.json", hot_config)
+    configure(Factory { ovens: [0] })
     Floor.set_sensor(0, :ok)
     move_clock(each(0s, -24h))
     started = Clock.monotonic()
@@ -687,13 +729,9 @@ test "a hot kiln is cooled though a power cut spoiled both the firings and the c
   })
 }
 
-fn ramp_to(degrees: Int) -> Text {
-  "\{\"type\": \"ramp\", \"to\": {degrees}, \"per_hour\": 14400}"
-}
-
 // Fires `steps` with a sensor that keeps showing 75 degrees, till the first setpoint has arrived.
 fn fire_from_75(steps: Str) {
-  write_file("tiles.json", "\{\"reserve_watts\": 30000, \"steps\": [{steps}]}")
+  write_program(steps)
   Floor.show(0, 75.0)
   _ = start_supervisor()
   expect queue("north").exit_code == 0
@@ -713,7 +751,7 @@ test "a firing isn't done until it's within 2 degrees of its top" with scenarios
 
 test "a firing that never reaches its peak fails as out of band" with scenarios {
   with_hot_kiln(() => {
-    write_file("factory.json", hot_config.replace("70000", `70000, "stall_after": "20s"`))
+    configure(Factory { ovens: [0], stall_after: "20s" })
     fire_from_75(ramp_to(90))
     wait(17s)
     expect status().contains("firing 1 running")
@@ -723,7 +761,7 @@ test "a firing that never reaches its peak fails as out of band" with scenarios 
 }
 
 test "a ramp waits for the kiln only if it's a peak" with scenarios {
-  soak = `{"type": "soak", "at": 90, "band": 5, "hold": "10s"}`
+  soak = soak_at(90, "10s")
   (steps, outcome) = each(
     ("{ramp_to(90)}, {ramp_to(70)}", "step 1 of 2"),
     ("{ramp_to(90)}, {ramp_to(90)}", "step 1 of 2"),
@@ -800,48 +838,27 @@ test "a read of the saved firings that takes 9 s is waited for" with scenarios {
   })
 }
 
-const resumable = """
-  \{"reserve_watts": 30000, "resume_within": "30s", "steps": [
-    \{"type": "ramp", "to": 100, "per_hour": 14400},
-    \{"type": "soak", "at": 100, "band": 5, "hold": "60s"}]}
-  """
-
-fn unresumable() -> Text { resumable.replace(`"resume_within": "30s",`, "") }
-
 test "resume_within is optional, and has to be a time above zero" with scenarios {
-  (tiles, exit_code, message) = each(
-    (copy resumable, 3, "supervisor"),
-    (unresumable(), 3, "supervisor"),
-    (resumable.replace("30s", "0s"), 2, "resume_within"),
-    (resumable.replace(`"30s"`, "30"), 2, "resume_within"),
-    (resumable.replace("30s", "soon"), 2, "resume_within"),
+  (field, exit_code, message) = each(
+    (`"resume_within": "30s",`, 3, "supervisor"),
+    ("", 3, "supervisor"),
+    (`"resume_within": "0s",`, 2, "resume_within"),
+    (`"resume_within": 30,`, 2, "resume_within"),
+    (`"resume_within": "soon",`, 2, "resume_within"),
   )
   with_tool(() => {
-    write_file("tiles.json", tiles)
+    steps = "{ramp_to(100)}, {soak_at(100, "60s")}"
+    write_file("tiles.json", "\{\"reserve_watts\": 30000, {field} \"steps\": [{steps}]}")
     result = queue("north")
     expect result.exit_code == exit_code and result.stdout == "" and result.stderr.contains(message)
   })
 }
 
-// Writes a config of these ovens, in this order, each like `hot_config`'s.
-fn configure(ovens: [Int], cap: Int = 70_000, stall_after: Str = "30m") {
-  entry = hot_config.cut('[').1 else panic("it has a list of kilns")
-  entries = ovens.map(index => {
-    entry.trim_suffix("]}")
-      .replace("north", ["north", "south", "east"][index])
-      .replace("7002", "{7002 + 2 * index}")
-      .replace("7001", "{7001 + 2 * index}")
-  })
-
-  limits = "\"cap_watts\": {cap}, \"stall_after\": \"{stall_after}\""
-  write_file("factory.json", "\{{limits}, \"kilns\": [{entries.join(",")}]}")
-}
-
 // Three kilns that show 100 degrees, so a firing goes straight to its soak.
 fn with_resumable(scene: fn()) {
   with_tool(() => {
-    configure([0, 1, 2])
-    write_file("tiles.json", resumable)
+    configure(Factory {})
+    write_soak(resume_within: "30s")
     for index in 0..3 { Floor.show(index, 100.0) }
     scene()
   })
@@ -967,7 +984,7 @@ test "a firing goes on from its place after a crash, at the same power" with sce
 
 test "a firing that didn't ask to be resumed fails, and is cooled" with scenarios {
   with_resumable(() => {
-    write_file("tiles.json", unresumable())
+    write_soak(resume_within: none)
     _ = soak_for_40s()
     kill_for(15s)
     _ = start_supervisor()
@@ -1021,7 +1038,7 @@ test "a firing that was interrupted for too long fails, and is cooled" with scen
 
 test "a firing that the last release saved as running fails as it did" with scenarios {
   with_resumable(() => {
-    firing = "\{\"id\":1,\"program\":{steep_ramp},\"status\":\"running\"}"
+    firing = "\{\"id\":1,\"program\":{program_of(ramp_to(150))},\"status\":\"running\"}"
     write_file("state/firings.json", "\{\"run\":5,\"next_id\":2,\"firings\":\{\"north\":{firing}}}")
     _ = start_on_hot_kiln(100.0)
     expect becomes(50s, "off; firing 1 failed: the supervisor stopped unexpectedly")
@@ -1068,7 +1085,7 @@ test "under a lower cap, the firing that started first is the one that's resumed
     _ = soak_for_40s(["north", "south", "east"])
     kill_for(1s)
     Floor.leave_at(1, 8000)
-    configure([1, 0, 2], cap: 50_000)
+    configure(Factory { ovens: [1, 0, 2], cap: 50_000 })
     Floor.set_sensor(0, :deaf)
     supervisor = start_supervisor()
     Floor.set_sensor(0, :ok)
@@ -1085,7 +1102,7 @@ test "a program that would now be refused isn't resumed, but lateness is named f
   with_resumable(() => {
     _ = soak_for_40s()
     kill_for(down)
-    write_file("factory.json", hot_config.replace("180", "104"))
+    configure(Factory { ovens: [0], max_celsius: 104 })
     _ = start_supervisor()
     expect status().contains("firing 1 failed: {cause}\n")
   })
@@ -1195,7 +1212,7 @@ test "a handover is refused while a firing couldn't be resumed" with scenarios {
     Floor.show(1, 96.0)
     supervisor = start_supervisor()
     _ = queue("north")
-    write_file("tiles.json", unresumable())
+    write_soak(resume_within: none)
     _ = queue("south")
     wait(10s)
     expect hand_over()
@@ -1214,7 +1231,7 @@ test "a handover is refused while a firing couldn't be resumed" with scenarios {
 test "a handover that can't save is called off for good" with scenarios {
   fault: DiskFault = each(:full, :stalled("state"), :slow(6s))
   with_resumable(() => {
-    write_file("tiles.json", resumable.replace("60s", "10m"))
+    write_soak(hold: "10m", resume_within: "30s")
     supervisor = soak_for_40s()
     set_disk_fault(fault)
     result = hand_over()
@@ -1254,8 +1271,8 @@ test "a shutdown or a switch-off refuses a handover, even one that's saving" wit
 
 test "the time counted toward a stall is carried over, and the time down isn't" with scenarios {
   with_resumable(() => {
-    configure([0], stall_after: "20s")
-    write_file("tiles.json", "{resumable.cut('[').0}[{ramp_to(100)}]}")
+    configure(Factory { ovens: [0], stall_after: "20s" })
+    write_program(ramp_to(100), resume_within: "30s")
     Floor.show(0, 90.0)
     supervisor = start_supervisor()
     _ = queue("north")
@@ -1291,7 +1308,7 @@ test "operators who hand over, cancel and queue at once are each told the truth"
 test "whatever fails in a handover, no time is gained, and none is lost if it worked"
     with scenarios {
   with_resumable(() => {
-    write_file("tiles.json", resumable.replace("30s", "1000000h").replace("60s", "1h"))
+    write_soak(hold: "1h", resume_within: "1000000h")
     supervisor = start_supervisor()
     _ = queue("north")
     wait(8s)
@@ -1339,8 +1356,8 @@ fn shut_down(supervisor: HostProcess) {
 // Three cold kilns, and a program that two of them can run at once.
 fn with_cold_kilns(scene: fn()) {
   with_tool(() => {
-    configure([0, 1, 2])
-    write_file("tiles.json", resumable.replace("14400", "7200"))
+    configure(Factory {})
+    write_soak(per_hour: 7200, resume_within: "30s")
     scene()
   })
 }
@@ -1458,9 +1475,9 @@ test "a withdrawn kiln's mark is forgotten once it's dropped from the config" wi
     first = start_supervisor()
     _ = withdraw("east")
     shut_down(first)
-    configure([0, 1])
+    configure(Factory { ovens: [0, 1] })
     shut_down(start_supervisor())
-    configure([0, 1, 2])
+    configure(Factory {})
     _ = start_supervisor()
     expect east_line() == "east: 20.0 C, 0 W, off"
   })
@@ -1468,7 +1485,7 @@ test "a withdrawn kiln's mark is forgotten once it's dropped from the config" wi
 
 test "a waiting firing that's saved for a withdrawn kiln counts as damage" with scenarios {
   with_cold_kilns(() => {
-    firing = "\{\"id\":1,\"program\":{steep_ramp},\"status\":\"waiting\"}"
+    firing = "\{\"id\":1,\"program\":{program_of(ramp_to(150))},\"status\":\"waiting\"}"
     write_file("state/firings.json", "\{\"firings\":\{\"east\":{firing}},\"withdrawn\":[\"east\"]}")
     result = run_command("run --config factory.json --state state")
     expect result.exit_code == 2 and result.stderr.contains("east is out of service, but has a")
@@ -1567,7 +1584,7 @@ test "a silent heater that may be on can't be withdrawn after a restart" with sc
   with_cold_kilns(() => {
     if last_heard is :never_heard { set_east(:deaf) }
     supervisor = start_supervisor()
-    write_file("tiles.json", unresumable())
+    write_soak(resume_within: none)
     if last_heard is :firing { _ = queue("east") } else { Floor.set_watts(2, 35_000) }
     wait(if last_heard is :firing { 10s } else { 1s })
     set_east(:deaf)
@@ -1690,7 +1707,7 @@ test "cooling for a config that lacks a firing's kiln doesn't wait for one under
     _ = restart_without_east()
     _ = queue("south")
     kill()
-    configure([0, 2])
+    configure(Factory { ovens: [0, 2] })
     supervisor = start_supervisor()
     expect supervisor.stderr().contains("no kiln south") and supervisor.wait_for_exit(1s) == 2
   })
@@ -1816,21 +1833,15 @@ fn main_with_log_file() -> u8 {
   with Stdout, Log = LogFile {} { main() }
 }
 
-const soak_at_150 = """
-  \{"reserve_watts": 30000, "steps": [
-    \{"type": "ramp", "to": 150, "per_hour": 14400},
-    \{"type": "soak", "at": 150, "band": 5, "hold": "60s"}]}
-  """
-
 fn with_log_file(scene: fn()) {
   scenarios.run(
     main,
     autostart: false,
-    files: [("tiles.json", soak_at_150)],
     other_programs: _ => main_with_log_file(),
     beside: floor.serve,
     () => {
-      configure([0, 1, 2])
+      configure(Factory {})
+      write_soak(150)
       scene()
     },
   )
@@ -1906,7 +1917,7 @@ test "a complaint that can't be written keeps no kiln from being cooled" with sc
 test "a stalled log doesn't put off a handover, or the exit at a second signal" with scenarios {
   is_handover = each(true, false)
   with_log_file(() => {
-    write_file("tiles.json", resumable)
+    write_soak(resume_within: "30s")
     supervisor = start_logging_to_file()
     fire_north_to(60.0)
     LogDisk.set_stalled(true)
@@ -1941,7 +1952,7 @@ test "a shutdown cools the kilns while the log is stalled, and then finishes the
 // The ticket's cold kilns, with a program whose ramp would take one past its maximum unwatched.
 fn with_steep_program(scene: fn()) {
   with_cold_kilns(() => {
-    write_file("tiles.json", soak_at_150)
+    write_soak(150)
     scene()
   })
 }
@@ -1980,11 +1991,11 @@ test "a start that can't listen cools the kilns, and leaves the folder as it was
 
 test "a bad config, or a state folder that can't be opened, touches no heater" with scenarios {
   (factory, folder, message) = each(
-    (hot_config.replace(`"cap_watts": 70000,`, ""), "state", "cap_watts"),
-    (copy hot_config, "plain", "plain"),
+    (Factory { ovens: [0], cap: none }, "state", "cap_watts"),
+    (Factory { ovens: [0] }, "plain", "plain"),
   )
   with_hot_kiln(() => {
-    write_file("factory.json", factory)
+    configure(factory)
     write_file("state/control.sock", "not a socket\n")
     write_file("plain", "not a folder\n")
     refused = run_command("run --config factory.json --state {folder}")
@@ -2138,9 +2149,8 @@ const not_answering = "the kiln's heater isn't answering"
 
 test "a dark kiln can't be reinstated, so the other firings keep their power" with scenarios {
   with_cold_kilns(() => {
-    config = read_file("factory.json") else panic("it was written")
-    write_file("factory.json", config.replace("180", "1300"))
-    write_file("tiles.json", soak_at_150.replace("150", "250").replace("60s", "200s"))
+    configure(Factory { max_celsius: 1300 })
+    write_soak(250, hold: "200s")
     supervisor = restart_without_east()
     for index in 0..2 { Floor.set_wobble(index, 0.1) }
     for kiln in ["north", "south"] { _ = queue(kiln) }
