@@ -23,6 +23,7 @@ fn with_tool(scene: fn()) {
     main,
     autostart: false,
     files: [("factory.json", demo_config), ("tiles.json", demo_program)],
+    other_programs: _ => main_with_log_file(),
     beside: floor.serve,
     scene,
   )
@@ -59,8 +60,11 @@ test "a slip in the config is refused, with its reason" with scenarios {
   })
 }
 
-fn start_supervisor() -> HostProcess {
-  process = start_command("run --config factory.json --state state")
+const run_line = "run --config factory.json --state state"
+
+// Returns once it has had time to hear from the equipment. `LogDisk` can stall a log in a file.
+fn start_supervisor(logs_to_file: Bool = false) -> HostProcess {
+  process = start_command(run_line, program: if logs_to_file { "logged" } else { "main" })
   wait(2s)
   process
 }
@@ -108,6 +112,8 @@ fn queue(kiln: Str) -> CommandResult {
   run_command("queue {kiln} --program tiles.json --state state")
 }
 
+fn cancel(kiln: Str) -> CommandResult { run_command("cancel {kiln} --state state") }
+
 fn status() -> Text { run_command("status --state state").stdout }
 
 fn becomes(time: Duration, text: Str) -> Bool {
@@ -147,10 +153,7 @@ test "of two operators who queue for one kiln at once, one is refused" with scen
     _ = start_supervisor()
     results = simulate(only: [], () => tasks.map_index(2, _ => queue("north")))
     expect results.has(CommandResult { stdout: "firing 1 is queued for north\n" })
-    expect results.has(CommandResult {
-      exit_code: 1,
-      stderr: "kilns: the kiln has a firing already\n",
-    })
+    expect results.has(refusal("the kiln has a firing already"))
   })
 }
 
@@ -190,7 +193,7 @@ test "a canceled firing is cooled, and the kiln can then be loaded again" with s
     _ = start_supervisor()
     _ = queue("north")
     wait(30s)
-    expect run_command("cancel north --state state").stdout == "north's firing is canceled\n"
+    expect cancel("north").stdout == "north's firing is canceled\n"
     expect queue("north").stderr.contains("hasn't confirmed that it's off")
     expect becomes(1m, "off; firing 1 failed: it was canceled")
     expect Floor.oven(0).history.last_items(3) == [10_000, 4000, 0]
@@ -202,12 +205,10 @@ test "each kind of mistake has its exit code" with scenarios {
   with_tool(() => {
     expect run_command("status --state state").exit_code == 3
     _ = start_supervisor()
-    expect run_command("run --config factory.json --state state")
+    expect run_command(run_line)
       == CommandResult { exit_code: 2, stderr: "kilns: another supervisor is running\n" }
-    expect queue("west")
-      == CommandResult { exit_code: 1, stderr: "kilns: there's no kiln of that name\n" }
-    expect run_command("cancel north --state state")
-      == CommandResult { exit_code: 1, stderr: "kilns: the kiln has no firing to cancel\n" }
+    expect queue("west") == refusal("there's no kiln of that name")
+    expect cancel("north") == refusal("the kiln has no firing to cancel")
     expect run_command("queue north").exit_code == 2
     write_file("tiles.json", demo_program.replace("per_hour", "per_hr"))
     expect queue("north").exit_code == 2
@@ -301,7 +302,7 @@ test "a restart checks the saved firings against the new config" with scenarios 
     kill()
 
     configure(Factory { names: ["west", "south", "east"], max_celsius: 1300 })
-    renamed = run_command("run --config factory.json --state state")
+    renamed = run_command(run_line)
     expect renamed.exit_code == 2 and renamed.stderr.contains("no kiln north")
 
     configure(Factory { max_celsius: 150 })
@@ -313,7 +314,7 @@ test "a restart checks the saved firings against the new config" with scenarios 
 test "a damaged file of firings is reported, and left as it is" with scenarios {
   with_tool(() => {
     write_file("state/firings.json", "not json")
-    result = run_command("run --config factory.json --state state")
+    result = run_command(run_line)
     expect result.exit_code == 2 and result.stderr.contains("is damaged")
     expect read_file("state/firings.json") == "not json"
   })
@@ -327,7 +328,7 @@ test "a shutdown cools the hot kilns first, and keeps the waiting firing" with s
     supervisor.signal(each(:term, :int))
     wait(3s)
     changes = Floor.oven(0).history.size
-    expect queue("north").stderr == "kilns: the supervisor is shutting down\n"
+    expect queue("north") == refusal("the supervisor is shutting down")
 
     expect supervisor.wait_for_exit(1m) == 0
     expect Floor.oven(0).history[changes..] == [10_000, 4000, 0]
@@ -429,15 +430,13 @@ test "a schedule that could warm its kiln is accepted, and a flat one isn't" wit
     accepted = CommandResult { stdout: "1 kiln, rated 40000 W in all, under a cap of 70000 W\n" }
     expect run_command("check --config factory.json") == accepted
 
-    unsent = queue("north")
-    expect unsent.exit_code == 3 and unsent.stdout == "" and unsent.stderr.contains("supervisor")
+    expect_failure(queue("north"), 3, "supervisor")
 
     configure(Factory { ovens: [0], cooling: [(40_000, "2h")] })
     expect run_command("check --config factory.json") == accepted
 
     configure(Factory { ovens: [0], cooling: [(30_000, "30s"), (30_000, "10s")] })
-    flat = run_command("check --config factory.json")
-    expect flat.exit_code == 2 and flat.stdout == "" and flat.stderr.contains("fewer")
+    expect_failure(run_command("check --config factory.json"), 2, "fewer")
   })
 }
 
@@ -479,10 +478,9 @@ test "a steep ramp that's cut short doesn't go on heating the kiln" with scenari
   interruption = each(Interruption.all)
   with_hot_kiln(() => {
     var supervisor = start_supervisor()
-    _ = queue("north")
-    while Floor.oven(0).degrees < 128.0 { wait(1s) }
+    fire_north_to(130.0)
     match interruption {
-      :cancel => expect run_command("cancel north --state state").exit_code == 0
+      :cancel => expect cancel("north").exit_code == 0
       :shutdown => supervisor.signal(:term)
       :crash => {
         kill()
@@ -501,8 +499,7 @@ const switching_off = "north: too hot with a quiet heater, so it's being switche
 test "a heater whose answers are lost is switched off just above the maximum" with scenarios {
   with_hot_kiln(() => {
     supervisor = start_supervisor()
-    _ = queue("north")
-    while Floor.oven(0).degrees < 130.0 { wait(100ms) }
+    fire_north_to(130.0)
     Floor.set_heater(0, :mute)
     wait(2m)
     oven = Floor.oven(0)
@@ -515,10 +512,10 @@ test "a heater whose answers are lost is switched off just above the maximum" wi
 }
 
 // Starts a supervisor on a heater at 25 kW, with a sensor that keeps showing `degrees`.
-fn start_on_hot_kiln(degrees: F64) -> HostProcess {
+fn start_on_hot_kiln(degrees: F64, logs_to_file: Bool = false) -> HostProcess {
   Floor.set_watts(0, 25_000)
   Floor.show(0, degrees)
-  start_supervisor()
+  start_supervisor(logs_to_file)
 }
 
 fn show_for(time: Duration, degrees: F64) {
@@ -690,7 +687,7 @@ test "with damaged firings, it waits for a quiet heater until a second signal" w
     write_file("state/firings.json", "\{")
     Floor.set_heater(0, :deaf)
     supervisor = start_on_hot_kiln(150.0)
-    expect run_command("run --config factory.json --state state")
+    expect run_command(run_line)
       == CommandResult { exit_code: 2, stderr: "kilns: another supervisor is running\n" }
     for _ in 0..2 {
       expect supervisor.wait_for_exit(2m) is none
@@ -708,11 +705,11 @@ test "with damaged firings, a bad config is still refused at once" with scenario
   with_hot_kiln(() => {
     write_file("state/firings.json", "\{")
     write_file("factory.json", demo_config.replace(right, wrong))
-    refused = run_command("run --config factory.json --state state")
-    expect refused.exit_code == 2 and refused.stdout == "" and refused.stderr.contains(message)
+    refused = run_command(run_line)
+    expect_failure(refused, 2, message)
     expect Floor.oven(0).settings.is_empty()
     for unsent in [run_command("status --state state"), queue("north")] {
-      expect unsent.exit_code == 3 and unsent.stdout == "" and unsent.stderr.contains("supervisor")
+      expect_failure(unsent, 3, "supervisor")
     }
   })
 }
@@ -784,7 +781,7 @@ test "status says that a cancel isn't saved, until it is" with scenarios {
     _ = start_supervisor()
     _ = queue("north")
     set_disk_fault(fault)
-    expect run_command("cancel north --state state").exit_code == 3
+    expect cancel("north").exit_code == 3
     canceled = "north: no reading, 0 W, off; firing 1 failed: it was canceled"
     expect status().lines()[0] == "{canceled} (not saved)"
 
@@ -849,8 +846,7 @@ test "resume_within is optional, and has to be a time above zero" with scenarios
   with_tool(() => {
     steps = "{ramp_to(100)}, {soak_at(100, "60s")}"
     write_file("tiles.json", "\{\"reserve_watts\": 30000, {field} \"steps\": [{steps}]}")
-    result = queue("north")
-    expect result.exit_code == exit_code and result.stdout == "" and result.stderr.contains(message)
+    expect_failure(queue("north"), exit_code, message)
   })
 }
 
@@ -1049,7 +1045,7 @@ test "a firing that was saved as canceled or done stays so, and is cooled" with 
   outcome = each("done", "failed: it was canceled")
   with_resumable(() => {
     _ = soak_for_40s()
-    if outcome == "done" { wait(22s) } else { _ = run_command("cancel north --state state") }
+    if outcome == "done" { wait(22s) } else { _ = cancel("north") }
     kill_for(1s)
     started = Clock.monotonic()
     _ = start_supervisor()
@@ -1117,7 +1113,7 @@ test "a cancel, a shutdown or a lost heater fails a resuming firing as usual" wi
     supervisor = start_supervisor()
     wait(27s)
     expect status().contains("firing 1 resuming\n") and time_in_band() <= 40s
-    if cause is :canceled { _ = run_command("cancel north --state state") }
+    if cause is :canceled { _ = cancel("north") }
     if cause is :shut_down { supervisor.signal(:term) }
     wait(2s)
     expect status().contains("firing 1 failed: {cause.message}\n") and was_sent_no_setting()
@@ -1171,10 +1167,8 @@ fn expect_handover(supervisor: HostProcess) {
 
 test "a handover needs a state folder, and a supervisor in it" with scenarios {
   with_tool(() => {
-    unsent = hand_over()
-    expect unsent.exit_code == 3 and unsent.stdout == "" and unsent.stderr.contains("supervisor")
-    bare = run_command("handover")
-    expect bare.exit_code == 2 and bare.stdout == "" and bare.stderr.contains("state")
+    expect_failure(hand_over(), 3, "supervisor")
+    expect_failure(run_command("handover"), 2, "state")
   })
 }
 
@@ -1200,7 +1194,7 @@ test "a ramp is resumed at its setpoint, and not from the kiln's temperature" wi
     while not status().contains("aiming at 60.0 C") { wait(200ms) }
     expect_handover(supervisor)
     Floor.show(0, 70.0)
-    next = start_command("run --config factory.json --state state")
+    next = start_command(run_line)
     wait(500ms)
     expect next.stdout().contains("north: firing 1 resumed at step 1 of 2\n")
     expect status().contains("aiming at 60.0 C, 3s in band; firing 1 running\n")
@@ -1215,12 +1209,11 @@ test "a handover is refused while a firing couldn't be resumed" with scenarios {
     write_soak(resume_within: none)
     _ = queue("south")
     wait(10s)
-    expect hand_over()
-      == CommandResult { exit_code: 1, stderr: "kilns: south's firing has no resume_within\n" }
+    expect hand_over() == refusal("south's firing has no resume_within")
     wait(5s)
     expect status().count("running\n") == 2
 
-    _ = run_command("cancel south --state state")
+    _ = cancel("south")
     expect_handover(supervisor)
     expect start_supervisor().stdout().contains(resumed)
     expect becomes(50s, "off; firing 2 failed: it was canceled")
@@ -1234,8 +1227,7 @@ test "a handover that can't save is called off for good" with scenarios {
     write_soak(hold: "10m", resume_within: "30s")
     supervisor = soak_for_40s()
     set_disk_fault(fault)
-    result = hand_over()
-    expect result.exit_code == 3 and result.stdout == "" and result.stderr.contains("called off")
+    expect_failure(hand_over(), 3, "called off")
     set_disk_fault(:ok)
     expect supervisor.wait_for_exit(30s) is none and time_in_band() >= 60s
     expect queue("south").exit_code == 0 and becomes(4s, "firing 2 running")
@@ -1264,7 +1256,7 @@ test "a shutdown or a switch-off refuses a handover, even one that's saving" wit
     }
 
     expect early.wait_for_exit(2s) == 1 and early.stderr() == "kilns: {reason}\n"
-    expect hand_over() == CommandResult { exit_code: 1, stderr: "kilns: {reason}\n" }
+    expect hand_over() == refusal(reason)
     expect supervisor.wait_for_exit(20s) is none
   })
 }
@@ -1346,6 +1338,10 @@ fn refusal(reason: Str) -> CommandResult {
   CommandResult { exit_code: 1, stderr: "kilns: {reason}\n" }
 }
 
+fn expect_failure(result: CommandResult, exit_code: Int, message: Str) {
+  expect result.exit_code == exit_code and result.stdout == "" and result.stderr.contains(message)
+}
+
 fn east_line() -> Text { status().lines()[2] }
 
 fn shut_down(supervisor: HostProcess) {
@@ -1369,8 +1365,7 @@ test "withdraw and reinstate need a kiln, a state folder and a supervisor" with 
     ("east", 2, "--state"),
   )
   with_tool(() => {
-    result = run_command("{each("withdraw", "reinstate")} {rest}")
-    expect result.exit_code == exit_code and result.stdout == "" and result.stderr.contains(message)
+    expect_failure(run_command("{each("withdraw", "reinstate")} {rest}"), exit_code, message)
   })
 }
 
@@ -1411,7 +1406,7 @@ test "a kiln can't be withdrawn with an unfinished firing, or under an unknown n
     }
 
     expect status() == before and not supervisor.stdout().contains("service")
-    _ = run_command("cancel east --state state")
+    _ = cancel("east")
     expect withdraw("east").exit_code == 0
     expect east_line() == "east: out of service; firing 3 failed: it was canceled"
 
@@ -1487,7 +1482,7 @@ test "a waiting firing that's saved for a withdrawn kiln counts as damage" with 
   with_cold_kilns(() => {
     firing = "\{\"id\":1,\"program\":{program_of(ramp_to(150))},\"status\":\"waiting\"}"
     write_file("state/firings.json", "\{\"firings\":\{\"east\":{firing}},\"withdrawn\":[\"east\"]}")
-    result = run_command("run --config factory.json --state state")
+    result = run_command(run_line)
     expect result.exit_code == 2 and result.stderr.contains("east is out of service, but has a")
   })
 }
@@ -1833,26 +1828,6 @@ fn main_with_log_file() -> u8 {
   with Stdout, Log = LogFile {} { main() }
 }
 
-fn with_log_file(scene: fn()) {
-  scenarios.run(
-    main,
-    autostart: false,
-    other_programs: _ => main_with_log_file(),
-    beside: floor.serve,
-    () => {
-      configure(Factory {})
-      write_soak(150)
-      scene()
-    },
-  )
-}
-
-fn start_logging_to_file() -> HostProcess {
-  process = start_command("run --config factory.json --state state", program: "logged")
-  wait(2s)
-  process
-}
-
 // The log's lines without their times.
 fn logged_events(supervisor: HostProcess) -> List<Text> {
   supervisor.stdout().lines().map(line => copy (line.cut(' ').1 else line))
@@ -1873,8 +1848,8 @@ fn expect_north_is_driven_for(time: Duration) {
 
 test "a write to the log that takes a minute holds up no kiln or command, and loses no line"
     with scenarios {
-  with_log_file(() => {
-    supervisor = start_logging_to_file()
+  with_steep_program(() => {
+    supervisor = start_supervisor(logs_to_file: true)
     fire_north_to(130.0)
     LogDisk.set_stalled(true)
     asked = Clock.monotonic()
@@ -1903,22 +1878,20 @@ test "a write to the log that takes a minute holds up no kiln or command, and lo
 }
 
 test "a complaint that can't be written keeps no kiln from being cooled" with scenarios {
-  with_log_file(() => {
+  with_steep_program(() => {
     write_file("state/firings.json", "\{")
     LogDisk.set_stalled(true)
-    Floor.set_watts(0, 25_000)
-    Floor.show(0, 150.0)
     started = Clock.monotonic()
-    expect start_logging_to_file().wait_for_exit(45s) == 2
+    expect start_on_hot_kiln(150.0, logs_to_file: true).wait_for_exit(45s) == 2
     expect_whole_schedule(started)
   })
 }
 
 test "a stalled log doesn't put off a handover, or the exit at a second signal" with scenarios {
   is_handover = each(true, false)
-  with_log_file(() => {
+  with_steep_program(() => {
     write_soak(resume_within: "30s")
-    supervisor = start_logging_to_file()
+    supervisor = start_supervisor(logs_to_file: true)
     fire_north_to(60.0)
     LogDisk.set_stalled(true)
     if is_handover {
@@ -1935,8 +1908,8 @@ test "a stalled log doesn't put off a handover, or the exit at a second signal" 
 
 test "a shutdown cools the kilns while the log is stalled, and then finishes the log"
     with scenarios {
-  with_log_file(() => {
-    supervisor = start_logging_to_file()
+  with_steep_program(() => {
+    supervisor = start_supervisor(logs_to_file: true)
     fire_north_to(130.0)
     LogDisk.set_stalled(true)
     supervisor.signal(:term)
@@ -1949,7 +1922,7 @@ test "a shutdown cools the kilns while the log is stalled, and then finishes the
   })
 }
 
-// The ticket's cold kilns, with a program whose ramp would take one past its maximum unwatched.
+// Three cold kilns, with a program whose ramp would take one past its maximum unwatched.
 fn with_steep_program(scene: fn()) {
   with_cold_kilns(() => {
     write_soak(150)
@@ -1970,12 +1943,11 @@ test "a start that can't listen cools the kilns, and leaves the folder as it was
     put_file_in_place_of_socket()
     found = read_file("state/firings.json")
 
-    supervisor = start_command("run --config factory.json --state state")
+    supervisor = start_command(run_line)
     wait(100ms)
     expect supervisor.stderr().contains("can't listen")
     for request in ["status", "reinstate east"] {
-      unsent = run_command("{request} --state state")
-      expect unsent.exit_code == 3 and unsent.stdout == "" and unsent.stderr.contains("supervisor")
+      expect_failure(run_command("{request} --state state"), 3, "supervisor")
     }
 
     expect supervisor.wait_for_exit(1m) == 2 and supervisor.stdout().count("heater off") == 3
@@ -1999,7 +1971,7 @@ test "a bad config, or a state folder that can't be opened, touches no heater" w
     write_file("state/control.sock", "not a socket\n")
     write_file("plain", "not a folder\n")
     refused = run_command("run --config factory.json --state {folder}")
-    expect refused.exit_code == 2 and refused.stdout == "" and refused.stderr.contains(message)
+    expect_failure(refused, 2, message)
     expect Floor.oven(0).settings.is_empty()
   })
 }
@@ -2010,7 +1982,7 @@ test "a folder whose lock was removed still belongs to the supervisor that's run
     _ = start_supervisor()
     fire_north_to(130.0)
     remove_file("state/lock")
-    refused = run_command("run --config factory.json --state state")
+    refused = run_command(run_line)
     expect refused.exit_code == 2 and refused.stdout == ""
     expect becomes(2m, "firing 1 done")
   })
@@ -2102,7 +2074,7 @@ test "whatever came before, a start controls a heater within 5 s of its first an
     Floor.leave_at(0, 35_000)
     Floor.show(0, 150.0)
     Floor.set_heater(0, :deaf)
-    _ = start_command("run --config factory.json --state state")
+    _ = start_command(run_line)
     wait(1s * silent_seconds)
     Floor.set_heater(0, :ok)
     expect scenarios.becomes_true(5s, () => not Floor.oven(0).settings.is_empty())
