@@ -1,33 +1,28 @@
 // These tests run the real main on a simulated machine.
 import io
-import sim
-import system
 import tasks
-import time
 import server/scenarios {
   CommandResult, DiskFault, HostProcess, kill, main_host, move_clock, power_loss, read_file,
   read_file_bytes, remove_file, run_command, set_disk_fault, start_command, wait, write_file,
 }
 import ./firing { Cause }
-import ./floor { Floor, Ovens }
-import ./ledger { Ledger }
-import ./place { Place }
-
-const demo_config: [u8] = embed "../demo/factory.json"
-const demo_program: [u8] = embed "../demo/tiles.json"
-
-with Floor = Ovens.new()
-
-fn with_tool(scene: fn()) {
-  scenarios.run(
-    main,
-    autostart: false,
-    files: [("factory.json", demo_config), ("tiles.json", demo_program)],
-    other_programs: _ => main_with_log_file(),
-    beside: floor.serve,
-    scene,
-  )
+import ./scenes/helpers/commands {
+  Restart, becomes, cancel, east_line, expect_failure, expect_handover, hand_over, queue, refusal,
+  reinstate, restart, run_line, saved_ledger, saved_place, shut_down, start_supervisor, status,
+  time_in_band, total, withdraw,
 }
+import ./scenes/helpers/floor { Floor, Ovens }
+import ./scenes/helpers/log_disk { LogDisk, Stall }
+import ./scenes/helpers/setup {
+  Factory, configure, demo_config, demo_program, program_of, ramp_to, soak_at, with_cold_kilns,
+  with_hot_kiln, with_resumable, with_steep_program, with_tool, write_program, write_soak,
+}
+import ./scenes/helpers/steps {
+  expect_whole_schedule, fire_north_to, kill_for, restart_without_east, resumed, set_east, show_for,
+  soak_for_40s, start_on_hot_kiln, switching_off, wait_until_north_is_soaking, was_sent_no_setting,
+}
+
+with Floor = Ovens.new(), LogDisk = Stall {}
 
 test "a good config is summed up" with scenarios {
   with_tool(() => {
@@ -58,15 +53,6 @@ test "a slip in the config is refused, with its reason" with scenarios {
     result = run_command("{each("check", "run --state state")} --config factory.json")
     expect result.exit_code == 2 and result.stderr.contains(slip.message)
   })
-}
-
-const run_line = "run --config factory.json --state state"
-
-// Returns once it has had time to hear from the equipment. `LogDisk` can stall a log in a file.
-fn start_supervisor(logs_to_file: Bool = false) -> HostProcess {
-  process = start_command(run_line, program: if logs_to_file { "logged" } else { "main" })
-  wait(2s)
-  process
 }
 
 test "heaters that are found on are stepped down" with scenarios {
@@ -106,30 +92,6 @@ test "the kilns are still looked after when nobody reads the log" with scenarios
     wait(30s)
     expect Floor.oven(0).history == [4000, 0]
   })
-}
-
-fn queue(kiln: Str) -> CommandResult {
-  run_command("queue {kiln} --program tiles.json --state state")
-}
-
-fn cancel(kiln: Str) -> CommandResult { run_command("cancel {kiln} --state state") }
-
-fn status() -> Text { run_command("status --state state").stdout }
-
-fn becomes(time: Duration, text: Str) -> Bool {
-  for _ in 0..time / 2s {
-    if status().contains(text) { return true }
-    wait(2s)
-  }
-
-  false
-}
-
-// Returns partway through the soak, once the power has settled from the ramp's.
-fn wait_until_north_is_soaking() {
-  expect becomes(2m, "step 2 of 3")
-  wait(12s)
-  expect status().lines()[0].contains("step 2 of 3") and 10_000 < Floor.oven(0).watts <= 20_000
 }
 
 test "three firings that are queued at once are all done, under a cap that suits two"
@@ -362,69 +324,6 @@ test "a hangup doesn't disturb a firing" with scenarios {
   })
 }
 
-// The config that a scene runs under. By default, each kiln's first cooling step covers enough
-// power to take it far above its maximum.
-data Factory {
-  ovens: List<Int> = [0, 1, 2],  // the floor's ovens that it lists, in this order
-  names: List<Text> = ["north", "south", "east"],
-  cap: Int? = 70_000,
-  stall_after: Text? = none,
-  max_celsius: Int = 180,
-  cooling: List<(Int, Text)> = [(30_000, "30s"), (5000, "10s")],
-}
-
-fn configure(factory: Factory) {
-  steps = factory.cooling.map(((watts, hold)) => "\{\"watts\": {watts}, \"hold\": \"{hold}\"}")
-  kilns = factory.ovens.map(index => """
-    \{"name": "{factory.names[index]}", "rated_watts": 40000, "max_celsius": {factory.max_celsius},
-      "sensor": "127.0.0.1:{7001 + 2 * index}", "heater": "127.0.0.1:{7002 + 2 * index}",
-      "cooling": [{steps.join(", ")}],
-      "tuning": \{"proportional_band": 20, "integral_time": "10s", "swing_time": "5s"}}
-    """)
-
-  var fields = ""
-  if factory.cap is some(watts) { fields += "\"cap_watts\": {watts}, " }
-  if factory.stall_after is some(limit) { fields += "\"stall_after\": \"{limit}\", " }
-  write_file("factory.json", "\{{fields}\"kilns\": [{kilns.join(", ")}]}")
-}
-
-fn ramp_to(degrees: Int, per_hour: Int = 14_400) -> Text {
-  "\{\"type\": \"ramp\", \"to\": {degrees}, \"per_hour\": {per_hour}}"
-}
-
-fn soak_at(degrees: Int, hold: Str) -> Text {
-  "\{\"type\": \"soak\", \"at\": {degrees}, \"band\": 5, \"hold\": \"{hold}\"}"
-}
-
-fn program_of(steps: Str, resume_within: Str? = none) -> Text {
-  option = if resume_within is some(limit) { "\"resume_within\": \"{limit}\", " } else { "" }
-  "\{\"reserve_watts\": 30000, {option}\"steps\": [{steps}]}"
-}
-
-// Sets the program that `queue` asks for.
-fn write_program(steps: Str, resume_within: Str? = none) {
-  write_file("tiles.json", program_of(steps, resume_within))
-}
-
-// Sets that program to a ramp and then a soak.
-fn write_soak(
-  degrees: Int = 100,
-  hold: Str = "60s",
-  per_hour: Int = 14_400,
-  resume_within: Str? = none,
-) {
-  write_program("{ramp_to(degrees, per_hour)}, {soak_at(degrees, hold)}", resume_within)
-}
-
-// North alone, with a ramp that ends while the kiln is still climbing fast.
-fn with_hot_kiln(scene: fn()) {
-  with_tool(() => {
-    configure(Factory { ovens: [0] })
-    write_program(ramp_to(150))
-    scene()
-  })
-}
-
 test "a schedule that could warm its kiln is accepted, and a flat one isn't" with scenarios {
   with_hot_kiln(() => {
     accepted = CommandResult { stdout: "1 kiln, rated 40000 W in all, under a cap of 70000 W\n" }
@@ -494,8 +393,6 @@ test "a steep ramp that's cut short doesn't go on heating the kiln" with scenari
   })
 }
 
-const switching_off = "north: too hot with a quiet heater, so it's being switched off\n"
-
 test "a heater whose answers are lost is switched off just above the maximum" with scenarios {
   with_hot_kiln(() => {
     supervisor = start_supervisor()
@@ -509,29 +406,6 @@ test "a heater whose answers are lost is switched off just above the maximum" wi
     counted = status().words().list()[3].to_int() else panic("the power follows the reading")
     expect counted >= oven.history.last_items(2)[0] and status().contains(" W (unconfirmed)")
   })
-}
-
-// Starts a supervisor on a heater at 25 kW, with a sensor that keeps showing `degrees`.
-fn start_on_hot_kiln(degrees: F64, logs_to_file: Bool = false) -> HostProcess {
-  Floor.set_watts(0, 25_000)
-  Floor.show(0, degrees)
-  start_supervisor(logs_to_file)
-}
-
-fn show_for(time: Duration, degrees: F64) {
-  Floor.show(0, degrees)
-  wait(time)
-}
-
-fn was_sent_no_setting() -> Bool { Floor.oven(0).settings.all(setting => setting is none) }
-
-// North kept its 25 kW for the first step's 30 s, and then had the last step's 10 s.
-fn expect_whole_schedule(since: MonotonicTime) {
-  oven = Floor.oven(0)
-  expect oven.history == [5000, 0]
-  expect oven.changed_at is [lowered, off]
-    and 30s <= lowered - since <= 32s
-    and 10s <= off - lowered <= 12s
 }
 
 test "a quiet heater is sent 0 from the first good reading above the maximum" with scenarios {
@@ -850,32 +724,6 @@ test "resume_within is optional, and has to be a time above zero" with scenarios
   })
 }
 
-// Three kilns that show 100 degrees, so a firing goes straight to its soak.
-fn with_resumable(scene: fn()) {
-  with_tool(() => {
-    configure(Factory {})
-    write_soak(resume_within: "30s")
-    for index in 0..3 { Floor.show(index, 100.0) }
-    scene()
-  })
-}
-
-fn saved_ledger() -> Ledger {
-  text = read_file("state/firings.json") else panic("the firings were saved")
-  json.decode_saved<Ledger>(text) catch e { panic("{e}") }
-}
-
-fn saved_place() -> Place {
-  saved = saved_ledger()
-  saved.places.get("north") else panic("north has a place")
-}
-
-// How long `status` says that north has been in its step.
-fn time_in_band() -> Duration {
-  shown = copy (status().lines()[0].cut_text(" in band").0.cut_last(' ').1 else "")
-  time.parse_duration(shown) else panic("north is firing")
-}
-
 test "a place is saved at least every 10 s, and is never ahead of its firing" with scenarios {
   with_resumable(() => {
     _ = start_supervisor()
@@ -942,24 +790,6 @@ test "a place that its program doesn't have counts as damage" with scenarios {
     expect supervisor.wait_for_exit(1m) == 2 and Floor.oven(0).history == [5000, 0]
     expect read_file("state/firings.json") == spoiled
   })
-}
-
-const resumed = "north: firing 1 resumed at step 2 of 2\n"
-
-// Queues a firing for each of `kilns`, and returns once north is 40 s into its soak.
-fn soak_for_40s(kilns: [Str] = ["north"]) -> HostProcess {
-  supervisor = start_supervisor()
-  for kiln in kilns { expect queue(kiln).exit_code == 0 }
-  wait(40s)
-  while time_in_band() < 40s { wait(500ms) }
-  supervisor
-}
-
-// Kills the supervisor, and leaves north's heater at 8 kW for `time`, with its record cleared.
-fn kill_for(time: Duration) {
-  kill()
-  Floor.leave_at(0, 8000)
-  wait(time)
 }
 
 test "a firing goes on from its place after a crash, at the same power" with scenarios {
@@ -1157,14 +987,6 @@ test "a resumed firing doesn't dip for another kiln's heater that hasn't answere
   })
 }
 
-fn hand_over() -> CommandResult { run_command("handover --state state") }
-
-fn expect_handover(supervisor: HostProcess) {
-  expect hand_over() == CommandResult { stdout: "handed over\n" }
-  expect supervisor.wait_for_exit(100ms) == 4
-  expect supervisor.stdout().ends_with("supervisor: handed over\n")
-}
-
 test "a handover needs a state folder, and a supervisor in it" with scenarios {
   with_tool(() => {
     expect_failure(hand_over(), 3, "supervisor")
@@ -1327,34 +1149,6 @@ test "whatever fails in a handover, no time is gained, and none is lost if it wo
 
     expect status().contains("firing 1 resuming\n") and time_in_band() <= earned
     if has_worked { expect time_in_band() == earned }
-  })
-}
-
-fn withdraw(kiln: Str) -> CommandResult { run_command("withdraw {kiln} --state state") }
-
-fn reinstate(kiln: Str) -> CommandResult { run_command("reinstate {kiln} --state state") }
-
-fn refusal(reason: Str) -> CommandResult {
-  CommandResult { exit_code: 1, stderr: "kilns: {reason}\n" }
-}
-
-fn expect_failure(result: CommandResult, exit_code: Int, message: Str) {
-  expect result.exit_code == exit_code and result.stdout == "" and result.stderr.contains(message)
-}
-
-fn east_line() -> Text { status().lines()[2] }
-
-fn shut_down(supervisor: HostProcess) {
-  supervisor.signal(:term)
-  expect supervisor.wait_for_exit(1m) == 0
-}
-
-// Three cold kilns, and a program that two of them can run at once.
-fn with_cold_kilns(scene: fn()) {
-  with_tool(() => {
-    configure(Factory {})
-    write_soak(per_hour: 7200, resume_within: "30s")
-    scene()
   })
 }
 
@@ -1522,11 +1316,6 @@ test "of operators who withdraw a kiln and queue for it at once, just one side w
   })
 }
 
-fn set_east(fault: floor.Fault) {
-  Floor.set_sensor(2, fault)
-  Floor.set_heater(2, fault)
-}
-
 test "a withdrawn kiln's silence is logged only once it's reinstated" with scenarios {
   with_cold_kilns(() => {
     supervisor = start_supervisor()
@@ -1546,18 +1335,6 @@ test "a withdrawn kiln's silence is logged only once it's reinstated" with scena
       expect supervisor.stdout().count("east: {device} is failing") == 1
     }
   })
-}
-
-type Restart = crash | shutdown | handover
-
-fn restart(supervisor: HostProcess, how: Restart) -> HostProcess {
-  match how {
-    :crash => kill()
-    :shutdown => shut_down(supervisor)
-    :handover => expect_handover(supervisor)
-  }
-
-  start_supervisor()
 }
 
 test "a kiln that was idle when it went silent can be withdrawn after restarts" with scenarios {
@@ -1587,16 +1364,6 @@ test "a silent heater that may be on can't be withdrawn after a restart" with sc
     expect withdraw("east") == refusal("the kiln's heater hasn't confirmed that it's off")
     expect Floor.oven(2).watts > 0 and status().ends_with("total: 40000 W of 70000 W\n")
   })
-}
-
-fn total() -> Text { status().lines()[3] }
-
-// Returns the supervisor that's started once east is withdrawn and its equipment is switched off.
-fn restart_without_east() -> HostProcess {
-  supervisor = start_supervisor()
-  expect withdraw("east").exit_code == 0
-  set_east(:deaf)
-  restart(supervisor, :crash)
 }
 
 test "a kiln under repair takes no share of the cap, and holds up no shutdown" with scenarios {
@@ -1782,60 +1549,9 @@ test "after a restart in a repair, a heater that's on before its sensor is coole
   })
 }
 
-// The disk that a program's output goes to. A write blocks its thread for as long as that's
-// stalled.
-pub type Stall { is_on: Bool = false }
-
-locked port LogDisk = Stall { set_stalled, is_stalled }
-
-fn Stall.set_stalled(edit self, is_on: Bool) { @is_on = is_on }
-
-fn Stall.is_stalled(self) -> Bool { @is_on }
-
-with LogDisk = Stall {}
-
-data LogFile {}
-
-fn wait_for_log_disk() {
-  while LogDisk.is_stalled() { sim.block_core(100ms) }
-}
-
-LogFile is Stdout {
-  fn write(self, data: [u8]) {
-    wait_for_log_disk()
-    Stdout.write(data)
-  }
-
-  fn flush(self) -> Stdout.flush { :done }
-
-  fn write_unbuffered(self, data: [u8], _more_ms: Int) -> Stdout.write_unbuffered {
-    @write(data)
-    :done
-  }
-}
-
-LogFile is Log {
-  fn line(self, s: LogLine) {
-    wait_for_log_disk()
-    Log.line(s)
-  }
-
-  fn record(self, _r: system.LogRecord) { panic("the program logs only lines") }
-  fn is_enabled(self, _level: system.LogLevel) -> Bool { true }
-}
-
-fn main_with_log_file() -> u8 {
-  with Stdout, Log = LogFile {} { main() }
-}
-
 // The log's lines without their times.
 fn logged_events(supervisor: HostProcess) -> List<Text> {
   supervisor.stdout().lines().map(line => copy (line.cut(' ').1 else line))
-}
-
-fn fire_north_to(degrees: F64) {
-  expect queue("north").exit_code == 0
-  while Floor.oven(0).degrees < degrees { wait(100ms) }
 }
 
 fn expect_north_is_driven_for(time: Duration) {
@@ -1919,14 +1635,6 @@ test "a shutdown cools the kilns while the log is stalled, and then finishes the
     LogDisk.set_stalled(false)
     expect supervisor.wait_for_exit(1s) == 0
     expect logged_events(supervisor).last_items(2) == ["north: heater off", "supervisor: stopped"]
-  })
-}
-
-// Three cold kilns, with a program whose ramp would take one past its maximum unwatched.
-fn with_steep_program(scene: fn()) {
-  with_cold_kilns(() => {
-    write_soak(150)
-    scene()
   })
 }
 
@@ -2045,7 +1753,9 @@ type Fate = kept | not_saved | removed | damaged
 
 // A run before the one that's tested, and how far the clock is then set back.
 data EarlierRun { fate: Fate, seconds: Seconds, set_back: SetBack }
+
 type EarlierRuns = List<EarlierRun> where it.size <= 3
+
 type Seconds = Int where 0 <= it <= 20
 
 table SetBack | length: Duration {
