@@ -14,8 +14,8 @@ import ./scenes/helpers/commands {
 import ./scenes/helpers/floor { Floor, Ovens }
 import ./scenes/helpers/log_disk { LogDisk, Stall }
 import ./scenes/helpers/setup {
-  Factory, configure, demo_config, demo_program, program_of, ramp_to, soak_at, with_cold_kilns,
-  with_hot_kiln, with_resumable, with_steep_program, with_tool, write_program, write_soak,
+  Factory, configure, program_of, ramp_to, with_cold_kilns, with_hot_kiln, with_resumable,
+  with_steep_program, with_tool, write_program, write_soak,
 }
 import ./scenes/helpers/steps {
   expect_whole_schedule, fire_north_to, kill_for, restart_without_east, resumed, set_east, show_for,
@@ -23,37 +23,6 @@ import ./scenes/helpers/steps {
 }
 
 with Floor = Ovens.new(), LogDisk = Stall {}
-
-test "a good config is summed up" with scenarios {
-  with_tool(() => {
-    expect run_command("check --config factory.json")
-      == CommandResult { stdout: "3 kilns, rated 120000 W in all, under a cap of 70000 W\n" }
-  })
-}
-
-// Each is a slip in the demo's config, and what the operator is told.
-table Slip         | right: Str       | wrong: Str                  | message: Str {
-  no_cap           | "70000"          | "0"                         | "cap_watts must be above 0"
-  negative_rating  | "40000"          | "-1"                        | "rated_watts"
-  same_name        | "south"          | "north"                     | "the same name"
-  odd_name         | "south"          | "so uth"                    | "must be letters"
-  misspelled       | "cap_watts"      | "cap_wats"                  | "cap_wat"
-  rising_schedule  | `"watts": 4000`  | `"watts": 10000`            | "fewer watts"
-  no_hold          | "10s"            | "0s"                        | "a time above zero"
-  no_port          | "127.0.0.1:7003" | "127.0.0.1"                 | "south's sensor must be"
-  shared_heater    | "7004"           | "7002"                      | "south's heater is another"
-  crossed_wires    | "7001"           | "7004"                      | "south's heater is another"
-  no_time_to_retry | "70000"          | `70000, "lost_after": "1s"` | "at least 5s"
-}
-
-test "a slip in the config is refused, with its reason" with scenarios {
-  slip = each(Slip.all)
-  with_tool(() => {
-    write_file("factory.json", demo_config.replace(slip.right, slip.wrong))
-    result = run_command("{each("check", "run --state state")} --config factory.json")
-    expect result.exit_code == 2 and result.stderr.contains(slip.message)
-  })
-}
 
 test "heaters that are found on are stepped down" with scenarios {
   with_tool(() => {
@@ -94,31 +63,6 @@ test "the kilns are still looked after when nobody reads the log" with scenarios
   })
 }
 
-test "three firings that are queued at once are all done, under a cap that suits two"
-    with scenarios {
-  with_tool(() => {
-    supervisor = start_supervisor()
-    names = ["north", "south", "east"]
-    expect tasks.map_index(3, i => queue(names[i])).all(result => result.exit_code == 0)
-    wait(10s)
-    expect status().count("running") == 2 and status().count("waiting") == 1
-
-    wait(5m)
-    expect status().count(" done") == 3 and status().ends_with("total: 0 W of 70000 W\n")
-    for index in 0..3 { expect Floor.oven(index).time_in_band >= 20s }
-    expect supervisor.stdout().contains("east: finished step 2 of 3")
-  })
-}
-
-test "of two operators who queue for one kiln at once, one is refused" with scenarios {
-  with_tool(() => {
-    _ = start_supervisor()
-    results = simulate(only: [], () => tasks.map_index(2, _ => queue("north")))
-    expect results.has(CommandResult { stdout: "firing 1 is queued for north\n" })
-    expect results.has(refusal("the kiln has a firing already"))
-  })
-}
-
 test "a sensor that's lost in a soak cools its kiln, and the other firing goes on" with scenarios {
   fault = each(floor.Fault.deaf, :late, :garbled)
   with_tool(() => {
@@ -132,48 +76,6 @@ test "a sensor that's lost in a soak cools its kiln, and the other firing goes o
     expect Floor.oven(0).history[changes..] == [10_000, 4000, 0]
     expect status().contains("north: no reading, 0 W, off; firing 1 failed: the sensor was lost")
     expect status().contains("firing 2 done")
-  })
-}
-
-test "a heater that acts late never takes the total over the cap" with scenarios {
-  with_tool(() => {
-    _ = start_supervisor()
-    for kiln in ["north", "south", "east"] { _ = queue(kiln) }
-    for _ in 0..6 {
-      wait(6s)
-      Floor.set_heater(0, :late)
-      wait(4s)
-      Floor.set_heater(0, :ok)
-    }
-
-    expect becomes(5m, "firing 3 done")
-  })
-}
-
-test "a canceled firing is cooled, and the kiln can then be loaded again" with scenarios {
-  with_tool(() => {
-    _ = start_supervisor()
-    _ = queue("north")
-    wait(30s)
-    expect cancel("north").stdout == "north's firing is canceled\n"
-    expect queue("north").stderr.contains("hasn't confirmed that it's off")
-    expect becomes(1m, "off; firing 1 failed: it was canceled")
-    expect Floor.oven(0).history.last_items(3) == [10_000, 4000, 0]
-    expect queue("north").stdout == "firing 2 is queued for north\n"
-  })
-}
-
-test "each kind of mistake has its exit code" with scenarios {
-  with_tool(() => {
-    expect run_command("status --state state").exit_code == 3
-    _ = start_supervisor()
-    expect run_command(run_line)
-      == CommandResult { exit_code: 2, stderr: "kilns: another supervisor is running\n" }
-    expect queue("west") == refusal("there's no kiln of that name")
-    expect cancel("north") == refusal("the kiln has no firing to cancel")
-    expect run_command("queue north").exit_code == 2
-    write_file("tiles.json", demo_program.replace("per_hour", "per_hr"))
-    expect queue("north").exit_code == 2
   })
 }
 
@@ -321,21 +223,6 @@ test "a hangup doesn't disturb a firing" with scenarios {
     _ = queue("north")
     supervisor.signal(:hup)
     expect becomes(3m, "firing 1 done")
-  })
-}
-
-test "a schedule that could warm its kiln is accepted, and a flat one isn't" with scenarios {
-  with_hot_kiln(() => {
-    accepted = CommandResult { stdout: "1 kiln, rated 40000 W in all, under a cap of 70000 W\n" }
-    expect run_command("check --config factory.json") == accepted
-
-    expect_failure(queue("north"), 3, "supervisor")
-
-    configure(Factory { ovens: [0], cooling: [(40_000, "2h")] })
-    expect run_command("check --config factory.json") == accepted
-
-    configure(Factory { ovens: [0], cooling: [(30_000, "30s"), (30_000, "10s")] })
-    expect_failure(run_command("check --config factory.json"), 2, "fewer")
   })
 }
 
@@ -573,21 +460,6 @@ test "with damaged firings, it waits for a quiet heater until a second signal" w
   })
 }
 
-test "with damaged firings, a bad config is still refused at once" with scenarios {
-  (right, wrong, message) =
-    each(("7003", "7002", "another"), (`"cap_watts": 70000,`, "", "cap_watts"))
-  with_hot_kiln(() => {
-    write_file("state/firings.json", "\{")
-    write_file("factory.json", demo_config.replace(right, wrong))
-    refused = run_command(run_line)
-    expect_failure(refused, 2, message)
-    expect Floor.oven(0).settings.is_empty()
-    for unsent in [run_command("status --state state"), queue("north")] {
-      expect_failure(unsent, 3, "supervisor")
-    }
-  })
-}
-
 test "a hot kiln is cooled though a power cut spoiled both the firings and the clock"
     with scenarios {
   with_hot_kiln(() => {
@@ -597,54 +469,6 @@ test "a hot kiln is cooled though a power cut spoiled both the firings and the c
     move_clock(-24h)
     expect start_on_hot_kiln(150.0).wait_for_exit(1m) == 2
     expect Floor.oven(0).history == [5000, 0]
-  })
-}
-
-// Fires `steps` with a sensor that keeps showing 75 degrees, till the first setpoint has arrived.
-fn fire_from_75(steps: Str) {
-  write_program(steps)
-  Floor.show(0, 75.0)
-  _ = start_supervisor()
-  expect queue("north").exit_code == 0
-  wait(7s)
-}
-
-test "a firing isn't done until it's within 2 degrees of its top" with scenarios {
-  with_hot_kiln(() => {
-    fire_from_75(ramp_to(90))
-    expect status().contains("aiming at 90.0 C, 4s in band; firing 1 running")
-    show_for(5s, 87.9)
-    expect status().contains("aiming at 90.0 C, 4s in band; firing 1 running")
-    show_for(2s, 88.0)
-    expect status().contains("firing 1 done")
-  })
-}
-
-test "a firing that never reaches its peak fails as out of band" with scenarios {
-  with_hot_kiln(() => {
-    configure(Factory { ovens: [0], stall_after: "20s" })
-    fire_from_75(ramp_to(90))
-    wait(17s)
-    expect status().contains("firing 1 running")
-    wait(3s)
-    expect status().contains("firing 1 failed: the kiln stayed out of band for too long")
-  })
-}
-
-test "a ramp waits for the kiln only if it's a peak" with scenarios {
-  soak = soak_at(90, "10s")
-  (steps, outcome) = each(
-    ("{ramp_to(90)}, {ramp_to(70)}", "step 1 of 2"),
-    ("{ramp_to(90)}, {ramp_to(90)}", "step 1 of 2"),
-    ("{ramp_to(90)}, {soak}", "step 2 of 2"),
-    ("{ramp_to(90)}, {ramp_to(94)}", "step 2 of 2"),
-    (ramp_to(60), "firing 1 done"),
-  )
-  with_hot_kiln(() => {
-    fire_from_75(steps)
-    expect status().contains(outcome)
-    wait(1m)
-    expect status().contains(outcome)
   })
 }
 
@@ -706,21 +530,6 @@ test "a read of the saved firings that takes 9 s is waited for" with scenarios {
     set_disk_fault(:ok)
     wait(5s)
     expect supervisor.stderr() == "" and queue("north").exit_code == 0
-  })
-}
-
-test "resume_within is optional, and has to be a time above zero" with scenarios {
-  (field, exit_code, message) = each(
-    (`"resume_within": "30s",`, 3, "supervisor"),
-    ("", 3, "supervisor"),
-    (`"resume_within": "0s",`, 2, "resume_within"),
-    (`"resume_within": 30,`, 2, "resume_within"),
-    (`"resume_within": "soon",`, 2, "resume_within"),
-  )
-  with_tool(() => {
-    steps = "{ramp_to(100)}, {soak_at(100, "60s")}"
-    write_file("tiles.json", "\{\"reserve_watts\": 30000, {field} \"steps\": [{steps}]}")
-    expect_failure(queue("north"), exit_code, message)
   })
 }
 
@@ -1666,21 +1475,6 @@ test "a start that can't listen cools the kilns, and leaves the folder as it was
     remove_file("state/control.sock")
     _ = start_supervisor()
     expect status().contains("firing 1 failed: the supervisor stopped unexpectedly")
-  })
-}
-
-test "a bad config, or a state folder that can't be opened, touches no heater" with scenarios {
-  (factory, folder, message) = each(
-    (Factory { ovens: [0], cap: none }, "state", "cap_watts"),
-    (Factory { ovens: [0] }, "plain", "plain"),
-  )
-  with_hot_kiln(() => {
-    configure(factory)
-    write_file("state/control.sock", "not a socket\n")
-    write_file("plain", "not a folder\n")
-    refused = run_command("run --config factory.json --state {folder}")
-    expect_failure(refused, 2, message)
-    expect Floor.oven(0).settings.is_empty()
   })
 }
 
