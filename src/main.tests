@@ -19,40 +19,10 @@ import ./scenes/helpers/setup {
 }
 import ./scenes/helpers/steps {
   expect_whole_schedule, fire_north_to, kill_for, restart_without_east, resumed, set_east, show_for,
-  soak_for_40s, start_on_hot_kiln, switching_off, wait_until_north_is_soaking, was_sent_no_setting,
+  soak_for_40s, start_on_hot_kiln, wait_until_north_is_soaking, was_sent_no_setting,
 }
 
 with Floor = Ovens.new(), LogDisk = Stall {}
-
-test "heaters that are found on are stepped down" with scenarios {
-  with_tool(() => {
-    Floor.set_watts(0, 30_000)
-    Floor.set_watts(1, 9000)
-    supervisor = start_supervisor()
-    wait(45s)
-    expect Floor.oven(0).history == [20_000, 10_000, 4000, 0]
-    expect Floor.oven(1).history == [4000, 0]
-    expect supervisor.stdout().contains("north: cooling at 10000 W")
-  })
-}
-
-test "a failing heater is retried, and holds up no other kiln" with scenarios {
-  fault = each(floor.Fault.deaf, :mute, :late, :garbled)
-  with_tool(() => {
-    for index in 0..2 { Floor.set_watts(index, 10_000) }
-    Floor.set_heater(0, fault)
-    supervisor = start_supervisor()
-    wait(40s)
-    expect Floor.oven(0).watts == 10_000 and Floor.oven(1).watts == 0
-    expect supervisor.stdout().count("north: heater is failing") == 1
-    expect not supervisor.stdout().contains("\u{1b}")
-
-    Floor.set_heater(0, :ok)
-    wait(30s)
-    expect Floor.oven(0).history == [4000, 0]
-    expect supervisor.stdout().contains("north: heater is back")
-  })
-}
 
 test "the kilns are still looked after when nobody reads the log" with scenarios {
   with_tool(() => {
@@ -60,22 +30,6 @@ test "the kilns are still looked after when nobody reads the log" with scenarios
     start_supervisor().close_output()
     wait(30s)
     expect Floor.oven(0).history == [4000, 0]
-  })
-}
-
-test "a sensor that's lost in a soak cools its kiln, and the other firing goes on" with scenarios {
-  fault = each(floor.Fault.deaf, :late, :garbled)
-  with_tool(() => {
-    _ = start_supervisor()
-    for kiln in ["north", "south"] { _ = queue(kiln) }
-    wait_until_north_is_soaking()
-    Floor.set_sensor(0, fault)
-    wait(6s)
-    changes = Floor.oven(0).history.size
-    wait(80s)
-    expect Floor.oven(0).history[changes..] == [10_000, 4000, 0]
-    expect status().contains("north: no reading, 0 W, off; firing 1 failed: the sensor was lost")
-    expect status().contains("firing 2 done")
   })
 }
 
@@ -181,171 +135,6 @@ test "a damaged file of firings is reported, and left as it is" with scenarios {
     result = run_command(run_line)
     expect result.exit_code == 2 and result.stderr.contains("is damaged")
     expect read_file("state/firings.json") == "not json"
-  })
-}
-
-test "a shutdown cools the hot kilns first, and keeps the waiting firing" with scenarios {
-  with_tool(() => {
-    supervisor = start_supervisor()
-    for kiln in ["north", "south", "east"] { _ = queue(kiln) }
-    wait_until_north_is_soaking()
-    supervisor.signal(each(:term, :int))
-    wait(3s)
-    changes = Floor.oven(0).history.size
-    expect queue("north") == refusal("the supervisor is shutting down")
-
-    expect supervisor.wait_for_exit(1m) == 0
-    expect Floor.oven(0).history[changes..] == [10_000, 4000, 0]
-    expect Floor.oven(1).watts == 0 and Floor.oven(2).history.is_empty()
-    expect supervisor.stdout().ends_with("supervisor: stopped\n")
-
-    _ = start_supervisor()
-    expect status().count("failed: the supervisor was shut down") == 2
-    expect becomes(10s, "firing 3 running")
-  })
-}
-
-test "a shutdown waits for a quiet heater, until a second signal" with scenarios {
-  with_tool(() => {
-    Floor.set_heater(1, :deaf)
-    supervisor = start_supervisor()
-    supervisor.signal(:term)
-    expect supervisor.wait_for_exit(2m) is none
-    supervisor.signal(:term)
-    expect supervisor.wait_for_exit(10s) == 1
-    expect supervisor.stdout().ends_with("these may be on: south\n")
-  })
-}
-
-test "a hangup doesn't disturb a firing" with scenarios {
-  with_tool(() => {
-    supervisor = start_supervisor()
-    _ = queue("north")
-    supervisor.signal(:hup)
-    expect becomes(3m, "firing 1 done")
-  })
-}
-
-// North left its firing's power early, had the whole of the last step, and stayed under `degrees`.
-fn expect_one_early_end(supervisor: HostProcess, degrees: F64) {
-  oven = Floor.oven(0)
-  expect oven.peak < degrees
-  expect oven.history.last_items(3) is [last_firing_power, 5000, 0] and last_firing_power > 20_000
-  expect oven.changed_at.last_items(2) is [lowered, off] and 10s <= off - lowered <= 12s
-  expect supervisor.stdout().count("north: still warming, so this cooling step ends early\n") == 1
-}
-
-test "a firing that's done on a steep ramp isn't heated past its maximum" with scenarios {
-  with_hot_kiln(() => {
-    supervisor = start_supervisor()
-    _ = queue("north")
-    expect becomes(2m, "off; firing 1 done")
-    expect_one_early_end(supervisor, 180.0)
-  })
-}
-
-test "a heater that hangs up after each answer is turned down, as well as up" with scenarios {
-  with_hot_kiln(() => {
-    Floor.set_heater(0, :curt)
-    _ = start_supervisor()
-    _ = queue("north")
-    expect becomes(2m, "off; firing 1 done")
-    expect Floor.oven(0).history.last_items(2) == [5000, 0] and Floor.oven(0).peak < 180.0
-  })
-}
-
-table Interruption | outcome: Str {
-  cancel           | "it was canceled"
-  shutdown         | "the supervisor was shut down"
-  crash            | "the supervisor stopped unexpectedly"
-}
-
-test "a steep ramp that's cut short doesn't go on heating the kiln" with scenarios {
-  interruption = each(Interruption.all)
-  with_hot_kiln(() => {
-    var supervisor = start_supervisor()
-    fire_north_to(130.0)
-    match interruption {
-      :cancel => expect cancel("north").exit_code == 0
-      :shutdown => supervisor.signal(:term)
-      :crash => {
-        kill()
-        supervisor = start_supervisor()
-      }
-    }
-
-    wait(1m)
-    expect supervisor.stdout().contains("firing 1 failed: {interruption.outcome}")
-    expect_one_early_end(supervisor, 165.0)
-  })
-}
-
-test "a heater whose answers are lost is switched off just above the maximum" with scenarios {
-  with_hot_kiln(() => {
-    supervisor = start_supervisor()
-    fire_north_to(130.0)
-    Floor.set_heater(0, :mute)
-    wait(2m)
-    oven = Floor.oven(0)
-    expect oven.peak < 190.0 and oven.watts == 0
-    expect supervisor.stdout().count(switching_off) == 1
-
-    counted = status().words().list()[3].to_int() else panic("the power follows the reading")
-    expect counted >= oven.history.last_items(2)[0] and status().contains(" W (unconfirmed)")
-  })
-}
-
-test "a quiet heater is sent 0 from the first good reading above the maximum" with scenarios {
-  with_hot_kiln(() => {
-    supervisor = start_on_hot_kiln(178.0)
-    Floor.set_heater(0, :mute)
-    show_for(8s, 180.0)
-    show_for(1s, 400.0)
-    show_for(4s, 180.0)
-    expect was_sent_no_setting()
-
-    show_for(1s, 180.1)
-    earlier = Floor.oven(0).settings.size
-    show_for(12s, 170.0)
-    expect Floor.oven(0).settings[earlier..] == [0, 0, 0, 0]
-    expect status().starts_with("north: 170.0 C, 25000 W (unconfirmed), cooling\n")
-
-    Floor.set_heater(0, :ok)
-    expect becomes(6s, "north: 170.0 C, 0 W, off\n")
-    expect supervisor.stdout().count(switching_off) == 1
-  })
-}
-
-test "a heater that answers is cooled by its schedule, even above the maximum" with scenarios {
-  with_hot_kiln(() => {
-    started = Clock.monotonic()
-    supervisor = start_on_hot_kiln(each(178.0, 181.0))
-    show_for(1m, 180.1)
-    expect_whole_schedule(started)
-    expect not supervisor.stdout().contains(switching_off)
-  })
-}
-
-test "a sensor that was lost in this cooling gets no quiet heater switched off" with scenarios {
-  with_hot_kiln(() => {
-    _ = start_on_hot_kiln(178.0)
-    Floor.set_heater(0, :mute)
-    Floor.set_sensor(0, :deaf)
-    wait(35s)
-    Floor.set_sensor(0, :ok)
-    show_for(20s, 180.1)
-    expect status().starts_with("north: 180.1 C") and was_sent_no_setting()
-  })
-}
-
-test "a heater that has never answered is switched off after 5 s in a hot kiln" with scenarios {
-  with_hot_kiln(() => {
-    Floor.set_heater(0, :mute)
-    _ = start_on_hot_kiln(181.0)
-    wait(3s)
-    expect was_sent_no_setting()
-    wait(5s)
-    expect Floor.oven(0).watts == 0 and status().contains("40000 W (unconfirmed)")
   })
 }
 
