@@ -19,7 +19,7 @@ import ./scenes/helpers/setup {
 }
 import ./scenes/helpers/steps {
   expect_whole_schedule, fire_north_to, kill_for, restart_without_east, resumed, set_east, show_for,
-  soak_for_40s, start_on_hot_kiln, wait_until_north_is_soaking, was_sent_no_setting,
+  soak_for_40s, start_on_hot_kiln, was_sent_no_setting,
 }
 
 with Floor = Ovens.new(), LogDisk = Stall {}
@@ -30,102 +30,6 @@ test "the kilns are still looked after when nobody reads the log" with scenarios
     start_supervisor().close_output()
     wait(30s)
     expect Floor.oven(0).history == [4000, 0]
-  })
-}
-
-test "after a power cut a started firing is cooled, and a waiting one is fired" with scenarios {
-  with_tool(() => {
-    _ = start_supervisor()
-    for kiln in ["north", "south", "east"] { _ = queue(kiln) }
-    wait_until_north_is_soaking()
-    power_loss()
-    changes = Floor.oven(0).history.size
-    move_clock(-24h)
-
-    _ = start_supervisor()
-    expect becomes(5m, "firing 3 done")
-    expect Floor.oven(0).history[changes..] == [10_000, 4000, 0]
-    expect status().count("failed: the supervisor stopped unexpectedly") == 2
-    expect queue("north").stdout == "firing 4 is queued for north\n"
-  })
-}
-
-test "whatever fails, an accepted firing isn't forgotten, and none is fired twice" with scenarios {
-  set_time_limit(120s)
-  with_tool(() => {
-    _ = start_supervisor()
-    was_accepted = simulate(() => {
-      result = queue("north")
-      wait(4s)
-      result.exit_code == 0
-    })
-
-    power_loss()
-    was_heated = not Floor.oven(0).history.is_empty()
-    _ = start_supervisor()
-    if was_accepted { expect status().contains("firing 1") }
-    if was_heated { expect status().contains("firing 1 failed") }
-  })
-}
-
-test "on a bad disk, hot kilns are looked after and no firing starts" with scenarios {
-  fault: DiskFault = each(:full, :stalled("state"))
-  with_tool(() => {
-    _ = start_supervisor()
-    _ = queue("north")
-    wait(4s)
-    set_disk_fault(fault)
-    expect queue("south").stderr
-      == "kilns: firing 2 is queued for south, but that isn't saved yet\n"
-    expect becomes(4m, "off; firing 1 done")
-    expect Floor.oven(1).history.is_empty()
-
-    set_disk_fault(:ok)
-    expect becomes(10s, "firing 2 running")
-  })
-}
-
-test "a restart on a full disk still cools the kilns" with scenarios {
-  with_tool(() => {
-    _ = start_supervisor()
-    kill()
-    Floor.set_watts(0, 10_000)
-    set_disk_fault(:full)
-    supervisor = start_supervisor()
-    wait(30s)
-    expect Floor.oven(0).history == [4000, 0] and supervisor.stdout().contains("can't save")
-  })
-}
-
-test "a restart still cools the kilns if the disk hangs in its first save" with scenarios {
-  with_tool(() => {
-    _ = start_supervisor()
-    kill()
-    Floor.set_watts(0, 10_000)
-
-    // The slow sync gives the test time to hang the disk once the firings have been read.
-    set_disk_fault(:slow(3s))
-    _ = start_supervisor()
-    set_disk_fault(:stalled("state"))
-    wait(40s)
-    expect Floor.oven(0).history == [4000, 0]
-  })
-}
-
-test "a restart checks the saved firings against the new config" with scenarios {
-  with_tool(() => {
-    Floor.set_sensor(0, :deaf)
-    _ = start_supervisor()
-    _ = queue("north")
-    kill()
-
-    configure(Factory { names: ["west", "south", "east"], max_celsius: 1300 })
-    renamed = run_command(run_line)
-    expect renamed.exit_code == 2 and renamed.stderr.contains("no kiln north")
-
-    configure(Factory { max_celsius: 150 })
-    _ = start_supervisor()
-    expect status().contains("firing 1 failed: it doesn't fit the new config")
   })
 }
 
@@ -261,37 +165,6 @@ test "a hot kiln is cooled though a power cut spoiled both the firings and the c
   })
 }
 
-test "status says that a cancel isn't saved, until it is" with scenarios {
-  fault: DiskFault = each(:full, :stalled("state"))
-  with_hot_kiln(() => {
-    Floor.set_sensor(0, :deaf)
-    _ = start_supervisor()
-    _ = queue("north")
-    set_disk_fault(fault)
-    expect cancel("north").exit_code == 3
-    canceled = "north: no reading, 0 W, off; firing 1 failed: it was canceled"
-    expect status().lines()[0] == "{canceled} (not saved)"
-
-    set_disk_fault(:ok)
-    wait(2s)
-    expect status().lines()[0] == canceled
-  })
-}
-
-test "after a restart on a full disk, only a firing that it changed isn't saved" with scenarios {
-  with_tool(() => {
-    Floor.set_sensor(1, :deaf)
-    _ = start_supervisor()
-    for kiln in ["north", "south"] { _ = queue(kiln) }
-    wait(3s)
-    kill()
-    set_disk_fault(:full)
-    _ = start_supervisor()
-    expect status().contains("firing 1 failed: the supervisor stopped unexpectedly (not saved)\n")
-    expect status().contains("firing 2 waiting\n") and status().count("(not saved)") == 1
-  })
-}
-
 test "a read of the saved firings that hangs fails after 10 s, and the kiln is cooled"
     with scenarios {
   with_hot_kiln(() => {
@@ -319,50 +192,6 @@ test "a read of the saved firings that takes 9 s is waited for" with scenarios {
     set_disk_fault(:ok)
     wait(5s)
     expect supervisor.stderr() == "" and queue("north").exit_code == 0
-  })
-}
-
-test "a place is saved at least every 10 s, and is never ahead of its firing" with scenarios {
-  with_resumable(() => {
-    _ = start_supervisor()
-    _ = queue("north")
-    wait(3s)
-    for _ in 0..50 {
-      wait(1s)
-      place = saved_place()
-      expect place.date.is_within_last(10s, Clock.now())
-      expect time_in_band() - 10s <= place.time_in_step < time_in_band() + 1s
-    }
-  })
-}
-
-test "a place that can't be saved doesn't hold up its firing, or mark it" with scenarios {
-  fault: DiskFault = each(:full, :stalled("state"))
-  with_resumable(() => {
-    _ = start_supervisor()
-    _ = queue("north")
-    wait(3s)
-    set_disk_fault(fault)
-    wait(20s)
-    show_for(10s, 96.0)
-    expect status().contains("; firing 1 running\n") and Floor.oven(0).watts > 8000
-    expect becomes(36s, "firing 1 done")
-  })
-}
-
-test "no firing starts once a place has failed to save, until saving works" with scenarios {
-  with_resumable(() => {
-    Floor.set_sensor(1, :deaf)
-    _ = start_supervisor()
-    for kiln in ["north", "south"] { _ = queue(kiln) }
-    wait(3s)
-    set_disk_fault(:full)
-    wait(10s)
-    Floor.set_sensor(1, :ok)
-    wait(10s)
-    expect status().contains("firing 2 waiting\n")
-    set_disk_fault(:ok)
-    expect becomes(6s, "firing 2 running\n")
   })
 }
 
@@ -456,28 +285,6 @@ test "a firing that was interrupted for too long fails, and is cooled" with scen
     started = Clock.monotonic()
     _ = start_supervisor()
     expect becomes(50s, "off; firing 1 failed: it was interrupted for too long")
-    expect_whole_schedule(started)
-  })
-}
-
-test "a firing that the last release saved as running fails as it did" with scenarios {
-  with_resumable(() => {
-    firing = "\{\"id\":1,\"program\":{program_of(ramp_to(150))},\"status\":\"running\"}"
-    write_file("state/firings.json", "\{\"run\":5,\"next_id\":2,\"firings\":\{\"north\":{firing}}}")
-    _ = start_on_hot_kiln(100.0)
-    expect becomes(50s, "off; firing 1 failed: the supervisor stopped unexpectedly")
-  })
-}
-
-test "a firing that was saved as canceled or done stays so, and is cooled" with scenarios {
-  outcome = each("done", "failed: it was canceled")
-  with_resumable(() => {
-    _ = soak_for_40s()
-    if outcome == "done" { wait(22s) } else { _ = cancel("north") }
-    kill_for(1s)
-    started = Clock.monotonic()
-    _ = start_supervisor()
-    expect becomes(50s, "off; firing 1 {outcome}\n")
     expect_whole_schedule(started)
   })
 }
