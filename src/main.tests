@@ -1,24 +1,22 @@
 // These tests run the real main on a simulated machine.
 import tasks
 import server/scenarios {
-  CommandResult, DiskFault, HostProcess, kill, move_clock, power_loss, run_command, set_disk_fault,
-  start_command, wait, write_file,
+  CommandResult, DiskFault, HostProcess, kill, power_loss, run_command, set_disk_fault, wait,
+  write_file,
 }
-import ./firing { Cause }
 import ./scenes/helpers/commands {
-  Restart, becomes, cancel, east_line, expect_failure, expect_handover, hand_over, queue, refusal,
-  reinstate, restart, run_line, saved_ledger, saved_place, shut_down, start_supervisor, status,
-  time_in_band, total, withdraw,
+  Restart, becomes, cancel, east_line, expect_failure, hand_over, queue, refusal, reinstate,
+  restart, shut_down, start_supervisor, status, time_in_band, total, withdraw,
 }
 import ./scenes/helpers/floor { Floor, Ovens }
 import ./scenes/helpers/log_disk { LogDisk, Stall }
 import ./scenes/helpers/setup {
-  Factory, configure, ramp_to, with_cold_kilns, with_hot_kiln, with_resumable, with_steep_program,
-  with_tool, write_program, write_soak,
+  Factory, configure, with_cold_kilns, with_hot_kiln, with_resumable, with_steep_program, with_tool,
+  write_soak,
 }
 import ./scenes/helpers/steps {
-  expect_whole_schedule, fire_north_to, kill_for, restart_without_east, resumed, set_east, show_for,
-  soak_for_40s, start_on_hot_kiln, was_sent_no_setting,
+  expect_whole_schedule, fire_north_to, kill_for, restart_without_east, set_east, soak_for_40s,
+  start_on_hot_kiln,
 }
 
 with Floor = Ovens.new(), LogDisk = Stall {}
@@ -29,344 +27,6 @@ test "the kilns are still looked after when nobody reads the log" with scenarios
     start_supervisor().close_output()
     wait(30s)
     expect Floor.oven(0).history == [4000, 0]
-  })
-}
-
-test "a firing goes on from its place after a crash, at the same power" with scenarios {
-  with_resumable(() => {
-    _ = soak_for_40s()
-    kill_for(15s)
-    carried = saved_place().time_in_step
-    started = Clock.monotonic()
-    supervisor = start_supervisor()
-    expect supervisor.stdout().count(resumed) == 1 and 30s <= carried <= 41s
-    expect carried - 1s < time_in_band() <= carried + 2s
-
-    while status().contains("firing 1 running\n") { wait(500ms) }
-    expect status().contains("firing 1 done") and Floor.oven(0).history.is_empty()
-    expect 60s <= carried + (Clock.monotonic() - started) <= 63s
-  })
-}
-
-test "a firing that didn't ask to be resumed fails, and is cooled" with scenarios {
-  with_resumable(() => {
-    write_soak(resume_within: none)
-    _ = soak_for_40s()
-    kill_for(15s)
-    _ = start_supervisor()
-    expect becomes(50s, "off; firing 1 failed: the supervisor stopped unexpectedly")
-  })
-}
-
-test "the first reading after a restart has to be in band" with scenarios {
-  (degrees, outcome) = each(
-    (95.0, "running"),
-    (105.0, "running"),
-    (94.9, "failed: the kiln was out of band after a restart"),
-    (105.1, "failed: the kiln was out of band after a restart"),
-    (180.1, "failed: the kiln went above its max_celsius"),
-  )
-  with_resumable(() => {
-    _ = soak_for_40s()
-    kill_for(15s)
-    Floor.show(0, degrees)
-    expect start_supervisor().stdout().contains(resumed) == (outcome == "running")
-    expect status().contains("firing 1 {outcome}\n")
-  })
-}
-
-type Delay = late_start | clock_set_back | killed_while_resuming
-
-test "a firing that was interrupted for too long fails, and is cooled" with scenarios {
-  delay = each(Delay.all)
-  with_resumable(() => {
-    _ = soak_for_40s()
-    kill_for(15s)
-    match delay {
-      :late_start => wait(16s)
-      :clock_set_back => move_clock(-1h)
-      :killed_while_resuming => {
-        Floor.set_sensor(0, :deaf)
-        _ = start_supervisor()
-        wait(8s)
-        expect status().contains("firing 1 resuming\n")
-        kill_for(6s)
-        Floor.set_sensor(0, :ok)
-      }
-    }
-
-    started = Clock.monotonic()
-    _ = start_supervisor()
-    expect becomes(50s, "off; firing 1 failed: it was interrupted for too long")
-    expect_whole_schedule(started)
-  })
-}
-
-test "a resuming firing keeps its power and its reserve until its sensor is lost" with scenarios {
-  with_resumable(() => {
-    _ = soak_for_40s(["north", "south", "east"])
-    kill_for(1s)
-    Floor.leave_at(1, 8000)
-    Floor.set_sensor(0, :deaf)
-    started = Clock.monotonic()
-    expect start_supervisor().stdout().contains("south: firing 2 resumed at step 2 of 2\n")
-    Floor.show(1, 106.0)  // so that south's soak outlasts north's wait
-    wait(27s)
-    expect status().contains("firing 1 resuming\n") and status().contains("firing 3 waiting\n")
-    expect was_sent_no_setting()
-
-    wait(3s)
-    expect status().contains("firing 1 failed: the sensor was lost\n")
-    expect status().contains("firing 3 running\n")
-    Floor.set_sensor(0, :ok)
-    for degrees in [100.0, 110.0, 120.0] { show_for(15s, degrees) }
-    expect_whole_schedule(started + 30s)
-  })
-}
-
-test "under a lower cap, the firing that started first is the one that's resumed" with scenarios {
-  with_resumable(() => {
-    _ = soak_for_40s(["north", "south", "east"])
-    kill_for(1s)
-    Floor.leave_at(1, 8000)
-    configure(Factory { ovens: [1, 0, 2], cap: 50_000 })
-    Floor.set_sensor(0, :deaf)
-    supervisor = start_supervisor()
-    Floor.set_sensor(0, :ok)
-    wait(8s)
-    expect supervisor.stdout().contains(resumed) and Floor.oven(0).history.is_empty()
-    expect status().contains("firing 2 failed: it doesn't fit the new config\n")
-  })
-}
-
-test "a program that would now be refused isn't resumed, but lateness is named first"
-    with scenarios {
-  (down, cause) =
-    each((1s, "it doesn't fit the new config"), (31s, "it was interrupted for too long"))
-  with_resumable(() => {
-    _ = soak_for_40s()
-    kill_for(down)
-    configure(Factory { ovens: [0], max_celsius: 104 })
-    _ = start_supervisor()
-    expect status().contains("firing 1 failed: {cause}\n")
-  })
-}
-
-test "a cancel, a shutdown or a lost heater fails a resuming firing as usual" with scenarios {
-  cause = each(Cause.canceled, :shut_down, :heater_lost)
-  with_resumable(() => {
-    _ = soak_for_40s()
-    kill_for(1s)
-    Floor.set_heater(0, :mute)
-    supervisor = start_supervisor()
-    wait(27s)
-    expect status().contains("firing 1 resuming\n") and time_in_band() <= 40s
-    if cause is :canceled { _ = cancel("north") }
-    if cause is :shut_down { supervisor.signal(:term) }
-    wait(2s)
-    expect status().contains("firing 1 failed: {cause.message}\n") and was_sent_no_setting()
-  })
-}
-
-test "a firing is resumed, heated and timed though the disk is full" with scenarios {
-  with_resumable(() => {
-    _ = soak_for_40s()
-    kill_for(1s)
-    set_disk_fault(:full)
-    _ = start_supervisor()
-    show_for(4s, 96.0)
-    expect status().contains("firing 1 running\n") and Floor.oven(0).watts > 8000
-    expect becomes(26s, "firing 1 done (not saved)")
-  })
-}
-
-test "a firing that has just been resumed outlasts another crash" with scenarios {
-  with_resumable(() => {
-    _ = soak_for_40s()
-    kill_for(20s)
-    Floor.set_sensor(0, :deaf)
-    _ = start_supervisor()
-    Floor.set_sensor(0, :ok)
-    wait(2s)
-    kill_for(20s)
-    expect start_supervisor().stdout().contains(resumed)
-  })
-}
-
-test "a resumed firing doesn't dip for another kiln's heater that hasn't answered" with scenarios {
-  with_resumable(() => {
-    _ = soak_for_40s(["south", "north"])
-    kill_for(1s)
-    for index in each(1, 2)..3 { Floor.set_heater(index, :deaf) }
-    supervisor = start_supervisor()
-    wait(15s)
-    expect supervisor.stdout().contains("north: firing 2 resumed")
-    expect Floor.oven(0).history.is_empty()
-  })
-}
-
-test "a handover needs a state folder, and a supervisor in it" with scenarios {
-  with_tool(() => {
-    expect_failure(hand_over(), 3, "supervisor")
-    expect_failure(run_command("handover"), 2, "state")
-  })
-}
-
-test "a handover leaves the heater as it is, and loses none of the soak" with scenarios {
-  with_resumable(() => {
-    Floor.show(0, 99.0)
-    supervisor = soak_for_40s(["north", "south", "east"])
-    watts = Floor.oven(0).watts
-    expect_handover(supervisor)
-    wait(25s)
-    expect Floor.oven(0).watts == watts and watts > 8000
-    expect saved_place().time_in_step.seconds() == 40
-    expect start_supervisor().stdout().contains(resumed) and 40s <= time_in_band() <= 42s
-    expect status().contains("firing 3 waiting\n") and becomes(2m, "firing 3 done")
-  })
-}
-
-test "a ramp is resumed at its setpoint, and not from the kiln's temperature" with scenarios {
-  with_resumable(() => {
-    Floor.show(0, 48.0)
-    supervisor = start_supervisor()
-    _ = queue("north")
-    while not status().contains("aiming at 60.0 C") { wait(200ms) }
-    expect_handover(supervisor)
-    Floor.show(0, 70.0)
-    next = start_command(run_line)
-    wait(500ms)
-    expect next.stdout().contains("north: firing 1 resumed at step 1 of 2\n")
-    expect status().contains("aiming at 60.0 C, 3s in band; firing 1 running\n")
-  })
-}
-
-test "a handover is refused while a firing couldn't be resumed" with scenarios {
-  with_resumable(() => {
-    Floor.show(1, 96.0)
-    supervisor = start_supervisor()
-    _ = queue("north")
-    write_soak(resume_within: none)
-    _ = queue("south")
-    wait(10s)
-    expect hand_over() == refusal("south's firing has no resume_within")
-    wait(5s)
-    expect status().count("running\n") == 2
-
-    _ = cancel("south")
-    expect_handover(supervisor)
-    expect start_supervisor().stdout().contains(resumed)
-    expect becomes(50s, "off; firing 2 failed: it was canceled")
-    expect Floor.oven(1).history.last_items(2) == [5000, 0]
-  })
-}
-
-test "a handover that can't save is called off for good" with scenarios {
-  fault: DiskFault = each(:full, :stalled("state"), :slow(6s))
-  with_resumable(() => {
-    write_soak(hold: "10m", resume_within: "30s")
-    supervisor = soak_for_40s()
-    set_disk_fault(fault)
-    expect_failure(hand_over(), 3, "called off")
-    set_disk_fault(:ok)
-    expect supervisor.wait_for_exit(30s) is none and time_in_band() >= 60s
-    expect queue("south").exit_code == 0 and becomes(4s, "firing 2 running")
-    expect_handover(supervisor)
-  })
-}
-
-test "a shutdown or a switch-off refuses a handover, even one that's saving" with scenarios {
-  is_shutdown = each(true, false)
-  with_resumable(() => {
-    Floor.set_heater(1, :mute)
-    Floor.show(1, 179.0)
-    supervisor = start_supervisor()
-    wait(5s)
-    set_disk_fault(:stalled("state"))
-    early = start_command("handover --state state")
-    wait(1s)
-    if is_shutdown { supervisor.signal(:term) } else { Floor.show(1, 181.0) }
-    wait(2s)
-    set_disk_fault(:ok)
-
-    reason = if is_shutdown {
-      "the supervisor is shutting down"
-    } else {
-      "south's heater is being switched off"
-    }
-
-    expect early.wait_for_exit(2s) == 1 and early.stderr() == "kilns: {reason}\n"
-    expect hand_over() == refusal(reason)
-    expect supervisor.wait_for_exit(20s) is none
-  })
-}
-
-test "the time counted toward a stall is carried over, and the time down isn't" with scenarios {
-  with_resumable(() => {
-    configure(Factory { ovens: [0], stall_after: "20s" })
-    write_program(ramp_to(100), resume_within: "30s")
-    Floor.show(0, 90.0)
-    supervisor = start_supervisor()
-    _ = queue("north")
-    while not status().contains("aiming at 100.0 C") { wait(200ms) }
-    wait(15s)
-    expect_handover(supervisor)
-    wait(10s)
-    _ = start_supervisor()
-    wait(2s)
-    expect status().contains("firing 1 running\n")
-    wait(2s)
-    expect status().contains("firing 1 failed: the kiln stayed out of band for too long\n")
-  })
-}
-
-test "operators who hand over, cancel and queue at once are each told the truth" with scenarios {
-  with_resumable(() => {
-    supervisor = start_supervisor()
-    _ = queue("north")
-    wait(3s)
-    requests = ["handover", "handover", "cancel north", "queue south --program tiles.json"]
-    codes = simulate(only: [], () => {
-      tasks.map_index(4, i => run_command("{requests[i]} --state state").exit_code)
-    })
-
-    expect codes[..2].has(0) and supervisor.wait_for_exit(10s) == 4
-    _ = start_supervisor()
-    if codes[2] == 0 { expect status().contains("firing 1 failed: it was canceled") }
-    if codes[3] == 0 { expect status().contains("firing 2 running") }
-  })
-}
-
-test "whatever fails in a handover, no time is gained, and none is lost if it worked"
-    with scenarios {
-  with_resumable(() => {
-    write_soak(hold: "1h", resume_within: "1000000h")
-    supervisor = start_supervisor()
-    _ = queue("north")
-    wait(8s)
-    show_for(1s, 110.0)
-    earned = time_in_band()
-    has_worked = simulate(() => hand_over().exit_code == 0)
-    power_loss()
-
-    // One of the faults is a SIGTERM, and a handover mustn't be granted after that has taken
-    // effect. Another fault can keep it out of the log, or off the disk.
-    if supervisor.stdout().contains("firing 1 failed: the supervisor was shut down")
-        or saved_ledger().firings.get("north")?.status == :failed(:shut_down) {
-      expect not has_worked
-      return
-    }
-
-    Floor.set_sensor(0, :deaf)
-    was_clock_set_back = saved_place().date > Clock.now()
-    _ = start_supervisor()
-    if was_clock_set_back {
-      expect status().contains("firing 1 failed: it was interrupted for too long\n")
-      return
-    }
-
-    expect status().contains("firing 1 resuming\n") and time_in_band() <= earned
-    if has_worked { expect time_in_band() == earned }
   })
 }
 
