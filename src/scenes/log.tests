@@ -1,21 +1,12 @@
-// These tests run the real main on a simulated machine.
+// Output that's unread or stalled holds up no kiln, command or exit.
 import server/scenarios { HostProcess, wait, write_file }
-import ./scenes/helpers/commands { becomes, hand_over, queue, start_supervisor, status }
-import ./scenes/helpers/floor { Floor, Ovens }
-import ./scenes/helpers/log_disk { LogDisk, Stall }
-import ./scenes/helpers/setup { with_steep_program, with_tool, write_soak }
-import ./scenes/helpers/steps { expect_whole_schedule, fire_north_to, start_on_hot_kiln }
+import ./helpers/commands { becomes, hand_over, queue, start_supervisor, status }
+import ./helpers/floor { Floor, Ovens }
+import ./helpers/log_disk { LogDisk, Stall }
+import ./helpers/setup { with_steep_program, with_tool, write_soak }
+import ./helpers/steps { expect_whole_schedule, fire_north_to, start_on_hot_kiln }
 
 with Floor = Ovens.new(), LogDisk = Stall {}
-
-test "the kilns are still looked after when nobody reads the log" with scenarios {
-  with_tool(() => {
-    Floor.set_watts(0, 10_000)
-    start_supervisor().close_output()
-    wait(30s)
-    expect Floor.oven(0).history == [4000, 0]
-  })
-}
 
 // The log's lines without their times.
 fn logged_events(supervisor: HostProcess) -> List<Text> {
@@ -28,6 +19,15 @@ fn expect_north_is_driven_for(time: Duration) {
     wait(1500ms)
     expect Floor.oven(0).settings.size > before
   }
+}
+
+test "the kilns are still looked after when nobody reads the log" with scenarios {
+  with_tool(() => {
+    Floor.set_watts(0, 10_000)
+    start_supervisor().close_output()
+    wait(30s)
+    expect Floor.oven(0).history == [4000, 0]
+  })
 }
 
 test "a write to the log that takes a minute holds up no kiln or command, and loses no line"
