@@ -30,18 +30,66 @@ fn Bench.run(edit self, seconds: Int, degrees: Int?, heater_answers: Bool = true
 
 fn Bench.status(self) -> Status? { @kiln.firing?.status }
 
+// Queues a firing and starts it, and saves each of those changes.
+fn Bench.start(edit self, program: Program) {
+  @kiln.load(Firing { id: 1, program }, edit @log)
+  @kiln.mark_saved(copy @kiln.firing, false)
+  @kiln.start(0, at(@second), edit @log)
+  @kiln.mark_saved(copy @kiln.firing, false)
+}
+
 // A kiln that has just started a ten-minute soak at `top` degrees.
 fn soaking(top: Int = 1000) -> Bench {
   config = factory(70_000, 1)
   var bench = Bench { kiln: Kiln.new(config.kilns[0], false, config, at(0)), log: Journal.new() }
   bench.run(1, top)
-  bench.kiln.load(Firing { id: 1, program: ramp_and_soak(20_000, top, 10m) }, edit bench.log)
-  bench.kiln.mark_saved(copy bench.kiln.firing, false)
-  bench.kiln.start(0, at(1), edit bench.log)
-  bench.kiln.mark_saved(copy bench.kiln.firing, false)
+  bench.start(ramp_and_soak(20_000, top, 10m))
   bench.run(1, top)
   bench
 }
+
+// Returns how many early ends have been logged since the last call.
+fn Bench.early_ends(edit self) -> Int {
+  @log.drain().count("k0: still warming, so this cooling step ends early\n")
+}
+
+// Gives a reading each second, and expects the heater to be at `watts` after each.
+fn Bench.stays_at(edit self, watts: Watts, readings: [Millidegrees]) {
+  for reading in readings {
+    @poll(reading)
+    expect @watts == watts
+  }
+}
+
+// A kiln at a start, whose heater hasn't yet said that it's at `watts`.
+fn restarted(watts: Watts) -> Bench {
+  config = factory(70_000, 1)
+  cooling = [
+    CoolingStep { watts: 30_000, hold: Period { length: 30s } },
+    CoolingStep { watts: 5000, hold: Period { length: 10s } },
+  ]
+
+  kiln = Kiln.new(KilnConfig { ..config.kilns[0], max_celsius: 180, cooling }, false, config, at(0))
+  Bench { kiln, log: Journal.new(), watts }
+}
+
+fn found_at(watts: Watts) -> Bench {
+  var bench = restarted(watts)
+  bench.command()
+  bench
+}
+
+// Starts a soak at 150 degrees, and shows the kiln as cold until it has `watts`.
+fn Bench.fire(edit self, watts: Watts) {
+  @run(1, 150)
+  @start(ramp_and_soak(watts, 150, 10s))
+  @kiln.allowance = watts
+  @run(1, 150)
+  @run(60, 120)
+  expect @watts == watts and @status() == :running
+}
+
+// How a firing ends.
 
 test "a firing is done after its soak, and then the kiln cools" {
   var bench = soaking()
@@ -109,10 +157,7 @@ test "a reading above the rating fails a firing, even if it's the last of its pr
   var bench = found_at(0)
   bench.run(1, 170)
   program = Program { reserve_watts: 1000, steps: [:ramp(Ramp { to: 172, per_hour: 3600 })] }
-  bench.kiln.load(Firing { id: 1, program }, edit bench.log)
-  bench.kiln.mark_saved(copy bench.kiln.firing, false)
-  bench.kiln.start(0, at(1), edit bench.log)
-  bench.kiln.mark_saved(copy bench.kiln.firing, false)
+  bench.start(program)
   (last, outcome) = each((180, Status.done), (181, Status.failed(:too_hot)))
   for degrees in [173, 177, last] { bench.run(1, degrees) }
   expect bench.status() == outcome
@@ -143,36 +188,7 @@ test "a firing gets no heat until its start is saved" {
   expect bench.watts == 0
 }
 
-// Returns how many early ends have been logged since the last call.
-fn Bench.early_ends(edit self) -> Int {
-  @log.drain().count("k0: still warming, so this cooling step ends early\n")
-}
-
-// Gives a reading each second, and expects the heater to be at `watts` after each.
-fn Bench.stays_at(edit self, watts: Watts, readings: [Millidegrees]) {
-  for reading in readings {
-    @poll(reading)
-    expect @watts == watts
-  }
-}
-
-// A kiln at a start, whose heater hasn't yet said that it's at `watts`.
-fn restarted(watts: Watts) -> Bench {
-  config = factory(70_000, 1)
-  cooling = [
-    CoolingStep { watts: 30_000, hold: Period { length: 30s } },
-    CoolingStep { watts: 5000, hold: Period { length: 10s } },
-  ]
-
-  kiln = Kiln.new(KilnConfig { ..config.kilns[0], max_celsius: 180, cooling }, false, config, at(0))
-  Bench { kiln, log: Journal.new(), watts }
-}
-
-fn found_at(watts: Watts) -> Bench {
-  var bench = restarted(watts)
-  bench.command()
-  bench
-}
+// When warming ends a cooling step.
 
 test "just over 5 degrees ends a step, and the next has its own start and its whole time" {
   var bench = found_at(25_000)
@@ -198,19 +214,6 @@ test "a reading that jumps ends no step" {
   bench.stays_at(25_000, List.filled(28, 150_000))
   bench.stays_at(5000, [150_000])
   expect bench.early_ends() == 0
-}
-
-// Starts a soak at 150 degrees, and shows the kiln as cold until it has `watts`.
-fn Bench.fire(edit self, watts: Watts) {
-  @run(1, 150)
-  @kiln.load(Firing { id: 1, program: ramp_and_soak(watts, 150, 10s) }, edit @log)
-  @kiln.mark_saved(copy @kiln.firing, false)
-  @kiln.start(0, at(@second), edit @log)
-  @kiln.mark_saved(copy @kiln.firing, false)
-  @kiln.allowance = watts
-  @run(1, 150)
-  @run(60, 120)
-  expect @watts == watts and @status() == :running
 }
 
 test "a sensor that was lost in the firing ends no step when it comes back" {

@@ -37,7 +37,7 @@ data Load {
   heated_in_run: Int? = none,
 }
 
-// What the ticket says of kilns that are out of service, by their indexes.
+// What README.md says of kilns that are out of service, by their indexes.
 data Repairs {
   withdrawn: Set<Size> = Set(),
   on_disk: Set<Size> = Set(),
@@ -488,7 +488,8 @@ table Gap      | seconds: Int {
 }
 
 type Answer = obeys | silent | stuck_on
-type Exchanges = List<(Gap, Heat, Answer)> where it.size <= 20
+data Poll { gap: Gap, heat: Heat, answer: Answer }
+type Polls = List<Poll> where it.size <= 20
 type Outset = unheard | cooling | off | firing
 
 // What README.md says of a quiet heater in a hot kiln. Times are in seconds.
@@ -530,33 +531,46 @@ fn Cutout.hear(edit self, obeyed: Bool, is_off: Bool, now: Int) {
   }
 }
 
-// Polls a lone kiln's sensor and then its heater, and compares the command with `model`.
-fn Works.exchange(edit self, edit model: Cutout, gap: Gap, heat: Heat, answer: Answer) {
-  @second += gap.seconds
+// Polls a lone kiln's sensor, and returns the command that its heater is then sent.
+fn Works.ask(edit self, poll: Poll) -> Command {
+  @second += poll.gap.seconds
   now = at(@second)
-  @save()
   @tick()
-  @supervisor.sense(0, heat.millidegrees.map(temperature => Reading { temperature, at: now }), now)
-  model.sense(heat.millidegrees, @second)
+  reading = poll.heat.millidegrees.map(temperature => Reading { temperature, at: now })
+  @supervisor.sense(0, reading, now)
+  @supervisor.command(0, now)
+}
 
+fn Works.answer(edit self, command: Command, answer: Answer) {
+  match answer {
+    :silent => return
+    :stuck_on => @ovens[0].watts = 25_000
+    :obeys => if command.order is :set(watts) { @ovens[0].watts = watts }
+  }
+
+  @supervisor.confirm(0, command.number, @ovens[0].watts, at(@second))
+}
+
+// Plays one poll, and compares the command with `model`.
+fn Works.check_cutout(edit self, edit model: Cutout, poll: Poll) {
+  @save()
   before = copy @supervisor.supply.heaters[0]
-  command = @supervisor.command(0, now)
+  command = @ask(poll)
+  model.sense(poll.heat.millidegrees, @second)
   if model.is_tripped {
     expect command.order == :set(0) and @supervisor.supply.total() == before.counted
   } else if @second - model.obeyed_at > 5 and not before.is_settled and @status(0) != :running {
     expect command.order == :hold
   }
 
-  if answer is :silent { return }
-  if answer is :stuck_on { @ovens[0].watts = 25_000 }
-  told = if command.order is :set(watts) { watts } else { @ovens[0].watts }
-  if answer is :obeys { @ovens[0].watts = told }
-  @supervisor.confirm(0, command.number, @ovens[0].watts, now)
-  model.hear(@total() <= told, @total() == 0 and @status(0) != :running, @second)
+  @answer(command, poll.answer)
+  if poll.answer is :silent { return }
+  obeyed = not (command.order is :set(told) and @total() > told)
+  model.hear(obeyed, @total() == 0 and @status(0) != :running, @second)
 }
 
 test "a heater is switched off when it's quiet in a kiln that's too hot, and only then" (
-  exchanges: Exchanges,
+  polls: Polls,
 ) {
   outset = each(Outset.all)
   var model = Cutout {}
@@ -566,14 +580,15 @@ test "a heater is switched off when it's quiet in a kiln that's too hot, and onl
     cap: 70_000,
   }
 
-  if outset is not :unheard { site.exchange(edit model, :usual, :below, :obeys) }
+  sound = Poll { gap: :usual, heat: :below, answer: :obeys }
+  if outset is not :unheard { site.check_cutout(edit model, sound) }
   if outset is :firing {
     _ = site.supervisor.queue("k0", ramp_and_soak(25_000, 1295, 10m))
-    for _ in 0..10 { site.exchange(edit model, :usual, :below, :obeys) }
+    for _ in 0..10 { site.check_cutout(edit model, sound) }
     expect site.status(0) == :running and site.total() > 0
   }
 
-  for (gap, heat, answer) in exchanges { site.exchange(edit model, gap, heat, answer) }
+  for poll in polls { site.check_cutout(edit model, poll) }
   expect site.supervisor.take_news().count("k0: too hot with a quiet heater") == model.trips
 }
 
@@ -808,26 +823,8 @@ test "a kiln can be reinstated for 5 s after its heater answers, even if that di
   expect later.reinstate(0) fails :not_answering
 }
 
-// One poll of a withdrawn kiln's equipment, which someone may have turned on meanwhile.
-data Visit { gap: Gap, heat: Heat, answer: Answer }
-type Visits = List<Visit> where it.size <= 20
-
-// Returns what the heater is sent.
-fn Works.visit(edit self, visit: Visit) -> supply.Order {
-  @second += visit.gap.seconds
-  now = at(@second)
-  @tick()
-  reading = visit.heat.millidegrees.map(temperature => Reading { temperature, at: now })
-  @supervisor.sense(0, reading, now)
-  command = @supervisor.command(0, now)
-  if command.order is :set(watts) and visit.answer is :obeys { @ovens[0].watts = watts }
-  if visit.answer is :stuck_on { @ovens[0].watts = 25_000 }
-  if visit.answer is not :silent { @supervisor.confirm(0, command.number, @ovens[0].watts, now) }
-  command.order
-}
-
 test "a kiln under repair is treated the same, whether or not there was a restart" (
-  visits: Visits,
+  polls: Polls,
   is_withdrawn_first: Bool,
 ) {
   var unbroken = works(70_000, found_at: [0])
@@ -842,7 +839,16 @@ test "a kiln under repair is treated the same, whether or not there was a restar
     site.ovens[0].watts = 25_000
   }
 
-  for visit in visits { expect sites[1].visit(visit) == sites[0].visit(visit) }
+  for poll in polls {
+    var orders = List<supply.Order>()
+    for edit site in sites {
+      command = site.ask(poll)
+      site.answer(command, poll.answer)
+      orders.push(command.order)
+    }
+
+    expect orders[1] == orders[0]
+  }
 }
 
 type Which = Int where 0 <= it <= 2
