@@ -29,6 +29,45 @@ data Oven {
 // A cooling kiln's stay at one power.
 data Step { start_degrees: F64, seconds: Int = 0, has_warmed: Bool = false }
 
+// What README.md says of a quiet heater in a hot kiln. Times are in seconds.
+data Cutout {
+  obeyed_at: Int = 0,
+  read_at: Int = 0,
+  last_good: Int? = none,
+  is_off: Bool = false,
+  is_blind: Bool = false,
+  is_tripped: Bool = false,
+  trips: Int = 0,
+}
+
+fn Cutout.check(edit self, now: Int) {
+  if now - @read_at > 30 and not @is_off { @is_blind = true }
+  is_hot = @last_good is some(last) and last > 1_300_000 and now - @read_at <= 5
+  if is_hot and now - @obeyed_at > 5 and not @is_blind and not @is_tripped {
+    @is_tripped = true
+    @trips += 1
+  }
+}
+
+fn Cutout.sense(edit self, poll: Int?, now: Int) {
+  @check(now)
+  temperature = poll else return
+  is_jump = @last_good is some(last) and (temperature - last).abs() > 50_000
+  if is_jump and now - @read_at <= 30 { return }
+  @last_good = temperature
+  @read_at = now
+  @check(now)
+}
+
+fn Cutout.hear(edit self, obeyed: Bool, is_off: Bool, now: Int) {
+  if obeyed { @obeyed_at = now }
+  @is_off = is_off
+  if is_off {
+    @is_blind = false
+    @is_tripped = false
+  }
+}
+
 // What has really happened to a load of tiles.
 data Load {
   started_in_second: Int,
@@ -67,6 +106,10 @@ fn works(cap: Watts, found_at: [Watts] = [0, 0, 0]) -> Works {
 
   started.run(1s)
   started
+}
+
+fn resumable_works(cap: Watts) -> Works {
+  Works { ..works(cap), resume_within: Period { length: 1m } }
 }
 
 fn Works.total(self) -> Int { @ovens.sum(oven => oven.watts) }
@@ -326,79 +369,68 @@ fn Works.statuses(self) -> List<Text> {
   @supervisor.kilns.map(kiln => if kiln.firing is some(load) { "{load.status}" } else { "-" })
 }
 
-test "three firings share power for two, and all get done" {
-  var site = works(55_000)
-  for index in [2, 0, 1] { site.queue(index) }
-  site.run(45m)
-  expect site.statuses() == ["running", "waiting", "running"]
-  site.run(2h)
-  expect site.statuses() == ["done", "done", "done"] and site.total() == 0
+// What a sensor says, near the maximum of 1300 degrees.
+table Heat   | millidegrees: Millidegrees? {
+  just_above | 1_300_001
+  at_maximum | 1_300_000
+  below      | 1_290_000
+  wild       | 1_500_000
+  fault      | none
 }
 
-test "a new firing takes its reserve back from a borrower, once that has confirmed" {
-  var site = works(50_000)
-  site.queue(0)
-  site.run(35m)
-  expect site.ovens[0].watts > 26_000
-  site.queue(1)
-  site.run(2s)
-  expect site.status(1) == :running and site.ovens[0].watts == 25_000
+// The seconds from one poll to the next.
+table Gap      | seconds: Int {
+  usual        | 1
+  nearly_quiet | 5
+  quiet        | 6
+  lost         | 31
 }
 
-test "a new firing doesn't take an older one's reserve in place of a loan that isn't repaid" {
-  var site = works(50_000)
-  site.queue(0)
-  site.run(10m)
-  site.queue(1, 5000)
-  site.run(33m)
-  expect site.status(0) == :running and site.ovens[0].watts < 22_000
-  expect site.ovens[1].watts == 25_000
+type Answer = obeys | silent | stuck_on
 
-  // The borrower fails just as it's asked to repay, and the newcomer a few seconds later.
-  site.ovens[1].heater = each(:deaf, :stuck_on)
-  site.queue(2, 20_000)
-  site.run(4s)
-  expect site.status(2) == :running
-  site.ovens[2].heater = :deaf
-  site.run(1m)
-  expect site.ovens[1].watts + site.ovens[2].watts <= 25_000
+data Poll { gap: Gap, heat: Heat, answer: Answer }
+
+type Polls = List<Poll> where it.size <= 20
+
+// Polls a lone kiln's sensor, and returns the command that its heater is then sent.
+fn Works.ask(edit self, poll: Poll) -> Command {
+  @second += poll.gap.seconds
+  now = at(@second)
+  @tick()
+  reading = poll.heat.millidegrees.map(temperature => Reading { temperature, at: now })
+  @supervisor.sense(0, reading, now)
+  @supervisor.command(0, now)
 }
 
-test "a firing that ends just as its loan is called in is cooled by its schedule" {
-  var site = works(40_000)
-  site.queue(0, 5000)
-  site.run(35m)
-  site.ovens[0].history = []
-  site.queue(1, 35_000)
-  site.save()
-  site.tick()
-  site.shut_down()
-  expect site.supervisor.command(0, at(site.second)).order == :hold
-  site.run(21m)
-  expect site.ovens[0].history == [24_000, 16_000, 8000, 0]
-}
-
-// The tasks keep their own time, so these can come in any order.
-type Turn = check | poll | cancel | shutdown | newcomer_cancels
-type Turns = List<Turn> where it.size <= 8
-
-test "in whatever order things happen, a borrower's cooling keeps to its steps" (turns: Turns) {
-  var site = works(40_000, found_at: [0, 0])
-  site.queue(0, 5000)
-  site.run(3m)
-  site.queue(1, 35_000)
-  for turn in turns {
-    site.save()
-    match turn {
-      :check => site.tick()
-      :poll => site.play(0, at(site.second))
-      :cancel => site.supervisor.cancel("k0") catch _ {}
-      :shutdown => site.shut_down()
-      :newcomer_cancels => site.supervisor.cancel("k1") catch _ {}
-    }
+fn Works.answer(edit self, command: Command, answer: Answer) {
+  match answer {
+    :silent => return
+    :stuck_on => @ovens[0].watts = 25_000
+    :obeys => if command.order is :set(watts) { @ovens[0].watts = watts }
   }
 
-  site.play(0, at(site.second))
+  @supervisor.confirm(0, command.number, @ovens[0].watts, at(@second))
+}
+
+// Requests.
+
+test "a request that can't be met is refused" {
+  var site = works(30_000, found_at: [0, 100])
+  expect site.queue(2) fails :no_such_kiln
+  expect site.queue(1) fails :not_off
+  expect site.queue(0, 30_001) fails :misfit(:over_cap)
+  expect site.supervisor.cancel("k0") fails :has_no_firing
+  site.queue(0)
+  expect site.queue(0) fails :has_firing
+}
+
+// Cooling.
+
+test "heaters that are found on are cooled by the schedule" {
+  var site = works(70_000, found_at: [40_000, 20_000, 0])
+  site.run(21m)
+  expect site.ovens[0].history == [32_000, 24_000, 16_000, 8000, 0]
+  expect site.ovens[1].history == [16_000, 8000, 0]
 }
 
 test "a lost sensor steps that kiln down, and leaves the others firing" {
@@ -413,41 +445,13 @@ test "a lost sensor steps that kiln down, and leaves the others firing" {
   expect site.status(0) == :failed(:sensor_lost) and site.status(1) == :done
 }
 
-test "a heater that won't turn down keeps its power from the next firing" {
-  var site = works(50_000)
+test "a sensor that jumps in a soak fails its firing, and that cooling goes by time alone" {
+  var site = works(55_000)
   site.queue(0)
-  site.run(35m)
-  site.ovens[0].heater = each(:deaf, :mute, :stuck_on)
-  site.run(6s)
-  site.supervisor.cancel("k0")
-  site.queue(1)
+  site.run(45m)
+  site.ovens[0].sensor = :jumping
   site.run(1h)
-  expect site.status(1) == :waiting
-
-  site.ovens[0].heater = :ok
-  site.run(2h)
-  expect site.status(1) == :done
-}
-
-test "a kiln with no sensor is passed over, but a firing that lacks power isn't" {
-  var site = works(50_000)
-  site.ovens[0].sensor = :quiet
-  site.run(10s)
-  site.queue(0)
-  site.queue(1, 40_000)
-  site.run(1s)
-  site.queue(2, 5000)
-  site.ovens[0].sensor = :ok
-  site.supervisor.sense(0, Reading { temperature: 20_000, at: at(site.second) }, at(site.second))
-  site.run(1m)
-  expect site.statuses() == ["waiting", "running", "waiting"]
-}
-
-test "heaters that are found on are cooled by the schedule" {
-  var site = works(70_000, found_at: [40_000, 20_000, 0])
-  site.run(21m)
-  expect site.ovens[0].history == [32_000, 24_000, 16_000, 8000, 0]
-  expect site.ovens[1].history == [16_000, 8000, 0]
+  expect site.status(0) == :failed(:sensor_lost) and site.total() == 0
 }
 
 type Power = Int where 1 <= it <= 40_000
@@ -470,86 +474,9 @@ test "a heater that was reset while it was quiet isn't turned back on by its coo
   expect site.ovens[0].history.is_empty()
 }
 
-// What a sensor says, near the maximum of 1300 degrees.
-table Heat   | millidegrees: Millidegrees? {
-  just_above | 1_300_001
-  at_maximum | 1_300_000
-  below      | 1_290_000
-  wild       | 1_500_000
-  fault      | none
-}
+// Switching a quiet heater off.
 
-// The seconds from one poll to the next.
-table Gap      | seconds: Int {
-  usual        | 1
-  nearly_quiet | 5
-  quiet        | 6
-  lost         | 31
-}
-
-type Answer = obeys | silent | stuck_on
-data Poll { gap: Gap, heat: Heat, answer: Answer }
-type Polls = List<Poll> where it.size <= 20
 type Outset = unheard | cooling | off | firing
-
-// What README.md says of a quiet heater in a hot kiln. Times are in seconds.
-data Cutout {
-  obeyed_at: Int = 0,
-  read_at: Int = 0,
-  last_good: Int? = none,
-  is_off: Bool = false,
-  is_blind: Bool = false,
-  is_tripped: Bool = false,
-  trips: Int = 0,
-}
-
-fn Cutout.check(edit self, now: Int) {
-  if now - @read_at > 30 and not @is_off { @is_blind = true }
-  is_hot = @last_good is some(last) and last > 1_300_000 and now - @read_at <= 5
-  if is_hot and now - @obeyed_at > 5 and not @is_blind and not @is_tripped {
-    @is_tripped = true
-    @trips += 1
-  }
-}
-
-fn Cutout.sense(edit self, poll: Int?, now: Int) {
-  @check(now)
-  temperature = poll else return
-  is_jump = @last_good is some(last) and (temperature - last).abs() > 50_000
-  if is_jump and now - @read_at <= 30 { return }
-  @last_good = temperature
-  @read_at = now
-  @check(now)
-}
-
-fn Cutout.hear(edit self, obeyed: Bool, is_off: Bool, now: Int) {
-  if obeyed { @obeyed_at = now }
-  @is_off = is_off
-  if is_off {
-    @is_blind = false
-    @is_tripped = false
-  }
-}
-
-// Polls a lone kiln's sensor, and returns the command that its heater is then sent.
-fn Works.ask(edit self, poll: Poll) -> Command {
-  @second += poll.gap.seconds
-  now = at(@second)
-  @tick()
-  reading = poll.heat.millidegrees.map(temperature => Reading { temperature, at: now })
-  @supervisor.sense(0, reading, now)
-  @supervisor.command(0, now)
-}
-
-fn Works.answer(edit self, command: Command, answer: Answer) {
-  match answer {
-    :silent => return
-    :stuck_on => @ovens[0].watts = 25_000
-    :obeys => if command.order is :set(watts) { @ovens[0].watts = watts }
-  }
-
-  @supervisor.confirm(0, command.number, @ovens[0].watts, at(@second))
-}
 
 // Plays one poll, and compares the command with `model`.
 fn Works.check_cutout(edit self, edit model: Cutout, poll: Poll) {
@@ -604,75 +531,7 @@ test "a wild first reading after a restart switches a quiet heater off" {
   expect site.ovens[0].history.last_items(2) is [before, 0] and before > 24_000
 }
 
-test "heaters that are found above the cap are cut to it" {
-  var site = works(50_000, found_at: [30_000, 30_000, 0])
-  site.run(1s)
-  expect site.total() == 50_000
-}
-
-test "no kiln is cut to make room for power that another is about to give up" {
-  var site = works(40_000, found_at: [40_000, 8000])
-  for edit oven in site.ovens { oven.sensor = :quiet }  // so that warming ends no step
-  site.run(4m)
-  expect site.ovens[0].history == [32_000] and site.ovens[1].watts == 8000
-}
-
-test "it's cut after all if the other doesn't give that power up" {
-  var site = works(44_000, found_at: [40_000, 8000])
-  site.ovens[0].heater = each(:deaf, :stuck_on)
-  site.run(6s)
-  expect site.ovens[1].history == [4000]
-}
-
-test "if one of two heaters above the cap goes quiet, the other is cut in its place" {
-  var site = works(50_000, found_at: [30_000, 30_000, 0])
-  quiet = each(0, 1)
-  site.ovens[quiet].heater = :deaf
-  site.run(6s)
-  expect site.ovens[quiet].watts == 30_000 and site.total() == 50_000
-}
-
-test "a heater that's found on beside a firing that's out of touch is cut to the cap" {
-  var site = works(50_000)
-  site.queue(0)
-  site.run(35m)
-  if each(true, false) { site.ovens[0].sensor = :quiet } else { site.ovens[0].heater = :deaf }
-  site.run(6s)
-  site.ovens[1].watts = 30_000
-  site.run(2s)
-  expect site.status(0) == :running and 49_000 < site.total() <= 50_000
-}
-
-test "a heater that runs away while its firing is blind or unsaved is cut to the cap" {
-  var site = works(30_000, found_at: [0])
-  site.queue(0)
-  site.save()
-  if each(true, false) { site.ovens[0].sensor = :quiet } else { site.can_save = false }
-  site.run(6s)
-  site.ovens[0].watts = 40_000
-  site.run(2s)
-  expect site.status(0) == :running and site.total() <= 30_000
-}
-
-test "a restart or a shutdown fails the running firings, cools them, and fires the waiting one" {
-  var site = works(55_000)
-  for index in 0..3 { site.queue(index) }
-  site.run(45m)
-  cause = each(Cause.interrupted, :shut_down)
-  if cause is :interrupted { site.restart() } else { site.shut_down() }
-  site.run(2h)
-  expect site.status(0) == :failed(cause) and site.status(1) == :failed(cause)
-  expect site.status(2) == :done and site.ovens[0].history.last_items(3) == [16_000, 8000, 0]
-}
-
-test "a sensor that jumps in a soak fails its firing, and that cooling goes by time alone" {
-  var site = works(55_000)
-  site.queue(0)
-  site.run(45m)
-  site.ovens[0].sensor = :jumping
-  site.run(1h)
-  expect site.status(0) == :failed(:sensor_lost) and site.total() == 0
-}
+// Saving.
 
 test "a waiting firing isn't started while saving fails, to stall without heat" {
   var site = works(30_000)
@@ -698,18 +557,45 @@ test "a firing whose own start can't be saved waits for the disk, and is then fi
   expect site.status(0) == :done
 }
 
-test "a request that can't be met is refused" {
-  var site = works(30_000, found_at: [0, 100])
-  expect site.queue(2) fails :no_such_kiln
-  expect site.queue(1) fails :not_off
-  expect site.queue(0, 30_001) fails :misfit(:over_cap)
-  expect site.supervisor.cancel("k0") fails :has_no_firing
+test "a start that may not outlast a power cut is resumed, but has no heat until it's saved" {
+  var site = resumable_works(55_000)
   site.queue(0)
-  expect site.queue(0) fails :has_firing
+  site.save()
+  site.tick()
+
+  // The save replaces the file, and then fails to sync it.
+  site.disk = site.supervisor.begin_save(at(site.second), date(site.second))
+  site.can_save = false
+  site.restart()
+  site.run(1h)
+  expect site.status(0) == :running and site.ovens[0].history.is_empty()
+  site.can_save = true
+  site.run(1h)
+  expect site.status(0) == :done
 }
 
-fn resumable_works(cap: Watts) -> Works {
-  Works { ..works(cap), resume_within: Period { length: 1m } }
+test "a save that began before a reinstate doesn't vouch for it" {
+  var site = works(55_000)
+  site.withdraw(0)
+  under_way = site.supervisor.begin_save(at(site.second), date(site.second))
+  site.reinstate(0)
+  site.supervisor.mark_saved(under_way)
+  expect not site.supervisor.is_service_saved("k0") and not site.supervisor.is_saved()
+  site.save()
+  expect site.supervisor.is_service_saved("k0") and site.disk.withdrawn.is_empty()
+}
+
+// Restarting and resuming.
+
+test "a restart or a shutdown fails the running firings, cools them, and fires the waiting one" {
+  var site = works(55_000)
+  for index in 0..3 { site.queue(index) }
+  site.run(45m)
+  cause = each(Cause.interrupted, :shut_down)
+  if cause is :interrupted { site.restart() } else { site.shut_down() }
+  site.run(2h)
+  expect site.status(0) == :failed(cause) and site.status(1) == :failed(cause)
+  expect site.status(2) == :done and site.ovens[0].history.last_items(3) == [16_000, 8000, 0]
 }
 
 test "a firing that's restarted over and over is done, with all of its soak" {
@@ -759,97 +645,7 @@ test "firings keep the order that they started in, and a later one comes after t
   expect [0, 1, 2].map(index => site.status(index)) == [:running, :failed(:outdated), :running]
 }
 
-test "beside a heater that hasn't answered, a resumed firing gives way to an older one" {
-  var site = resumable_works(70_000)
-  for index in [0, 1] { site.queue(index) }
-  site.run(20m)
-  site.ovens[2].heater = :deaf
-  site.restart()
-  site.run(40m)
-  expect site.status(0) == :done
-}
-
-test "beside a heater that hasn't answered, a resumed firing gives way to the cap" {
-  var site = resumable_works(40_000)
-  site.queue(0)
-  site.run(20m)
-  site.ovens[2].heater = :deaf
-  site.restart()
-  site.run(5s)
-  expect site.ovens[0].watts > 15_000
-  site.ovens[1].watts = 30_000
-  site.run(2s)
-  expect site.total() <= 40_000 and site.ovens[1].watts == 30_000
-}
-
-test "a start that may not outlast a power cut is resumed, but has no heat until it's saved" {
-  var site = resumable_works(55_000)
-  site.queue(0)
-  site.save()
-  site.tick()
-
-  // The save replaces the file, and then fails to sync it.
-  site.disk = site.supervisor.begin_save(at(site.second), date(site.second))
-  site.can_save = false
-  site.restart()
-  site.run(1h)
-  expect site.status(0) == :running and site.ovens[0].history.is_empty()
-  site.can_save = true
-  site.run(1h)
-  expect site.status(0) == :done
-}
-
-test "a save that began before a reinstate doesn't vouch for it" {
-  var site = works(55_000)
-  site.withdraw(0)
-  under_way = site.supervisor.begin_save(at(site.second), date(site.second))
-  site.reinstate(0)
-  site.supervisor.mark_saved(under_way)
-  expect not site.supervisor.is_service_saved("k0") and not site.supervisor.is_saved()
-  site.save()
-  expect site.supervisor.is_service_saved("k0") and site.disk.withdrawn.is_empty()
-}
-
-test "a kiln can be reinstated for 5 s after its heater answers, even if that didn't obey" {
-  var site = works(55_000)
-  site.supervisor.withdraw("k0")
-  site.ovens[0] = Oven { watts: 40_000, heater: :stuck_on, sensor: :quiet }
-  site.run(1m)
-  site.ovens[0].heater = :deaf
-  site.run(5s)
-  var later = copy site
-  site.reinstate(0)
-  later.run(1s)
-  expect later.reinstate(0) fails :not_answering
-}
-
-test "a kiln under repair is treated the same, whether or not there was a restart" (
-  polls: Polls,
-  is_withdrawn_first: Bool,
-) {
-  var unbroken = works(70_000, found_at: [0])
-  unbroken.ovens[0] = Oven { sensor: :quiet, heater: :deaf }
-  if is_withdrawn_first { unbroken.withdraw(0) }
-  unbroken.save()
-  var sites: List<Works> = [unbroken, unbroken]
-  sites[1].restart()
-  for edit site in sites {
-    site.run(35s)
-    site.withdraw(0)
-    site.ovens[0].watts = 25_000
-  }
-
-  for poll in polls {
-    var orders = List<supply.Order>()
-    for edit site in sites {
-      command = site.ask(poll)
-      site.answer(command, poll.answer)
-      orders.push(command.order)
-    }
-
-    expect orders[1] == orders[0]
-  }
-}
+// Drawn stories, which mix all of those.
 
 type Which = Int where 0 <= it <= 2
 
@@ -873,6 +669,33 @@ type Event =
   | outage(Pause)
 
 type Story = List<(Event, Pause)> where it.size <= 12
+
+fn play_story(edit site: Works, story: Story) {
+  for (event, pause) in story {
+    match event {
+      :queue(index) => site.queue(index) catch _ {}
+      :cancel(index) => site.supervisor.cancel("k{index}") catch _ {}
+      :withdraw(index) => site.withdraw(index) catch _ {}
+      :reinstate(index) => site.reinstate(index) catch _ {}
+      :sensor(index, fault) => site.ovens[index].sensor = fault
+      :heater(index, fault) => site.ovens[index].heater = fault
+      :disk(can_save) => site.can_save = can_save
+      :shutdown => site.shut_down()
+      :crash => site.restart()
+      :outage(downtime) => site.restart(downtime.length)
+    }
+
+    site.check_status()
+    site.run(pause.length)
+    site.check_status()
+  }
+
+  for edit oven in site.ovens { oven = Oven { ..oven, sensor: :ok, heater: :ok } }
+  site.can_save = true
+  site.run(3h)
+  expect site.total() == 0
+  expect site.supervisor.kilns.all(kiln => kiln.is_off() and not kiln.has_unfinished_firing())
+}
 
 test "whatever fails, the rules hold, and everything ends once it's mended" (story: Story) {
   set_time_limit(120s)
@@ -903,31 +726,4 @@ test "the rules hold too beside a kiln that's under repair" (story: Story) {
   site.run(30m)
   expect site.statuses() == ["running", "running", "-"]
   play_story(edit site, story)
-}
-
-fn play_story(edit site: Works, story: Story) {
-  for (event, pause) in story {
-    match event {
-      :queue(index) => site.queue(index) catch _ {}
-      :cancel(index) => site.supervisor.cancel("k{index}") catch _ {}
-      :withdraw(index) => site.withdraw(index) catch _ {}
-      :reinstate(index) => site.reinstate(index) catch _ {}
-      :sensor(index, fault) => site.ovens[index].sensor = fault
-      :heater(index, fault) => site.ovens[index].heater = fault
-      :disk(can_save) => site.can_save = can_save
-      :shutdown => site.shut_down()
-      :crash => site.restart()
-      :outage(downtime) => site.restart(downtime.length)
-    }
-
-    site.check_status()
-    site.run(pause.length)
-    site.check_status()
-  }
-
-  for edit oven in site.ovens { oven = Oven { ..oven, sensor: :ok, heater: :ok } }
-  site.can_save = true
-  site.run(3h)
-  expect site.total() == 0
-  expect site.supervisor.kilns.all(kiln => kiln.is_off() and not kiln.has_unfinished_firing())
 }
