@@ -1,13 +1,59 @@
 // Which configs and programs are accepted, and that a bad config touches no heater.
 import server/scenarios { CommandResult, run_command, write_file }
-import ./helpers/commands { expect_failure, queue, run_line }
+import ./helpers/commands { cancel, expect_failure, queue, run_line }
 import ./helpers/floor { Floor, Ovens }
 import ./helpers/log_disk { LogDisk, Stall }
 import ./helpers/setup {
-  Factory, configure, demo_config, ramp_to, soak_at, with_hot_kiln, with_tool,
+  Factory, configure, demo_config, ramp_to, soak_at, with_hot_kiln, with_tool, write_program,
 }
 
 with Floor = Ovens.new(), LogDisk = Stall {}
+
+fn kiln_entry(name: Str, watts: Int, sensor_port: Int, heater_port: Int) -> Text {
+  """
+    \{"name": "{name}", "rated_watts": {watts}, "max_celsius": 1300,
+      "sensor": "127.0.0.1:{sensor_port}", "heater": "127.0.0.1:{heater_port}",
+      "cooling": [\{"watts": 8000, "hold": "1h30m"}, \{"watts": 2000, "hold": "90s"}]}
+    """
+}
+
+fn three_kilns() -> List<Text> {
+  [
+    kiln_entry("north", 40_000, 7001, 7002),
+    kiln_entry("south-2", 32_500, 7003, 7004),
+    kiln_entry("test_kiln", 15_000, 7005, 7006),
+  ]
+}
+
+fn check_config(fields: Str, kilns: [Text]) -> CommandResult {
+  write_file("factory.json", "\{{fields}, \"kilns\": [{kilns.join(", ")}]}")
+  run_command("check --config factory.json")
+}
+
+test "a config may be at the edge of what's allowed" with scenarios {
+  with_tool(() => {
+    limits = `"cap_watts": 100000, "lost_after": "5s", "stall_after": "1h30m"`
+    expect check_config(limits, three_kilns())
+      == CommandResult { stdout: "3 kilns, rated 87500 W in all, under a cap of 100000 W\n" }
+
+    // One device is both its sensor and its heater, and it's rated above the cap.
+    expect check_config(`"cap_watts": 30000`, [kiln_entry("north", 40_000, 7001, 7001)])
+      == CommandResult { stdout: "1 kiln, rated 40000 W in all, under a cap of 30000 W\n" }
+  })
+}
+
+test "a config that's just past that edge is refused" with scenarios {
+  twins: List<Text> = [
+    kiln_entry("north", 40_000, 7001, 7002),
+    kiln_entry("north", 40_000, 7003, 7004),
+  ]
+  (fields, kilns, message) = each(
+    (`"cap_watts": 100000, "lost_after": "4s"`, three_kilns(), "at least 5s"),
+    (`"cap_watts": 100000, "stall_afer": "1h"`, three_kilns(), "stall_afer"),
+    (`"cap_watts": 70000`, twins, "same name"),
+  )
+  with_tool(() => expect_failure(check_config(fields, kilns), 2, message))
+}
 
 // Each is a slip in the demo's config, and what the operator is told.
 table Slip         | right: Str       | wrong: Str                  | message: Str {
@@ -97,5 +143,15 @@ test "resume_within is optional, and has to be a time above zero" with scenarios
     steps = "{ramp_to(100)}, {soak_at(100, "60s")}"
     write_file("tiles.json", "\{\"reserve_watts\": 30000, {field} \"steps\": [{steps}]}")
     expect_failure(queue("north"), exit_code, message)
+  })
+}
+
+test "a bad program is refused before the supervisor is asked, and a cancel needs one"
+    with scenarios {
+  with_tool(() => {
+    write_program("{ramp_to(900, per_hour: 150)}, {soak_at(901, "20m")}")
+    expect_failure(queue("north"), 2, "soak")
+    expect_failure(run_command("queue north --program absent.json --state state"), 2, "absent.json")
+    expect_failure(cancel("north"), 3, "supervisor")
   })
 }

@@ -1,11 +1,13 @@
-// A start that resumes nothing keeps the saved firings, and cools the kilns.
+// A start keeps the saved firings, and cools the kilns whose firings it doesn't resume.
 import server/scenarios {
   kill, move_clock, power_loss, run_command, set_disk_fault, wait, write_file,
 }
 import ./helpers/commands { becomes, cancel, queue, run_line, start_supervisor, status }
 import ./helpers/floor { Floor, Ovens }
 import ./helpers/log_disk { LogDisk, Stall }
-import ./helpers/setup { Factory, configure, program_of, ramp_to, with_resumable, with_tool }
+import ./helpers/setup {
+  Factory, configure, program_of, ramp_to, with_cold_kilns, with_resumable, with_tool,
+}
 import ./helpers/steps {
   expect_whole_schedule, kill_for, soak_for_40s, start_on_hot_kiln, wait_until_north_is_soaking,
 }
@@ -48,6 +50,24 @@ test "a firing that the last release saved as running fails as it did" with scen
     write_file("state/firings.json", "\{\"run\":5,\"next_id\":2,\"firings\":\{\"north\":{firing}}}")
     _ = start_on_hot_kiln(100.0)
     expect becomes(50s, "off; firing 1 failed: the supervisor stopped unexpectedly")
+  })
+}
+
+// Written by the built program, at a handover.
+const saved_firings: [u8] = embed "helpers/saved_firings.json"
+
+test "firings, places and marks that an earlier release saved are all taken up" with scenarios {
+  with_cold_kilns(() => {
+    write_file("state/firings.json", saved_firings)
+    Floor.set_sensor(0, :deaf)
+    Floor.set_heater(2, :deaf)
+    _ = start_supervisor()
+    expect status().lines() == [
+      "north: no reading, 0 W, step 2 of 2, aiming at 25.0 C, 8s in band; firing 1 resuming",
+      "south: 20.0 C, 0 W, off; firing 2 waiting",
+      "east: out of service; firing 3 failed: it was canceled",
+      "total: 0 W of 70000 W",
+    ]
   })
 }
 
