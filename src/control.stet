@@ -6,9 +6,9 @@ import net
 import streams
 import system
 import tasks
-import ./journal
 import ./plant { Plant }
 import ./program { Program }
+import ./wakeup { plant_changed }
 
 pub type Request =
   | queue(kiln: Text, program: Program)
@@ -100,7 +100,7 @@ fn carry_out(request: Request) -> Reply {
 fn hand_over() -> Reply {
   deadline = Clock.monotonic() + save_timeout
   Plant.ask_for_handover()
-  _ = journal.changed.wait_until(save_timeout, () => not Plant.handover_needs_save())
+  _ = plant_changed.wait_until(save_timeout, () => not Plant.handover_needs_save())
 
   // If the whole program was held up, the operator may have been told that there was no answer.
   Plant.settle_handover(Clock.monotonic() <= deadline)
@@ -112,7 +112,7 @@ fn hand_over() -> Reply {
 }
 
 fn once_saved(news: Str) -> Reply {
-  announce(news, journal.changed.wait_until(save_timeout, () => Plant.is_saved()))
+  announce(news, plant_changed.wait_until(save_timeout, () => Plant.is_saved()))
 }
 
 // Asking for what's already so doesn't wait on anything else that's unsaved.
@@ -121,7 +121,7 @@ fn once_service_is_saved(kiln: Str, news: Str) -> Reply {
     last Plant.is_service_saved(asked) returned true and asked == kiln
   }
 
-  announce(news, journal.changed.wait_until(save_timeout, () => Plant.is_service_saved(kiln)))
+  announce(news, plant_changed.wait_until(save_timeout, () => Plant.is_service_saved(kiln)))
 }
 
 fn announce(news: Str, is_saved: Bool) -> Reply {

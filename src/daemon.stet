@@ -7,12 +7,12 @@ import tasks
 import ./config { Config, Wiring }
 import ./control
 import ./equipment { Link }
-import ./journal
 import ./ledger { Ledger }
 import ./output
 import ./plant { Plant }
 import ./run_mark { RunMark }
 import ./supervisor { Supervisor }
+import ./wakeup { plant_changed }
 
 const poll_interval = 1s
 const place_interval = 5s  // between saves, while a firing's place is moving
@@ -137,7 +137,7 @@ fn tend_kilns(factory: Config, wiring: [Wiring], run_number: Int, disk_wait: Dur
     ),
     () => {
       // The run's number should be saved before a heater sees it, but a hot kiln can't wait long.
-      _ = journal.changed.wait_until(disk_wait, () => Plant.is_saved())
+      _ = plant_changed.wait_until(disk_wait, () => Plant.is_saved())
       tasks.each_index(
         wiring.size,
         i => drive_heater(i, factory.kilns[i].name, wiring[i].heater, run_number),
@@ -153,7 +153,7 @@ fn stop_when_told(signals: sockets.SignalQueue) -> Ending {
 
   _ = tasks.race(
     () => signals.next(),
-    () => journal.changed.wait_until(forever, () => Plant.is_handed_over()),
+    () => plant_changed.wait_until(forever, () => Plant.is_handed_over()),
   )
 
   if Plant.is_handed_over() { return :handed_over }
@@ -173,10 +173,7 @@ fn cool_and_save(signals: sockets.SignalQueue) -> Bool {
     return false
   }
 
-  _ = journal.changed.wait_until(
-    last_wait,
-    () => Plant.is_saved() and not Plant.has_unsaved_heater(),
-  )
+  _ = plant_changed.wait_until(last_wait, () => Plant.is_saved() and not Plant.has_unsaved_heater())
   is_saved = Plant.is_saved()
   Plant.note("supervisor", if is_saved { "stopped" } else { "stopped, with changes unsaved" })
   is_saved
@@ -305,7 +302,7 @@ fn save(folder: Path) {
 // once.
 fn wait_for_change(saved_places: Int) -> Bool {
   loop {
-    is_urgent = journal.changed.wait_until(place_interval, () => {
+    is_urgent = plant_changed.wait_until(place_interval, () => {
       not Plant.is_saved()
         or Plant.has_unsaved_heater()
         or Plant.handover_needs_save()
@@ -340,7 +337,7 @@ fn keep_saved(folder: Path) {
 
 // While a write is under way, new lines stay in the journal, which limits them.
 fn print_log() {
-  while journal.changed.wait_until(forever, () => Plant.has_news() and output.is_log_written()) {
+  while output.wait_for_log() and plant_changed.wait_until(forever, () => Plant.has_news()) {
     output.print(Plant.take_news())
   }
 }

@@ -40,7 +40,7 @@ pub fn Supervisor.ask_for_handover(edit self) fails Refusal {
 
   if @objection() is some(refusal) { fail refusal }
   if @handover is :not_asked { @handover = :asked }
-  journal.changed.wake_all()
+  plant_changed.wake_all()
 }
 
 pub fn Supervisor.handover_needs_save(self) -> Bool {
@@ -65,7 +65,7 @@ pub fn Supervisor.settle_handover(edit self, is_in_time: Bool) fails Refusal {
   if @objection() is some(refusal) { fail refusal }
   if is_in_time and was_saved and @is_saved() {
     @handover = :granted
-    journal.changed.wake_all()
+    plant_changed.wake_all()
   }
 }
 

@@ -1,8 +1,5 @@
 // Log lines on their way out. They wait here so that a slow reader can't hold up a kiln.
-import tasks
-
-// Is woken by each new line. Every change to a firing is logged, so the saver waits on this too.
-pub const changed = tasks.Notify.new()
+import ./wakeup { plant_changed }
 
 // Days of ordinary events. Past this the oldest are dropped, and the log says how many.
 const max_waiting = 10_000
@@ -18,7 +15,7 @@ pub fn Journal.add(edit self, subject: Str, event: Str) {
   }
 
   @waiting.push_back("{Clock.now()} {subject}: {event}\n")
-  changed.wake_all()
+  plant_changed.wake_all()
 }
 
 pub fn Journal.is_empty(self) -> Bool { @waiting.is_empty() }

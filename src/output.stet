@@ -8,7 +8,6 @@ import net
 import sockets
 import system
 import tasks
-import ./journal
 
 const brief_wait = 1s  // for a write, while a hot kiln may be unwatched
 const last_wait = 5s   // for the log's reader, once the kilns are safe
@@ -23,6 +22,8 @@ fn Job.stream(self) -> Stream {
 
 // What the supervisor has asked those threads to do. A job stays here until it has ended.
 pub type Jobs { unfinished: List<Job> = [], is_closed: Bool = false, folder_problem: Text? = none }
+
+const jobs_changed = tasks.Notify.new()
 
 pub locked port Outbox = Jobs {
   add,
@@ -39,7 +40,7 @@ pub fn Jobs.new() -> Jobs { Jobs {} }
 
 fn Jobs.add(edit self, take job: Job) {
   @unfinished.push(job)
-  journal.changed.wake_all()
+  jobs_changed.wake_all()
 }
 
 fn Jobs.next(self, stream: Stream) -> Job? {
@@ -49,14 +50,14 @@ fn Jobs.next(self, stream: Stream) -> Job? {
 fn Jobs.mark_done(edit self, stream: Stream) {
   at = @unfinished.find_where(job => job.stream() == stream) else panic("its thread had a job")
   _ = @unfinished.remove(at)
-  journal.changed.wake_all()
+  jobs_changed.wake_all()
 }
 
 fn Jobs.is_idle(self, stream: Stream) -> Bool { @unfinished.all(job => job.stream() != stream) }
 
 fn Jobs.close(edit self) {
   @is_closed = true
-  journal.changed.wake_all()
+  jobs_changed.wake_all()
 }
 
 fn Jobs.is_closed(self) -> Bool { @is_closed }
@@ -74,7 +75,7 @@ pub fn with_writers(supervise: concurrent fn() -> u8) -> u8 {
     () => {
       code = supervise()
       Outbox.close()
-      if not journal.changed.wait_until(brief_wait, is_all_written) { leave(code) }
+      if not jobs_changed.wait_until(brief_wait, is_all_written) { leave(code) }
       code
     },
   )
@@ -91,8 +92,8 @@ fn leave(exit_code: u8) -> never {
 // Returns at once. The lines are printed after those that were given before.
 pub fn print(lines: Str) { Outbox.add(:print(lines)) }
 
-// Whether all those lines have been printed. `journal.changed` is woken when that becomes so.
-pub fn is_log_written() -> Bool { Outbox.is_idle(:log) }
+// Returns once all those lines have been printed, or false if the task is canceled.
+pub fn wait_for_log() -> Bool { jobs_changed.wait_until(forever, () => Outbox.is_idle(:log)) }
 
 // Returns at once, and has `message` written to standard error.
 pub fn complain(message: Str) { Outbox.add(:complain(message)) }
@@ -101,7 +102,7 @@ pub fn complain(message: Str) { Outbox.add(:complain(message)) }
 // it's open to other users, so it's waited for only briefly.
 pub fn check_folder(folder: Path) {
   Outbox.add(:check_folder(folder))
-  _ = journal.changed.wait_until(brief_wait, () => Outbox.is_idle(:errors))
+  _ = jobs_changed.wait_until(brief_wait, () => Outbox.is_idle(:errors))
   if Outbox.folder_problem() is some(reason) { fail error.other("{reason}") }
 }
 
@@ -109,7 +110,7 @@ pub fn check_folder(folder: Path) {
 // file can't be called off. Returns false if a signal comes first.
 pub fn finish(signals: sockets.SignalQueue) -> Bool {
   Outbox.close()
-  _ = tasks.race(() => signals.next(), () => journal.changed.wait_until(forever, is_all_written))
+  _ = tasks.race(() => signals.next(), () => jobs_changed.wait_until(forever, is_all_written))
   is_all_written()
 }
 
@@ -123,14 +124,14 @@ fn keep_writing(stream: Stream) {
         Outbox.mark_done(stream)
       }
     },
-    () => if journal.changed.wait_until(forever, () => Outbox.is_closed()) {
+    () => if jobs_changed.wait_until(forever, () => Outbox.is_closed()) {
       _ = tasks.sleep(last_wait)
     },
   )
 }
 
 fn wait_for_job(stream: Stream) -> Job? {
-  _ = journal.changed.wait_until(forever, () => Outbox.is_closed() or not Outbox.is_idle(stream))
+  _ = jobs_changed.wait_until(forever, () => Outbox.is_closed() or not Outbox.is_idle(stream))
   Outbox.next(stream)
 }
 

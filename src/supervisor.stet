@@ -17,6 +17,7 @@ import ./report
 import ./sharing { Need }
 import ./supply { Command, Supply, Wish }
 import ./units { Reading, Watts, max_watts }
+import ./wakeup { plant_changed }
 
 // A kiln and its heater have the same index, which is their position in the config.
 pub type Supervisor {
@@ -319,13 +320,13 @@ pub fn Supervisor.mark_saved(edit self, on_disk: Ledger) {
   @is_run_raised = @run > on_disk.run
   @can_save = true
   if @handover is :saving { @handover = :saved }
-  journal.changed.wake_all()
+  plant_changed.wake_all()
 }
 
 pub fn Supervisor.mark_save_failed(edit self) {
   @can_save = false
   if @handover is :saving | :saved { @handover = :not_asked }
-  journal.changed.wake_all()
+  plant_changed.wake_all()
 }
 
 pub type Refusal =
@@ -617,7 +618,7 @@ pub fn Supervisor.confirm(edit self, index: Size, number: Int, watts: Watts, now
   if not @supply.confirm(index, number, watts) { return }
   is_too_high = @supply.heaters[index].last_sent?.order is some(:set(told)) and watts > told
   @kilns[index].hear(watts, not is_too_high, now, edit @log)
-  if @is_off_unsaved(index) { journal.changed.wake_all() }
+  if @is_off_unsaved(index) { plant_changed.wake_all() }
 }
 
 // Takes the run number that a heater has obeyed. The next start has to be above it, even for a
@@ -627,7 +628,7 @@ pub fn Supervisor.note_run(edit self, run: Int) {
   if run <= @run or Moment.checked_from_ms(run) is none { return }
   @run = run
   @is_run_raised = true
-  journal.changed.wake_all()
+  plant_changed.wake_all()
 }
 
 pub fn Supervisor.status(self, now: MonotonicTime) -> Text { report.status(@kilns, @supply, now) }
