@@ -56,7 +56,7 @@ pub fn Supervisor.settle_handover(edit self, is_in_time: Bool) fails Refusal {
       or (is_in_time
         and old @handover is :saved
         and can_be_left(old self)
-        and every kiln in old @kilns { kiln.is_saved }))
+        and every kiln in old @kilns { kiln.is_saved() }))
 
   if @handover is :granted { return }
   was_saved = replace(edit @handover, :not_asked) is :saved

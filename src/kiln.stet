@@ -7,7 +7,7 @@ import ./journal { Journal }
 import ./place { Place }
 import ./program { Program }
 import ./progress { Progress, is_at }
-import ./service { Service }
+import ./save_state { SaveState, after_save }
 import ./supply { Wish }
 import ./thermostat { Thermostat }
 import ./units { Reading, Watts, fresh_for, max_watts }
@@ -42,10 +42,10 @@ fn Phase.counts(self, poll: Reading?) -> Bool {
 
 pub type Kiln {
   pub readonly config: KilnConfig,
-  pub readonly service: Service,
+  pub readonly is_withdrawn: Bool,  // it's out of service
+  pub readonly service_save: SaveState = :found,
   pub readonly firing: Firing? = none,
-  pub readonly is_saved: Bool = false,   // this run has saved `firing` and `service` as they are
-  pub readonly on_disk: Firing? = none,  // what was last saved, or else found at the start
+  pub readonly firing_save: SaveState = :found,
   pub readonly mode: Mode = :cooling(:asking),
   pub readonly latest: Reading? = none,
   pub readonly is_switching_off: Bool = false,  // it got too hot while its heater was quiet
@@ -108,21 +108,17 @@ pub type Kiln {
     if old @mode is :heating(run) and run.phase is :resuming(_) { @firing?.status != :done }
   }
 
-  // Every change to a firing waits to be saved.
-  claim every method except [mark_saved] {
-    if @is_saved { old @is_saved and @firing == old @firing }
+  // Every change to a firing waits to be saved. Only a save or a restart tells what's on the disk.
+  claim every method except [mark_saved, restore] {
+    @firing_save == if @firing == old @firing { old @firing_save } else { :unsaved }
   }
 
-  // Only a save or a restart tells what's on the disk.
-  claim every method except [mark_saved, restore] { @on_disk == old @on_disk }
-  claim if @is_saved { @firing == @on_disk }
-
   // A kiln that's out of service is never fired.
-  claim if @service.is_withdrawn { @firing?.status is not some(:waiting | :running) }
+  claim if @is_withdrawn { @firing?.status is not some(:waiting | :running) }
 
   // Only an operator changes that, and only a save vouches for it.
-  claim every method except [set_service, mark_saved] { @service == old @service }
-  claim if @is_saved { @service.record is :saved }
+  claim every method except [set_service] { @is_withdrawn == old @is_withdrawn }
+  claim every method except [set_service, mark_saved] { @service_save == old @service_save }
 
   // A firing has the steps and the reserve of its own program.
   claim if @mode is :heating(run) {
@@ -151,7 +147,7 @@ pub type Kiln {
 
   // A kiln under repair whose heater is taken to be off has no cooling for a loss to count against.
   claim if @is_excused {
-    @service.is_withdrawn and @mode is :cooling(:asking) and not @is_cooling_blind
+    @is_withdrawn and @mode is :cooling(:asking) and not @is_cooling_blind
   }
   claim every method except [excuse, hear] { @is_excused == old @is_excused }
   claim every method except [hear] { @heater_answered == old @heater_answered }
@@ -205,11 +201,11 @@ pub fn Kiln.new(
 ) -> Kiln {
   claim result.lost_after == factory.lost_after.length and result.watched_since == now
   claim result.stall_after == factory.stall_after.length
-  claim result.service.is_withdrawn == is_withdrawn and result.service.record is :found
+  claim result.is_withdrawn == is_withdrawn and result.service_save is :found
 
   Kiln {
     config,
-    service: Service.new(is_withdrawn),
+    is_withdrawn,
     watched_since: now,
     lost_after: factory.lost_after.length,
     stall_after: factory.stall_after.length,
@@ -276,12 +272,8 @@ pub fn Kiln.is_resuming(self) -> Bool { @mode is :heating(run) and run.phase is 
 // Whether it's running a firing that didn't have to fit beside the heaters that haven't answered.
 pub fn Kiln.may_be_spared(self) -> Bool { @mode is :heating(run) and run.phase is :resumed(_) }
 
-// Whether the disk has its firing as it is here, from this run or an earlier one.
-pub fn Kiln.is_on_disk(self) -> Bool {
-  claim result == (@firing == @on_disk)
-
-  @is_saved or @firing == @on_disk
-}
+// Whether this run has saved both its firing and its service as they are.
+pub fn Kiln.is_saved(self) -> Bool { @firing_save is :saved and @service_save is :saved }
 
 pub fn Kiln.firing_summary(self) -> Text? {
   firing = try @firing
@@ -315,7 +307,8 @@ pub fn Kiln.can_be_steered(self, now: MonotonicTime) -> Bool {
 pub fn Kiln.is_ready(self, now: MonotonicTime) -> Bool {
   claim result
     == (@firing?.status == :waiting
-      and @is_saved
+      and @firing_save is :saved
+      and @service_save is :saved
       and @mode is :cooling(:off)
       and not @is_switching_off
       and (@heater_obeyed is some(heard) and now - heard <= 5s)
@@ -324,7 +317,7 @@ pub fn Kiln.is_ready(self, now: MonotonicTime) -> Bool {
         and reading.temperature <= @config.max_celsius * 1000))
 
   @is_waiting()
-    and @is_saved
+    and @is_saved()
     and @is_off()
     and not @is_switching_off
     and @sensor_is_fresh(now)
@@ -336,7 +329,7 @@ pub fn Kiln.is_ready(self, now: MonotonicTime) -> Bool {
 pub fn Kiln.has_moving_place(self) -> Bool {
   @mode is :heating(_)
     and not @is_resuming()
-    and @is_on_disk()
+    and @firing_save.is_on_disk()
     and @firing?.program.resume_within is not none
 }
 
@@ -352,44 +345,49 @@ pub fn Kiln.place(self, now: MonotonicTime, date: Moment) -> Place? {
       } else {
         place.date == date
           and place.time_stalled == now - run.progress.last_advanced
-          and place.is_start_saved == @is_on_disk()
+          and place.is_start_saved == @firing_save.is_on_disk()
       }
   }
 
   :heating(run) = @mode else return none
   if run.phase is :resuming(found) { return found }
   if @firing?.program.resume_within is none { return none }
-  Place { ..run.progress.place(run.rank, now, date), is_start_saved: @is_on_disk() }
+  Place { ..run.progress.place(run.rank, now, date), is_start_saved: @firing_save.is_on_disk() }
 }
 
 pub fn Kiln.load(edit self, take firing: Firing, edit log: Journal) {
   require @is_off() and not @has_unfinished_firing() and firing.status is :waiting
-  require not @service.is_withdrawn
+  require not @is_withdrawn
 
   log.add(@config.name, firing.summary())
   @firing = firing
-  @is_saved = false
+  @firing_save = :unsaved
 }
 
 pub fn Kiln.set_service(edit self, is_withdrawn: Bool, edit log: Journal) {
   require if is_withdrawn { not @has_unfinished_firing() } else { not @is_excused }
 
-  claim identical(self, Kiln { ..old self, service: @service, is_saved: @is_saved })
-  claim @service.is_withdrawn == is_withdrawn
-  claim (@service.record is :saved)
-    == (old @service.record is :saved and old @service.is_withdrawn == is_withdrawn)
+  claim identical(self, Kiln { ..old self, is_withdrawn, service_save: @service_save })
+  claim @service_save
+    == if old @service_save is :saved and old @is_withdrawn == is_withdrawn {
+      :saved
+    } else {
+      :unsaved
+    }
 
-  if is_withdrawn != @service.is_withdrawn {
+  is_change = is_withdrawn != @is_withdrawn
+  if is_change {
     log.add(@config.name, if is_withdrawn { "out of service" } else { "back in service" })
   }
 
-  @service.set(is_withdrawn)
-  if @service.record is :unsaved { @is_saved = false }
+  // A power cut could still undo what this run has only read, so asking for that needs a save too.
+  if is_change or @service_save is :found { @service_save = :unsaved }
+  @is_withdrawn = is_withdrawn
 }
 
 // Takes its heater to be off until it answers.
 pub fn Kiln.excuse(edit self) {
-  require @service.is_withdrawn and @mode is :cooling(:asking)
+  require @is_withdrawn and @mode is :cooling(:asking)
 
   claim identical(self, Kiln { ..old self, is_excused: true, is_cooling_blind: false })
 
@@ -413,7 +411,7 @@ pub fn Kiln.restore(
   unreserved: Int,
   edit log: Journal,
 ) {
-  require @is_new() and not (@service.is_withdrawn and saved.status is :waiting | :running)
+  require @is_new() and not (@is_withdrawn and saved.status is :waiting | :running)
   spec is_allowed =
     saved.program.misfit((old @config).max_celsius, (old @config).rated_watts, cap) is none
 
@@ -426,10 +424,16 @@ pub fn Kiln.restore(
   claim @is_resuming()
     == (is_in_time(saved, place, date) and is_allowed and saved.program.reserve_watts <= unreserved)
   claim if @mode is :heating(run) {
-    run.phase is :resuming(found) and place == found and @is_on_disk() == found.is_start_saved
+    run.phase is :resuming(found)
+      and place == found
+      and @firing_save.is_on_disk() == found.is_start_saved
   } else {
     identical(@mode, old @mode)
   }
+
+  // It counts as on the disk only if it's just as it was read.
+  claim @firing_save is not :saved
+  claim if not @is_resuming() { @firing_save.is_on_disk() == (@firing == saved) }
 
   program = saved.program
   fits = program.misfit(@config.max_celsius, @config.rated_watts, cap) is none
@@ -441,11 +445,10 @@ pub fn Kiln.restore(
   }
 
   @firing = Firing { ..saved, status }
-  @on_disk = saved
-  @is_saved = false
+  @firing_save = if status == saved.status { :found } else { :unsaved }
   if status is :running and place is some(found) {
     // A power cut could still undo a start whose save was cut short, and fire the load twice.
-    if not found.is_start_saved { @on_disk = none }
+    if not found.is_start_saved { @firing_save = :unsaved }
     @mode = :heating(Run {
       reserve: program.reserve_watts,
       rank: found.rank,
@@ -465,16 +468,14 @@ fn after_interruption(program: Program, place: Place?, date: Moment, fits: Bool)
   if fits { :running } else { :failed(:outdated) }
 }
 
-// The kiln may have moved on while the save was being written.
-pub fn Kiln.mark_saved(edit self, on_disk: Firing?, is_withdrawn_on_disk: Bool) {
-  claim identical(self, Kiln { ..old self, on_disk, service: @service, is_saved: @is_saved })
-  claim @service.is_withdrawn == old @service.is_withdrawn
-  claim (@service.record is :saved) == (@service.is_withdrawn == is_withdrawn_on_disk)
-  claim @is_saved == (@firing == on_disk and @service.record is :saved)
+// Takes what a save that worked held of this kiln.
+pub fn Kiln.mark_saved(edit self, saved_firing: Firing?, saved_as_withdrawn: Bool) {
+  claim identical(self, Kiln { ..old self, firing_save: @firing_save, service_save: @service_save })
+  claim @firing_save == if @firing == saved_firing { :saved } else { :unsaved }
+  claim @service_save == if @is_withdrawn == saved_as_withdrawn { :saved } else { :unsaved }
 
-  @on_disk = on_disk
-  @service.mark_saved(is_withdrawn_on_disk)
-  @is_saved = @firing == on_disk and @service.record is :saved
+  @firing_save = after_save(@firing == saved_firing)
+  @service_save = after_save(@is_withdrawn == saved_as_withdrawn)
 }
 
 pub fn Kiln.start(edit self, rank: Int, now: MonotonicTime, edit log: Journal) {
@@ -494,7 +495,7 @@ pub fn Kiln.start(edit self, rank: Int, now: MonotonicTime, edit log: Journal) {
   })
 
   @firing = firing
-  @is_saved = false
+  @firing_save = :unsaved
 }
 
 // Ends a firing that's waiting or running, and does nothing to any other.
@@ -512,7 +513,7 @@ pub fn Kiln.end(edit self, outcome: Status, edit log: Journal) {
   log.add(@config.name, firing.summary())
   if @mode is :heating(_) { @mode = :cooling(:asking) }
   @firing = firing
-  @is_saved = false
+  @firing_save = :unsaved
 }
 
 // Gives a firing up if it can't safely go on, and notes equipment that cooling can't rely on.
@@ -592,7 +593,7 @@ pub fn Kiln.sense(edit self, poll: Reading?, now: MonotonicTime, edit log: Journ
       } else {
         not run.progress.is_done()
       })
-      and if @is_on_disk()
+      and if @firing_save.is_on_disk()
           and before.phase.counts(good)
           and run.progress.finished_steps == before.progress.finished_steps {
             run.progress.polls == before.progress.polls + [good]
@@ -610,7 +611,9 @@ pub fn Kiln.sense(edit self, poll: Reading?, now: MonotonicTime, edit log: Journ
 
   // A firing has no heat until its start is saved, so till then its program doesn't move or end,
   // and each good reading puts off a stall.
-  claim if old @mode is :heating(before) and before.phase is :unbroken and not old @is_on_disk() {
+  claim if old @mode is :heating(before)
+      and before.phase is :unbroken
+      and not old @firing_save.is_on_disk() {
     @firing?.status != :done
       and if @mode is :heating(run) {
         run.progress.finished_steps == 0
@@ -685,7 +688,7 @@ pub fn Kiln.sense(edit self, poll: Reading?, now: MonotonicTime, edit log: Journ
   @guard_maximum(now, edit log)
 
   var is_done = false
-  is_on_disk = @is_on_disk()
+  is_on_disk = @firing_save.is_on_disk()
   if edit @mode is :heating(run) and run.phase.counts(usable) {
     finished_before = run.progress.finished_steps
     if is_on_disk {
@@ -805,7 +808,7 @@ pub fn Kiln.wish(self, now: MonotonicTime) -> Wish {
   }
 
   // The disk says that a firing has started before it gets any heat, so a crash can't repeat it.
-  claim if result is :exactly(_) { @is_on_disk() }
+  claim if result is :exactly(_) { @firing_save.is_on_disk() }
 
   // A resuming firing's power is held, unless the cap leaves it less.
   claim if @is_resuming() { result == :at_most(@cut_to else max_watts) }
@@ -813,7 +816,7 @@ pub fn Kiln.wish(self, now: MonotonicTime) -> Wish {
   // A firing that's saved and measured asks for what its thermostat wants, within its allowance.
   claim if @mode is :heating(run)
       and not @is_resuming()
-      and @is_on_disk()
+      and @firing_save.is_on_disk()
       and @latest is some(reading)
       and now - reading.at <= 5s {
     result == :exactly(min(run.thermostat.demand(), min(@allowance, @cut_to else @allowance)))
@@ -830,7 +833,7 @@ pub fn Kiln.wish(self, now: MonotonicTime) -> Wish {
   match @mode {
     :heating(run) if @sensor_is_fresh(now) and not @is_resuming() => {
       watts = min(run.thermostat.demand(), min(@allowance, most))
-      if @is_on_disk() { :exactly(watts) } else { :at_most(watts) }
+      if @firing_save.is_on_disk() { :exactly(watts) } else { :at_most(watts) }
     }
     :heating(_) => :at_most(most)
     :cooling(cooling) => :at_most(min(cooling.limit() else most, most))

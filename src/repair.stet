@@ -16,7 +16,8 @@ spec fn was_last_off(plant: Supervisor, index: Int) -> Bool {
 spec fn are_others_unaffected(before: Supervisor, after: Supervisor, index: Int) -> Bool {
   every i in 0..before.kilns.size {
     i == index
-      or (after.kilns.get(i)?.service == before.kilns[i].service
+      or (after.kilns.get(i)?.is_withdrawn == before.kilns[i].is_withdrawn
+        and after.kilns.get(i)?.service_save == before.kilns[i].service_save
         and identical(after.supply.heaters.get(i), before.supply.heaters.get(i)))
   }
 }
@@ -26,8 +27,8 @@ pub fn Supervisor.withdraw(edit self, name: Str) fails Refusal {
   claim if succeeds {
     any i, kiln in old @kilns {
       kiln.config.name == name
-        and @kilns[i].service.is_withdrawn
-        and (kiln.service.is_withdrawn or was_last_off(old self, i))
+        and @kilns[i].is_withdrawn
+        and (kiln.is_withdrawn or was_last_off(old self, i))
         and @supply.heaters[i].counted
           == (if was_last_off(old self, i) { 0 } else { (old @supply).heaters[i].counted })
         and are_others_unaffected(old self, self, i)
@@ -51,8 +52,8 @@ pub fn Supervisor.reinstate(edit self, name: Str, now: MonotonicTime) fails Refu
   claim if succeeds {
     any i, kiln in old @kilns {
       kiln.config.name == name
-        and not @kilns[i].service.is_withdrawn
-        and (not kiln.service.is_withdrawn or has_just_answered(kiln, now))
+        and not @kilns[i].is_withdrawn
+        and (not kiln.is_withdrawn or has_just_answered(kiln, now))
         and are_others_unaffected(old self, self, i)
     }
   } else {
@@ -62,12 +63,12 @@ pub fn Supervisor.reinstate(edit self, name: Str, now: MonotonicTime) fails Refu
   // And nothing else holds it back.
   claim if fails {
     (every kiln in @kilns { kiln.config.name != name }) or any kiln in @kilns {
-      kiln.config.name == name and kiln.service.is_withdrawn and not has_just_answered(kiln, now)
+      kiln.config.name == name and kiln.is_withdrawn and not has_just_answered(kiln, now)
     }
   }
 
   edit kiln = @kilns[@find(name)]
-  if kiln.service.is_withdrawn and not kiln.heater_is_answering(now) { fail Refusal.not_answering }
+  if kiln.is_withdrawn and not kiln.heater_is_answering(now) { fail Refusal.not_answering }
   kiln.set_service(false, edit @log)
 }
 
@@ -75,14 +76,14 @@ spec fn has_just_answered(kiln: Kiln, now: MonotonicTime) -> Bool {
   kiln.heater_answered is some(heard) and now - heard <= 5s
 }
 
-pub fn Supervisor.is_withdrawn(self, index: Size) -> Bool { @kilns[index].service.is_withdrawn }
+pub fn Supervisor.is_withdrawn(self, index: Size) -> Bool { @kilns[index].is_withdrawn }
 
 pub fn Supervisor.is_service_saved(self, name: Str) -> Bool fails Refusal {
   claim if succeeds and result {
-    any kiln in @kilns { kiln.config.name == name and kiln.service.record is :saved }
+    any kiln in @kilns { kiln.config.name == name and kiln.service_save is :saved }
   }
 
-  @kilns[@find(name)].service.record is :saved
+  @kilns[@find(name)].service_save is :saved
 }
 
 // Whether its heater last confirmed that it's off, to this run or else to an earlier one.

@@ -10,7 +10,7 @@ pub fn status(kilns: [Kiln], supply: Supply, now: MonotonicTime) -> Text {
   for index, kiln in kilns {
     text += "{kiln.config.name}: {condition(kiln, supply.heaters[index].counted, now)}"
     if kiln.firing_summary() is some(summary) { text += "; {summary}" }
-    if not kiln.is_on_disk() or kiln.service.record is :unsaved { text += " (not saved)" }
+    if kiln.firing_save is :unsaved or kiln.service_save is :unsaved { text += " (not saved)" }
     text += "\n"
   }
 
@@ -18,7 +18,7 @@ pub fn status(kilns: [Kiln], supply: Supply, now: MonotonicTime) -> Text {
 }
 
 fn condition(kiln: Kiln, counted: Watts, now: MonotonicTime) -> Text {
-  if kiln.service.is_withdrawn { return "out of service" }
+  if kiln.is_withdrawn { return "out of service" }
   temperature = if kiln.sensor_is_fresh(now) and kiln.latest is some(reading) {
     degrees(reading.temperature)
   } else {

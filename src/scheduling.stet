@@ -31,7 +31,7 @@ pub fn Supervisor.tick(edit self, now: MonotonicTime) {
   claim if not @is_stopping
       and @can_save
       and @handover is :not_asked
-      and every i, kiln in @kilns { kiln.is_saved or has_started((old @kilns)[i], kiln) } {
+      and every i, kiln in @kilns { kiln.is_saved() or has_started((old @kilns)[i], kiln) } {
     none_waits_needlessly(self, now)
   }
 
@@ -61,7 +61,7 @@ pub fn Supervisor.tick(edit self, now: MonotonicTime) {
   if @may_start_firings() and @is_saved() { @start_firings(now) }
   spec started = self
   prove if @may_start_firings()
-      and every i, kiln in @kilns { kiln.is_saved or has_started((old @kilns)[i], kiln) } {
+      and every i, kiln in @kilns { kiln.is_saved() or has_started((old @kilns)[i], kiln) } {
     none_waits_needlessly(self, now)
   }
 

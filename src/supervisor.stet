@@ -55,8 +55,7 @@ pub type Supervisor {
   // Only the heater of a kiln that's out of service is taken to be off without having answered, and
   // the kiln is then watched like one that's off.
   claim every i, kiln in @kilns {
-    kiln.is_excused == @supply.heaters[i].is_excused
-      and if kiln.is_excused { kiln.service.is_withdrawn }
+    kiln.is_excused == @supply.heaters[i].is_excused and if kiln.is_excused { kiln.is_withdrawn }
   }
 
   // A heater that has answered is counted at its own word.
@@ -66,11 +65,13 @@ pub type Supervisor {
 
   // Only an operator takes a kiln out of service or puts it back, and only a save vouches for that.
   claim every method except [withdraw, reinstate] {
-    every i, kiln in old @kilns { @kilns[i].service.is_withdrawn == kiln.service.is_withdrawn }
+    every i, kiln in old @kilns { @kilns[i].is_withdrawn == kiln.is_withdrawn }
   }
   claim every method except [mark_saved] {
     every i, kiln in old @kilns {
-      if @kilns[i].service.record is :saved { @kilns[i].service == kiln.service }
+      if @kilns[i].service_save is :saved {
+        kiln.service_save is :saved and @kilns[i].is_withdrawn == kiln.is_withdrawn
+      }
     }
   }
 
@@ -87,7 +88,7 @@ pub type Supervisor {
   }
   claim every method except [mark_saved] {
     every i, kiln in old @kilns {
-      if @kilns[i].is_saved { kiln.is_saved and @kilns[i].firing == kiln.firing }
+      if @kilns[i].is_saved() { kiln.is_saved() and @kilns[i].firing == kiln.firing }
     }
   }
 
@@ -188,8 +189,7 @@ pub fn Supervisor.new(
   // Just the kilns that were saved as out of service still are.
   claim if succeeds {
     every kiln in result.kilns {
-      kiln.service.is_withdrawn == saved.withdrawn.has(kiln.config.name)
-        and kiln.service.record is :found
+      kiln.is_withdrawn == saved.withdrawn.has(kiln.config.name) and kiln.service_save is :found
     }
   }
 
@@ -197,7 +197,7 @@ pub fn Supervisor.new(
 
   // Nothing counts as saved yet, so the run's number is written at once.
   claim if succeeds {
-    every kiln in result.kilns { not kiln.is_saved }
+    every kiln in result.kilns { not kiln.is_saved() }
   }
 
   // Each firing is as it was saved, or has failed, and none that's unfinished is left out.
@@ -213,7 +213,7 @@ pub fn Supervisor.new(
 
   var kilns = factory.kilns.map(config => {
     var kiln = Kiln.new(config, saved.withdrawn.has(config.name), factory, now)
-    if kiln.service.is_withdrawn and saved.off.has(config.name) { kiln.excuse() }
+    if kiln.is_withdrawn and saved.off.has(config.name) { kiln.excuse() }
     kiln
   })
 
@@ -257,9 +257,9 @@ pub fn Supervisor.new(
 }
 
 pub fn Supervisor.is_saved(self) -> Bool {
-  claim result == every kiln in @kilns { kiln.is_saved }
+  claim result == every kiln in @kilns { kiln.is_saved() }
 
-  @kilns.all(kiln => kiln.is_saved)
+  @kilns.all(kiln => kiln.is_saved())
 }
 
 pub fn Supervisor.count_moving_places(self) -> Int { @kilns.count(kiln => kiln.has_moving_place()) }
@@ -273,11 +273,11 @@ fn Supervisor.ledger(self, now: MonotonicTime, date: Moment) -> Ledger {
 
   // It names just the kilns that are out of service.
   claim every kiln in @kilns {
-    if kiln.service.is_withdrawn { result.withdrawn.has(kiln.config.name) }
+    if kiln.is_withdrawn { result.withdrawn.has(kiln.config.name) }
   }
 
   claim every name in result.withdrawn {
-    any kiln in @kilns { kiln.config.name == name and kiln.service.is_withdrawn }
+    any kiln in @kilns { kiln.config.name == name and kiln.is_withdrawn }
   }
 
   // No kiln is saved as off while it's firing, or its heater's last word was that it's on.
@@ -290,7 +290,7 @@ fn Supervisor.ledger(self, now: MonotonicTime, date: Moment) -> Ledger {
   for index, kiln in @kilns {
     if kiln.firing is some(firing) { firings[kiln.config.name] = firing }
     if kiln.place(now, date) is some(place) { places[kiln.config.name] = place }
-    if kiln.service.is_withdrawn { withdrawn.add(kiln.config.name) }
+    if kiln.is_withdrawn { withdrawn.add(kiln.config.name) }
     if @is_known_off(index) { off.add(kiln.config.name) }
   }
 
@@ -306,10 +306,9 @@ pub fn Supervisor.begin_save(edit self, now: MonotonicTime, date: Moment) -> Led
 pub fn Supervisor.mark_saved(edit self, on_disk: Ledger) {
   claim identical(@off_on_disk, on_disk.off)
   claim every kiln in @kilns {
-    is_same_service = kiln.service.is_withdrawn == on_disk.withdrawn.has(kiln.config.name)
-    (kiln.service.record is :saved) == is_same_service
-      and kiln.is_saved
-        == (kiln.firing == on_disk.firings.get(kiln.config.name) and is_same_service)
+    (kiln.firing_save is :saved) == (kiln.firing == on_disk.firings.get(kiln.config.name))
+      and (kiln.service_save is :saved)
+        == (kiln.is_withdrawn == on_disk.withdrawn.has(kiln.config.name))
   }
 
   for edit kiln in @kilns {
@@ -374,7 +373,7 @@ pub fn Supervisor.queue(edit self, name: Str, program: Program) -> Int fails Ref
   }
 
   edit kiln = @kilns[@find(name)]
-  if kiln.service.is_withdrawn { fail Refusal.out_of_service }
+  if kiln.is_withdrawn { fail Refusal.out_of_service }
   if @is_stopping { fail Refusal.stopping }
   if kiln.has_unfinished_firing() { fail Refusal.has_firing }
   if not kiln.is_off() { fail Refusal.not_off }
@@ -497,13 +496,13 @@ pub fn Supervisor.command(edit self, index: Size, now: MonotonicTime) -> Command
       or (kiln.is_switching_off and watts == 0)
       or (kiln.firing?.status == :running
         and not kiln.is_resuming()
-        and kiln.is_on_disk()
+        and kiln.firing_save.is_on_disk()
         and kiln.latest is some(reading)
         and now - reading.at <= 5s)
   }
 
   // A kiln that's out of service is given no power.
-  claim if kiln.service.is_withdrawn and result.order is :set(watts) { watts <= before.least }
+  claim if kiln.is_withdrawn and result.order is :set(watts) { watts <= before.least }
 
   // A heater that's being switched off is sent 0, even if it has never answered.
   claim if kiln.is_switching_off { result.order == :set(0) }
