@@ -112,7 +112,7 @@ fn hand_over() -> Reply {
 }
 
 fn once_saved(news: Str) -> Reply {
-  announce(news, plant_changed.wait_until(save_timeout, () => Plant.is_saved()))
+  announce(news, plant_changed.wait_until(save_timeout, () => Plant.are_kilns_saved()))
 }
 
 // Asking for what's already so doesn't wait on anything else that's unsaved.

@@ -137,7 +137,7 @@ fn tend_kilns(factory: Config, wiring: [Wiring], run_number: Int, disk_wait: Dur
     ),
     () => {
       // The run's number should be saved before a heater sees it, but a hot kiln can't wait long.
-      _ = plant_changed.wait_until(disk_wait, () => Plant.is_saved())
+      _ = plant_changed.wait_until(disk_wait, () => Plant.are_kilns_saved())
       tasks.each_index(
         wiring.size,
         i => drive_heater(i, factory.kilns[i].name, wiring[i].heater, run_number),
@@ -173,8 +173,8 @@ fn cool_and_save(signals: sockets.SignalQueue) -> Bool {
     return false
   }
 
-  _ = plant_changed.wait_until(last_wait, () => Plant.is_saved() and not Plant.has_unsaved_heater())
-  is_saved = Plant.is_saved()
+  _ = plant_changed.wait_until(last_wait, () => not Plant.needs_save())
+  is_saved = Plant.are_kilns_saved()
   Plant.note("supervisor", if is_saved { "stopped" } else { "stopped, with changes unsaved" })
   is_saved
 }
@@ -303,8 +303,7 @@ fn save(folder: Path) {
 fn wait_for_change(saved_places: Int) -> Bool {
   loop {
     is_urgent = plant_changed.wait_until(place_interval, () => {
-      not Plant.is_saved()
-        or Plant.has_unsaved_heater()
+      Plant.needs_save()
         or Plant.handover_needs_save()
         or Plant.count_moving_places() > saved_places
     })

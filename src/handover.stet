@@ -44,7 +44,7 @@ pub fn Supervisor.ask_for_handover(edit self) fails Refusal {
 }
 
 pub fn Supervisor.handover_needs_save(self) -> Bool {
-  @handover is :asked | :saving or (@handover is :saved and not @is_saved())
+  @handover is :asked | :saving or (@handover is :saved and not @are_kilns_saved())
 }
 
 // Grants the handover if its save was in time, and otherwise calls it off.
@@ -63,7 +63,7 @@ pub fn Supervisor.settle_handover(edit self, is_in_time: Bool) fails Refusal {
 
   // A shutdown or a switch-off may have begun during the save.
   if @objection() is some(refusal) { fail refusal }
-  if is_in_time and was_saved and @is_saved() {
+  if is_in_time and was_saved and @are_kilns_saved() {
     @handover = :granted
     plant_changed.wake_all()
   }

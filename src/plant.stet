@@ -20,8 +20,8 @@ pub shared port Plant = Supervisor {
   handover_needs_save,
   settle_handover,
   is_handed_over,
-  is_saved,
-  has_unsaved_heater,
+  are_kilns_saved,
+  needs_save,
   count_moving_places,
   begin_save,
   mark_saved,

@@ -2,16 +2,6 @@
 // heater that's found on is counted and cooled like any other.
 part of supervisor
 
-// It isn't firing, and its heater last confirmed 0, to this run or else to an earlier one.
-spec fn was_last_off(plant: Supervisor, index: Int) -> Bool {
-  kiln = plant.kilns.get(index) else return false
-  heater = plant.supply.heaters.get(index) else return false
-  kiln.firing?.status != :running and match heater.confirmed {
-    some(watts) => watts == 0 and heater.counted == 0
-    none => plant.off_on_disk.has(kiln.config.name)
-  }
-}
-
 // Whether every kiln but the one at `index` has the service and the heater that it had.
 spec fn are_others_unaffected(before: Supervisor, after: Supervisor, index: Int) -> Bool {
   every i in 0..before.kilns.size {
@@ -77,34 +67,3 @@ spec fn has_just_answered(kiln: Kiln, now: MonotonicTime) -> Bool {
 }
 
 pub fn Supervisor.is_withdrawn(self, index: Size) -> Bool { @kilns[index].is_withdrawn }
-
-pub fn Supervisor.is_service_saved(self, name: Str) -> Bool fails Refusal {
-  claim if succeeds and result {
-    any kiln in @kilns { kiln.config.name == name and kiln.service_save is :saved }
-  }
-
-  @kilns[@find(name)].service_save is :saved
-}
-
-// Whether its heater last confirmed that it's off, to this run or else to an earlier one.
-fn Supervisor.is_known_off(self, index: Size) -> Bool {
-  kiln = @kilns[index]
-  kiln.is_off()
-    or (@supply.heaters[index].confirmed is none
-      and kiln.mode is :cooling(_)
-      and @off_on_disk.has(kiln.config.name))
-}
-
-fn Supervisor.is_off_unsaved(self, index: Size) -> Bool {
-  @is_known_off(index) != @off_on_disk.has(@kilns[index].config.name)
-}
-
-// Whether a heater has come on, gone off or needed a higher run number since the last save. No
-// firing waits for that.
-pub fn Supervisor.has_unsaved_heater(self) -> Bool {
-  for index in 0..@kilns.size {
-    if @is_off_unsaved(index) { return true }
-  }
-
-  @is_run_raised
-}

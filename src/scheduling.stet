@@ -58,7 +58,7 @@ pub fn Supervisor.tick(edit self, now: MonotonicTime) {
 
   @watch_kilns(now)
 
-  if @may_start_firings() and @is_saved() { @start_firings(now) }
+  if @may_start_firings() and @are_kilns_saved() { @start_firings(now) }
   spec started = self
   prove if @may_start_firings()
       and every i, kiln in @kilns { kiln.is_saved() or has_started((old @kilns)[i], kiln) } {

@@ -1,6 +1,6 @@
 // All the kilns and the supply that they share. It's told what the equipment said and what the time
 // is, and it never waits, so each call is one indivisible step.
-part handover, repair, scheduling, scheduling_terms, proofs/scheduling
+part handover, repair, saving, scheduling, scheduling_terms, proofs/scheduling
 
 import error
 import ./config { Config }
@@ -24,10 +24,9 @@ pub type Supervisor {
   kilns: List<Kiln>,
   supply: Supply,
   log: Journal,
-  run: Int,                     // the highest that a heater has obeyed, or else this run's own
-  is_run_raised: Bool = false,  // since the last save that worked
+  run: Int,  // the highest that a heater has obeyed, or else this run's own
   next_id: Int,
-  off_on_disk: Set<Text>,  // the kilns that were last saved as off, or else found so at the start
+  on_disk: Ledger,  // what was last saved, or else found at the start
   is_stopping: Bool = false,
   can_save: Bool = true,  // the latest save, if any, worked
   handover: Handover = :not_asked,
@@ -75,8 +74,8 @@ pub type Supervisor {
     }
   }
 
-  // Only a save changes which heaters the disk has as off.
-  claim every method except [mark_saved] { identical(@off_on_disk, old @off_on_disk) }
+  // Only a save changes what the disk is taken to have.
+  claim every method except [mark_saved] { identical(@on_disk, old @on_disk) }
 
   // The reserves of the running firings always fit under the cap together.
   claim @kilns.sum(kiln => kiln.reserve()) <= @supply.cap
@@ -193,7 +192,7 @@ pub fn Supervisor.new(
     }
   }
 
-  claim if succeeds { identical(result.off_on_disk, saved.off) }
+  claim if succeeds { identical(result.on_disk, saved) }
 
   // Nothing counts as saved yet, so the run's number is written at once.
   claim if succeeds {
@@ -253,79 +252,7 @@ pub fn Supervisor.new(
     supply.set_excused(index, kiln.is_excused)
   }
 
-  Supervisor { kilns, supply, log, run, next_id: saved.next_id, off_on_disk: saved.off }
-}
-
-pub fn Supervisor.is_saved(self) -> Bool {
-  claim result == every kiln in @kilns { kiln.is_saved() }
-
-  @kilns.all(kiln => kiln.is_saved())
-}
-
-pub fn Supervisor.count_moving_places(self) -> Int { @kilns.count(kiln => kiln.has_moving_place()) }
-
-// `date` is the clock's time at `now`.
-fn Supervisor.ledger(self, now: MonotonicTime, date: Moment) -> Ledger {
-  // Each place is saved under its own kiln's name.
-  claim every name, place in result.places {
-    any kiln in @kilns { kiln.config.name == name and kiln.place(now, date) == place }
-  }
-
-  // It names just the kilns that are out of service.
-  claim every kiln in @kilns {
-    if kiln.is_withdrawn { result.withdrawn.has(kiln.config.name) }
-  }
-
-  claim every name in result.withdrawn {
-    any kiln in @kilns { kiln.config.name == name and kiln.is_withdrawn }
-  }
-
-  // No kiln is saved as off while it's firing, or its heater's last word was that it's on.
-  claim every name in result.off {
-    any i, kiln in @kilns { kiln.config.name == name and was_last_off(self, i) }
-  }
-
-  var firings = Map<Text, Firing>(), places = Map<Text, Place>()
-  var withdrawn = Set<Text>(), off = Set<Text>()
-  for index, kiln in @kilns {
-    if kiln.firing is some(firing) { firings[kiln.config.name] = firing }
-    if kiln.place(now, date) is some(place) { places[kiln.config.name] = place }
-    if kiln.is_withdrawn { withdrawn.add(kiln.config.name) }
-    if @is_known_off(index) { off.add(kiln.config.name) }
-  }
-
-  Ledger { run: @run, next_id: @next_id, firings, places, withdrawn, off }
-}
-
-// Returns what to save. Saves take turns, and each ends with `mark_saved` or `mark_save_failed`.
-pub fn Supervisor.begin_save(edit self, now: MonotonicTime, date: Moment) -> Ledger {
-  if @handover is :asked { @handover = :saving }
-  @ledger(now, date)
-}
-
-pub fn Supervisor.mark_saved(edit self, on_disk: Ledger) {
-  claim identical(@off_on_disk, on_disk.off)
-  claim every kiln in @kilns {
-    (kiln.firing_save is :saved) == (kiln.firing == on_disk.firings.get(kiln.config.name))
-      and (kiln.service_save is :saved)
-        == (kiln.is_withdrawn == on_disk.withdrawn.has(kiln.config.name))
-  }
-
-  for edit kiln in @kilns {
-    kiln.mark_saved(on_disk.firings.get(kiln.config.name), on_disk.withdrawn.has(kiln.config.name))
-  }
-
-  @off_on_disk = on_disk.off
-  @is_run_raised = @run > on_disk.run
-  @can_save = true
-  if @handover is :saving { @handover = :saved }
-  plant_changed.wake_all()
-}
-
-pub fn Supervisor.mark_save_failed(edit self) {
-  @can_save = false
-  if @handover is :saving | :saved { @handover = :not_asked }
-  plant_changed.wake_all()
+  Supervisor { kilns, supply, log, run, next_id: saved.next_id, on_disk: saved }
 }
 
 pub type Refusal =
@@ -626,7 +553,6 @@ pub fn Supervisor.confirm(edit self, index: Size, number: Int, watts: Watts, now
 pub fn Supervisor.note_run(edit self, run: Int) {
   if run <= @run or Moment.checked_from_ms(run) is none { return }
   @run = run
-  @is_run_raised = true
   plant_changed.wake_all()
 }
 

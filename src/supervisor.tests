@@ -115,9 +115,7 @@ fn resumable_works(cap: Watts) -> Works {
 fn Works.total(self) -> Int { @ovens.sum(oven => oven.watts) }
 
 fn Works.save(edit self) {
-  is_due = not @supervisor.is_saved()
-    or @supervisor.has_unsaved_heater()
-    or (@second % 5 == 0 and @supervisor.count_moving_places() > 0)
+  is_due = @supervisor.needs_save() or (@second % 5 == 0 and @supervisor.count_moving_places() > 0)
   if not is_due or not @can_save { return }
   loop {
     places = @supervisor.count_moving_places()
@@ -158,7 +156,7 @@ fn Works.restart(edit self, downtime: Duration = 0s) {
     @loads[@id(index)].heated_in_run = none
   }
 
-  if not before.is_saved() { return }
+  if not before.are_kilns_saved() { return }
   for index, kiln in before.kilns {
     expect @supervisor.kilns[index].firing
       == kiln.firing.map(firing => Firing { ..firing, status: @after_restart(firing) })
@@ -529,60 +527,6 @@ test "a wild first reading after a restart switches a quiet heater off" {
   site.restart()
   site.run(8s)
   expect site.ovens[0].history.last_items(2) is [before, 0] and before > 24_000
-}
-
-// Saving.
-
-test "a waiting firing isn't started while saving fails, to stall without heat" {
-  var site = works(30_000)
-  for index in [0, 1] { site.queue(index) }
-  site.run(1m)
-  site.can_save = false
-  site.run(2h)
-  expect site.statuses() == ["done", "waiting", "-"]
-  site.can_save = true
-  site.run(2h)
-  expect site.statuses() == ["done", "done", "-"]
-}
-
-test "a firing whose own start can't be saved waits for the disk, and is then fired" {
-  var site = works(30_000, found_at: [0])
-  site.queue(0)
-  site.save()
-  site.can_save = false
-  site.run(1h)
-  expect site.status(0) == :running and site.ovens[0].history.is_empty()
-  site.can_save = true
-  site.run(1h)
-  expect site.status(0) == :done
-}
-
-test "a start that may not outlast a power cut is resumed, but has no heat until it's saved" {
-  var site = resumable_works(55_000)
-  site.queue(0)
-  site.save()
-  site.tick()
-
-  // The save replaces the file, and then fails to sync it.
-  site.disk = site.supervisor.begin_save(at(site.second), date(site.second))
-  site.can_save = false
-  site.restart()
-  site.run(1h)
-  expect site.status(0) == :running and site.ovens[0].history.is_empty()
-  site.can_save = true
-  site.run(1h)
-  expect site.status(0) == :done
-}
-
-test "a save that began before a reinstate doesn't vouch for it" {
-  var site = works(55_000)
-  site.withdraw(0)
-  under_way = site.supervisor.begin_save(at(site.second), date(site.second))
-  site.reinstate(0)
-  site.supervisor.mark_saved(under_way)
-  expect not site.supervisor.is_service_saved("k0") and not site.supervisor.is_saved()
-  site.save()
-  expect site.supervisor.is_service_saved("k0") and site.disk.withdrawn.is_empty()
 }
 
 // Restarting and resuming.
