@@ -1,5 +1,7 @@
 // One kiln, which is either following a program or somewhere on its cooling schedule. Every firing
 // ends in cooling, however it ends, and every kiln begins there unless it has a firing to resume.
+//
+// Whether its heater is excused (see supply.stet) is passed to each method that needs to know.
 import ./config { Config, KilnConfig }
 import ./cooling { Cooling, Hold, is_new_hold, is_next_step }
 import ./firing { Firing, Status }
@@ -49,12 +51,12 @@ pub type Kiln {
   pub readonly mode: Mode = :cooling(:asking),
   pub readonly latest: Reading? = none,
   pub readonly is_switching_off: Bool = false,  // it got too hot while its heater was quiet
-  pub readonly is_excused: Bool = false,  // its heater hasn't answered, and is taken to be off
-  pub allowance: Watts = max_watts,  // the most that its thermostat may have
-  pub cut_to: Watts? = none,  // what it has to drop to, because the cap is broken
+  pub allowance: Watts = max_watts,             // the most that its thermostat may have
+  pub cut_to: Watts? = none,                    // what it has to drop to, because the cap is broken
   pub readonly heater_answered: MonotonicTime? = none,
   heater_obeyed: MonotonicTime? = none,
-  is_cooling_blind: Bool = false,  // the sensor was lost, so this cooling goes by time alone
+  // the sensor was lost, so this cooling goes by time alone
+  pub readonly is_cooling_blind: Bool = false,
   watched_since: MonotonicTime,
   lost_after: Duration,
   stall_after: Duration,
@@ -140,16 +142,11 @@ pub type Kiln {
   }
 
   // A loss of the sensor lasts for the rest of that cooling, and isn't carried over to the next.
-  claim every method {
-    if old @is_cooling_blind { @is_cooling_blind or @mode is :cooling(:off) or @is_excused }
-  }
+  claim every method except [watch, sense, hear] { @is_cooling_blind == old @is_cooling_blind }
   claim if @mode is :heating(_) | :cooling(:off) { not @is_cooling_blind }
 
-  // A kiln under repair whose heater is taken to be off has no cooling for a loss to count against.
-  claim if @is_excused {
-    @is_withdrawn and @mode is :cooling(:asking) and not @is_cooling_blind
-  }
-  claim every method except [excuse, hear] { @is_excused == old @is_excused }
+  // Its way down the schedule doesn't begin until its heater has answered.
+  claim if @heater_answered is none { @mode is :heating(_) | :cooling(:asking) }
   claim every method except [hear] { @heater_answered == old @heater_answered }
 
   // Only the heater's own word ends a switch-off, and no firing runs till then.
@@ -228,15 +225,16 @@ pub spec fn is_lost(kiln: Kiln, now: MonotonicTime) -> Bool {
   now - (kiln.latest?.at else kiln.watched_since) > kiln.lost_after
 }
 
-// Whether its cooling has to go by time alone, as of `now`.
-spec fn is_blind(kiln: Kiln, now: MonotonicTime) -> Bool {
-  kiln.is_cooling_blind
-    or (is_lost(kiln, now) and kiln.mode is not :cooling(:off) and not kiln.is_excused)
+// Whether its cooling has to go by time alone, as of `now`. A kiln whose heater is taken to be off
+// has no cooling for a loss to count against.
+pub spec fn is_blind(kiln: Kiln, now: MonotonicTime, is_excused: Bool) -> Bool {
+  not is_excused
+    and (kiln.is_cooling_blind or (is_lost(kiln, now) and kiln.mode is not :cooling(:off)))
 }
 
 // Whether a working sensor shows the kiln above its maximum while its heater is quiet.
-spec fn is_burning(kiln: Kiln, now: MonotonicTime) -> Bool {
-  not is_blind(kiln, now)
+spec fn is_burning(kiln: Kiln, now: MonotonicTime, is_excused: Bool) -> Bool {
+  not is_blind(kiln, now, is_excused)
     and now - (kiln.heater_obeyed else kiln.watched_since) > 5s
     and kiln.latest is some(reading)
     and now - reading.at <= 5s
@@ -269,8 +267,7 @@ pub fn Kiln.is_waiting(self) -> Bool { @firing?.status == :waiting }
 
 pub fn Kiln.is_resuming(self) -> Bool { @mode is :heating(run) and run.phase is :resuming(_) }
 
-// Whether it's running a firing that didn't have to fit beside the heaters that haven't answered.
-pub fn Kiln.may_be_spared(self) -> Bool { @mode is :heating(run) and run.phase is :resumed(_) }
+pub fn Kiln.was_resumed(self) -> Bool { @mode is :heating(run) and run.phase is :resumed(_) }
 
 // Whether this run has saved both its firing and its service as they are.
 pub fn Kiln.is_saved(self) -> Bool { @firing_save is :saved and @service_save is :saved }
@@ -365,7 +362,7 @@ pub fn Kiln.load(edit self, take firing: Firing, edit log: Journal) {
 }
 
 pub fn Kiln.set_service(edit self, is_withdrawn: Bool, edit log: Journal) {
-  require if is_withdrawn { not @has_unfinished_firing() } else { not @is_excused }
+  require not (is_withdrawn and @has_unfinished_firing())
 
   claim identical(self, Kiln { ..old self, is_withdrawn, service_save: @service_save })
   claim @service_save
@@ -383,16 +380,6 @@ pub fn Kiln.set_service(edit self, is_withdrawn: Bool, edit log: Journal) {
   // A power cut could still undo what this run has only read, so asking for that needs a save too.
   if is_change or @service_save is :found { @service_save = :unsaved }
   @is_withdrawn = is_withdrawn
-}
-
-// Takes its heater to be off until it answers.
-pub fn Kiln.excuse(edit self) {
-  require @is_withdrawn and @mode is :cooling(:asking)
-
-  claim identical(self, Kiln { ..old self, is_excused: true, is_cooling_blind: false })
-
-  @is_excused = true
-  @is_cooling_blind = false
 }
 
 // Whether nothing has happened to it since the start.
@@ -517,7 +504,9 @@ pub fn Kiln.end(edit self, outcome: Status, edit log: Journal) {
 }
 
 // Gives a firing up if it can't safely go on, and notes equipment that cooling can't rely on.
-pub fn Kiln.watch(edit self, now: MonotonicTime, edit log: Journal) {
+pub fn Kiln.watch(edit self, now: MonotonicTime, is_excused: Bool, edit log: Journal) {
+  proved require if is_excused { @mode is :cooling(:asking) }
+
   // No kiln goes on heating without a sensor.
   claim if @mode is :heating(_) and not @is_resuming() {
     @latest is some(reading) and now - reading.at <= @lost_after
@@ -531,14 +520,16 @@ pub fn Kiln.watch(edit self, now: MonotonicTime, edit log: Journal) {
         and (run.phase is :resuming(_) or now - run.progress.last_advanced <= old @stall_after))
   }
 
-  claim @is_switching_off == (old @is_switching_off or is_burning(old self, now))
-  claim @is_cooling_blind == is_blind(old self, now)
+  claim @is_switching_off == (old @is_switching_off or is_burning(old self, now, is_excused))
+  claim @is_cooling_blind == is_blind(old self, now, is_excused)
   claim match old @mode {
     :heating(_) => identical(@mode, old @mode) or @mode is :cooling(:asking)
     :cooling(before) => @mode is :cooling(after) and after == before
   }
 
-  if @sensor_is_lost(now) and not @is_off() and not @is_excused {
+  if is_excused {
+    @is_cooling_blind = false
+  } else if @sensor_is_lost(now) and not @is_off() {
     if @mode is :heating(_) { @end(:failed(:sensor_lost), edit log) }
     @is_cooling_blind = true
   }
@@ -574,14 +565,23 @@ spec fn is_good(reading: Reading, previous: Reading?, now: MonotonicTime) -> Boo
 }
 
 // Takes the result of one poll of the sensor, which is none if it failed.
-pub fn Kiln.sense(edit self, poll: Reading?, now: MonotonicTime, edit log: Journal) {
+pub fn Kiln.sense(
+  edit self,
+  poll: Reading?,
+  now: MonotonicTime,
+  is_excused: Bool,
+  edit log: Journal,
+) {
+  proved require if is_excused { @mode is :cooling(:asking) }
   spec good = if poll is some(reading) and is_good(reading, old @latest, now) { poll } else { none }
 
-  claim @is_cooling_blind == is_blind(old self, now)
+  claim @is_cooling_blind == is_blind(old self, now, is_excused)
 
   // No kiln is left to burn, by this reading or the one before, and no other is switched off.
   claim @is_switching_off
-    == (old @is_switching_off or is_burning(old self, now) or is_burning(self, now))
+    == (old @is_switching_off
+      or is_burning(old self, now, is_excused)
+      or is_burning(self, now, is_excused))
 
   // A firing is timed by each poll once, and a reading that's stale or jumps counts as a failure.
   claim before Progress.observe(_, observed) { observed == good }
@@ -667,7 +667,7 @@ pub fn Kiln.sense(edit self, poll: Reading?, now: MonotonicTime, edit log: Journ
   }
 
   // This comes first, so that a reading can't hide the silence that came before it.
-  @watch(now, edit log)
+  @watch(now, is_excused, edit log)
 
   usable = if poll is some(reading) and @believes(reading, now) { poll } else { none }
   if @mode is :heating(_) and @is_too_hot(usable) { @end(:failed(:too_hot), edit log) }
@@ -740,18 +740,28 @@ fn Kiln.resume_if_in_touch(edit self, now: MonotonicTime, edit log: Journal) {
 }
 
 // Takes the heater's confirmation of its latest command. It `obeyed` unless it draws more than it
-// was told to.
-pub fn Kiln.hear(edit self, watts: Watts, obeyed: Bool, now: MonotonicTime, edit log: Journal) {
-  claim @is_cooling_blind == (is_blind(old self, now) and not @is_off())
+// was told to, and `is_excused` says whether it was taken to be off till now.
+pub fn Kiln.hear(
+  edit self,
+  watts: Watts,
+  obeyed: Bool,
+  now: MonotonicTime,
+  is_excused: Bool,
+  edit log: Journal,
+) {
+  proved require if is_excused { @mode is :cooling(:asking) }
+
+  claim @is_cooling_blind == (is_blind(old self, now, is_excused) and not @is_off())
 
   claim @heater_obeyed == if obeyed { now } else { old @heater_obeyed }
-  claim @heater_answered == now and not @is_excused
+  claim @heater_answered == now
 
   // A firing is resumed as soon as it can be.
   claim if @is_resuming() { not (@sensor_is_fresh(now) and @heater_is_fresh(now)) }
 
   // A switch-off lasts until the heater confirms 0.
-  claim @is_switching_off == (watts > 0 and (old @is_switching_off or is_burning(old self, now)))
+  claim @is_switching_off
+    == (watts > 0 and (old @is_switching_off or is_burning(old self, now, is_excused)))
 
   // A kiln is off exactly when it's out of its firing and its heater says so.
   claim @is_off() == (@mode is :cooling(_) and watts == 0)
@@ -778,8 +788,7 @@ pub fn Kiln.hear(edit self, watts: Watts, obeyed: Bool, now: MonotonicTime, edit
     }
   }
 
-  @watch(now, edit log)
-  @is_excused = false
+  @watch(now, is_excused, edit log)
   @heater_answered = now
   if obeyed { @heater_obeyed = now }
   if edit @mode is :heating(run) and run.phase is :resuming(_) { run.thermostat.go_on_from(watts) }

@@ -9,10 +9,13 @@ data Bench { kiln: Kiln, log: Journal, second: Int = 0, watts: Watts = 0 }
 // One second, in which the sensor is polled and then the heater.
 fn Bench.poll(edit self, reading: Millidegrees?, heater_answers: Bool = true) {
   @second += 1
-  now = at(@second)
-  @kiln.sense(reading.map(temperature => Reading { temperature, at: now }), now, edit @log)
+  @sense(reading.map(temperature => Reading { temperature, at: at(@second) }))
   if heater_answers { @command() }
 }
+
+fn Bench.sense(edit self, poll: Reading?) { @kiln.sense(poll, at(@second), false, edit @log) }
+
+fn Bench.hear(edit self) { @kiln.hear(@watts, true, at(@second), false, edit @log) }
 
 fn Bench.command(edit self) {
   @watts = match @kiln.wish(at(@second)) {
@@ -21,7 +24,7 @@ fn Bench.command(edit self) {
     :off => 0
   }
 
-  @kiln.hear(@watts, true, at(@second), edit @log)
+  @hear()
 }
 
 fn Bench.run(edit self, seconds: Int, degrees: Int?, heater_answers: Bool = true) {
@@ -173,9 +176,9 @@ test "a firing's outcome is final" {
 test "readings that are stale by the time they arrive earn no soak time" {
   var bench = soaking()
   for second in 3..1000 {
-    late = Reading { temperature: 1_000_000, at: at(second) }
-    bench.kiln.sense(late, at(second + 6), edit bench.log)
-    bench.kiln.hear(0, true, at(second + 6), edit bench.log)
+    bench.second = second + 6
+    bench.sense(Reading { temperature: 1_000_000, at: at(second) })
+    bench.hear()
   }
 
   expect bench.status() == :failed(:sensor_lost)
@@ -242,7 +245,7 @@ test "a reading that was asked for before the heater confirmed isn't the step's 
   var bench = restarted(25_000)
   bench.second = 2
   bench.command()
-  bench.kiln.sense(Reading { temperature: 145_000, at: at(1) }, at(2), edit bench.log)
+  bench.sense(Reading { temperature: 145_000, at: at(1) })
   bench.stays_at(25_000, [150_000, 155_000])
   bench.stays_at(5000, [155_001])
 }
@@ -403,7 +406,7 @@ test "a step ends early when it has warmed a watched kiln, and only then" (polls
 
     poll = change.millidegrees.map(by => max((model.last_good else 150_000) + by, 0))
     reading = poll.map(temperature => Reading { temperature, at: at(asked_at) })
-    bench.kiln.sense(reading, at(bench.second), edit bench.log)
+    bench.sense(reading)
     model.sense(poll, asked_at, bench.second)
     if turn is :after {
       bench.command()

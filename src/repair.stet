@@ -32,9 +32,8 @@ pub fn Supervisor.withdraw(edit self, name: Str) fails Refusal {
 
   // The cap and the cooling schedule need a heater that may be on to stay in service.
   if not @is_withdrawn(index) and not @is_known_off(index) { fail Refusal.not_off }
-  if @is_known_off(index) { @supply.set_excused(index, true) }
+  if @is_known_off(index) { @supply.excuse(index) }
   @kilns[index].set_service(true, edit @log)
-  if @supply.heaters[index].is_excused { @kilns[index].excuse() }
 }
 
 pub fn Supervisor.reinstate(edit self, name: Str, now: MonotonicTime) fails Refusal {

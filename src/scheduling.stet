@@ -43,7 +43,7 @@ pub fn Supervisor.tick(edit self, now: MonotonicTime) {
   // Only one that was resumed may keep more, beside a heater that has never answered, and at no
   // other's cost.
   claim all_intended(self, now) <= max(@supply.cap, all_held(self, now))
-    or (@kilns.any(kiln => kiln.may_be_spared()) and is_cut_needless(self, now))
+    or (@kilns.any(kiln => kiln.was_resumed()) and is_cut_needless(self, now))
 
   // No kiln is cut, unless those that can't be steered would have more than the cap between them
   // even on their cooling steps, and then they're cut to it.
@@ -101,7 +101,13 @@ fn Supervisor.watch_kilns(edit self, now: MonotonicTime) {
       and if @kilns[i].mode is :heating(_) { identical(@kilns[i], kiln) and not is_lost(kiln, now) }
   }
 
-  for edit kiln in @kilns { kiln.watch(now, edit @log) }
+  claim every i, kiln in old @kilns {
+    @kilns[i].is_cooling_blind == is_blind(kiln, now, @supply.heaters[i].is_excused)
+  }
+
+  for index, edit kiln in @kilns {
+    kiln.watch(now, @supply.heaters[index].is_excused, edit @log)
+  }
 }
 
 fn Supervisor.indexes_where(self, test: fn(Kiln) -> Bool) -> List<Size> {
@@ -290,7 +296,7 @@ fn Supervisor.spare_firings(edit self) {
 
   for index, heater in @supply.heaters {
     edit kiln = @kilns[index]
-    if kiln.may_be_spared() { kiln.allowance = max(kiln.allowance, heater.counted) }
+    if kiln.was_resumed() { kiln.allowance = max(kiln.allowance, heater.counted) }
   }
 }
 

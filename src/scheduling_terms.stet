@@ -146,11 +146,10 @@ spec fn is_cut_needless(plant: Supervisor, now: MonotonicTime) -> Bool {
     and all.sum(i => rise(plant, i, now)) <= max(plant.supply.cap - drawn(plant.supply), 0)
 }
 
-// Nothing has changed, except that each firing that may be spared is now allowed the power that it
-// has.
+// Nothing has changed, except that each resumed firing is now allowed the power that it has.
 spec fn are_spared(before: Supervisor, after: Supervisor) -> Bool {
   only_limits_differ(before.kilns, after.kilns) and every i, kiln in before.kilns {
-    kept = if kiln.may_be_spared() { before.supply.heaters.get(i)?.counted else 0 } else { 0 }
+    kept = if kiln.was_resumed() { before.supply.heaters.get(i)?.counted else 0 } else { 0 }
     after.kilns[i].cut_to == kiln.cut_to and after.kilns[i].allowance == max(kiln.allowance, kept)
   }
 }

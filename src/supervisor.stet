@@ -8,7 +8,7 @@ import ./cooling { Hold }
 import ./firing { Firing }
 import ./journal { Journal }
 import ./kiln {
-  Kiln, follows, is_in_time, is_lost, is_same_but_for_limits, is_same_but_for_switch_off,
+  Kiln, follows, is_blind, is_in_time, is_lost, is_same_but_for_limits, is_same_but_for_switch_off,
 }
 import ./ledger { Ledger }
 import ./place { Place }
@@ -52,9 +52,9 @@ pub type Supervisor {
   claim every method except [queue] { @next_id == old @next_id }
 
   // Only the heater of a kiln that's out of service is taken to be off without having answered, and
-  // the kiln is then watched like one that's off.
+  // that kiln's cooling hasn't begun.
   claim every i, kiln in @kilns {
-    kiln.is_excused == @supply.heaters[i].is_excused and if kiln.is_excused { kiln.is_withdrawn }
+    if @supply.heaters[i].is_excused { kiln.is_withdrawn and kiln.mode is :cooling(:asking) }
   }
 
   // A heater that has answered is counted at its own word.
@@ -210,12 +210,8 @@ pub fn Supervisor.new(
     }
   }
 
-  var kilns = factory.kilns.map(config => {
-    var kiln = Kiln.new(config, saved.withdrawn.has(config.name), factory, now)
-    if kiln.is_withdrawn and saved.off.has(config.name) { kiln.excuse() }
-    kiln
-  })
-
+  var kilns =
+    factory.kilns.map(config => Kiln.new(config, saved.withdrawn.has(config.name), factory, now))
   var log = Journal.new()
   log.add("supervisor", "started, with a cap of {factory.cap_watts} W")
   var unreserved: Int = factory.cap_watts
@@ -246,10 +242,11 @@ pub fn Supervisor.new(
     invariant every i, heater in supply.heaters {
       heater.rating == factory.kilns[i].rated_watts
         and heater.confirmed is none
-        and heater.is_excused == (i < index and kilns[i].is_excused)
+        and heater.is_excused
+          == (i < index and kilns[i].is_withdrawn and saved.off.has(kilns[i].config.name))
     }
 
-    supply.set_excused(index, kiln.is_excused)
+    if kiln.is_withdrawn and saved.off.has(kiln.config.name) { supply.excuse(index) }
   }
 
   Supervisor { kilns, supply, log, run, next_id: saved.next_id, on_disk: saved }
@@ -372,11 +369,14 @@ pub fn Supervisor.sense(edit self, index: Size, poll: Reading?, now: MonotonicTi
 
   // The poll goes once to its own kiln, as it is.
   claim Kiln.sense.calls.size == 1 and are_others_same(old @kilns, @kilns, index)
-  claim before Kiln.sense(kiln, given, time, _) {
-    identical(kiln, (old @kilns)[index]) and given == poll and time == now
+  claim before Kiln.sense(kiln, given, time, is_excused, _) {
+    identical(kiln, (old @kilns)[index])
+      and given == poll
+      and time == now
+      and is_excused == (old @supply).heaters[index].is_excused
   }
 
-  @kilns[index].sense(poll, now, edit @log)
+  @kilns[index].sense(poll, now, @supply.heaters[index].is_excused, edit @log)
 }
 
 // The part of a firing's reserve that its heater isn't counted as drawing.
@@ -534,16 +534,18 @@ pub fn Supervisor.confirm(edit self, index: Size, number: Int, watts: Watts, now
   spec sent = (old @supply).heaters[index].last_sent
   claim Kiln.hear.calls.size == if sent?.number == number { 1 } else { 0 }
   claim are_others_same(old @kilns, @kilns, index)
-  claim before Kiln.hear(kiln, heard, obeyed, time, _) {
+  claim before Kiln.hear(kiln, heard, obeyed, time, is_excused, _) {
     identical(kiln, (old @kilns)[index])
       and heard == watts
       and time == now
+      and is_excused == (old @supply).heaters[index].is_excused
       and obeyed == if sent?.order is some(:set(told)) { watts <= told } else { true }
   }
 
+  was_excused = @supply.heaters[index].is_excused
   if not @supply.confirm(index, number, watts) { return }
   is_too_high = @supply.heaters[index].last_sent?.order is some(:set(told)) and watts > told
-  @kilns[index].hear(watts, not is_too_high, now, edit @log)
+  @kilns[index].hear(watts, not is_too_high, now, was_excused, edit @log)
   if @is_off_unsaved(index) { plant_changed.wake_all() }
 }
 

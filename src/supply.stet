@@ -72,8 +72,9 @@ pub fn Supply.new(cap: Watts, ratings: [Watts]) -> Supply {
   Supply { cap, heaters: ratings.map(rating => Heater { rating, counted: rating }) }
 }
 
-// A heater that has answered counts at its own word, whether or not it's excused.
-pub fn Supply.set_excused(edit self, index: Size, is_excused: Bool) {
+// Takes a heater to be off until it answers. One that has answered goes on counting at its own
+// word.
+pub fn Supply.excuse(edit self, index: Size) {
   require index < @heaters.size
   spec before = (old @heaters)[index]
 
@@ -84,15 +85,15 @@ pub fn Supply.set_excused(edit self, index: Size, is_excused: Bool) {
 
   claim if before.confirmed is none {
     after = @heaters[index]
-    after.is_excused == is_excused and after.confirmed is none and after.rating == before.rating
+    after.is_excused and after.confirmed is none and after.rating == before.rating
   } else {
     identical(self, old self)
   }
 
   heater = @heaters[index]
-  if heater.confirmed is not none { return }
-  counted = if is_excused { 0 } else { heater.rating }
-  @heaters[index] = Heater { ..heater, is_excused, counted }
+  if heater.confirmed is none {
+    @heaters[index] = Heater { ..heater, is_excused: true, counted: 0 }
+  }
 }
 
 pub fn Supply.total(self) -> Int { @heaters.sum(heater => heater.counted) }

@@ -120,11 +120,11 @@ proof fn sparing_keeps_reserves(a: Supervisor, b: Supervisor, now: MonotonicTime
 proof fn sparing_adds_no_rise(a: Supervisor, b: Supervisor, now: MonotonicTime) {
   require are_spared(a, b), identical(a.supply, b.supply), is_cut_needless(a, now)
   claim is_cut_needless(b, now)
-  claim b.kilns.any(kiln => kiln.may_be_spared()) or all_intended(b, now) == all_intended(a, now)
+  claim b.kilns.any(kiln => kiln.was_resumed()) or all_intended(b, now) == all_intended(a, now)
 
   prove every i in 0..a.kilns.size { rise(b, i, now) == rise(a, i, now) }
   prove every i, kiln in b.kilns {
-    kiln.may_be_spared() or intended(b, i, now) == intended(a, i, now)
+    kiln.was_resumed() or intended(b, i, now) == intended(a, i, now)
   }
 }
 
