@@ -17,6 +17,9 @@ import ./units { Reading, Watts, fresh_for, max_watts }
 // No kiln moves this many millidegrees between two polls, but a failing thermocouple does.
 const max_jump = 50_000
 
+// How long a heater's last answer vouches for it.
+const quiet_after = 5s
+
 pub type Mode = heating(Run) | cooling(Cooling)
 
 // Of two running firings, the one that started first has the lower `rank`.
@@ -68,7 +71,7 @@ pub type Kiln {
       and @lost_after == old @lost_after
       and @stall_after == old @stall_after
   }
-  claim @lost_after >= fresh_for
+  claim @lost_after >= max(fresh_for, quiet_after)
 
   // No firing is forgotten, runs a second time or has its outcome changed.
   claim every method { follows(old @firing, @firing) }
@@ -241,20 +244,21 @@ spec fn is_burning(kiln: Kiln, now: MonotonicTime, is_excused: Bool) -> Bool {
     and reading.temperature > kiln.config.max_celsius * 1000
 }
 
-// Just after the start, a heater that hasn't answered is neither quiet nor fresh.
+// Just after the start, a heater that hasn't answered is neither quiet nor obeying.
 fn Kiln.heater_is_quiet(self, now: MonotonicTime) -> Bool {
-  now - (@heater_obeyed else @watched_since) > fresh_for
+  now - (@heater_obeyed else @watched_since) > quiet_after
 }
 
-pub fn Kiln.heater_is_fresh(self, now: MonotonicTime) -> Bool {
+// Whether it has lately confirmed a command, at no more power than it was told.
+pub fn Kiln.heater_is_obeying(self, now: MonotonicTime) -> Bool {
   claim result == (@heater_obeyed is some(heard) and now - heard <= 5s)
 
-  is_recent(@heater_obeyed, now, fresh_for)
+  is_recent(@heater_obeyed, now, quiet_after)
 }
 
-// It needn't have obeyed.
+// Whether it has lately confirmed a command, at any power.
 pub fn Kiln.heater_is_answering(self, now: MonotonicTime) -> Bool {
-  is_recent(@heater_answered, now, fresh_for)
+  is_recent(@heater_answered, now, quiet_after)
 }
 
 fn Kiln.is_too_hot(self, poll: Reading?) -> Bool {
@@ -297,7 +301,7 @@ pub fn Kiln.can_be_steered(self, now: MonotonicTime) -> Bool {
       and (@heater_obeyed is some(heard) and now - heard <= 5s)
       and (@latest is some(reading) and now - reading.at <= 5s))
 
-  @mode is :heating(_) and not @is_resuming() and @sensor_is_fresh(now) and @heater_is_fresh(now)
+  @mode is :heating(_) and not @is_resuming() and @sensor_is_fresh(now) and @heater_is_obeying(now)
 }
 
 // Whether it could start its firing now, if there were power for it.
@@ -318,7 +322,7 @@ pub fn Kiln.is_ready(self, now: MonotonicTime) -> Bool {
     and @is_off()
     and not @is_switching_off
     and @sensor_is_fresh(now)
-    and @heater_is_fresh(now)
+    and @heater_is_obeying(now)
     and not @is_too_hot(@latest)
 }
 
@@ -607,7 +611,7 @@ pub fn Kiln.sense(
       and if run.phase is :resumed(at) and observed is some(reading) { reading.at >= at }
   }
 
-  claim if @is_resuming() { not (@sensor_is_fresh(now) and @heater_is_fresh(now)) }
+  claim if @is_resuming() { not (@sensor_is_fresh(now) and @heater_is_obeying(now)) }
 
   // A firing has no heat until its start is saved, so till then its program doesn't move or end,
   // and each good reading puts off a stall.
@@ -729,7 +733,7 @@ fn Kiln.has_drifted(self, poll: Reading?) -> Bool {
 
 // A reading that was out of band would have failed the firing already.
 fn Kiln.resume_if_in_touch(edit self, now: MonotonicTime, edit log: Journal) {
-  if not @sensor_is_fresh(now) or not @heater_is_fresh(now) { return }
+  if not @sensor_is_fresh(now) or not @heater_is_obeying(now) { return }
   id = @firing?.id else return
   if edit @mode is :heating(run) and copy run.phase is :resuming(place) {
     run.progress = Progress.resume(run.progress.steps, place, now)
@@ -757,7 +761,7 @@ pub fn Kiln.hear(
   claim @heater_answered == now
 
   // A firing is resumed as soon as it can be.
-  claim if @is_resuming() { not (@sensor_is_fresh(now) and @heater_is_fresh(now)) }
+  claim if @is_resuming() { not (@sensor_is_fresh(now) and @heater_is_obeying(now)) }
 
   // A switch-off lasts until the heater confirms 0.
   claim @is_switching_off

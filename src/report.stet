@@ -25,7 +25,7 @@ fn condition(kiln: Kiln, counted: Watts, now: MonotonicTime) -> Text {
     "no reading"
   }
 
-  doubt = if kiln.heater_is_fresh(now) { "" } else { " (unconfirmed)" }
+  doubt = if kiln.heater_is_obeying(now) { "" } else { " (unconfirmed)" }
   "{temperature}, {counted} W{doubt}, {activity(kiln)}"
 }
 

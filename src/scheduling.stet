@@ -307,7 +307,7 @@ fn Supervisor.standing(self, index: Size, now: MonotonicTime) -> Watts {
 
   // One that's obeying is about to come down to its cooling step anyway.
   kiln = @kilns[index]
-  if kiln.heater_is_fresh(now)
+  if kiln.heater_is_obeying(now)
       and kiln.mode is :cooling(cooling)
       and cooling.limit() is some(step) {
     return min(@tied_up(index, now), step)
@@ -365,5 +365,5 @@ fn Supervisor.quiet_first(self, now: MonotonicTime) -> List<Size> {
   claim every index in 0..@kilns.size { result.has(index) }
   claim result.all_distinct(index => index)
 
-  @indexes_where(_ => true).sorted_by(index => @kilns[index].heater_is_fresh(now))
+  @indexes_where(_ => true).sorted_by(index => @kilns[index].heater_is_obeying(now))
 }

@@ -105,7 +105,7 @@ spec fn uncut(plant: Supervisor, index: Int, now: MonotonicTime) -> Int {
   kiln = plant.kilns.get(index) else return 0
   if plant.supply.heaters.get(index)?.confirmed is none { return 0 }
   match kiln.mode {
-    :cooling(:lowering(step) | :holding(Hold { limit: step, .. })) if kiln.heater_is_fresh(now) =>
+    :cooling(:lowering(step) | :holding(Hold { limit: step, .. })) if kiln.heater_is_obeying(now) =>
       min(held(plant, index, now), step)
     else => held(plant, index, now)
   }

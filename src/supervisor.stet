@@ -407,7 +407,7 @@ pub fn Supervisor.command(edit self, index: Size, now: MonotonicTime) -> Command
   spec kiln = (old @kilns)[index]
   spec before = (old @supply).heaters[index]
   spec is_in_touch =
-    before.confirmed is not none and (before.is_settled or kiln.heater_is_fresh(now))
+    before.confirmed is not none and (before.is_settled or kiln.heater_is_obeying(now))
 
   // The command is counted against this kiln's heater.
   claim identical(@kilns, old @kilns) and @supply.heaters[index].last_sent == result
@@ -470,7 +470,7 @@ pub fn Supervisor.command(edit self, index: Size, now: MonotonicTime) -> Command
   }
 
   // A heater that has been quiet may have been reset, and then even a low setting would turn it up.
-  is_power_known = @supply.heaters[index].is_settled or @kilns[index].heater_is_fresh(now)
+  is_power_known = @supply.heaters[index].is_settled or @kilns[index].heater_is_obeying(now)
   wish: Wish = match @kilns[index].wish(now) {
     :exactly(watts) => :exactly(min(watts, @ceiling(index)))
     :at_most(watts) => :at_most(if is_power_known { watts } else { max_watts })
