@@ -2,9 +2,11 @@
 // ends in cooling, however it ends, and every kiln begins there unless it has a firing to resume.
 //
 // Whether its heater is excused (see supply.stet) is passed to each method that needs to know.
+part sensing, sensing_terms
+
 import ./config { Config, KilnConfig }
 import ./cooling { Cooling, Hold, is_new_hold, is_next_step }
-import ./firing { Firing, Status }
+import ./firing { Cause, Firing, Status }
 import ./journal { Journal }
 import ./place { Place }
 import ./program { Program }
@@ -13,9 +15,6 @@ import ./save_state { SaveState, after_save }
 import ./supply { Wish }
 import ./thermostat { Thermostat }
 import ./units { Reading, Watts, fresh_for, max_watts }
-
-// No kiln moves this many millidegrees between two polls, but a failing thermocouple does.
-const max_jump = 50_000
 
 // How long a heater's last answer vouches for it.
 const quiet_after = 5s
@@ -77,11 +76,11 @@ pub type Kiln {
   claim every method { follows(old @firing, @firing) }
 
   // Only a poll of its sensor gives a kiln a reading, or moves its program on.
-  claim every method except [sense] {
-    @latest == old @latest
-      and if old @mode is :heating(run) and run.phase is not :resuming(_) and @mode is :heating(_) {
-        identical(@mode, old @mode)
-      }
+  claim every method except [sense, take_reading] { @latest == old @latest }
+  claim every method except [sense, follow_program] {
+    if old @mode is :heating(run) and run.phase is not :resuming(_) and @mode is :heating(_) {
+      identical(@mode, old @mode)
+    }
   }
 
   // A resuming firing is at its saved place, and doesn't outlast a good reading that's out of band.
@@ -555,180 +554,6 @@ fn Kiln.guard_maximum(edit self, now: MonotonicTime, edit log: Journal) {
     @is_switching_off = true
     log.add(@config.name, "too hot with a quiet heater, so it's being switched off")
   }
-}
-
-fn Kiln.believes(self, reading: Reading, now: MonotonicTime) -> Bool {
-  if now - reading.at > fresh_for { return false }
-  previous = @latest else return true
-  (reading.temperature - previous.temperature).abs() <= max_jump or @sensor_is_lost(now)
-}
-
-spec fn is_good(reading: Reading, previous: Reading?, now: MonotonicTime) -> Bool {
-  now - reading.at <= 5s
-    and if previous is some(last) { -50_000 <= reading.temperature - last.temperature <= 50_000 }
-}
-
-// Takes the result of one poll of the sensor, which is none if it failed.
-pub fn Kiln.sense(
-  edit self,
-  poll: Reading?,
-  now: MonotonicTime,
-  is_excused: Bool,
-  edit log: Journal,
-) {
-  proved require if is_excused { @mode is :cooling(:asking) }
-  spec good = if poll is some(reading) and is_good(reading, old @latest, now) { poll } else { none }
-
-  claim @is_cooling_blind == is_blind(old self, now, is_excused)
-
-  // No kiln is left to burn, by this reading or the one before, and no other is switched off.
-  claim @is_switching_off
-    == (old @is_switching_off
-      or is_burning(old self, now, is_excused)
-      or is_burning(self, now, is_excused))
-
-  // A firing is timed by each poll once, and a reading that's stale or jumps counts as a failure.
-  claim before Progress.observe(_, observed) { observed == good }
-  claim Progress.observe.calls.size <= 1
-  claim if @mode is :heating(run) {
-    old @mode is :heating(before)
-      and (if before.phase is :resumed(_) and not before.phase.counts(good) {
-        identical(run, before)
-      } else {
-        not run.progress.is_done()
-      })
-      and if @firing_save.is_on_disk()
-          and before.phase.counts(good)
-          and run.progress.finished_steps == before.progress.finished_steps {
-            run.progress.polls == before.progress.polls + [good]
-          }
-  }
-
-  // No time counts from before it was resumed, and it's resumed as soon as it can be.
-  claim before Progress.observe(_, observed) {
-    old @mode is :heating(run)
-      and run.phase is not :resuming(_)
-      and if run.phase is :resumed(at) and observed is some(reading) { reading.at >= at }
-  }
-
-  claim if @is_resuming() { not (@sensor_is_fresh(now) and @heater_is_obeying(now)) }
-
-  // A firing has no heat until its start is saved, so till then its program doesn't move or end,
-  // and each good reading puts off a stall.
-  claim if old @mode is :heating(before)
-      and before.phase is :unbroken
-      and not old @firing_save.is_on_disk() {
-    @firing?.status != :done
-      and if @mode is :heating(run) {
-        run.progress.finished_steps == 0
-          and run.progress.time_in_step == 0s
-          and run.progress.last_advanced == @latest?.at
-      }
-  }
-
-  // Only a good reading is kept, except that a sensor which has been lost may start afresh.
-  claim @latest
-    == if poll is some(reading) and now - reading.at <= 5s and is_lost(old self, now) {
-      poll
-    } else {
-      good else old @latest
-    }
-
-  // However it was timed, a firing is never done without a good reading, or on one that's too cold
-  // for its last soak.
-  claim if old @mode is :heating(run) and not run.progress.is_done() and @firing?.status == :done {
-    good is some(reading)
-      and if run.progress.steps.last() is some(:soak(soak)) {
-        reading.temperature >= (soak.at - soak.band) * 1000
-      }
-  }
-
-  // A cooling step's first good reading is its start, and one more than 5 degrees above that ends
-  // it for the next of this kiln's schedule. No other poll changes the step, and none does once the
-  // sensor has been lost.
-  claim if old @mode is :cooling(:holding(hold)) {
-    @mode is :cooling(after)
-      and if not @is_cooling_blind
-          and poll is some(reading)
-          and is_good(reading, old @latest, now) {
-            match hold.start_temperature {
-              some(start) if reading.temperature > start + 5000 =>
-                after is :lowering(lower) and is_next_step(@config.cooling, hold.limit, lower)
-              none if reading.at >= hold.since =>
-                after == :holding(Hold { ..hold, start_temperature: reading.temperature })
-              else => after == :holding(hold)
-            }
-          } else {
-            after == :holding(hold)
-          }
-  }
-
-  // No poll moves cooling on between steps, or begins it anywhere but at the heater's own power.
-  claim match old @mode {
-    :heating(_) => @mode is :heating(_) | :cooling(:asking)
-    :cooling(:holding(_)) => true
-    :cooling(before) => @mode is :cooling(after) and after == before
-  }
-
-  // This comes first, so that a reading can't hide the silence that came before it.
-  @watch(now, is_excused, edit log)
-
-  usable = if poll is some(reading) and @believes(reading, now) { poll } else { none }
-  if @mode is :heating(_) and @is_too_hot(usable) { @end(:failed(:too_hot), edit log) }
-  if @has_drifted(usable) { @end(:failed(:drifted), edit log) }
-  previous = @latest
-  @latest = usable else previous
-
-  if usable is some(reading) and not @is_cooling_blind and copy @mode is :cooling(:holding(hold)) {
-    after = hold.after_reading(@config.cooling, reading)
-    @mode = :cooling(after)
-
-    // A step outlasts its time while its heater is quiet, and then its end isn't early.
-    if after is :lowering(_) and now < hold.until and not @is_switching_off {
-      log.add(@config.name, "still warming, so this cooling step ends early")
-    }
-  }
-
-  @guard_maximum(now, edit log)
-
-  var is_done = false
-  is_on_disk = @firing_save.is_on_disk()
-  if edit @mode is :heating(run) and run.phase.counts(usable) {
-    finished_before = run.progress.finished_steps
-    if is_on_disk {
-      run.progress.observe(usable)
-    } else {
-      // It has had no heat yet, so its program begins afresh from wherever the kiln is.
-      latest = @latest else panic("a firing has a reading")
-      run.progress = Progress.new(run.progress.steps, latest)
-    }
-
-    if run.progress.finished_steps > finished_before {
-      log.add(
-        @config.name,
-        "finished step {run.progress.finished_steps} of {run.progress.steps.size}",
-      )
-    }
-
-    if usable is some(reading) and previous is some(earlier) {
-      // Nothing is known about the time before that, so the thermostat doesn't act on it.
-      elapsed = (reading.at - earlier.at).clamp(0s, fresh_for)
-      allowance = if is_on_disk { @allowance } else { 0 }
-      run.thermostat.update(run.progress.setpoint() - reading.temperature, elapsed, allowance)
-    }
-
-    is_done = run.progress.is_done()
-  }
-
-  if is_done { @end(:done, edit log) }
-  @resume_if_in_touch(now, edit log)
-}
-
-fn Kiln.has_drifted(self, poll: Reading?) -> Bool {
-  @mode is :heating(run)
-    and run.phase is :resuming(_)
-    and poll is some(reading)
-    and not run.progress.is_in_band(reading)
 }
 
 // A reading that was out of band would have failed the firing already.
