@@ -8,16 +8,17 @@ import ./config { Config, Wiring }
 import ./control
 import ./equipment { Link }
 import ./ledger { Ledger }
+import ./news
 import ./output
 import ./plant { Plant }
 import ./run_mark { RunMark }
+import ./saver
 import ./supervisor { Supervisor }
 import ./wakeup { plant_changed }
 
 const poll_interval = 1s
-const place_interval = 5s  // between saves, while a firing's place is moving
-const first_wait = 2s      // for the disk, before the heaters are driven without it
-const last_wait = 5s       // for the disk, once the kilns are safe
+const first_wait = 2s  // for the disk, before the heaters are driven without it
+const last_wait = 5s   // for the disk, once the kilns are safe
 
 pub type Ending =
   | clean  // every heater is off, and everything is saved
@@ -40,7 +41,7 @@ pub fn run(
   claim never uses Link.send except [drive_heater]
   claim never uses Plant.confirm except [drive_heater]
   claim never uses Plant.sense except [watch_sensor]
-  claim never uses Plant.mark_saved except [save]
+  claim never uses Plant.mark_saved except [saver.save]
 
   // Any write of output can block its thread, so the one that tends the kilns makes none.
   claim never uses Stdout
@@ -49,7 +50,7 @@ pub fn run(
   claim never uses Log
 
   // Once the firings have been read, only the saver's own task waits for the disk.
-  claim never uses files except [control.listen, ledger.load, keep_saved]
+  claim never uses files except [control.listen, ledger.load, saver.keep_saved]
 
   saved = ledger.load(folder) catch e {
     output.complain("{e}")
@@ -75,7 +76,7 @@ pub fn run(
       () => stop_when_told(signals),
       () => {
         _ = tasks.all(
-          () => keep_saved(folder),
+          () => saver.keep_saved(folder),
           () => control.serve(listener),
           () => tend_kilns(factory, wiring, run_number, first_wait),
         )
@@ -83,7 +84,7 @@ pub fn run(
     )
 
     if ending is :handed_over { Plant.note("supervisor", "handed over") }
-    output.print(Plant.take_news())
+    news.print()
     ending
   }
 }
@@ -120,7 +121,7 @@ fn only_cool(
     )
 
     if is_off { Plant.note("supervisor", "stopped") } else { note_early_stop() }
-    output.print(Plant.take_news())
+    news.print()
   }
 
   :unable_to_start
@@ -130,7 +131,7 @@ fn only_cool(
 fn tend_kilns(factory: Config, wiring: [Wiring], run_number: Int, disk_wait: Duration) {
   _ = tasks.all(
     keep_time,
-    print_log,
+    news.keep_printing,
     () => tasks.each_index(
       wiring.size,
       i => watch_sensor(i, factory.kilns[i].name, wiring[i].sensor),
@@ -284,59 +285,5 @@ fn poll(
     }
 
     if tasks.sleep(poll_interval) is not :woke { return }
-  }
-}
-
-fn save(folder: Path) {
-  claim before Plant.mark_saved(marked) {
-    last Ledger.save(saved, _) returned _ and identical(saved, marked)
-  }
-
-  snapshot = Plant.begin_save(Clock.monotonic(), Clock.now())
-  snapshot.save(folder)
-  Plant.mark_saved(snapshot)
-}
-
-// Returns once there's something to save, or false if the task is canceled. The last save had
-// `saved_places` that were moving. Any more have just started or been resumed, and are saved at
-// once.
-fn wait_for_change(saved_places: Int) -> Bool {
-  loop {
-    is_urgent = plant_changed.wait_until(place_interval, () => {
-      Plant.needs_save()
-        or Plant.handover_needs_save()
-        or Plant.count_moving_places() > saved_places
-    })
-
-    if is_urgent { return true }
-    if tasks.is_canceled() { return false }
-    if Plant.count_moving_places() > 0 { return true }
-  }
-}
-
-// A save has no time limit, since one that was given up on could land after the next.
-fn keep_saved(folder: Path) {
-  var was_failing = false, saved_places = 0
-  while was_failing or wait_for_change(saved_places) {
-    saved_places = Plant.count_moving_places()
-    {
-      save(folder)
-      if replace(edit was_failing, false) { Plant.note("supervisor", "saving works again") }
-    } catch e {
-      if tasks.is_canceled() { return }
-      Plant.mark_save_failed()
-      if not replace(edit was_failing, true) {
-        Plant.note("supervisor", "can't save, so no firing will start: {e}")
-      }
-
-      if tasks.sleep(poll_interval) is not :woke { return }
-    }
-  }
-}
-
-// While a write is under way, new lines stay in the journal, which limits them.
-fn print_log() {
-  while output.wait_for_log() and plant_changed.wait_until(forever, () => Plant.has_news()) {
-    output.print(Plant.take_news())
   }
 }
