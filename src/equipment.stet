@@ -13,11 +13,10 @@ const max_line_bytes = 256
 
 type Connection { socket: net.Conn, lines: streams.LineReader }
 
-pub type Link {
-  peer: settings.Peer,
-  connection: Connection? = none,
-  pub readonly last_seen: Stamp? = none,  // what a heater named, if it answered the latest command
-}
+pub type Link { peer: settings.Peer, connection: Connection? = none }
+
+// A heater's answer didn't confirm its command, but named `seen` as the highest that it has had.
+pub data Unconfirmed { seen: Stamp, reason: error.Error }
 
 pub fn Link.new(peer: settings.Peer) -> Link { Link { peer } }
 
@@ -55,14 +54,15 @@ fn parse_temperature(answer: Str, number: Int) -> Millidegrees? {
 // Sends a heater a command, and returns the power that it confirms. `run` is higher each time that
 // the supervisor starts, so the heater can tell an earlier run's commands from this one's.
 pub fn Link.send(edit self, run: Int, command: Command) -> Watts {
-  @last_seen = none
   answer = @ask(match command.order {
     :hold => "HOLD {run} {command.number}"
     :set(watts) => "SET {run} {command.number} {watts}"
   })
 
-  @last_seen = parse_stamp(answer)
-  parse_power(answer, run, command.number) else fail error.other("it answered {answer}")
+  if parse_power(answer, run, command.number) is some(watts) { return watts }
+  reason = error.other("it answered {answer}")
+  seen = parse_stamp(answer) else fail reason
+  fail Unconfirmed { seen, reason }
 }
 
 fn parse_stamp(answer: Str) -> Stamp? {

@@ -3,7 +3,7 @@
 import error
 import settings
 import tasks
-import ./equipment { Link }
+import ./equipment { Link, Unconfirmed }
 import ./plant { Plant }
 import ./run_mark { RunMark }
 
@@ -53,11 +53,10 @@ pub fn drive_heater(index: Size, kiln: Str, address: settings.Peer, run_number: 
   poll(index, kiln, "heater", address, (edit link) => {
     loop {
       command = Plant.command(index, Clock.monotonic())
-      watts = link.send(mark.run, command) catch e {
+      watts = link.send(mark.run, command) catch Unconfirmed(e) {
         // A heater that only wants a higher run isn't failing, and is asked again at once.
-        seen = link.last_seen else fail e
-        if mark.catch_up(command.number, seen, Clock.monotonic(), Clock.now()) { continue }
-        fail e
+        if mark.catch_up(command.number, e.seen, Clock.monotonic(), Clock.now()) { continue }
+        fail e.reason
       }
 
       mark.note_obeyed()
