@@ -1,6 +1,5 @@
 // kilns: takes tile kilns through their firing programs, under one power cap.
 import cli
-import error
 import io
 import json
 import settings
@@ -11,6 +10,7 @@ import ./control { Request }
 import ./daemon
 import ./output
 import ./program { Program }
+import ./state_folder { Findings, Vetting }
 
 // Supervises tile kilns under one power cap.
 type Command =
@@ -64,11 +64,14 @@ fn supervise(folder: Path) -> u8 {
   factory = load_config() catch e { return complain(2, "{e}") }
   wiring = factory.wiring() catch e { return complain(2, e.message) }
 
-  with output.Outbox = output.Jobs.new() {
+  with output.Outbox = output.Jobs.new(), Vetting = Findings.new() {
     // A terminal that closes shouldn't spoil the firings.
     sockets.ignore_signals([:hup], () => {
       sockets.receive_signals([:term, :int], signals => {
-        output.with_writers(() => run_to_exit(factory, wiring, folder, signals))
+        output.with_writers(
+          () => state_folder.vet(folder),
+          () => run_to_exit(factory, wiring, folder, signals),
+        )
       })
     })
   }
@@ -82,7 +85,7 @@ fn run_to_exit(
 ) -> u8 {
   // The lock ends with this block, so the next supervisor needn't wait for this one's log.
   ending = {
-    _lock = open_state(folder)
+    _lock = state_folder.open(folder)
     daemon.run(factory, wiring, folder, signals)
   } catch e {
     output.complain("{e}")
@@ -94,17 +97,6 @@ fn run_to_exit(
     :unclean => 1
     :unable_to_start => 2
     :handed_over => 4
-  }
-}
-
-// Two supervisors would each hand out the whole cap, so this also locks the folder.
-fn open_state(folder: Path) -> io.Lock {
-  if io.exists(folder) { output.check_folder(folder) } else { io.make_private_folders(folder) }
-
-  // A folder with a lock in it was synced by an earlier run, and a restart mustn't wait on a sync.
-  io.make_folders(folder, durable: not io.exists("{folder}/lock"))
-  io.lock("{folder}/lock", 0s) catch io.Error { reason: :busy, .. } {
-    fail error.other("another supervisor is running")
   }
 }
 

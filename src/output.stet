@@ -1,7 +1,6 @@
 // A supervisor's standard output and standard error. A write to either can block its thread for any
 // length of time, as on a disk that has stalled, so each has a thread of its own.
 import cores
-import error
 import exec
 import io
 import net
@@ -14,27 +13,18 @@ const last_wait = 5s   // for the log's reader, once the kilns are safe
 
 pub type Stream = log | errors
 
-pub type Job = print(Text) | complain(Text) | check_folder(Path)
+pub type Job = print(Text) | complain(Text) | prelude
 
 fn Job.stream(self) -> Stream {
   if self is :print(_) { :log } else { :errors }
 }
 
 // What the supervisor has asked those threads to do. A job stays here until it has ended.
-pub type Jobs { unfinished: List<Job> = [], is_closed: Bool = false, folder_problem: Text? = none }
+pub type Jobs { unfinished: List<Job> = [], is_closed: Bool = false }
 
 const jobs_changed = tasks.Notify.new()
 
-pub locked port Outbox = Jobs {
-  add,
-  next,
-  mark_done,
-  is_idle,
-  close,
-  is_closed,
-  refuse_folder,
-  folder_problem,
-}
+pub locked port Outbox = Jobs { add, next, mark_done, is_idle, close, is_closed }
 
 pub fn Jobs.new() -> Jobs { Jobs {} }
 
@@ -62,16 +52,14 @@ fn Jobs.close(edit self) {
 
 fn Jobs.is_closed(self) -> Bool { @is_closed }
 
-fn Jobs.refuse_folder(edit self, take reason: Text) { @folder_problem = reason }
-
-fn Jobs.folder_problem(self) -> Text? { @folder_problem }
-
 // Runs `supervise` beside the two threads, and returns its exit code. If a write is still held up a
-// moment after that, it ends the program with that code instead.
-pub fn with_writers(supervise: concurrent fn() -> u8) -> u8 {
+// moment after that, it ends the program with that code instead. `prelude` is for work in which the
+// runtime itself may write to standard error, and is the first thing that stream's thread does.
+pub fn with_writers(prelude: concurrent fn(), supervise: concurrent fn() -> u8) -> u8 {
+  Outbox.add(:prelude)
   (_, exit_code) = tasks.all(
     // Core 0 is the caller's own thread.
-    () => cores.each(3, core => if core > 0 { keep_writing(Stream.all[core - 1]) }),
+    () => cores.each(3, core => if core > 0 { keep_writing(Stream.all[core - 1], prelude) }),
     () => {
       code = supervise()
       Outbox.close()
@@ -98,14 +86,6 @@ pub fn wait_for_log() -> Bool { jobs_changed.wait_until(forever, () => Outbox.is
 // Returns at once, and has `message` written to standard error.
 pub fn complain(message: Str) { Outbox.add(:complain(message)) }
 
-// Fails if another user may have put this folder there. That check also warns on standard error if
-// it's open to other users, so it's waited for only briefly.
-pub fn check_folder(folder: Path) {
-  Outbox.add(:check_folder(folder))
-  _ = jobs_changed.wait_until(brief_wait, () => Outbox.is_idle(:errors))
-  if Outbox.folder_problem() is some(reason) { fail error.other("{reason}") }
-}
-
 // Ends the log, and waits for it to be written. A slow reader gets `last_wait`, but a write to a
 // file can't be called off. Returns false if a signal comes first.
 pub fn finish(signals: sockets.SignalQueue) -> Bool {
@@ -116,11 +96,11 @@ pub fn finish(signals: sockets.SignalQueue) -> Bool {
 
 fn is_all_written() -> Bool { Outbox.is_idle(:log) and Outbox.is_idle(:errors) }
 
-fn keep_writing(stream: Stream) {
+fn keep_writing(stream: Stream, prelude: concurrent fn()) {
   tasks.cancel_when(
     () => {
       while wait_for_job(stream) is some(job) {
-        carry_out(job)
+        carry_out(job, prelude)
         Outbox.mark_done(stream)
       }
     },
@@ -136,12 +116,10 @@ fn wait_for_job(stream: Stream) -> Job? {
 }
 
 // The kilns matter more than the output, so what can't be written is dropped.
-fn carry_out(job: Job) {
+fn carry_out(job: Job, prelude: fn()) {
   match job {
     :print(lines) => io.write_stdout(lines) catch _ {}
     :complain(message) => Log.line("kilns: {system.unquoted_line(message)}")
-    :check_folder(folder) => io.make_private_folders(folder, durable: false) catch e {
-      Outbox.refuse_folder("{e}")
-    }
+    :prelude => prelude()
   }
 }
