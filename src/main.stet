@@ -4,7 +4,6 @@ import io
 import json
 import settings
 import sockets
-import system
 import ./config { Config, Wiring }
 import ./control { Request }
 import ./daemon
@@ -120,9 +119,7 @@ fn ask(folder: Path, request: Request) -> u8 {
   0
 }
 
-fn complain(exit_code: u8, message: Str) -> u8 {
-  io.report(exit_code, "kilns: {system.unquoted_line(message)}")
-}
+fn complain(exit_code: u8, message: Str) -> u8 { io.report(exit_code, output.complaint(message)) }
 
 fn main() -> u8 {
   command = cli.read<Command>("kilns") catch e { return cli.report(e) }

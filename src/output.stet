@@ -83,6 +83,9 @@ pub fn print(lines: Str) { Outbox.add(:print(lines)) }
 // Returns once all those lines have been printed, or false if the task is canceled.
 pub fn wait_for_log() -> Bool { jobs_changed.wait_until(forever, () => Outbox.is_idle(:log)) }
 
+// The line that any command writes to standard error when it can't do its job.
+pub fn complaint(message: Str) -> LogLine { "kilns: {system.unquoted_line(message)}" }
+
 // Returns at once, and has `message` written to standard error.
 pub fn complain(message: Str) { Outbox.add(:complain(message)) }
 
@@ -119,7 +122,7 @@ fn wait_for_job(stream: Stream) -> Job? {
 fn carry_out(job: Job, prelude: fn()) {
   match job {
     :print(lines) => io.write_stdout(lines) catch _ {}
-    :complain(message) => Log.line("kilns: {system.unquoted_line(message)}")
+    :complain(message) => Log.line(complaint(message))
     :prelude => prelude()
   }
 }
