@@ -273,7 +273,11 @@ pub fn Kiln.is_resuming(self) -> Bool { @mode is :heating(run) and run.phase is 
 pub fn Kiln.was_resumed(self) -> Bool { @mode is :heating(run) and run.phase is :resumed(_) }
 
 // Whether this run has saved both its firing and its service as they are.
-pub fn Kiln.is_saved(self) -> Bool { @firing_save is :saved and @service_save is :saved }
+pub fn Kiln.is_saved(self) -> Bool {
+  claim result == (@firing_save == :saved and @service_save == :saved)
+
+  @firing_save is :saved and @service_save is :saved
+}
 
 pub fn Kiln.firing_summary(self) -> Text? {
   firing = try @firing

@@ -6,7 +6,11 @@ pub type SaveState =
   | saved    // this run's latest save that worked has it
 
 // From this run or an earlier one.
-pub fn SaveState.is_on_disk(self) -> Bool { self is :found | :saved }
+pub fn SaveState.is_on_disk(self) -> Bool {
+  claim result == (self is not :unsaved)
+
+  self is :found | :saved
+}
 
 // The state after a save that worked. What it held may be out of date, since changes don't wait for
 // a save that's under way.

@@ -23,8 +23,8 @@ fn Findings.record(edit self, take verdict: Verdict) {
 
 fn Findings.verdict(self) -> Verdict { @verdict }
 
-// Finds out whether another user may have put the folder there. If it's open to other users, the
-// runtime writes a warning to standard error from the calling thread, whatever provides Log. That
+// Finds out whether another user may have put the folder there. If so, or if it's open to other
+// users, the runtime writes to standard error from the calling thread, whatever provides Log. That
 // can block, so the thread that tends the kilns mustn't call this.
 pub fn vet(folder: Path) {
   Vetting.record(judge(folder) catch e { :refused("{e}") })
