@@ -1,25 +1,69 @@
 # kilns
-Takes several tile kilns through their firing programs under one power cap. It times soaks by measured temperature, and steps a kiln's power down if its sensor fails.
+`kilns` runs a tile factory's kilns when the electrical supply can't run them all at full power. You load a kiln and queue a firing program for it. A supervisor, which runs all the time, starts the firing when there's power for it, steers the heater through the program, and then cools the kiln. It keeps the kilns together under one power cap, times each soak by the measured temperature, and steps a kiln's power down gradually if its sensor fails.
 
-## Try it
-`stet build` writes the program to tmp/main. The demo has three toy kilns, and power for two.
+Before you use it on real kilns, read [Limits](#limits) and [How sure it is](#how-sure-it-is).
 
+## Firing a load
+This example fires one load in a toy kiln, and takes about two minutes. Run it from the project's folder. Your times, temperatures and powers will differ a little.
+
+First build the program, switch on the three toy kilns, and check the config that describes them. The toy kilns stop by themselves after half an hour.
+
+    stet build
     python3 demo/fake_kilns.py demo/factory.json &
-    tmp/main check --config demo/factory.json
-    tmp/main run --config demo/factory.json --state data
 
-That prints a log of events, which never holds up a kiln, however slowly it's written. In another terminal:
+    $ tmp/main check --config demo/factory.json
+    3 kilns, rated 120000 W in all, under a cap of 70000 W
 
-    tmp/main queue north --program demo/tiles.json --state data
-    tmp/main queue south --program demo/tiles.json --state data
-    tmp/main queue east --program demo/tiles.json --state data
-    tmp/main status --state data
-    tmp/main cancel south --state data
+Start the supervisor, and leave it running. It saves its firings in the state folder, here `data`, and the other commands find it by that folder. It prints a log, with the time at the start of each line.
 
-Queue a firing only once its kiln is loaded and shut, since it starts as soon as there's power. A kiln has one firing at a time, and takes no other until its heater is off. A firing is done when its last step ends, and the kiln, which is still hot, is then cooled by its schedule. A command exits with 1 if it's refused, 2 for a bad option or file, and 3 if the supervisor didn't answer or couldn't save the change. After a 3, `status` shows whether the change was made. A kiln's line ends with ` (not saved)` whenever its firing, as shown, or a `withdraw` or `reinstate` of it isn't known to be on the disk. A restart can undo such a change, so don't open a kiln on an unsaved cancel.
+    $ tmp/main run --config demo/factory.json --state data
+    … supervisor: started, with a cap of 70000 W
+    … north: heater off
+    … south: heater off
+    … east: heater off
+
+In another terminal, queue a firing. **Do that only once the kiln is loaded and shut,** since the firing starts as soon as there's power. The program in demo/tiles.json ramps up to 200 degrees, soaks there for 20 s, and ramps down to 160.
+
+    $ tmp/main queue north --program demo/tiles.json --state data
+    firing 1 is queued for north
+
+After about a minute, `status` shows north in its soak.
+
+    $ tmp/main status --state data
+    north: 201.2 C, 15677 W, step 2 of 3, aiming at 200.0 C, 7s in band; firing 1 running
+    south: 20.0 C, 0 W, off
+    east: 20.0 C, 0 W, off
+    total: 15677 W of 70000 W
+
+The firing is done when its last step ends. The kiln is still hot then, so the supervisor cools it by the config's schedule. The log tells the whole story.
+
+    … north: firing 1 waiting
+    … north: firing 1 running
+    … north: finished step 1 of 3
+    … north: finished step 2 of 3
+    … north: finished step 3 of 3
+    … north: firing 1 done
+    … north: cooling at 7850 W
+    … north: cooling at 4000 W
+    … north: heater off
+
+A kiln has one firing at a time, and can take its next once `status` shows it as `off`. That means that its heater is off, and not that it's cold.
+
+    $ tmp/main status --state data
+    north: 91.6 C, 0 W, off; firing 1 done
+    south: 20.0 C, 0 W, off
+    east: 20.0 C, 0 W, off
+    total: 0 W of 70000 W
+
+The examples further down go on from here. When you've finished, press Ctrl-C in the supervisor's terminal. The demo has power for two firings, so if you queue all three kilns, one waits its turn. To give a firing up, use `tmp/main cancel north --state data`, which also cools the kiln.
+
+### If a command fails
+A command exits with 1 if it's refused, with 2 for a bad option or file, and with 3 if the supervisor didn't answer or couldn't save the change. After a 3, `status` shows whether the change was made.
+
+A kiln's line in `status` ends with ` (not saved)` whenever its firing, as shown, or a `withdraw` or `reinstate` of it isn't known to be on the disk. A restart can undo such a change, so don't open a kiln on an unsaved cancel.
 
 ## The config
-See demo/factory.json. Times are text, such as `"90s"` or `"1h30m"`. List every heater that's on the supply. A heater counts at its full rating from each start until it answers, and a shutdown waits for it, unless its kiln is under repair.
+The config is a JSON file like demo/factory.json. Times are text, such as `"90s"` or `"1h30m"`. List every heater that's on the supply. A heater counts at its full rating from each start until it answers, and a shutdown waits for it, unless its kiln is under repair.
 
 | Field | Meaning |
 |-|-|
@@ -31,10 +75,28 @@ See demo/factory.json. Times are text, such as `"90s"` or `"1h30m"`. List every 
 | a kiln's `cooling` | Steps of falling `watts`, each with a time to `hold`. After the last, the heater is off |
 | a kiln's `tuning` | Optional: `proportional_band` (30 degrees), `integral_time` (10m), and `swing_time` (1m), the least time for the thermostat to go from off to full power or back |
 
-## Cooling
-Cooling joins the schedule at the lowest step that covers the heater's power, and keeps that power for the step's time. A heater above the first step goes down to it at once.
+A reading is *good* if it's at most 5 s old, and within 50 degrees of the last good one. Any other counts as a failed poll. A sensor is *lost* after `lost_after` without a good reading, which fails its firing. Its next reading is then believed, however far it has moved.
 
-A step's power may be enough to go on heating the kiln. So each step has a starting temperature: the first good reading (fresh, and no jump) after the heater confirms the step. A good reading more than 5 degrees above that ends the step early, and logs `KILN: still warming, so this cooling step ends early`. The heater goes to the next lower step, which has its own starting temperature and its full time, or off after the last.
+## A program
+A firing program is a JSON file like demo/tiles.json. A `ramp` goes `to` a temperature at `per_hour` degrees, and waits while the kiln is more than `band` (20 by default) from its setpoint. A `soak` stays `at` the previous step's temperature until it has been within `band` for `hold` in all. Only the time between two successive good readings counts, and only if both are in band and at most 5 s apart.
+
+A ramp's temperature must be within the kiln's `max_celsius`, and so must a soak's temperature plus its band. `queue` refuses a program that goes higher, or that reserves more than the kiln's rating or the cap.
+
+A ramp ends when its setpoint arrives, unless it's a *peak*: a rising ramp that's followed by neither a soak nor a ramp to a higher temperature. A peak goes on aiming at `to` until a good reading is in band and at most 2 degrees below it. That wait counts as time out of band, so the firing fails after `stall_after`.
+
+`reserve_watts` is the power that's set aside for the firing, so make it enough to hold the hottest soak.
+
+`resume_within` is optional, and is a time such as `"10m"`. With it, a firing goes on after a short restart. Without it, a restart fails the firing.
+
+## Sharing the power
+Firings start in the order that they were queued. Each waits until its reserve fits under the cap beside the other firings' reserves, and beside the power that can't be taken back, which is that of any kiln that's cooling, is resuming or has quiet equipment.
+
+Power that isn't reserved is lent to running firings, oldest first, and is taken back when another starts. If a borrower ends or its equipment fails before it has repaid, it's the newest firing that goes short, and it may get nothing.
+
+## Cooling
+Every firing ends with cooling, whether it was done, failed or was canceled. Cooling joins the schedule at the lowest step that covers the heater's power, and keeps that power for the step's time. A heater above the first step goes down to it at once.
+
+A step's power may be enough to go on heating the kiln. So each step has a starting temperature: the first good reading after the heater confirms the step. A good reading more than 5 degrees above that ends the step early, and logs `KILN: still warming, so this cooling step ends early`. The heater goes to the next lower step, which has its own starting temperature and its full time, or off after the last.
 
 A heater is *quiet* once it hasn't answered and obeyed for over 5 s, counted from the start if it never has. If a good reading is above `max_celsius` while the heater is quiet, every command to it sets 0 until it confirms 0, whatever later readings say. That may crack the load, and is logged once, as `KILN: too hot with a quiet heater, so it's being switched off`. Its power counts as before until it confirms. A sensor that has been lost in that cooling begins no such switch-off.
 
@@ -42,23 +104,12 @@ A cooling kiln can still warm, and **`max_celsius` doesn't otherwise limit that,
 - **With a sensor,** each step can add 5 degrees, and what the kiln gains in about four seconds: two until the starting reading, and two to see the rise and turn the heater down. That adds up over the steps. A toy kiln that's done at 150 while climbing 4 degrees a second peaks near 170. Failed polls lengthen those seconds, by up to `lost_after` at each end of a step, and a quiet heater keeps its power until the kiln is above `max_celsius`, or for good if it takes no commands.
 - **Without one,** only the schedule limits it. Once there has been no good reading for `lost_after`, in the firing or while cooling, the rest of that cooling goes by time alone, whatever the sensor says later. The kiln gets as hot as each step's power makes it in the step's whole time: 30 s at 25 kW takes that toy kiln from 150 to about 230. So make the high steps short. A restart begins a new cooling, which uses the sensor again.
 
-## A program
-See demo/tiles.json. A `ramp` goes `to` a temperature at `per_hour` degrees, and waits while the kiln is more than `band` (20 by default) from its setpoint. A `soak` stays `at` the previous step's temperature until it has been within `band` for `hold` in all.
-
-A ramp's temperature must be within the kiln's `max_celsius`, and so must a soak's temperature plus its band. `queue` refuses a program that goes higher, or that reserves more than the kiln's rating or the cap.
-
-A ramp ends when its setpoint arrives, unless it's a *peak*: a rising ramp that's followed by neither a soak nor a ramp to a higher temperature. A peak goes on aiming at `to` until a good reading is in band and at most 2 degrees below it. That wait counts as time out of band, so the firing fails after `stall_after`.
-
-`reserve_watts` is set aside for the firing, so make it enough to hold the hottest soak. Firings start in the order that they were queued, when their reserves fit. Power that isn't reserved is lent to running firings, oldest first, and is taken back when another starts. If a borrower ends or its equipment fails before it has repaid, it's the newest firing that goes short.
-
-`resume_within` is optional, and is a time such as `"10m"`. With it, a firing goes on after a short restart. Without it, a restart fails the firing.
-
 ## Stopping and restarting
 SIGTERM or Ctrl-C fails the running firings, cools them, and exits with 0 once every heater has confirmed that it's off, apart from those under repair. That takes as long as the schedules do, so give a service manager no stop timeout. A second signal exits at once with 1, and leaves the heaters as they are. SIGHUP is ignored.
 
 On starting, it asks each heater for its power, and cools any that's on, unless its firing is resuming. Any other firing that was cut short is reported as failed, and waiting firings keep their order. **While no supervisor is running, nothing turns a heater down,** so have it restarted automatically, and fit each kiln with its own over-temperature cutout.
 
-If the saved firings can't be read within 10 s, are damaged, or have an unfinished one for a kiln that the config lacks, it says so at once. So it does if it can't listen for commands, as when the disk has no room for control.sock or a plain file has that name. It then cools the config's kilns as in a shutdown, and exits with 2 once every heater has confirmed that it's off, or at a second signal. Meanwhile nothing is fired, those files are left as they were found, and every command that needs the supervisor exits with 3. With a bad config, or a state folder that can't be opened or that another supervisor has, it exits with 2 at once and touches no heater.
+Some starts can only cool the kilns. That's so if the saved firings can't be read within 10 s, are damaged, or have an unfinished one for a kiln that the config lacks. It's also so if the supervisor can't listen for commands, as when the disk has no room for control.sock or a plain file has that name. It says why at once, cools the config's kilns as in a shutdown, and exits with 2 once every heater has confirmed that it's off, or at a second signal. Meanwhile nothing is fired, those files are left as they were found, and every command that needs the supervisor exits with 3. With a bad config, or a state folder that can't be opened or that another supervisor has, it exits with 2 at once and touches no heater.
 
 ### Resuming a firing
 A firing's *place* is its step, its time in that step, its setpoint and its time counted toward a stall. If it has a `resume_within`, that's saved every 5 s with the clock's time. A place that isn't saved yet doesn't hold the firing up.
@@ -72,44 +123,48 @@ At a start, such a firing fails with `it was interrupted for too long` if its pl
 It goes on from its place, and its thermostat from the heater's power. Time spent down or resuming counts toward no soak, ramp or stall.
 
 ### Changing the config in a firing
-Add `"resume_within": "1m"` to demo/tiles.json, and queue it for north. During its soak, with the changed config in new.json:
+To change the config without losing a load, hand the kilns over to a new supervisor. Every running firing needs a `resume_within` for that, as demo/resumable_tiles.json has. This example queues one, and makes a config with a lower cap.
 
-    $ tmp/main check --config new.json
+    $ tmp/main queue south --program demo/resumable_tiles.json --state data
+    firing 2 is queued for south
+    $ sed 's/70000/60000/' demo/factory.json > tmp/new.json
+    $ tmp/main check --config tmp/new.json
     3 kilns, rated 120000 W in all, under a cap of 60000 W
+
+Wait a little over a minute, until south has settled in its soak, and then hand over.
+
     $ tmp/main handover --state data
     handed over
 
-The supervisor saves each place, logs `supervisor: handed over`, leaves every heater as it is, and exits with 4. Have a service manager restart it on that code, or once it has exited, start it yourself:
+The supervisor saves each place, logs `supervisor: handed over`, leaves every heater as it is, and exits with 4. Have a service manager restart it on that code, or start it yourself once it has exited. This program allows a minute for that.
 
-    $ tmp/main run --config new.json --state data
+    $ tmp/main run --config tmp/new.json --state data
     … supervisor: started, with a cap of 60000 W
-    … north: found firing 1 resuming
-    … north: firing 1 resumed at step 2 of 3
+    … north: found firing 1 done
+    … south: found firing 2 resuming
+    … north: heater off
+    … south: firing 2 resumed at step 2 of 2
+    … east: heater off
 
 `check` doesn't look at the firings, so see for yourself that they fit the new config. `handover` exits with 1 during a shutdown, and while a running firing has no `resume_within` or a heater is being switched off. If its save fails or takes over 10 s, it exits with 3 and is called off, and the supervisor goes on.
 
 ## Repairing a kiln
 **`withdraw` doesn't make a kiln safe to work on.** It only tells the supervisor, and cuts no power. The kiln may still be hot, and its heater is still live and being polled. Isolate it and let it cool, as for any other work.
 
-Wait until `status` shows the kiln as `off`, and then:
+Wait until `status` shows the kiln as `off`, and then withdraw it. Its line in `status` becomes `east: out of service`.
 
     $ tmp/main withdraw east --state data
     east is out of service
-    $ tmp/main status --state data
-    north: 20.0 C, 0 W, off
-    south: 20.0 C, 0 W, off
-    east: out of service; firing 3 done
-    total: 0 W of 70000 W
 
 Now switch its equipment off, and do the repair. East takes no share of the cap, a shutdown doesn't wait for it, its silence isn't logged, and `queue` for it is refused. That outlasts a shutdown, a crash or a handover. If it won't be back, drop it from the config, and its mark is forgotten.
 
-After the repair, switch its equipment on, give it five seconds to answer, and then:
+After the repair, switch its equipment on, give it five seconds to answer, and put it back in service.
 
     $ tmp/main reinstate east --state data
     east is back in service
 
 The log has `east: out of service` and `east: back in service`. Asking for what's already so gives the same answer, and logs nothing.
-- `withdraw` exits with 1 while the kiln's firing is waiting, running or resuming, and also **until its heater has confirmed that it's off,** since a heater that may be on has to be counted and cooled. A confirmation from before a restart will do. If there's none, as for equipment that has been off since before this release, let the heater answer once, or take the kiln out of the config.
+- `withdraw` exits with 1 while the kiln's firing is waiting, running or resuming, and also **until its heater has confirmed that it's off,** since a heater that may be on has to be counted and cooled. A confirmation from before a restart will do. If there's none, as for equipment that has been off since before a release that had `withdraw`, let the heater answer once, or take the kiln out of the config.
 - A withdrawn heater that reports power is counted in the total, cooled by its schedule and waited for, until it confirms 0. If it goes silent first, it counts at its rating after a restart. Its line in `status` doesn't change, so see the log.
 - `reinstate` exits with 1 for a withdrawn kiln unless its heater has answered this supervisor in the last 5 s, since a silent one would count at its rating and take the running firings' power. Its sensor needn't be back.
 
