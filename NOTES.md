@@ -17,7 +17,7 @@
 
 ## Other rules
 Firings
-- A waiting firing is passed over while its kiln's sensor or heater is down, or the kiln is on or above its `max_celsius`, and keeps its place. One that only lacks power is never overtaken.
+- A waiting firing is passed over while its kiln's sensor or heater is down, or the kiln is on, above its `max_celsius` or being switched off, and keeps its place. One that only lacks power is never overtaken.
 - A waiting firing fails at a restart if the new config would refuse its program.
 - A firing's first ramp starts from the measured temperature, and a later one from the previous step's. That's what decides whether a ramp rises.
 - The wait for a peak that's then reached doesn't count toward a stall of the next step.
@@ -63,7 +63,7 @@ Resuming and handing over
 Repairs
 - `withdraw` and `reinstate` work during a shutdown. Asking for what's already so exits with 3, and marks the kiln's line, if this run hasn't been able to save that (rule 11). If two overlap, both may say that they worked, and the later one stands.
 - No failed poll of a withdrawn kiln's equipment is logged, whatever its cause. One that still fails after `reinstate` is logged then, unless it was before `withdraw`.
-- A withdrawn kiln that was saved as off begins no cooling until its heater reports power, even if it's only withdrawn after the restart.
+- A withdrawn kiln that was saved as off begins no cooling until its heater reports power, even if it's only withdrawn after the restart. Any other kiln that isn't resuming begins one at the start, which lasts until its heater confirms 0.
 - A dropped kiln's mark is forgotten by the first save under a config that lacks it.
 
 The log

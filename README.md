@@ -6,10 +6,12 @@ Before you use it on real kilns, read [Limits](#limits) and [How sure it is](#ho
 ## Firing a load
 This example fires one load in a toy kiln, and takes about two minutes. Run it from the project's folder. Your times, temperatures and powers will differ a little.
 
-First build the program, switch on the three toy kilns, and check the config that describes them. The toy kilns stop by themselves after half an hour.
+First build the program, and switch on the three toy kilns. They stop by themselves after half an hour.
 
     stet build
     python3 demo/fake_kilns.py demo/factory.json &
+
+Then check the config that describes them.
 
     $ tmp/main check --config demo/factory.json
     3 kilns, rated 120000 W in all, under a cap of 70000 W
@@ -63,7 +65,7 @@ A command exits with 1 if it's refused, with 2 for a bad option or file, and wit
 A kiln's line in `status` ends with ` (not saved)` whenever its firing, as shown, or a `withdraw` or `reinstate` of it isn't known to be on the disk. A restart can undo such a change, so don't open a kiln on an unsaved cancel.
 
 ## The config
-The config is a JSON file like demo/factory.json. Times are text, such as `"90s"` or `"1h30m"`. List every heater that's on the supply. A heater counts at its full rating from each start until it answers, and a shutdown waits for it, unless its kiln is under repair.
+The config is a JSON file like demo/factory.json. Times are text, such as `"90s"` or `"1h30m"`. List every heater that's on the supply. A heater counts at its full rating from each start until it answers, and a shutdown waits for it, unless its kiln is under repair and was saved as off.
 
 | Field | Meaning |
 |-|-|
@@ -94,7 +96,7 @@ Firings start in the order that they were queued. Each waits until its reserve f
 Power that isn't reserved is lent to running firings, oldest first, and is taken back when another starts. If a borrower ends or its equipment fails before it has repaid, it's the newest firing that goes short, and it may get nothing.
 
 ## Cooling
-Every firing ends with cooling, whether it was done, failed or was canceled. Cooling joins the schedule at the lowest step that covers the heater's power, and keeps that power for the step's time. A heater above the first step goes down to it at once.
+Every firing that has started ends with cooling, whether it was done, failed or was canceled. Cooling joins the schedule at the lowest step that covers the heater's power, and keeps that power for the step's time. A heater above the first step goes down to it at once.
 
 A step's power may be enough to go on heating the kiln. So each step has a starting temperature: the first good reading after the heater confirms the step. A good reading more than 5 degrees above that ends the step early, and logs `KILN: still warming, so this cooling step ends early`. The heater goes to the next lower step, which has its own starting temperature and its full time, or off after the last.
 
@@ -200,55 +202,49 @@ A heater must ignore a command unless its `(run, n)` is above every one that it 
 - **A loan is called in at once.** A borrower drops straight to its reserve, even if its sensor has been quiet for up to 5 s. That's gentle only if the reserve is enough to hold the kiln's temperature.
 
 ## How sure it is
-The proofs are about the supervisor's decisions, each made from the readings, replies and time that it's given. They don't say how soon a decision is made, or what a real kiln then does. They use these words:
-- A *good* reading is at most 5 s old, and within 50 degrees of the last good one. A sensor is *lost* after `lost_after` without one, and its next reading is then believed.
-- Once a second, the *check* starts firings and sets each one's *allowance*, the most power that it may have. It also *cuts* heaters if the cap is broken.
-- A kiln is *out of touch* unless, in the last 5 s, it has had a good reading and its heater has answered and obeyed.
-- Power is *tied up* if it's counted for a kiln that's cooling, resuming or out of touch. That includes the whole rating of a heater that has never answered.
-- A heater is *excused* if its kiln is out of service, it was saved as off, and it hasn't answered since the start. It's taken to be off.
+You can rely on these five rules, which are proved for every reading, reply and request that the supervisor could get.
+- **It never asks for more than the cap.** It counts each heater at the most that it has been told until the heater confirms less, and sends no command that takes that count over the cap, or adds to one that's already over.
+- **It doesn't cut a soak short.** A soak ends only when good readings have shown the kiln in band for its whole time, counting any time that was saved before a restart.
+- **It never turns a heater up blind.** That takes a running firing, and a good reading from the last 5 s. A firing whose sensor is lost is ended and cooled.
+- **It cools a step at a time.** A cooling heater is never turned up, and skips no step of its schedule, unless it has to be cut to the cap or switched off.
+- **It gives up a firing that's too hot.** No firing goes on, or is done, on a good reading above its kiln's `max_celsius`.
 
-**Proved**
-- **The cap.** No command takes the counted power over the cap, or adds to a count that's already over. After the start, only a heater's own report can, and no operator's request adds to the count. The check never asks more than the cap of the heaters that have answered.
-- **The count.** A heater counts at its rating until it first answers, or at 0 if it's excused. From then on it counts at no less than its last confirmed power and every setting since, and only a reply to its latest command lowers that. So the count covers the real power, as long as the heaters keep to the protocol and the excused ones are off.
-- **Done.** A firing is never done without a good reading, or on one that's too cold for its last soak. The routine that ends firings is told "done" only once every step has ended. That nothing goes round that routine is only tested.
-- **Soaks.** A soak ends exactly when its readings add up to its time. Only the time between two successive polls counts, if both gave good readings in band, at most 5 s apart. A resumed soak also keeps the time that was saved.
-- **Peaks.** A peak ends only on a good reading that's at most 2 degrees below its temperature. Once its setpoint has arrived, the first such reading in band ends it, and the wait for that counts toward a stall.
-- **The maximum.** No firing goes on, or is done, on a good reading above its kiln's `max_celsius`.
-- **A lost sensor.** A heater is turned up only in a running firing whose start is saved, and with a reading at most 5 s old. The check ends any firing whose sensor is lost.
-- **Cooling.** A heater joins its kiln's schedule at the lowest step that covers its power, or is sent down to the first. Each step has its full time, from when the heater confirms it, and the next confirmation after that moves on to the very next step. A turn-down is sent again for as long as the heater has obeyed a command in the last 5 s. A cooling heater is never turned up.
-- **Cuts.** No kiln is cut unless the tied-up power of the heaters that have answered is over the cap, and would still be with each heater that obeys down to its step.
-- **Warming.** A cooling step ends early if a good reading is more than 5 degrees above the step's first one. The next step down follows. Nothing else ends a step before its time while the heater is on, though a cut or a switch-off can take the heater lower.
-- **A quiet heater.** A switch-off begins exactly when the heater is quiet and the latest good reading, at most 5 s old, is above `max_celsius`. Every command then sets 0, until the heater confirms 0.
-- **Cooling blind.** Those last two rules don't protect a kiln whose sensor has been lost in its present cooling, even once the sensor is back. Each start begins a cooling for every kiln that isn't resuming, which lasts until its heater confirms 0. But while a heater is excused, no loss of its kiln's sensor counts, just as if it had confirmed 0.
-- **Starts.** A waiting firing is *ready* if it's saved, and its kiln is off, in touch, not above its maximum and not being switched off. Ready firings start in the order that they were queued, and only if their reserves fit beside the other reserves and the tied-up power. None starts during a shutdown or a handover. Otherwise the first in line does start if it fits, unless a change is unsaved or the latest save failed.
-- **Reserves.** The reserves of the running and resuming firings always fit under the cap together. A new firing ranks behind them all. A firing is allowed its reserve, whatever later ones want, if that fits beside the earlier ones' reserves and the tied-up power. If it doesn't fit, the firing may get nothing. No firing is turned up into an earlier one's reserve, or borrows any reserve. Where there's room, a running firing that's saved, in touch and not cut is sent what it wants, up to its allowance and its rating.
-- **Saved firings.** An unfinished firing is never dropped or replaced, and one that has started never waits again. A firing counts as saved only after a save that held it has worked, and a new firing's program doesn't move until then. A restart keeps every unfinished firing that it reads, and one that was saved as started never comes back as waiting or done. While it's cooling the kilns because it can't use the saved firings or listen, the supervisor touches no file and queues no firing.
-- **Resuming.** A start cools every kiln, except one whose firing was saved as running, with a place that's within its `resume_within` and not in the future. While it's resuming, a firing is never turned up or done, and its place keeps its date. It runs again as soon as it has both an answer from its heater and a reading in band, each at most 5 s old, and no sooner. It then has just the steps, time, stall time and rank that were saved, and no earlier reading counts.
-- **Handover.** It's granted only after a save that began since it was asked for has worked. Every firing has to be saved, each running one needs a `resume_within`, and no shutdown or switch-off may be under way. One that's called off stays off until it's asked for again.
-- **Shutdown.** Once it's told to stop, no firing runs. It finds the kilns safe to leave only when every heater is excused, or last confirmed 0 and hasn't been set higher since.
-- **Repairs.** A kiln that's out of service has no waiting or running firing, and its heater is never turned up. A kiln is taken out only if its heater last confirmed 0, or hasn't answered and was saved as off, and it then counts at 0 until it reports otherwise. It's put back exactly if its heater has answered in the last 5 s, which changes no heater's count. Only `withdraw` and `reinstate` change that mark, each for just the kiln that it names, and a start has just the marks that it reads. Either command answers that it worked only once the kiln's present mark is saved. If two overlap, both may say so, and the later one stands.
-- **Run numbers.** When a heater that has never obeyed this run names a later command, the run is raised above that. It's raised at once, unless that command's run is dated since this one's, and then when the heater has named the same command 2 s apart. It's never raised again, or once the heater has obeyed.
-- **No giving up.** Once it has its config and has locked its folder, no failure ends the supervisor unhandled. What it does about each is only tested.
-- **The log.** The code that tends the kilns and answers commands writes nothing to standard output or standard error.
-- **No mix-ups.** Each reading, command and reply is passed on unchanged, to or from its own kiln.
+The proofs are about what the supervisor decides. **That it acts in time, talks to the equipment correctly and really saves to the disk is only tested.** Nothing proves what a real kiln does: the cap holds only if every heater is in the config and keeps to the protocol, and a silent one under repair is really off. A sensor that sticks at a believable value can't be told from a good one.
 
-The rules on saving stop short of the disk. It's proved that the supervisor's record has each place just where its firing is, and has no kiln as off while it's firing or was last heard to be on. It's only tested that this record is what gets written, that a save is noticed if it fails, and that no firing then starts.
+### What else is proved
+- **Counting power.** A heater that hasn't answered since the start counts at its rating, or at 0 if its kiln is out of service and was saved as off. No operator's request adds to the count. If the heaters that have answered report more than the cap, they're asked to come down to it, but no cooling kiln is cut if the schedules alone would meet it.
+- **Taking turns.** Of the waiting firings that are saved, and whose kilns are off, answering and not too hot, none starts before one that was queued earlier, or without room for its reserve. The first in line does start once it fits, unless the supervisor is shutting down, is handing over or is behind with saving.
+- **Reserves.** The running firings' reserves always fit under the cap together. No firing is turned up into the reserve of one that started earlier, or borrows any reserve. A firing may have its reserve whenever that fits beside the earlier ones' and the power that can't be taken back.
+- **Finishing.** A firing is never done without a good reading, or on one that's too cold for its last soak. A peak ends only on a good reading that's at most 2 degrees below it, or above it. The routine that ends firings is told "done" only once every step has ended. That nothing goes round that routine is only tested.
+- **Cooling steps.** Each step has its full time from when the heater confirms it, unless a good reading is more than 5 degrees above the step's first. Then the next step down follows. Only a cut to the cap or a switch-off takes the heater lower meanwhile.
+- **Switching off.** A switch-off begins exactly when a heater is quiet and a good reading from the last 5 s is above `max_celsius`. Every command then sets 0, until the heater confirms 0. Neither this rule nor the one on 5 degrees protects a kiln whose sensor was lost in its present cooling.
+- **Keeping firings.** An unfinished firing is never dropped or replaced, and a firing gets no heat until its start counts as saved. A restart keeps every unfinished firing that it reads, and one that was saved as started never comes back as waiting or done.
+- **Restarting.** A start cools every kiln, except one whose firing was saved as running within its `resume_within`. That firing isn't turned up until its heater has answered and its kiln is measured in band, and it then has just the steps and the time that were saved. A start that can only cool writes no file and queues no firing while it does so.
+- **Handing over.** A handover is granted only after a save that began since it was asked for has worked, and only if every running firing has a `resume_within` and no shutdown or switch-off is under way.
+- **Shutting down.** Once the supervisor is told to stop, no firing runs. It finds the kilns safe to leave only when every heater has confirmed that it's off, apart from those under repair that it takes to be off.
+- **Repairs.** A kiln that's out of service has no waiting or running firing, and its heater is never turned up. It's taken out only if its heater last confirmed 0, and put back exactly if its heater has answered in the last 5 s. Either command says that it worked only once the kiln's present state counts as saved.
+- **Run numbers.** If a heater that has never obeyed this run names a later one, the run is raised above that, after a wait of 2 s if that may be a later supervisor's. It's raised at most once for each heater.
+- **Staying at work.** Once the supervisor has its config and its folder, no failure ends it unhandled. The code that tends the kilns and answers commands never writes to standard output or standard error itself. Each reading, command and reply is passed on unchanged, to or from its own kiln.
 
-**Only tested,** against played kilns, a simulated clock and failing disks, and with 100 toy kilns on real sockets:
-- that the tasks run on time, report every poll, read the right clock and connect to the right addresses, and so how soon a heater is turned down or a loan repaid, and how hot a kiln gets meanwhile
-- the protocol, ramp rates, when the other ramps end, the thermostat, the log, what `status` shows and the exit codes
-- that each request does what it names, which are refused, and that `queue` and `cancel` answer only once they're saved
-- that each firing is checked in time for a quiet heater or a stall
-- that the output is written in order on other threads, so that a stalled write holds up no kiln, command or handover
-- that each heater's answers reach the rule on run numbers, that a start has control of a heater within 5 s of its first answer, that a raised run is saved, and that a later supervisor takes over
-- that a restart cools the kilns on a disk that's full or hangs in a save
-- that saved firings which can't be used are noticed and kept, and that the kilns are then cooled, as they are if it can't listen
-- that a firing that can be resumed is, which are when the reserves don't all fit, why one isn't, and that a resumed kiln's power doesn't dip
-- that every place is saved, and how often, and that a handover ends the supervisor with the heaters as they were
-- that an idle kiln can be withdrawn, that a heater's going on or off is saved promptly, and that a kiln under repair is sent the same commands with and without a restart
-- which heater is cut when they're found over the cap, and how far
-- that what's saved survives a crash and reads back, and that a shutdown does end
+### What's only tested
+The tests play the kilns, the clock and failing disks, and one script fires 100 toy kilns on real sockets. Drawn stories mix failing heaters and sensors with a full disk, crashes, shutdowns and repairs. Each second, they check the played kilns for the cap, soak time, reserves, cooling steps and loads that are fired twice. These things rest on such tests alone:
+- **Timing.** The tasks run on time, report every poll, read the right clock and connect to the right addresses. So it's only tested how soon a heater is turned down or a loan repaid, how soon a quiet heater or a stall is noticed, how hot a kiln gets meanwhile, and that a shutdown does end.
+- **Steering.** Ramps keep to their rates, those that aren't peaks end when they should, and the thermostat holds its temperature. The tests also cover which heater is cut when they're found over the cap, and how far.
+- **The disk.** What the supervisor means to save is written in time, survives a crash and reads back. A save that fails is noticed, and no firing then starts. Saved firings that can't be used are noticed and kept. The kilns are cooled even then, or if the disk is full or hangs, or if the supervisor can't listen.
+- **Commands and output.** Each request does what it names or is refused for the right reason, and `queue` and `cancel` answer only once they're saved. The protocol, the log, `status` and the exit codes are as this page says, and a stalled log holds nothing up.
+- **Restarts.** A firing that can be resumed is, without a dip in its power if the heaters answer, and a handover leaves the heaters as they were. A start has control of a heater within 5 s of its first answer, and a later supervisor takes over.
+- **Repairs.** An idle kiln can be withdrawn, and a kiln under repair is sent the same commands with and without a restart.
 
-A drawn story mixes failing heaters, quiet and jumping sensors, a full disk, crashes, outages, shutdowns and repairs, with and without `resume_within`. Each second, it checks the played kilns for the cap, soak time, reserves, cooling steps and loads that are fired twice.
+The config, each program, the saved firings and the range of each number that a device sends are checked as they're read. Indexes and sums are checked as the program runs, and one that failed would end the supervisor.
 
-**Checked at run time:** the config, programs, that each saved place is in its program, that no withdrawn kiln is restored with or given an unfinished firing, and the range of each number that a device sends. Indexes and sums have guards, and one that failed would end the supervisor. A sensor that sticks at a believable value can't be told from a good one.
+## Working on it
+`stet test` runs the tests, and `stet prove` proves the claims. NOTES.md lists the rules that must always hold, and the finer ones that this page leaves out.
+
+| In src/ | What's there |
+|-|-|
+| main.stet, control.stet | The commands, and the socket that takes them to the supervisor |
+| daemon.stet | A start, which runs the tasks in polling.stet, saver.stet, news.stet and stopping.stet |
+| supervisor.stet | The decisions about all the kilns, with scheduling.stet, saving.stet, repair.stet and handover.stet |
+| kiln.stet, sensing.stet | One kiln, which follows progress.stet or cooling.stet |
+| supply.stet | The count of each heater's power, and every command to one |
+| scenes/ | Tests of the whole program on a simulated machine, with a file for each subject |
